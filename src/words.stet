@@ -1,0 +1,51 @@
+// Loops over bit strings that are packed into words. Bit i is bit i % 64 of word i / 64.
+
+// Adds `from` to the low words of `to`.
+pub simd fn add(edit to: [u64], from: [u64]) {
+  require from.size <= to.size
+
+  for i, word in from { to[i] ^= word }
+}
+
+// Adds `from`, shifted up, to `to`. Bits that would land past the end of `to` are left out.
+pub simd fn add_shifted_up(edit to: [u64], from: [u64], shift: Size) {
+  skipped = shift / 64
+  bits = shift % 64
+  if skipped >= to.size or from.is_empty() { return }
+
+  edit target = to[skipped..]
+  target[0] ^= from[0] <<% bits
+  for i in 1..min(from.size, target.size) {
+    target[i] ^= (from[i] <<% bits) | spill_up(from[i - 1], bits)
+  }
+
+  if from.size < target.size { target[from.size] ^= spill_up(from[from.size - 1], bits) }
+}
+
+// Adds `from`, shifted down, to `to`. Bits that would land outside `to` are left out.
+pub simd fn add_shifted_down(edit to: [u64], from: [u64], shift: Size) {
+  skipped = shift / 64
+  bits = shift % 64
+  if skipped >= from.size { return }
+
+  source = from[skipped..]
+  last = source.size - 1
+  for i in 0..min(last, to.size) {
+    to[i] ^= (source[i] >> bits) | spill_down(source[i + 1], bits)
+  }
+
+  if last < to.size { to[last] ^= source[last] >> bits }
+}
+
+type BitIndex = Int where 0 <= it < 64
+
+// The bits that a shift moves into the next word. These shift twice, as a shift by 64 would panic.
+inline fn spill_up(word: u64, bits: BitIndex) -> u64 { (word >> 1) >> (63 - bits) }
+inline fn spill_down(word: u64, bits: BitIndex) -> u64 { (word <<% 1) <<% (63 - bits) }
+
+// Removes the zero words at the top.
+pub fn trim(edit words: List<u64>) {
+  claim words.is_empty() or words[words.size - 1] != 0
+
+  while words.last() == 0 { words.pop() }
+}

@@ -1,0 +1,32 @@
+// Arithmetic as it's done by hand, a bit at a time. The package is compared with this, so it must
+// call none of the package's arithmetic.
+
+import carryless { Poly }
+
+// Item i is the coefficient of x^i. The last item is never false.
+pub type Bits = List<Bool>
+
+pub fn bits_of(poly: Poly) -> Bits {
+  var bits = Bits()
+  for word in poly.words() {
+    for i in 0..64 { bits.push(((word >> i) & 1) == 1) }
+  }
+
+  trim(edit bits)
+  bits
+}
+
+fn trim(edit bits: Bits) {
+  while bits.last() == false { bits.pop() }
+}
+
+pub fn add_shifted(edit to: Bits, from: Bits, shift: Int) {
+  to.grow_to(from.size + shift, false)
+  for i, bit in from { to[i + shift] = to[i + shift] != bit }
+  trim(edit to)
+}
+
+pub fn sum(take a: Bits, b: Bits) -> Bits {
+  add_shifted(edit a, b, 0)
+  a
+}

@@ -1,0 +1,30 @@
+// Polynomials for the tests to try.
+
+import carryless { Poly }
+import random
+
+pub type Texture = dense | sparse | all_ones
+
+// A polynomial of exactly this many bits, so that its degree is one less.
+pub fn sample(bit_count: Int, seed: Int, texture: Texture = :dense) -> Poly {
+  if bit_count == 0 { return Poly.zero() }
+
+  var rng = random.new(seed)
+  var packed = List.filled_by(bit_count.ceil_div(64), _ => match texture {
+    :dense => rng.next()
+    :sparse => if rng.chance(0.5) { u64(1) << rng.below(64) } else { 0 }
+    :all_ones => u64.max_value()
+  })
+
+  top = u64(1) << ((bit_count - 1) % 64)
+  last = packed.size - 1
+  packed[last] = (packed[last] & (top - 1)) | top
+  Poly.from_words(packed)
+}
+
+// A test takes one of these to get a generated polynomial of up to 511 bits.
+pub data Sample { whole_words: WordCount, more_bits: BitCount, seed: u32, texture: Texture }
+pub type WordCount = Int where 0 <= it < 8
+pub type BitCount = Int where 0 <= it < 64
+
+pub fn Sample.poly(self) -> Poly { sample(64 * @whole_words + @more_bits, @seed, @texture) }
