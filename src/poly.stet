@@ -1,5 +1,7 @@
 // The polynomial type and its arithmetic.
 
+part notation
+
 import ./words
 
 // A polynomial whose coefficients are bits. Bit i is the coefficient of x^i.

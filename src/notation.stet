@@ -1,0 +1,62 @@
+// Reading and writing polynomials as text and bytes.
+
+part of poly
+
+// Prints as `x^8 + x^4 + x^3 + x + 1`.
+pub Poly is Shown {
+  fn text(self) -> Text {
+    if @is_zero() { return "0" }
+    @exponents().map(term_text).join(" + ")
+  }
+}
+
+fn term_text(exponent: Size) -> Text {
+  match exponent {
+    0 => "1"
+    1 => "x"
+    else => "x^{exponent}"
+  }
+}
+
+// Reads hexadecimal digits in either case, highest first, after an optional `0x`. Returns none if
+// there are no digits, or there's anything else.
+pub fn Poly.from_hex(text: Str) -> Poly? {
+  digits = text.trim_prefix("0x").bytes
+  if digits.is_empty() { return none }
+
+  var packed = List.filled(digits.size.ceil_div(16), u64(0))
+  for at, digit in digits {
+    place = digits.size - 1 - at
+    packed[place / 16] |= u64(try digit.to_digit(16)) << (4 * (place % 16))
+  }
+
+  Poly.from_words(packed)
+}
+
+// Lowercase hexadecimal digits, with no prefix and no leading zeros. Zero is "0".
+pub fn Poly.hex(self) -> Text {
+  top = @packed.last() else return "0"
+  var text = top.hex(1)
+  for word in reverse @packed[..@packed.size - 1] { text.add(word.hex(16)) }
+  text
+}
+
+// Reads a bit string in which the first byte's top bit is the highest coefficient.
+pub fn Poly.from_bytes(bytes: [u8]) -> Poly {
+  var packed = List.filled(bytes.size.ceil_div(8), u64(0))
+  for at, byte in bytes {
+    place = bytes.size - 1 - at
+    packed[place / 8] |= u64(byte) << (8 * (place % 8))
+  }
+
+  Poly.from_words(packed)
+}
+
+// The shortest bytes that `from_bytes` reads as this polynomial. Zero has none.
+pub fn Poly.bytes(self) -> List<u8> {
+  count = (@degree() + 1).ceil_div(8)
+  List.filled_by(count, at => {
+    place = count - 1 - at
+    u8.wrap(@packed[place / 8] >> (8 * (place % 8)))
+  })
+}
