@@ -2,6 +2,7 @@
 
 part notation
 
+import ./product
 import ./words
 
 // A polynomial whose coefficients are bits. Bit i is the coefficient of x^i.
@@ -105,5 +106,12 @@ pub fn Poly.low_bits(take self, count: Size) -> Poly {
     packed[last] &= (u64(1) << (count % 64)) - 1
   }
 
+  Poly.from_words(packed)
+}
+
+// The carryless product.
+pub fn Poly.times(self, other: Poly) -> Poly {
+  var packed = List.filled(@packed.size + other.packed.size, u64(0))
+  product.add_product(edit packed, @packed, other.packed)
   Poly.from_words(packed)
 }

@@ -30,3 +30,12 @@ pub fn sum(take a: Bits, b: Bits) -> Bits {
   add_shifted(edit a, b, 0)
   a
 }
+
+pub fn product(a: Bits, b: Bits) -> Bits {
+  var total = Bits()
+  for shift, bit in b {
+    if bit { add_shifted(edit total, a, shift) }
+  }
+
+  total
+}
