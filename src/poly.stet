@@ -111,7 +111,5 @@ pub fn Poly.low_bits(take self, count: Size) -> Poly {
 
 // The carryless product.
 pub fn Poly.times(self, other: Poly) -> Poly {
-  var packed = List.filled(@packed.size + other.packed.size, u64(0))
-  product.add_product(edit packed, @packed, other.packed)
-  Poly.from_words(packed)
+  Poly.from_words(product.multiply(@packed, other.packed))
 }

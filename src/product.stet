@@ -1,23 +1,103 @@
 // Carryless products of packed words.
 
-// Adds the product of `a` and `b` to `out`.
-pub fn add_product(edit out: [u64], a: [u64], b: [u64]) {
-  require out.size == a.size + b.size
+import ./words
 
-  if a.size < b.size { add_by_windows(edit out, b, a) } else { add_by_windows(edit out, a, b) }
+// Up to this many words in the shorter factor, window tables beat splitting. Found by timing.
+const max_window_words = 12
+
+const max_strip_words = 8
+
+// Returns the product in `a.size + b.size` words.
+pub fn multiply(a: [u64], b: [u64]) -> List<u64> {
+  (long, short) = if a.size < b.size { (b, a) } else { (a, b) }
+  var out = List.filled(a.size + b.size, u64(0))
+  if short.size <= max_window_words {
+    add_by_windows(edit out, long, short)
+  } else {
+    var scratch = List.filled(scratch_size(long.size), u64(0))
+    multiply_into(edit out, long, short, edit scratch)
+  }
+
+  out
+}
+
+// The size of a factor's low half, which is rounded up so that its strips are full.
+fn split_point(size: Size) -> Size { size.ceil_div(2).round_up(max_strip_words) }
+
+// Each level of `multiply_into` keeps two sums of half the size, and their product.
+fn scratch_size(long_size: Size) -> Size {
+  var total = 0, size = long_size
+  while size > max_window_words {
+    size = split_point(size)
+    total += 4 * size
+  }
+
+  total
+}
+
+// Overwrites `out` with the product, by Karatsuba's method: three products of half the size do the
+// work of four.
+fn multiply_into(edit out: [u64], long: [u64], short: [u64], edit scratch: [u64]) {
+  require short.size <= long.size, out.size == long.size + short.size
+  decreases long.size
+
+  if short.size <= max_window_words {
+    out.fill(0)
+    add_by_windows(edit out, long, short)
+    return
+  }
+
+  half = split_point(long.size)
+  if short.size <= half {
+    // Only `long` has two halves, so there are just two products.
+    size = out.size - half
+    multiply_into(edit out[..half + short.size], long[..half], short, edit scratch)
+    out[half + short.size..].fill(0)
+    if short.size <= long.size - half {
+      multiply_into(edit scratch[..size], long[half..], short, edit scratch[size..])
+    } else {
+      multiply_into(edit scratch[..size], short, long[half..], edit scratch[size..])
+    }
+
+    words.add(edit out[half..], scratch[..size])
+    return
+  }
+
+  multiply_into(edit out[..2 * half], long[..half], short[..half], edit scratch)
+  multiply_into(edit out[2 * half..], long[half..], short[half..], edit scratch)
+
+  scratch.edit_split(2 * half, (sums, rest) => {
+    add_halves(edit sums[..half], long)
+    add_halves(edit sums[half..], short)
+    multiply_into(edit rest[..2 * half], sums[..half], sums[half..], edit rest[2 * half..])
+
+    edit middle = rest[..2 * half]
+    words.add(edit middle, out[..2 * half])
+    words.add(edit middle, out[2 * half..])
+    words.add(edit out[half..], middle[..long.size])  // The rest has canceled out.
+  })
+}
+
+// Overwrites `sum` with the low `sum.size` words of `whole` plus the rest of it.
+fn add_halves(edit sum: [u64], whole: [u64]) {
+  require sum.size <= whole.size <= 2 * sum.size
+
+  half = sum.size
+  sum.copy_from(whole[..half])
+  words.add(edit sum, whole[half..])
 }
 
 // Cuts `short` into strips that fill a vector, and runs all of `long` past each strip.
 fn add_by_windows(edit out: [u64], long: [u64], short: [u64]) {
   require out.size == long.size + short.size
 
-  for start in 0..short.size by 8 {
-    end = min(start + 8, short.size)
+  for start in 0..short.size by max_strip_words {
+    end = min(start + max_strip_words, short.size)
     edit target = out[start..end + long.size]
     match end - start {
       1 => add_word_product(edit target, long, short[start])
       2..=4 => add_strip_product<4>(edit target, long, short[start..end])
-      else => add_strip_product<8>(edit target, long, short[start..end])
+      else => add_strip_product<max_strip_words>(edit target, long, short[start..end])
     }
   }
 }

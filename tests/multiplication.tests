@@ -21,3 +21,21 @@ test "strips of every width keep the top bits of their words" {
   texture = each(samples.Texture.dense, :all_ones)
   expect is_plain_product(sample(64 * each(1..=11), 1, texture), sample(64 * 11, 2, texture))
 }
+
+// The sizes are in words, and take each way of splitting: even, odd, and with a factor too short.
+test "split products are the ones worked out by hand" {
+  (a, b) = each((13, 13), (17, 17), (18, 32), (32, 32), (33, 17), (33, 25), (48, 24), (70, 17))
+  expect is_plain_product(sample(64 * a, 1), sample(64 * b - 1, 2))
+}
+
+type LongSize = Int where 0 <= it <= 12_000
+
+test "a long product is the sum of its parts" (a: LongSize, b: LongSize, seed: u32) {
+  left = sample(a, seed)
+  right = sample(b, Int(seed) + 1)
+
+  // A product by one word is never split.
+  var total = Poly.zero()
+  for at, word in right.words() { total.add_shifted(left.times(Poly.from_word(word)), 64 * at) }
+  expect left.times(right) == total
+}

@@ -1,0 +1,37 @@
+// Times the package's operations. Give it a word to run only the cases that have it in their names.
+
+import random
+import extra/timing
+
+import carryless { Poly }
+
+fn random_poly(edit rng: random.Rng, degree: Size) -> Poly {
+  packed = List.filled_by(degree.ceil_div(64), _ => rng.next())
+  Poly.from_words(packed).low_bits(degree).plus(Poly.from_exponents([degree]))
+}
+
+// Eight pairs of polynomials that have this many bits.
+fn random_pairs(bits: Size) -> timing.Inputs<(Poly, Poly)> {
+  var rng = random.new(bits)
+  timing.inputs(List.filled_by(8, _ => {
+    (random_poly(edit rng, bits - 1), random_poly(edit rng, bits - 1))
+  }))
+}
+
+fn time_arithmetic(options: timing.Options, bits: Size) -> timing.Report {
+  pairs = random_pairs(bits)
+  timing.run(options, (edit bench) => {
+    bench.time("times, {bits} bits", pairs, ((a, b)) => a.times(b))
+  })
+}
+
+fn main() {
+  filter = Env.args().map(word => "{word}").join(" ")
+  options = timing.Options { time_per_case: 200ms, rounds: 8, filter }
+  var cases = List<timing.Case>()
+  for bits in [64, 256, 1000, 10_000, 100_000, 1_000_000] {
+    cases.append(time_arithmetic(options, bits).cases)
+  }
+
+  Console.print(timing.Report { cases }.text())
+}
