@@ -22,6 +22,7 @@ fn time_arithmetic(options: timing.Options, bits: Size) -> timing.Report {
   pairs = random_pairs(bits)
   timing.run(options, (edit bench) => {
     bench.time("times, {bits} bits", pairs, ((a, b)) => a.times(b))
+    bench.time("squared, {bits} bits", pairs, ((a, _)) => a.squared())
   })
 }
 

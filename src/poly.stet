@@ -3,6 +3,7 @@
 part notation
 
 import ./product
+import ./squares
 import ./words
 
 // A polynomial whose coefficients are bits. Bit i is the coefficient of x^i.
@@ -113,3 +114,6 @@ pub fn Poly.low_bits(take self, count: Size) -> Poly {
 pub fn Poly.times(self, other: Poly) -> Poly {
   Poly.from_words(product.multiply(@packed, other.packed))
 }
+
+// The same as `times` by itself, but in linear time.
+pub fn Poly.squared(self) -> Poly { Poly.from_words(squares.square(@packed)) }

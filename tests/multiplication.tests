@@ -39,3 +39,13 @@ test "a long product is the sum of its parts" (a: LongSize, b: LongSize, seed: u
   for at, word in right.words() { total.add_shifted(left.times(Poly.from_word(word)), 64 * at) }
   expect left.times(right) == total
 }
+
+test "a square is the one worked out by hand" (a: Sample) {
+  bits = bits_of(a.poly())
+  expect bits_of(a.poly().squared()) == plain.product(bits, bits)
+}
+
+test "a long square is the product with itself" (size: LongSize, seed: u32) {
+  poly = sample(size, seed)
+  expect poly.squared() == poly.times(poly)
+}
