@@ -5,3 +5,5 @@ pub module
 import ./src/poly
 
 pub type Poly = poly.Poly
+pub type Division = poly.Division
+pub type DivisionByZero = poly.DivisionByZero

@@ -23,6 +23,9 @@ fn time_arithmetic(options: timing.Options, bits: Size) -> timing.Report {
   timing.run(options, (edit bench) => {
     bench.time("times, {bits} bits", pairs, ((a, b)) => a.times(b))
     bench.time("squared, {bits} bits", pairs, ((a, _)) => a.squared())
+    bench.time("divided_by, {2 * bits} by {bits} bits", pairs, ((a, b)) => {
+      a.squared().divided_by(b)
+    })
   })
 }
 

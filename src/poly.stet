@@ -1,7 +1,8 @@
 // The polynomial type and its arithmetic.
 
-part notation
+part division, notation
 
+import ./barrett
 import ./product
 import ./squares
 import ./words

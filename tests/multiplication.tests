@@ -1,5 +1,5 @@
 import ./plain { bits_of }
-import ./samples { Sample, sample }
+import ./samples { LongSize, Sample, sample }
 
 import carryless { Poly }
 
@@ -27,8 +27,6 @@ test "split products are the ones worked out by hand" {
   (a, b) = each((13, 13), (17, 17), (18, 32), (32, 32), (33, 17), (33, 25), (48, 24), (70, 17))
   expect is_plain_product(sample(64 * a, 1), sample(64 * b - 1, 2))
 }
-
-type LongSize = Int where 0 <= it <= 12_000
 
 test "a long product is the sum of its parts" (a: LongSize, b: LongSize, seed: u32) {
   left = sample(a, seed)

@@ -39,3 +39,15 @@ pub fn product(a: Bits, b: Bits) -> Bits {
 
   total
 }
+
+// Long division. Returns the quotient and the remainder.
+pub fn divide(take left: Bits, divisor: Bits) -> (Bits, Bits) {
+  var quotient = Bits()
+  while left.size >= divisor.size {
+    shift = left.size - divisor.size
+    add_shifted(edit quotient, [true], shift)
+    add_shifted(edit left, divisor, shift)
+  }
+
+  (quotient, left)
+}

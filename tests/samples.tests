@@ -28,3 +28,6 @@ pub type WordCount = Int where 0 <= it < 8
 pub type BitCount = Int where 0 <= it < 64
 
 pub fn Sample.poly(self) -> Poly { sample(64 * @whole_words + @more_bits, @seed, @texture) }
+
+// A number of bits that's enough for the methods that only long polynomials use.
+pub type LongSize = Int where 0 <= it <= 12_000
