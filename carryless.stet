@@ -7,3 +7,4 @@ import ./src/poly
 pub type Poly = poly.Poly
 pub type Division = poly.Division
 pub type DivisionByZero = poly.DivisionByZero
+pub type Bezout = poly.Bezout

@@ -26,6 +26,9 @@ fn time_arithmetic(options: timing.Options, bits: Size) -> timing.Report {
     bench.time("divided_by, {2 * bits} by {bits} bits", pairs, ((a, b)) => {
       a.squared().divided_by(b)
     })
+
+    bench.time("gcd, {bits} bits", pairs, ((a, b)) => a.gcd(b))
+    bench.time("extended_gcd, {bits} bits", pairs, ((a, b)) => a.extended_gcd(b))
   })
 }
 

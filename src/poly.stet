@@ -1,6 +1,6 @@
 // The polynomial type and its arithmetic.
 
-part division, notation
+part division, euclid, notation
 
 import ./barrett
 import ./product

@@ -51,3 +51,8 @@ pub fn divide(take left: Bits, divisor: Bits) -> (Bits, Bits) {
 
   (quotient, left)
 }
+
+pub fn gcd(take a: Bits, take b: Bits) -> Bits {
+  while not b.is_empty() { (a, b) = (b, divide(a, b).1) }
+  a
+}

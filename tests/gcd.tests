@@ -1,0 +1,21 @@
+import ./plain { bits_of }
+import ./samples { Sample }
+
+import carryless { Poly }
+
+test "zero shares all of a polynomial" (a: Sample) {
+  expect a.poly().gcd(Poly.zero()) == a.poly() and Poly.zero().gcd(a.poly()) == a.poly()
+  expect a.poly().gcd(a.poly()) == a.poly()
+}
+
+test "a greatest common divisor is the one worked out by hand" (a: Sample, b: Sample, shared: u32) {
+  left = a.poly().times(Poly.from_word(shared))
+  right = b.poly().times(Poly.from_word(shared))
+  expect bits_of(left.gcd(right)) == plain.gcd(bits_of(left), bits_of(right))
+}
+
+test "the cofactors make the greatest common divisor" (a: Sample, b: Sample) {
+  bezout = a.poly().extended_gcd(b.poly())
+  expect bezout.gcd == a.poly().gcd(b.poly())
+  expect bezout.first.times(a.poly()).plus(bezout.second.times(b.poly())) == bezout.gcd
+}
