@@ -35,8 +35,65 @@ fn Pair.exchange(edit self) { swap(edit @upper, edit @lower) }
 // Returns the greatest common divisor, and leaves its cofactors in the upper half of each column.
 fn euclid(take a: Poly, take b: Poly, edit cofactors: [Pair]) -> Poly {
   var remainders = Pair { upper: a, lower: b }
-  step_by_shifts(edit remainders, edit cofactors, 0)
+  advance(edit remainders, edit cofactors, 0, min_leap_degree)
   remainders.upper
+}
+
+// Below this degree, shifts beat the products that a leap needs. Found by timing.
+const min_leap_degree = 4096
+
+// Takes steps until the lower remainder's degree is less than `goal`. It only leaps while a
+// remainder's degree is at least `leap_from`.
+fn advance(edit remainders: Pair, edit cofactors: [Pair], goal: Size, leap_from: Size) {
+  while remainders.lower.degree() >= goal {
+    degree = max(remainders.upper.degree(), remainders.lower.degree())
+    if degree < leap_from { return step_by_shifts(edit remainders, edit cofactors, goal) }
+
+    distance = min(degree - goal, degree / 3)
+    if degree - distance < remainders.lower.degree() <= remainders.upper.degree() {
+      leap(edit remainders, edit cofactors, distance, leap_from)
+    } else {
+      step_by_division(edit remainders, edit cofactors)
+    }
+  }
+}
+
+// Lowers the degree by more than `distance`, as in the half-GCD algorithm. The steps that do so
+// depend on only twice that many of the top bits. So they're found from those bits, collected in a
+// matrix, and applied to the rest all at once.
+fn leap(edit remainders: Pair, edit cofactors: [Pair], distance: Size, leap_from: Size) {
+  cut = remainders.upper.degree() - 2 * distance
+  var steps = identity()
+  var top = Pair {
+    upper: remainders.upper.shifted_down(cut),
+    lower: remainders.lower.shifted_down(cut),
+  }
+
+  advance(edit top, edit steps, distance, leap_from)
+
+  rest = Pair { upper: remainders.upper.low_bits(cut), lower: remainders.lower.low_bits(cut) }
+  remainders = apply(steps, rest)
+  remainders.upper.add_shifted(top.upper, cut)
+  remainders.lower.add_shifted(top.lower, cut)
+  for edit column in cofactors { column = apply(steps, column) }
+}
+
+fn apply(matrix: Matrix, pair: Pair) -> Pair {
+  Pair {
+    upper: matrix[0].upper.times(pair.upper).plus(matrix[1].upper.times(pair.lower)),
+    lower: matrix[0].lower.times(pair.upper).plus(matrix[1].lower.times(pair.lower)),
+  }
+}
+
+// Takes one step, however long its quotient is.
+fn step_by_division(edit remainders: Pair, edit cofactors: [Pair]) {
+  Division { quotient, remainder } = divide(remainders.upper, remainders.lower)
+  remainders.upper = remainder
+  remainders.exchange()
+  for edit column in cofactors {
+    column.upper.add_shifted(quotient.times(column.lower), 0)
+    column.exchange()
+  }
 }
 
 // Takes steps until the lower remainder's degree is less than `goal`, a quotient's bit at a time.

@@ -1,5 +1,5 @@
 import ./plain { bits_of }
-import ./samples { Sample }
+import ./samples { Sample, Texture, sample }
 
 import carryless { Poly }
 
@@ -18,4 +18,18 @@ test "the cofactors make the greatest common divisor" (a: Sample, b: Sample) {
   bezout = a.poly().extended_gcd(b.poly())
   expect bezout.gcd == a.poly().gcd(b.poly())
   expect bezout.first.times(a.poly()).plus(bezout.second.times(b.poly())) == bezout.gcd
+}
+
+// Whatever divides both and is also a combination of both is their greatest common divisor.
+test "a long greatest common divisor divides both, and is made from both" {
+  texture = each(Texture.all)
+  shared = sample(each(1, 3000), 1, texture)
+  a = sample(14_000, 2, texture).times(shared)
+  b = sample(each(14_000, 9000), 3).times(shared)
+
+  bezout = a.extended_gcd(b)
+  expect a.divided_by(bezout.gcd).remainder.is_zero()
+  expect b.divided_by(bezout.gcd).remainder.is_zero()
+  expect bezout.first.times(a).plus(bezout.second.times(b)) == bezout.gcd
+  expect b.gcd(a) == bezout.gcd
 }
