@@ -44,6 +44,10 @@ pub fn Divisor.divide(self, take dividend: Poly) -> (Poly, Poly) {
   (quotient, remainder)
 }
 
+pub fn Divisor.remainder(self, take dividend: Poly) -> Poly {
+  @subtract_blocks(dividend, (_, _) => {})
+}
+
 // Returns the remainder, and gives `found` each block of the quotient and its place, highest first.
 fn Divisor.subtract_blocks(self, take left: Poly, found: fn(Poly, Size)) -> Poly {
   while left.degree() >= @degree {

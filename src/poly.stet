@@ -37,6 +37,8 @@ pub fn Poly.from_exponents(exponents: [Size]) -> Poly {
 // The coefficients, with the lowest word first and no zero words at the top.
 pub fn Poly.words(self) -> [u64] { @packed }
 
+internal fn Poly.into_words(take self) -> List<u64> { take @packed }
+
 // The exponents of the terms, highest first.
 pub fn Poly.exponents(self) -> List<Size> {
   var found = List<Size>()

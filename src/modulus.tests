@@ -1,0 +1,37 @@
+import /tests/plain { bits_of }
+import /tests/samples { LongSize, Sample, Texture, sample }
+
+fn both_give_the_plain_remainder(value: Poly, poly: Poly) -> Bool {
+  (_, expected) = plain.divide(bits_of(value), bits_of(poly))
+  Reduction.all.all(reduction => bits_of(Modulus(poly, reduction).reduce(value)) == expected)
+}
+
+test "both methods give the remainder worked out by hand" (value: Sample, divisor: Sample) {
+  if not divisor.poly().is_zero() {
+    expect both_give_the_plain_remainder(value.poly(), divisor.poly())
+  }
+}
+
+test "both methods handle a term at any distance below the leading one" {
+  degree = each(63, 64, 65, 128)
+  for middle in 0..degree {
+    poly = Poly.from_exponents([degree, middle, 0])
+    expect both_give_the_plain_remainder(sample(2 * degree - 1, middle), poly)
+  }
+}
+
+test "both methods handle a value far longer than the modulus" {
+  expect both_give_the_plain_remainder(sample(2000, 1), Poly.from_word(each(1, 2, 3, 0x100, 0x11b)))
+}
+
+test "both methods agree on long moduli" (size: LongSize, seed: u32, texture: Texture) {
+  poly = sample(size / 4 + 1, seed, texture)
+  value = sample(size, Int(seed) + 1)
+  expect Modulus(poly, :fold).reduce(value) == Modulus(poly, :barrett).reduce(value)
+}
+
+test "a modulus is folded if few of its bits are set" {
+  expect Modulus(Poly.from_exponents([128, 7, 2, 1, 0])).reduction() == :fold
+  expect Modulus(Poly.from_exponents([64, 63, 62, 61, 0])).reduction() == :fold
+  expect Modulus(sample(each(64, 256, 10_000), 1)).reduction() == :barrett
+}
