@@ -1,8 +1,9 @@
 // The polynomial type and its arithmetic.
 
-part division, euclid, notation
+part division, euclid, irreducible, notation
 
 import ./barrett
+import ./modulus { Modulus }
 import ./product
 import ./squares
 import ./words
@@ -16,6 +17,7 @@ pub Poly is Equal
 
 pub fn Poly.zero() -> Poly { Poly { packed: [] } }
 pub fn Poly.one() -> Poly { Poly { packed: [1] } }
+pub fn Poly.x() -> Poly { Poly { packed: [2] } }
 
 // `Poly.from_word(0b1011)` is x^3 + x + 1.
 pub fn Poly.from_word(word: u64) -> Poly { Poly.from_words([word]) }

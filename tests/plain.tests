@@ -56,3 +56,14 @@ pub fn gcd(take a: Bits, take b: Bits) -> Bits {
   while not b.is_empty() { (a, b) = (b, divide(a, b).1) }
   a
 }
+
+// Tries every divisor that's up to half as long.
+pub fn is_irreducible(bits: Bits) -> Bool {
+  if bits.size < 2 { return false }
+  for number in 2..(1 << bits.size.ceil_div(2)) {
+    divisor = List.filled_by(number.bit_width(), i => ((number >> i) & 1) == 1)
+    if divide(bits, divisor).1.is_empty() { return false }
+  }
+
+  true
+}

@@ -31,3 +31,22 @@ pub fn Sample.poly(self) -> Poly { sample(64 * @whole_words + @more_bits, @seed,
 
 // A number of bits that's enough for the methods that only long polynomials use.
 pub type LongSize = Int where 0 <= it <= 12_000
+
+// The moduli of AES, GCM and NIST's five binary curves, which are all irreducible.
+pub fn published_moduli() -> List<Poly> {
+  [
+    Poly.from_exponents([8, 4, 3, 1, 0]),
+    Poly.from_exponents([128, 7, 2, 1, 0]),
+    Poly.from_exponents([163, 7, 6, 3, 0]),
+    Poly.from_exponents([233, 74, 0]),
+    Poly.from_exponents([283, 12, 7, 5, 0]),
+    Poly.from_exponents([409, 87, 0]),
+    Poly.from_exponents([571, 10, 5, 2, 0]),
+  ]
+}
+
+// The polynomial with its bits in the opposite order. An irreducible one's mirror is irreducible,
+// unless it's x.
+pub fn mirror(poly: Poly) -> Poly {
+  Poly.from_exponents(poly.exponents().map(exponent => Size(poly.degree() - exponent)))
+}
