@@ -2,9 +2,15 @@
 
 pub module
 
+import ./src/field
+import ./src/modulus
 import ./src/poly
 
 pub type Poly = poly.Poly
 pub type Division = poly.Division
 pub type DivisionByZero = poly.DivisionByZero
 pub type Bezout = poly.Bezout
+
+pub type Field = field.Field
+pub type Reduction = modulus.Reduction
+pub type NotIrreducible = field.NotIrreducible

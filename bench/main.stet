@@ -3,7 +3,7 @@
 import random
 import extra/timing
 
-import carryless { Poly }
+import carryless { Field, Poly }
 
 fn random_poly(edit rng: random.Rng, degree: Size) -> Poly {
   packed = List.filled_by(degree.ceil_div(64), _ => rng.next())
@@ -32,6 +32,19 @@ fn time_arithmetic(options: timing.Options, bits: Size) -> timing.Report {
   })
 }
 
+fn time_field(options: timing.Options, exponents: [Size]) -> timing.Report {
+  modulus = Poly.from_exponents(exponents)
+  folding = Field(modulus, :fold)
+  general = Field(modulus, :barrett)
+  bits = folding.degree()
+  pairs = random_pairs(bits)
+  timing.run(options, (edit bench) => {
+    bench.time("multiply in GF(2^{bits}), fold", pairs, ((a, b)) => folding.multiply(a, b))
+    bench.time("multiply in GF(2^{bits}), barrett", pairs, ((a, b)) => general.multiply(a, b))
+    bench.time("inverse in GF(2^{bits})", pairs, ((a, _)) => folding.inverse(a))
+  })
+}
+
 fn main() {
   filter = Env.args().map(word => "{word}").join(" ")
   options = timing.Options { time_per_case: 200ms, rounds: 8, filter }
@@ -39,6 +52,16 @@ fn main() {
   for bits in [64, 256, 1000, 10_000, 100_000, 1_000_000] {
     cases.append(time_arithmetic(options, bits).cases)
   }
+
+  moduli: List<List<Size>> = [
+    [8, 4, 3, 1, 0],
+    [64, 4, 3, 1, 0],
+    [128, 7, 2, 1, 0],
+    [571, 10, 5, 2, 0],
+    [19_937, 881, 0],
+  ]
+
+  for exponents in moduli { cases.append(time_field(options, exponents).cases) }
 
   Console.print(timing.Report { cases }.text())
 }

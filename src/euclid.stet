@@ -20,6 +20,13 @@ pub fn Poly.extended_gcd(self, other: Poly) -> Bezout {
   Bezout { gcd, first: cofactors[0].upper, second: cofactors[1].upper }
 }
 
+// The `first` of `extended_gcd`, without the work of finding the `second`.
+internal fn Poly.cofactor(self, other: Poly) -> Poly {
+  var cofactors = [Pair { upper: Poly.one(), lower: Poly.zero() }]
+  _ = euclid(self, other, edit cofactors)
+  cofactors[0].upper
+}
+
 // Two successive remainders, or a column of cofactors, to which the same steps are applied.
 type Pair { upper: Poly, lower: Poly }
 

@@ -16,6 +16,7 @@ pub type Modulus { pub readonly poly: Poly, reducer: Reducer }
 // Chooses the quicker method, unless it's given one.
 pub fn Modulus.new(take poly: Poly, reduction: Reduction? = none) -> Modulus {
   require not poly.is_zero()
+  claim result.poly == old poly
 
   reducer: Reducer = match reduction else quicker_reduction(poly) {
     :fold => :fold(fold.Folder(poly))

@@ -1,0 +1,66 @@
+// Binary fields.
+
+import ./modulus { Modulus, Reduction }
+import ./poly { DivisionByZero, Poly }
+
+// The field GF(2^n), whose elements are the remainders by an irreducible modulus of degree n.
+//
+// Elements are plain polynomials, and `Poly.plus` adds them. An argument of any length stands for
+// its remainder, and a result's degree is always less than n. Time depends on the values, so don't
+// use this on secrets.
+pub type Field { ring: Modulus }
+  claim @ring.poly.is_irreducible()
+
+pub data NotIrreducible {}
+
+NotIrreducible is Shown {
+  fn text(self) -> Text { "a field's modulus has to be irreducible" }
+}
+
+// Builds a field with the reduction method that's quicker for its modulus, unless it's given one.
+pub fn Field.new(modulus: Poly, reduction: Reduction? = none) -> Field fails NotIrreducible {
+  claim succeeds == modulus.is_irreducible()
+  claim if succeeds { result.modulus() == modulus }
+
+  if not modulus.is_irreducible() { fail NotIrreducible {} }
+  Field { ring: Modulus(modulus, reduction) }
+}
+
+pub fn Field.modulus(self) -> read Poly { @ring.poly }
+pub fn Field.degree(self) -> Int { @ring.poly.degree() }
+pub fn Field.reduction(self) -> Reduction { @ring.reduction() }
+
+// The element that a polynomial stands for.
+pub fn Field.reduce(self, take value: Poly) -> Poly { @ring.reduce(value) }
+
+pub fn Field.multiply(self, a: Poly, b: Poly) -> Poly { @ring.multiply(a, b) }
+pub fn Field.square(self, a: Poly) -> Poly { @ring.square(a) }
+
+// Anything to the power 0 is one, including zero.
+pub fn Field.power(self, base: Poly, exponent: u64) -> Poly {
+  element = @reduce(base)
+  var total = Poly.one()
+  for place in reverse 0..exponent.bit_width() {
+    total = @square(total)
+    if ((exponent >> place) & 1) == 1 { total = @multiply(total, element) }
+  }
+
+  total
+}
+
+// The element whose product with `a` is one. Only zero has none.
+pub fn Field.inverse(self, a: Poly) -> Poly fails DivisionByZero {
+  claim fails == @reduce(a).is_zero()
+  claim if succeeds { @multiply(a, result).is_one() }
+
+  element = @reduce(a)
+  if element.is_zero() { fail DivisionByZero {} }
+
+  inverse = element.cofactor(@ring.poly)
+  if not @multiply(a, inverse).is_one() { panic("an element times its inverse isn't one") }
+  inverse
+}
+
+pub fn Field.divide(self, a: Poly, b: Poly) -> Poly fails DivisionByZero {
+  @multiply(a, @inverse(b))
+}

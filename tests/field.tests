@@ -1,0 +1,95 @@
+import ./plain { bits_of }
+import ./samples { Sample, mirror, published_moduli, sample }
+
+import carryless { DivisionByZero, Field, NotIrreducible, Poly, Reduction }
+
+test "the AES field gives the standard's examples" {
+  field = Field(Poly.from_word(0x11b), each(Reduction.all))
+  expect field.multiply(Poly.from_word(0x57), Poly.from_word(0x83)) == Poly.from_word(0xc1)
+  expect field.inverse(Poly.from_word(0x53)) == Poly.from_word(0xca)
+  expect field.divide(Poly.from_word(0xc1), Poly.from_word(0x83)) == Poly.from_word(0x57)
+  expect field.power(Poly.from_word(3), 25) == Poly.from_word(2)
+}
+
+test "a field is built on a short modulus exactly if it's irreducible" {
+  for word in 0..256 {
+    modulus = Poly.from_word(u64(word))
+    if plain.is_irreducible(bits_of(modulus)) {
+      expect Field(modulus).modulus() == modulus
+    } else {
+      expect Field(modulus) fails NotIrreducible {}
+    }
+  }
+}
+
+test "asking for a method doesn't get a reducible modulus through" {
+  expect Field(Poly.from_exponents([128, 7, 0]), each(Reduction.all)) fails NotIrreducible {}
+}
+
+test "a field uses the method that suits its modulus, unless it's told which" {
+  dense = sample(131, 0, :all_ones)
+  expect published_moduli().all(modulus => Field(modulus).reduction() == :fold)
+  expect Field(dense).reduction() == :barrett
+  expect Field(dense, :fold).reduction() == :fold
+  expect Field(published_moduli()[0], :barrett).reduction() == :barrett
+}
+
+test "every nonzero element of a small field has an inverse" {
+  field = Field(Poly.from_word(each(0b10, 0b11, 0b111, 0b1_1111, 0x11d)), each(Reduction.all))
+  for word in 1..(1 << field.degree()) {
+    element = Poly.from_word(u64(word))
+    expect is_inverse(element, field.inverse(element), field.modulus())
+  }
+}
+
+test "zero has no inverse, however it's written" {
+  field = Field(Poly.from_word(0x11b))
+  zero = each(Poly.zero(), Poly.from_word(0x11b), Poly.from_word(0x11b).shifted_up(100))
+  expect field.inverse(zero) fails DivisionByZero {}
+  expect field.divide(Poly.one(), zero) fails DivisionByZero {}
+}
+
+fn plain_product(a: Poly, b: Poly, modulus: Poly) -> plain.Bits {
+  plain.divide(plain.product(bits_of(a), bits_of(b)), bits_of(modulus)).1
+}
+
+fn is_inverse(a: Poly, b: Poly, modulus: Poly) -> Bool {
+  b.degree() < modulus.degree() and plain_product(a, b, modulus) == [true]
+}
+
+type ModulusChoice = aes | one_word | top_heavy | gcm | dense
+
+table modulus_of(choice: ModulusChoice) -> Poly {
+  :aes       => Poly.from_word(0x11b)
+  :one_word  => Poly.from_exponents([64, 4, 3, 1, 0])
+  :top_heavy => mirror(Poly.from_exponents([127, 1, 0]))
+  :gcm       => Poly.from_exponents([128, 7, 2, 1, 0])
+  :dense     => sample(131, 0, :all_ones)
+}
+
+test "both methods give the answers worked out by hand" (
+  choice: ModulusChoice,
+  a: Sample,
+  b: Sample,
+) {
+  modulus = modulus_of(choice)
+  for reduction in Reduction.all {
+    field = Field(modulus, reduction)
+    element = field.reduce(b.poly())
+    expect bits_of(element) == plain_product(b.poly(), Poly.one(), modulus)
+    expect bits_of(field.multiply(a.poly(), element)) == plain_product(a.poly(), element, modulus)
+    expect bits_of(field.square(element)) == plain_product(element, element, modulus)
+    if not element.is_zero() { expect is_inverse(element, field.inverse(b.poly()), modulus) }
+  }
+}
+
+test "a power is a repeated product" (a: Sample, exponent: u8) {
+  field = Field(modulus_of(:one_word))
+  var total = Poly.one()
+  for _ in 0..exponent { total = field.multiply(total, a.poly()) }
+  expect field.power(a.poly(), exponent) == total
+}
+
+test "the largest power goes once around a field of 64 bits" {
+  expect Field(modulus_of(:one_word)).power(sample(64, 1), u64.max_value()).is_one()
+}
