@@ -10,6 +10,8 @@ pub type Poly = poly.Poly
 pub type Division = poly.Division
 pub type DivisionByZero = poly.DivisionByZero
 pub type Bezout = poly.Bezout
+pub type Factor = poly.Factor
+pub type ZeroHasNoFactors = poly.ZeroHasNoFactors
 
 pub type Field = field.Field
 pub type Reduction = modulus.Reduction

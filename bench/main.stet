@@ -32,6 +32,14 @@ fn time_arithmetic(options: timing.Options, bits: Size) -> timing.Report {
   })
 }
 
+fn time_factoring(options: timing.Options, bits: Size) -> timing.Report {
+  pairs = random_pairs(bits)
+  timing.run(options, (edit bench) => {
+    bench.time("factors, {bits} bits", pairs, ((a, _)) => a.factors())
+    bench.time("is_irreducible, {bits} bits", pairs, ((a, _)) => a.is_irreducible())
+  })
+}
+
 fn time_field(options: timing.Options, exponents: [Size]) -> timing.Report {
   modulus = Poly.from_exponents(exponents)
   folding = Field(modulus, :fold)
@@ -52,6 +60,8 @@ fn main() {
   for bits in [64, 256, 1000, 10_000, 100_000, 1_000_000] {
     cases.append(time_arithmetic(options, bits).cases)
   }
+
+  for bits in [64, 1000, 10_000] { cases.append(time_factoring(options, bits).cases) }
 
   moduli: List<List<Size>> = [
     [8, 4, 3, 1, 0],

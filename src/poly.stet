@@ -1,6 +1,8 @@
 // The polynomial type and its arithmetic.
 
-part division, euclid, irreducible, notation
+part division, euclid, factoring, irreducible, notation
+
+import random
 
 import ./barrett
 import ./modulus { Modulus }

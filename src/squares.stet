@@ -23,3 +23,22 @@ inline fn spread(word: u64) -> u64 {
   bits = (bits | (bits <<% 2)) & 0x3333_3333_3333_3333
   (bits | (bits <<% 1)) & 0x5555_5555_5555_5555
 }
+
+// Undoes `square`. The input's odd bits have to be zero.
+pub fn square_root(packed: [u64]) -> List<u64> {
+  var out = List.filled(packed.size.ceil_div(2), u64(0))
+  for at, word in packed { out[at / 2] |= gather(word) << (32 * (at % 2)) }
+  out
+}
+
+// Moves the bits in the even places to the low 32.
+inline fn gather(word: u64) -> u64 {
+  claim result <= 0xffff_ffff and spread(result) == (word & 0x5555_5555_5555_5555) by bits
+
+  var bits = word & 0x5555_5555_5555_5555
+  bits = (bits | (bits >> 1)) & 0x3333_3333_3333_3333
+  bits = (bits | (bits >> 2)) & 0x0f0f_0f0f_0f0f_0f0f
+  bits = (bits | (bits >> 4)) & 0x00ff_00ff_00ff_00ff
+  bits = (bits | (bits >> 8)) & 0x0000_ffff_0000_ffff
+  (bits | (bits >> 16)) & 0xffff_ffff
+}

@@ -1,0 +1,154 @@
+// Factoring, in three stages: by multiplicity, then by degree, and then by Cantor and Zassenhaus's
+// method for factors of one degree.
+
+part of poly
+
+pub data Factor { poly: Poly, multiplicity: Size }
+pub data ZeroHasNoFactors {}
+
+ZeroHasNoFactors is Shown {
+  fn text(self) -> Text { "the zero polynomial can't be factored" }
+}
+
+// The irreducible factors, each listed once, in the order of their bits read as numbers. One has
+// no factors.
+pub fn Poly.factors(self) -> List<Factor> fails ZeroHasNoFactors {
+  claim fails == @is_zero()
+  claim if succeeds { Poly.from_factors(result) == self }
+
+  if @is_zero() { fail ZeroHasNoFactors {} }
+
+  var factors = multiplicities(self).map((poly, multiplicity) => Factor { poly, multiplicity })
+  factors.sort_by(factor => (factor.poly.degree(), factor.poly.packed.reversed()))
+  if Poly.from_factors(factors) != self { panic("the factors don't multiply back to the input") }
+  factors
+}
+
+// Multiplies the factors, each as many times as its multiplicity says.
+pub fn Poly.from_factors(factors: [Factor]) -> Poly {
+  decreases factors.size
+
+  if factors.is_empty() { return Poly.one() }
+  if factors.size == 1 { return factors[0].expanded() }
+
+  // Halves keep the products balanced, which is where Karatsuba's method pays.
+  half = factors.size / 2
+  Poly.from_factors(factors[..half]).times(Poly.from_factors(factors[half..]))
+}
+
+fn Factor.expanded(self) -> Poly {
+  var total = Poly.one()
+  for place in reverse 0..@multiplicity.bit_width() {
+    total = total.squared()
+    if ((@multiplicity >> place) & 1) == 1 { total = total.times(@poly) }
+  }
+
+  total
+}
+
+// A square's derivative is zero here, so what a polynomial shares with its derivative is its
+// largest square divisor. The rest has each factor of odd multiplicity once. So each pass finds one
+// bit of every multiplicity.
+fn multiplicities(take rest: Poly) -> Map<Poly, Size> {
+  var found = Map<Poly, Size>(), place_value = 1
+  while rest.degree() > 0 {
+    square = rest.gcd(rest.derivative())
+    for factor in split_squarefree(divide(rest, square).quotient) {
+      found.get_or_insert(factor, 0) += place_value
+    }
+
+    rest = Poly.from_words(squares.square_root(square.packed))
+    place_value *= 2
+  }
+
+  found
+}
+
+// Each odd power drops by one, and the even ones vanish.
+fn Poly.derivative(self) -> Poly {
+  Poly.from_words(@packed.map(word => (word >> 1) & 0x5555_5555_5555_5555))
+}
+
+// One greatest common divisor costs as much as several degrees do, so this many share one.
+const max_batch_size = 64
+
+// Factors a polynomial that has no repeated factor. Once the factors of lower degree are gone, what
+// it shares with x^(2^d) + x is the product of its factors of degree d.
+fn split_squarefree(take rest: Poly) -> List<Poly> {
+  var found = List<Poly>(), ring = Modulus(rest), power = Poly.x(), degree = 0
+  while degree < rest.degree() / 2 {
+    // The first batches are short, since they're the likeliest to find something.
+    size = min((degree + 1).clamp(4, max_batch_size), rest.degree() / 2 - degree)
+    var probes = List<Poly>(), suspects = Poly.one()
+    for _ in 0..size {
+      power = ring.square(power)
+      probe = power.plus(Poly.x())
+      suspects = ring.multiply(suspects, probe)
+      probes.push(probe)
+    }
+
+    shared = rest.gcd(suspects)
+    if not shared.is_one() {
+      rest = divide(rest, shared).quotient
+      split_batch(shared, probes, degree + 1, edit found)
+
+      // Any multiple of `rest` will do as the modulus, and one that folds is worth some length.
+      if ring.reduction() is :barrett or 3 * rest.degree() < ring.poly.degree() {
+        ring = Modulus(rest)
+        power = ring.reduce(power)
+      }
+    }
+
+    degree += size
+  }
+
+  // What's left has no factor of up to half its degree.
+  if not rest.is_one() { found.push(rest) }
+  found
+}
+
+// Factors what a batch found. Probe i is x^(2^d) + x for the degree d = `first_degree` + i.
+fn split_batch(take rest: Poly, probes: [Poly], first_degree: Size, edit found: List<Poly>) {
+  for at, probe in probes {
+    degree = first_degree + at
+    if rest.degree() < 2 * degree { break }
+
+    shared = rest.gcd(probe)
+    if not shared.is_one() {
+      rest = divide(rest, shared).quotient
+      split_equal_degree(shared, degree, edit found)
+    }
+  }
+
+  if not rest.is_one() { found.push(rest) }
+}
+
+// Factors a product of different irreducible polynomials that all have this degree. The trace of a
+// random polynomial is 0 modulo about half of them, and 1 modulo the others.
+fn split_equal_degree(take whole: Poly, degree: Size, edit found: List<Poly>) {
+  // The seed only affects how long this takes, and a fixed one needs no port.
+  var rng = random.new(0), waiting: List<Poly> = [whole]
+  while waiting.pop() is some(piece) {
+    if piece.degree() == degree {
+      found.push(piece)
+      continue
+    }
+
+    ring = Modulus(piece)
+    var shared = Poly.one()
+    while shared.is_one() or shared == piece {
+      guess = ring.reduce(Poly.from_words(piece.packed.map(_ => rng.next())))
+      shared = piece.gcd(trace_of(guess, degree, ring))
+    }
+
+    waiting.push(divide(piece, shared).quotient)
+    waiting.push(shared)
+  }
+}
+
+// a + a^2 + a^4 + ..., with this many terms.
+fn trace_of(a: Poly, terms: Size, ring: Modulus) -> Poly {
+  var total = copy a
+  for _ in 1..terms { total = ring.square(total).plus(a) }
+  total
+}

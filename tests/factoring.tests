@@ -1,0 +1,66 @@
+import ./plain { Bits, bits_of }
+import ./samples { Sample, mirror, published_moduli }
+
+import carryless { Factor, Poly, ZeroHasNoFactors }
+
+fn factor(word: u64, multiplicity: Size = 1) -> Factor {
+  Factor { poly: Poly.from_word(word), multiplicity }
+}
+
+fn multiplied_by_hand(factors: [Factor]) -> Bits {
+  var total: Bits = [true]
+  for Factor { poly, multiplicity } in factors {
+    for _ in 0..multiplicity { total = plain.product(total, bits_of(poly)) }
+  }
+
+  total
+}
+
+fn is_strictly_rising(factors: [Factor]) -> Bool {
+  keys = factors.map(found => (found.poly.degree(), found.poly.hex()))
+  every i in 1..keys.size { keys[i - 1] < keys[i] }
+}
+
+test "zero can't be factored, and one has no factors" {
+  expect Poly.zero().factors() fails ZeroHasNoFactors {}
+  expect Poly.one().factors().is_empty()
+}
+
+test "x^23 + 1 has the generators of the Golay code" {
+  expect Poly.from_exponents([23, 0]).factors() == [factor(0b11), factor(0xae3), factor(0xc75)]
+}
+
+test "every short polynomial splits into factors that trial division can't split" {
+  for word in 1..1024 {
+    poly = Poly.from_word(u64(word))
+    factors = poly.factors()
+    expect multiplied_by_hand(factors) == bits_of(poly) and is_strictly_rising(factors)
+    expect factors.all(found => plain.is_irreducible(bits_of(found.poly)))
+  }
+}
+
+test "the factors are irreducible, and multiply back bit for bit" (a: Sample, repeated: u16) {
+  poly = a.poly().times(Poly.from_word(repeated).squared())
+  if poly.is_zero() { return }
+
+  factors = poly.factors()
+  expect multiplied_by_hand(factors) == bits_of(poly) and is_strictly_rising(factors)
+  expect factors.all(found => found.multiplicity >= 1 and found.poly.is_irreducible())
+}
+
+test "multiplicities are recovered" (a: u8, b: u8, c: u8) {
+  factors = [factor(0b10, a), factor(0b11, b), factor(0b1011, c)]
+  expect Poly.from_factors(factors).factors() == factors.filter(given => given.multiplicity > 0)
+}
+
+test "x^1024 + x has all the irreducible polynomials whose degrees divide 10" {
+  degrees = Poly.from_exponents([1024, 1]).factors().map(found => found.poly.degree())
+  expect degrees == [1].repeat(2) + [2] + [5].repeat(6) + [10].repeat(99)
+}
+
+test "long factors of equal degree are told apart" {
+  moduli = published_moduli()
+  polys = [moduli[1], mirror(moduli[1]), moduli[2], mirror(moduli[2]), moduli[3]]
+  factors = polys.map(poly => Factor { poly, multiplicity: 1 })
+  expect Poly.from_factors(factors).factors() == factors
+}
