@@ -3,6 +3,7 @@
 import ./barrett
 import ./fold
 import ./poly { Poly }
+import ./product
 
 // How a product is reduced. Both give the same answers for any modulus, and only differ in speed.
 // - `fold` takes a few shifts for each bit that's set in the modulus.
@@ -50,5 +51,29 @@ pub fn Modulus.reduce(self, take value: Poly) -> Poly {
   }
 }
 
-pub fn Modulus.multiply(self, a: Poly, b: Poly) -> Poly { @reduce(a.times(b)) }
-pub fn Modulus.square(self, a: Poly) -> Poly { @reduce(a.squared()) }
+pub fn Modulus.multiply(self, a: Poly, b: Poly) -> Poly {
+  if @fits_in_word(a) and @fits_in_word(b) { return @multiply_words(a.low_word(), b.low_word()) }
+  @reduce(a.times(b))
+}
+
+pub fn Modulus.square(self, a: Poly) -> Poly {
+  if @fits_in_word(a) { return @multiply_words(a.low_word(), a.low_word()) }
+  @reduce(a.squared())
+}
+
+// Whether `a` is already a remainder, and every remainder fits in a word.
+fn Modulus.fits_in_word(self, a: Poly) -> Bool {
+  1 <= @poly.degree() <= 64 and a.degree() < @poly.degree()
+}
+
+// Small fields are the common ones in repair codes, and lists would take most of their time.
+fn Modulus.multiply_words(self, a: u64, b: u64) -> Poly {
+  padding = 64 - @poly.degree()
+  (low, high) = product.multiply_words(a << padding, b)
+  remainder = match @reducer {
+    :fold(folder) => folder.word_remainder(low, high)
+    :barrett(divisor) => divisor.word_remainder(low, high)
+  }
+
+  Poly.from_word(remainder >> padding)
+}

@@ -35,3 +35,17 @@ test "a modulus is folded if few of its bits are set" {
   expect Modulus(Poly.from_exponents([64, 63, 62, 61, 0])).reduction() == :fold
   expect Modulus(sample(each(64, 256, 10_000), 1)).reduction() == :barrett
 }
+
+test "products in registers are the ones worked out by hand" (seed: u32, texture: Texture) {
+  for degree in 0..=65 {
+    poly = sample(degree + 1, seed, texture)
+    a = sample(degree, Int(seed) + 1)
+    b = sample(degree, Int(seed) + 2).shifted_down(seed % 3)
+    (_, expected) = plain.divide(plain.product(bits_of(a), bits_of(b)), bits_of(poly))
+    for reduction in Reduction.all {
+      ring = Modulus(poly, reduction)
+      expect bits_of(ring.multiply(a, b)) == expected
+      expect ring.square(a) == ring.reduce(a.squared())
+    }
+  }
+}

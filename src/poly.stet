@@ -22,7 +22,9 @@ pub fn Poly.one() -> Poly { Poly { packed: [1] } }
 pub fn Poly.x() -> Poly { Poly { packed: [2] } }
 
 // `Poly.from_word(0b1011)` is x^3 + x + 1.
-pub fn Poly.from_word(word: u64) -> Poly { Poly.from_words([word]) }
+pub fn Poly.from_word(word: u64) -> Poly {
+  if word == 0 { Poly.zero() } else { Poly { packed: [word] } }
+}
 
 // Takes 64 coefficients from each word, with the lowest word first.
 pub fn Poly.from_words(take packed: List<u64>) -> Poly {
@@ -40,6 +42,11 @@ pub fn Poly.from_exponents(exponents: [Size]) -> Poly {
 
 // The coefficients, with the lowest word first and no zero words at the top.
 pub fn Poly.words(self) -> [u64] { @packed }
+
+// The coefficients of x^0 to x^63.
+pub fn Poly.low_word(self) -> u64 {
+  if @is_zero() { 0 } else { @packed[0] }
+}
 
 internal fn Poly.into_words(take self) -> List<u64> { take @packed }
 

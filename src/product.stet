@@ -21,6 +21,13 @@ pub fn multiply(a: [u64], b: [u64]) -> List<u64> {
   out
 }
 
+// Returns the low and high words of the product.
+pub inline fn multiply_words(a: u64, b: u64) -> (u64, u64) {
+  var out = [u64(0); 2]
+  add_word_product(edit out, [a], b)
+  (out[0], out[1])
+}
+
 // The size of a factor's low half, which is rounded up so that its strips are full.
 fn split_point(size: Size) -> Size { size.ceil_div(2).round_up(max_strip_words) }
 
@@ -140,7 +147,7 @@ simd fn add_strip_product<lanes>(edit out: [u64], long: [u64], strip: [u64]) {
 }
 
 // The same method for a strip of one word, which is quicker without vectors.
-fn add_word_product(edit out: [u64], long: [u64], factor: u64) {
+inline fn add_word_product(edit out: [u64], long: [u64], factor: u64) {
   require out.size == long.size + 1
 
   var multiples = [u64(0); 16]

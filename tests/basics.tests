@@ -16,6 +16,7 @@ test "a polynomial describes its bits" (a: Sample, exponent: u16) {
   expect poly.weight() == bits.count(bit => bit)
   expect poly.is_zero() == bits.is_empty() and poly.is_one() == (bits == [true])
   expect poly.bit(exponent) == (exponent < bits.size and bits[exponent])
+  expect Poly.from_word(poly.low_word()) == poly.low_bits(64)
   expect poly.exponents().reversed().is_sorted()
   expect Poly.from_exponents(poly.exponents()) == poly
 }
