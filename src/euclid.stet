@@ -58,6 +58,7 @@ fn advance(edit remainders: Pair, edit cofactors: [Pair], goal: Size, leap_from:
 
     distance = min(degree - goal, degree / 3)
     if degree - distance < remainders.lower.degree() <= remainders.upper.degree() {
+      // allow(may-not-terminate): a leap recurses on at most two thirds of the degree.
       leap(edit remainders, edit cofactors, distance, leap_from)
     } else {
       step_by_division(edit remainders, edit cofactors)

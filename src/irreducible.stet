@@ -17,17 +17,16 @@ pub fn Poly.is_irreducible(self) -> Bool {
   // Rabin's test: it has to divide x^(2^degree) + x, and share nothing with x^(2^i) + x for any
   // smaller i that divides the degree.
   ring = Modulus(self)
-  x = Poly.x()
   var power = Poly.x(), suspects = Poly.one()
   for i in 1..degree {
     power = ring.square(power)
     if i <= last_sieve_degree or degree % i == 0 {
-      suspects = ring.multiply(suspects, power.plus(x))
+      suspects = ring.multiply(suspects, Poly.x().plus(power))
     }
 
     is_sieve_due = i == first_sieve_degree or i == last_sieve_degree
     if is_sieve_due and not @gcd(suspects).is_one() { return false }
   }
 
-  ring.square(power) == x and @gcd(suspects).is_one()
+  ring.square(power) == Poly.x() and @gcd(suspects).is_one()
 }
