@@ -1,0 +1,95 @@
+// Runs long polynomials through optimized code, which uses the processor's real vector
+// instructions.
+
+import random
+
+import carryless { Division, Field, Poly, Reduction }
+
+fn ensure(holds: Bool, what: Str) {
+  if not holds { panic("wrong: {what}") }
+}
+
+fn random_poly(edit rng: random.Rng, word_count: Size) -> Poly {
+  Poly.from_words(List.filled_by(word_count, _ => rng.next()))
+}
+
+// Multiplies by x modulo x^64 + x^4 + x^3 + x + 1.
+fn times_x(word: u64) -> u64 {
+  (word <<% 1) ^ if (word >> 63) == 1 { 0x1b } else { 0 }
+}
+
+// The remainder of `poly` times `scale` by that modulus, a bit at a time. Comparing these is like
+// casting out nines, and uses none of the package's arithmetic.
+fn residue(poly: Poly, scale: u64 = 1) -> u64 {
+  var total: u64 = 0
+  for word in reverse poly.words() {
+    for place in reverse 0..64 {
+      total = times_x(total) ^ if ((word >> place) & 1) == 1 { scale } else { 0 }
+    }
+  }
+
+  total
+}
+
+fn check_every_small_product(edit rng: random.Rng) {
+  for long in 0..=100 {
+    for short in 0..=long {
+      a = random_poly(edit rng, long)
+      b = random_poly(edit rng, short)
+      ensure(residue(a.times(b)) == residue(a, residue(b)), "{long} words times {short}")
+    }
+  }
+}
+
+fn check_a_million_bits(edit rng: random.Rng) {
+  a = random_poly(edit rng, 16_384)
+  b = random_poly(edit rng, 15_625)
+  remainder = random_poly(edit rng, 15_000)
+  product = a.times(b)
+  ensure(residue(product) == residue(a, residue(b)), "the product")
+  ensure(residue(a.squared()) == residue(a, residue(a)), "the square")
+  ensure(product.plus(remainder).divided_by(b) == Division { quotient: a, remainder }, "division")
+
+  shared = random_poly(edit rng, 1000)
+  left = a.times(shared)
+  right = b.times(shared)
+  bezout = left.extended_gcd(right)
+  ensure(left.divided_by(bezout.gcd).remainder.is_zero(), "the gcd divides the first")
+  ensure(right.divided_by(bezout.gcd).remainder.is_zero(), "the gcd divides the second")
+  ensure(bezout.first.times(left).plus(bezout.second.times(right)) == bezout.gcd, "the cofactors")
+}
+
+fn check_factoring(edit rng: random.Rng) {
+  // These are the irreducible polynomials of degrees 1, 2, 4, 8 and 16, apart from x.
+  cyclic = Poly.from_exponents([65_535, 0]).factors()
+  ensure(cyclic.size == 1 + 1 + 3 + 30 + 4080, "the number of factors of x^65535 + 1")
+
+  for factors in [cyclic, random_poly(edit rng, 157).factors()] {
+    ensure(factors.all(factor => factor.poly.is_irreducible()), "the factors are irreducible")
+  }
+
+  repeated = Poly.from_exponents([1 << 20, 0]).shifted_up(999_999).factors()
+  ensure(repeated.map(factor => factor.multiplicity) == [999_999, 1 << 20], "high multiplicities")
+}
+
+fn check_a_large_field(edit rng: random.Rng) {
+  ensure(not Poly.from_exponents([19_937, 882, 0]).is_irreducible(), "a reducible trinomial")
+
+  modulus = Poly.from_exponents([19_937, 881, 0])
+  a = random_poly(edit rng, 311)
+  b = random_poly(edit rng, 311)
+  for reduction in Reduction.all {
+    field = Field(modulus, reduction)
+    product = field.multiply(a, b)
+    ensure(product == a.times(b).divided_by(modulus).remainder, "a product by {reduction}")
+    ensure(field.divide(product, b) == a, "an inverse by {reduction}")
+  }
+}
+
+fn main() {
+  var rng = random.new(1)
+  check_every_small_product(edit rng)
+  check_a_million_bits(edit rng)
+  check_factoring(edit rng)
+  check_a_large_field(edit rng)
+}
