@@ -12,3 +12,13 @@
 4. Both reduction methods give me identical answers.
 5. Products, squares, quotients and remainders are what I'd get by hand, at any length.
 6. A greatest common divisor divides both of my inputs, and nothing larger does.
+
+## Other rules
+- Zero and one aren't irreducible. One has no factors. x and x + 1 each give a field of two elements.
+- Each factor is listed once with its multiplicity, in the order of the factors' bits read as numbers.
+- The greatest common divisor of p and zero is p, even if p is zero.
+- A field takes an argument of any length as its remainder, so a multiple of the modulus has no inverse.
+- In a field, anything to the power 0 is one, including zero.
+- An exponent that's given twice to `from_exponents` cancels out.
+- Words come lowest first. Bytes and hexadecimal digits come highest first, and leading zeros aren't kept.
+- `from_hex` takes either case and an optional `0x`, and returns none for anything else, even a space.
