@@ -24,7 +24,18 @@ test "strips of every width keep the top bits of their words" {
 
 // The sizes are in words, and take each way of splitting: even, odd, and with a factor too short.
 test "split products are the ones worked out by hand" {
-  (a, b) = each((13, 13), (17, 17), (18, 32), (32, 32), (33, 17), (33, 25), (48, 24), (70, 17))
+  (a, b) = each(
+    (13, 13),
+    (17, 17),
+    (18, 32),
+    (32, 32),
+    (33, 17),
+    (33, 25),
+    (48, 24),
+    (70, 17),
+    (41, 41),
+    (70, 33),
+  )
   expect is_plain_product(sample(64 * a, 1), sample(64 * b - 1, 2))
 }
 

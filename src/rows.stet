@@ -1,0 +1,99 @@
+// Rows of eight words, which a `simd fn` keeps in vector registers. Each function here becomes an
+// instruction or two, once it's inlined with its counts known.
+
+pub type Row = [u64; 8]
+pub type RowBytes = [u8; 64]
+pub type BitIndex = Int where 0 <= it < 64
+pub type LaneCount = Int where 0 <= it <= 8
+
+pub inline fn zero() -> Row { [0; 8] }
+
+pub inline fn filled_by(word_at: fn(Int) -> u64) -> Row {
+  var row = zero()
+  for lane in 0..8 { row[lane] = word_at(lane) }
+  row
+}
+
+pub inline fn load(words: [u64], at: Int) -> Row {
+  source = words[at..at + 8]
+  filled_by(lane => source[lane])
+}
+
+// Reads zeros past the end of `words`.
+pub inline fn load_padded(words: [u64], at: Size) -> Row {
+  if at + 8 <= words.size { return load(words, at) }
+
+  // Putting the words in their lanes through memory would stall the load that follows.
+  var row = zero()
+  for i in reverse at..words.size { row = lanes_up(row, filled_by(_ => words[i]), 1) }
+  row
+}
+
+pub inline fn store(edit words: [u64], at: Int, row: Row) {
+  edit target = words[at..at + 8]
+  for lane in 0..8 { target[lane] = row[lane] }
+}
+
+pub inline fn add_to(edit words: [u64], at: Int, row: Row) {
+  store(edit words, at, sum(load(words, at), row))
+}
+
+pub inline fn sum(a: Row, b: Row) -> Row { filled_by(lane => a[lane] ^ b[lane]) }
+
+// Moves the words up, and fills the gap from the top of `below`.
+pub inline fn lanes_up(row: Row, below: Row, count: LaneCount) -> Row {
+  filled_by(lane => if lane < count { below[lane + 8 - count] } else { row[lane - count] })
+}
+
+// Moves the words down, and fills the gap from the bottom of `above`.
+pub inline fn lanes_down(row: Row, above: Row, count: LaneCount) -> Row {
+  lanes_up(above, row, 8 - count)
+}
+
+// Shifts each word up, and fills its gap from the top of the same lane of `below`.
+pub inline fn bits_up(row: Row, below: Row, count: BitIndex) -> Row {
+  filled_by(lane => joined_up(row[lane], below[lane], count))
+}
+
+pub inline fn joined_up(word: u64, below: u64, count: BitIndex) -> u64 {
+  if count == 0 { word } else { (word <<% count) | (below >> (64 - count)) }
+}
+
+pub inline fn to_bytes(row: Row) -> RowBytes {
+  var bytes = [u8(0); 64]
+  for at in 0..64 { bytes[at] = u8.wrap(row[at / 8] >> (8 * (at % 8))) }
+  bytes
+}
+
+pub inline fn from_bytes(byte_at: fn(Int) -> u8) -> Row {
+  var bytes = [u8(0); 64]
+  for at in 0..64 { bytes[at] = byte_at(at) }
+  filled_by(lane => bytes.load_le64(8 * lane))
+}
+
+pub type Window = u8 where it < 16
+
+// The low and the high four bits of each byte of a row.
+pub data Windows { even: [Window; 64], odd: [Window; 64] }
+
+pub inline fn windows_of(row: Row) -> Windows {
+  bytes = to_bytes(row)
+  var even: [Window; 64] = [0; 64], odd: [Window; 64] = [0; 64]
+  for at in 0..64 { even[at] = bytes[at] & 15 }
+  for at in 0..64 { odd[at] = bytes[at] >> 4 }
+  Windows { even, odd }
+}
+
+// Each even lane gets the sum of its pair of lanes in `even`, and each odd lane that in `odd`.
+pub inline fn sum_of_neighbors(even: Row, odd: Row) -> Row {
+  sum(
+    filled_by(lane => if lane % 2 == 0 { even[lane] } else { odd[lane - 1] }),
+    filled_by(lane => if lane % 2 == 0 { even[lane + 1] } else { odd[lane] }),
+  )
+}
+
+// Each pair of lanes gets the sum of all four pairs.
+pub inline fn sum_of_pairs(row: Row) -> Row {
+  halves = sum(row, filled_by(lane => row[lane ^ 4]))
+  sum(halves, filled_by(lane => halves[lane ^ 2]))
+}
