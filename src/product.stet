@@ -1,10 +1,8 @@
 // Carryless products of packed words.
 
+import ./spectrum { Spectrum }
 import ./windows
 import ./words
-
-// Up to this many words in the shorter factor, window tables beat splitting. Found by timing.
-const max_window_words = 32
 
 // Returns the product, which may have zero words at the top.
 pub fn multiply(a: [u64], b: [u64]) -> List<u64> {
@@ -17,9 +15,15 @@ pub fn multiply(a: [u64], b: [u64]) -> List<u64> {
     return [low, high]
   }
 
-  if short.size <= max_window_words { return windows.multiply(long, short) }
+  if is_short(long.size, short.size) { return windows.multiply(long, short) }
 
-  // Karatsuba's method: three products of half the size do the work of four.
+  size = a.size + b.size
+  if size <= spectrum.max_size {
+    return Spectrum(a, size).times(Spectrum(b, size)).into_words()
+  }
+
+  // That's too long for one transform. By Karatsuba's method, three products of half the size do
+  // the work of four.
   half = long.size.ceil_div(2).round_up(8)
   var out = List.filled(a.size + b.size, u64(0))
   if short.size <= half {
@@ -38,6 +42,9 @@ pub fn multiply(a: [u64], b: [u64]) -> List<u64> {
   words.add_shifted_up(edit out, middle, 64 * half)
   out
 }
+
+// Whether window tables alone are quicker than a transform. Found by timing.
+fn is_short(long: Size, short: Size) -> Bool { short <= 15 or long + short <= 48 }
 
 // Returns the low and high words of the product.
 pub simd fn multiply_words(a: u64, b: u64) -> (u64, u64) { windows.multiply_words(a, b) }

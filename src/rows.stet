@@ -45,6 +45,19 @@ pub inline fn lanes_up(row: Row, below: Row, count: LaneCount) -> Row {
   filled_by(lane => if lane < count { below[lane + 8 - count] } else { row[lane - count] })
 }
 
+// The same as `lanes_up`, for a count that's only known as the program runs.
+pub inline fn slide_up(row: Row, below: Row, count: LaneCount) -> Row {
+  pick(below, row, filled_by(lane => u64(lane) + u64(8 - count)))
+}
+
+// The low four bits of each lane of `indexes` pick one of the two rows' 16 words.
+pub inline fn pick(low: Row, high: Row, indexes: Row) -> Row {
+  var both = [u64(0); 16]
+  for lane in 0..8 { both[lane] = low[lane] }
+  for lane in 0..8 { both[8 + lane] = high[lane] }
+  filled_by(lane => both[Int(indexes[lane] & 15)])
+}
+
 // Moves the words down, and fills the gap from the bottom of `above`.
 pub inline fn lanes_down(row: Row, above: Row, count: LaneCount) -> Row {
   lanes_up(above, row, 8 - count)
@@ -96,4 +109,24 @@ pub inline fn sum_of_neighbors(even: Row, odd: Row) -> Row {
 pub inline fn sum_of_pairs(row: Row) -> Row {
   halves = sum(row, filled_by(lane => row[lane ^ 4]))
   sum(halves, filled_by(lane => halves[lane ^ 2]))
+}
+
+// The low six bits of each byte of `windows` pick a byte of the table.
+pub inline fn look_up(table: RowBytes, windows: Row) -> Row {
+  bytes = to_bytes(windows)
+  from_bytes(at => table[bytes[at] & 63])
+}
+
+// Four copies of a table make `look_up` read only the low four bits of each byte.
+pub inline fn repeated(table: [u8; 16]) -> RowBytes {
+  var copies = [u8(0); 64]
+  for at in 0..64 { copies[at] = table[at % 16] }
+  copies
+}
+
+// A linear map on bytes, as its values for the low four bits and for the high four.
+pub data ByteMap { even: [u8; 16], odd: [u8; 16] }
+
+pub inline fn ByteMap.apply(self, row: Row) -> Row {
+  sum(look_up(repeated(@even), row), look_up(repeated(@odd), filled_by(lane => row[lane] >> 4)))
 }

@@ -22,8 +22,8 @@ test "strips of every width keep the top bits of their words" {
   expect is_plain_product(sample(64 * each(1..=11), 1, texture), sample(64 * 11, 2, texture))
 }
 
-// The sizes are in words, and take each way of splitting: even, odd, and with a factor too short.
-test "split products are the ones worked out by hand" {
+// The sizes are in words, and are on each side of where a transform takes over.
+test "long products are the ones worked out by hand" {
   (a, b) = each(
     (13, 13),
     (17, 17),

@@ -41,6 +41,17 @@ fn check_every_small_product(edit rng: random.Rng) {
   }
 }
 
+// These take every level of the transform, and the splitting that longer factors need.
+fn check_long_products(edit rng: random.Rng) {
+  for bits in 8..=17 {
+    for _ in 0..4 {
+      a = random_poly(edit rng, rng.between(1 << (bits - 1), 1 << bits))
+      b = random_poly(edit rng, rng.between(1, 1 << bits))
+      ensure(residue(a.times(b)) == residue(a, residue(b)), "{a.degree()} times {b.degree()} bits")
+    }
+  }
+}
+
 fn check_a_million_bits(edit rng: random.Rng) {
   a = random_poly(edit rng, 16_384)
   b = random_poly(edit rng, 15_625)
@@ -89,6 +100,7 @@ fn check_a_large_field(edit rng: random.Rng) {
 fn main() {
   var rng = random.new(1)
   check_every_small_product(edit rng)
+  check_long_products(edit rng)
   check_a_million_bits(edit rng)
   check_factoring(edit rng)
   check_a_large_field(edit rng)
