@@ -2,7 +2,6 @@
 // reciprocal. Nothing carries, so the block is exact and never needs correcting.
 
 import ./poly { Poly }
-import ./product
 
 // The leading terms are left out of both polynomials, since they often take a word of their own.
 pub type Divisor {
@@ -27,7 +26,7 @@ pub fn Divisor.new(divisor: Poly, block_bits: Size) -> Divisor {
 
 // The quotient of x^(degree + bits) by the divisor, by Newton's method. If r is 1/d to some number
 // of places, then r * r * d is 1/d to twice as many.
-fn reciprocal(divisor: Poly, bits: Size) -> Poly {
+pub fn reciprocal(divisor: Poly, bits: Size) -> Poly {
   decreases bits
 
   if bits == 0 { return Poly.one() }
@@ -47,15 +46,6 @@ pub fn Divisor.divide(self, take dividend: Poly) -> (Poly, Poly) {
 
 pub fn Divisor.remainder(self, take dividend: Poly) -> Poly {
   @subtract_blocks(dividend, (_, _) => {})
-}
-
-// The remainder in registers, for a divisor of degree 1 to 64. The value and its remainder are
-// shifted up by 64 - degree, so that `high` holds just the bits that have to go.
-pub fn Divisor.word_remainder(self, low: u64, high: u64) -> u64 {
-  require 1 <= @degree <= 64, @block_bits == 64
-
-  quotient = high ^ product.multiply_words(high, @reciprocal_tail.low_word()).1
-  low ^ product.multiply_words(quotient, @tail.low_word() << (64 - @degree)).0
 }
 
 // Returns the remainder, and gives `found` each block of the quotient and its place, highest first.

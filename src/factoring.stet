@@ -19,7 +19,7 @@ pub fn Poly.factors(self) -> List<Factor> fails ZeroHasNoFactors {
   if @is_zero() { fail ZeroHasNoFactors {} }
 
   var factors = multiplicities(self).map((poly, multiplicity) => Factor { poly, multiplicity })
-  factors.sort_by(factor => (factor.poly.degree(), factor.poly.packed.reversed()))
+  factors.sort_by(factor => (factor.poly.degree(), factor.poly.words().reversed()))
   if Poly.from_factors(factors) != self { panic("the factors don't multiply back to the input") }
   factors
 }
@@ -57,7 +57,7 @@ fn multiplicities(take rest: Poly) -> Map<Poly, Size> {
       found.get_or_insert(factor, 0) += place_value
     }
 
-    rest = Poly.from_words(squares.square_root(square.packed))
+    rest = Poly.from_words(squares.square_root(square.words()))
     place_value *= 2
   }
 
@@ -66,7 +66,7 @@ fn multiplicities(take rest: Poly) -> Map<Poly, Size> {
 
 // Each odd power drops by one, and the even ones vanish.
 fn Poly.derivative(self) -> Poly {
-  Poly.from_words(@packed.map(word => (word >> 1) & 0x5555_5555_5555_5555))
+  Poly.from_words(@words().map(word => (word >> 1) & 0x5555_5555_5555_5555))
 }
 
 // One greatest common divisor costs as much as several degrees do, so this many share one.
@@ -137,7 +137,7 @@ fn split_equal_degree(take whole: Poly, degree: Size, edit found: List<Poly>) {
     ring = Modulus(piece)
     var shared = Poly.one()
     while shared.is_one() or shared == piece {
-      guess = ring.reduce(Poly.from_words(piece.packed.map(_ => rng.next())))
+      guess = ring.reduce(Poly.from_words(piece.words().map(_ => rng.next())))
       shared = piece.gcd(trace_of(guess, degree, ring))
     }
 

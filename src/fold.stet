@@ -48,25 +48,3 @@ pub fn Folder.remainder(self, take value: Poly) -> Poly {
 
   Poly.from_words(packed).low_bits(@degree)
 }
-
-// The same in registers, for a modulus of degree 1 to 64. The value and its remainder are shifted
-// up by 64 - degree, so that `high` holds just the bits that have to go. Those are at most
-// `degree`.
-pub fn Folder.word_remainder(self, low: u64, high: u64) -> u64 {
-  require 1 <= @degree <= 64
-
-  var quotient = high, scale = 1
-  while @gaps.first() is some(smallest) and smallest * scale < @degree {
-    before = quotient
-    for gap in @gaps {
-      if gap * scale >= @degree { break }
-      quotient ^= before >> (gap * scale)
-    }
-
-    scale *= 2
-  }
-
-  var remainder = low
-  for gap in @gaps { remainder ^= quotient <<% (64 - gap) }
-  remainder
-}

@@ -1,9 +1,9 @@
 // Arithmetic modulo any polynomial but zero, with a reduction method that suits it.
 
 import ./barrett
+import ./compact { Compact }
 import ./fold
 import ./poly { Poly }
-import ./product
 
 // How a product is reduced. Both give the same answers for any modulus, and only differ in speed.
 // - `fold` takes a few shifts for each bit that's set in the modulus.
@@ -12,20 +12,21 @@ pub type Reduction = fold | barrett
 
 type Reducer = fold(fold.Folder) | barrett(barrett.Divisor)
 
-pub type Modulus { pub readonly poly: Poly, reducer: Reducer }
+pub type Modulus { pub readonly poly: Poly, reducer: Reducer, compact: Compact? }
 
 // Chooses the quicker method, unless it's given one.
 pub fn Modulus.new(take poly: Poly, reduction: Reduction? = none) -> Modulus {
   require not poly.is_zero()
   claim result.poly == old poly
 
-  reducer: Reducer = match reduction else quicker_reduction(poly) {
+  method = reduction else quicker_reduction(poly)
+  reducer: Reducer = match method {
     :fold => :fold(fold.Folder(poly))
     // One block covers a product of two remainders.
     :barrett => :barrett(barrett.Divisor(poly, max(poly.degree().round_up(64), 64)))
   }
 
-  Modulus { poly, reducer }
+  Modulus { compact: Compact.of(poly, method), poly, reducer }
 }
 
 fn quicker_reduction(poly: Poly) -> Reduction {
@@ -51,29 +52,32 @@ pub fn Modulus.reduce(self, take value: Poly) -> Poly {
   }
 }
 
-pub fn Modulus.multiply(self, a: Poly, b: Poly) -> Poly {
-  if @fits_in_word(a) and @fits_in_word(b) { return @multiply_words(a.low_word(), b.low_word()) }
+pub inline fn Modulus.multiply(self, a: Poly, b: Poly) -> Poly {
+  if @compact is some(ring) {
+    if a.only_word() is some(left) and b.only_word() is some(right) and ring.is_word(left | right) {
+      return Poly.from_word(ring.multiply_words(left, right))
+    }
+
+    if ring.is_full(a.words()) and ring.is_full(b.words()) {
+      return ring.multiply_full(a.words(), b.words())
+    }
+  }
+
+  @multiply_any(a, b)
+}
+
+fn Modulus.multiply_any(self, a: Poly, b: Poly) -> Poly {
+  if @compact is some(ring) and max(a.degree(), b.degree()) < @poly.degree() {
+    return ring.multiply(a, b)
+  }
+
   @reduce(a.times(b))
 }
 
 pub fn Modulus.square(self, a: Poly) -> Poly {
-  if @fits_in_word(a) { return @multiply_words(a.low_word(), a.low_word()) }
-  @reduce(a.squared())
-}
-
-// Whether `a` is already a remainder, and every remainder fits in a word.
-fn Modulus.fits_in_word(self, a: Poly) -> Bool {
-  1 <= @poly.degree() <= 64 and a.degree() < @poly.degree()
-}
-
-// Small fields are the common ones in repair codes, and lists would take most of their time.
-fn Modulus.multiply_words(self, a: u64, b: u64) -> Poly {
-  padding = 64 - @poly.degree()
-  (low, high) = product.multiply_words(a << padding, b)
-  remainder = match @reducer {
-    :fold(folder) => folder.word_remainder(low, high)
-    :barrett(divisor) => divisor.word_remainder(low, high)
+  if @compact is some(ring) and a.degree() < @poly.degree() {
+    return if ring.is_full(a.words()) { ring.square_full(a.words()) } else { ring.square(a) }
   }
 
-  Poly.from_word(remainder >> padding)
+  @reduce(a.squared())
 }

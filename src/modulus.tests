@@ -49,3 +49,17 @@ test "products in registers are the ones worked out by hand" (seed: u32, texture
     }
   }
 }
+
+test "products in registers are right at every width, however full its top word is" {
+  degree = 64 * each(1..=10) - each(0, 5, 63)
+  taps: List<Size> = each([1], [7, 2, 1], [63, 62, 31])
+  poly = Poly.from_exponents([Size(degree), 0] + taps.filter(tap => tap < degree))
+  a = sample(degree, 1, each(Texture.dense, :all_ones))
+  b = sample(each(degree, degree / 2), 2, :all_ones)
+  product = plain.divide(plain.product(bits_of(a), bits_of(b)), bits_of(poly)).1
+  for reduction in Reduction.all {
+    ring = Modulus(poly, reduction)
+    expect bits_of(ring.multiply(a, b)) == product and bits_of(ring.multiply(b, a)) == product
+    expect ring.square(a) == ring.reduce(a.squared())
+  }
+}

@@ -35,21 +35,19 @@ pub fn Poly.from_hex(text: Str) -> Poly? {
 
 // Lowercase hexadecimal digits, with no prefix and no leading zeros. Zero is "0".
 pub fn Poly.hex(self) -> Text {
-  top = @packed.last() else return "0"
+  top = @words().last() else return "0"
   var text = top.hex(1)
-  for word in reverse @packed[..@packed.size - 1] { text.add(word.hex(16)) }
+  for word in reverse @words()[..@words().size - 1] { text.add(word.hex(16)) }
   text
 }
 
 // Reads a bit string in which the first byte's top bit is the highest coefficient.
 pub fn Poly.from_bytes(bytes: [u8]) -> Poly {
-  var packed = List.filled(bytes.size.ceil_div(8), u64(0))
-  for at, byte in bytes {
-    place = bytes.size - 1 - at
-    packed[place / 8] |= u64(byte) << (8 * (place % 8))
-  }
-
-  Poly.from_words(packed)
+  Poly.built(bytes.size.ceil_div(8), (edit packed) => {
+    whole = bytes.size / 8
+    for at in 0..whole { packed[at] = bytes.load_be64(bytes.size - 8 * at - 8) }
+    for byte in bytes[..bytes.size % 8] { packed[whole] = (packed[whole] << 8) | byte }
+  })
 }
 
 // The shortest bytes that `from_bytes` reads as this polynomial. Zero has none.
@@ -57,6 +55,6 @@ pub fn Poly.bytes(self) -> List<u8> {
   count = (@degree() + 1).ceil_div(8)
   List.filled_by(count, at => {
     place = count - 1 - at
-    u8.wrap(@packed[place / 8] >> (8 * (place % 8)))
+    u8.wrap(@words()[place / 8] >> (8 * (place % 8)))
   })
 }

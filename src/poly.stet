@@ -12,24 +12,37 @@ import ./words
 
 // A polynomial whose coefficients are bits. Bit i is the coefficient of x^i.
 //
-// The top word is never zero, so each polynomial has one form, and `==` compares polynomials.
-pub type Poly { packed: List<u64> } where packed.is_empty() or packed[packed.size - 1] != 0
+// Each polynomial has one form, so `==` compares polynomials.
+pub type Poly { store: Store }
+
+// Up to 256 bits need no allocation, which would take most of a small field's time.
+type Store = short(Short) | long(LongWords)
+data Short { size: ShortSize, padded: ShortWords } where size == used_size(padded)
+type ShortSize = Int where 0 <= it <= 4
+internal type ShortWords = [u64; 4]
+type LongWords = List<u64> where it.size > 4 and it[it.size - 1] != 0
 
 pub Poly is Equal
 
-pub fn Poly.zero() -> Poly { Poly { packed: [] } }
-pub fn Poly.one() -> Poly { Poly { packed: [1] } }
-pub fn Poly.x() -> Poly { Poly { packed: [2] } }
+pub fn Poly.zero() -> Poly { Poly.from_word(0) }
+pub fn Poly.one() -> Poly { Poly.from_word(1) }
+pub fn Poly.x() -> Poly { Poly.from_word(2) }
 
 // `Poly.from_word(0b1011)` is x^3 + x + 1.
-pub fn Poly.from_word(word: u64) -> Poly {
-  if word == 0 { Poly.zero() } else { Poly { packed: [word] } }
+pub fn Poly.from_word(word: u64) -> Poly { Poly.from_short([word, 0, 0, 0]) }
+
+internal inline fn Poly.from_short(padded: ShortWords) -> Poly {
+  Poly { store: :short(Short { size: used_size(padded), padded }) }
 }
 
 // Takes 64 coefficients from each word, with the lowest word first.
 pub fn Poly.from_words(take packed: List<u64>) -> Poly {
   words.trim(edit packed)
-  Poly { packed }
+  if packed.size > 4 { return Poly { store: :long(packed) } }
+
+  var short: ShortWords = [0; 4]
+  for at, word in packed { short[at] = word }
+  Poly.from_short(short)
 }
 
 // Adds up x^e for each exponent e, in any order. So an exponent that's given twice cancels out.
@@ -41,19 +54,43 @@ pub fn Poly.from_exponents(exponents: [Size]) -> Poly {
 }
 
 // The coefficients, with the lowest word first and no zero words at the top.
-pub fn Poly.words(self) -> [u64] { @packed }
+pub inline fn Poly.words(self) -> [u64] {
+  match @store {
+    :short(short) => short.padded[..short.size]
+    :long(packed) => packed
+  }
+}
+
+inline fn used_size(padded: ShortWords) -> ShortSize {
+  if padded[3] != 0 { return 4 }
+  if padded[2] != 0 { return 3 }
+  if padded[1] != 0 { 2 } else { Int(padded[0] != 0) }
+}
+
+// The polynomial as a word, if it fits in one.
+internal inline fn Poly.only_word(self) -> u64? {
+  if @store is :short(short) and short.size <= 1 { short.padded[0] } else { none }
+}
 
 // The coefficients of x^0 to x^63.
 pub fn Poly.low_word(self) -> u64 {
-  if @is_zero() { 0 } else { @packed[0] }
+  match @store {
+    :short(short) => short.padded[0]
+    :long(packed) => packed[0]
+  }
 }
 
-internal fn Poly.into_words(take self) -> List<u64> { take @packed }
+internal fn Poly.into_words(take self) -> List<u64> {
+  match take @store {
+    :short(short) => copy short.padded[..short.size]
+    :long(packed) => packed
+  }
+}
 
 // The exponents of the terms, highest first.
 pub fn Poly.exponents(self) -> List<Size> {
   var found = List<Size>()
-  for at, word in reverse @packed {
+  for at, word in reverse @words() {
     var left = word
     while left != 0 {
       bit = left.bit_width() - 1
@@ -66,25 +103,27 @@ pub fn Poly.exponents(self) -> List<Size> {
 }
 
 // The highest exponent, or -1 for zero.
-pub fn Poly.degree(self) -> Int {
-  top = @packed.last() else return -1
-  64 * @packed.size - 1 - top.leading_zeros()
-}
+pub fn Poly.degree(self) -> Int { words.degree(@words()) }
 
 // How many bits are set.
-pub fn Poly.weight(self) -> Int { @packed.sum(word => word.count_ones()) }
+pub fn Poly.weight(self) -> Int { @words().sum(word => word.count_ones()) }
 
-pub fn Poly.is_zero(self) -> Bool { @packed.is_empty() }
-pub fn Poly.is_one(self) -> Bool { @packed.size == 1 and @packed[0] == 1 }
+pub fn Poly.is_zero(self) -> Bool { @words().is_empty() }
+pub fn Poly.is_one(self) -> Bool { @words().size == 1 and @low_word() == 1 }
 
 // Whether x^exponent is one of the terms.
 pub fn Poly.bit(self, exponent: Size) -> Bool {
-  word = @packed.get(exponent / 64) else return false
+  word = @words().get(exponent / 64) else return false
   ((word >> (exponent % 64)) & 1) == 1
 }
 
 // The sum, which is also the difference.
 pub fn Poly.plus(take self, other: Poly) -> Poly {
+  if @store is :short(left) and other.store is :short(right) {
+    (a, b) = (left.padded, right.padded)
+    return Poly.from_short([a[0] ^ b[0], a[1] ^ b[1], a[2] ^ b[2], a[3] ^ b[3]])
+  }
+
   @add_shifted(other, 0)
   self
 }
@@ -92,9 +131,19 @@ pub fn Poly.plus(take self, other: Poly) -> Poly {
 // Adds `other` times x^shift, in place.
 pub fn Poly.add_shifted(edit self, other: Poly, shift: Size) {
   if other.is_zero() { return }
-  @packed.grow_to((other.degree() + shift) / 64 + 1, 0)
-  words.add_shifted_up(edit @packed, other.packed, shift)
-  words.trim(edit @packed)
+
+  size = (other.degree() + shift) / 64 + 1
+  if size <= 4 and @store is :short(short) {
+    var padded = copy short.padded
+    words.add_shifted_up(edit padded, other.words(), shift)
+    self = Poly.from_short(padded)
+    return
+  }
+
+  var packed = replace(edit self, Poly.zero()).into_words()
+  packed.grow_to(size, 0)
+  words.add_shifted_up(edit packed, other.words(), shift)
+  self = Poly.from_words(packed)
 }
 
 // The product with x^shift.
@@ -107,27 +156,49 @@ pub fn Poly.shifted_up(self, shift: Size) -> Poly {
 // The quotient by x^shift.
 pub fn Poly.shifted_down(self, shift: Size) -> Poly {
   if shift > @degree() { return Poly.zero() }
-  var packed = List.filled((@degree() - shift) / 64 + 1, u64(0))
-  words.add_shifted_down(edit packed, @packed, shift)
-  Poly { packed }
+  Poly.built((@degree() - shift) / 64 + 1, (edit packed) => {
+    words.add_shifted_down(edit packed, @words(), shift)
+  })
+}
+
+// Has `fill` edit this many zero words.
+internal inline fn Poly.built(size: Size, fill: fn(edit [u64])) -> Poly {
+  if size <= 4 {
+    var short: ShortWords = [0; 4]
+    fill(edit short[..size])
+    return Poly.from_short(short)
+  }
+
+  var packed = List.filled(size, u64(0))
+  fill(edit packed)
+  Poly.from_words(packed)
 }
 
 // The remainder by x^count.
 pub fn Poly.low_bits(take self, count: Size) -> Poly {
-  var packed = take @packed
-  last = count / 64
-  if last < packed.size {
-    packed.truncate(last + 1)
-    packed[last] &= (u64(1) << (count % 64)) - 1
+  if @store is :short(short) {
+    var padded = copy short.padded
+    words.clear_from(edit padded, count)
+    return Poly.from_short(padded)
   }
 
+  var packed = @into_words()
+  packed.truncate(count.ceil_div(64))
+  words.clear_from(edit packed, count)
   Poly.from_words(packed)
 }
 
 // The carryless product.
 pub fn Poly.times(self, other: Poly) -> Poly {
-  Poly.from_words(product.multiply(@packed, other.packed))
+  if @only_word() is some(a) and other.only_word() is some(b) {
+    (low, high) = product.multiply_words(a, b)
+    return Poly.from_short([low, high, 0, 0])
+  }
+
+  Poly.from_words(product.multiply(@words(), other.words()))
 }
 
 // The same as `times` by itself, but in linear time.
-pub fn Poly.squared(self) -> Poly { Poly.from_words(squares.square(@packed)) }
+pub fn Poly.squared(self) -> Poly {
+  Poly.built(2 * @words().size, (edit packed) => squares.square(@words(), edit packed))
+}

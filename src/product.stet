@@ -1,5 +1,6 @@
 // Carryless products of packed words.
 
+import ./columns
 import ./spectrum { Spectrum }
 import ./windows
 import ./words
@@ -10,11 +11,6 @@ pub fn multiply(a: [u64], b: [u64]) -> List<u64> {
 
   (long, short) = if a.size < b.size { (b, a) } else { (a, b) }
   if short.is_empty() { return [] }
-  if long.size == 1 {
-    (low, high) = multiply_words(a[0], b[0])
-    return [low, high]
-  }
-
   if is_short(long.size, short.size) { return windows.multiply(long, short) }
 
   size = a.size + b.size
@@ -47,7 +43,7 @@ pub fn multiply(a: [u64], b: [u64]) -> List<u64> {
 fn is_short(long: Size, short: Size) -> Bool { short <= 15 or long + short <= 48 }
 
 // Returns the low and high words of the product.
-pub simd fn multiply_words(a: u64, b: u64) -> (u64, u64) { windows.multiply_words(a, b) }
+pub simd fn multiply_words(a: u64, b: u64) -> (u64, u64) { columns.multiply_words(a, b) }
 
 fn sum_of_halves(whole: [u64], half: Size) -> List<u64> {
   require half <= whole.size <= 2 * half

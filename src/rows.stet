@@ -40,6 +40,8 @@ pub inline fn add_to(edit words: [u64], at: Int, row: Row) {
 
 pub inline fn sum(a: Row, b: Row) -> Row { filled_by(lane => a[lane] ^ b[lane]) }
 
+pub inline fn masked(row: Row, mask: Row) -> Row { filled_by(lane => row[lane] & mask[lane]) }
+
 // Moves the words up, and fills the gap from the top of `below`.
 pub inline fn lanes_up(row: Row, below: Row, count: LaneCount) -> Row {
   filled_by(lane => if lane < count { below[lane + 8 - count] } else { row[lane - count] })
@@ -66,6 +68,16 @@ pub inline fn lanes_down(row: Row, above: Row, count: LaneCount) -> Row {
 // Shifts each word up, and fills its gap from the top of the same lane of `below`.
 pub inline fn bits_up(row: Row, below: Row, count: BitIndex) -> Row {
   filled_by(lane => joined_up(row[lane], below[lane], count))
+}
+
+// A count for `shifted_up`, with 63 minus that count worked out ahead of time.
+pub data Shift { count: BitIndex, rest: BitIndex }
+
+pub inline fn Shift.new(count: BitIndex) -> Shift { Shift { count, rest: 63 - count } }
+
+// The same as `bits_up`, for a count that's only known as the program runs.
+pub inline fn shifted_up(row: Row, below: Row, shift: Shift) -> Row {
+  filled_by(lane => (row[lane] <<% shift.count) ^ ((below[lane] >> 1) >> shift.rest))
 }
 
 pub inline fn joined_up(word: u64, below: u64, count: BitIndex) -> u64 {
@@ -102,6 +114,22 @@ pub inline fn sum_of_neighbors(even: Row, odd: Row) -> Row {
   sum(
     filled_by(lane => if lane % 2 == 0 { even[lane] } else { odd[lane - 1] }),
     filled_by(lane => if lane % 2 == 0 { even[lane + 1] } else { odd[lane] }),
+  )
+}
+
+// Adds each pair of lanes to its neighbor. The low half has the sums from `low`.
+pub inline fn sum_of_neighbor_pairs(low: Row, high: Row) -> Row {
+  sum(
+    filled_by(lane => if lane < 4 {
+      low[lane / 2 * 4 + lane % 2]
+    } else {
+      high[lane / 2 * 4 + lane % 2 - 8]
+    }),
+    filled_by(lane => if lane < 4 {
+      low[lane / 2 * 4 + lane % 2 + 2]
+    } else {
+      high[lane / 2 * 4 + lane % 2 - 6]
+    }),
   )
 }
 

@@ -1,19 +1,17 @@
 // Squares of packed words. The cross terms of a square cancel in pairs, so squaring only moves bit
 // i to bit 2i.
 
-// Returns the square in twice as many words.
-pub simd fn square(packed: [u64]) -> List<u64> {
-  var out = List.filled(2 * packed.size, u64(0))
+pub simd fn square(packed: [u64], edit out: [u64]) {
+  require out.size == 2 * packed.size
+
   for at, word in packed {
     out[2 * at] = spread(word)
     out[2 * at + 1] = spread(word >> 32)
   }
-
-  out
 }
 
 // Moves the low 32 bits to the even places.
-inline fn spread(word: u64) -> u64 {
+pub inline fn spread(word: u64) -> u64 {
   claim every i in 0..32 { ((result >> (2 * i)) & 3) == ((word >> i) & 1) } by bits
 
   var bits = word & 0xffff_ffff

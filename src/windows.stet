@@ -1,6 +1,7 @@
 // Products through window tables. A table holds one factor's products with all 16 polynomials of
 // four bits, and the other factor is read through windows of four bits.
 
+import ./columns
 import ./rows { Row, sum }
 
 pub type Table = [Row; 16]
@@ -86,73 +87,13 @@ pub simd fn multiply(long: [u64], short: [u64]) -> List<u64> {
     }
   }
 
-  top = previous[7]
-  if (top >> 57) != 0 {
-    edit above = out[long.size..long.size + short.size]
-    for at, word in short { above[at] ^= lost_bits<8>(word, top) }
+  lost = columns.lost_bits[Int(previous[7] >> 57)]
+  if long.size % 8 == 0 {
+    for at in 0..short.size by 8 {
+      rows.add_to(edit out, long.size + at, lost.apply(rows.load_padded(short, at)))
+    }
   }
 
   out.truncate(long.size + short.size)
   out
-}
-
-// A table is no wider than its factor, so it loses what the factor's `top` word shifts out. Returns
-// what that would have added to the product with `word`, which is read `width` bits at a time.
-pub inline fn lost_bits<width>(word: u64, top: u64) -> u64 {
-  window_starts = u64.max_value() / ((u64(1) << width) - 1)
-  var lost: u64 = 0
-  for shift in 1..width {
-    shifters = window_starts * ((u64(1) << width) - (u64(1) << shift))
-    lost ^= ((word & shifters) >> shift) & mask_of_bit(top, 64 - shift)
-  }
-
-  lost
-}
-
-// All ones if the bit is set, and otherwise zero.
-inline fn mask_of_bit(word: u64, bit: rows.BitIndex) -> u64 { 0 -% ((word >> bit) & 1) }
-
-// Lane i of row b is all ones if bit b of i is set.
-const lanes_with_bit: [Row; 3] = [lanes_with(0), lanes_with(1), lanes_with(2)]
-
-fn lanes_with(bit: rows.BitIndex) -> Row { rows.filled_by(lane => mask_of_bit(u64(lane), bit)) }
-
-// One word's table fits in two registers, where a shuffle reads eight of its entries at once.
-pub type WordTable = [u64; 16]
-
-pub inline fn word_table(word: u64) -> WordTable {
-  copies = rows.filled_by(_ => word)
-  var low = rows.zero()
-  for bit in 0..3 {
-    for lane in 0..8 {
-      low[lane] ^= (copies[lane] <<% bit) & lanes_with_bit[bit][lane]
-    }
-  }
-
-  var table = [u64(0); 16]
-  for lane in 0..8 { table[lane] = low[lane] }
-  for lane in 0..8 { table[8 + lane] = low[lane] ^ (copies[lane] <<% 3) }
-  table
-}
-
-// The entries that the low four bits of each lane pick.
-pub inline fn look_up(table: WordTable, windows: Row) -> Row {
-  rows.filled_by(lane => table[Int(windows[lane] & 15)])
-}
-
-// Each lane takes a byte of `word`. The lanes of the two rows add up to the low and the high word
-// of the product, but for its lost bits.
-pub inline fn shares(table: WordTable, word: u64) -> (Row, Row) {
-  even = look_up(table, rows.filled_by(lane => word >> (8 * lane)))
-  odd = look_up(table, rows.filled_by(lane => word >> (8 * lane + 4)))
-  low = rows.filled_by(lane => (even[lane] <<% (8 * lane)) ^ (odd[lane] <<% (8 * lane + 4)))
-  high = rows.filled_by(lane => ((even[lane] >> 4) ^ odd[lane]) >> (60 - 8 * lane))
-  (low, high)
-}
-
-// Returns the low and high words of the product.
-pub inline fn multiply_words(a: u64, b: u64) -> (u64, u64) {
-  (low, high) = shares(word_table(b), a)
-  total = rows.sum_of_pairs(rows.sum_of_neighbors(low, high))
-  (total[0], total[1] ^ lost_bits<4>(a, b))
 }

@@ -43,6 +43,22 @@ type BitIndex = Int where 0 <= it < 64
 inline fn spill_up(word: u64, bits: BitIndex) -> u64 { (word >> 1) >> (63 - bits) }
 inline fn spill_down(word: u64, bits: BitIndex) -> u64 { (word <<% 1) <<% (63 - bits) }
 
+// Clears this bit and all that are above it.
+pub fn clear_from(edit words: [u64], bit: Size) {
+  for at in bit / 64..words.size {
+    words[at] &= if at == bit / 64 { (u64(1) << (bit % 64)) - 1 } else { 0 }
+  }
+}
+
+// The highest bit that's set, or -1 if none is.
+pub inline fn degree(words: [u64]) -> Int {
+  for at, word in reverse words {
+    if word != 0 { return 64 * at + 63 - word.leading_zeros() }
+  }
+
+  -1
+}
+
 // Removes the zero words at the top.
 pub fn trim(edit words: List<u64>) {
   claim words.is_empty() or words[words.size - 1] != 0

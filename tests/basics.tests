@@ -9,6 +9,13 @@ test "a polynomial is the same however it was built" {
   expect Poly.from_exponents([]) == Poly.zero() and Poly.from_word(0) == Poly.zero()
 }
 
+test "a polynomial that grows past four words and shrinks again is the same" {
+  short = Poly.from_exponents([each(0, 64, 255)])
+  long = Poly.from_exponents([each(256, 320)])
+  expect short.plus(long).plus(long) == short and long.plus(short).low_bits(256) == short
+  expect short.shifted_up(300).shifted_down(300) == short
+}
+
 test "a polynomial describes its bits" (a: Sample, exponent: u16) {
   poly = a.poly()
   bits = bits_of(poly)
