@@ -7,6 +7,10 @@ pub data Bezout { gcd: Poly, first: Poly, second: Poly }
 
 // The greatest common divisor. Everything divides zero, so the answer for p and zero is p.
 pub fn Poly.gcd(self, other: Poly) -> Poly {
+  if @only_word() is some(a) and other.only_word() is some(b) {
+    return Poly.from_word(rounds.word_gcd(a, b))
+  }
+
   var no_cofactors = List<Pair>()
   euclid(self, other, edit no_cofactors)
 }
@@ -54,7 +58,9 @@ const min_leap_degree = 4096
 fn advance(edit remainders: Pair, edit cofactors: [Pair], goal: Size, leap_from: Size) {
   while remainders.lower.degree() >= goal {
     degree = max(remainders.upper.degree(), remainders.lower.degree())
-    if degree < leap_from { return step_by_shifts(edit remainders, edit cofactors, goal) }
+    if degree < leap_from {
+      return advance_by_rounds(edit remainders, edit cofactors, goal, :remainders)
+    }
 
     distance = min(degree - goal, degree / 3)
     if degree - distance < remainders.lower.degree() <= remainders.upper.degree() {
@@ -104,16 +110,57 @@ fn step_by_division(edit remainders: Pair, edit cofactors: [Pair]) {
   }
 }
 
-// Takes steps until the lower remainder's degree is less than `goal`, a quotient's bit at a time.
-fn step_by_shifts(edit remainders: Pair, edit cofactors: [Pair], goal: Size) {
+// Takes steps until the lower remainder's degree is less than `goal`, in quadratic time.
+fn advance_by_rounds(edit remainders: Pair, edit cofactors: [Pair], goal: Size, wanted: Wanted) {
   while remainders.lower.degree() >= goal {
-    while remainders.upper.degree() >= remainders.lower.degree() {
-      shift = remainders.upper.degree() - remainders.lower.degree()
-      remainders.upper.add_shifted(remainders.lower, shift)
-      for edit column in cofactors { column.upper.add_shifted(column.lower, shift) }
+    degree = remainders.upper.degree()
+    if not (0 <= degree - remainders.lower.degree() <= rounds.max_reach) {
+      step_by_division(edit remainders, edit cofactors)
+      continue
     }
 
-    remainders.exchange()
-    for edit column in cofactors { column.exchange() }
+    cofactor_bits = cofactors.map(column => column.degree() + 1).max() else 0
+    column_size = (cofactor_bits + degree - goal).ceil_div(512)
+    var strips = List<Strip>(), cofactor_strips = List<Strip>()
+    push_strips(edit strips, remainders, degree / 512 + 1)
+    for column in cofactors { push_strips(edit cofactor_strips, column, column_size) }
+    degrees = rounds.Degrees { upper: degree, goal }
+    is_done = rounds.advance(
+      edit strips,
+      degrees,
+      wanted,
+      edit cofactor_strips,
+      cofactors.size,
+      cofactor_bits,
+    )
+    for i, edit column in cofactors { column = pair_of(cofactor_strips.chunk(i, column_size)) }
+    if is_done and wanted is :steps { return }
+    remainders = pair_of(strips)
   }
+}
+
+fn Pair.degree(self) -> Int { max(@upper.degree(), @lower.degree()) }
+
+simd fn push_strips(edit strips: List<Strip>, pair: Pair, count: Size) {
+  strips.reserve_exact(count)
+  for at in 0..8 * count by 8 {
+    strips.push(Strip {
+      upper: rows.load_padded(pair.upper.words(), at),
+      lower: rows.load_padded(pair.lower.words(), at),
+    })
+  }
+}
+
+fn pair_of(strips: [Strip]) -> Pair {
+  Pair {
+    upper: side_of(strips, strip => strip.upper),
+    lower: side_of(strips, strip => strip.lower),
+  }
+}
+
+inline fn side_of(strips: [Strip], side: fn(Strip) -> rows.Row) -> Poly {
+  used = (strips.find_last_where(strip => side(strip) != rows.zero()) else return Poly.zero()) + 1
+  Poly.built(8 * used, (edit packed) => {
+    for i in 0..used { rows.store(edit packed, 8 * i, side(strips[i])) }
+  })
 }

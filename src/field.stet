@@ -1,5 +1,6 @@
 // Binary fields.
 
+import ./inverses
 import ./modulus { Modulus, Reduction }
 import ./poly { DivisionByZero, Poly }
 
@@ -56,7 +57,7 @@ pub fn Field.inverse(self, a: Poly) -> Poly fails DivisionByZero {
   element = @reduce(a)
   if element.is_zero() { fail DivisionByZero {} }
 
-  inverse = element.cofactor(@ring.poly)
+  inverse = inverses.inverse(element, @ring.poly)
   if not @multiply(a, inverse).is_one() { panic("an element times its inverse isn't one") }
   inverse
 }

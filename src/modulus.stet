@@ -46,6 +46,7 @@ pub fn Modulus.reduction(self) -> Reduction {
 }
 
 pub fn Modulus.reduce(self, take value: Poly) -> Poly {
+  if value.degree() < @poly.degree() { return value }
   match @reducer {
     :fold(folder) => folder.remainder(value)
     :barrett(divisor) => divisor.remainder(value)

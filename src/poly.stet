@@ -7,6 +7,8 @@ import random
 import ./barrett
 import ./modulus { Modulus }
 import ./product
+import ./rounds { Strip, Wanted }
+import ./rows
 import ./squares
 import ./words
 

@@ -1,12 +1,31 @@
 import /tests/samples { Sample }
 
 // A small threshold makes short polynomials take all the paths that long ones do.
-test "leaps take exactly the steps that shifts do" (a: Sample, b: Sample, goal: u8, leap_from: u8) {
+test "leaps and rounds take exactly the steps that shifts do" (
+  a: Sample,
+  b: Sample,
+  goal: u8,
+  leap_from: u16,
+) {
   var leaped = Pair { upper: a.poly(), lower: b.poly() }, leaped_steps = identity()
-  advance(edit leaped, edit leaped_steps, goal, leap_from)
+  advance(edit leaped, edit leaped_steps, goal, leap_from % 600)
 
   var shifted = Pair { upper: a.poly(), lower: b.poly() }, shifted_steps = identity()
   step_by_shifts(edit shifted, edit shifted_steps, goal)
 
   expect leaped == shifted and leaped_steps == shifted_steps
+}
+
+// Takes steps until the lower remainder's degree is less than `goal`, a quotient's bit at a time.
+fn step_by_shifts(edit remainders: Pair, edit cofactors: [Pair], goal: Size) {
+  while remainders.lower.degree() >= goal {
+    while remainders.upper.degree() >= remainders.lower.degree() {
+      shift = remainders.upper.degree() - remainders.lower.degree()
+      remainders.upper.add_shifted(remainders.lower, shift)
+      for edit column in cofactors { column.upper.add_shifted(column.lower, shift) }
+    }
+
+    remainders.exchange()
+    for edit column in cofactors { column.exchange() }
+  }
 }

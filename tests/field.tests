@@ -83,6 +83,16 @@ test "both methods give the answers worked out by hand" (
   }
 }
 
+test "elements of every length have inverses" {
+  modulus = each(modulus_of(:one_word), modulus_of(:gcm), published_moduli()[6])
+  field = Field(modulus)
+  texture = each(samples.Texture.dense, :sparse)
+  for bits in 1..=modulus.degree() by modulus.degree() / 40 {
+    element = sample(bits, bits, texture)
+    expect is_inverse(element, field.inverse(element), modulus)
+  }
+}
+
 test "a power is a repeated product" (a: Sample, exponent: u8) {
   field = Field(modulus_of(:one_word))
   var total = Poly.one()

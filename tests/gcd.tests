@@ -33,3 +33,13 @@ test "a long greatest common divisor divides both, and is made from both" {
   expect bezout.first.times(a).plus(bezout.second.times(b)) == bezout.gcd
   expect b.gcd(a) == bezout.gcd
 }
+
+test "a greatest common divisor of two words is the one worked out by hand" (
+  a: u32,
+  b: u32,
+  shared: u32,
+) {
+  left = Poly.from_word(a).times(Poly.from_word(shared))
+  right = Poly.from_word(b).times(Poly.from_word(shared))
+  expect bits_of(left.gcd(right)) == plain.gcd(bits_of(left), bits_of(right))
+}

@@ -1,0 +1,65 @@
+// Inverses in fields of up to nine words, by Euclid's algorithm with no allocation.
+
+import ./columns
+import ./poly { Poly }
+import ./rounds { Degrees, Strip }
+import ./rows
+
+// The element has to be a nonzero remainder, and share no factor with the modulus.
+pub fn inverse(element: Poly, modulus: Poly) -> Poly {
+  degree = modulus.degree()
+  if degree <= 64 {
+    return Poly.from_word(word_inverse(element.low_word(), modulus.low_word(), degree))
+  }
+
+  if degree <= 64 * columns.max_width and packed_inverse(element, modulus) is some(found) {
+    return found
+  }
+
+  element.cofactor(modulus)
+}
+
+// As in `rounds.find_steps`, the remainders are shifted up to the top of their words, and each
+// one's cofactor is shifted up by one less than the other one's degree.
+simd fn word_inverse(element: u64, modulus: u64, degree: Int) -> u64 {
+  require 1 <= degree <= 64, element != 0
+
+  if element == 1 { return 1 }
+
+  // The first step is apart, since the modulus's leading term may not fit in a word.
+  var kept = element << element.leading_zeros(), kept_degree = element.bit_width() - 1
+  var rest = (modulus <<% (64 - degree)) ^ (kept <<% 1), rest_degree = degree - 1
+  var cofactor = u64(1) << (degree - 1), kept_cofactor = u64(1) << (degree - 1) >> 1
+  loop {
+    zeros = rest.leading_zeros()
+    fresh_degree = rest_degree - zeros
+    if fresh_degree <= 0 { return cofactor >> (kept_degree - 1) }
+
+    fresh = rest <<% zeros
+    shifted = kept_cofactor >> zeros
+    rest = fresh ^ kept
+    is_smaller = fresh_degree < kept_degree
+    kept = if is_smaller { fresh } else { kept }
+    kept_cofactor = if is_smaller { cofactor } else { shifted }
+    rest_degree = if is_smaller { kept_degree } else { fresh_degree }
+    kept_degree = if is_smaller { fresh_degree } else { kept_degree }
+    cofactor ^= shifted
+  }
+}
+
+// Keeps each cofactor in the words below its remainder, so that one pass updates both. Returns none
+// if it comes to a long quotient.
+fn packed_inverse(element: Poly, modulus: Poly) -> Poly? {
+  width = modulus.degree().ceil_div(64)
+  var strips = [Strip { upper: rows.zero(), lower: rows.zero() }; 3]
+  for i, word in modulus.words() { strips[(width + i) / 8].upper[(width + i) % 8] = word }
+  for i, word in element.words() { strips[(width + i) / 8].lower[(width + i) % 8] = word }
+  strips[0].lower[0] = 1
+
+  degrees = Degrees { upper: 64 * width + modulus.degree(), goal: 64 * width + 1 }
+  var no_cofactors = List<Strip>()
+  if not rounds.advance(edit strips, degrees, :remainders, edit no_cofactors, 0, 0) { return none }
+  Poly.built(width, (edit packed) => {
+    for i in 0..width { packed[i] = strips[i / 8].lower[i % 8] }
+  })
+}
