@@ -46,58 +46,123 @@ fn Pair.exchange(edit self) { swap(edit @upper, edit @lower) }
 // Returns the greatest common divisor, and leaves its cofactors in the upper half of each column.
 fn euclid(take a: Poly, take b: Poly, edit cofactors: [Pair]) -> Poly {
   var remainders = Pair { upper: a, lower: b }
-  advance(edit remainders, edit cofactors, 0, min_leap_degree)
+  advance(edit remainders, edit cofactors, 0, min_leap)
   remainders.upper
 }
 
-// Below this degree, shifts beat the products that a leap needs. Found by timing.
-const min_leap_degree = 4096
+// The distance of the shortest leap, which is found by rounds. Longer ones are this times a power
+// of two, so that their products just fit the sizes that a transform is quickest at. Found by
+// timing.
+const min_leap = 2048 - 16
 
-// Takes steps until the lower remainder's degree is less than `goal`. It only leaps while a
-// remainder's degree is at least `leap_from`.
-fn advance(edit remainders: Pair, edit cofactors: [Pair], goal: Size, leap_from: Size) {
+// Takes steps until the lower remainder's degree is less than `goal`.
+fn advance(edit remainders: Pair, edit cofactors: [Pair], goal: Size, shortest: Size) {
+  require shortest >= 1
+
   while remainders.lower.degree() >= goal {
-    degree = max(remainders.upper.degree(), remainders.lower.degree())
-    if degree < leap_from {
+    degree = remainders.degree()
+    room = min(degree - goal, degree / 4) / shortest
+    if room == 0 {
       return advance_by_rounds(edit remainders, edit cofactors, goal, :remainders)
     }
 
-    distance = min(degree - goal, degree / 3)
-    if degree - distance < remainders.lower.degree() <= remainders.upper.degree() {
-      // allow(may-not-terminate): a leap recurses on at most two thirds of the degree.
-      leap(edit remainders, edit cofactors, distance, leap_from)
+    target = degree - (shortest << (room.bit_width() - 1))
+    if remainders.can_leap_to(target) {
+      steps = leap(remainders, target, shortest)
+      apply_to_remainders(steps, edit remainders)
+      apply(steps, edit cofactors)
     } else {
       step_by_division(edit remainders, edit cofactors)
     }
   }
 }
 
-// Lowers the degree by more than `distance`, as in the half-GCD algorithm. The steps that do so
-// depend on only twice that many of the top bits. So they're found from those bits, collected in a
-// matrix, and applied to the rest all at once.
-fn leap(edit remainders: Pair, edit cofactors: [Pair], distance: Size, leap_from: Size) {
-  cut = remainders.upper.degree() - 2 * distance
-  var steps = identity()
+fn Pair.can_leap_to(self, goal: Int) -> Bool { goal <= @lower.degree() <= @upper.degree() }
+
+// The steps that take the lower remainder's degree below `goal`, by the half-GCD algorithm. They
+// depend on only twice as many of the top bits as the distance, so each half of them is found from
+// half of those.
+fn leap(remainders: Pair, goal: Size, shortest: Size) -> Matrix {
+  distance = remainders.upper.degree() - goal
+  cut = max(0, goal - distance)
+  top_goal = goal - cut
   var top = Pair {
     upper: remainders.upper.shifted_down(cut),
     lower: remainders.lower.shifted_down(cut),
   }
 
-  advance(edit top, edit steps, distance, leap_from)
+  var steps = identity()
+  if distance <= shortest + shortest / 2 {
+    advance_by_rounds(edit top, edit steps, top_goal, :steps)
+    return steps
+  }
 
-  rest = Pair { upper: remainders.upper.low_bits(cut), lower: remainders.lower.low_bits(cut) }
-  remainders = apply(steps, rest)
-  remainders.upper.add_shifted(top.upper, cut)
-  remainders.lower.add_shifted(top.lower, cut)
-  for edit column in cofactors { column = apply(steps, column) }
+  halfway = top_goal + distance - distance / 2
+  if top.can_leap_to(halfway) {
+    // allow(may-not-terminate): this goes half the distance.
+    steps = leap(top, halfway, shortest)
+    apply_to_remainders(steps, edit top)
+  }
+
+  // Only a long quotient leaves this far to go.
+  if top.can_leap_to(top_goal) and 4 * (top.upper.degree() - top_goal) > 3 * distance {
+    step_by_division(edit top, edit steps)
+  }
+
+  // allow(may-not-terminate): this goes at most three quarters of the distance.
+  if top.can_leap_to(top_goal) { apply(leap(top, top_goal, shortest), edit steps) }
+  steps
 }
 
-fn apply(matrix: Matrix, pair: Pair) -> Pair {
-  Pair {
-    upper: matrix[0].upper.times(pair.upper).plus(matrix[1].upper.times(pair.lower)),
-    lower: matrix[0].lower.times(pair.upper).plus(matrix[1].lower.times(pair.lower)),
+// The upper remainder's degree falls by as much as the last multiplier's degree.
+fn apply_to_remainders(steps: Matrix, edit remainders: Pair) {
+  bits = remainders.upper.degree() - steps[1].lower.degree() + 1
+  var pairs = [replace(edit remainders, Pair { upper: Poly.zero(), lower: Poly.zero() })]
+  transform(steps, edit pairs, bits)
+  swap(edit remainders, edit pairs[0])
+}
+
+fn apply(steps: Matrix, edit columns: [Pair]) {
+  degree = columns.map(Pair.degree).max() else return
+  transform(steps, edit columns, degree + max(steps[0].degree(), steps[1].degree()) + 1)
+}
+
+// Multiplies each pair by the matrix, given that no result has more than this many bits. The
+// products themselves may be longer, if their top bits cancel.
+fn transform(matrix: Matrix, edit pairs: [Pair], bits: Int) {
+  longest = max(bits, (pairs.map(Pair.degree).max() else 0) + 1)
+  if longest > 64 * spectrum.max_size or matrix[1].lower.degree() < min_transform_degree {
+    for edit pair in pairs {
+      pair = Pair {
+        upper: matrix[0].upper.times(pair.upper).plus(matrix[1].upper.times(pair.lower)),
+        lower: matrix[0].lower.times(pair.upper).plus(matrix[1].lower.times(pair.lower)),
+      }
+    }
+
+    return
+  }
+
+  size = bits.ceil_div(64)
+  columns = matrix.map(column => column.spectra(size))
+  for edit pair in pairs {
+    Spectra { upper, lower } = pair.spectra(size)
+    pair = Pair {
+      upper: poly_of(upper.times(columns[0].upper).plus(lower.times(columns[1].upper))),
+      lower: poly_of(upper.times(columns[0].lower).plus(lower.times(columns[1].lower))),
+    }
   }
 }
+
+// Shorter multipliers are quicker to apply by window tables alone. Found by timing.
+const min_transform_degree = 512
+
+data Spectra { upper: Spectrum, lower: Spectrum }
+
+fn Pair.spectra(self, size: Size) -> Spectra {
+  Spectra { upper: Spectrum(@upper.words(), size), lower: Spectrum(@lower.words(), size) }
+}
+
+fn poly_of(take sum: Spectrum) -> Poly { Poly.from_words(sum.into_words()) }
 
 // Takes one step, however long its quotient is.
 fn step_by_division(edit remainders: Pair, edit cofactors: [Pair]) {

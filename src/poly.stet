@@ -9,6 +9,7 @@ import ./modulus { Modulus }
 import ./product
 import ./rounds { Strip, Wanted }
 import ./rows
+import ./spectrum { Spectrum }
 import ./squares
 import ./words
 

@@ -1,14 +1,14 @@
-import /tests/samples { Sample }
+import /tests/samples { Sample, Texture, sample }
 
 // A small threshold makes short polynomials take all the paths that long ones do.
 test "leaps and rounds take exactly the steps that shifts do" (
   a: Sample,
   b: Sample,
   goal: u8,
-  leap_from: u16,
+  shortest: u8,
 ) {
   var leaped = Pair { upper: a.poly(), lower: b.poly() }, leaped_steps = identity()
-  advance(edit leaped, edit leaped_steps, goal, leap_from % 600)
+  advance(edit leaped, edit leaped_steps, goal, Int(shortest) / 2 + 1)
 
   var shifted = Pair { upper: a.poly(), lower: b.poly() }, shifted_steps = identity()
   step_by_shifts(edit shifted, edit shifted_steps, goal)
@@ -28,4 +28,16 @@ fn step_by_shifts(edit remainders: Pair, edit cofactors: [Pair], goal: Size) {
     remainders.exchange()
     for edit column in cofactors { column.exchange() }
   }
+}
+
+test "long leaps take the steps that rounds do" {
+  texture = each(Texture.all)
+  start = Pair { upper: sample(9000, 1, texture), lower: sample(each(9000, 8000), 2, :sparse) }
+  var leaped = copy start, leaped_steps = identity()
+  advance(edit leaped, edit leaped_steps, 0, 550)
+
+  var stepped = copy start, steps = identity()
+  advance_by_rounds(edit stepped, edit steps, 0, :remainders)
+
+  expect leaped == stepped and leaped_steps == steps
 }
