@@ -2,6 +2,7 @@
 // reciprocal. Nothing carries, so the block is exact and never needs correcting.
 
 import ./poly { Poly }
+import ./spectrum { Spectrum }
 
 // The leading terms are left out of both polynomials, since they often take a word of their own.
 pub type Divisor {
@@ -10,18 +11,30 @@ pub type Divisor {
   block_bits: Size,
   // The quotient of x^(degree + block_bits) by the divisor.
   reciprocal_tail: Poly,
+  spectra: Spectra?,
 } where block_bits >= 1
+
+// Long factors are transformed once, for all the blocks.
+data Spectra { divisor: Spectrum, reciprocal_tail: Spectrum }
+
+// With fewer bits in a block or in the divisor, window tables alone are quicker. Found by timing.
+const min_transform_bits = 1024
 
 pub fn Divisor.new(divisor: Poly, block_bits: Size) -> Divisor {
   require not divisor.is_zero(), block_bits >= 1
 
   degree = divisor.degree()
-  Divisor {
-    degree,
-    tail: divisor.low_bits(degree),
-    block_bits,
-    reciprocal_tail: reciprocal(divisor, block_bits).low_bits(block_bits),
+  reciprocal_tail = reciprocal(divisor, block_bits).low_bits(block_bits)
+  var spectra: Spectra? = none
+  if min(degree, block_bits) >= min_transform_bits
+      and max(degree, block_bits) < 32 * spectrum.max_size {
+    spectra = Spectra {
+      divisor: Spectrum(divisor.words(), degree.ceil_div(64)),
+      reciprocal_tail: Spectrum(reciprocal_tail.words(), block_bits.ceil_div(32)),
+    }
   }
+
+  Divisor { degree, tail: divisor.low_bits(degree), block_bits, reciprocal_tail, spectra }
 }
 
 // The quotient of x^(degree + bits) by the divisor, by Newton's method. If r is 1/d to some number
@@ -52,14 +65,40 @@ pub fn Divisor.remainder(self, take dividend: Poly) -> Poly {
 fn Divisor.subtract_blocks(self, take left: Poly, found: fn(Poly, Size)) -> Poly {
   while left.degree() >= @degree {
     shift = max(0, left.degree() + 1 - @degree - @block_bits)
-    top = left.shifted_down(@degree + shift)
-    block = top.times(@reciprocal_tail).shifted_down(@block_bits).plus(top)
+    block = @quotient_block(left.shifted_down(@degree + shift))
     found(block, shift)
-
-    // The block was chosen to cancel `top`, so only the bits below that have to be worked out.
-    left.add_shifted(block.low_bits(@degree).times(@tail), shift)
-    left = left.low_bits(@degree + shift)
+    left = @subtract(left, block, shift)
   }
 
   left
+}
+
+// The quotient of `top` times x^degree.
+fn Divisor.quotient_block(self, top: Poly) -> Poly {
+  product = match @spectra {
+    some(spectra) if top.degree() >= min_transform_bits => {
+      Poly.from_words(
+        spectra.reciprocal_tail.like(top.words()).times(spectra.reciprocal_tail).into_words()
+      )
+    }
+    else => top.times(@reciprocal_tail)
+  }
+
+  product.shifted_down(@block_bits).plus(top)
+}
+
+// The block was chosen to cancel the top of `left`, so only the bits below that are worked out.
+fn Divisor.subtract(self, take left: Poly, block: Poly, shift: Size) -> Poly {
+  if @spectra is some(spectra) and block.degree() >= min_transform_bits {
+    divisor = spectra.divisor
+    rest = divisor.like(block.words())
+      .times(divisor)
+      .plus(divisor.like(left.shifted_down(shift).words()))
+    left = left.low_bits(shift)
+    left.add_shifted(Poly.from_words(rest.into_words()), shift)
+    return left
+  }
+
+  left.add_shifted(block.low_bits(@degree).times(@tail), shift)
+  left.low_bits(@degree + shift)
 }

@@ -109,9 +109,9 @@ inline fn enter_by<width>(edit piece: [Row], novel: [u64]) {
       group[i] = sum(row_or_zero(novel, at), row_or_zero(novel, at + 8 * piece.size))
     }
 
-    if width >= 2 { group = unzipped<width>(group) }
-    if width >= 4 { group = unzipped<width>(group) }
-    if width >= 8 { group = unzipped<width>(group) }
+    if width >= 2 { group = rows.unzipped<width>(group) }
+    if width >= 4 { group = rows.unzipped<width>(group) }
+    if width >= 8 { group = rows.unzipped<width>(group) }
     for i in 0..width {
       (first, second) = apply(to_values, transposed(group[2 * i]), transposed(group[2 * i + 1]))
       piece[start + i] = first
@@ -131,36 +131,15 @@ inline fn leave_by<width>(piece: [Row], edit remainder: [u64]) {
       group[2 * i + 1] = transposed(second)
     }
 
-    if width >= 2 { group = zipped<width>(group) }
-    if width >= 4 { group = zipped<width>(group) }
-    if width >= 8 { group = zipped<width>(group) }
+    if width >= 2 { group = rows.zipped<width>(group) }
+    if width >= 4 { group = rows.zipped<width>(group) }
+    if width >= 8 { group = rows.zipped<width>(group) }
     for i in 0..2 * width { rows.store(edit remainder, start + i * stride, group[i]) }
   }
 }
 
 inline fn row_or_zero(words: [u64], at: Size) -> Row {
   if at + 8 <= words.size { rows.load(words, at) } else { rows.zero() }
-}
-
-// Puts the words from even places first, and then those from odd places.
-inline fn unzipped<width>(group: [Row; 2 * width]) -> [Row; 2 * width] {
-  var moved = group
-  for i in 0..width {
-    moved[i] = rows.filled_by(lane => group[2 * i + lane / 4][2 * lane % 8])
-    moved[width + i] = rows.filled_by(lane => group[2 * i + lane / 4][2 * lane % 8 + 1])
-  }
-
-  moved
-}
-
-inline fn zipped<width>(group: [Row; 2 * width]) -> [Row; 2 * width] {
-  var moved = group
-  for i in 0..width {
-    moved[2 * i] = rows.filled_by(lane => group[i + lane % 2 * width][lane / 2])
-    moved[2 * i + 1] = rows.filled_by(lane => group[i + lane % 2 * width][4 + lane / 2])
-  }
-
-  moved
 }
 
 // Exchanges bit r of each byte of lane t with bit t of the same byte of lane r.

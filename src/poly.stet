@@ -11,6 +11,7 @@ import ./rounds { Strip, Wanted }
 import ./rows
 import ./spectrum { Spectrum }
 import ./squares
+import ./word_division
 import ./words
 
 // A polynomial whose coefficients are bits. Bit i is the coefficient of x^i.

@@ -84,6 +84,28 @@ pub inline fn joined_up(word: u64, below: u64, count: BitIndex) -> u64 {
   if count == 0 { word } else { (word <<% count) | (below >> (64 - count)) }
 }
 
+// Puts the words from even places first, and then those from odd places.
+pub inline fn unzipped<width>(group: [Row; 2 * width]) -> [Row; 2 * width] {
+  var moved = group
+  for i in 0..width {
+    moved[i] = filled_by(lane => group[2 * i + lane / 4][2 * lane % 8])
+    moved[width + i] = filled_by(lane => group[2 * i + lane / 4][2 * lane % 8 + 1])
+  }
+
+  moved
+}
+
+// Undoes `unzipped`.
+pub inline fn zipped<width>(group: [Row; 2 * width]) -> [Row; 2 * width] {
+  var moved = group
+  for i in 0..width {
+    moved[2 * i] = filled_by(lane => group[i + lane % 2 * width][lane / 2])
+    moved[2 * i + 1] = filled_by(lane => group[i + lane % 2 * width][4 + lane / 2])
+  }
+
+  moved
+}
+
 pub inline fn to_bytes(row: Row) -> RowBytes {
   var bytes = [u8(0); 64]
   for at in 0..64 { bytes[at] = u8.wrap(row[at / 8] >> (8 * (at % 8))) }

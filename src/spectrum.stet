@@ -36,6 +36,9 @@ pub fn Spectrum.new(packed: [u64], size: Size) -> Spectrum {
   Spectrum { leaves }
 }
 
+// The spectrum of another polynomial, at the same size.
+pub fn Spectrum.like(self, packed: [u64]) -> Spectrum { Spectrum(packed, 8 * @leaves.size) }
+
 pub fn Spectrum.times(take self, other: Spectrum) -> Spectrum {
   each_root(edit @leaves, (edit node_rows, node, start) => {
     butterflies.multiply_leaves(edit node_rows, other.leaves[start..start + node_rows.size], node)

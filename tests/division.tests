@@ -28,6 +28,16 @@ test "quotients that end on each side of a block's edge" {
   expect is_plain_division(sample(divisor_bits + quotient_bits - 1, 1), sample(divisor_bits, 2))
 }
 
+test "a long message is divided by a check polynomial of any degree" (seed: u32, texture: Texture) {
+  quotient = sample(each(1100, 9000), seed, texture)
+  for degree in 0..=65 {
+    divisor = sample(degree + 1, Int(seed) + 1, texture)
+    remainder = sample(degree, Int(seed) + 2)
+    dividend = quotient.times(divisor).plus(remainder)
+    expect dividend.divided_by(divisor) == Division { quotient, remainder }
+  }
+}
+
 test "a long division undoes a product" (a: LongSize, b: LongSize, seed: u32, texture: Texture) {
   quotient = sample(a, seed, texture)
   divisor = sample(b + 1, Int(seed) + 1, texture)
