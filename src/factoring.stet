@@ -1,5 +1,5 @@
-// Factoring, in three stages: by multiplicity, then by degree, and then by Cantor and Zassenhaus's
-// method for factors of one degree.
+// Factoring. The first stage goes by multiplicity. Short factors are then found by their degrees,
+// and told apart by Cantor and Zassenhaus's method. What's left goes to Berlekamp's.
 
 part of poly
 
@@ -72,13 +72,25 @@ fn Poly.derivative(self) -> Poly {
 // One greatest common divisor costs as much as several degrees do, so this many share one.
 const max_batch_size = 64
 
+// Berlekamp's method takes n^2 / 32 bytes for degree n, which is 128 MB here. Anything longer is
+// searched by degrees until it's no longer than this.
+const max_berlekamp_degree = 1 << 16
+
+// Whether to stop the search by degrees after this one. It's much quicker than Berlekamp's method
+// if all the factors are short, so it gets about a tenth of the time that that would take.
+fn is_berlekamp_due(rest: Poly, degree: Size) -> Bool {
+  rest.degree() <= max_berlekamp_degree and degree >= 16 + rest.degree().pow(2) / 8_000_000
+}
+
 // Factors a polynomial that has no repeated factor. Once the factors of lower degree are gone, what
 // it shares with x^(2^d) + x is the product of its factors of degree d.
 fn split_squarefree(take rest: Poly) -> List<Poly> {
   var found = List<Poly>(), ring = Modulus(rest), power = Poly.x(), degree = 0
   while degree < rest.degree() / 2 {
+    if is_berlekamp_due(rest, degree) { return found + split_by_berlekamp(rest) }
+
     // The first batches are short, since they're the likeliest to find something.
-    size = min((degree + 1).clamp(4, max_batch_size), rest.degree() / 2 - degree)
+    size = min(degree.clamp(16, max_batch_size), rest.degree() / 2 - degree)
     var probes = List<Poly>(), suspects = Poly.one()
     for _ in 0..size {
       power = ring.square(power)

@@ -1,10 +1,13 @@
 // The polynomial type and its arithmetic.
 
-part division, euclid, factoring, irreducible, notation
+part berlekamp, division, euclid, factoring, irreducible, notation
 
+import parallel
 import random
+import cpu/simd512
 
 import ./barrett
+import ./linear
 import ./modulus { Modulus }
 import ./product
 import ./rounds { Strip, Wanted }

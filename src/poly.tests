@@ -1,3 +1,4 @@
+import /tests/plain
 import /tests/samples { Sample, Texture, sample }
 
 // A small threshold makes short polynomials take all the paths that long ones do.
@@ -40,4 +41,15 @@ test "long leaps take the steps that rounds do" {
   advance_by_rounds(edit stepped, edit steps, 0, :remainders)
 
   expect leaped == stepped and leaped_steps == steps
+}
+
+test "Berlekamp's method splits short polynomials as far as trial division can" {
+  for word in 4..1024 {
+    whole = Poly.from_word(u64(word))
+    if whole.gcd(whole.derivative()).is_one() {
+      pieces = split_by_berlekamp(whole)
+      expect pieces.all(piece => plain.is_irreducible(plain.bits_of(piece)))
+      expect Poly.from_factors(pieces.map(poly => Factor { poly, multiplicity: 1 })) == whole
+    }
+  }
 }

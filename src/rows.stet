@@ -131,6 +131,12 @@ pub inline fn windows_of(row: Row) -> Windows {
   Windows { even, odd }
 }
 
+pub inline fn sum_of_lanes(row: Row) -> u64 {
+  var total: u64 = 0
+  for lane in 0..8 { total ^= row[lane] }
+  total
+}
+
 // Each even lane gets the sum of its pair of lanes in `even`, and each odd lane that in `odd`.
 pub inline fn sum_of_neighbors(even: Row, odd: Row) -> Row {
   sum(

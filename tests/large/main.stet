@@ -79,6 +79,14 @@ fn check_factoring(edit rng: random.Rng) {
     ensure(factors.all(factor => factor.poly.is_irreducible()), "the factors are irreducible")
   }
 
+  for bits in 65..=2200 by 7 {
+    factors = random_poly(edit rng, 35).low_bits(bits).factors()
+    ensure(factors.all(factor => factor.poly.is_irreducible()), "the factors of {bits} bits")
+  }
+
+  // 630 of these have degree 13, and 630 have degree 26.
+  ensure(Poly.from_exponents([8191 * 3, 0]).factors().size == 1 + 1 + 630 + 630, "x^24573 + 1")
+
   repeated = Poly.from_exponents([1 << 20, 0]).shifted_up(999_999).factors()
   ensure(repeated.map(factor => factor.multiplicity) == [999_999, 1 << 20], "high multiplicities")
 }
