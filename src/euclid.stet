@@ -8,7 +8,7 @@ pub data Bezout { gcd: Poly, first: Poly, second: Poly }
 // The greatest common divisor. Everything divides zero, so the answer for p and zero is p.
 pub fn Poly.gcd(self, other: Poly) -> Poly {
   if @only_word() is some(a) and other.only_word() is some(b) {
-    return Poly.from_word(rounds.word_gcd(a, b))
+    return Poly.from_word(word_factoring.word_gcd(a, b))
   }
 
   var no_cofactors = List<Pair>()

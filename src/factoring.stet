@@ -18,8 +18,7 @@ pub fn Poly.factors(self) -> List<Factor> fails ZeroHasNoFactors {
 
   if @is_zero() { fail ZeroHasNoFactors {} }
 
-  var factors = multiplicities(self).map((poly, multiplicity) => Factor { poly, multiplicity })
-  factors.sort_by(factor => (factor.poly.degree(), factor.poly.words().reversed()))
+  factors = in_order(find_factors(self))
   if Poly.from_factors(factors) != self { panic("the factors don't multiply back to the input") }
   factors
 }
@@ -37,8 +36,10 @@ pub fn Poly.from_factors(factors: [Factor]) -> Poly {
 }
 
 fn Factor.expanded(self) -> Poly {
-  var total = Poly.one()
-  for place in reverse 0..@multiplicity.bit_width() {
+  if @multiplicity == 0 { return Poly.one() }
+
+  var total = copy @poly
+  for place in reverse 0..@multiplicity.bit_width() - 1 {
     total = total.squared()
     if ((@multiplicity >> place) & 1) == 1 { total = total.times(@poly) }
   }
@@ -46,27 +47,80 @@ fn Factor.expanded(self) -> Poly {
   total
 }
 
-// A square's derivative is zero here, so what a polynomial shares with its derivative is its
-// largest square divisor. The rest has each factor of odd multiplicity once. So each pass finds one
-// bit of every multiplicity.
-fn multiplicities(take rest: Poly) -> Map<Poly, Size> {
-  var found = Map<Poly, Size>(), place_value = 1
-  while rest.degree() > 0 {
-    square = rest.gcd(rest.derivative())
-    for factor in split_squarefree(divide(rest, square).quotient) {
-      found.get_or_insert(factor, 0) += place_value
+// Sorts the factors, and merges those that are listed more than once.
+fn in_order(take factors: List<Factor>) -> List<Factor> {
+  factors.sort_with((a, b) => words.is_less(a.poly.words(), b.poly.words()))
+  var count = min(factors.size, 1)
+  for i in 1..factors.size {
+    if factors[i].poly == factors[count - 1].poly {
+      factors[count - 1].multiplicity += factors[i].multiplicity
+    } else {
+      if i != count { factors.swap(i, count) }
+      count += 1
     }
+  }
 
-    rest = Poly.from_words(squares.square_root(square.words()))
-    place_value *= 2
+  factors.truncate(count)
+  factors
+}
+
+// Any polynomial is a^2 + x * b^2, and its largest square divisor is that of the greatest common
+// divisor of a and b. The rest has each factor of odd multiplicity once. So each pass finds one bit
+// of every multiplicity, and lists the factors again.
+fn find_factors(whole: Poly) -> List<Factor> {
+  var found = List<Factor>(), multiplicity = 1
+  found.reserve(8)
+  lowest = words.lowest_bit(whole.words()) else return found
+  if lowest > 0 { found.push(Factor { poly: Poly.x(), multiplicity: lowest }) }
+
+  var rest = whole.shifted_down(lowest)
+  while rest.degree() > 0 {
+    root = rest.every_second_bit(0).gcd(rest.every_second_bit(1))
+    if not root.is_one() { rest = exact_quotient(rest, root.squared()) }
+    split_squarefree(rest, poly => found.push(Factor { poly, multiplicity }))
+    rest = root
+    multiplicity *= 2
   }
 
   found
 }
 
-// Each odd power drops by one, and the even ones vanish.
-fn Poly.derivative(self) -> Poly {
-  Poly.from_words(@words().map(word => (word >> 1) & 0x5555_5555_5555_5555))
+fn Poly.every_second_bit(self, first: rows.BitIndex) -> Poly {
+  Poly.built(
+    @words().size.ceil_div(2),
+    (edit out) => squares.square_root(@words(), first, edit out),
+  )
+}
+
+// The form that `word_factoring` takes, if there's a constant term and the degree is at most 64.
+fn Poly.to_odd(self) -> word_factoring.Odd? {
+  :short(short) = @store else return none
+  if short.size > 2 or short.padded[1] > 1 or (short.padded[0] & 1) == 0 { return none }
+  (short.padded[0] >> 1) | (short.padded[1] << 63)
+}
+
+fn Poly.from_odd(odd: word_factoring.Odd) -> Poly {
+  Poly.from_short([(odd <<% 1) | 1, odd >> 63, 0, 0])
+}
+
+fn exact_quotient(whole: Poly, divisor: Poly) -> Poly {
+  require not divisor.is_zero()
+
+  if whole.to_odd() is some(a) and divisor.to_odd() is some(b) {
+    return Poly.from_odd(word_factoring.exact_quotient(a, b))
+  }
+
+  divide(whole, divisor).quotient
+}
+
+// Gives `found` each factor of a polynomial that has no repeated factor.
+inline fn split_squarefree(whole: Poly, found: fn(take Poly)) {
+  if whole.to_odd() is some(odd) {
+    pieces = word_factoring.split(odd)
+    for piece in pieces.items[..pieces.count] { found(Poly.from_odd(piece)) }
+  } else {
+    for piece in take split_by_degrees(whole) { found(piece) }
+  }
 }
 
 // One greatest common divisor costs as much as several degrees do, so this many share one.
@@ -84,7 +138,7 @@ fn is_berlekamp_due(rest: Poly, degree: Size) -> Bool {
 
 // Factors a polynomial that has no repeated factor. Once the factors of lower degree are gone, what
 // it shares with x^(2^d) + x is the product of its factors of degree d.
-fn split_squarefree(take rest: Poly) -> List<Poly> {
+fn split_by_degrees(take rest: Poly) -> List<Poly> {
   var found = List<Poly>(), ring = Modulus(rest), power = Poly.x(), degree = 0
   while degree < rest.degree() / 2 {
     if is_berlekamp_due(rest, degree) { return found + split_by_berlekamp(rest) }
@@ -143,6 +197,12 @@ fn split_equal_degree(take whole: Poly, degree: Size, edit found: List<Poly>) {
   while waiting.pop() is some(piece) {
     if piece.degree() == degree {
       found.push(piece)
+      continue
+    }
+
+    if piece.to_odd() is some(odd) {
+      pieces = word_factoring.split(odd)
+      found.extend(pieces.items[..pieces.count].map(Poly.from_odd))
       continue
     }
 

@@ -15,6 +15,7 @@ import ./rows
 import ./spectrum { Spectrum }
 import ./squares
 import ./word_division
+import ./word_factoring
 import ./words
 
 // A polynomial whose coefficients are bits. Bit i is the coefficient of x^i.

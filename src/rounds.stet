@@ -164,22 +164,3 @@ inline fn combine(tables: [Narrow; 2], upper: Narrow, lower: Narrow, edit carrie
   carries = high
   sum(wide(low), wide(carried))
 }
-
-// The greatest common divisor of two words. As above, a step is one exclusive-or.
-pub simd fn word_gcd(a: u64, b: u64) -> u64 {
-  if a == 0 or b == 0 { return a | b }
-
-  var fresh_depth = a.leading_zeros(), kept_depth = b.leading_zeros()
-  var fresh = a << fresh_depth, kept = b << kept_depth
-  loop {
-    rest = fresh ^ kept
-    is_smaller = fresh_depth > kept_depth
-    kept = if is_smaller { fresh } else { kept }
-    depth = if is_smaller { kept_depth } else { fresh_depth }
-    kept_depth = if is_smaller { fresh_depth } else { kept_depth }
-    if rest == 0 { return kept >> kept_depth }
-
-    fresh_depth = depth + rest.leading_zeros()
-    fresh = rest <<% rest.leading_zeros()
-  }
-}

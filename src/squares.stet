@@ -1,6 +1,8 @@
 // Squares of packed words. The cross terms of a square cancel in pairs, so squaring only moves bit
 // i to bit 2i.
 
+import ./rows { BitIndex }
+
 pub simd fn square(packed: [u64], edit out: [u64]) {
   require out.size == 2 * packed.size
 
@@ -22,11 +24,17 @@ pub inline fn spread(word: u64) -> u64 {
   (bits | (bits <<% 1)) & 0x5555_5555_5555_5555
 }
 
-// Undoes `square`. The input's odd bits have to be zero.
-pub fn square_root(packed: [u64]) -> List<u64> {
-  var out = List.filled(packed.size.ceil_div(2), u64(0))
-  for at, word in packed { out[at / 2] |= gather(word) << (32 * (at % 2)) }
-  out
+// Undoes `square`, after a shift down by `first`. The bits in between are left out.
+pub simd fn square_root(packed: [u64], first: BitIndex, edit out: [u64]) {
+  require out.size == packed.size.ceil_div(2)
+
+  for at in 0..packed.size / 2 {
+    out[at] = gather(packed[2 * at] >> first) | (gather(packed[2 * at + 1] >> first) << 32)
+  }
+
+  if packed.size % 2 == 1 {
+    out[packed.size / 2] = gather(packed[packed.size - 1] >> first)
+  }
 }
 
 // Moves the bits in the even places to the low 32.

@@ -59,6 +59,21 @@ pub inline fn degree(words: [u64]) -> Int {
   -1
 }
 
+pub fn lowest_bit(words: [u64]) -> Size? {
+  at = try words.find_where(word => word != 0)
+  64 * at + words[at].trailing_zeros()
+}
+
+// Compares two bit strings as numbers. Neither can have a zero word at the top.
+pub inline fn is_less(a: [u64], b: [u64]) -> Bool {
+  if a.size != b.size { return a.size < b.size }
+  for at in reverse 0..a.size {
+    if a[at] != b[at] { return a[at] < b[at] }
+  }
+
+  false
+}
+
 // Removes the zero words at the top.
 pub fn trim(edit words: List<u64>) {
   claim words.is_empty() or words[words.size - 1] != 0

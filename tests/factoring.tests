@@ -1,5 +1,5 @@
 import ./plain { Bits, bits_of }
-import ./samples { Sample, mirror, published_moduli }
+import ./samples { Sample, Texture, mirror, published_moduli, sample }
 
 import carryless { Factor, Poly, ZeroHasNoFactors }
 
@@ -46,6 +46,21 @@ test "the factors are irreducible, and multiply back bit for bit" (a: Sample, re
   factors = poly.factors()
   expect multiplied_by_hand(factors) == bits_of(poly) and is_strictly_rising(factors)
   expect factors.all(found => found.multiplicity >= 1 and found.poly.is_irreducible())
+}
+
+test "polynomials of about a word are split all the way" (seed: u32, texture: Texture) {
+  for bits in 60..=67 {
+    poly = sample(bits, seed, texture)
+    factors = poly.factors()
+    expect multiplied_by_hand(factors) == bits_of(poly) and is_strictly_rising(factors)
+    expect factors.all(found => plain.is_irreducible_by_gcds(bits_of(found.poly)))
+  }
+}
+
+test "the most factors that a word can have are all found" {
+  words: List<u64> = [2, 3, 7, 11, 13, 19, 25, 31, 37, 41, 47, 55, 59, 61, 67, 73]
+  factors = words.map(word => factor(word))
+  expect Poly.from_factors(factors).factors() == factors
 }
 
 test "multiplicities are recovered" (a: u8, b: u8, c: u8) {

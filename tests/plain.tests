@@ -67,3 +67,16 @@ pub fn is_irreducible(bits: Bits) -> Bool {
 
   true
 }
+
+// Ben-Or's test: it shares nothing with x^(2^d) + x for any d up to half its degree.
+pub fn is_irreducible_by_gcds(bits: Bits) -> Bool {
+  if bits.size < 2 { return false }
+  x: Bits = [false, true]
+  var power = copy x
+  for _ in 0..(bits.size - 1) / 2 {
+    power = divide(product(power, power), bits).1
+    if gcd(bits, sum(power, x)) != [true] { return false }
+  }
+
+  true
+}
