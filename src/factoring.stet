@@ -64,9 +64,8 @@ fn in_order(take factors: List<Factor>) -> List<Factor> {
   factors
 }
 
-// Any polynomial is a^2 + x * b^2, and its largest square divisor is that of the greatest common
-// divisor of a and b. The rest has each factor of odd multiplicity once. So each pass finds one bit
-// of every multiplicity, and lists the factors again.
+// Without its largest square divisor, a polynomial has each factor of odd multiplicity once. So
+// each pass finds one bit of every multiplicity, and lists the factors again.
 fn find_factors(whole: Poly) -> List<Factor> {
   var found = List<Factor>(), multiplicity = 1
   found.reserve(8)
@@ -75,7 +74,7 @@ fn find_factors(whole: Poly) -> List<Factor> {
 
   var rest = whole.shifted_down(lowest)
   while rest.degree() > 0 {
-    root = rest.every_second_bit(0).gcd(rest.every_second_bit(1))
+    root = rest.square_divisor_root()
     if not root.is_one() { rest = exact_quotient(rest, root.squared()) }
     split_squarefree(rest, poly => found.push(Factor { poly, multiplicity }))
     rest = root
@@ -84,6 +83,10 @@ fn find_factors(whole: Poly) -> List<Factor> {
 
   found
 }
+
+// The largest polynomial whose square divides this one. Any polynomial is a^2 + x * b^2, and it's
+// the greatest common divisor of a and b.
+fn Poly.square_divisor_root(self) -> Poly { @every_second_bit(0).gcd(@every_second_bit(1)) }
 
 fn Poly.every_second_bit(self, first: rows.BitIndex) -> Poly {
   Poly.built(

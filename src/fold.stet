@@ -4,6 +4,7 @@
 // by 1 + t is multiplying by (1 + t)(1 + t^2)(1 + t^4)..., and squaring t just doubles its gaps. So
 // the quotient takes a few passes of shifts, even if a term is right below the leading one.
 
+import ./chain
 import ./poly { Poly }
 import ./words
 
@@ -19,6 +20,17 @@ pub fn Folder.new(modulus: Poly) -> Folder {
 
 // How many shifted additions it takes to reduce a product of two remainders.
 pub fn Folder.shift_count(self) -> Int { @gaps.sum(gap => 1 + ((@degree - 1) / gap).bit_width()) }
+
+// Whether `square_repeatedly` can be used.
+pub fn Folder.has_chain(self) -> Bool {
+  @degree >= 512 and @gaps.last() == @degree and 2 * @gaps[0] >= @degree
+}
+
+pub fn Folder.square_repeatedly(self, remainder: Poly, count: Size) -> Poly {
+  require @has_chain()
+
+  Poly.from_words(chain.square(remainder.words(), count, @degree, @gaps[..@gaps.size - 1]))
+}
 
 pub fn Folder.remainder(self, take value: Poly) -> Poly {
   quotient_bits = value.degree() + 1 - @degree

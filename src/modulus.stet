@@ -82,3 +82,19 @@ pub fn Modulus.square(self, a: Poly) -> Poly {
 
   @reduce(a.squared())
 }
+
+// Whether a square takes only a small fraction of a product's time, if many are taken in a row.
+pub fn Modulus.has_quick_squares(self) -> Bool {
+  @compact is none and @reducer is :fold(folder) and folder.has_chain()
+}
+
+// a^(2^count).
+pub fn Modulus.square_repeatedly(self, take a: Poly, count: Size) -> Poly {
+  a = @reduce(a)
+  if @has_quick_squares() and @reducer is :fold(folder) {
+    return folder.square_repeatedly(a, count)
+  }
+
+  for _ in 0..count { a = @square(a) }
+  a
+}

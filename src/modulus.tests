@@ -63,3 +63,15 @@ test "products in registers are right at every width, however full its top word 
     expect ring.square(a) == ring.reduce(a.squared())
   }
 }
+
+test "a chain of squares gives what single ones do, wherever the terms fall in their rows" {
+  degree = each(577, 1023, 1024, 1025, 1600)
+  taps: List<Size> = each([], [1], [64], [degree / 2], [degree / 2, 287, 256], [degree / 2 + 1])
+  ring = Modulus(Poly.from_exponents([Size(degree), 0] + taps), :fold)
+  expect ring.has_quick_squares() == taps.all(tap => 2 * tap <= degree)
+
+  start = sample(degree, 1, each(Texture.dense, :all_ones))
+  var expected = copy start
+  for _ in 0..4 { expected = ring.reduce(expected.times(expected)) }
+  expect ring.square_repeatedly(start, 4) == expected
+}

@@ -10,6 +10,7 @@ import ./barrett
 import ./linear
 import ./modulus { Modulus }
 import ./product
+import ./roots
 import ./rounds { Strip, Wanted }
 import ./rows
 import ./spectrum { Spectrum }

@@ -46,7 +46,7 @@ test "long leaps take the steps that rounds do" {
 test "Berlekamp's method splits short polynomials as far as trial division can" {
   for word in 4..1024 {
     whole = Poly.from_word(u64(word))
-    if whole.every_second_bit(0).gcd(whole.every_second_bit(1)).is_one() {
+    if whole.square_divisor_root().is_one() {
       pieces = split_by_berlekamp(whole)
       expect pieces.all(piece => plain.is_irreducible(plain.bits_of(piece)))
       expect Poly.from_factors(pieces.map(poly => Factor { poly, multiplicity: 1 })) == whole

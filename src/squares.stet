@@ -1,15 +1,42 @@
 // Squares of packed words. The cross terms of a square cancel in pairs, so squaring only moves bit
 // i to bit 2i.
 
-import ./rows { BitIndex }
+import arrays
+
+import ./rows { BitIndex, Row }
 
 pub simd fn square(packed: [u64], edit out: [u64]) {
   require out.size == 2 * packed.size
 
-  for at, word in packed {
-    out[2 * at] = spread(word)
-    out[2 * at + 1] = spread(word >> 32)
+  for at in 0..packed.size - 7 by 8 {
+    (low, high) = square_row(rows.load(packed, at))
+    rows.store(edit out, 2 * at, low)
+    rows.store(edit out, 2 * at + 8, high)
   }
+
+  for at in packed.size / 8 * 8..packed.size {
+    out[2 * at] = spread(packed[at])
+    out[2 * at + 1] = spread(packed[at] >> 32)
+  }
+}
+
+// Returns the low and the high row of the square.
+pub inline fn square_row(row: Row) -> (Row, Row) {
+  // Bytes are only quick to interleave within each pair of lanes, so each pair gets one word from
+  // each half.
+  dealt = rows.filled_by(lane => row[lane / 2 + lane % 2 * 4])
+  even = rows.to_bytes(rows.look_up(spread_windows, dealt))
+  odd = rows.to_bytes(rows.look_up(spread_windows, rows.filled_by(lane => dealt[lane] >> 4)))
+  (interleaved(even, odd, 0), interleaved(even, odd, 8))
+}
+
+const spread_windows: rows.RowBytes = arrays.filled_by(window => u8(spread(u64(window % 16))))
+
+inline fn interleaved(even: rows.RowBytes, odd: rows.RowBytes, first: Int) -> Row {
+  rows.from_bytes(at => {
+    from = at / 16 * 16 + first + at % 16 / 2
+    if at % 2 == 0 { even[from] } else { odd[from] }
+  })
 }
 
 // Moves the low 32 bits to the even places.

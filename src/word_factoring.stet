@@ -15,7 +15,6 @@ pub data Pieces { items: [Odd; 16], count: Size }
 
 // Factors a polynomial that has no repeated factor.
 pub simd fn split(whole: Odd) -> Pieces {
-  simd512.enable()
   if whole == 0 { return Pieces { items: [0; 16], count: 0 } }
   if is_tiny_factor(whole) { return Pieces { items: [whole; 16], count: 1 } }
 
@@ -40,6 +39,9 @@ pub simd fn split(whole: Odd) -> Pieces {
 
   pieces
 }
+
+// Whether a polynomial that isn't one, and has no repeated factor, has only one factor.
+pub fn is_irreducible(whole: Odd) -> Bool { splitters_of(whole).count == 0 }
 
 // Whether this is irreducible and has a degree of at most 4, given that it has no repeated factor.
 // After x + 1 itself, they're the ones that x + 1 doesn't divide.
@@ -80,7 +82,8 @@ pub simd fn exact_quotient(whole: Odd, divisor: Odd) -> Odd {
 }
 
 // A basis for the g that have no constant term, and for which g^2 + g is a multiple of `whole`.
-inline fn splitters_of(whole: Odd) -> Pieces {
+simd fn splitters_of(whole: Odd) -> Pieces {
+  simd512.enable()
   degree = whole.bit_width()
   half = degree.ceil_div(2)
 

@@ -22,6 +22,21 @@ test "the trinomials of degree 127 are the published ones" {
   expect found == [1, 7, 15, 30, 63]
 }
 
+test "long trinomials get the published answers" {
+  (degree, tap) = each((607, 105), (607, 273), (1279, 216), (1279, 418))
+  for near in tap - 3..=tap + 3 {
+    poly = Poly.from_exponents([Size(degree), Size(near), 0])
+    expect poly.is_irreducible() == (near == tap) and mirror(poly).is_irreducible() == (near == tap)
+  }
+}
+
+test "polynomials of about a word get the answer worked out by hand" (seed: u32) {
+  for bits in 63..=67 {
+    poly = sample(bits, seed)
+    expect poly.is_irreducible() == plain.is_irreducible_by_gcds(bits_of(poly))
+  }
+}
+
 // All ones is irreducible if its length is a prime that has 2 as a primitive root.
 test "dense polynomials get the published answers" {
   lengths = List.filled_by(80, i => 61 + i)

@@ -91,6 +91,20 @@ fn check_factoring(edit rng: random.Rng) {
   ensure(repeated.map(factor => factor.multiplicity) == [999_999, 1 << 20], "high multiplicities")
 }
 
+fn check_trinomials() {
+  taps = List.filled_by(2211, i => Size(i + 1))
+  found = taps.filter(tap => Poly.from_exponents([4423, tap, 0]).is_irreducible())
+  ensure(found == [271, 369, 370, 649, 1393, 1419, 2098], "the published trinomials of degree 4423")
+
+  // Factoring shares little with the test, and composite degrees take more of its steps.
+  for degree in [90, 252, 588, 660] {
+    for tap in 1..degree {
+      poly = Poly.from_exponents([Size(degree), Size(tap), 0])
+      ensure(poly.is_irreducible() == (poly.factors()[0].poly == poly), "{poly}")
+    }
+  }
+}
+
 // Each width of up to nine words has its own code.
 fn check_small_fields(edit rng: random.Rng) {
   for degree in 2..=640 {
@@ -146,6 +160,7 @@ fn main() {
   check_long_products(edit rng)
   check_a_million_bits(edit rng)
   check_factoring(edit rng)
+  check_trinomials()
   check_small_fields(edit rng)
   check_a_large_field(edit rng)
 }
