@@ -60,7 +60,7 @@ fn equations_for(whole: Poly) -> linear.System {
     powers.push(remainder)
   }
 
-  var panels = parallel.filled_by(quotients.size, i => panel_of(whole, powers[i], quotients[i]))
+  var panels = List.filled_by(quotients.size, i => panel_of(whole, powers[i], quotients[i]))
   for i in 0..unknown_count {
     panels[i / 512][equation_of(half + i)][i / 64 % 8] ^= u64(1) << (i % 64)
   }

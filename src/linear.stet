@@ -42,9 +42,9 @@ pub fn System.solved(take self) -> Solved {
     }
 
     // A panel stays in a core's cache through all eight steps.
-    @panels[at + 1..].parallel_each((_, edit panel) => {
+    for edit panel in @panels[at + 1..] {
       for step in steps { step.apply(edit panel) }
-    })
+    }
   }
 
   Solved { system: self, groups }

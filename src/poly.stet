@@ -2,7 +2,6 @@
 
 part berlekamp, division, euclid, factoring, irreducible, notation
 
-import parallel
 import random
 import cpu/simd512
 
