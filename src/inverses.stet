@@ -1,5 +1,7 @@
 // Inverses in fields of up to nine words, by Euclid's algorithm with no allocation.
 
+import arrays
+
 import ./columns
 import ./poly { Poly }
 import ./rounds { Degrees, Strip }
@@ -12,7 +14,11 @@ pub fn inverse(element: Poly, modulus: Poly) -> Poly {
     return Poly.from_word(word_inverse(element.low_word(), modulus.low_word(), degree))
   }
 
-  if degree <= 64 * columns.max_width and packed_inverse(element, modulus) is some(found) {
+  if degree <= 256 {
+    return packed_inverse(element, modulus) else element.cofactor(modulus)
+  }
+
+  if degree <= 64 * columns.max_width and stacked_inverse(element, modulus) is some(found) {
     return found
   }
 
@@ -47,19 +53,31 @@ simd fn word_inverse(element: u64, modulus: u64, degree: Int) -> u64 {
   }
 }
 
-// Keeps each cofactor in the words below its remainder, so that one pass updates both. Returns none
-// if it comes to a long quotient.
+// These return none if they come to a long quotient.
+//
+// Up to four words, each cofactor is kept in the words below its remainder, so that one strip has
+// both.
 fn packed_inverse(element: Poly, modulus: Poly) -> Poly? {
-  width = modulus.degree().ceil_div(64)
-  var strips = [Strip { upper: rows.zero(), lower: rows.zero() }; 3]
-  for i, word in modulus.words() { strips[(width + i) / 8].upper[(width + i) % 8] = word }
-  for i, word in element.words() { strips[(width + i) / 8].lower[(width + i) % 8] = word }
+  var strips = strips_of(modulus, element, 4)
   strips[0].lower[0] = 1
 
-  degrees = Degrees { upper: 64 * width + modulus.degree(), goal: 64 * width + 1 }
+  degrees = Degrees { upper: 256 + modulus.degree(), goal: 257 }
   var no_cofactors = List<Strip>()
   if not rounds.advance(edit strips, degrees, :remainders, edit no_cofactors, 0, 0) { return none }
-  Poly.built(width, (edit packed) => {
-    for i in 0..width { packed[i] = strips[i / 8].lower[i % 8] }
-  })
+  Poly.from_short(arrays.filled_by(i => strips[0].lower[i]))
+}
+
+fn stacked_inverse(element: Poly, modulus: Poly) -> Poly? {
+  var strips = strips_of(modulus, element, 0), cofactors = strips_of(Poly.zero(), Poly.one(), 0)
+  degrees = Degrees { upper: modulus.degree(), goal: 1 }
+  if not rounds.advance(edit strips, degrees, :remainders, edit cofactors, 1, 1) { return none }
+  Poly.from_words(List.filled_by(columns.max_width, i => cofactors[i / 8].lower[i % 8]))
+}
+
+// Puts the polynomials' words at this one and above.
+inline fn strips_of(upper: Poly, lower: Poly, first: Size) -> [Strip; 2] {
+  var strips = [Strip { upper: rows.zero(), lower: rows.zero() }; 2]
+  for i, word in upper.words() { strips[(first + i) / 8].upper[(first + i) % 8] = word }
+  for i, word in lower.words() { strips[(first + i) / 8].lower[(first + i) % 8] = word }
+  strips
 }
