@@ -7,7 +7,7 @@
 
 import cpu/simd512
 
-import ./rows
+import ./rows { Row }
 
 data Pass { half: Size, tap: Size }
 
@@ -28,20 +28,31 @@ fn passes_for(bits: Size, unit: Size) -> List<Pass> {
   passes + passes_for(inner, unit << inner) + passes_for(inner, unit)
 }
 
-// The other passes stay within a group of 16 words, and are done in registers.
-const row_passes: List<Pass> = passes_for(16, 1).filter(pass => pass.half >= 16)
+// The other passes stay within 256 words, and are written out with their sizes known.
+const long_passes: List<Pass> = passes_for(16, 1).filter(pass => pass.half >= 256)
 
 pub simd fn enter(edit words: [u64]) {
   require words.size % 16 == 0, words.size <= max_size
 
   simd512.enable()
-  for pass in row_passes {
+  for pass in long_passes {
     for start in 0..words.size - pass.half by 2 * pass.half {
       edit block = words[start..].first_items(2 * pass.half)
       fold_top(edit block, pass)
       fold_rest(edit block, pass)
     }
   }
+
+  edit_pages(edit words, (edit page) => {
+    fold_page<128, 8>(edit page)
+    fold_page<64, 4>(edit page)
+    fold_page<32, 2>(edit page)
+    fold_page<16, 1>(edit page)
+    fold_page<128, 32>(edit page)
+    fold_page<64, 16>(edit page)
+    fold_page<128, 64>(edit page)
+    fold_page<32, 16>(edit page)
+  })
 
   edit_groups(edit words, (edit group) => {
     fold_group<8, 2>(edit group)
@@ -62,7 +73,18 @@ pub simd fn leave(edit words: [u64]) {
     unfold_group<8, 2>(edit group)
   })
 
-  for pass in reverse row_passes {
+  edit_pages(edit words, (edit page) => {
+    unfold_page<32, 16>(edit page)
+    unfold_page<128, 64>(edit page)
+    unfold_page<64, 16>(edit page)
+    unfold_page<128, 32>(edit page)
+    unfold_page<16, 1>(edit page)
+    unfold_page<32, 2>(edit page)
+    unfold_page<64, 4>(edit page)
+    unfold_page<128, 8>(edit page)
+  })
+
+  for pass in reverse long_passes {
     for start in 0..words.size - pass.half by 2 * pass.half {
       edit block = words[start..].first_items(2 * pass.half)
       fold_rest(edit block, pass)
@@ -99,6 +121,58 @@ inline fn fold_rest(edit block: [u64], pass: Pass) {
 
     if block.size < 2 * pass.half {
       rows.add_to(edit block, block.size - pass.half, rows.slide_up(rows.zero(), below, pass.tap))
+    }
+  }
+}
+
+type Page = [Row; 32]
+
+// A page that's cut short is filled with zeros, which no pass changes.
+inline fn edit_pages(edit words: [u64], change: fn(edit Page)) {
+  for start in 0..words.size by 256 {
+    edit stored = words[start..]
+    var page = [rows.zero(); 32]
+    for i in 0..32 {
+      if 8 * i + 8 <= stored.size { page[i] = rows.load(stored, 8 * i) }
+    }
+
+    change(edit page)
+    for i in 0..32 {
+      if 8 * i + 8 <= stored.size { rows.store(edit stored, 8 * i, page[i]) }
+    }
+  }
+}
+
+inline fn fold_page<half, tap>(edit page: Page) {
+  fold_page_tops<half, tap>(edit page)
+  fold_page_rests<half, tap>(edit page)
+}
+
+inline fn unfold_page<half, tap>(edit page: Page) {
+  fold_page_rests<half, tap>(edit page)
+  fold_page_tops<half, tap>(edit page)
+}
+
+// These two are `fold_top` and `fold_rest` for each block of a page.
+inline fn fold_page_tops<half, tap>(edit page: Page) {
+  for i in 0..32 {
+    place = 8 * i % (2 * half)
+    if tap >= 8 and half <= place < half + tap {
+      page[i] = rows.sum(page[i], page[i + (half - tap) / 8])
+    } else if tap < 8 and place == half {
+      page[i] = rows.sum(page[i], rows.lanes_up(rows.zero(), page[i + half / 8 - 1], tap % 8))
+    }
+  }
+}
+
+inline fn fold_page_rests<half, tap>(edit page: Page) {
+  for i in 0..32 {
+    place = 8 * i % (2 * half)
+    if tap >= 8 and tap <= place < half {
+      page[i] = rows.sum(page[i], page[i + (half - tap) / 8])
+    } else if tap < 8 and place < half {
+      below = if place == 0 { rows.zero() } else { page[i + half / 8 - 1] }
+      page[i] = rows.sum(page[i], rows.lanes_up(page[i + half / 8], below, tap % 8))
     }
   }
 }
