@@ -19,9 +19,30 @@ pub fn Poly.gcd(self, other: Poly) -> Poly {
 pub fn Poly.extended_gcd(self, other: Poly) -> Bezout {
   tested claim result.first.times(self).plus(result.second.times(other)) == result.gcd
 
+  if @only_word() is some(a) and other.only_word() is some(b) { return word_bezout(a, b) }
+
   var cofactors = identity()
   gcd = euclid(self, other, edit cofactors)
   Bezout { gcd, first: cofactors[0].upper, second: cofactors[1].upper }
+}
+
+// Two words take too few steps to be worth a round. Each array is a remainder and its cofactors.
+fn word_bezout(a: u64, b: u64) -> Bezout {
+  var upper = [a, 1, 0], lower = [b, 0, 1]
+  while lower[0] != 0 {
+    while upper[0].bit_width() >= lower[0].bit_width() {
+      shift = upper[0].bit_width() - lower[0].bit_width()
+      for i in 0..3 { upper[i] ^= lower[i] << shift }
+    }
+
+    swap(edit upper, edit lower)
+  }
+
+  Bezout {
+    gcd: Poly.from_word(upper[0]),
+    first: Poly.from_word(upper[1]),
+    second: Poly.from_word(upper[2]),
+  }
 }
 
 // The `first` of `extended_gcd`, without the work of finding the `second`.

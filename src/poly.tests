@@ -53,3 +53,12 @@ test "Berlekamp's method splits short polynomials as far as trial division can" 
     }
   }
 }
+
+test "two words get the cofactors that shifts give" (a: u64, b: u64) {
+  start = Pair { upper: Poly.from_word(a), lower: Poly.from_word(b) }
+  var shifted = copy start, steps = identity()
+  step_by_shifts(edit shifted, edit steps, 0)
+
+  expected = Bezout { gcd: shifted.upper, first: steps[0].upper, second: steps[1].upper }
+  expect start.upper.extended_gcd(start.lower) == expected
+}
