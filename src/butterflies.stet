@@ -9,18 +9,10 @@ import ./leaves
 import ./rows { Row, sum }
 import ./tower { WideRow }
 
-pub type Direction = down | up
+type Direction = down | up
 
 // The nodes from here to 255 are the last whose points are bytes.
-pub const first_branch = 128
-
-// Goes between a node and its two children.
-pub simd fn cross_level(edit node_rows: [Row], node: Int, direction: Direction) {
-  match direction {
-    :down => cross(edit node_rows, node, :down)
-    :up => cross(edit node_rows, node, :up)
-  }
-}
+const first_branch = 128
 
 // Goes from a node down to its leaves.
 pub simd fn descend(edit node_rows: [Row], node: Int) {

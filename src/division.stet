@@ -45,7 +45,7 @@ fn divide(dividend: Poly, divisor: Poly) -> Division {
 
   // Blocks half as long as the divisor cost no more per bit, and their reciprocal is cheaper.
   block_bits = min(quotient_bits, max(divisor.degree() / 2 + 1, min_block_bits))
-  (quotient, remainder) = barrett.Divisor(divisor, block_bits).divide(dividend)
+  (quotient, remainder) = barrett.Divisor(divisor, block_bits).divide(copy dividend)
   Division { quotient, remainder }
 }
 

@@ -30,7 +30,7 @@ pub fn Poly.from_factors(factors: [Factor]) -> Poly {
   if factors.is_empty() { return Poly.one() }
   if factors.size == 1 { return factors[0].expanded() }
 
-  // Halves keep the products balanced, which is where Karatsuba's method pays.
+  // Halves keep the products balanced, which is where a transform pays.
   half = factors.size / 2
   Poly.from_factors(factors[..half]).times(Poly.from_factors(factors[half..]))
 }

@@ -1,6 +1,4 @@
-// Inverses in fields of up to nine words, by Euclid's algorithm with no allocation.
-
-import arrays
+// Inverses by Euclid's algorithm. In fields of up to nine words, its steps need no allocation.
 
 import ./columns
 import ./poly { Poly }
@@ -64,7 +62,7 @@ fn packed_inverse(element: Poly, modulus: Poly) -> Poly? {
   degrees = Degrees { upper: 256 + modulus.degree(), goal: 257 }
   var no_cofactors = List<Strip>()
   if not rounds.advance(edit strips, degrees, :remainders, edit no_cofactors, 0, 0) { return none }
-  Poly.from_short(arrays.filled_by(i => strips[0].lower[i]))
+  Poly.from_short(rows.array_of(i => strips[0].lower[i]))
 }
 
 fn stacked_inverse(element: Poly, modulus: Poly) -> Poly? {

@@ -1,7 +1,6 @@
 // Systems of linear equations on bits, solved 64 unknowns at a time by the method of the Four
 // Russians, which adds equations through window tables.
 
-import arrays
 import random
 import cpu/simd512
 
@@ -87,7 +86,7 @@ simd fn choose(panel: [Row], lane: Size, unknowns: u64) -> Step {
   Step { pivots, chosen, sources, picks }
 }
 
-const single_bits: [u64; 64] = arrays.filled_by(bit => u64(1) << bit)
+const single_bits: [u64; 64] = rows.array_of(bit => u64(1) << bit)
 
 simd fn Step.apply(self, edit panel: [Row]) {
   simd512.enable()

@@ -23,6 +23,7 @@ pub fn multiply(a: [u64], b: [u64]) -> List<u64> {
   half = long.size.ceil_div(2).round_up(8)
   var out = List.filled(a.size + b.size, u64(0))
   if short.size <= half {
+    // allow(deep-input): each call halves the longer factor.
     words.add_shifted_up(edit out, multiply(long[..half], short), 0)
     words.add_shifted_up(edit out, multiply(long[half..], short), 64 * half)
     return out

@@ -1,7 +1,6 @@
 // Euclid's algorithm in rounds, by Lehmer's method. A round finds its steps from the top word of
 // each remainder, and then applies them all to the other words through window tables.
 
-import arrays
 import cpu/simd512
 
 import ./rows { Row, sum }
@@ -121,9 +120,11 @@ inline fn table_of(multiplier: u32) -> Narrow {
 }
 
 // Lane i of row b is all ones if bit b of i is set.
-const lanes_with: [Narrow; 4] = arrays.map([0, 1, 2, 3], bit => {
+const lanes_with: [Narrow; 4] = rows.array_of(lanes_with_bit)
+
+fn lanes_with_bit(bit: Int) -> Narrow {
   narrow_by(lane => if ((lane >> bit) & 1) == 1 { u32.max_value() } else { 0 })
-})
+}
 
 inline fn narrow_by(lane_at: fn(Int) -> u32) -> Narrow {
   var row = [u32(0); 16]

@@ -14,6 +14,12 @@ pub inline fn filled_by(word_at: fn(Int) -> u64) -> Row {
   row
 }
 
+pub inline fn array_of<T: Plain, size>(item_at: fn(Int) -> T) -> [T; size] {
+  var items = [item_at(0); size]
+  for i in 1..size { items[i] = item_at(i) }
+  items
+}
+
 pub inline fn load(words: [u64], at: Int) -> Row {
   source = words[at..at + 8]
   filled_by(lane => source[lane])

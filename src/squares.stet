@@ -1,8 +1,6 @@
 // Squares of packed words. The cross terms of a square cancel in pairs, so squaring only moves bit
 // i to bit 2i.
 
-import arrays
-
 import ./rows { BitIndex, Row }
 
 pub simd fn square(packed: [u64], edit out: [u64]) {
@@ -30,7 +28,7 @@ pub inline fn square_row(row: Row) -> (Row, Row) {
   (interleaved(even, odd, 0), interleaved(even, odd, 8))
 }
 
-const spread_windows: rows.RowBytes = arrays.filled_by(window => u8(spread(u64(window % 16))))
+const spread_windows: rows.RowBytes = rows.array_of(window => u8(spread(u64(window % 16))))
 
 inline fn interleaved(even: rows.RowBytes, odd: rows.RowBytes, first: Int) -> Row {
   rows.from_bytes(at => {

@@ -22,7 +22,7 @@ pub fn times(a: u8, b: u8) -> u8 {
 }
 
 // The first byte that passes the test.
-pub fn solve(is_solution: fn(u8) -> Bool) -> u8 {
+fn solve(is_solution: fn(u8) -> Bool) -> u8 {
   for byte in 0..256 {
     if is_solution(u8(byte)) { return u8(byte) }
   }

@@ -2,9 +2,9 @@
 //
 // Every polynomial here has a constant term, so that's left out, and the rest fits in a word.
 
-import arrays
 import cpu/simd512
 
+import ./rows
 import ./squares
 
 // The quotient by x of a polynomial whose constant term is one.
@@ -137,7 +137,7 @@ simd fn splitters_of(whole: Odd) -> Pieces {
   found
 }
 
-const unknowns: [u64; 32] = arrays.filled_by(i => u64(1) << (32 + i))
+const unknowns: [u64; 32] = rows.array_of(i => u64(1) << (32 + i))
 
 // Both words are shifted up, so that the leading term's place is just past the top.
 inline fn times_x(power: u64, tail: u64) -> u64 { (power <<% 1) ^ (tail & (0 -% (power >> 63))) }

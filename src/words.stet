@@ -1,5 +1,7 @@
 // Loops over bit strings that are packed into words. Bit i is bit i % 64 of word i / 64.
 
+import ./rows { BitIndex }
+
 // Adds `from` to the low words of `to`.
 pub simd fn add(edit to: [u64], from: [u64]) {
   require from.size <= to.size
@@ -36,8 +38,6 @@ pub simd fn add_shifted_down(edit to: [u64], from: [u64], shift: Size) {
 
   if last < to.size { to[last] ^= source[last] >> bits }
 }
-
-type BitIndex = Int where 0 <= it < 64
 
 // The bits that a shift moves into the next word. These shift twice, as a shift by 64 would panic.
 inline fn spill_up(word: u64, bits: BitIndex) -> u64 { (word >> 1) >> (63 - bits) }
