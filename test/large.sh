@@ -7,3 +7,7 @@ trap 'rm -r "$folder"' EXIT
 
 stet build tests/large/main.stet -o "$folder/large"
 "$folder/large"
+
+# Most processors run other machine code.
+stet build tests/large/main.stet --no-avx512 -o "$folder/narrow"
+"$folder/narrow"

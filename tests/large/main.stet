@@ -70,6 +70,27 @@ fn check_a_million_bits(edit rng: random.Rng) {
   ensure(bezout.first.times(left).plus(bezout.second.times(right)) == bezout.gcd, "the cofactors")
 }
 
+// Division and gcds keep spectra only up to the size of one transform, so these are on each side.
+fn check_past_one_transform(edit rng: random.Rng) {
+  for size in [32_759, 32_761, 70_000] {
+    quotient = random_poly(edit rng, size)
+    divisor = random_poly(edit rng, size)
+    remainder = random_poly(edit rng, size - 1)
+    division = quotient.times(divisor).plus(remainder).divided_by(divisor)
+    ensure(division == Division { quotient, remainder }, "division by {size} words")
+  }
+
+  shared = random_poly(edit rng, 100)
+  left = random_poly(edit rng, 67_000).times(shared)
+  right = random_poly(edit rng, 67_000).times(shared)
+  gcd = left.gcd(right)
+  ensure(gcd.divided_by(shared).remainder.is_zero(), "the long gcd has what's shared")
+  ensure(
+    [left, right].all(poly => poly.divided_by(gcd).remainder.is_zero()),
+    "the long gcd divides both",
+  )
+}
+
 fn check_factoring(edit rng: random.Rng) {
   // These are the irreducible polynomials of degrees 1, 2, 4, 8 and 16, apart from x.
   cyclic = Poly.from_exponents([65_535, 0]).factors()
@@ -159,6 +180,7 @@ fn main() {
   check_every_small_product(edit rng)
   check_long_products(edit rng)
   check_a_million_bits(edit rng)
+  check_past_one_transform(edit rng)
   check_factoring(edit rng)
   check_trinomials()
   check_small_fields(edit rng)
