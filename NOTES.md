@@ -2,6 +2,9 @@
 
 ## Open questions
 - SPEC.md doesn't say how long "long" is. There's no limit but memory and time.
+- SPEC.md says that products go through small window tables. That's read as allowing a Fourier
+  transform for long ones, if its own multiplications do. It's also read as ruling out the
+  processor's carryless multiplication, and tables of logarithms for a small field's products.
 - Shift registers often need a *primitive* modulus, which is more than irreducible. SPEC.md doesn't
   ask for that test, so there's none.
 

@@ -44,22 +44,41 @@ An irreducible modulus needn't be primitive, so it may not give a shift register
 period. Time depends on the values, so don't use this package on secrets.
 
 ## Speed
-Products use tables of four-bit windows, in vectors, and Karatsuba's method for long factors. These
-times are for random input on one core of a Xeon with AVX-512, and come from bench/main.stet.
+Every product goes through small window tables, in vectors, and the package runs on one thread.
+
+| Job | Method |
+|-|-|
+| Long products | An additive Fourier transform, and Karatsuba's method past four million bits |
+| Division | Barrett's method, or eight lanes of tables for a divisor of up to degree 64 |
+| Common divisors and inverses | Lehmer's method, and the half-GCD method past 8,000 bits |
+| Factoring | A search by degrees for short factors, and then Berlekamp's method |
+| Fields of up to 576 bits | In registers, unless a folded modulus has more than five terms, or a middle term above x^63 or in its upper half |
+
+These times are for random input on a Xeon with AVX-512, and come from bench/main.stet.
 
 | Bits | `times` | `squared` | `divided_by`, of twice the bits | `gcd` | `factors` |
 |-:|-:|-:|-:|-:|-:|
-| 1,000 | 0.35 µs | 23 ns | 1.9 µs | 15 µs | 1 ms |
-| 10,000 | 18 µs | 0.2 µs | 48 µs | 0.5 ms | 0.3 s |
-| 1,000,000 | 21 ms | 21 µs | 53 ms | 0.3 s | |
+| 64 | 12 ns | 12 ns | 0.3 µs | 90 ns | 0.7 µs |
+| 1,000 | 0.32 µs | 25 ns | 1.9 µs | 4.2 µs | 0.11 ms |
+| 10,000 | 5.6 µs | 90 ns | 17 µs | 0.1 ms | 10 ms |
+| 1,000,000 | 0.7 ms | 13 µs | 2.3 ms | 32 ms | |
 
 | Field | `multiply`, folding | `multiply`, Barrett | `inverse` |
 |-|-:|-:|-:|
-| GF(2^64) | 31 ns | 46 ns | 1.2 µs |
-| GF(2^128) | 110 ns | 200 ns | 2.6 µs |
-| GF(2^571) | 290 ns | 530 ns | 13 µs |
+| GF(2^8) | 13 ns | 29 ns | 34 ns |
+| GF(2^64) | 15 ns | 29 ns | 0.14 µs |
+| GF(2^128) | 32 ns | 39 ns | 0.52 µs |
+| GF(2^571) | 110 ns | 180 ns | 2.3 µs |
 
-Factoring slows the most with length: 60,000 random bits take about half a minute.
+bench/mixed/main.stet is a designer's mixed run, which takes about 1.2 s and 4 MB.
+
+**The code is tuned for AVX-512.** With only AVX2, the answers are the same, but the mixed run takes
+about 9 s. Products in wide fields suffer the most: 0.75 µs in a dense GF(2^256), and 2.3 µs in
+GF(2^571).
+
+Factoring slows the most with length, and takes about n^2 / 32 bytes for degree n. 60,000 random bits
+take 3 s and 114 MB. Past 65,536 bits it needs little memory, but is far slower until enough short
+factors have come out.
 
 ## What's proved, checked and tested
 **Proved:**
@@ -68,7 +87,8 @@ Factoring slows the most with length: 60,000 random bits take about half a minut
 - `divided_by` fails only for a zero divisor, `factors` only for zero, and `inverse` only for an
   element that reduces to zero, and each always does then. That they don't panic is only tested.
 - The step that spreads half a word for squaring puts each bit in its place, and the step for square
-  roots undoes it. The loops around them are only tested.
+  roots undoes it. The loops around them, and the vector code that spreads eight words at once from
+  a table of that step's results, are only tested.
 
 **Checked on every call,** with the package's own multiplication, so that a mismatch would panic:
 - The factors multiply back to the input bit for bit.
@@ -77,4 +97,5 @@ Factoring slows the most with length: 60,000 random bits take about half a minut
 **Only tested:** everything else. That includes that both reduction methods give identical answers,
 that each factor is irreducible, and that products, quotients and common divisors are right. The
 tests compare them with arithmetic done a bit at a time (tests/plain.tests) and with published
-values, and test/large.sh checks polynomials of a million bits in an optimized build.
+values. test/large.sh checks polynomials of millions of bits, and fields of every degree from 2 to
+640, in optimized builds with and without AVX-512.
