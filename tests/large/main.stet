@@ -5,13 +5,8 @@ import random
 
 import carryless { Division, Field, Poly, Reduction }
 
-fn ensure(holds: Bool, what: Str) {
-  if not holds { panic("wrong: {what}") }
-}
-
-fn random_poly(edit rng: random.Rng, word_count: Size) -> Poly {
-  Poly.from_words(List.filled_by(word_count, _ => rng.next()))
-}
+import ./factoring
+import ./helpers { ensure, random_poly }
 
 // Multiplies by x modulo x^64 + x^4 + x^3 + x + 1.
 fn times_x(word: u64) -> u64 {
@@ -91,41 +86,6 @@ fn check_past_one_transform(edit rng: random.Rng) {
   )
 }
 
-fn check_factoring(edit rng: random.Rng) {
-  // These are the irreducible polynomials of degrees 1, 2, 4, 8 and 16, apart from x.
-  cyclic = Poly.from_exponents([65_535, 0]).factors()
-  ensure(cyclic.size == 1 + 1 + 3 + 30 + 4080, "the number of factors of x^65535 + 1")
-
-  for factors in [cyclic, random_poly(edit rng, 157).factors()] {
-    ensure(factors.all(factor => factor.poly.is_irreducible()), "the factors are irreducible")
-  }
-
-  for bits in 65..=2200 by 7 {
-    factors = random_poly(edit rng, 35).low_bits(bits).factors()
-    ensure(factors.all(factor => factor.poly.is_irreducible()), "the factors of {bits} bits")
-  }
-
-  // 630 of these have degree 13, and 630 have degree 26.
-  ensure(Poly.from_exponents([8191 * 3, 0]).factors().size == 1 + 1 + 630 + 630, "x^24573 + 1")
-
-  repeated = Poly.from_exponents([1 << 20, 0]).shifted_up(999_999).factors()
-  ensure(repeated.map(factor => factor.multiplicity) == [999_999, 1 << 20], "high multiplicities")
-}
-
-fn check_trinomials() {
-  taps = List.filled_by(2211, i => Size(i + 1))
-  found = taps.filter(tap => Poly.from_exponents([4423, tap, 0]).is_irreducible())
-  ensure(found == [271, 369, 370, 649, 1393, 1419, 2098], "the published trinomials of degree 4423")
-
-  // Factoring shares little with the test, and composite degrees take more of its steps.
-  for degree in [90, 252, 588, 660] {
-    for tap in 1..degree {
-      poly = Poly.from_exponents([Size(degree), Size(tap), 0])
-      ensure(poly.is_irreducible() == (poly.factors()[0].poly == poly), "{poly}")
-    }
-  }
-}
-
 // Each width of up to nine words has its own code.
 fn check_small_fields(edit rng: random.Rng) {
   for degree in 2..=640 {
@@ -181,8 +141,7 @@ fn main() {
   check_long_products(edit rng)
   check_a_million_bits(edit rng)
   check_past_one_transform(edit rng)
-  check_factoring(edit rng)
-  check_trinomials()
+  factoring.check_all(edit rng)
   check_small_fields(edit rng)
   check_a_large_field(edit rng)
 }

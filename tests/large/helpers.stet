@@ -1,0 +1,29 @@
+// What the checks in this folder share.
+
+import random
+
+import carryless { Poly }
+
+pub fn ensure(holds: Bool, what: Str) {
+  if not holds { panic("wrong: {what}") }
+}
+
+pub fn random_poly(edit rng: random.Rng, word_count: Size) -> Poly {
+  Poly.from_words(List.filled_by(word_count, _ => rng.next()))
+}
+
+pub fn random_of_degree(edit rng: random.Rng, degree: Size) -> Poly {
+  random_poly(edit rng, degree.ceil_div(64)).low_bits(degree).plus(Poly.from_exponents([degree]))
+}
+
+pub fn random_irreducible(edit rng: random.Rng, degree: Size) -> Poly {
+  loop {
+    poly = random_of_degree(edit rng, degree)
+    if poly.is_irreducible() { return poly }
+  }
+}
+
+// The polynomial with its bits in the opposite order.
+pub fn mirror(poly: Poly) -> Poly {
+  Poly.from_exponents(poly.exponents().map(exponent => Size(poly.degree() - exponent)))
+}
