@@ -3,9 +3,10 @@
 
 import random
 
-import carryless { Division, Field, Poly, Reduction }
+import carryless { Division, Poly }
 
 import ./factoring
+import ./fields
 import ./helpers { ensure, random_poly }
 
 // Multiplies by x modulo x^64 + x^4 + x^3 + x + 1.
@@ -86,55 +87,6 @@ fn check_past_one_transform(edit rng: random.Rng) {
   )
 }
 
-// Each width of up to nine words has its own code.
-fn check_small_fields(edit rng: random.Rng) {
-  for degree in 2..=640 {
-    for modulus in [sparse_modulus(edit rng, degree), dense_modulus(edit rng, degree)] {
-      for reduction in Reduction.all {
-        field = Field(modulus, reduction)
-        a = field.reduce(random_poly(edit rng, 10))
-        b = field.reduce(random_poly(edit rng, 10))
-        product = field.multiply(a, b)
-        ensure(product == a.times(b).divided_by(modulus).remainder, "a product modulo {modulus}")
-        ensure(
-          field.square(a) == a.squared().divided_by(modulus).remainder,
-          "a square modulo {modulus}",
-        )
-        ensure(b.is_zero() or field.divide(product, b) == a, "an inverse modulo {modulus}")
-      }
-    }
-  }
-}
-
-fn sparse_modulus(edit rng: random.Rng, degree: Size) -> Poly {
-  loop {
-    taps = List.filled_by(3, _ => Size(rng.below(min(degree, 70))))
-    modulus = Poly.from_exponents([degree, 0] + taps)
-    if modulus.is_irreducible() { return modulus }
-  }
-}
-
-fn dense_modulus(edit rng: random.Rng, degree: Size) -> Poly {
-  loop {
-    modulus = random_poly(edit rng, 10).low_bits(degree).plus(Poly.from_exponents([degree]))
-    if modulus.is_irreducible() { return modulus }
-  }
-}
-
-fn check_a_large_field(edit rng: random.Rng) {
-  ensure(not Poly.from_exponents([19_937, 882, 0]).is_irreducible(), "a reducible trinomial")
-
-  modulus = Poly.from_exponents([19_937, 881, 0])
-  a = random_poly(edit rng, 311)
-  b = random_poly(edit rng, 311)
-  for reduction in Reduction.all {
-    field = Field(modulus, reduction)
-    product = field.multiply(a, b)
-    ensure(product == a.times(b).divided_by(modulus).remainder, "a product by {reduction}")
-    ensure(field.divide(product, b) == a, "an inverse by {reduction}")
-  }
-}
-
 fn main() {
   var rng = random.new(1)
   check_every_small_product(edit rng)
@@ -142,6 +94,5 @@ fn main() {
   check_a_million_bits(edit rng)
   check_past_one_transform(edit rng)
   factoring.check_all(edit rng)
-  check_small_fields(edit rng)
-  check_a_large_field(edit rng)
+  fields.check_all(edit rng)
 }
