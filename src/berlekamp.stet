@@ -9,6 +9,8 @@ part of poly
 
 // Factors a polynomial of degree 2 or more that has no repeated factor.
 fn split_by_berlekamp(whole: Poly) -> List<Poly> {
+  require whole.degree() >= 2
+
   solved = equations_for(whole).solved()
 
   // The seed only affects how long this takes, and a fixed one needs no port.
@@ -30,6 +32,8 @@ fn split_by_berlekamp(whole: Poly) -> List<Poly> {
 // The whole of g, given its upper half. If w is what that half leaves over, then the lower half is
 // w + w^2 + w^4 + ..., as far as it goes.
 fn completed(upper_half: Poly, whole: Poly) -> Poly {
+  require whole.degree() >= 2
+
   half = whole.degree().ceil_div(2)
   var total = upper_half.shifted_up(half)
   var term = divide(total.squared().plus(total), whole).remainder.low_bits(half)
@@ -48,6 +52,8 @@ fn equation_of(c: Size) -> Size {
 
 // Unknown i is the coefficient of x^(half + i) in g.
 fn equations_for(whole: Poly) -> linear.System {
+  require whole.degree() >= 2
+
   degree = whole.degree()
   half = degree.ceil_div(2)
   unknown_count = degree / 2

@@ -102,6 +102,8 @@ pub inline fn Compact.square_full(self, a: [u64]) -> Poly { @calculate(a, a, :sq
 type Operation = product | square
 
 fn Compact.calculate(self, a: [u64], b: [u64], operation: Operation) -> Poly {
+  require a.size >= @width, b.size >= @width
+
   match @width {
     1 => calculate_in<1>(self, a, b, operation)
     2 => calculate_in<2>(self, a, b, operation)

@@ -7,6 +7,8 @@ import ./rows
 
 // The element has to be a nonzero remainder, and share no factor with the modulus.
 pub fn inverse(element: Poly, modulus: Poly) -> Poly {
+  require 0 <= element.degree() < modulus.degree()
+
   degree = modulus.degree()
   if degree <= 64 {
     return Poly.from_word(word_inverse(element.low_word(), modulus.low_word(), degree))
@@ -56,6 +58,8 @@ simd fn word_inverse(element: u64, modulus: u64, degree: Int) -> u64 {
 // Up to four words, each cofactor is kept in the words below its remainder, so that one strip has
 // both.
 fn packed_inverse(element: Poly, modulus: Poly) -> Poly? {
+  require element.degree() < modulus.degree() <= 256
+
   var strips = strips_of(modulus, element, 4)
   strips[0].lower[0] = 1
 
@@ -66,6 +70,8 @@ fn packed_inverse(element: Poly, modulus: Poly) -> Poly? {
 }
 
 fn stacked_inverse(element: Poly, modulus: Poly) -> Poly? {
+  require element.degree() < modulus.degree() <= 64 * columns.max_width
+
   var strips = strips_of(modulus, element, 0), cofactors = strips_of(Poly.zero(), Poly.one(), 0)
   degrees = Degrees { upper: modulus.degree(), goal: 1 }
   if not rounds.advance(edit strips, degrees, :remainders, edit cofactors, 1, 1) { return none }

@@ -30,6 +30,8 @@ pub fn Poly.is_irreducible(self) -> Bool {
 // Rabin's test: the modulus has to divide x^(2^degree) + x, and share nothing with x^(2^i) + x for
 // any smaller i that divides the degree.
 fn is_irreducible_modulus(ring: Modulus, first_limit: Size) -> Bool {
+  require first_limit >= 1
+
   if has_short_factor(ring, first_limit) { return false }
 
   degree = ring.poly.degree()
@@ -45,10 +47,17 @@ fn is_irreducible_modulus(ring: Modulus, first_limit: Size) -> Bool {
 
 // The quotients of a number by its prime factors, smallest first. Any smaller divisor divides one.
 fn largest_divisors(number: Size) -> List<Size> {
+  require number >= 1
+
   var found = List<Size>(), rest = number
   for trial in 2..=number.isqrt() {
     if rest % trial == 0 { found.push(number / trial) }
-    while rest % trial == 0 { rest /= trial }
+    while rest % trial == 0 {
+      invariant rest >= 1
+      decreases rest
+
+      rest /= trial
+    }
   }
 
   if rest > 1 { found.push(number / rest) }
@@ -63,6 +72,8 @@ fn largest_divisors(number: Size) -> List<Size> {
 // over a block is a sum of shifted `sums`, which are symmetric in the x^(2^i), so squaring those
 // moves on to the next block. That trades products for squares.
 fn has_short_factor(ring: Modulus, first_limit: Size) -> Bool {
+  require first_limit >= 1
+
   block = if ring.has_quick_squares() { 6 } else { 1 }
   var sums = List.filled(block, Poly.zero())
   for picks in 1..1 << block {
@@ -71,6 +82,9 @@ fn has_short_factor(ring: Modulus, first_limit: Size) -> Bool {
 
   var limit = first_limit, covered = block
   while 8 * limit <= ring.poly.degree() {
+    invariant 1 <= limit <= 1 << 56
+    decreases (1 << 56) - limit
+
     var suspects = Poly.one()
     while covered <= limit {
       // Each degree in the lower half has a multiple in the upper half.

@@ -55,6 +55,8 @@ fn System.unknowns_in(self, word: Size) -> u64 {
 
 // Chooses equations whose values in this lane are independent, and span the others'.
 simd fn choose(panel: [Row], lane: Size, unknowns: u64) -> Step {
+  require lane < 8
+
   simd512.enable()
   var picks = panel.map(row => row[lane] & unknowns), chosen = List<Size>()
   var pivots: u64 = 0, basis = [u64(0); 64], sources = [u64(0); 64]

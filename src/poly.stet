@@ -111,7 +111,12 @@ pub fn Poly.exponents(self) -> List<Size> {
 }
 
 // The highest exponent, or -1 for zero.
-pub fn Poly.degree(self) -> Int { words.degree(@words()) }
+pub fn Poly.degree(self) -> Int {
+  claim -1 <= result < 1 << 54, (result == -1) == @is_zero()
+  claim 64 * (@words().size - 1) <= result < 64 * @words().size
+
+  words.degree(@words())
+}
 
 // How many bits are set.
 pub fn Poly.weight(self) -> Int { @words().sum(word => word.count_ones()) }

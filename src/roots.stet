@@ -16,6 +16,8 @@ data SmallField {
 const fields: List<SmallField> = List.filled_by(moduli.size, i => small_field(i + 2, moduli[i]))
 
 fn small_field(degree: Size, modulus: Int) -> SmallField {
+  require 2 <= degree <= max_degree
+
   order = (1 << degree) - 1
   var powers = List<u16>(), power = 1
   for _ in 0..=order {

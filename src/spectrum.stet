@@ -66,9 +66,13 @@ pub fn Spectrum.into_words(take self) -> List<u64> {
   novel
 }
 
-fn first_piece(size: Size) -> Size { (1 << size.bit_width()) / 2 }
+fn first_piece(size: Size) -> Size {
+  claim result <= size, size == 0 or size < 2 * result
 
-fn each_piece(size: Size, visit: fn(Size, Size)) {
+  (1 << size.bit_width()) / 2
+}
+
+inline fn each_piece(size: Size, visit: fn(Size, Size)) {
   var start = 0
   while start < size {
     end = start + first_piece(size - start)
@@ -78,7 +82,7 @@ fn each_piece(size: Size, visit: fn(Size, Size)) {
 }
 
 // The two halves of a piece are nodes 16 and 18.
-fn each_root(edit leaves: [Row], visit: fn(edit [Row], Int, Size)) {
+inline fn each_root(edit leaves: [Row], visit: fn(edit [Row], Int, Size)) {
   each_piece(leaves.size, (start, end) => {
     middle = (start + end) / 2
     visit(edit leaves[start..middle], 16, start)

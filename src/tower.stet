@@ -22,7 +22,7 @@ pub fn times(a: u8, b: u8) -> u8 {
 }
 
 // The first byte that passes the test.
-fn solve(is_solution: fn(u8) -> Bool) -> u8 {
+inline fn solve(is_solution: fn(u8) -> Bool) -> u8 {
   for byte in 0..256 {
     if is_solution(u8(byte)) { return u8(byte) }
   }
@@ -58,6 +58,8 @@ fn has_step_up(value: u8) -> Bool {
 fn carried(goal: Wide, high: u8, v7: Wide) -> u8 { goal.low ^ times(times(high, high), v7.low) }
 
 fn sums_of(eight: [Wide]) -> [Wide; 256] {
+  require eight.size == 8
+
   var sums = [Wide { low: 0, high: 0 }; 256]
   for index in 1..256 {
     sums[index] = sums[index & (index - 1)].plus(eight[index.trailing_zeros()])

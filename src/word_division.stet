@@ -83,6 +83,8 @@ inline fn Divisor.step(self, edit remainders: Row, row: Row) -> Row {
 }
 
 simd fn Divisor.divide_in_turn(self, dividend: [u64], edit quotient: [u64]) -> u64 {
+  require quotient.size == dividend.size
+
   simd512.enable()
   var remainders = rows.zero()
   for at, word in reverse dividend {

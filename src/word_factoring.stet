@@ -11,7 +11,8 @@ import ./squares
 pub type Odd = u64
 
 // None of them has more than 15 different factors.
-pub data Pieces { items: [Odd; 16], count: Size }
+pub data Pieces { items: [Odd; 16], count: PieceCount }
+pub type PieceCount = Int where 0 <= it <= 16
 
 // Factors a polynomial that has no repeated factor.
 pub simd fn split(whole: Odd) -> Pieces {
@@ -83,6 +84,8 @@ pub simd fn exact_quotient(whole: Odd, divisor: Odd) -> Odd {
 
 // A basis for the g that have no constant term, and for which g^2 + g is a multiple of `whole`.
 simd fn splitters_of(whole: Odd) -> Pieces {
+  require whole != 0
+
   simd512.enable()
   degree = whole.bit_width()
   half = degree.ceil_div(2)

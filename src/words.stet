@@ -52,6 +52,9 @@ pub fn clear_from(edit words: [u64], bit: Size) {
 
 // The highest bit that's set, or -1 if none is.
 pub inline fn degree(words: [u64]) -> Int {
+  claim -1 <= result < 64 * words.size
+  claim words.is_empty() or words[words.size - 1] == 0 or result >= 64 * (words.size - 1)
+
   for at, word in reverse words {
     if word != 0 { return 64 * at + 63 - word.leading_zeros() }
   }
