@@ -1,10 +1,13 @@
 // The polynomial type and its arithmetic.
 
-part berlekamp, division, euclid, factoring, irreducible, notation
+part berlekamp, division, euclid, factoring, irreducible, notation, proofs/forms
 
 import random
 import cpu/simd512
 
+import ./algebra {
+  compare, degree_of, has_term, low_part, plus, shift_down, shift_up, times, value_of,
+}
 import ./barrett
 import ./linear
 import ./modulus { Modulus }
@@ -32,24 +35,52 @@ type LongWords = List<u64> where it.size > 4 and it[it.size - 1] != 0
 
 pub Poly is Equal
 
+// The polynomial as a number, which is how claims speak of it (see algebra.stet).
+pub spec fn Poly.value(self) -> Int {
+  opaque
+
+  claim result >= 0
+
+  match @store {
+    :short(short) => value_of(short.padded)
+    :long(packed) => value_of(packed)
+  }
+}
+
+// Two polynomials are equal exactly if their values are.
+pub proof fn value_decides_equality(a: Poly, b: Poly) {
+  claim (a == b) == (a.value() == b.value())
+
+  if a.value() == b.value() { has_one_form(a, b) }
+}
+
 pub fn Poly.zero() -> Poly { Poly.from_word(0) }
 pub fn Poly.one() -> Poly { Poly.from_word(1) }
 pub fn Poly.x() -> Poly { Poly.from_word(2) }
 
 // `Poly.from_word(0b1011)` is x^3 + x + 1.
-pub fn Poly.from_word(word: u64) -> Poly { Poly.from_short([word, 0, 0, 0]) }
+pub fn Poly.from_word(word: u64) -> Poly {
+  claim result.value() == word by { algebra.value_of_one_word([word, 0, 0, 0]) }
+
+  Poly.from_short([word, 0, 0, 0])
+}
 
 internal inline fn Poly.from_short(padded: ShortWords) -> Poly {
+  claim result.value() == value_of(padded)
+
   Poly { store: :short(Short { size: used_size(padded), padded }) }
 }
 
 // Takes 64 coefficients from each word, with the lowest word first.
 pub fn Poly.from_words(take packed: List<u64>) -> Poly {
+  claim result.value() == value_of(packed)
+
   words.trim(edit packed)
   if packed.size > 4 { return Poly { store: :long(packed) } }
 
   var short: ShortWords = [0; 4]
   for at, word in packed { short[at] = word }
+  proof algebra.same_words(short, packed)
   Poly.from_short(short)
 }
 
@@ -63,6 +94,10 @@ pub fn Poly.from_exponents(exponents: [Size]) -> Poly {
 
 // The coefficients, with the lowest word first and no zero words at the top.
 pub inline fn Poly.words(self) -> [u64] {
+  claim value_of(result) == @value() by {
+    if @store is :short(short) { algebra.same_words(result, short.padded) }
+  }
+
   match @store {
     :short(short) => short.padded[..short.size]
     :long(packed) => packed
@@ -77,11 +112,17 @@ inline fn used_size(padded: ShortWords) -> ShortSize {
 
 // The polynomial as a word, if it fits in one.
 internal inline fn Poly.only_word(self) -> u64? {
+  claim if result is some(word) { word == @value() } by {
+    if @store is :short(short) and short.size <= 1 { algebra.value_of_one_word(short.padded) }
+  }
+
   if @store is :short(short) and short.size <= 1 { short.padded[0] } else { none }
 }
 
 // The coefficients of x^0 to x^63.
 pub fn Poly.low_word(self) -> u64 {
+  claim result == low_part(@value(), 64) by { algebra.lowest_word(@words()) }
+
   match @store {
     :short(short) => short.padded[0]
     :long(packed) => packed[0]
@@ -89,6 +130,8 @@ pub fn Poly.low_word(self) -> u64 {
 }
 
 internal fn Poly.into_words(take self) -> List<u64> {
+  claim result == @words()
+
   match take @store {
     :short(short) => copy short.padded[..short.size]
     :long(packed) => packed
@@ -114,6 +157,7 @@ pub fn Poly.exponents(self) -> List<Size> {
 pub fn Poly.degree(self) -> Int {
   claim -1 <= result < 1 << 54, (result == -1) == @is_zero()
   claim 64 * (@words().size - 1) <= result < 64 * @words().size
+  claim result == degree_of(@value())
 
   words.degree(@words())
 }
@@ -121,19 +165,37 @@ pub fn Poly.degree(self) -> Int {
 // How many bits are set.
 pub fn Poly.weight(self) -> Int { @words().sum(word => word.count_ones()) }
 
-pub fn Poly.is_zero(self) -> Bool { @words().is_empty() }
-pub fn Poly.is_one(self) -> Bool { @words().size == 1 and @low_word() == 1 }
+pub fn Poly.is_zero(self) -> Bool {
+  claim result == (@value() == 0) by { size_follows_degree(self) }
+
+  @words().is_empty()
+}
+
+pub fn Poly.is_one(self) -> Bool {
+  claim result == (@value() == 1) by {
+    size_follows_degree(self)
+    algebra.degree_of_word(1)
+    algebra.degree_of_low_part(@value(), 64)
+  }
+
+  @words().size == 1 and @low_word() == 1
+}
 
 // Whether x^exponent is one of the terms.
 pub fn Poly.bit(self, exponent: Size) -> Bool {
+  claim result == has_term(@value(), exponent) by { algebra.terms_of_words(@words(), exponent) }
+
   word = @words().get(exponent / 64) else return false
   ((word >> (exponent % 64)) & 1) == 1
 }
 
 // The sum, which is also the difference.
 pub fn Poly.plus(take self, other: Poly) -> Poly {
+  claim result.value() == plus(@value(), other.value())
+
   if @store is :short(left) and other.store is :short(right) {
     (a, b) = (left.padded, right.padded)
+    proof algebra.sum_of_words(a, b, [a[0] ^ b[0], a[1] ^ b[1], a[2] ^ b[2], a[3] ^ b[3]])
     return Poly.from_short([a[0] ^ b[0], a[1] ^ b[1], a[2] ^ b[2], a[3] ^ b[3]])
   }
 
@@ -143,24 +205,33 @@ pub fn Poly.plus(take self, other: Poly) -> Poly {
 
 // Adds `other` times x^shift, in place.
 pub fn Poly.add_shifted(edit self, other: Poly, shift: Size) {
+  spec added = shift_up(other.value(), shift)
+  claim @value() == plus((old self).value(), added)
+
   if other.is_zero() { return }
 
   size = (other.degree() + shift) / 64 + 1
+  proof algebra.degree_of_shift_up(other.value(), shift)
   if size <= 4 and @store is :short(short) {
     var padded = copy short.padded
     words.add_shifted_up(edit padded, other.words(), shift)
+    proof algebra.degree_of_low_part(added, 256)
     self = Poly.from_short(padded)
     return
   }
 
   var packed = replace(edit self, Poly.zero()).into_words()
   packed.grow_to(size, 0)
+  proof algebra.same_words(packed, (old self).words())
+  proof algebra.degree_of_low_part(added, 64 * packed.size)
   words.add_shifted_up(edit packed, other.words(), shift)
   self = Poly.from_words(packed)
 }
 
 // The product with x^shift.
 pub fn Poly.shifted_up(self, shift: Size) -> Poly {
+  claim result.value() == shift_up(@value(), shift)
+
   var shifted = Poly.zero()
   shifted.add_shifted(self, shift)
   shifted
@@ -168,8 +239,13 @@ pub fn Poly.shifted_up(self, shift: Size) -> Poly {
 
 // The quotient by x^shift.
 pub fn Poly.shifted_down(self, shift: Size) -> Poly {
+  claim result.value() == shift_down(@value(), shift)
+
+  proof algebra.degree_of_shift_down(@value(), shift)
   if shift > @degree() { return Poly.zero() }
   Poly.built((@degree() - shift) / 64 + 1, (edit packed) => {
+    proof algebra.same_words(packed, [])
+    proof algebra.degree_of_low_part(shift_down(@value(), shift), 64 * packed.size)
     words.add_shifted_down(edit packed, @words(), shift)
   })
 }
@@ -179,6 +255,7 @@ internal inline fn Poly.built(size: Size, fill: fn(edit [u64])) -> Poly {
   if size <= 4 {
     var short: ShortWords = [0; 4]
     fill(edit short[..size])
+    proof algebra.same_words(short, short[..size])
     return Poly.from_short(short)
   }
 
@@ -189,6 +266,8 @@ internal inline fn Poly.built(size: Size, fill: fn(edit [u64])) -> Poly {
 
 // The remainder by x^count.
 pub fn Poly.low_bits(take self, count: Size) -> Poly {
+  claim result.value() == low_part(@value(), count)
+
   if @store is :short(short) {
     var padded = copy short.padded
     words.clear_from(edit padded, count)
@@ -196,7 +275,9 @@ pub fn Poly.low_bits(take self, count: Size) -> Poly {
   }
 
   var packed = @into_words()
+  spec whole = packed
   packed.truncate(count.ceil_div(64))
+  proof algebra.same_low_part(packed, whole, count)
   words.clear_from(edit packed, count)
   Poly.from_words(packed)
 }

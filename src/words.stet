@@ -1,5 +1,10 @@
 // Loops over bit strings that are packed into words. Bit i is bit i % 64 of word i / 64.
 
+part proofs/shifts
+
+import ./algebra {
+  compare, degree_of, has_term, low_part, plus, shift_down, shift_up, value_of, word_at,
+}
 import ./rows { BitIndex }
 
 // Adds `from` to the low words of `to`.
@@ -11,6 +16,11 @@ pub simd fn add(edit to: [u64], from: [u64]) {
 
 // Adds `from`, shifted up, to `to`. Bits that would land past the end of `to` are left out.
 pub simd fn add_shifted_up(edit to: [u64], from: [u64], shift: Size) {
+  claim value_of(to)
+      == plus(value_of(old to), low_part(shift_up(value_of(from), shift), 64 * to.size)) by {
+    added_up(old to, from, shift, to)
+  }
+
   skipped = shift / 64
   bits = shift % 64
   if skipped >= to.size or from.is_empty() { return }
@@ -18,6 +28,10 @@ pub simd fn add_shifted_up(edit to: [u64], from: [u64], shift: Size) {
   edit target = to[skipped..]
   target[0] ^= from[0] <<% bits
   for i in 1..min(from.size, target.size) {
+    invariant every j in 0..to.size {
+      to[j] == (old to)[j] ^ if j < skipped + i { word_shifted_up(from, shift, j) } else { 0 }
+    }
+
     target[i] ^= (from[i] <<% bits) | spill_up(from[i - 1], bits)
   }
 
@@ -26,6 +40,11 @@ pub simd fn add_shifted_up(edit to: [u64], from: [u64], shift: Size) {
 
 // Adds `from`, shifted down, to `to`. Bits that would land outside `to` are left out.
 pub simd fn add_shifted_down(edit to: [u64], from: [u64], shift: Size) {
+  claim value_of(to)
+      == plus(value_of(old to), low_part(shift_down(value_of(from), shift), 64 * to.size)) by {
+    added_down(old to, from, shift, to)
+  }
+
   skipped = shift / 64
   bits = shift % 64
   if skipped >= from.size { return }
@@ -33,6 +52,10 @@ pub simd fn add_shifted_down(edit to: [u64], from: [u64], shift: Size) {
   source = from[skipped..]
   last = source.size - 1
   for i in 0..min(last, to.size) {
+    invariant every j in 0..to.size {
+      to[j] == (old to)[j] ^ if j < i { word_shifted_down(from, shift, j) } else { 0 }
+    }
+
     to[i] ^= (source[i] >> bits) | spill_down(source[i + 1], bits)
   }
 
@@ -45,6 +68,8 @@ inline fn spill_down(word: u64, bits: BitIndex) -> u64 { (word <<% 1) <<% (63 - 
 
 // Clears this bit and all that are above it.
 pub fn clear_from(edit words: [u64], bit: Size) {
+  claim value_of(words) == low_part(value_of(old words), bit) by { cleared(old words, bit, words) }
+
   for at in bit / 64..words.size {
     words[at] &= if at == bit / 64 { (u64(1) << (bit % 64)) - 1 } else { 0 }
   }
@@ -54,6 +79,9 @@ pub fn clear_from(edit words: [u64], bit: Size) {
 pub inline fn degree(words: [u64]) -> Int {
   claim -1 <= result < 64 * words.size
   claim words.is_empty() or words[words.size - 1] == 0 or result >= 64 * (words.size - 1)
+  claim result == degree_of(value_of(words)) by {
+    degree_from_top_word(words, if result < 0 { -1 } else { result / 64 })
+  }
 
   for at, word in reverse words {
     if word != 0 { return 64 * at + 63 - word.leading_zeros() }
@@ -80,6 +108,12 @@ pub inline fn is_less(a: [u64], b: [u64]) -> Bool {
 // Removes the zero words at the top.
 pub fn trim(edit words: List<u64>) {
   claim words.is_empty() or words[words.size - 1] != 0
+  claim value_of(words) == value_of(old words) by { algebra.same_words(words, old words) }
 
-  while words.last() == 0 { words.pop() }
+  while words.last() == 0 {
+    invariant words.size <= old words.size
+    invariant every at in 0..old words.size { word_at(words, at) == (old words)[at] }
+
+    words.pop()
+  }
 }

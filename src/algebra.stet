@@ -1,0 +1,85 @@
+// Carryless arithmetic as mathematics, which is what the claims compare the code with.
+//
+// A polynomial here is a whole number of any size, whose bit i is the coefficient of x^i. So
+// doubling it multiplies by x. None of this is compiled, and it uses none of the package's code.
+
+part proofs/terms, proofs/ring
+
+pub spec fn has_term(p: Int, exponent: Int) -> Bool {
+  opaque
+
+  decreases max(exponent, 0)
+
+  if exponent <= 0 { exponent == 0 and p > 0 and p % 2 == 1 } else { has_term(p / 2, exponent - 1) }
+}
+
+// Exclusive-or.
+pub spec fn plus(a: Int, b: Int) -> Int {
+  opaque
+
+  decreases max(a, 0) + max(b, 0)
+  claim result >= 0
+
+  if a <= 0 and b <= 0 { return 0 }
+  2 * plus(a / 2, b / 2) + if has_term(a, 0) != has_term(b, 0) { 1 } else { 0 }
+}
+
+// Long multiplication, a bit of `a` at a time.
+pub spec fn times(a: Int, b: Int) -> Int {
+  opaque
+
+  decreases max(a, 0)
+  claim result >= 0
+
+  if a <= 0 { return 0 }
+  plus(if has_term(a, 0) { b } else { 0 }, shift_up(times(a / 2, b), 1))
+}
+
+// The product with x^count.
+pub spec fn shift_up(p: Int, count: Int) -> Int {
+  opaque
+
+  decreases max(count, 0)
+  claim result >= 0
+
+  if count <= 0 { max(p, 0) } else { 2 * shift_up(p, count - 1) }
+}
+
+// The quotient by x^count.
+pub spec fn shift_down(p: Int, count: Int) -> Int {
+  opaque
+
+  decreases max(count, 0)
+  claim result >= 0
+
+  if count <= 0 { max(p, 0) } else { shift_down(p / 2, count - 1) }
+}
+
+// The remainder by x^count.
+pub spec fn low_part(p: Int, count: Int) -> Int {
+  opaque
+
+  claim result >= 0
+
+  plus(p, shift_up(shift_down(p, count), count))
+}
+
+// The highest exponent, or -1 for zero.
+pub spec fn degree_of(p: Int) -> Int {
+  opaque
+
+  decreases max(p, 0)
+  claim result >= -1, (result == -1) == (p <= 0)
+
+  if p <= 0 { -1 } else { 1 + degree_of(p / 2) }
+}
+
+// The polynomial that has 64 coefficients from each word, with the lowest word first.
+pub spec fn value_of(packed: [u64]) -> Int {
+  opaque
+
+  decreases packed.size
+  claim result >= 0
+
+  if packed.is_empty() { 0 } else { plus(packed[0], shift_up(value_of(packed[1..]), 64)) }
+}

@@ -1,0 +1,219 @@
+// The laws of sums, products and degrees.
+
+part of algebra
+
+pub proof fn plus_zero(p: Int) {
+  about plus(p, 0)
+  claim plus(p, 0) == max(p, 0)
+
+  compare(plus(p, 0), max(p, 0))
+}
+
+pub proof fn zero_plus(p: Int) {
+  about plus(0, p)
+  claim plus(0, p) == max(p, 0)
+
+  compare(plus(0, p), max(p, 0))
+}
+
+pub proof fn shift_up_by_nothing(p: Int, count: Int) {
+  about shift_up(p, count)
+  claim if p == 0 or count == 0 { shift_up(p, count) == max(p, 0) }
+
+  compare(shift_up(p, count), max(p, 0))
+}
+
+pub proof fn times_zero(p: Int) {
+  decreases max(p, 0)
+  claim times(p, 0) == 0, times(0, p) == 0
+
+  unfold times(p, 0)
+  unfold times(0, p)
+  if p > 0 { times_zero(p / 2) }
+}
+
+inline spec fn step(is_added: Bool, addend: Int, rest: Int) -> Int {
+  plus(if is_added { addend } else { 0 }, shift_up(rest, 1))
+}
+
+// This is the definition, which also holds for zero.
+pub proof fn times_step(a: Int, b: Int) {
+  require a >= 0
+  claim times(a, b) == step(has_term(a, 0), b, times(shift_down(a, 1), b))
+  claim shift_down(a, 1) == a / 2
+
+  unfold times(a, b)
+  unfold shift_down(a, 1) 2
+  times_zero(b)
+}
+
+pub proof fn times_one(p: Int) {
+  require p >= 0
+  claim times(1, p) == p
+
+  times_step(1, p)
+  times_zero(p)
+  terms_of_word(1, 0)
+}
+
+pub proof fn plus_times(a: Int, b: Int, c: Int) {
+  require a >= 0, b >= 0
+  decreases a + b
+  claim times(plus(a, b), c) == plus(times(a, c), times(b, c))
+
+  times_zero(c)
+  if a + b > 0 {
+    times_step(a, c)
+    times_step(b, c)
+    times_step(plus(a, b), c)
+    compare(shift_down(plus(a, b), 1), plus(shift_down(a, 1), shift_down(b, 1)))
+    plus_times(shift_down(a, 1), shift_down(b, 1), c)
+    (first, second) = (times(shift_down(a, 1), c), times(shift_down(b, 1), c))
+    compare(
+      step(has_term(a, 0) != has_term(b, 0), c, plus(first, second)),
+      plus(step(has_term(a, 0), c, first), step(has_term(b, 0), c, second)),
+    )
+  }
+}
+
+pub proof fn shifted_times(a: Int, count: Int, b: Int) {
+  require a >= 0, count >= 0
+  decreases count
+  claim times(shift_up(a, count), b) == shift_up(times(a, b), count)
+
+  if count > 0 {
+    times_step(shift_up(a, count), b)
+    compare(shift_down(shift_up(a, count), 1), shift_up(a, count - 1))
+    shifted_times(a, count - 1, b)
+    compare(times(shift_up(a, count), b), shift_up(times(a, b), count))
+  }
+}
+
+proof fn times_step_of_second(a: Int, b: Int) {
+  require a >= 0, b >= 0
+  decreases a
+  claim times(a, b) == step(has_term(b, 0), a, times(a, shift_down(b, 1)))
+
+  rest = shift_down(b, 1)
+  times_zero(b)
+  times_zero(rest)
+  if a > 0 {
+    times_step(a, b)
+    times_step(a, rest)
+    times_step_of_second(shift_down(a, 1), b)
+    (half, inner) = (shift_down(a, 1), times(shift_down(a, 1), rest))
+    compare(
+      step(has_term(a, 0), b, step(has_term(b, 0), half, inner)),
+      step(has_term(b, 0), a, step(has_term(a, 0), rest, inner)),
+    )
+  }
+}
+
+pub proof fn times_commutes(a: Int, b: Int) {
+  require a >= 0, b >= 0
+  decreases a
+  claim times(a, b) == times(b, a)
+
+  times_zero(b)
+  if a > 0 {
+    times_step(a, b)
+    times_step_of_second(b, a)
+    times_commutes(shift_down(a, 1), b)
+  }
+}
+
+pub proof fn times_plus(a: Int, b: Int, c: Int) {
+  require a >= 0, b >= 0, c >= 0
+  claim times(a, plus(b, c)) == plus(times(a, b), times(a, c))
+
+  plus_times(b, c, a)
+  times_commutes(a, b)
+  times_commutes(a, c)
+  times_commutes(a, plus(b, c))
+}
+
+pub proof fn times_shifted(a: Int, b: Int, count: Int) {
+  require a >= 0, b >= 0, count >= 0
+  claim times(a, shift_up(b, count)) == shift_up(times(a, b), count)
+
+  shifted_times(b, count, a)
+  times_commutes(a, b)
+  times_commutes(a, shift_up(b, count))
+}
+
+pub proof fn times_associates(a: Int, b: Int, c: Int) {
+  require a >= 0, b >= 0, c >= 0
+  decreases a
+  claim times(times(a, b), c) == times(a, times(b, c))
+
+  times_zero(b)
+  times_zero(c)
+  times_zero(times(b, c))
+  if a > 0 {
+    rest = shift_down(a, 1)
+    times_step(a, b)
+    times_step(a, times(b, c))
+    plus_times(if has_term(a, 0) { b } else { 0 }, shift_up(times(rest, b), 1), c)
+    shifted_times(times(rest, b), 1, c)
+    times_associates(rest, b, c)
+  }
+}
+
+pub proof fn degree_of_plus(a: Int, b: Int) {
+  claim degree_of(plus(a, b)) <= max(degree_of(a), degree_of(b))
+  claim (degree_of(plus(a, b)) < max(degree_of(a), degree_of(b)))
+    == (degree_of(a) == degree_of(b) >= 0)
+
+  top_term(a)
+  top_term(b)
+  top_term(plus(a, b))
+  terms_of_plus(a, b, max(degree_of(a), degree_of(b)))
+}
+
+pub proof fn degree_of_shift_up(p: Int, count: Int) {
+  require count >= 0
+  claim degree_of(shift_up(p, count)) == if p <= 0 { -1 } else { degree_of(p) + count }
+
+  top_term(p)
+  top_term(shift_up(p, count))
+  terms_of_shift_up(p, count, degree_of(p) + count)
+}
+
+pub proof fn degree_of_shift_down(p: Int, count: Int) {
+  require count >= 0
+  claim degree_of(shift_down(p, count)) == max(degree_of(p) - count, -1)
+
+  top_term(p)
+  top_term(shift_down(p, count))
+  terms_of_shift_down(p, count, degree_of(p) - count)
+}
+
+pub proof fn degree_of_low_part(p: Int, count: Int) {
+  require p >= 0, count >= 0
+  claim degree_of(low_part(p, count)) < count
+  claim if degree_of(p) < count { low_part(p, count) == p }
+
+  top_term(low_part(p, count))
+  compare(low_part(p, count), p)
+}
+
+pub proof fn degree_of_times(a: Int, b: Int) {
+  require a >= 0, b >= 0
+  decreases a
+  claim degree_of(times(a, b)) == if a == 0 or b == 0 { -1 } else { degree_of(a) + degree_of(b) }
+
+  times_zero(a)
+  times_zero(b)
+  if a > 0 and b > 0 {
+    rest = shift_down(a, 1)
+    times_step(a, b)
+    top_term(a)
+    degree_of_shift_down(a, 1)
+    degree_of_times(rest, b)
+    degree_of_shift_up(times(rest, b), 1)
+    degree_of_plus(if has_term(a, 0) { b } else { 0 }, shift_up(times(rest, b), 1))
+  }
+}
+
+// The product in the AES standard's first example, as a check on the definitions.
+pub proof fn times_has_no_carries() { claim times(0x57, 0x83) == 0x2b79 }

@@ -1,0 +1,230 @@
+// What each operation does to a single coefficient. The prover applies these by itself, so to show
+// that two sums of shifts are equal, a proof only has to `compare` them.
+
+part of algebra
+
+pub proof fn terms_of_zero(k: Int) {
+  about has_term(0, k)
+
+  decreases max(k, 0)
+
+  claim not has_term(0, k)
+
+  unfold has_term(0, k)
+  if k > 0 { terms_of_zero(k - 1) }
+}
+
+pub proof fn terms_are_in_range(p: Int, k: Int) {
+  about has_term(p, k)
+
+  decreases max(k, 0)
+
+  claim if has_term(p, k) { 0 <= k <= degree_of(p) }
+
+  unfold has_term(p, k)
+  unfold degree_of(p)
+  if k > 0 { terms_are_in_range(p / 2, k - 1) }
+}
+
+pub proof fn top_term(p: Int) {
+  decreases max(p, 0)
+  claim p <= 0 or has_term(p, degree_of(p))
+
+  unfold degree_of(p)
+  unfold has_term(p, degree_of(p))
+  if p > 0 { top_term(p / 2) }
+}
+
+pub proof fn terms_of_plus(a: Int, b: Int, k: Int) {
+  about has_term(plus(a, b), k)
+
+  decreases max(k, 0)
+
+  claim has_term(plus(a, b), k) == (has_term(a, k) != has_term(b, k))
+
+  unfold plus(a, b)
+  unfold has_term(plus(a, b), k)
+  if k > 0 {
+    unfold has_term(a, k)
+    unfold has_term(b, k)
+    terms_of_plus(a / 2, b / 2, k - 1)
+  }
+}
+
+pub proof fn terms_of_shift_up(p: Int, count: Int, k: Int) {
+  about has_term(shift_up(p, count), k)
+
+  decreases max(count, 0)
+
+  claim has_term(shift_up(p, count), k) == has_term(p, k - max(count, 0))
+
+  unfold shift_up(p, count)
+  if count > 0 {
+    unfold has_term(shift_up(p, count), k)
+    terms_of_shift_up(p, count - 1, k - 1)
+  }
+}
+
+pub proof fn terms_of_shift_down(p: Int, count: Int, k: Int) {
+  about has_term(shift_down(p, count), k)
+
+  decreases max(count, 0)
+
+  claim has_term(shift_down(p, count), k) == (k >= 0 and has_term(p, k + max(count, 0)))
+
+  unfold shift_down(p, count)
+  if count > 0 {
+    unfold has_term(p, k + count)
+    terms_of_shift_down(p / 2, count - 1, k)
+  }
+}
+
+pub proof fn terms_of_low_part(p: Int, count: Int, k: Int) {
+  about has_term(low_part(p, count), k)
+  claim has_term(low_part(p, count), k) == (k < count and has_term(p, k))
+
+  unfold low_part(p, count)
+}
+
+// The lowest exponent at which two polynomials differ, if they do.
+pub spec fn difference(a: Int, b: Int) -> Int {
+  opaque
+
+  decreases max(a, 0) + max(b, 0)
+  claim result >= 0
+
+  if a <= 0 and b <= 0 or has_term(a, 0) != has_term(b, 0) {
+    0
+  } else {
+    1 + difference(a / 2, b / 2)
+  }
+}
+
+// Two polynomials are equal, unless they differ in some coefficient.
+pub proof fn compare(a: Int, b: Int) {
+  require a >= 0, b >= 0
+  decreases a + b
+  claim a == b or has_term(a, difference(a, b)) != has_term(b, difference(a, b))
+
+  unfold difference(a, b)
+  unfold has_term(a, difference(a, b))
+  unfold has_term(b, difference(a, b))
+  unfold has_term(a, 0)
+  unfold has_term(b, 0)
+  if a + b > 0 { compare(a / 2, b / 2) }
+}
+
+pub proof fn terms_of_word(word: u64, k: Int) {
+  decreases max(k, 0)
+  claim has_term(word, k) == has_bit(word, k)
+
+  unfold has_term(word, k)
+  if k > 0 {
+    terms_of_word(word >> 1, k - 1)
+    prove has_bit(word >> 1, k - 1) == has_bit(word, k)
+  }
+}
+
+// Any place outside the words has a zero.
+pub spec fn word_at(packed: [u64], at: Int) -> u64 {
+  if 0 <= at < packed.size { packed[at] } else { 0 }
+}
+
+pub proof fn terms_of_words(packed: [u64], k: Int) {
+  about has_term(value_of(packed), k)
+
+  decreases packed.size
+
+  claim has_term(value_of(packed), k) == (k >= 0 and has_bit(word_at(packed, k / 64), k % 64))
+
+  unfold value_of(packed)
+  if packed.size > 0 {
+    terms_of_word(packed[0], k)
+    terms_of_words(packed[1..], k - 64)
+    prove k < 64 or (k - 64) / 64 == k / 64 - 1 and (k - 64) % 64 == k % 64
+    prove k < 64 or word_at(packed[1..], (k - 64) / 64) == word_at(packed, k / 64)
+    terms_of_plus(packed[0], shift_up(value_of(packed[1..]), 64), k)
+    terms_of_shift_up(value_of(packed[1..]), 64, k)
+  }
+}
+
+// Zero words at the top make no difference.
+pub proof fn same_words(a: [u64], b: [u64]) {
+  require every at in 0..max(a.size, b.size) { word_at(a, at) == word_at(b, at) }
+  claim value_of(a) == value_of(b)
+
+  at = difference(value_of(a), value_of(b)) / 64
+  prove word_at(a, at) == word_at(b, at)
+  compare(value_of(a), value_of(b))
+}
+
+pub proof fn degree_of_words(packed: [u64]) {
+  claim degree_of(value_of(packed)) < 64 * packed.size
+
+  top_term(value_of(packed))
+}
+
+pub proof fn no_words(packed: [u64]) {
+  about value_of(packed)
+  claim if packed.is_empty() { value_of(packed) == 0 }
+}
+
+pub proof fn same_low_part(a: [u64], b: [u64], count: Int) {
+  require every at in 0..max(a.size, b.size) {
+    64 * at >= count or word_at(a, at) == word_at(b, at)
+  }
+
+  claim low_part(value_of(a), count) == low_part(value_of(b), count)
+
+  k = difference(low_part(value_of(a), count), low_part(value_of(b), count))
+  prove k >= count or word_at(a, k / 64) == word_at(b, k / 64)
+  compare(low_part(value_of(a), count), low_part(value_of(b), count))
+}
+
+pub proof fn sum_of_words(a: [u64], b: [u64], sum: [u64]) {
+  require a.size <= sum.size, b.size <= sum.size
+  require every at in 0..sum.size { sum[at] == word_at(a, at) ^ word_at(b, at) }
+  claim value_of(sum) == plus(value_of(a), value_of(b))
+
+  at = difference(value_of(sum), plus(value_of(a), value_of(b))) / 64
+  prove word_at(sum, at) == word_at(a, at) ^ word_at(b, at)
+  compare(value_of(sum), plus(value_of(a), value_of(b)))
+}
+
+pub proof fn lowest_word(packed: [u64]) {
+  claim word_at(packed, 0) == low_part(value_of(packed), 64)
+
+  terms_of_word(word_at(packed, 0), difference(word_at(packed, 0), low_part(value_of(packed), 64)))
+  compare(word_at(packed, 0), low_part(value_of(packed), 64))
+}
+
+pub proof fn value_of_one_word(packed: [u64]) {
+  require every at in 1..packed.size { packed[at] == 0 }
+  claim value_of(packed) == word_at(packed, 0)
+
+  k = difference(value_of(packed), word_at(packed, 0))
+  terms_of_word(word_at(packed, 0), k)
+  prove k < 64 or word_at(packed, k / 64) == 0
+  compare(value_of(packed), word_at(packed, 0))
+}
+
+pub proof fn degree_of_word(word: u64) {
+  claim degree_of(word) == 63 - word.leading_zeros(), degree_of(word) == word.bit_width() - 1
+
+  top_term(word)
+  terms_of_word(word, degree_of(word))
+  terms_of_word(word, 63 - word.leading_zeros())
+}
+
+// Equal polynomials have equal words.
+pub proof fn word_from_value(a: [u64], b: [u64], at: Int) {
+  require value_of(a) == value_of(b), at >= 0
+  claim word_at(a, at) == word_at(b, at)
+
+  k = difference(word_at(a, at), word_at(b, at))
+  terms_of_word(word_at(a, at), k)
+  terms_of_word(word_at(b, at), k)
+  terms_of_words(a, 64 * at + k)
+  terms_of_words(b, 64 * at + k)
+  compare(word_at(a, at), word_at(b, at))
+}
