@@ -4,6 +4,8 @@
 // word. What those lookups add up to is a column, whose lane i still has to be shifted up by i
 // bytes. That's left until the column is complete. `width` is how many words each factor has.
 
+import ./algebra { times, word_at }
+import ./proofs/bytewise { is_column, lost, multiple, pair }
 import ./rows { ByteMap, Row, sum }
 
 pub const max_width = 9
@@ -14,19 +16,54 @@ pub type Value = [Row; 2]
 // One word of a factor's multiples by each window of the low half of a byte, and of the high half.
 pub data WordTables { even: [Row; 2], odd: [Row; 2] }
 
+pub spec fn WordTables.is_for(self, word: u64, below: u64) -> Bool {
+  every window in 0..16 {
+    @even[window / 8][window % 8] == multiple(u64(window), word, below)
+      and @odd[window / 8][window % 8] == multiple(u64(window) <<% 4, word, below)
+  }
+}
+
 // The tables for word `at` of a factor.
 pub inline fn tables_at(factor: [u64], at: Int) -> WordTables {
+  claim result.is_for(word_at(factor, at), word_at(factor, at - 1))
+
   even = multiples(factor, at)
   below = if at == 0 { [rows.zero(); 2] } else { multiples(factor, at - 1) }
+  prove every window in 0..16 {
+    multiple(u64(window) <<% 4, word_at(factor, at), word_at(factor, at - 1))
+      == bytewise.joined(even[window / 8][window % 8], below[window / 8][window % 8], 4)
+  } by {
+    bytewise.high_window(
+      u64(window),
+      word_at(factor, at),
+      word_at(factor, at - 1),
+      word_at(factor, at - 2),
+    )
+  }
+
   WordTables { even, odd: [rows.bits_up(even[0], below[0], 4), rows.bits_up(even[1], below[1], 4)] }
 }
 
 inline fn multiples(factor: [u64], at: Int) -> [Row; 2] {
+  claim every window in 0..16 {
+    result[window / 8][window % 8]
+      == multiple(u64(window), word_at(factor, at), word_at(factor, at - 1))
+  } by {
+    bytewise.window_multiple(u64(window), word_at(factor, at), word_at(factor, at - 1))
+  }
+
   word = rows.filled_by(_ => factor[at])
   below = if at == 0 { rows.zero() } else { rows.filled_by(_ => factor[at - 1]) }
   var low = rows.zero()
   for bit in 0..3 {
+    invariant every lane in 0..8 {
+      low[lane] == bytewise.multiple_of_bits(u64(lane), word[0], below[0], bit)
+    }
+
     low = sum(low, rows.masked(rows.bits_up(word, below, bit), lanes_with[bit]))
+    prove every lane in 0..8 {
+      lanes_with[bit][lane] == if ((u64(lane) >> bit) & 1) == 1 { u64.max_value() } else { 0 }
+    }
   }
 
   [low, sum(low, rows.bits_up(word, below, 3))]
@@ -42,6 +79,64 @@ fn lanes_with_bit(bit: rows.BitIndex) -> Row {
 // Tables are no wider than their factor, so they lose what its top seven bits shift out. Entry i
 // gives that for each byte of the other factor, if those bits are i.
 pub const lost_bits: [ByteMap; 128] = lost_bit_maps()
+
+// What each word of a row loses in its product with a factor whose top word is `top`.
+pub inline fn lost_words(row: Row, top: u64) -> Row {
+  claim every lane in 0..8 { result[lane] == lost(row[lane], top) } by {
+    bytes_are_lost(row[lane], top, result[lane])
+  }
+
+  lost_bits[Int(top >> 57)].apply(row)
+}
+
+proof fn bytes_are_lost(a: u64, top: u64, found: u64) {
+  require lost_bits[Int(top >> 57)].maps(a, found)
+  claim found == lost(a, top)
+
+  prove every i in 0..8 {
+    ((found >> (8 * i)) & 255) == ((lost(a, top) >> (8 * i)) & 255)
+  } by {
+    bytewise.bytes_of_lost(a, top, i)
+    bytewise.two_windows(a >> (8 * i), 0, top)
+    lost_entries(top, (a >> (8 * i)) & 15)
+    lost_entries(top, ((a >> (8 * i)) >> 4) & 15)
+  }
+}
+
+// A proof can't follow the loops that fill the table, so the build checks it.
+const lost_bits_are_checked: Bool = check_lost_bits()
+
+fn check_lost_bits() -> Bool {
+  every top in 0..128 {
+    every window in 0..16 {
+      lost_bits[top].even[window] == short_product(u64(top), u64(window)) >> 7
+        and lost_bits[top].odd[window] == short_product(u64(top), u64(window)) >> 3
+    }
+  }
+}
+
+fn short_product(a: u64, window: u64) -> u64 {
+  var total: u64 = 0
+  for bit in 0..4 {
+    total ^= if ((window >> bit) & 1) == 1 { a <<% bit } else { 0 }
+  }
+
+  total
+}
+
+proof fn lost_entries(top: u64, window: u64) {
+  require window < 16
+  claim lost_bits[Int(top >> 57)].even[window] == multiple(window, 0, top)
+  claim lost_bits[Int(top >> 57)].odd[window] == multiple(window <<% 4, 0, top)
+
+  prove lost_bits_are_checked
+  prove check_lost_bits()
+  prove lost_bits[Int(top >> 57)].even[window] == short_product(top >> 57, window) >> 7
+  prove lost_bits[Int(top >> 57)].odd[window] == short_product(top >> 57, window) >> 3
+
+  bytewise.multiple_written_out(window, 0, top)
+  bytewise.multiple_written_out(window <<% 4, 0, top)
+}
 
 fn lost_bit_maps() -> [ByteMap; 128] {
   var maps = [ByteMap { even: [0; 16], odd: [0; 16] }; 128]
@@ -90,11 +185,32 @@ pub inline fn product<width>(a: Value, b_tables: fn(Int) -> WordTables, b_top: u
   }
 }
 
+spec fn WordTables.entry(self, byte: u64) -> u64 {
+  (even, odd) = (Int(byte & 15), Int((byte >> 4) & 15))
+  @even[even / 8][even % 8] ^ @odd[odd / 8][odd % 8]
+}
+
+proof fn entries_are_multiples(tables: WordTables, byte: u64, word: u64, below: u64) {
+  require tables.is_for(word, below)
+  claim tables.entry(byte) == multiple(byte, word, below)
+
+  bytewise.two_windows(byte, word, below)
+}
+
 // Lane i gets the multiple by byte i of one of the row's words.
 inline fn look_up(tables: WordTables, row: Row, word: Int) -> Row {
+  proved require 0 <= word < 8
+  claim every i in 0..8 { result[i] == tables.entry(row[word] >> (8 * i)) }
+
   bytes = rows.to_bytes(row)
   even = rows.from_bytes(at => bytes[8 * word + at / 8])
   odd = rows.filled_by(lane => even[lane] >> 4)
+  prove every i in 0..8 {
+    (even[i] & 15) == (row[word] >> (8 * i)) & 15 and (odd[i] & 15) == ((row[word] >> (8 * i)) >> 4) & 15
+  } by {
+    prove rows.byte_of(even[i], 0) == rows.byte_of(row[word], i)
+  }
+
   sum(rows.pick(tables.even[0], tables.even[1], even), rows.pick(tables.odd[0], tables.odd[1], odd))
 }
 
@@ -148,13 +264,28 @@ pub inline fn multiply<width>(a: [u64], b: [u64]) -> Halves {
 
 // Returns the low and high words of the product.
 pub inline fn multiply_words(a: u64, b: u64) -> (u64, u64) {
+  claim pair(result.0, result.1) == times(a, b)
+
   tables = tables_at([b], 0)
   copies = rows.filled_by(_ => a)
   column = look_up(tables, copies, 0)
+  prove every i in 0..8 { column[i] == multiple(a >> (8 * i), b, 0) } by {
+    entries_are_multiples(tables, a >> (8 * i), b, 0)
+  }
+
+  proof bytewise.product_of_words(column, a, b)
   low = rows.filled_by(lane => column[lane] <<% (8 * lane))
   high = rows.filled_by(lane => (column[lane] >> 8) >> (56 - 8 * lane))
   total = rows.sum_of_pairs(rows.sum_of_neighbors(low, high))
-  (total[0], sum(total, lost_bits[Int(b >> 57)].apply(copies))[1])
+  prove total[0] == bytewise.staggered_low(column, 8) by {
+    unfold bytewise.staggered_low(column, 8) 9
+  }
+
+  prove total[1] == bytewise.staggered_high(column, 8) by {
+    unfold bytewise.staggered_high(column, 8) 9
+  }
+
+  (total[0], sum(total, lost_words(copies, b))[1])
 }
 
 // The product of two polynomials of up to 32 bits, for which one shuffle reads all the windows.

@@ -112,6 +112,7 @@ inline fn used_size(padded: ShortWords) -> ShortSize {
 
 // The polynomial as a word, if it fits in one.
 internal inline fn Poly.only_word(self) -> u64? {
+  claim (result is not none) == (degree_of(@value()) < 64) by { size_follows_degree(self) }
   claim if result is some(word) { word == @value() } by {
     if @store is :short(short) and short.size <= 1 { algebra.value_of_one_word(short.padded) }
   }
@@ -284,8 +285,11 @@ pub fn Poly.low_bits(take self, count: Size) -> Poly {
 
 // The carryless product.
 pub fn Poly.times(self, other: Poly) -> Poly {
+  claim if max(@degree(), other.degree()) < 64 { result.value() == times(@value(), other.value()) }
+
   if @only_word() is some(a) and other.only_word() is some(b) {
     (low, high) = product.multiply_words(a, b)
+    proof algebra.value_of_two_words([low, high, 0, 0])
     return Poly.from_short([low, high, 0, 0])
   }
 

@@ -1,6 +1,8 @@
 // Carryless products of packed words.
 
+import ./algebra { times }
 import ./columns
+import ./proofs/bytewise { pair }
 import ./spectrum { Spectrum }
 import ./windows
 import ./words
@@ -44,7 +46,11 @@ pub fn multiply(a: [u64], b: [u64]) -> List<u64> {
 fn is_short(long: Size, short: Size) -> Bool { short <= 15 or long + short <= 48 }
 
 // Returns the low and high words of the product.
-pub simd fn multiply_words(a: u64, b: u64) -> (u64, u64) { columns.multiply_words(a, b) }
+pub simd fn multiply_words(a: u64, b: u64) -> (u64, u64) {
+  claim pair(result.0, result.1) == times(a, b)
+
+  columns.multiply_words(a, b)
+}
 
 fn sum_of_halves(whole: [u64], half: Size) -> List<u64> {
   require half <= whole.size <= 2 * half

@@ -44,9 +44,17 @@ pub inline fn add_to(edit words: [u64], at: Int, row: Row) {
   store(edit words, at, sum(load(words, at), row))
 }
 
-pub inline fn sum(a: Row, b: Row) -> Row { filled_by(lane => a[lane] ^ b[lane]) }
+pub inline fn sum(a: Row, b: Row) -> Row {
+  claim every lane in 0..8 { result[lane] == a[lane] ^ b[lane] }
 
-pub inline fn masked(row: Row, mask: Row) -> Row { filled_by(lane => row[lane] & mask[lane]) }
+  filled_by(lane => a[lane] ^ b[lane])
+}
+
+pub inline fn masked(row: Row, mask: Row) -> Row {
+  claim every lane in 0..8 { result[lane] == row[lane] & mask[lane] }
+
+  filled_by(lane => row[lane] & mask[lane])
+}
 
 // Moves the words up, and fills the gap from the top of `below`.
 pub inline fn lanes_up(row: Row, below: Row, count: LaneCount) -> Row {
@@ -60,6 +68,11 @@ pub inline fn slide_up(row: Row, below: Row, count: LaneCount) -> Row {
 
 // The low four bits of each lane of `indexes` pick one of the two rows' 16 words.
 pub inline fn pick(low: Row, high: Row, indexes: Row) -> Row {
+  claim every lane in 0..8 {
+    at = Int(indexes[lane] & 15)
+    result[lane] == if at < 8 { low[at] } else { high[at - 8] }
+  }
+
   var both = [u64(0); 16]
   for lane in 0..8 { both[lane] = low[lane] }
   for lane in 0..8 { both[8 + lane] = high[lane] }
@@ -73,6 +86,8 @@ pub inline fn lanes_down(row: Row, above: Row, count: LaneCount) -> Row {
 
 // Shifts each word up, and fills its gap from the top of the same lane of `below`.
 pub inline fn bits_up(row: Row, below: Row, count: BitIndex) -> Row {
+  claim every lane in 0..8 { result[lane] == joined_up(row[lane], below[lane], count) }
+
   filled_by(lane => joined_up(row[lane], below[lane], count))
 }
 
@@ -112,7 +127,15 @@ pub inline fn zipped<width>(group: [Row; 2 * width]) -> [Row; 2 * width] {
   moved
 }
 
+pub spec fn byte_of(word: u64, i: Int) -> u8 {
+  require 0 <= i < 8
+
+  u8.wrap(word >> (8 * i))
+}
+
 pub inline fn to_bytes(row: Row) -> RowBytes {
+  claim every at in 0..64 { result[at] == byte_of(row[at / 8], at % 8) }
+
   var bytes = [u8(0); 64]
   for at in 0..64 { bytes[at] = u8.wrap(row[at / 8] >> (8 * (at % 8))) }
   bytes
@@ -121,6 +144,14 @@ pub inline fn to_bytes(row: Row) -> RowBytes {
 pub inline fn from_bytes(byte_at: fn(Int) -> u8) -> Row {
   var bytes = [u8(0); 64]
   for at in 0..64 { bytes[at] = byte_at(at) }
+  packed(bytes)
+}
+
+inline fn packed(bytes: RowBytes) -> Row {
+  claim every lane in 0..8 {
+    every i in 0..8 { byte_of(result[lane], i) == bytes[8 * lane + i] }
+  } by { cases lane }
+
   filled_by(lane => bytes.load_le64(8 * lane))
 }
 
@@ -175,12 +206,18 @@ pub inline fn sum_of_pairs(row: Row) -> Row {
 
 // The low six bits of each byte of `windows` pick a byte of the table.
 pub inline fn look_up(table: RowBytes, windows: Row) -> Row {
+  claim every lane in 0..8 {
+    every i in 0..8 { byte_of(result[lane], i) == table[byte_of(windows[lane], i) & 63] }
+  }
+
   bytes = to_bytes(windows)
   from_bytes(at => table[bytes[at] & 63])
 }
 
 // Four copies of a table make `look_up` read only the low four bits of each byte.
 pub inline fn repeated(table: [u8; 16]) -> RowBytes {
+  claim every at in 0..64 { result[at] == table[at % 16] }
+
   var copies = [u8(0); 64]
   for at in 0..64 { copies[at] = table[at % 16] }
   copies
@@ -189,6 +226,31 @@ pub inline fn repeated(table: [u8; 16]) -> RowBytes {
 // A linear map on bytes, as its values for the low four bits and for the high four.
 pub data ByteMap { even: [u8; 16], odd: [u8; 16] }
 
+// Whether each byte of `to` is the image of the same byte of `from`.
+pub spec fn ByteMap.maps(self, from: u64, to: u64) -> Bool {
+  every i in 0..8 {
+    byte_of(to, i) == @even[(from >> (8 * i)) & 15] ^ @odd[((from >> (8 * i)) >> 4) & 15]
+  }
+}
+
 pub inline fn ByteMap.apply(self, row: Row) -> Row {
-  sum(look_up(repeated(@even), row), look_up(repeated(@odd), filled_by(lane => row[lane] >> 4)))
+  claim every lane in 0..8 { @maps(row[lane], result[lane]) }
+
+  even = look_up(repeated(@even), row)
+  odd = look_up(repeated(@odd), filled_by(lane => row[lane] >> 4))
+  prove every lane in 0..8 {
+    every i in 0..8 {
+      byte_of(even[lane], i) == @even[(row[lane] >> (8 * i)) & 15]
+        and byte_of(odd[lane], i) == @odd[((row[lane] >> (8 * i)) >> 4) & 15]
+    }
+  } by {
+    prove (byte_of(row[lane], i) & 63) % 16 == (row[lane] >> (8 * i)) & 15 by bits
+    prove (byte_of(row[lane] >> 4, i) & 63) % 16 == ((row[lane] >> (8 * i)) >> 4) & 15 by bits
+  }
+
+  prove every lane in 0..8 {
+    every i in 0..8 { byte_of(even[lane] ^ odd[lane], i) == byte_of(even[lane], i) ^ byte_of(odd[lane], i) }
+  }
+
+  sum(even, odd)
 }

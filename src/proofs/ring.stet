@@ -159,6 +159,38 @@ pub proof fn times_associates(a: Int, b: Int, c: Int) {
   }
 }
 
+pub proof fn regroup(a: Int, b: Int, c: Int, d: Int) {
+  claim plus(plus(a, b), plus(c, d)) == plus(plus(a, c), plus(b, d))
+
+  compare(plus(plus(a, b), plus(c, d)), plus(plus(a, c), plus(b, d)))
+}
+
+pub proof fn times_in_parts(low: Int, high: Int, count: Int, b: Int) {
+  require low >= 0, high >= 0, count >= 0
+  claim times(plus(low, shift_up(high, count)), b)
+    == plus(times(low, b), shift_up(times(high, b), count))
+
+  plus_times(low, shift_up(high, count), b)
+  shifted_times(high, count, b)
+}
+
+pub proof fn times_next_bit(a: Int, bit: Int, b: Int) {
+  require a >= 0, bit >= 0, b >= 0
+
+  spec before = times(low_part(a, bit), b)
+  claim times(low_part(a, bit + 1), b)
+    == if has_term(a, bit) { plus(before, shift_up(b, bit)) } else { before }
+
+  if has_term(a, bit) {
+    more = plus(low_part(a, bit), shift_up(1, bit))
+    compare(low_part(a, bit + 1), more)
+    times_in_parts(low_part(a, bit), 1, bit, b)
+    times_one(b)
+  } else {
+    compare(low_part(a, bit + 1), low_part(a, bit))
+  }
+}
+
 pub proof fn degree_of_plus(a: Int, b: Int) {
   claim degree_of(plus(a, b)) <= max(degree_of(a), degree_of(b))
   claim (degree_of(plus(a, b)) < max(degree_of(a), degree_of(b)))

@@ -125,6 +125,13 @@ pub proof fn terms_of_word(word: u64, k: Int) {
   }
 }
 
+pub proof fn terms_of_one(k: Int) {
+  about has_term(1, k)
+  claim has_term(1, k) == (k == 0)
+
+  terms_of_word(1, k)
+}
+
 // Any place outside the words has a zero.
 pub spec fn word_at(packed: [u64], at: Int) -> u64 {
   if 0 <= at < packed.size { packed[at] } else { 0 }
@@ -208,6 +215,14 @@ pub proof fn value_of_one_word(packed: [u64]) {
   compare(value_of(packed), word_at(packed, 0))
 }
 
+pub proof fn value_of_two_words(packed: [u64]) {
+  require packed.size >= 2, every at in 2..packed.size { packed[at] == 0 }
+  claim value_of(packed) == plus(packed[0], shift_up(packed[1], 64))
+
+  unfold value_of(packed)
+  value_of_one_word(packed[1..])
+}
+
 pub proof fn degree_of_word(word: u64) {
   claim degree_of(word) == 63 - word.leading_zeros(), degree_of(word) == word.bit_width() - 1
 
@@ -227,4 +242,21 @@ pub proof fn word_from_value(a: [u64], b: [u64], at: Int) {
   terms_of_words(a, 64 * at + k)
   terms_of_words(b, 64 * at + k)
   compare(word_at(a, at), word_at(b, at))
+}
+
+pub proof fn xor_is_plus(a: u64, b: u64) {
+  claim (a ^ b) == plus(a, b)
+
+  k = difference(a ^ b, plus(a, b))
+  terms_of_word(a, k)
+  terms_of_word(b, k)
+  terms_of_word(a ^ b, k)
+  compare(a ^ b, plus(a, b))
+}
+
+pub proof fn word_fits(word: u64) {
+  claim degree_of(word) < 64, low_part(word, 64) == word
+
+  degree_of_word(word)
+  degree_of_low_part(word, 64)
 }
