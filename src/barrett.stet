@@ -6,7 +6,7 @@ import ./spectrum { Spectrum }
 
 // The leading terms are left out of both polynomials, since they often take a word of their own.
 pub type Divisor {
-  degree: Size,
+  pub readonly degree: Size,
   tail: Poly,
   block_bits: Size,
   // The quotient of x^(degree + block_bits) by the divisor.
@@ -22,6 +22,7 @@ const min_transform_bits = 1024
 
 pub fn Divisor.new(divisor: Poly, block_bits: Size) -> Divisor {
   require not divisor.is_zero(), block_bits >= 1
+  claim result.degree == divisor.degree()
 
   degree = divisor.degree()
   reciprocal_tail = reciprocal(divisor, block_bits).low_bits(block_bits)
@@ -52,12 +53,16 @@ pub fn reciprocal(divisor: Poly, bits: Size) -> Poly {
 
 // Returns the quotient and the remainder.
 pub fn Divisor.divide(self, take dividend: Poly) -> (Poly, Poly) {
+  claim result.1.degree() < @degree
+
   var quotient = Poly.zero()
   remainder = @subtract_blocks(dividend, (block, shift) => quotient.add_shifted(block, shift))
   (quotient, remainder)
 }
 
 pub fn Divisor.remainder(self, take dividend: Poly) -> Poly {
+  claim result.degree() < @degree
+
   @subtract_blocks(dividend, (_, _) => {})
 }
 

@@ -206,7 +206,8 @@ inline fn look_up(tables: WordTables, row: Row, word: Int) -> Row {
   even = rows.from_bytes(at => bytes[8 * word + at / 8])
   odd = rows.filled_by(lane => even[lane] >> 4)
   prove every i in 0..8 {
-    (even[i] & 15) == (row[word] >> (8 * i)) & 15 and (odd[i] & 15) == ((row[word] >> (8 * i)) >> 4) & 15
+    (even[i] & 15) == (row[word] >> (8 * i)) & 15
+      and (odd[i] & 15) == ((row[word] >> (8 * i)) >> 4) & 15
   } by {
     prove rows.byte_of(even[i], 0) == rows.byte_of(row[word], i)
   }

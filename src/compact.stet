@@ -3,6 +3,7 @@
 
 import cpu/simd512
 
+import ./algebra { degree_of, value_of }
 import ./barrett
 import ./columns { Halves, Value, WordTables }
 import ./modulus { Reduction }
@@ -19,6 +20,30 @@ pub type Compact {
   mask: Value,
   method: Method,
 }
+  claim @top_mask == u64.max_value() >> @padding.count
+  claim every at in 0..16 {
+    @mask[at / 8][at % 8] == mask_word(@width, @padding.count, at)
+  }
+
+pub spec fn Compact.degree(self) -> Int { 64 * @width - @padding.count }
+
+spec fn mask_word(width: Int, padding: BitIndex, at: Int) -> u64 {
+  if at >= width {
+    0
+  } else {
+    u64.max_value() >> if at == width - 1 { padding } else { 0 }
+  }
+}
+
+proof fn masked_degree(packed: [u64], width: Width, padding: BitIndex) {
+  require every at in 0..packed.size { (packed[at] & ~mask_word(width, padding, at)) == 0 }
+  claim degree_of(value_of(packed)) < 64 * width - padding
+
+  degree = degree_of(value_of(packed))
+  algebra.top_term(value_of(packed))
+  prove degree < 0 or has_bit(packed[degree / 64], degree % 64)
+  prove degree < 0 or has_bit(mask_word(width, padding, degree / 64), degree % 64)
+}
 
 type Width = Int where 1 <= it <= columns.max_width
 type Method = fold(Taps) | barrett(Constants)
@@ -31,6 +56,8 @@ type Constants { tail: List<WordTables>, reciprocal: List<WordTables>, reciproca
 
 // Returns none if the modulus is too long, or has to be folded but doesn't have the usual shape.
 pub fn Compact.of(modulus: Poly, reduction: Reduction) -> Compact? {
+  claim if result is some(ring) { ring.degree() == modulus.degree() }
+
   degree = modulus.degree()
   width = try Width.of(degree.ceil_div(64))
   method: Method = match reduction {
@@ -41,6 +68,10 @@ pub fn Compact.of(modulus: Poly, reduction: Reduction) -> Compact? {
   var mask = [rows.zero(); 2]
   padding = BitIndex.of(64 * width - degree) else panic("the width was rounded up")
   for at in 0..width {
+    invariant every i in 0..16 {
+      mask[i / 8][i % 8] == if i < at { mask_word(width, padding, i) } else { 0 }
+    }
+
     mask[at / 8][at % 8] = u64.max_value() >> if at == width - 1 { padding } else { 0 }
   }
 
@@ -103,6 +134,7 @@ type Operation = product | square
 
 fn Compact.calculate(self, a: [u64], b: [u64], operation: Operation) -> Poly {
   require a.size >= @width, b.size >= @width
+  claim result.degree() < @degree()
 
   match @width {
     1 => calculate_in<1>(self, a, b, operation)
@@ -119,6 +151,8 @@ fn Compact.calculate(self, a: [u64], b: [u64], operation: Operation) -> Poly {
 
 simd fn calculate_in<width>(ring: Compact, a: [u64], b: [u64], operation: Operation) -> Poly {
   require a.size >= width, b.size >= width
+  proved require ring.width == width
+  claim result.degree() < ring.degree()
 
   simd512.enable()
   whole = match operation {
@@ -133,10 +167,13 @@ simd fn calculate_in<width>(ring: Compact, a: [u64], b: [u64], operation: Operat
       if at < width { short[at] = remainder[0][at] }
     }
 
+    proof masked_degree(short, width, ring.padding.count)
     return Poly.from_short(short)
   }
 
-  Poly.from_words(List.filled_by(width, at => remainder[at / 8][at % 8]))
+  packed = List.filled_by(width, at => remainder[at / 8][at % 8])
+  proof masked_degree(packed, width, ring.padding.count)
+  Poly.from_words(packed)
 }
 
 inline fn square<width>(a: [u64]) -> Halves {
@@ -157,6 +194,8 @@ inline fn squared_from<width>(value: Value, first: Int) -> Value {
 }
 
 inline fn reduce<width>(ring: Compact, whole: Halves) -> Value {
+  claim every at in 0..16 { (result[at / 8][at % 8] & ~ring.mask[at / 8][at % 8]) == 0 }
+
   excess = excess_of<width>(ring, whole.low, whole.high)
   change = match ring.method {
     :fold(taps) => folded<width>(ring, taps, excess)
@@ -210,6 +249,8 @@ inline fn by_barrett<width>(constants: Constants, excess: Value) -> Value {
 
 // Fields of one word are the common ones in repair codes, and fold faster outside of vectors.
 pub inline fn Compact.multiply_words(self, a: u64, b: u64) -> u64 {
+  claim degree_of(result) < @degree() by { algebra.degree_of_word(result) }
+
   match @method {
     :fold(taps) if @padding.count >= 32 => fold_half_words(self, taps, a, b)
     :fold(taps) => fold_words(self, taps, a, b)
@@ -219,6 +260,7 @@ pub inline fn Compact.multiply_words(self, a: u64, b: u64) -> u64 {
 
 simd fn fold_half_words(ring: Compact, taps: Taps, a: u64, b: u64) -> u64 {
   require ring.padding.count >= 32
+  claim result <= ring.top_mask
 
   simd512.enable()
   degree = 64 - ring.padding.count
@@ -228,6 +270,8 @@ simd fn fold_half_words(ring: Compact, taps: Taps, a: u64, b: u64) -> u64 {
 }
 
 simd fn fold_words(ring: Compact, taps: Taps, a: u64, b: u64) -> u64 {
+  claim result <= ring.top_mask
+
   simd512.enable()
   (low, high) = columns.multiply_words(a <<% ring.padding.count, b)
   var quotient = high

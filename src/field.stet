@@ -1,5 +1,6 @@
 // Binary fields.
 
+import ./algebra
 import ./inverses
 import ./modulus { Modulus, Reduction }
 import ./poly { DivisionByZero, Poly }
@@ -32,13 +33,29 @@ pub fn Field.degree(self) -> Int { @ring.poly.degree() }
 pub fn Field.reduction(self) -> Reduction { @ring.reduction() }
 
 // The element that a polynomial stands for.
-pub fn Field.reduce(self, take value: Poly) -> Poly { @ring.reduce(value) }
+pub fn Field.reduce(self, take value: Poly) -> Poly {
+  claim result.degree() < @degree()
 
-pub fn Field.multiply(self, a: Poly, b: Poly) -> Poly { @ring.multiply(a, b) }
-pub fn Field.square(self, a: Poly) -> Poly { @ring.square(a) }
+  @ring.reduce(value)
+}
+
+pub fn Field.multiply(self, a: Poly, b: Poly) -> Poly {
+  claim result.degree() < @degree()
+
+  @ring.multiply(a, b)
+}
+
+pub fn Field.square(self, a: Poly) -> Poly {
+  claim result.degree() < @degree()
+
+  @ring.square(a)
+}
 
 // Anything to the power 0 is one, including zero.
 pub fn Field.power(self, base: Poly, exponent: u64) -> Poly {
+  claim result.degree() < @degree()
+
+  proof algebra.degree_of_word(1)
   element = @reduce(base)
   var total = Poly.one()
   for place in reverse 0..exponent.bit_width() {
@@ -52,16 +69,24 @@ pub fn Field.power(self, base: Poly, exponent: u64) -> Poly {
 // The element whose product with `a` is one. Only zero has none.
 pub fn Field.inverse(self, a: Poly) -> Poly fails DivisionByZero {
   claim fails == @reduce(a).is_zero()
-  claim if succeeds { @multiply(a, result).is_one() }
+  claim if succeeds {
+    result.degree() < @degree() and @multiply(a, result).is_one()
+  }
 
   element = @reduce(a)
   if element.is_zero() { fail DivisionByZero {} }
 
   inverse = inverses.inverse(element, @ring.poly)
-  if not @multiply(a, inverse).is_one() { panic("an element times its inverse isn't one") }
+  if inverse.degree() >= @degree() or not @multiply(a, inverse).is_one() {
+    panic("an inverse isn't the element whose product is one")
+  }
+
   inverse
 }
 
 pub fn Field.divide(self, a: Poly, b: Poly) -> Poly fails DivisionByZero {
+  claim fails == @reduce(b).is_zero()
+  claim if succeeds { result.degree() < @degree() }
+
   @multiply(a, @inverse(b))
 }

@@ -9,10 +9,11 @@ import ./poly { Poly }
 import ./words
 
 // The gaps are how far each of the other terms is below the leading one, smallest first.
-pub type Folder { degree: Size, gaps: List<Size> }
+pub type Folder { pub readonly degree: Size, gaps: List<Size> }
 
 pub fn Folder.new(modulus: Poly) -> Folder {
   require not modulus.is_zero()
+  claim result.degree == modulus.degree()
 
   degree = modulus.degree()
   Folder { degree, gaps: modulus.exponents()[1..].map(exponent => degree - exponent) }
@@ -33,6 +34,8 @@ pub fn Folder.square_repeatedly(self, remainder: Poly, count: Size) -> Poly {
 }
 
 pub fn Folder.remainder(self, take value: Poly) -> Poly {
+  claim result.degree() < @degree
+
   quotient_bits = value.degree() + 1 - @degree
   if quotient_bits <= 0 { return value }
 

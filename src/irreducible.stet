@@ -8,6 +8,8 @@ const max_sparse_weight = 9
 
 // Whether this has no factors but one and itself. Zero and one don't count as irreducible.
 pub fn Poly.is_irreducible(self) -> Bool {
+  claim if result { @degree() >= 1 }
+
   degree = @degree()
   if degree <= 1 { return degree == 1 }
   if not @bit(0) or @weight() % 2 == 0 { return false }  // It's divisible by x, or by x + 1.

@@ -13,6 +13,12 @@ pub type Reduction = fold | barrett
 type Reducer = fold(fold.Folder) | barrett(barrett.Divisor)
 
 pub type Modulus { pub readonly poly: Poly, reducer: Reducer, compact: Compact? }
+  where not poly.is_zero()
+  claim match @reducer {
+    :fold(folder) => folder.degree == @poly.degree()
+    :barrett(divisor) => divisor.degree == @poly.degree()
+  }
+  claim if @compact is some(ring) { ring.degree() == @poly.degree() }
 
 // Chooses the quicker method, unless it's given one.
 pub fn Modulus.new(take poly: Poly, reduction: Reduction? = none) -> Modulus {
@@ -46,6 +52,8 @@ pub fn Modulus.reduction(self) -> Reduction {
 }
 
 pub fn Modulus.reduce(self, take value: Poly) -> Poly {
+  claim result.degree() < @poly.degree()
+
   if value.degree() < @poly.degree() { return value }
   match @reducer {
     :fold(folder) => folder.remainder(value)
@@ -54,6 +62,8 @@ pub fn Modulus.reduce(self, take value: Poly) -> Poly {
 }
 
 pub inline fn Modulus.multiply(self, a: Poly, b: Poly) -> Poly {
+  claim result.degree() < @poly.degree()
+
   if @compact is some(ring) {
     if a.only_word() is some(left) and b.only_word() is some(right) and ring.is_word(left | right) {
       return Poly.from_word(ring.multiply_words(left, right))
@@ -68,6 +78,8 @@ pub inline fn Modulus.multiply(self, a: Poly, b: Poly) -> Poly {
 }
 
 fn Modulus.multiply_any(self, a: Poly, b: Poly) -> Poly {
+  claim result.degree() < @poly.degree()
+
   if @compact is some(ring) and max(a.degree(), b.degree()) < @poly.degree() {
     return ring.multiply(a, b)
   }
@@ -76,6 +88,8 @@ fn Modulus.multiply_any(self, a: Poly, b: Poly) -> Poly {
 }
 
 pub fn Modulus.square(self, a: Poly) -> Poly {
+  claim result.degree() < @poly.degree()
+
   if @compact is some(ring) and a.degree() < @poly.degree() {
     return if ring.is_full(a.words()) { ring.square_full(a.words()) } else { ring.square(a) }
   }

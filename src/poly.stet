@@ -123,6 +123,9 @@ internal inline fn Poly.only_word(self) -> u64? {
 // The coefficients of x^0 to x^63.
 pub fn Poly.low_word(self) -> u64 {
   claim result == low_part(@value(), 64) by { algebra.lowest_word(@words()) }
+  claim if degree_of(@value()) < 64 { result == @value() } by {
+    algebra.degree_of_low_part(@value(), 64)
+  }
 
   match @store {
     :short(short) => short.padded[0]
@@ -268,6 +271,7 @@ internal inline fn Poly.built(size: Size, fill: fn(edit [u64])) -> Poly {
 // The remainder by x^count.
 pub fn Poly.low_bits(take self, count: Size) -> Poly {
   claim result.value() == low_part(@value(), count)
+  claim result.degree() < count by { algebra.degree_of_low_part(@value(), count) }
 
   if @store is :short(short) {
     var padded = copy short.padded

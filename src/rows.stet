@@ -150,7 +150,9 @@ pub inline fn from_bytes(byte_at: fn(Int) -> u8) -> Row {
 inline fn packed(bytes: RowBytes) -> Row {
   claim every lane in 0..8 {
     every i in 0..8 { byte_of(result[lane], i) == bytes[8 * lane + i] }
-  } by { cases lane }
+  } by {
+    cases lane
+  }
 
   filled_by(lane => bytes.load_le64(8 * lane))
 }
@@ -207,7 +209,9 @@ pub inline fn sum_of_pairs(row: Row) -> Row {
 // The low six bits of each byte of `windows` pick a byte of the table.
 pub inline fn look_up(table: RowBytes, windows: Row) -> Row {
   claim every lane in 0..8 {
-    every i in 0..8 { byte_of(result[lane], i) == table[byte_of(windows[lane], i) & 63] }
+    every i in 0..8 {
+      byte_of(result[lane], i) == table[byte_of(windows[lane], i) & 63]
+    }
   }
 
   bytes = to_bytes(windows)
@@ -249,7 +253,9 @@ pub inline fn ByteMap.apply(self, row: Row) -> Row {
   }
 
   prove every lane in 0..8 {
-    every i in 0..8 { byte_of(even[lane] ^ odd[lane], i) == byte_of(even[lane], i) ^ byte_of(odd[lane], i) }
+    every i in 0..8 {
+      byte_of(even[lane] ^ odd[lane], i) == byte_of(even[lane], i) ^ byte_of(odd[lane], i)
+    }
   }
 
   sum(even, odd)
