@@ -302,5 +302,7 @@ pub fn Poly.times(self, other: Poly) -> Poly {
 
 // The same as `times` by itself, but in linear time.
 pub fn Poly.squared(self) -> Poly {
+  claim result.value() == times(@value(), @value())
+
   Poly.built(2 * @words().size, (edit packed) => squares.square(@words(), edit packed))
 }

@@ -1,6 +1,8 @@
 // Rows of eight words, which a `simd fn` keeps in vector registers. Each function here becomes an
 // instruction or two, once it's inlined with its counts known.
 
+import ./algebra
+
 pub type Row = [u64; 8]
 pub type RowBytes = [u8; 64]
 pub type BitIndex = Int where 0 <= it < 64
@@ -21,6 +23,8 @@ pub inline fn array_of<T: Plain, size>(item_at: fn(Int) -> T) -> [T; size] {
 }
 
 pub inline fn load(words: [u64], at: Int) -> Row {
+  claim every lane in 0..8 { result[lane] == algebra.word_at(words, at + lane) }
+
   source = words[at..at + 8]
   filled_by(lane => source[lane])
 }
@@ -36,6 +40,10 @@ pub inline fn load_padded(words: [u64], at: Size) -> Row {
 }
 
 pub inline fn store(edit words: [u64], at: Int, row: Row) {
+  claim every i in 0..words.size {
+    words[i] == if at <= i < at + 8 { row[i - at] } else { (old words)[i] }
+  }
+
   edit target = words[at..at + 8]
   for lane in 0..8 { target[lane] = row[lane] }
 }

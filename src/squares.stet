@@ -1,18 +1,28 @@
 // Squares of packed words. The cross terms of a square cancel in pairs, so squaring only moves bit
 // i to bit 2i.
 
-import ./rows { BitIndex, Row }
+part proofs/spreading
+
+import ./algebra { has_term, times, value_of }
+import ./rows { BitIndex, Row, byte_of }
 
 pub simd fn square(packed: [u64], edit out: [u64]) {
   require out.size == 2 * packed.size
+  claim value_of(out) == times(value_of(packed), value_of(packed)) by {
+    spreading_squares(packed, out)
+  }
 
   for at in 0..packed.size - 7 by 8 {
+    invariant every i in 0..2 * at { out[i] == spread_half(packed, i) }
+
     (low, high) = square_row(rows.load(packed, at))
     rows.store(edit out, 2 * at, low)
     rows.store(edit out, 2 * at + 8, high)
   }
 
   for at in packed.size / 8 * 8..packed.size {
+    invariant every i in 0..2 * at { out[i] == spread_half(packed, i) }
+
     out[2 * at] = spread(packed[at])
     out[2 * at + 1] = spread(packed[at] >> 32)
   }
@@ -20,17 +30,34 @@ pub simd fn square(packed: [u64], edit out: [u64]) {
 
 // Returns the low and the high row of the square.
 pub inline fn square_row(row: Row) -> (Row, Row) {
+  claim every lane in 0..8 {
+    result.0[lane] == spread_half(row, lane) and result.1[lane] == spread_half(row, 8 + lane)
+  }
+
   // Bytes are only quick to interleave within each pair of lanes, so each pair gets one word from
   // each half.
   dealt = rows.filled_by(lane => row[lane / 2 + lane % 2 * 4])
   even = rows.to_bytes(rows.look_up(spread_windows, dealt))
   odd = rows.to_bytes(rows.look_up(spread_windows, rows.filled_by(lane => dealt[lane] >> 4)))
-  (interleaved(even, odd, 0), interleaved(even, odd, 8))
+  prove are_spread(row, even, odd)
+  (low, high) = (interleaved(even, odd, 0), interleaved(even, odd, 8))
+  prove every lane in 0..8 { low[lane] == spread_half(row, lane) } by {
+    lane_is_spread(row, even, odd, 0, low, lane)
+  }
+
+  prove every lane in 0..8 { high[lane] == spread_half(row, 8 + lane) } by {
+    lane_is_spread(row, even, odd, 8, high, lane)
+  }
+
+  (low, high)
 }
 
 const spread_windows: rows.RowBytes = rows.array_of(window => u8(spread(u64(window % 16))))
 
 inline fn interleaved(even: rows.RowBytes, odd: rows.RowBytes, first: Int) -> Row {
+  proved require first == 0 or first == 8
+  claim is_interleaved(result, even, odd, first)
+
   rows.from_bytes(at => {
     from = at / 16 * 16 + first + at % 16 / 2
     if at % 2 == 0 { even[from] } else { odd[from] }

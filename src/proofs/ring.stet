@@ -191,6 +191,42 @@ pub proof fn times_next_bit(a: Int, bit: Int, b: Int) {
   }
 }
 
+// The cross terms of a square cancel in pairs.
+pub proof fn square_of_sum(a: Int, b: Int) {
+  require a >= 0, b >= 0
+  claim times(plus(a, b), plus(a, b)) == plus(times(a, a), times(b, b))
+
+  plus_times(a, b, plus(a, b))
+  times_plus(a, a, b)
+  times_plus(b, a, b)
+  times_commutes(a, b)
+  compare(
+    plus(plus(times(a, a), times(a, b)), plus(times(a, b), times(b, b))),
+    plus(times(a, a), times(b, b)),
+  )
+}
+
+pub proof fn terms_of_square(p: Int, k: Int) {
+  require p >= 0
+  decreases p
+  claim has_term(times(p, p), k) == (k % 2 == 0 and has_term(p, k / 2))
+
+  times_zero(0)
+  if p > 0 {
+    (bit, rest) = (if has_term(p, 0) { 1 } else { 0 }, shift_down(p, 1))
+    times_step(p, p)
+    compare(p, plus(bit, shift_up(rest, 1)))
+    square_of_sum(bit, shift_up(rest, 1))
+    times_one(1)
+    shifted_times(rest, 1, shift_up(rest, 1))
+    times_shifted(rest, rest, 1)
+    prove times(p, p) == plus(bit, shift_up(shift_up(times(rest, rest), 1), 1))
+    prove has_term(plus(bit, shift_up(shift_up(times(rest, rest), 1), 1)), k)
+      == ((k == 0 and has_term(p, 0)) != has_term(times(rest, rest), k - 2))
+    terms_of_square(rest, k - 2)
+  }
+}
+
 pub proof fn degree_of_plus(a: Int, b: Int) {
   claim degree_of(plus(a, b)) <= max(degree_of(a), degree_of(b))
   claim (degree_of(plus(a, b)) < max(degree_of(a), degree_of(b)))
