@@ -289,7 +289,10 @@ pub fn Poly.low_bits(take self, count: Size) -> Poly {
 
 // The carryless product.
 pub fn Poly.times(self, other: Poly) -> Poly {
-  claim if max(@degree(), other.degree()) < 64 { result.value() == times(@value(), other.value()) }
+  // Longer products go through a Fourier transform, which is only tested.
+  claim if min(@degree(), other.degree()) < 960 or max(@degree(), other.degree()) < 1536 {
+    result.value() == times(@value(), other.value())
+  }
 
   if @only_word() is some(a) and other.only_word() is some(b) {
     (low, high) = product.multiply_words(a, b)

@@ -1,6 +1,6 @@
 // Carryless products of packed words.
 
-import ./algebra { times }
+import ./algebra { times, value_of }
 import ./columns
 import ./proofs/bytewise { pair }
 import ./spectrum { Spectrum }
@@ -10,6 +10,13 @@ import ./words
 // Returns the product, which may have zero words at the top.
 pub fn multiply(a: [u64], b: [u64]) -> List<u64> {
   decreases a.size + b.size
+  claim if needs_no_transform(a.size, b.size) {
+    value_of(result) == times(value_of(a), value_of(b))
+  } by {
+    algebra.times_commutes(value_of(a), value_of(b))
+    algebra.times_zero(value_of(a))
+    algebra.times_zero(value_of(b))
+  }
 
   (long, short) = if a.size < b.size { (b, a) } else { (a, b) }
   if short.is_empty() { return [] }
@@ -41,6 +48,9 @@ pub fn multiply(a: [u64], b: [u64]) -> List<u64> {
   words.add_shifted_up(edit out, middle, 64 * half)
   out
 }
+
+// The sizes, in words, at which products are proved.
+pub spec fn needs_no_transform(a: Int, b: Int) -> Bool { min(a, b) <= 15 or a + b <= 48 }
 
 // Whether window tables alone are quicker than a transform. Found by timing.
 fn is_short(long: Size, short: Size) -> Bool { short <= 15 or long + short <= 48 }

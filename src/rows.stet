@@ -1,7 +1,7 @@
 // Rows of eight words, which a `simd fn` keeps in vector registers. Each function here becomes an
 // instruction or two, once it's inlined with its counts known.
 
-import ./algebra
+import ./algebra { plus, shift_up, value_of, word_at }
 
 pub type Row = [u64; 8]
 pub type RowBytes = [u8; 64]
@@ -10,9 +10,9 @@ pub type LaneCount = Int where 0 <= it <= 8
 
 pub inline fn zero() -> Row { [0; 8] }
 
-pub inline fn filled_by(word_at: fn(Int) -> u64) -> Row {
+pub inline fn filled_by(word_in: fn(Int) -> u64) -> Row {
   var row = zero()
-  for lane in 0..8 { row[lane] = word_at(lane) }
+  for lane in 0..8 { row[lane] = word_in(lane) }
   row
 }
 
@@ -23,7 +23,7 @@ pub inline fn array_of<T: Plain, size>(item_at: fn(Int) -> T) -> [T; size] {
 }
 
 pub inline fn load(words: [u64], at: Int) -> Row {
-  claim every lane in 0..8 { result[lane] == algebra.word_at(words, at + lane) }
+  claim every lane in 0..8 { result[lane] == word_at(words, at + lane) }
 
   source = words[at..at + 8]
   filled_by(lane => source[lane])
@@ -31,11 +31,18 @@ pub inline fn load(words: [u64], at: Int) -> Row {
 
 // Reads zeros past the end of `words`.
 pub inline fn load_padded(words: [u64], at: Size) -> Row {
+  claim every lane in 0..8 { result[lane] == word_at(words, at + lane) }
+
   if at + 8 <= words.size { return load(words, at) }
 
   // Putting the words in their lanes through memory would stall the load that follows.
   var row = zero()
-  for i in reverse at..words.size { row = lanes_up(row, filled_by(_ => words[i]), 1) }
+  for i in reverse at..words.size {
+    invariant every lane in 0..8 { row[lane] == word_at(words, i + lane) }
+
+    row = lanes_up(row, filled_by(_ => words[i]), 1)
+  }
+
   row
 }
 
@@ -49,6 +56,10 @@ pub inline fn store(edit words: [u64], at: Int, row: Row) {
 }
 
 pub inline fn add_to(edit words: [u64], at: Int, row: Row) {
+  claim value_of(words) == plus(value_of(old words), shift_up(value_of(row), 64 * at)) by {
+    algebra.added_at(old words, at, row, words)
+  }
+
   store(edit words, at, sum(load(words, at), row))
 }
 
@@ -66,6 +77,10 @@ pub inline fn masked(row: Row, mask: Row) -> Row {
 
 // Moves the words up, and fills the gap from the top of `below`.
 pub inline fn lanes_up(row: Row, below: Row, count: LaneCount) -> Row {
+  claim every lane in 0..8 {
+    result[lane] == if lane < count { below[lane + 8 - count] } else { row[lane - count] }
+  }
+
   filled_by(lane => if lane < count { below[lane + 8 - count] } else { row[lane - count] })
 }
 
@@ -171,6 +186,11 @@ pub type Window = u8 where it < 16
 pub data Windows { even: [Window; 64], odd: [Window; 64] }
 
 pub inline fn windows_of(row: Row) -> Windows {
+  claim every at in 0..64 {
+    byte = row[at / 8] >> (8 * (at % 8))
+    result.even[at] == byte & 15 and result.odd[at] == (byte >> 4) & 15
+  }
+
   bytes = to_bytes(row)
   var even: [Window; 64] = [0; 64], odd: [Window; 64] = [0; 64]
   for at in 0..64 { even[at] = bytes[at] & 15 }

@@ -1,7 +1,12 @@
 // Products through window tables. A table holds one factor's products with all 16 polynomials of
 // four bits, and the other factor is read through windows of four bits.
 
+part proofs/windowing
+
+import ./algebra { compare, low_part, plus, shift_down, shift_up, times, value_of, word_at }
 import ./columns
+import ./proofs/bytewise { lost, multiple, pair, staggered_high, staggered_low }
+import ./proofs/partials { all_lost, partial }
 import ./rows { Row, sum }
 
 pub type Table = [Row; 16]
@@ -9,6 +14,16 @@ pub type Table = [Row; 16]
 // The multiples of a row of a long polynomial, times x^shift. Each lane of `below` has the word
 // that comes before that lane of `row`.
 pub inline fn table_of(row: Row, below: Row, shift: Int) -> Table {
+  proved require shift == 0 or shift == 4
+  claim every window in 0..16 {
+    every lane in 0..8 {
+      result[window][lane] == multiple(u64(window) <<% shift, row[lane], below[lane])
+    }
+  } by {
+    bytewise.multiple_written_out(u64(window) <<% shift, row[lane], below[lane])
+    cases shift == 0
+  }
+
   a = rows.bits_up(row, below, shift)
   b = rows.bits_up(row, below, shift + 1)
   c = rows.bits_up(row, below, shift + 2)
@@ -16,8 +31,24 @@ pub inline fn table_of(row: Row, below: Row, shift: Int) -> Table {
   sums_of(a, b, c, d)
 }
 
+inline spec fn picked(i: Int, bit: Int, word: u64) -> u64 {
+  if (i & bit) != 0 { word } else { 0 }
+}
+
 // Entry i is the sum of the rows that the bits of i pick. A loop would zero the table first.
 pub inline fn sums_of(a: Row, b: Row, c: Row, d: Row) -> Table {
+  claim every i in 0..16 {
+    every lane in 0..8 {
+      result[i][lane]
+        == picked(i, 1, a[lane])
+          ^ picked(i, 2, b[lane])
+          ^ picked(i, 4, c[lane])
+          ^ picked(i, 8, d[lane])
+    }
+  } by {
+    cases i
+  }
+
   ab = sum(a, b)
   cd = sum(c, d)
   [
@@ -42,25 +73,88 @@ pub inline fn sums_of(a: Row, b: Row, c: Row, d: Row) -> Table {
 
 // Multiplies the row whose tables for x^0 and x^4 these are by the low `count` words of `factor`.
 // Returns the low and the high row of the product.
-pub inline fn times_row(even: Table, odd: Table, factor: Row, count: rows.LaneCount) -> (Row, Row) {
+inline fn times_row(
+  even: Table,
+  odd: Table,
+  factor: Row,
+  count: rows.LaneCount,
+  row: ProofOnly<Row>,
+  below: ProofOnly<Row>,
+) -> (Row, Row) {
+  proved require is_table(even, row, below, 0), is_table(odd, row, below, 4), is_below(below, row)
+  proved require every at in count..8 { factor[at] == 0 }
+  claim both(result.0, result.1) == upper_product(factor, 0, row, below[0])
+
   picks = rows.windows_of(factor)
   var low = rows.zero(), high = rows.zero()
+  proof no_more_words(factor, count, row, below[0])
+  proof algebra.same_words(low, [])
   for at in reverse 0..count {
-    (first, second) = sum_of_bytes(byte => {
-      sum(even[picks.even[8 * at + byte]], odd[picks.odd[8 * at + byte]])
-    })
+    invariant both(low, high) == upper_product(factor, at, row, below[0])
+    invariant every lane in count - at..8 { high[lane] == 0 }
 
+    (first, second) = times_word(even, odd, picks, at, proof_only(factor[at]), row, below)
+    spec (old_low, old_high) = (low, high)
     low = sum(low, second)
     high = rows.lanes_up(high, low, 1)
     low = sum(rows.lanes_up(low, rows.zero(), 1), first)
+    proof {
+      row_times_word(first, second, factor[at], row, below)
+      rows_move_up(old_low, old_high, first, second, low, high)
+      one_more_word(factor, at, row, below[0])
+    }
   }
 
   (low, high)
 }
 
+// Multiplies each lane by word `at` of the factor. Returns their low words and their high words.
+inline fn times_word(
+  even: Table,
+  odd: Table,
+  picks: rows.Windows,
+  at: Int,
+  a: ProofOnly<u64>,
+  row: ProofOnly<Row>,
+  below: ProofOnly<Row>,
+) -> (Row, Row) {
+  proved require is_table(even, row, below, 0), is_table(odd, row, below, 4), 0 <= at < 8
+  proved require every i in 0..8 {
+    picks.even[8 * at + i] == (a >> (8 * i)) & 15
+      and picks.odd[8 * at + i] == ((a >> (8 * i)) >> 4) & 15
+  }
+
+  claim every lane in 0..8 {
+    pair(result.0[lane], result.1[lane]) == lane_product(a, row[lane], below[lane])
+  } by {
+    column =
+      lane_of(byte => sum(even[picks.even[8 * at + byte]], odd[picks.odd[8 * at + byte]]), lane)
+    prove every i in 0..8 { column[i] == multiple(a >> (8 * i), row[lane], below[lane]) } by {
+      prove column[i] == even[picks.even[8 * at + i]][lane] ^ odd[picks.odd[8 * at + i]][lane] by {
+        cases i
+      }
+
+      entries_are_multiples(even, odd, row, below, lane, a >> (8 * i))
+    }
+
+    partials.column_is_partial(column, a, row[lane], below[lane])
+    bytewise.staggered_words(column, 8)
+  }
+
+  sum_of_bytes(byte => sum(even[picks.even[8 * at + byte]], odd[picks.odd[8 * at + byte]]))
+}
+
 // Adds up eight rows, shifting each lane of row i up by i bytes. Returns each lane's low word and
 // its high word.
 pub inline fn sum_of_bytes(row_at: fn(Int) -> Row) -> (Row, Row) {
+  claim every lane in 0..8 {
+    result.0[lane] == staggered_low(lane_of(row_at, lane), 8)
+      and result.1[lane] == staggered_high(lane_of(row_at, lane), 8)
+  } by {
+    unfold staggered_low(lane_of(row_at, lane), 8) 9
+    unfold staggered_high(lane_of(row_at, lane), 8) 9
+  }
+
   var low = row_at(7), high = rows.zero()
   for byte in reverse 0..7 {
     high = rows.bits_up(high, low, 8)
@@ -72,28 +166,113 @@ pub inline fn sum_of_bytes(row_at: fn(Int) -> Row) -> (Row, Row) {
 
 // Returns the product in `long.size + short.size` words. Each row of `long` gets its own tables.
 pub simd fn multiply(long: [u64], short: [u64]) -> List<u64> {
+  claim value_of(result) == times(value_of(short), value_of(long))
+
   var out = List.filled(long.size.round_up(8) + short.size.round_up(8), u64(0))
   var previous = rows.zero()
+  proof {
+    algebra.same_words(out, [])
+    partials.zero_loses_nothing(short)
+    partials.empty_parts(value_of(short), 0, 0, 0)
+  }
+
   for start in 0..long.size by 8 {
+    invariant previous[7] == word_at(long, start - 1)
+    invariant value_of(out) == product_so_far(long, short, start)
+
     row = rows.load_padded(long, start)
     below = rows.lanes_up(row, previous, 1)
-    even = table_of(row, below, 0)
-    odd = table_of(row, below, 4)
     previous = row
-    for at in 0..short.size by 8 {
-      (low, high) = times_row(even, odd, rows.load_padded(short, at), min(8, short.size - at))
-      rows.add_to(edit out, start + at, low)
-      rows.add_to(edit out, start + at + 8, high)
-    }
+    add_row_product(edit out, start, row, below, short)
+    proof row_is_done(long, short, start, row, short.size.round_up(8))
   }
 
-  lost = columns.lost_bits[Int(previous[7] >> 57)]
-  if long.size % 8 == 0 {
-    for at in 0..short.size by 8 {
-      rows.add_to(edit out, long.size + at, lost.apply(rows.load_padded(short, at)))
-    }
+  prove previous[7] == word_at(long, long.size.round_up(8) - 1)
+  prove value_of(out) == product_so_far(long, short, long.size.round_up(8))
+  if long.size % 8 == 0 { add_lost(edit out, long.size, previous[7], short) }
+
+  proof {
+    algebra.all_words(long, long.size.round_up(8))
+    partials.zero_loses_nothing(short)
+    partials.completed(
+      value_of(short),
+      value_of(long),
+      value_of(all_lost(short, previous[7])),
+      64 * long.size.round_up(8),
+    )
   }
 
+  prove value_of(out) == times(value_of(short), value_of(long))
+
+  spec whole = out
   out.truncate(long.size + short.size)
+  proof product_fits(long, short, whole, out)
   out
+}
+
+inline fn add_row_product(edit out: [u64], start: Size, row: Row, below: Row, short: [u64]) {
+  proved require is_below(below, row)
+  claim value_of(out) == plus(
+    value_of(old out),
+    shift_up(lower_product(short, short.size.round_up(8), row, below[0]), 64 * start),
+  )
+
+  even = table_of(row, below, 0)
+  odd = table_of(row, below, 4)
+  proof partials.empty_parts(0, value_of(row), 0, 512)
+  for at in 0..short.size by 8 {
+    invariant value_of(out)
+      == plus(value_of(old out), shift_up(lower_product(short, at, row, below[0]), 64 * start))
+
+    factor = rows.load_padded(short, at)
+    (low, high) =
+      times_row(even, odd, factor, min(8, short.size - at), proof_only(row), proof_only(below))
+    rows.add_to(edit out, start + at, low)
+    rows.add_to(edit out, start + at + 8, high)
+    proof {
+      one_more_row(short, at, factor, row, below[0])
+      added_in_place(
+        value_of(old out),
+        lower_product(short, at, row, below[0]),
+        value_of(low),
+        value_of(high),
+        start,
+        at,
+      )
+      prove value_of(out) == plus(
+        value_of(old out),
+        shift_up(lower_product(short, at + 8, row, below[0]), 64 * start),
+      )
+      prove at + 8 < short.size or at + 8 == short.size.round_up(8)
+    }
+  }
+}
+
+// Adds what the tables lost of the multiples of the top word, if that fills its row.
+inline fn add_lost(edit out: [u64], start: Size, top: u64, short: [u64]) {
+  spec all = value_of(all_lost(short, top))
+  claim value_of(out) == plus(value_of(old out), shift_up(all, 64 * start))
+
+  proof algebra.all_words(all_lost(short, top), short.size.round_up(8))
+  for at in 0..short.size by 8 {
+    invariant value_of(out) == plus(value_of(old out), shift_up(low_part(all, 64 * at), 64 * start))
+
+    factor = rows.load_padded(short, at)
+    row = columns.lost_words(factor, top)
+    rows.add_to(edit out, start + at, row)
+    proof {
+      next_lost(short, at, factor, top)
+      algebra.same_words(row, all_lost(factor, top))
+      algebra.added_within(
+        value_of(old out),
+        low_part(all, 64 * at),
+        value_of(row),
+        64 * start,
+        64 * at,
+      )
+      prove value_of(out)
+        == plus(value_of(old out), shift_up(low_part(all, 64 * (at + 8)), 64 * start))
+      prove at + 8 < short.size or at + 8 == short.size.round_up(8)
+    }
+  }
 }

@@ -308,13 +308,15 @@ pub proof fn staggered_words(column: [u64], count: Int) {
 }
 
 pub proof fn nothing_is_lost(a: u64) {
-  claim lost(a, 0) == 0
+  claim lost(a, 0) == 0, lost(0, a) == 0
 
   prove every j in 0..8 { multiple(a >> (8 * j), 0, 0) == 0 } by {
     multiple_written_out(a >> (8 * j), 0, 0)
   }
 
+  multiple_written_out(0, 0, a)
   unfold lost(a, 0)
+  unfold lost(0, a)
 }
 
 pub proof fn product_of_words(column: [u64], a: u64, b: u64) {

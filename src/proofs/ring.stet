@@ -23,6 +23,27 @@ pub proof fn shift_up_by_nothing(p: Int, count: Int) {
   compare(shift_up(p, count), max(p, 0))
 }
 
+pub proof fn shift_down_by_nothing(p: Int) {
+  about shift_down(p, 0)
+  claim shift_down(p, 0) == max(p, 0)
+}
+
+pub proof fn no_low_part(p: Int, count: Int) {
+  about low_part(p, count)
+  claim if p == 0 or count == 0 { low_part(p, count) == 0 }
+
+  compare(low_part(p, count), 0)
+}
+
+pub proof fn cancel(a: Int, b: Int) {
+  require a >= 0
+  claim plus(plus(a, b), b) == a, plus(b, b) == 0, plus(a, b) == plus(b, a)
+
+  compare(plus(plus(a, b), b), a)
+  compare(plus(b, b), 0)
+  compare(plus(a, b), plus(b, a))
+}
+
 pub proof fn times_zero(p: Int) {
   decreases max(p, 0)
   claim times(p, 0) == 0, times(0, p) == 0

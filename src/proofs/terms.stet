@@ -260,3 +260,94 @@ pub proof fn word_fits(word: u64) {
   degree_of_word(word)
   degree_of_low_part(word, 64)
 }
+
+pub proof fn term_in_word(packed: [u64], at: Int, bit: Int) {
+  require 0 <= bit < 64
+  claim has_term(value_of(packed), 64 * at + bit) == has_bit(word_at(packed, at), bit)
+}
+
+pub proof fn all_words(packed: [u64], count: Int) {
+  require count >= packed.size
+  claim low_part(value_of(packed), 64 * count) == value_of(packed)
+
+  degree_of_words(packed)
+  degree_of_low_part(value_of(packed), 64 * count)
+}
+
+pub proof fn zeros_from(packed: [u64], count: Int) {
+  require count >= 0, every at in count..packed.size { packed[at] == 0 }
+  claim shift_down(value_of(packed), 64 * count) == 0
+
+  k = difference(shift_down(value_of(packed), 64 * count), 0)
+  prove word_at(packed, (k + 64 * count) / 64) == 0
+  compare(shift_down(value_of(packed), 64 * count), 0)
+}
+
+// How the parts below and above a word's edge change as it moves up by some words.
+pub proof fn next_words(packed: [u64], at: Int, some_words: [u64]) {
+  require at >= 0, every i in 0..some_words.size { some_words[i] == word_at(packed, at + i) }
+
+  spec (all, added, bits) = (value_of(packed), value_of(some_words), 64 * some_words.size)
+  claim low_part(all, 64 * (at + some_words.size))
+    == plus(low_part(all, 64 * at), shift_up(added, 64 * at))
+  claim shift_down(all, 64 * at)
+    == plus(added, shift_up(shift_down(all, 64 * (at + some_words.size)), bits))
+
+  middle = low_part(shift_down(all, 64 * at), bits)
+  words_in_middle(packed, at, some_words)
+  compare(
+    low_part(all, 64 * (at + some_words.size)),
+    plus(low_part(all, 64 * at), shift_up(middle, 64 * at)),
+  )
+  compare(
+    shift_down(all, 64 * at),
+    plus(middle, shift_up(shift_down(all, 64 * (at + some_words.size)), bits)),
+  )
+}
+
+pub proof fn words_in_middle(packed: [u64], at: Int, some_words: [u64]) {
+  require at >= 0, every i in 0..some_words.size { some_words[i] == word_at(packed, at + i) }
+
+  spec middle = low_part(shift_down(value_of(packed), 64 * at), 64 * some_words.size)
+  claim value_of(some_words) == middle
+
+  k = difference(value_of(some_words), middle)
+  term_in_word(packed, at + k / 64, k % 64)
+  prove k / 64 >= some_words.size or some_words[k / 64] == word_at(packed, at + k / 64)
+  compare(value_of(some_words), middle)
+}
+
+pub proof fn next_word(packed: [u64], at: Int) {
+  require at >= 0
+
+  spec (all, word) = (value_of(packed), word_at(packed, at))
+  claim low_part(all, 64 * (at + 1)) == plus(low_part(all, 64 * at), shift_up(word, 64 * at))
+  claim shift_down(all, 64 * at) == plus(word, shift_up(shift_down(all, 64 * (at + 1)), 64))
+
+  next_words(packed, at, [word])
+  value_of_one_word([word])
+}
+
+pub proof fn added_at(before: [u64], at: Int, added: [u64], after: [u64]) {
+  require at >= 0, at + added.size <= after.size, after.size == before.size
+  require every i in 0..after.size { after[i] == before[i] ^ word_at(added, i - at) }
+
+  spec expected = plus(value_of(before), shift_up(value_of(added), 64 * at))
+  claim value_of(after) == expected
+
+  k = difference(value_of(after), expected)
+  term_in_word(added, k / 64 - at, k % 64)
+  prove word_at(after, k / 64) == word_at(before, k / 64) ^ word_at(added, k / 64 - at)
+  compare(value_of(after), expected)
+}
+
+// Adding a part at its place in a sum that's shifted up.
+pub proof fn added_within(base: Int, done: Int, part_value: Int, start: Int, at: Int) {
+  require start >= 0, at >= 0
+
+  spec added = plus(plus(base, shift_up(done, start)), shift_up(part_value, start + at))
+  spec expected = plus(base, shift_up(plus(done, shift_up(part_value, at)), start))
+  claim added == expected
+
+  compare(added, expected)
+}
