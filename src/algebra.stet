@@ -3,7 +3,7 @@
 // A polynomial here is a whole number of any size, whose bit i is the coefficient of x^i. So
 // doubling it multiplies by x. None of this is compiled, and it uses none of the package's code.
 
-part proofs/terms, proofs/ring
+part proofs/terms, proofs/ring, proofs/remainders
 
 pub spec fn has_term(p: Int, exponent: Int) -> Bool {
   opaque
@@ -72,6 +72,35 @@ pub spec fn degree_of(p: Int) -> Int {
   claim result >= -1, (result == -1) == (p <= 0)
 
   if p <= 0 { -1 } else { 1 + degree_of(p / 2) }
+}
+
+// Whether these are the quotient and the remainder of `a`.
+pub spec fn is_division(a: Int, divisor: Int, quotient: Int, remainder: Int) -> Bool {
+  a == plus(times(quotient, divisor), remainder) and degree_of(remainder) < degree_of(divisor)
+}
+
+// Long division, which brings down a bit of `a` at a time.
+pub spec fn remainder_of(a: Int, divisor: Int) -> Int {
+  opaque
+
+  decreases max(a, 0)
+  claim result >= 0
+
+  if a <= 0 { return 0 }
+  next = plus(if has_term(a, 0) { 1 } else { 0 }, shift_up(remainder_of(a / 2, divisor), 1))
+  if degree_of(next) < degree_of(divisor) { next } else { plus(next, divisor) }
+}
+
+pub spec fn quotient_of(a: Int, divisor: Int) -> Int {
+  opaque
+
+  decreases max(a, 0)
+  claim result >= 0
+
+  if a <= 0 { return 0 }
+  next = plus(if has_term(a, 0) { 1 } else { 0 }, shift_up(remainder_of(a / 2, divisor), 1))
+  higher = shift_up(quotient_of(a / 2, divisor), 1)
+  if degree_of(next) < degree_of(divisor) { higher } else { plus(1, higher) }
 }
 
 // The polynomial that has 64 coefficients from each word, with the lowest word first.

@@ -5,6 +5,12 @@ part of poly
 pub data Division { quotient: Poly, remainder: Poly }
 pub data DivisionByZero {}
 
+// Whether the quotient times the divisor, plus the remainder, is the dividend, and the remainder
+// has a lower degree than the divisor.
+pub spec fn Division.is_of(self, dividend: Poly, divisor: Poly) -> Bool {
+  is_division(dividend.value(), divisor.value(), @quotient.value(), @remainder.value())
+}
+
 DivisionByZero is Shown {
   fn text(self) -> Text { "can't divide by the zero polynomial" }
 }
@@ -21,6 +27,7 @@ const min_block_bits = 512
 // The remainder's degree is less than the divisor's.
 pub fn Poly.divided_by(self, divisor: Poly) -> Division fails DivisionByZero {
   claim fails == divisor.is_zero()
+  claim if succeeds and @degree() - divisor.degree() < 128 { result.is_of(self, divisor) }
   tested claim if succeeds {
     result.quotient.times(divisor).plus(result.remainder) == self
       and result.remainder.degree() < divisor.degree()
@@ -32,6 +39,7 @@ pub fn Poly.divided_by(self, divisor: Poly) -> Division fails DivisionByZero {
 
 fn divide(dividend: Poly, divisor: Poly) -> Division {
   require not divisor.is_zero()
+  claim if dividend.degree() - divisor.degree() < 128 { result.is_of(dividend, divisor) }
 
   quotient_bits = dividend.degree() - divisor.degree() + 1
   if quotient_bits <= max_shifted_quotient_bits { return divide_by_shifts(dividend, divisor) }
@@ -51,29 +59,78 @@ fn divide(dividend: Poly, divisor: Poly) -> Division {
 
 fn divide_by_shifts(dividend: Poly, divisor: Poly) -> Division {
   require not divisor.is_zero()
+  claim result.is_of(dividend, divisor)
 
   var quotient = [u64(0); 4]
   remainder = Poly.built(dividend.words().size, (edit left) => {
     left.copy_from(dividend.words())
-    subtract_shifts(edit left, divisor.words(), edit quotient)
+    quotient = subtract_shifts(edit left, divisor.words())
   })
 
   Division { quotient: Poly.from_short(quotient), remainder }
 }
 
-// Leaves the remainder in `left`.
-simd fn subtract_shifts(edit left: [u64], divisor: [u64], edit quotient: [u64]) {
+// Returns the quotient, and leaves the remainder in `left`.
+simd fn subtract_shifts(edit left: [u64], divisor: [u64]) -> ShortWords {
+  require divisor.size > 0 and divisor[divisor.size - 1] != 0
+  claim is_division(value_of(old left), value_of(divisor), value_of(result), value_of(left))
+
+  var quotient: ShortWords = [0; 4]
+  proof algebra.same_words(quotient, [])
   divisor_degree = words.degree(divisor)
   var degree = words.degree(left)
+  proof algebra.times_zero(value_of(divisor))
   while degree >= divisor_degree {
+    invariant -1 <= degree < 64 * left.size
+    invariant degree == degree_of(value_of(left))
+    invariant value_of(old left)
+      == plus(times(value_of(quotient), value_of(divisor)), value_of(left))
+    decreases degree + 1
+
     shift = degree - divisor_degree
-    quotient[shift / 64] |= u64(1) << (shift % 64)
+    spec (old_quotient, old_left) = (quotient, left)
+    spec taken = shift_up(value_of(divisor), shift)
+    proof {
+      algebra.degree_of_shift_up(value_of(divisor), shift)
+      algebra.degree_of_low_part(taken, 64 * left.size)
+      algebra.degree_of_plus(value_of(left), taken)
+      algebra.times_one(value_of(divisor))
+      algebra.next_quotient(value_of(quotient), value_of(left), 1, shift, value_of(divisor))
+    }
+
+    quotient[shift / 64] ^= u64(1) << (shift % 64)
+    proof algebra.flipped_bit(old_quotient, shift, quotient)
     if left.size == 1 {
       left[0] ^= divisor[0] << shift
+      proof one_word_subtracted(old_left, divisor, shift, left)
     } else {
       words.add_shifted_up(edit left, divisor, shift)
     }
 
+    prove value_of(left) == plus(value_of(old_left), taken)
+    proof {
+      algebra.words_in_middle(left, 0, left[..degree / 64 + 1])
+      algebra.degree_of_low_part(value_of(left), 64 * (degree / 64 + 1))
+    }
+
     degree = words.degree(left[..degree / 64 + 1])
   }
+
+  quotient
+}
+
+proof fn one_word_subtracted(before: [u64], divisor: [u64], shift: Size, after: [u64]) {
+  require before.size == 1,
+    after.size == 1,
+    divisor.size > 0,
+    0 <= degree_of(value_of(divisor)) < 64 - shift
+  require after[0] == before[0] ^ (divisor[0] <<% shift)
+  claim value_of(after) == plus(value_of(before), shift_up(value_of(divisor), shift))
+
+  algebra.value_of_one_word(before)
+  algebra.value_of_one_word(after)
+  algebra.lowest_word(divisor)
+  algebra.degree_of_low_part(value_of(divisor), 64)
+  algebra.shifts_of_word(divisor[0], shift)
+  algebra.xor_is_plus(before[0], divisor[0] <<% shift)
 }

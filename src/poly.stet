@@ -6,7 +6,7 @@ import random
 import cpu/simd512
 
 import ./algebra {
-  compare, degree_of, has_term, low_part, plus, shift_down, shift_up, times, value_of,
+  compare, degree_of, has_term, is_division, low_part, plus, shift_down, shift_up, times, value_of,
 }
 import ./barrett
 import ./linear

@@ -351,3 +351,40 @@ pub proof fn added_within(base: Int, done: Int, part_value: Int, start: Int, at:
 
   compare(added, expected)
 }
+
+pub proof fn shifts_of_word(word: u64, count: Int) {
+  require 0 <= count < 64
+  claim (word >> count) == shift_down(word, count)
+  claim (word <<% count) == low_part(shift_up(word, count), 64)
+  claim if degree_of(word) + count < 64 {
+    (word <<% count) == shift_up(word, count) and (word <<% count) == word << count
+  }
+
+  down = difference(word >> count, shift_down(word, count))
+  terms_of_word(word >> count, down)
+  terms_of_word(word, down + count)
+  compare(word >> count, shift_down(word, count))
+
+  up = difference(word <<% count, low_part(shift_up(word, count), 64))
+  terms_of_word(word <<% count, up)
+  terms_of_word(word, up - count)
+  compare(word <<% count, low_part(shift_up(word, count), 64))
+  degree_of_word(word)
+  degree_of_shift_up(word, count)
+  degree_of_low_part(shift_up(word, count), 64)
+}
+
+pub proof fn flipped_bit(before: [u64], exponent: Int, after: [u64]) {
+  require 0 <= exponent < 64 * after.size, after.size == before.size
+  require every i in 0..after.size {
+    after[i] == before[i] ^ if i == exponent / 64 { u64(1) << (exponent % 64) } else { 0 }
+  }
+
+  claim value_of(after) == plus(value_of(before), shift_up(1, exponent))
+
+  added_at(before, exponent / 64, [u64(1) << (exponent % 64)], after)
+  value_of_one_word([u64(1) << (exponent % 64)])
+  degree_of_word(1)
+  shifts_of_word(1, exponent % 64)
+  shifts_add(1, exponent % 64, 64 * (exponent / 64))
+}
