@@ -96,7 +96,7 @@ fn constants_of(modulus: Poly, width: Width) -> Constants {
   require not modulus.is_zero()
 
   tail = padded(modulus.low_bits(modulus.degree()))
-  reciprocal = padded(barrett.reciprocal(modulus, 64 * width).low_bits(64 * width))
+  reciprocal = padded(barrett.reciprocal_tail_of(modulus, 64 * width))
   Constants {
     tail: tables_of(tail[..width]),
     reciprocal: tables_of(reciprocal[..width]),

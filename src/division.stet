@@ -24,10 +24,16 @@ const min_tabled_words = 16
 // Shorter blocks of a quotient would spend most of their time on setting up their products.
 const min_block_bits = 512
 
+// The sizes at which division is proved. The others use a Fourier transform, or eight lanes.
+pub spec fn is_proved_division(dividend: Poly, divisor: Poly) -> Bool {
+  (divisor.degree() < 1920 or dividend.degree() - divisor.degree() < 960)
+    and (dividend.degree() < 960 or divisor.degree() > 64)
+}
+
 // The remainder's degree is less than the divisor's.
 pub fn Poly.divided_by(self, divisor: Poly) -> Division fails DivisionByZero {
   claim fails == divisor.is_zero()
-  claim if succeeds and @degree() - divisor.degree() < 128 { result.is_of(self, divisor) }
+  claim if succeeds and is_proved_division(self, divisor) { result.is_of(self, divisor) }
   tested claim if succeeds {
     result.quotient.times(divisor).plus(result.remainder) == self
       and result.remainder.degree() < divisor.degree()
@@ -39,7 +45,7 @@ pub fn Poly.divided_by(self, divisor: Poly) -> Division fails DivisionByZero {
 
 fn divide(dividend: Poly, divisor: Poly) -> Division {
   require not divisor.is_zero()
-  claim if dividend.degree() - divisor.degree() < 128 { result.is_of(dividend, divisor) }
+  claim if is_proved_division(dividend, divisor) { result.is_of(dividend, divisor) }
 
   quotient_bits = dividend.degree() - divisor.degree() + 1
   if quotient_bits <= max_shifted_quotient_bits { return divide_by_shifts(dividend, divisor) }

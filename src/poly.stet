@@ -271,7 +271,9 @@ internal inline fn Poly.built(size: Size, fill: fn(edit [u64])) -> Poly {
 // The remainder by x^count.
 pub fn Poly.low_bits(take self, count: Size) -> Poly {
   claim result.value() == low_part(@value(), count)
-  claim result.degree() < count by { algebra.degree_of_low_part(@value(), count) }
+  claim result.degree() < count, result.degree() <= @degree() by {
+    algebra.degree_of_low_part(@value(), count)
+  }
 
   if @store is :short(short) {
     var padded = copy short.padded

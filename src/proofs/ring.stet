@@ -279,7 +279,7 @@ pub proof fn degree_of_shift_down(p: Int, count: Int) {
 
 pub proof fn degree_of_low_part(p: Int, count: Int) {
   require p >= 0, count >= 0
-  claim degree_of(low_part(p, count)) < count
+  claim degree_of(low_part(p, count)) < count, degree_of(low_part(p, count)) <= degree_of(p)
   claim if degree_of(p) < count { low_part(p, count) == p }
 
   top_term(low_part(p, count))
@@ -306,3 +306,20 @@ pub proof fn degree_of_times(a: Int, b: Int) {
 
 // The product in the AES standard's first example, as a check on the definitions.
 pub proof fn times_has_no_carries() { claim times(0x57, 0x83) == 0x2b79 }
+
+pub proof fn degree_of_power(count: Int) {
+  require count >= 0
+  claim degree_of(shift_up(1, count)) == count
+
+  degree_of_word(1)
+  degree_of_shift_up(1, count)
+}
+
+pub proof fn square_of_product(a: Int, b: Int) {
+  require a >= 0, b >= 0
+  claim times(times(a, b), times(a, b)) == times(times(times(a, a), b), b)
+
+  times_associates(times(a, b), a, b)
+  times_commutes(times(a, b), a)
+  times_associates(a, a, b)
+}
