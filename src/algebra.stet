@@ -112,3 +112,18 @@ pub spec fn value_of(packed: [u64]) -> Int {
 
   if packed.is_empty() { 0 } else { plus(packed[0], shift_up(value_of(packed[1..]), 64)) }
 }
+
+// The sum of x^e for the first `count` of these exponents.
+pub spec fn terms_of(exponents: [Size], count: Int) -> Int {
+  opaque
+
+  require count <= exponents.size
+  decreases max(count, 0)
+  claim result >= 0
+
+  if count <= 0 {
+    0
+  } else {
+    plus(terms_of(exponents, count - 1), shift_up(1, exponents[count - 1]))
+  }
+}

@@ -1,6 +1,6 @@
 // Binary fields.
 
-import ./algebra
+import ./algebra { remainder_of }
 import ./inverses
 import ./modulus { Modulus, Reduction }
 import ./poly { DivisionByZero, Poly }
@@ -35,6 +35,9 @@ pub fn Field.reduction(self) -> Reduction { @ring.reduction() }
 // The element that a polynomial stands for.
 pub fn Field.reduce(self, take value: Poly) -> Poly {
   claim result.degree() < @degree()
+  claim if @reduction() is :fold or @degree() <= 960 {
+    result.value() == remainder_of(value.value(), @modulus().value())
+  }
 
   @ring.reduce(value)
 }

@@ -1,5 +1,6 @@
 // Arithmetic modulo any polynomial but zero, with a reduction method that suits it.
 
+import ./algebra { remainder_of }
 import ./barrett
 import ./compact { Compact }
 import ./fold
@@ -15,8 +16,12 @@ type Reducer = fold(fold.Folder) | barrett(barrett.Divisor)
 pub type Modulus { pub readonly poly: Poly, reducer: Reducer, compact: Compact? }
   where not poly.is_zero()
   claim match @reducer {
-    :fold(folder) => folder.degree == @poly.degree()
-    :barrett(divisor) => divisor.degree == @poly.degree()
+    :fold(folder) => folder.degree == @poly.degree() and folder.value() == @poly.value()
+    :barrett(divisor) => {
+      divisor.degree == @poly.degree()
+        and divisor.value() == @poly.value()
+        and divisor.block_bits == max(divisor.degree.round_up(64), 64)
+    }
   }
   claim if @compact is some(ring) { ring.degree() == @poly.degree() }
 
@@ -53,8 +58,15 @@ pub fn Modulus.reduction(self) -> Reduction {
 
 pub fn Modulus.reduce(self, take value: Poly) -> Poly {
   claim result.degree() < @poly.degree()
+  claim if @reduction() is :fold or @poly.degree() <= barrett.max_proved_bits {
+    result.value() == remainder_of(value.value(), @poly.value())
+  }
 
-  if value.degree() < @poly.degree() { return value }
+  if value.degree() < @poly.degree() {
+    proof algebra.short_dividend(value.value(), @poly.value())
+    return value
+  }
+
   match @reducer {
     :fold(folder) => folder.remainder(value)
     :barrett(divisor) => divisor.remainder(value)

@@ -6,7 +6,8 @@ import random
 import cpu/simd512
 
 import ./algebra {
-  compare, degree_of, has_term, is_division, low_part, plus, shift_down, shift_up, times, value_of,
+  compare, degree_of, has_term, is_division, low_part, plus, shift_down, shift_up, terms_of, times,
+  value_of,
 }
 import ./barrett
 import ./linear
@@ -144,17 +145,42 @@ internal fn Poly.into_words(take self) -> List<u64> {
 
 // The exponents of the terms, highest first.
 pub fn Poly.exponents(self) -> List<Size> {
+  claim terms_of(result, result.size) == @value(), is_falling(result)
+  claim (result.first() else -1) == @degree() by { first_is_degree(result, result.size) }
+
+  packed = @words()
   var found = List<Size>()
-  for at, word in reverse @words() {
+  proof algebra.all_words(packed, packed.size)
+  proof unfold terms_of(found, 0)
+  for at, word in reverse packed {
+    invariant plus(terms_of(found, found.size), low_part(value_of(packed), 64 * at))
+      == value_of(packed)
+    invariant is_falling(found), every exponent in found { exponent >= 64 * at }
+
+    proof algebra.next_word(packed, at)
     var left = word
     while left != 0 {
+      invariant plus(terms_of(found, found.size), rest_of(packed, at, left)) == value_of(packed)
+      invariant is_falling(found),
+        every exponent in found { exponent >= 64 * at + left.bit_width() }
+      decreases left
+
       bit = left.bit_width() - 1
+      spec earlier = found
       found.push(64 * at + bit)
+      proof top_bit_moves(packed, at, left, earlier, found)
+      prove (left ^ (u64(1) << bit)).bit_width() <= bit
       left ^= u64(1) << bit
     }
   }
 
   found
+}
+
+pub spec fn is_falling(exponents: [Size]) -> Bool {
+  every j in 0..exponents.size {
+    every i in 0..j { exponents[i] > exponents[j] }
+  }
 }
 
 // The highest exponent, or -1 for zero.

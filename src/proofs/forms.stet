@@ -19,3 +19,57 @@ proof fn has_one_form(a: Poly, b: Poly) {
     algebra.word_from_value(a.words(), b.words(), at)
   }
 }
+
+// The part of `packed` that's left, when `left` is what's left of word `at`.
+inline spec fn rest_of(packed: [u64], at: Int, left: u64) -> Int {
+  plus(low_part(value_of(packed), 64 * at), shift_up(left, 64 * at))
+}
+
+proof fn top_bit_moves(packed: [u64], at: Size, left: u64, found: [Size], more: [Size]) {
+  spec bit = left.bit_width() - 1
+
+  require left != 0,
+    more.size == found.size + 1,
+    found.is_prefix_of(more),
+    more[found.size] == 64 * at + bit
+
+  claim plus(terms_of(more, more.size), rest_of(packed, at, left ^ (u64(1) << bit)))
+    == plus(terms_of(found, found.size), rest_of(packed, at, left))
+
+  unfold terms_of(more, more.size)
+  same_terms(found, more, found.size)
+  algebra.xor_is_plus(left, u64(1) << bit)
+  algebra.degree_of_word(1)
+  algebra.shifts_of_word(1, bit)
+  (done, low) = (terms_of(found, found.size), low_part(value_of(packed), 64 * at))
+  compare(
+    plus(
+      plus(done, shift_up(1, 64 * at + bit)),
+      plus(low, shift_up(plus(left, shift_up(1, bit)), 64 * at)),
+    ),
+    plus(done, rest_of(packed, at, left)),
+  )
+}
+
+proof fn same_terms(a: [Size], b: [Size], count: Int) {
+  require 0 <= count <= a.size, a.is_prefix_of(b)
+  decreases count
+  claim terms_of(a, count) == terms_of(b, count)
+
+  unfold terms_of(a, count)
+  unfold terms_of(b, count)
+  if count > 0 { same_terms(a, b, count - 1) }
+}
+
+proof fn first_is_degree(exponents: [Size], count: Int) {
+  require 0 <= count <= exponents.size, is_falling(exponents)
+  decreases count
+  claim degree_of(terms_of(exponents, count)) == if count == 0 { -1 } else { exponents[0] }
+
+  unfold terms_of(exponents, count)
+  if count > 0 {
+    first_is_degree(exponents, count - 1)
+    algebra.degree_of_power(exponents[count - 1])
+    algebra.degree_of_plus(terms_of(exponents, count - 1), shift_up(1, exponents[count - 1]))
+  }
+}

@@ -180,6 +180,22 @@ pub proof fn times_associates(a: Int, b: Int, c: Int) {
   }
 }
 
+pub proof fn plus_associates(a: Int, b: Int, c: Int) {
+  claim plus(plus(a, b), c) == plus(a, plus(b, c))
+
+  compare(plus(plus(a, b), c), plus(a, plus(b, c)))
+}
+
+pub proof fn shifted_sum(a: Int, b: Int, count: Int) {
+  claim shift_down(plus(a, b), count) == plus(shift_down(a, count), shift_down(b, count))
+  claim shift_up(plus(a, b), count) == plus(shift_up(a, count), shift_up(b, count))
+  claim low_part(plus(a, b), count) == plus(low_part(a, count), low_part(b, count))
+
+  compare(shift_down(plus(a, b), count), plus(shift_down(a, count), shift_down(b, count)))
+  compare(shift_up(plus(a, b), count), plus(shift_up(a, count), shift_up(b, count)))
+  compare(low_part(plus(a, b), count), plus(low_part(a, count), low_part(b, count)))
+}
+
 pub proof fn regroup(a: Int, b: Int, c: Int, d: Int) {
   claim plus(plus(a, b), plus(c, d)) == plus(plus(a, c), plus(b, d))
 
