@@ -4,8 +4,13 @@
 // word. What those lookups add up to is a column, whose lane i still has to be shifted up by i
 // bytes. That's left until the column is complete. `width` is how many words each factor has.
 
-import ./algebra { times, word_at }
-import ./proofs/bytewise { is_column, lost, multiple, pair }
+part proofs/stacking
+
+import ./algebra {
+  compare, degree_of, low_part, plus, shift_down, shift_up, times, value_of, word_at,
+}
+import ./proofs/bytewise { lost, multiple, pair, staggered, staggered_high, staggered_low }
+import ./proofs/partials { all_lost, partial, product_so_far }
 import ./rows { ByteMap, Row, sum }
 
 pub const max_width = 9
@@ -25,6 +30,7 @@ pub spec fn WordTables.is_for(self, word: u64, below: u64) -> Bool {
 
 // The tables for word `at` of a factor.
 pub inline fn tables_at(factor: [u64], at: Int) -> WordTables {
+  require 0 <= at < factor.size
   claim result.is_for(word_at(factor, at), word_at(factor, at - 1))
 
   even = multiples(factor, at)
@@ -45,6 +51,7 @@ pub inline fn tables_at(factor: [u64], at: Int) -> WordTables {
 }
 
 inline fn multiples(factor: [u64], at: Int) -> [Row; 2] {
+  require 0 <= at < factor.size
   claim every window in 0..16 {
     result[window / 8][window % 8]
       == multiple(u64(window), word_at(factor, at), word_at(factor, at - 1))
@@ -155,34 +162,119 @@ fn lost_bit_maps() -> [ByteMap; 128] {
 // The low and the high words of a product.
 pub data Halves { low: Value, high: Value }
 
+pub spec fn Halves.holds(self, whole: Int, width: Int) -> Bool {
+  number(@low) == low_part(whole, 64 * width) and number(@high) == shift_down(whole, 64 * width)
+}
+
 // `b_tables` gives the tables for each word of the second factor, and `b_top` is its top word.
 // Whichever half the caller leaves unused isn't worked out.
-pub inline fn product<width>(a: Value, b_tables: fn(Int) -> WordTables, b_top: u64) -> Halves {
-  var columns = [rows.zero(); 2 * width]
-  for j in 0..width {
-    tables = b_tables(j)
-    for i in 0..width {
-      columns[i + j] = sum(columns[i + j], look_up(tables, a[i / 8], i % 8))
-    }
+pub inline fn product<width>(
+  a: Value,
+  b_tables: fn(Int) -> WordTables,
+  b_top: u64,
+  b: ProofOnly<List<u64>>,
+) -> Halves {
+  proved require b.size == width,
+    every j in 0..width { b_tables(j).is_for(word_at(b, j), word_at(b, j - 1)) }
+  spec fits = degree_of(number(a)) < 64 * width
+  spec whole = times(number(a), value_of(b))
+  claim if fits { number(result.low) == low_part(whole, 64 * width) }
+  claim if fits and b_top == b[width - 1] { result.holds(whole, width) }
+
+  spec a_words = flat(a)[..width]
+  columns = columns_of<width>(a, b_tables, b)
+  shares = shares_of<width>(columns)
+  high = totals<width>(k => shares[width + k])
+  low = totals<width>(k => shares[k])
+  found = Halves { low, high: filled_by<width>(i => sum(high[i], lost_words(a[i], b_top))) }
+  proof if fits {
+    algebra.zero_words_from(flat(a), width)
+    all_of_stack(columns)
+    prove has_words(low, stacked_words(columns), 0, width)
+    prove has_words(high, stacked_words(columns), width, width)
+    halves_of_words(Halves { low, high }, stacked_words(columns), width)
+    bytewise.nothing_is_lost(b_top)
+    product_is_complete(a_words, b, found, high, b_top)
+    algebra.same_words(a_words, flat(a))
   }
+
+  found
+}
+
+inline fn columns_of<width>(
+  a: Value,
+  b_tables: fn(Int) -> WordTables,
+  b: ProofOnly<List<u64>>,
+) -> [Row; 2 * width] {
+  proved require b.size == width,
+    every j in 0..width { b_tables(j).is_for(word_at(b, j), word_at(b, j - 1)) }
+  spec a_words = flat(a)[..width]
+  claim stacked(result, 2 * width) == product_so_far(b, a_words, width),
+    is_zero(result[2 * width - 1])
+
+  var columns = [rows.zero(); 2 * width]
+  proof {
+    nothing_stacked(columns, 2 * width)
+    partials.zero_loses_nothing(a_words)
+    partials.empty_parts(value_of(a_words), 0, 0, 0)
+  }
+
+  for j in 0..width {
+    invariant stacked(columns, 2 * width) == product_so_far(b, a_words, j),
+      is_zero(columns[2 * width - 1])
+
+    tables = b_tables(j)
+    spec base = product_so_far(b, a_words, j)
+    proof partials.empty_parts(0, word_at(b, j), 0, 64)
+    for i in 0..width {
+      invariant stacked(columns, 2 * width)
+        == plus(base, shift_up(word_product(a_words, i, b, j), 64 * j))
+      invariant is_zero(columns[2 * width - 1])
+
+      spec before = columns
+      column = look_up(tables, a[i / 8], i % 8)
+      columns[i + j] = sum(columns[i + j], column)
+      proof {
+        added_to_column(before, i + j, column, columns, 2 * width)
+        one_more_column(a_words, i, b, j, tables, column)
+        algebra.added_within(
+          base,
+          word_product(a_words, i, b, j),
+          staggered(column, 8),
+          64 * j,
+          64 * i,
+        )
+      }
+    }
+
+    proof word_is_done(a_words, b, j)
+  }
+
+  columns
+}
+
+// Shifts each lane to its place. Word k of the product is then the sum of the lanes of row k.
+inline fn shares_of<width>(columns: [Row; 2 * width]) -> [Row; 2 * width] {
+  proved require is_zero(columns[2 * width - 1])
+  claim every k in 0..2 * width { lanes_total(result[k]) == stacked_word(columns, k) }
 
   var shares = [rows.zero(); 2 * width], below = rows.zero()
   for k in 0..2 * width {
+    invariant every lane in 0..8 { below[lane] == turned_word(columns, k - 1, lane) }
+    invariant every done in 0..k { lanes_total(shares[done]) == stacked_word(columns, done) }
+
     var turned = rows.zero()
     if k < 2 * width - 1 {
       turned = rows.filled_by(lane => columns[k][lane].rotate_left(8 * lane))
     }
 
+    prove every lane in 0..8 { turned[lane] == turned_word(columns, k, lane) }
     shares[k] = rows.filled_by(lane => below[lane] ^ ((turned[lane] ^ below[lane]) & kept[lane]))
+    proof total_of_share(shares[k], columns, k)
     below = turned
   }
 
-  lost = lost_bits[Int(b_top >> 57)]
-  high = totals<width>(k => shares[width + k])
-  Halves {
-    low: totals<width>(k => shares[k]),
-    high: filled_by<width>(i => sum(high[i], lost.apply(a[i]))),
-  }
+  shares
 }
 
 spec fn WordTables.entry(self, byte: u64) -> u64 {
@@ -220,30 +312,39 @@ const kept: Row = rows.filled_by(lane => u64.max_value() <<% (8 * lane))
 
 // Word k is the sum of the lanes of row k.
 inline fn totals<width>(row_at: fn(Int) -> Row) -> Value {
+  claim every at in 0..16 {
+    result[at / 8][at % 8] == if at < width { lanes_total(row_at(at)) } else { 0 }
+  }
+
   filled_by<width>(i => {
     var level = [rows.zero(); 8]
     for k in 0..8 {
       if 8 * i + k < width { level[k] = row_at(8 * i + k) }
     }
 
-    for k in 0..4 {
-      if 8 * i + 2 * k < width {
-        level[k] = rows.sum_of_neighbors(level[2 * k], level[2 * k + 1])
-      }
-    }
-
-    low = rows.sum_of_neighbor_pairs(
-      level[0],
-      if 8 * i + 2 < width { level[1] } else { rows.zero() },
-    )
-    high = if 8 * i + 4 < width {
-      rows.sum_of_neighbor_pairs(level[2], if 8 * i + 6 < width { level[3] } else { rows.zero() })
-    } else {
-      rows.zero()
-    }
-
-    rows.sum_of_neighbor_pairs(low, high)
+    row_totals(level, width - 8 * i)
   })
+}
+
+// The rows from number `count` on are zero, so they're skipped.
+inline fn row_totals(level: [Row; 8], count: Int) -> Row {
+  proved require every k in max(count, 0)..8 { is_zero(level[k]) }
+  claim every k in 0..8 { result[k] == lanes_total(level[k]) } by { cases k }
+
+  low = half_totals(level[0], level[1], level[2], level[3], count)
+  high = half_totals(level[4], level[5], level[6], level[7], count - 4)
+  rows.sum_of_neighbor_pairs(low, high)
+}
+
+// Each row's total is left in two lanes.
+inline fn half_totals(a: Row, b: Row, c: Row, d: Row, count: Int) -> Row {
+  proved require count > 0 or is_zero(a) and is_zero(b), count > 2 or is_zero(c) and is_zero(d)
+  claim result[0] ^ result[2] == lanes_total(a), result[1] ^ result[3] == lanes_total(b)
+  claim result[4] ^ result[6] == lanes_total(c), result[5] ^ result[7] == lanes_total(d)
+
+  if count <= 0 { return rows.zero() }
+  upper = if count > 2 { rows.sum_of_neighbors(c, d) } else { rows.zero() }
+  rows.sum_of_neighbor_pairs(rows.sum_of_neighbors(a, b), upper)
 }
 
 pub inline fn filled_by<width>(row_at: fn(Int) -> Row) -> Value {
@@ -251,6 +352,9 @@ pub inline fn filled_by<width>(row_at: fn(Int) -> Row) -> Value {
 }
 
 pub inline fn load<width>(words: [u64]) -> Value {
+  require words.size >= width
+  claim has_words(result, words, 0, width)
+
   filled_by<width>(i => rows.filled_by(lane => if 8 * i + lane < width {
     words[8 * i + lane]
   } else {
@@ -260,7 +364,13 @@ pub inline fn load<width>(words: [u64]) -> Value {
 
 // The product of the low `width` words of each slice.
 pub inline fn multiply<width>(a: [u64], b: [u64]) -> Halves {
-  product<width>(load<width>(a), at => tables_at(b, at), b[width - 1])
+  require a.size >= width, b.size >= width
+  claim result.holds(times(value_of(a[..width]), value_of(b[..width])), width)
+
+  value = load<width>(a)
+  proof algebra.same_words(flat(value), a[..width])
+  proof algebra.degree_of_words(a[..width])
+  product<width>(value, at => tables_at(b, at), b[width - 1], proof_only(b[..width]))
 }
 
 // Returns the low and high words of the product.

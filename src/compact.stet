@@ -3,7 +3,7 @@
 
 import cpu/simd512
 
-import ./algebra { degree_of, value_of }
+import ./algebra { degree_of, value_of, word_at }
 import ./barrett
 import ./columns { Halves, Value, WordTables }
 import ./modulus { Reduction }
@@ -20,6 +20,9 @@ pub type Compact {
   mask: Value,
   method: Method,
 }
+  claim if @method is :barrett(constants) {
+    constants.tail.factor.size == @width and constants.reciprocal.factor.size == @width
+  }
   claim @top_mask == u64.max_value() >> @padding.count
   claim every at in 0..16 {
     @mask[at / 8][at % 8] == mask_word(@width, @padding.count, at)
@@ -52,7 +55,13 @@ type Method = fold(Taps) | barrett(Constants)
 type Taps = [Shift; 3]
 
 // The tables for the modulus and its reciprocal, both without their leading terms.
-type Constants { tail: List<WordTables>, reciprocal: List<WordTables>, reciprocal_top: u64 }
+type Constants { tail: Tables, reciprocal: Tables, reciprocal_top: u64 }
+
+type Tables { of_word: List<WordTables>, factor: ProofOnly<List<u64>> }
+  claim @of_word.size == @factor.size
+  claim every j in 0..@factor.size {
+    @of_word[j].is_for(word_at(@factor, j), word_at(@factor, j - 1))
+  }
 
 // Returns none if the modulus is too long, or has to be folded but doesn't have the usual shape.
 pub fn Compact.of(modulus: Poly, reduction: Reduction) -> Compact? {
@@ -104,8 +113,13 @@ fn constants_of(modulus: Poly, width: Width) -> Constants {
   }
 }
 
-simd fn tables_of(factor: [u64]) -> List<WordTables> {
-  List.filled_by(factor.size, at => columns.tables_at(factor, at))
+simd fn tables_of(factor: [u64]) -> Tables {
+  claim result.factor == factor
+
+  Tables {
+    of_word: List.filled_by(factor.size, at => columns.tables_at(factor, at)),
+    factor: proof_only(factor),
+  }
 }
 
 fn padded(poly: Poly) -> [u64; columns.max_width] {
@@ -194,6 +208,7 @@ inline fn squared_from<width>(value: Value, first: Int) -> Value {
 }
 
 inline fn reduce<width>(ring: Compact, whole: Halves) -> Value {
+  proved require ring.width == width
   claim every at in 0..16 { (result[at / 8][at % 8] & ~ring.mask[at / 8][at % 8]) == 0 }
 
   excess = excess_of<width>(ring, whole.low, whole.high)
@@ -223,12 +238,12 @@ inline fn folded<width>(ring: Compact, taps: Taps, excess: Value) -> Value {
   if width >= 8 { first[1] = times_tail(taps, excess[1], excess[0]) }
 
   // That overshoots by less than a word.
-  overshoot = rows.shifted_up(word_at(first, width), word_at(first, width - 1), ring.padding)
+  overshoot = rows.shifted_up(only_word(first, width), only_word(first, width - 1), ring.padding)
   [sum(first[0], times_tail(taps, overshoot, rows.zero())), first[1]]
 }
 
 // A row that has just this word, in its lowest lane.
-inline fn word_at(value: Value, at: Int) -> Row {
+inline fn only_word(value: Value, at: Int) -> Row {
   rows.filled_by(lane => if lane == 0 { value[at / 8][at % 8] } else { 0 })
 }
 
@@ -240,11 +255,18 @@ inline fn times_tail(taps: Taps, row: Row, previous: Row) -> Row {
 }
 
 inline fn by_barrett<width>(constants: Constants, excess: Value) -> Value {
-  reciprocal = constants.reciprocal[..width]
-  tail = constants.tail[..width]
-  more = columns.product<width>(excess, at => reciprocal[at], constants.reciprocal_top).high
+  proved require constants.tail.factor.size == width, constants.reciprocal.factor.size == width
+
+  reciprocal = constants.reciprocal.of_word[..width]
+  tail = constants.tail.of_word[..width]
+  more = columns.product<width>(
+    excess,
+    at => reciprocal[at],
+    constants.reciprocal_top,
+    constants.reciprocal.factor,
+  ).high
   quotient = columns.filled_by<width>(i => sum(excess[i], more[i]))
-  columns.product<width>(quotient, at => tail[at], 0).low
+  columns.product<width>(quotient, at => tail[at], 0, constants.tail.factor).low
 }
 
 // Fields of one word are the common ones in repair codes, and fold faster outside of vectors.

@@ -206,6 +206,11 @@ pub inline fn sum_of_lanes(row: Row) -> u64 {
 
 // Each even lane gets the sum of its pair of lanes in `even`, and each odd lane that in `odd`.
 pub inline fn sum_of_neighbors(even: Row, odd: Row) -> Row {
+  claim every lane in 0..8 {
+    result[lane]
+      == if lane % 2 == 0 { even[lane] ^ even[lane + 1] } else { odd[lane - 1] ^ odd[lane] }
+  }
+
   sum(
     filled_by(lane => if lane % 2 == 0 { even[lane] } else { odd[lane - 1] }),
     filled_by(lane => if lane % 2 == 0 { even[lane + 1] } else { odd[lane] }),
@@ -214,6 +219,11 @@ pub inline fn sum_of_neighbors(even: Row, odd: Row) -> Row {
 
 // Adds each pair of lanes to its neighbor. The low half has the sums from `low`.
 pub inline fn sum_of_neighbor_pairs(low: Row, high: Row) -> Row {
+  claim every lane in 0..8 {
+    at = lane / 2 % 2 * 4 + lane % 2
+    result[lane] == if lane < 4 { low[at] ^ low[at + 2] } else { high[at] ^ high[at + 2] }
+  }
+
   sum(
     filled_by(lane => if lane < 4 {
       low[lane / 2 * 4 + lane % 2]

@@ -6,7 +6,7 @@ part proofs/windowing
 import ./algebra { compare, low_part, plus, shift_down, shift_up, times, value_of, word_at }
 import ./columns
 import ./proofs/bytewise { lost, multiple, pair, staggered_high, staggered_low }
-import ./proofs/partials { all_lost, partial }
+import ./proofs/partials { all_lost, partial, product_so_far }
 import ./rows { Row, sum }
 
 pub type Table = [Row; 16]

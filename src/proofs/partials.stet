@@ -23,6 +23,18 @@ pub spec fn all_lost(factor: [u64], top: u64) -> [u64] {
   factor.map(word => lost(word, top))
 }
 
+// What the tables for the words of `long` before `at` give.
+pub spec fn product_so_far(long: [u64], short: [u64], at: Int) -> Int {
+  top = word_at(long, at - 1)
+  partial(
+    value_of(short),
+    low_part(value_of(long), 64 * at),
+    0,
+    value_of(all_lost(short, top)),
+    64 * at,
+  )
+}
+
 pub proof fn padding_loses_nothing(factor: [u64], top: u64, at: Int) {
   claim word_at(all_lost(factor, top), at) == lost(word_at(factor, at), top)
 

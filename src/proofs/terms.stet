@@ -388,3 +388,23 @@ pub proof fn flipped_bit(before: [u64], exponent: Int, after: [u64]) {
   shifts_of_word(1, exponent % 64)
   shifts_add(1, exponent % 64, 64 * (exponent / 64))
 }
+
+pub proof fn padded_words(packed: [u64], first: Int, count: Int, padded: [u64]) {
+  require first >= 0, 0 <= count <= padded.size
+  require every i in 0..padded.size {
+    padded[i] == if i < count { word_at(packed, first + i) } else { 0 }
+  }
+
+  claim value_of(padded) == low_part(shift_down(value_of(packed), 64 * first), 64 * count)
+
+  same_words(padded, padded[..count])
+  words_in_middle(packed, first, padded[..count])
+}
+
+pub proof fn zero_words_from(packed: [u64], count: Int) {
+  require count >= 0, degree_of(value_of(packed)) < 64 * count
+  claim every at in count..packed.size { packed[at] == 0 } by {
+    bit = 63 - packed[at].leading_zeros()
+    if packed[at] != 0 { term_in_word(packed, at, bit) }
+  }
+}

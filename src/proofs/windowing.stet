@@ -73,18 +73,6 @@ spec fn lower_product(factor: [u64], at: Int, row: Row, below: u64) -> Int {
   )
 }
 
-// What the tables for the words of `long` before `at` give.
-spec fn product_so_far(long: [u64], short: [u64], at: Int) -> Int {
-  top = word_at(long, at - 1)
-  partial(
-    value_of(short),
-    low_part(value_of(long), 64 * at),
-    0,
-    value_of(all_lost(short, top)),
-    64 * at,
-  )
-}
-
 proof fn lanes_add_up(first: Row, second: Row, a: u64, row: Row, below: Row, count: Int) {
   require 0 <= count <= 8, is_below(below, row)
   require every lane in 0..8 {
