@@ -401,9 +401,21 @@ pub inline fn multiply_words(a: u64, b: u64) -> (u64, u64) {
 
 // The product of two polynomials of up to 32 bits, for which one shuffle reads all the windows.
 pub inline fn multiply_half_words(a: u64, b: u64) -> u64 {
+  claim if a < 1 << 32 and b < 1 << 32 { result == times(a, b) }
+
   table = multiples([b], 0)
   found = rows.pick(table[0], table[1], rows.filled_by(lane => a >> (4 * lane)))
   var total: u64 = 0
-  for lane in 0..8 { total ^= found[lane] <<% (4 * lane) }
+  proof algebra.times_zero(b)
+  for lane in 0..8 {
+    invariant if b < 1 << 32 { total == times(low_part(a, 4 * lane), b) }
+
+    prove found[lane] == multiple((a >> (4 * lane)) & 15, b, 0)
+    proof if b < 1 << 32 { bytewise.next_window(total, a, b, lane) }
+    total ^= found[lane] <<% (4 * lane)
+  }
+
+  proof algebra.degree_of_word(a)
+  proof algebra.degree_of_low_part(a, 32)
   total
 }

@@ -1,13 +1,18 @@
 // Products modulo a polynomial whose remainders have at most nine words. These stay in registers,
 // with a copy of the code for each `width` of a remainder, in words.
 
+part proofs/reducing
+
 import cpu/simd512
 
-import ./algebra { degree_of, value_of, word_at }
+import ./algebra {
+  compare, degree_of, low_part, plus, remainder_of, shift_down, shift_up, times, value_of, word_at,
+}
 import ./barrett
-import ./columns { Halves, Value, WordTables }
+import ./columns { Halves, Value, WordTables, flat, number }
 import ./modulus { Reduction }
 import ./poly { Poly }
+import ./proofs/bytewise { pair }
 import ./rows { BitIndex, Row, Shift, sum }
 import ./squares
 
@@ -19,34 +24,23 @@ pub type Compact {
   top_mask: u64,
   mask: Value,
   method: Method,
+  modulus: ProofOnly<Poly>,
 }
-  claim if @method is :barrett(constants) {
-    constants.tail.factor.size == @width and constants.reciprocal.factor.size == @width
-  }
   claim @top_mask == u64.max_value() >> @padding.count
   claim every at in 0..16 {
     @mask[at / 8][at % 8] == mask_word(@width, @padding.count, at)
   }
+  claim degree_of(@value()) == @degree(), @method.is_for(@value(), @width)
 
+pub spec fn Compact.value(self) -> Int { @modulus.value() }
 pub spec fn Compact.degree(self) -> Int { 64 * @width - @padding.count }
 
-spec fn mask_word(width: Int, padding: BitIndex, at: Int) -> u64 {
-  if at >= width {
-    0
-  } else {
-    u64.max_value() >> if at == width - 1 { padding } else { 0 }
-  }
+// Whether both are remainders, as the factors have to be.
+pub spec fn Compact.takes(self, a: Int, b: Int) -> Bool {
+  degree_of(a) < @degree() and degree_of(b) < @degree()
 }
 
-proof fn masked_degree(packed: [u64], width: Width, padding: BitIndex) {
-  require every at in 0..packed.size { (packed[at] & ~mask_word(width, padding, at)) == 0 }
-  claim degree_of(value_of(packed)) < 64 * width - padding
-
-  degree = degree_of(value_of(packed))
-  algebra.top_term(value_of(packed))
-  prove degree < 0 or has_bit(packed[degree / 64], degree % 64)
-  prove degree < 0 or has_bit(mask_word(width, padding, degree / 64), degree % 64)
-}
+pub spec fn Compact.product_of(self, a: Int, b: Int) -> Int { remainder_of(times(a, b), @value()) }
 
 type Width = Int where 1 <= it <= columns.max_width
 type Method = fold(Taps) | barrett(Constants)
@@ -65,7 +59,7 @@ type Tables { of_word: List<WordTables>, factor: ProofOnly<List<u64>> }
 
 // Returns none if the modulus is too long, or has to be folded but doesn't have the usual shape.
 pub fn Compact.of(modulus: Poly, reduction: Reduction) -> Compact? {
-  claim if result is some(ring) { ring.degree() == modulus.degree() }
+  claim if result is some(ring) { ring.value() == modulus.value() }
 
   degree = modulus.degree()
   width = try Width.of(degree.ceil_div(64))
@@ -74,6 +68,7 @@ pub fn Compact.of(modulus: Poly, reduction: Reduction) -> Compact? {
     :barrett => :barrett(constants_of(modulus, width))
   }
 
+  proof unfold method.is_for(modulus.value(), width)
   var mask = [rows.zero(); 2]
   padding = BitIndex.of(64 * width - degree) else panic("the width was rounded up")
   for at in 0..width {
@@ -84,28 +79,44 @@ pub fn Compact.of(modulus: Poly, reduction: Reduction) -> Compact? {
     mask[at / 8][at % 8] = u64.max_value() >> if at == width - 1 { padding } else { 0 }
   }
 
-  Compact { width, padding: Shift(padding), top_mask: u64.max_value() >> padding, mask, method }
+  Compact {
+    width,
+    padding: Shift(padding),
+    top_mask: u64.max_value() >> padding,
+    mask,
+    method,
+    modulus: proof_only(modulus),
+  }
 }
 
 // Two folds are enough if the other terms are all in the lower half.
 fn taps_of(modulus: Poly) -> Taps? {
+  claim if result is some(taps) {
+    modulus.value() == plus(shift_up(1, modulus.degree()), tail_of(taps))
+      and are_low(taps, modulus.degree())
+  }
+
   if modulus.weight() > 5 { return none }
   exponents = modulus.exponents()
   if exponents.size > 1 and 2 * exponents[1] > exponents[0] + 1 { return none }
-  match exponents[..] {
+  taps: Taps = match exponents[..] {
     [_, a, 0] => [Shift(try BitIndex.of(a)), Shift(0), Shift(0)]
     [_, a, b, c, 0] => {
       [Shift(try BitIndex.of(a)), Shift(try BitIndex.of(b)), Shift(try BitIndex.of(c))]
     }
-    else => none
+    else => return none
   }
+
+  proof taps_are_terms(exponents, taps)
+  taps
 }
 
 fn constants_of(modulus: Poly, width: Width) -> Constants {
-  require not modulus.is_zero()
+  require not modulus.is_zero(), modulus.degree() <= 64 * width
+  claim result.is_for(modulus.value(), width)
 
-  tail = padded(modulus.low_bits(modulus.degree()))
-  reciprocal = padded(barrett.reciprocal_tail_of(modulus, 64 * width))
+  tail = padded(modulus.low_bits(modulus.degree()), width)
+  reciprocal = padded(barrett.reciprocal_tail_of(modulus, 64 * width), width)
   Constants {
     tail: tables_of(tail[..width]),
     reciprocal: tables_of(reciprocal[..width]),
@@ -122,7 +133,12 @@ simd fn tables_of(factor: [u64]) -> Tables {
   }
 }
 
-fn padded(poly: Poly) -> [u64; columns.max_width] {
+fn padded(poly: Poly, width: Width) -> [u64; columns.max_width] {
+  require poly.words().size <= width
+  claim value_of(result[..width]) == poly.value() by {
+    algebra.same_words(result[..width], poly.words())
+  }
+
   var all = [u64(0); columns.max_width]
   for at, word in poly.words() { all[at] = word }
   all
@@ -130,25 +146,60 @@ fn padded(poly: Poly) -> [u64; columns.max_width] {
 
 // Whether this is a remainder that fills `width` words, as nearly all do.
 pub inline fn Compact.is_full(self, packed: [u64]) -> Bool {
+  claim if result { degree_of(value_of(packed)) < @degree() } by {
+    if result { top_word_fits(packed, @padding.count) }
+  }
+
   packed.size == @width and packed[packed.size - 1] <= @top_mask
 }
 
-// Whether this is a remainder, and all remainders fit in a word.
-pub inline fn Compact.is_word(self, word: u64) -> Bool { @width == 1 and word <= @top_mask }
+// Whether these are remainders, and all remainders fit in a word.
+pub inline fn Compact.are_words(self, a: u64, b: u64) -> Bool {
+  claim if result { @degree() <= 64 and @takes(a, b) } by {
+    algebra.degree_of_word(a)
+    algebra.degree_of_word(b)
+  }
 
-// Both factors have to be remainders.
-pub fn Compact.multiply(self, a: Poly, b: Poly) -> Poly { @multiply_full(padded(a), padded(b)) }
-pub fn Compact.square(self, a: Poly) -> Poly { @square_full(padded(a)) }
+  @width == 1 and (a | b) <= @top_mask
+}
 
-// These read `width` words of each factor.
-pub inline fn Compact.multiply_full(self, a: [u64], b: [u64]) -> Poly { @calculate(a, b, :product) }
-pub inline fn Compact.square_full(self, a: [u64]) -> Poly { @calculate(a, a, :square) }
+pub fn Compact.multiply(self, a: Poly, b: Poly) -> Poly {
+  proved require @takes(a.value(), b.value())
+  claim result.value() == @product_of(a.value(), b.value())
+
+  @calculate(padded(a, @width), padded(b, @width), :product)
+}
+
+pub fn Compact.square(self, a: Poly) -> Poly {
+  proved require @takes(a.value(), a.value())
+  claim result.value() == @product_of(a.value(), a.value())
+
+  all = padded(a, @width)
+  @calculate(all, all, :square)
+}
+
+// The same, for remainders that have `width` words.
+pub inline fn Compact.multiply_full(self, a: [u64], b: [u64]) -> Poly {
+  proved require a.size == @width, b.size == @width, @takes(value_of(a), value_of(b))
+  claim result.value() == @product_of(value_of(a), value_of(b))
+
+  @calculate(a, b, :product)
+}
+
+pub inline fn Compact.square_full(self, a: [u64]) -> Poly {
+  proved require a.size == @width, @takes(value_of(a), value_of(a))
+  claim result.value() == @product_of(value_of(a), value_of(a))
+
+  @calculate(a, a, :square)
+}
 
 type Operation = product | square
 
 fn Compact.calculate(self, a: [u64], b: [u64], operation: Operation) -> Poly {
   require a.size >= @width, b.size >= @width
-  claim result.degree() < @degree()
+  proved require @takes(value_of(a[..@width]), value_of(b[..@width])),
+    operation is :product or a == b
+  claim result.value() == @product_of(value_of(a[..@width]), value_of(b[..@width]))
 
   match @width {
     1 => calculate_in<1>(self, a, b, operation)
@@ -165,8 +216,10 @@ fn Compact.calculate(self, a: [u64], b: [u64], operation: Operation) -> Poly {
 
 simd fn calculate_in<width>(ring: Compact, a: [u64], b: [u64], operation: Operation) -> Poly {
   require a.size >= width, b.size >= width
-  proved require ring.width == width
-  claim result.degree() < ring.degree()
+  spec left = value_of(a[..width])
+  spec right = value_of(b[..width])
+  proved require ring.width == width, ring.takes(left, right), operation is :product or a == b
+  claim result.value() == ring.product_of(left, right)
 
   simd512.enable()
   whole = match operation {
@@ -174,29 +227,62 @@ simd fn calculate_in<width>(ring: Compact, a: [u64], b: [u64], operation: Operat
     :square => square<width>(a)
   }
 
-  remainder = reduce<width>(ring, whole)
+  proof algebra.degree_of_times(left, right)
+  remainder = reduce<width>(ring, whole, proof_only(Exactly { value: times(left, right) }))
+  proof algebra.division_is_right(times(left, right), ring.value())
+  poly_of<width>(remainder)
+}
+
+// A number of any size, for proofs.
+spec data Exactly { value: Int }
+
+inline fn poly_of<width>(value: Value) -> Poly {
+  proved require degree_of(number(value)) < 64 * width
+  claim result.value() == number(value)
+
+  proof algebra.zero_words_from(flat(value), width)
   if width <= 4 {
     var short = [u64(0); 4]
     for at in 0..4 {
-      if at < width { short[at] = remainder[0][at] }
+      if at < width { short[at] = value[0][at] }
     }
 
-    proof masked_degree(short, width, ring.padding.count)
+    proof algebra.same_words(short, flat(value))
     return Poly.from_short(short)
   }
 
-  packed = List.filled_by(width, at => remainder[at / 8][at % 8])
-  proof masked_degree(packed, width, ring.padding.count)
+  packed = List.filled_by(width, at => value[at / 8][at % 8])
+  proof algebra.same_words(packed, flat(value))
   Poly.from_words(packed)
 }
 
 inline fn square<width>(a: [u64]) -> Halves {
+  require a.size >= width
+  claim result.holds(times(value_of(a[..width]), value_of(a[..width])), width)
+
   value = columns.load<width>(a)
-  Halves { low: squared_from<width>(value, 0), high: squared_from<width>(value, width) }
+  found = Halves { low: squared_from<width>(value, 0), high: squared_from<width>(value, width) }
+  proof {
+    all = flat(found.low)[..width] + flat(found.high)[..width]
+    prove every at in 0..2 * width { all[at] == squares.spread_half(a[..width], at) } by {
+      prove all[at] == squares.spread_half(flat(value), at)
+    }
+
+    squares.spreading_squares(a[..width], all)
+    columns.halves_of_words(found, all, width)
+  }
+
+  found
 }
 
 // Spreads `width` half words, from this one on.
 inline fn squared_from<width>(value: Value, first: Int) -> Value {
+  proved require 0 <= first <= width
+  claim every at in 0..16 {
+    result[at / 8][at % 8]
+      == if at < width { squares.spread_half(flat(value), first + at) } else { 0 }
+  }
+
   columns.filled_by<width>(i => rows.filled_by(lane => {
     half = first + 8 * i + lane
     if 8 * i + lane < width {
@@ -207,21 +293,36 @@ inline fn squared_from<width>(value: Value, first: Int) -> Value {
   }))
 }
 
-inline fn reduce<width>(ring: Compact, whole: Halves) -> Value {
-  proved require ring.width == width
-  claim every at in 0..16 { (result[at / 8][at % 8] & ~ring.mask[at / 8][at % 8]) == 0 }
+inline fn reduce<width>(ring: Compact, halves: Halves, whole: ProofOnly<Exactly>) -> Value {
+  proved require ring.width == width, whole.value >= 0, halves.holds(whole.value, width)
+  proved require degree_of(whole.value) <= 2 * ring.degree() - 2
+  claim number(result) == remainder_of(whole.value, ring.value())
 
-  excess = excess_of<width>(ring, whole.low, whole.high)
+  excess = excess_of<width>(ring, halves.low, halves.high)
+  proof excess_is_top(halves.low, halves.high, whole.value, width, ring.padding.count, excess)
+  proof unfold ring.method.is_for(ring.value(), width)
   change = match ring.method {
-    :fold(taps) => folded<width>(ring, taps, excess)
-    :barrett(constants) => by_barrett<width>(constants, excess)
+    :fold(taps) => folded<width>(ring, taps, excess, whole)
+    :barrett(constants) => by_barrett<width>(ring, constants, excess, whole)
   }
 
-  columns.filled_by<width>(i => rows.masked(sum(whole.low[i], change[i]), ring.mask[i]))
+  found = columns.filled_by<width>(i => rows.masked(sum(halves.low[i], change[i]), ring.mask[i]))
+  proof masked_sum(ring, whole.value, halves.low, change, found)
+  found
 }
 
 // The quotient by x^degree.
 inline fn excess_of<width>(ring: Compact, low: Value, high: Value) -> Value {
+  claim every at in 0..16 {
+    below = if at == 0 { flat(low)[width - 1] } else { flat(high)[at - 1] }
+    flat(result)[at]
+      == if at < words_in_use(width) {
+        bytewise.joined(flat(high)[at], below, ring.padding.count)
+      } else {
+        0
+      }
+  }
+
   top = rows.filled_by(_ => low[(width - 1) / 8][(width - 1) % 8])
   columns.filled_by<width>(i => {
     rows.shifted_up(
@@ -233,45 +334,118 @@ inline fn excess_of<width>(ring: Compact, low: Value, high: Value) -> Value {
 }
 
 // What `excess` times x^degree comes to. Bits from x^degree up are left for the caller to clear.
-inline fn folded<width>(ring: Compact, taps: Taps, excess: Value) -> Value {
-  var first = [times_tail(taps, excess[0], rows.zero()), rows.zero()]
-  if width >= 8 { first[1] = times_tail(taps, excess[1], excess[0]) }
+inline fn folded<width>(
+  ring: Compact,
+  taps: Taps,
+  excess: Value,
+  whole: ProofOnly<Exactly>,
+) -> Value {
+  proved require ring.width == width, ring.method == :fold(taps)
+  proved require whole.value >= 0,
+    degree_of(whole.value) <= 2 * ring.degree() - 2,
+    number(excess) == shift_down(whole.value, ring.degree())
+  claim remainder_of(whole.value, ring.value())
+    == low_part(plus(whole.value, number(result)), ring.degree())
+
+  var first = [times_tail(taps, excess[0], rows.zero(), proof_only(flat(excess)), 0), rows.zero()]
+  if width >= 8 {
+    first[1] = times_tail(taps, excess[1], excess[0], proof_only(flat(excess)), 8)
+  }
 
   // That overshoots by less than a word.
   overshoot = rows.shifted_up(only_word(first, width), only_word(first, width - 1), ring.padding)
-  [sum(first[0], times_tail(taps, overshoot, rows.zero())), first[1]]
+  second = times_tail(taps, overshoot, rows.zero(), proof_only(overshoot), 0)
+  change = [sum(first[0], second), first[1]]
+  proof folds_in_words(ring, taps, whole.value, excess, first, overshoot, second, change)
+  change
 }
 
 // A row that has just this word, in its lowest lane.
 inline fn only_word(value: Value, at: Int) -> Row {
+  proved require 0 <= at < 16
+  claim every lane in 0..8 {
+    result[lane] == if lane == 0 { flat(value)[at] } else { 0 }
+  }
+
   rows.filled_by(lane => if lane == 0 { value[at / 8][at % 8] } else { 0 })
 }
 
-inline fn times_tail(taps: Taps, row: Row, previous: Row) -> Row {
+// `row` has the words of `packed` from `at` on.
+inline fn times_tail(
+  taps: Taps,
+  row: Row,
+  previous: Row,
+  packed: ProofOnly<List<u64>>,
+  at: Int,
+) -> Row {
+  proved require previous[7] == word_at(packed, at - 1),
+    every lane in 0..8 { row[lane] == word_at(packed, at + lane) }
+  claim every lane in 0..8 { result[lane] == tail_word(packed, at + lane, taps) } by {
+    unfold tail_word(packed, at + lane, taps)
+  }
+
   below = rows.lanes_up(row, previous, 1)
   var total = row
   for i in 0..3 { total = sum(total, rows.shifted_up(row, below, taps[i])) }
   total
 }
 
-inline fn by_barrett<width>(constants: Constants, excess: Value) -> Value {
-  proved require constants.tail.factor.size == width, constants.reciprocal.factor.size == width
+inline fn by_barrett<width>(
+  ring: Compact,
+  constants: Constants,
+  excess: Value,
+  whole: ProofOnly<Exactly>,
+) -> Value {
+  proved require ring.width == width, constants.is_for(ring.value(), width)
+  proved require whole.value >= 0,
+    degree_of(whole.value) <= 2 * ring.degree() - 2,
+    number(excess) == shift_down(whole.value, ring.degree())
+  claim remainder_of(whole.value, ring.value())
+    == low_part(plus(whole.value, number(result)), ring.degree())
 
   reciprocal = constants.reciprocal.of_word[..width]
   tail = constants.tail.of_word[..width]
+  proof {
+    algebra.degree_of_shift_down(whole.value, ring.degree())
+    barretts_quotient(whole.value, ring.value(), value_of(constants.reciprocal.factor), 64 * width)
+  }
+
   more = columns.product<width>(
     excess,
     at => reciprocal[at],
     constants.reciprocal_top,
     constants.reciprocal.factor,
   ).high
-  quotient = columns.filled_by<width>(i => sum(excess[i], more[i]))
+  quotient = added<width>(more, excess)
   columns.product<width>(quotient, at => tail[at], 0, constants.tail.factor).low
+}
+
+inline fn added<width>(a: Value, b: Value) -> Value {
+  proved require degree_of(number(b)) < 64 * width,
+    degree_of(plus(number(a), number(b))) < 64 * width
+  claim number(result) == plus(number(a), number(b))
+
+  found = columns.filled_by<width>(i => sum(a[i], b[i]))
+  proof {
+    algebra.degree_of_plus(number(a), number(b))
+    algebra.zero_words_from(flat(a), width)
+    algebra.zero_words_from(flat(b), width)
+    algebra.sum_of_words(flat(a), flat(b), flat(found))
+  }
+
+  found
 }
 
 // Fields of one word are the common ones in repair codes, and fold faster outside of vectors.
 pub inline fn Compact.multiply_words(self, a: u64, b: u64) -> u64 {
-  claim degree_of(result) < @degree() by { algebra.degree_of_word(result) }
+  proved require @degree() <= 64, @takes(a, b)
+  claim result == @product_of(a, b)
+
+  proof {
+    algebra.division_is_right(times(a, b), @value())
+    algebra.value_of_one_word([a])
+    algebra.value_of_one_word([b])
+  }
 
   match @method {
     :fold(taps) if @padding.count >= 32 => fold_half_words(self, taps, a, b)
@@ -282,17 +456,27 @@ pub inline fn Compact.multiply_words(self, a: u64, b: u64) -> u64 {
 
 simd fn fold_half_words(ring: Compact, taps: Taps, a: u64, b: u64) -> u64 {
   require ring.padding.count >= 32
-  claim result <= ring.top_mask
+  proved require ring.width == 1, ring.method == :fold(taps), ring.takes(a, b)
+  claim result == ring.product_of(a, b)
 
   simd512.enable()
   degree = 64 - ring.padding.count
   whole = columns.multiply_half_words(a, b)
   first = word_times_tail(taps, whole >> degree)
-  (whole ^ first ^ word_times_tail(taps, first >> degree)) & ring.top_mask
+  second = word_times_tail(taps, first >> degree)
+  proof {
+    algebra.degree_of_word(a)
+    algebra.degree_of_word(b)
+    algebra.degree_of_times(a, b)
+    half_words_fold(ring, taps, whole, first, second)
+  }
+
+  (whole ^ first ^ second) & ring.top_mask
 }
 
 simd fn fold_words(ring: Compact, taps: Taps, a: u64, b: u64) -> u64 {
-  claim result <= ring.top_mask
+  proved require ring.width == 1, ring.method == :fold(taps), ring.takes(a, b)
+  claim result == ring.product_of(a, b)
 
   simd512.enable()
   (low, high) = columns.multiply_words(a <<% ring.padding.count, b)
@@ -301,9 +485,25 @@ simd fn fold_words(ring: Compact, taps: Taps, a: u64, b: u64) -> u64 {
     quotient ^= (high >> 1) >> (taps[i].rest - ring.padding.count)
   }
 
-  ((low >> ring.padding.count) ^ word_times_tail(taps, quotient)) & ring.top_mask
+  change = word_times_tail(taps, quotient)
+  proof {
+    unfold ring.method.is_for(ring.value(), 1)
+    algebra.shifts_of_word(a, ring.padding.count)
+    algebra.shifted_times(a, ring.padding.count, b)
+    algebra.degree_of_times(a, b)
+    words_fold(ring, taps, times(a, b), low, high, quotient, change)
+  }
+
+  ((low >> ring.padding.count) ^ change) & ring.top_mask
 }
 
 inline fn word_times_tail(taps: Taps, word: u64) -> u64 {
+  claim result == low_part(times(word, tail_of(taps)), 64) by {
+    unfold tail_word([word], 0, taps)
+    tail_words([word], taps, 1, [result])
+    algebra.value_of_one_word([word])
+    algebra.value_of_one_word([result])
+  }
+
   word ^ (word <<% taps[0].count) ^ (word <<% taps[1].count) ^ (word <<% taps[2].count)
 }

@@ -1,9 +1,9 @@
 // Binary fields.
 
-import ./algebra { remainder_of }
+import ./algebra { remainder_of, times }
 import ./inverses
 import ./modulus { Modulus, Reduction }
-import ./poly { DivisionByZero, Poly }
+import ./poly { DivisionByZero, Poly, is_proved_product }
 
 // The field GF(2^n), whose elements are the remainders by an irreducible modulus of degree n.
 //
@@ -32,10 +32,13 @@ pub fn Field.modulus(self) -> read Poly { @ring.poly }
 pub fn Field.degree(self) -> Int { @ring.poly.degree() }
 pub fn Field.reduction(self) -> Reduction { @ring.reduction() }
 
+// Barrett's method for a longer modulus may go through a Fourier transform, which is only tested.
+pub spec fn Field.has_proved_remainders(self) -> Bool { @reduction() is :fold or @degree() <= 960 }
+
 // The element that a polynomial stands for.
 pub fn Field.reduce(self, take value: Poly) -> Poly {
   claim result.degree() < @degree()
-  claim if @reduction() is :fold or @degree() <= 960 {
+  claim if @has_proved_remainders() {
     result.value() == remainder_of(value.value(), @modulus().value())
   }
 
@@ -44,12 +47,18 @@ pub fn Field.reduce(self, take value: Poly) -> Poly {
 
 pub fn Field.multiply(self, a: Poly, b: Poly) -> Poly {
   claim result.degree() < @degree()
+  claim if @has_proved_remainders() and is_proved_product(a, b) {
+    result.value() == remainder_of(times(a.value(), b.value()), @modulus().value())
+  }
 
   @ring.multiply(a, b)
 }
 
 pub fn Field.square(self, a: Poly) -> Poly {
   claim result.degree() < @degree()
+  claim if @has_proved_remainders() {
+    result.value() == remainder_of(times(a.value(), a.value()), @modulus().value())
+  }
 
   @ring.square(a)
 }

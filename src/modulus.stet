@@ -1,10 +1,10 @@
 // Arithmetic modulo any polynomial but zero, with a reduction method that suits it.
 
-import ./algebra { remainder_of }
+import ./algebra { remainder_of, times }
 import ./barrett
 import ./compact { Compact }
 import ./fold
-import ./poly { Poly }
+import ./poly { Poly, is_proved_product }
 
 // How a product is reduced. Both give the same answers for any modulus, and only differ in speed.
 // - `fold` takes a few shifts for each bit that's set in the modulus.
@@ -23,7 +23,7 @@ pub type Modulus { pub readonly poly: Poly, reducer: Reducer, compact: Compact? 
         and divisor.block_bits == max(divisor.degree.round_up(64), 64)
     }
   }
-  claim if @compact is some(ring) { ring.degree() == @poly.degree() }
+  claim if @compact is some(ring) { ring.value() == @poly.value() }
 
 // Chooses the quicker method, unless it's given one.
 pub fn Modulus.new(take poly: Poly, reduction: Reduction? = none) -> Modulus {
@@ -56,11 +56,14 @@ pub fn Modulus.reduction(self) -> Reduction {
   }
 }
 
+// Barrett's method for a longer modulus may go through a Fourier transform, which is only tested.
+pub spec fn Modulus.has_proved_remainders(self) -> Bool {
+  @reducer is :fold(_) or @poly.degree() <= barrett.max_proved_bits
+}
+
 pub fn Modulus.reduce(self, take value: Poly) -> Poly {
   claim result.degree() < @poly.degree()
-  claim if @reduction() is :fold or @poly.degree() <= barrett.max_proved_bits {
-    result.value() == remainder_of(value.value(), @poly.value())
-  }
+  claim if @has_proved_remainders() { result.value() == remainder_of(value.value(), @poly.value()) }
 
   if value.degree() < @poly.degree() {
     proof algebra.short_dividend(value.value(), @poly.value())
@@ -75,9 +78,15 @@ pub fn Modulus.reduce(self, take value: Poly) -> Poly {
 
 pub inline fn Modulus.multiply(self, a: Poly, b: Poly) -> Poly {
   claim result.degree() < @poly.degree()
+  claim if @has_proved_remainders() and is_proved_product(a, b) {
+    result.value() == remainder_of(times(a.value(), b.value()), @poly.value())
+  }
 
+  proof algebra.division_is_right(times(a.value(), b.value()), @poly.value())
   if @compact is some(ring) {
-    if a.only_word() is some(left) and b.only_word() is some(right) and ring.is_word(left | right) {
+    if a.only_word() is some(left)
+        and b.only_word() is some(right)
+        and ring.are_words(left, right) {
       return Poly.from_word(ring.multiply_words(left, right))
     }
 
@@ -91,7 +100,11 @@ pub inline fn Modulus.multiply(self, a: Poly, b: Poly) -> Poly {
 
 fn Modulus.multiply_any(self, a: Poly, b: Poly) -> Poly {
   claim result.degree() < @poly.degree()
+  claim if @has_proved_remainders() and is_proved_product(a, b) {
+    result.value() == remainder_of(times(a.value(), b.value()), @poly.value())
+  }
 
+  proof algebra.division_is_right(times(a.value(), b.value()), @poly.value())
   if @compact is some(ring) and max(a.degree(), b.degree()) < @poly.degree() {
     return ring.multiply(a, b)
   }
@@ -101,7 +114,11 @@ fn Modulus.multiply_any(self, a: Poly, b: Poly) -> Poly {
 
 pub fn Modulus.square(self, a: Poly) -> Poly {
   claim result.degree() < @poly.degree()
+  claim if @has_proved_remainders() {
+    result.value() == remainder_of(times(a.value(), a.value()), @poly.value())
+  }
 
+  proof algebra.division_is_right(times(a.value(), a.value()), @poly.value())
   if @compact is some(ring) and a.degree() < @poly.degree() {
     return if ring.is_full(a.words()) { ring.square_full(a.words()) } else { ring.square(a) }
   }

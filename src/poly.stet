@@ -315,12 +315,14 @@ pub fn Poly.low_bits(take self, count: Size) -> Poly {
   Poly.from_words(packed)
 }
 
+// Longer products go through a Fourier transform, which is only tested.
+pub spec fn is_proved_product(a: Poly, b: Poly) -> Bool {
+  min(a.degree(), b.degree()) < 960 or max(a.degree(), b.degree()) < 1536
+}
+
 // The carryless product.
 pub fn Poly.times(self, other: Poly) -> Poly {
-  // Longer products go through a Fourier transform, which is only tested.
-  claim if min(@degree(), other.degree()) < 960 or max(@degree(), other.degree()) < 1536 {
-    result.value() == times(@value(), other.value())
-  }
+  claim if is_proved_product(self, other) { result.value() == times(@value(), other.value()) }
 
   if @only_word() is some(a) and other.only_word() is some(b) {
     (low, high) = product.multiply_words(a, b)

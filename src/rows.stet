@@ -2,6 +2,7 @@
 // instruction or two, once it's inlined with its counts known.
 
 import ./algebra { plus, shift_up, value_of, word_at }
+import ./proofs/bytewise
 
 pub type Row = [u64; 8]
 pub type RowBytes = [u8; 64]
@@ -115,12 +116,16 @@ pub inline fn bits_up(row: Row, below: Row, count: BitIndex) -> Row {
 }
 
 // A count for `shifted_up`, with 63 minus that count worked out ahead of time.
-pub data Shift { count: BitIndex, rest: BitIndex }
+pub data Shift { count: BitIndex, rest: BitIndex } where count + rest == 63
 
 pub inline fn Shift.new(count: BitIndex) -> Shift { Shift { count, rest: 63 - count } }
 
 // The same as `bits_up`, for a count that's only known as the program runs.
 pub inline fn shifted_up(row: Row, below: Row, shift: Shift) -> Row {
+  claim every lane in 0..8 {
+    result[lane] == bytewise.joined(row[lane], below[lane], shift.count)
+  }
+
   filled_by(lane => (row[lane] <<% shift.count) ^ ((below[lane] >> 1) >> shift.rest))
 }
 

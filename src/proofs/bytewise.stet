@@ -328,3 +328,28 @@ pub proof fn product_of_words(column: [u64], a: u64, b: u64) {
   staggered_words(column, 8)
   xor_of_pairs(staggered_low(column, 8), staggered_high(column, 8), 0, lost(a, b))
 }
+
+// One step of a product whose second factor has only 32 bits, so that nothing is lost.
+pub proof fn next_window(total: u64, a: u64, b: u64, i: Int) {
+  require 0 <= i < 8, b < 1 << 32, total == times(low_part(a, 4 * i), b)
+
+  spec window = (a >> (4 * i)) & 15
+  claim total ^ (multiple(window, b, 0) <<% (4 * i)) == times(low_part(a, 4 * (i + 1)), b)
+
+  byte_is_product(window, b, 0)
+  multiple_written_out(window, 0, b)
+  multiple_written_out(window, 0, 0)
+  prove multiple(window, 0, b) == 0 and multiple(window, 0, 0) == 0 and (window & 255) == window
+  algebra.degree_of_word(window)
+  algebra.degree_of_word(b)
+  algebra.degree_of_times(window, b)
+  algebra.shifts_of_word(multiple(window, b, 0), 4 * i)
+  algebra.xor_is_plus(total, multiple(window, b, 0) <<% (4 * i))
+  algebra.times_in_parts(low_part(a, 4 * i), window, 4 * i, b)
+
+  both = plus(low_part(a, 4 * i), shift_up(window, 4 * i))
+  k = algebra.difference(low_part(a, 4 * (i + 1)), both)
+  algebra.terms_of_word(a, k)
+  algebra.terms_of_word(window, k - 4 * i)
+  compare(low_part(a, 4 * (i + 1)), both)
+}

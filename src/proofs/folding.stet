@@ -188,17 +188,13 @@ proof fn folding_divides(folder: Folder, value: Int, quotient: Int) {
   spec lower = raised(quotient, gaps, degree, gaps.size)
   claim low_part(plus(value, lower), degree) == remainder_of(value, folder.value())
 
-  rest = low_part(plus(value, lower), degree)
   raised_is_product(quotient, gaps, degree, gaps.size)
-  algebra.times_plus(quotient, shift_up(1, degree), raised(1, gaps, degree, gaps.size))
-  algebra.times_power(quotient, degree)
-  algebra.split(value, degree)
-  compare(
-    plus(plus(shift_up(quotient, degree), lower), rest),
-    plus(low_part(value, degree), shift_up(plus(quotient, shift_down(lower, degree)), degree)),
+  algebra.remainder_from_lower_terms(
+    value,
+    folder.value(),
+    quotient,
+    raised(1, gaps, degree, gaps.size),
   )
-  algebra.degree_of_low_part(plus(value, lower), degree)
-  algebra.division_is_unique(value, folder.value(), quotient, rest)
 }
 
 proof fn gaps_give_terms(exponents: [Size], gaps: [Size], count: Int) {

@@ -159,7 +159,7 @@ pub proof fn low_bits_are_enough(left: Int, block: Int, divisor: Int, shift: Int
   )
 }
 
-proof fn degree_of_block(block: Int, divisor: Int, top: Int) {
+pub proof fn degree_of_block(block: Int, divisor: Int, top: Int) {
   require block >= 0, divisor > 0, top >= 0
   require degree_of(plus(times(block, divisor), shift_up(top, degree_of(divisor))))
     < degree_of(divisor)

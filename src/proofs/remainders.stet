@@ -131,3 +131,25 @@ pub proof fn leading_term(p: Int) {
   top_term(p)
   compare(p, plus(shift_up(1, degree_of(p)), low_part(p, degree_of(p))))
 }
+
+// A divisor is its leading term and a tail. A quotient is right if its multiple has the dividend's
+// high bits, and then the remainder only needs the tail's multiple.
+pub proof fn remainder_from_lower_terms(a: Int, divisor: Int, quotient: Int, tail: Int) {
+  spec (degree, lower) = (degree_of(divisor), times(quotient, tail))
+
+  require a >= 0, divisor > 0, quotient >= 0, tail >= 0, divisor == plus(shift_up(1, degree), tail)
+  require plus(quotient, shift_down(lower, degree)) == shift_down(a, degree)
+
+  spec rest = low_part(plus(a, lower), degree)
+  claim remainder_of(a, divisor) == rest
+
+  times_plus(quotient, shift_up(1, degree), tail)
+  times_power(quotient, degree)
+  split(a, degree)
+  compare(
+    plus(plus(shift_up(quotient, degree), lower), rest),
+    plus(low_part(a, degree), shift_up(plus(quotient, shift_down(lower, degree)), degree)),
+  )
+  degree_of_low_part(plus(a, lower), degree)
+  division_is_unique(a, divisor, quotient, rest)
+}
