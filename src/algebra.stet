@@ -3,7 +3,7 @@
 // A polynomial here is a whole number of any size, whose bit i is the coefficient of x^i. So
 // doubling it multiplies by x. None of this is compiled, and it uses none of the package's code.
 
-part proofs/terms, proofs/ring, proofs/remainders
+part proofs/terms, proofs/ring, proofs/remainders, proofs/residues
 
 pub spec fn has_term(p: Int, exponent: Int) -> Bool {
   opaque
@@ -33,6 +33,15 @@ pub spec fn times(a: Int, b: Int) -> Int {
 
   if a <= 0 { return 0 }
   plus(if has_term(a, 0) { b } else { 0 }, shift_up(times(a / 2, b), 1))
+}
+
+pub spec fn power_of(p: Int, exponent: Int) -> Int {
+  opaque
+
+  decreases max(exponent, 0)
+  claim result >= 0
+
+  if exponent <= 0 { 1 } else { times(power_of(p, exponent - 1), p) }
 }
 
 // The product with x^count.

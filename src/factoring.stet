@@ -15,6 +15,7 @@ ZeroHasNoFactors is Shown {
 pub fn Poly.factors(self) -> List<Factor> fails ZeroHasNoFactors {
   claim fails == @is_zero()
   claim if succeeds { Poly.from_factors(result) == self }
+  claim if succeeds and is_proved_product_of(result) { product_of(result) == @value() }
 
   if @is_zero() { fail ZeroHasNoFactors {} }
 
@@ -23,10 +24,27 @@ pub fn Poly.factors(self) -> List<Factor> fails ZeroHasNoFactors {
   factors
 }
 
+pub spec fn product_of(factors: [Factor]) -> Int {
+  opaque
+
+  decreases factors.size
+  claim result >= 0
+
+  last = factors.last() else return 1
+  times(product_of(factors[..factors.size - 1]), power_of(last.poly.value(), last.multiplicity))
+}
+
+// A product this short needs no Fourier transform.
+pub spec fn is_proved_product_of(factors: [Factor]) -> Bool {
+  0 <= degree_of(product_of(factors)) < 1920
+}
+
 // Multiplies the factors, each as many times as its multiplicity says.
 pub fn Poly.from_factors(factors: [Factor]) -> Poly {
   decreases factors.size
+  claim if is_proved_product_of(factors) { result.value() == product_of(factors) }
 
+  proof product_in_halves(factors, factors.size / 2)
   if factors.is_empty() { return Poly.one() }
   if factors.size == 1 { return factors[0].expanded() }
 
@@ -36,10 +54,22 @@ pub fn Poly.from_factors(factors: [Factor]) -> Poly {
 }
 
 fn Factor.expanded(self) -> Poly {
+  spec p = @poly.value()
+  spec whole = power_of(p, @multiplicity)
+  claim if 0 <= degree_of(whole) < 1920 { result.value() == whole }
+
+  proof unfold power_of(p, 0)
   if @multiplicity == 0 { return Poly.one() }
 
   var total = copy @poly
+  proof first_power(p, @multiplicity)
   for place in reverse 0..@multiplicity.bit_width() - 1 {
+    invariant if 0 <= degree_of(whole) < 1920 {
+      total.value() == power_of(p, @multiplicity >> place)
+    }
+
+    proof algebra.next_exponent_bit(p, @multiplicity, place)
+    prove @multiplicity >= 2
     total = total.squared()
     if ((@multiplicity >> place) & 1) == 1 { total = total.times(@poly) }
   }

@@ -1,6 +1,6 @@
 // Binary fields.
 
-import ./algebra { remainder_of, times }
+import ./algebra { power_of, remainder_of, times }
 import ./inverses
 import ./modulus { Modulus, Reduction }
 import ./poly { DivisionByZero, Poly, is_proved_product }
@@ -65,12 +65,33 @@ pub fn Field.square(self, a: Poly) -> Poly {
 
 // Anything to the power 0 is one, including zero.
 pub fn Field.power(self, base: Poly, exponent: u64) -> Poly {
+  spec m = @modulus().value()
   claim result.degree() < @degree()
+  claim if @degree() <= 960 {
+    result.value() == remainder_of(power_of(base.value(), exponent), m)
+  }
 
-  proof algebra.degree_of_word(1)
   element = @reduce(base)
   var total = Poly.one()
+  proof {
+    algebra.degree_of_word(1)
+    algebra.short_dividend(1, m)
+    unfold power_of(base.value(), 0)
+  }
+
   for place in reverse 0..exponent.bit_width() {
+    invariant total.degree() < @degree()
+    invariant if @degree() <= 960 {
+      total.value() == remainder_of(power_of(base.value(), Int(exponent) >> place), m)
+    }
+
+    proof {
+      half = power_of(base.value(), Int(exponent) >> (place + 1))
+      algebra.next_exponent_bit(base.value(), exponent, place)
+      algebra.reduced_factors(half, half, m)
+      algebra.reduced_factors(times(half, half), base.value(), m)
+    }
+
     total = @square(total)
     if ((exponent >> place) & 1) == 1 { total = @multiply(total, element) }
   }
@@ -83,6 +104,11 @@ pub fn Field.inverse(self, a: Poly) -> Poly fails DivisionByZero {
   claim fails == @reduce(a).is_zero()
   claim if succeeds {
     result.degree() < @degree() and @multiply(a, result).is_one()
+  }
+
+  claim if @degree() <= 960 { fails == (remainder_of(a.value(), @modulus().value()) == 0) }
+  claim if succeeds and @degree() <= 960 {
+    remainder_of(times(a.value(), result.value()), @modulus().value()) == 1
   }
 
   element = @reduce(a)
@@ -98,7 +124,9 @@ pub fn Field.inverse(self, a: Poly) -> Poly fails DivisionByZero {
 
 pub fn Field.divide(self, a: Poly, b: Poly) -> Poly fails DivisionByZero {
   claim fails == @reduce(b).is_zero()
-  claim if succeeds { result.degree() < @degree() }
+  claim if succeeds {
+    result.degree() < @degree() and result == @multiply(a, @inverse(b))
+  }
 
   @multiply(a, @inverse(b))
 }

@@ -6,8 +6,8 @@ import random
 import cpu/simd512
 
 import ./algebra {
-  compare, degree_of, has_term, is_division, low_part, plus, shift_down, shift_up, terms_of, times,
-  value_of,
+  compare, degree_of, has_term, is_division, low_part, plus, power_of, shift_down, shift_up,
+  terms_of, times, value_of,
 }
 import ./barrett
 import ./linear

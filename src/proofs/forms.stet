@@ -73,3 +73,55 @@ proof fn first_is_degree(exponents: [Size], count: Int) {
     algebra.degree_of_plus(terms_of(exponents, count - 1), shift_up(1, exponents[count - 1]))
   }
 }
+
+proof fn first_power(p: Int, exponent: Int) {
+  require p >= 0
+  claim power_of(p, 1) == p
+  claim if exponent >= 2 and 0 <= degree_of(power_of(p, exponent)) {
+    2 * degree_of(p) <= degree_of(power_of(p, exponent))
+  }
+
+  unfold power_of(p, 1) 2
+  algebra.times_one(p)
+  if exponent >= 2 {
+    algebra.power_of_sum(p, 1, 1)
+    algebra.power_of_sum(p, 2, exponent - 2)
+    algebra.degree_of_times(p, p)
+    algebra.degree_of_times(power_of(p, 2), power_of(p, exponent - 2))
+  }
+}
+
+proof fn product_in_halves(factors: [Factor], half: Int) {
+  require 0 <= half <= factors.size
+
+  spec (low, high) = (product_of(factors[..half]), product_of(factors[half..]))
+
+  decreases factors.size
+
+  claim product_of(factors) == times(low, high)
+  claim if factors.size == 0 { product_of(factors) == 1 }
+  claim if factors.size == 1 {
+    product_of(factors) == power_of(factors[0].poly.value(), factors[0].multiplicity)
+  }
+
+  claim product_of(factors) == 0
+    or low > 0 and high > 0 and degree_of(product_of(factors)) == degree_of(low) + degree_of(high)
+
+  unfold product_of(factors)
+  unfold product_of(factors[half..])
+  algebra.degree_of_times(low, high)
+  algebra.times_power(low, 0)
+  if factors.last() is some(last) {
+    (rest, power) = (factors[..factors.size - 1], power_of(last.poly.value(), last.multiplicity))
+    unfold product_of(rest)
+    algebra.times_one(power)
+    if half < factors.size {
+      product_in_halves(rest, half)
+      prove rest[..half] == factors[..half]
+        and rest[half..] == factors[half..][..factors.size - half - 1]
+      algebra.times_associates(low, product_of(rest[half..]), power)
+    } else {
+      prove factors[..half] == factors
+    }
+  }
+}
