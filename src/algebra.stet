@@ -3,7 +3,7 @@
 // A polynomial here is a whole number of any size, whose bit i is the coefficient of x^i. So
 // doubling it multiplies by x. None of this is compiled, and it uses none of the package's code.
 
-part proofs/terms, proofs/ring, proofs/remainders, proofs/residues
+part proofs/terms, proofs/ring, proofs/remainders, proofs/residues, proofs/divisors
 
 pub spec fn has_term(p: Int, exponent: Int) -> Bool {
   opaque
@@ -110,6 +110,24 @@ pub spec fn quotient_of(a: Int, divisor: Int) -> Int {
   next = plus(if has_term(a, 0) { 1 } else { 0 }, shift_up(remainder_of(a / 2, divisor), 1))
   higher = shift_up(quotient_of(a / 2, divisor), 1)
   if degree_of(next) < degree_of(divisor) { higher } else { plus(1, higher) }
+}
+
+pub spec fn divides(divisor: Int, p: Int) -> Bool {
+  opaque
+
+  p == times(quotient_of(p, divisor), divisor)
+}
+
+// Euclid's algorithm. `gcd_is_greatest` says what it finds.
+pub spec fn gcd_of(a: Int, b: Int) -> Int {
+  opaque
+
+  decreases degree_of(b) + 1
+  claim result >= 0
+
+  if a < 0 or b <= 0 { return max(a, 0) }
+  proof division_is_right(a, b)
+  gcd_of(b, remainder_of(a, b))
 }
 
 // The polynomial that has 64 coefficients from each word, with the lowest word first.

@@ -5,8 +5,15 @@ part of poly
 // The greatest common divisor of a and b, with cofactors such that gcd = first * a + second * b.
 pub data Bezout { gcd: Poly, first: Poly, second: Poly }
 
+pub spec fn Bezout.is_of(self, a: Int, b: Int) -> Bool {
+  @gcd.value() == gcd_of(a, b)
+    and algebra.is_made(@gcd.value(), @first.value(), @second.value(), a, b)
+}
+
 // The greatest common divisor. Everything divides zero, so the answer for p and zero is p.
 pub fn Poly.gcd(self, other: Poly) -> Poly {
+  claim if max(@degree(), other.degree()) < 64 { result.value() == gcd_of(@value(), other.value()) }
+
   if @only_word() is some(a) and other.only_word() is some(b) {
     return Poly.from_word(word_factoring.word_gcd(a, b))
   }
@@ -17,6 +24,7 @@ pub fn Poly.gcd(self, other: Poly) -> Poly {
 
 // The greatest common divisor, and how to make it from the two polynomials.
 pub fn Poly.extended_gcd(self, other: Poly) -> Bezout {
+  claim if max(@degree(), other.degree()) < 64 { result.is_of(@value(), other.value()) }
   tested claim result.first.times(self).plus(result.second.times(other)) == result.gcd
 
   if @only_word() is some(a) and other.only_word() is some(b) { return word_bezout(a, b) }
@@ -28,16 +36,35 @@ pub fn Poly.extended_gcd(self, other: Poly) -> Bezout {
 
 // Two words take too few steps to be worth a round. Each array is a remainder and its cofactors.
 fn word_bezout(a: u64, b: u64) -> Bezout {
+  claim result.is_of(a, b)
+
   var upper = [a, 1, 0], lower = [b, 0, 1]
+  proof {
+    algebra.times_one(a)
+    algebra.times_one(b)
+    algebra.times_zero(a)
+    algebra.times_zero(b)
+  }
+
   while lower[0] != 0 {
+    invariant are_remainders(upper, lower, a, b)
+    decreases lower[0].bit_width()
+
     while upper[0].bit_width() >= lower[0].bit_width() {
+      invariant are_remainders(upper, lower, a, b)
+      decreases upper[0].bit_width()
+
       shift = upper[0].bit_width() - lower[0].bit_width()
-      for i in 0..3 { upper[i] ^= lower[i] << shift }
+      added = [lower[0] << shift, lower[1] << shift, lower[2] << shift]
+      proof word_step(upper, lower, shift, added, a, b)
+      for i in 0..3 { upper[i] ^= added[i] }
     }
 
+    proof algebra.gcd_commutes(upper[0], lower[0])
     swap(edit upper, edit lower)
   }
 
+  proof algebra.gcd_commutes(upper[0], 0)
   Bezout {
     gcd: Poly.from_word(upper[0]),
     first: Poly.from_word(upper[1]),

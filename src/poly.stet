@@ -1,12 +1,12 @@
 // The polynomial type and its arithmetic.
 
-part berlekamp, division, euclid, factoring, irreducible, notation, proofs/forms
+part berlekamp, division, euclid, factoring, irreducible, notation, proofs/forms, proofs/steps
 
 import random
 import cpu/simd512
 
 import ./algebra {
-  compare, degree_of, has_term, is_division, low_part, plus, power_of, shift_down, shift_up,
+  compare, degree_of, gcd_of, has_term, is_division, low_part, plus, power_of, shift_down, shift_up,
   terms_of, times, value_of,
 }
 import ./barrett

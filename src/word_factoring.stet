@@ -2,8 +2,11 @@
 //
 // Every polynomial here has a constant term, so that's left out, and the rest fits in a word.
 
+part proofs/binary_gcd
+
 import cpu/simd512
 
+import ./algebra { gcd_of, plus, shift_up }
 import ./rows
 import ./squares
 
@@ -52,21 +55,59 @@ inline fn is_tiny_factor(piece: Odd) -> Bool {
 
 // The greatest common divisor of any two words.
 pub simd fn word_gcd(a: u64, b: u64) -> u64 {
+  claim result == gcd_of(a, b)
+
+  proof algebra.gcd_commutes(a, b)
+  proof algebra.gcd_commutes(b, a)
   if a == 0 or b == 0 { return a | b }
-  ((gcd(odd_part(a), odd_part(b)) << 1) | 1) << (a | b).trailing_zeros()
+
+  odd = gcd(odd_part(a), odd_part(b))
+  zeros = (a | b).trailing_zeros()
+  proof {
+    prove zeros == min(a.trailing_zeros(), b.trailing_zeros()) by bits
+    shared_zeros(odd_part(a), a.trailing_zeros(), odd_part(b), b.trailing_zeros())
+    word_of_odd(odd)
+    algebra.exact_shift((odd <<% 1) | 1, zeros)
+  }
+
+  ((odd << 1) | 1) << zeros
 }
 
 // What's left of a word that isn't zero, once its factors of x are gone.
-inline fn odd_part(word: u64) -> Odd { (word >> 1) >> word.trailing_zeros() }
+inline fn odd_part(word: u64) -> Odd {
+  claim if word != 0 { word == shift_up(whole_of(result), word.trailing_zeros()) } by {
+    word_from_odd_part(word)
+  }
+
+  claim result <= word / 2
+
+  (word >> 1) >> word.trailing_zeros()
+}
 
 // The binary form of Euclid's algorithm, in which the two constant terms cancel at each step.
 inline fn gcd(take a: Odd, take b: Odd) -> Odd {
+  spec shared = gcd_of(whole_of(old a), whole_of(old b))
+  claim whole_of(result) == shared
+  claim result <= min(old a, old b)
+
   while a != b {
+    invariant gcd_of(whole_of(a), whole_of(b)) == shared
+    invariant min(a, b) <= min(old a, old b)
+    decreases i128(a) + i128(b)
+
     rest = a ^ b
+    next = odd_part(rest)
+    proof {
+      binary_step(a, b, next, rest.trailing_zeros())
+      binary_step(b, a, next, rest.trailing_zeros())
+      algebra.gcd_commutes(whole_of(a), whole_of(b))
+    }
+
     b = min(a, b)
-    a = odd_part(rest)
+    a = next
   }
 
+  proof gcd_with_itself(whole_of(a))
   a
 }
 

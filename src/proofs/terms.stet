@@ -408,3 +408,14 @@ pub proof fn zero_words_from(packed: [u64], count: Int) {
     if packed[at] != 0 { term_in_word(packed, at, bit) }
   }
 }
+
+// A shift that loses no bits.
+pub proof fn exact_shift(word: u64, count: Int) {
+  require 0 <= count < 64
+  claim (word << count <= u64.max_value()) == (word == 0 or degree_of(word) + count < 64)
+  claim if word << count <= u64.max_value() { word << count == shift_up(word, count) }
+
+  degree_of_word(word)
+  shifts_of_word(word, count)
+  cases count
+}

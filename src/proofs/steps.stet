@@ -1,0 +1,28 @@
+// What Euclid's steps keep true.
+
+part of poly
+
+// Each array is a remainder and its cofactors.
+spec fn are_remainders(upper: [u64; 3], lower: [u64; 3], a: Int, b: Int) -> Bool {
+  gcd_of(upper[0], lower[0]) == gcd_of(a, b)
+    and algebra.is_made(upper[0], upper[1], upper[2], a, b)
+    and algebra.is_made(lower[0], lower[1], lower[2], a, b)
+}
+
+proof fn word_step(upper: [u64; 3], lower: [u64; 3], shift: Int, added: [u64; 3], a: u64, b: u64) {
+  require are_remainders(upper, lower, a, b), 0 <= shift < 64
+  require every i in 0..3 { added[i] == lower[i] << shift }
+  claim are_remainders([upper[0] ^ added[0], upper[1] ^ added[1], upper[2] ^ added[2]], lower, a, b)
+
+  power = shift_up(1, shift)
+  prove every i in 0..3 {
+    upper[i] ^ added[i] == plus(upper[i], times(power, lower[i]))
+  } by {
+    algebra.exact_shift(lower[i], shift)
+    algebra.times_power(lower[i], shift)
+    algebra.xor_is_plus(upper[i], added[i])
+  }
+
+  algebra.euclids_step(upper[0], lower[0], power)
+  algebra.cofactors_follow(upper[0], upper[1], upper[2], lower[0], lower[1], lower[2], power, a, b)
+}
