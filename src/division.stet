@@ -24,10 +24,9 @@ const min_tabled_words = 16
 // Shorter blocks of a quotient would spend most of their time on setting up their products.
 const min_block_bits = 512
 
-// The sizes at which division is proved. The others use a Fourier transform, or eight lanes.
+// The sizes at which division is proved. The others go through a Fourier transform.
 pub spec fn is_proved_division(dividend: Poly, divisor: Poly) -> Bool {
-  (divisor.degree() < 1920 or dividend.degree() - divisor.degree() < 960)
-    and (dividend.degree() < 960 or divisor.degree() > 64)
+  divisor.degree() < 1920 or dividend.degree() - divisor.degree() < 960
 }
 
 // The remainder's degree is less than the divisor's.
@@ -50,10 +49,9 @@ fn divide(dividend: Poly, divisor: Poly) -> Division {
   quotient_bits = dividend.degree() - divisor.degree() + 1
   if quotient_bits <= max_shifted_quotient_bits { return divide_by_shifts(dividend, divisor) }
 
-  if dividend.words().size >= min_tabled_words
-      and word_division.Degree.of(divisor.degree()) is some(degree) {
+  if dividend.words().size >= min_tabled_words and 1 <= divisor.degree() <= 64 {
     var quotient = List.filled(dividend.words().size, u64(0))
-    remainder = word_division.divide(dividend.words(), divisor.low_word(), degree, edit quotient)
+    remainder = word_division.divide(dividend.words(), divisor, edit quotient)
     return Division { quotient: Poly.from_words(quotient), remainder: Poly.from_word(remainder) }
   }
 

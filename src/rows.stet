@@ -135,6 +135,12 @@ pub inline fn joined_up(word: u64, below: u64, count: BitIndex) -> u64 {
 
 // Puts the words from even places first, and then those from odd places.
 pub inline fn unzipped<width>(group: [Row; 2 * width]) -> [Row; 2 * width] {
+  claim every i in 0..2 * width {
+    every lane in 0..8 {
+      result[i][lane] == group[2 * (i % width) + lane / 4][2 * lane % 8 + i / width]
+    }
+  }
+
   var moved = group
   for i in 0..width {
     moved[i] = filled_by(lane => group[2 * i + lane / 4][2 * lane % 8])

@@ -145,14 +145,10 @@ pub proof fn gcd_of_shifts(a: Int, b: Int, count: Int) {
   unfold gcd_of(a, b)
   unfold gcd_of(shift_up(a, count), shift_up(b, count))
   if b > 0 {
-    (quotient, remainder) = (quotient_of(a, b), remainder_of(a, b))
     division_is_right(a, b)
-    gcd_of_shifts(b, remainder, count)
-    times_shifted(quotient, b, count)
-    shifted_sum(times(quotient, b), remainder, count)
+    gcd_of_shifts(b, remainder_of(a, b), count)
     degree_of_shift_up(b, count)
-    degree_of_shift_up(remainder, count)
-    division_is_unique(shift_up(a, count), shift_up(b, count), quotient, shift_up(remainder, count))
+    shifted_division(a, b, count)
   }
 }
 

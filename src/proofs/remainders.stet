@@ -153,3 +153,38 @@ pub proof fn remainder_from_lower_terms(a: Int, divisor: Int, quotient: Int, tai
   degree_of_low_part(plus(a, lower), degree)
   division_is_unique(a, divisor, quotient, rest)
 }
+
+pub proof fn shifted_division(a: Int, divisor: Int, count: Int) {
+  require a >= 0, divisor > 0, count >= 0
+  claim quotient_of(shift_up(a, count), shift_up(divisor, count)) == quotient_of(a, divisor)
+  claim remainder_of(shift_up(a, count), shift_up(divisor, count))
+    == shift_up(remainder_of(a, divisor), count)
+
+  (quotient, remainder) = (quotient_of(a, divisor), remainder_of(a, divisor))
+  division_is_right(a, divisor)
+  times_shifted(quotient, divisor, count)
+  shifted_sum(times(quotient, divisor), remainder, count)
+  degree_of_shift_up(divisor, count)
+  degree_of_shift_up(remainder, count)
+  division_is_unique(
+    shift_up(a, count),
+    shift_up(divisor, count),
+    quotient,
+    shift_up(remainder, count),
+  )
+}
+
+pub proof fn remainder_of_sum(a: Int, b: Int, divisor: Int) {
+  require a >= 0, b >= 0, divisor > 0
+
+  spec (a_rest, b_rest) = (remainder_of(a, divisor), remainder_of(b, divisor))
+  claim remainder_of(plus(a, b), divisor) == plus(a_rest, b_rest)
+
+  (p, q) = (quotient_of(a, divisor), quotient_of(b, divisor))
+  division_is_right(a, divisor)
+  division_is_right(b, divisor)
+  plus_times(p, q, divisor)
+  regroup(times(p, divisor), a_rest, times(q, divisor), b_rest)
+  degree_of_plus(a_rest, b_rest)
+  division_is_unique(plus(a, b), divisor, plus(p, q), plus(a_rest, b_rest))
+}
