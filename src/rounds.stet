@@ -1,8 +1,14 @@
 // Euclid's algorithm in rounds, by Lehmer's method. A round finds its steps from the top word of
 // each remainder, and then applies them all to the other words through window tables.
 
+part proofs/lehmer
+
 import cpu/simd512
 
+import ./algebra {
+  compare, degree_of, low_part, plus, shift_down, shift_up, times, value_of, word_at,
+}
+import ./proofs/pairs { Mix, Progress, Two, cross, dot }
 import ./rows { Row, sum }
 
 // A round lowers the degree by about this much. Its multipliers' tables then fit in 32-bit lanes.
@@ -69,11 +75,50 @@ data Steps { upper: u64, lower: u64, drop: Int }
 // Both remainders are kept shifted up to the top of their words, so a step is one exclusive-or. A
 // remainder's multipliers are kept shifted by the other one's degree, which lines them up too.
 inline fn find_steps(upper: u64, lower: u64, reach: Reach) -> Steps {
+  require lower.leading_zeros() <= reach
+  spec tops = Two { upper, lower }
+  spec is_top = upper.leading_zeros() == 0
+  claim 0 <= result.drop <= reach
+  claim if is_top { result.are_for(tops, 63, reach) }
+
   var fresh_depth = 0, kept_depth = lower.leading_zeros()
   var fresh = upper, kept = lower <<% kept_depth
   var fresh_multipliers = u64(1) << (31 - kept_depth), kept_multipliers = u64(1) << 63
   var unshifted = kept_multipliers, rest_depth = 0
+  spec var last_rest = upper
+  proof lined_up_at_first(upper, lower, kept_depth)
   while fresh_depth <= reach {
+    invariant 0 <= rest_depth <= kept_depth <= reach, rest_depth <= fresh_depth <= rest_depth + 64
+    invariant if is_top {
+      are_lined_up(tops, last_rest, fresh_multipliers, rest_depth, kept, unshifted, kept_depth)
+        and kept.leading_zeros() == 0
+        and fresh_depth == rest_depth + last_rest.leading_zeros()
+    }
+
+    invariant if is_top and fresh_depth <= reach {
+      fresh == last_rest <<% (fresh_depth - rest_depth)
+        and kept_multipliers == unshifted >> (fresh_depth - rest_depth)
+    }
+
+    proof if is_top {
+      lined_up_after_shift(
+        tops, last_rest, fresh_multipliers, rest_depth, kept, unshifted, kept_depth,
+      )
+      prove fresh.leading_zeros() == 0
+      if fresh_depth > kept_depth {
+        lined_up_either_way(
+          tops, fresh, fresh_multipliers, fresh_depth, kept, kept_multipliers, kept_depth,
+        )
+        lined_up_after_sum(
+          tops, kept, kept_multipliers, kept_depth, fresh, fresh_multipliers, fresh_depth,
+        )
+      } else {
+        lined_up_after_sum(
+          tops, fresh, fresh_multipliers, fresh_depth, kept, kept_multipliers, kept_depth,
+        )
+      }
+    }
+
     is_smaller = fresh_depth > kept_depth
     rest = fresh ^ kept
     kept = if is_smaller { fresh } else { kept }
@@ -87,6 +132,13 @@ inline fn find_steps(upper: u64, lower: u64, reach: Reach) -> Steps {
     fresh_depth = rest_depth + zeros
     fresh = rest <<% (zeros % 64)
     kept_multipliers = unshifted >> (zeros % 64)
+    spec last_rest = rest
+  }
+
+  proof if is_top {
+    steps_are_found(
+      tops, last_rest, fresh_multipliers, rest_depth, kept, unshifted, kept_depth, reach,
+    )
   }
 
   Steps {
