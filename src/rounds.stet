@@ -1,7 +1,7 @@
 // Euclid's algorithm in rounds, by Lehmer's method. A round finds its steps from the top word of
 // each remainder, and then applies them all to the other words through window tables.
 
-part proofs/lehmer
+part proofs/lehmer, proofs/strips
 
 import cpu/simd512
 
@@ -35,35 +35,73 @@ pub simd fn advance(
   degrees: Degrees,
   wanted: Wanted,
   edit cofactors: [Strip],
-  column_count: Size,
+  column_count: ColumnCount,
   cofactor_bits: Size,
 ) -> Bool {
+  spec start = progress_of(old remainders, old cofactors, column_count)
+  spec is_exact = wanted is :remainders
+    and degree_of(start.remainders.lower) <= degree_of(start.remainders.upper) == degrees.upper
+    and max(start.first.degree(), start.second.degree()) < cofactor_bits
+  claim if is_exact {
+    progress_of(remainders, cofactors, column_count).follows(start)
+  }
+
   simd512.enable()
-  column_size = if column_count == 0 { 0 } else { cofactors.size / column_count }
   var degree = degrees.upper
   loop {
-    lower = top_word(remainders, degree, strip => strip.lower)
+    spec now = progress_of(remainders, cofactors, column_count)
+
+    invariant 0 <= degree <= degrees.upper
+    invariant if is_exact {
+      now.follows(start)
+        and degree_of(now.remainders.lower) <= degree_of(now.remainders.upper) == degree
+        and max(now.first.degree(), now.second.degree()) < cofactor_bits + degrees.upper - degree
+    }
+
+    spec before = progress_of(remainders, cofactors, column_count)
+    lower = top_word(remainders, degree, :lower)
     reach = Reach.of(min(degree - degrees.goal, max_reach)) else return true
     if lower.leading_zeros() > reach { return degree - lower.leading_zeros() < degrees.goal }
 
-    steps = find_steps(top_word(remainders, degree, strip => strip.upper), lower, reach)
+    steps = find_steps(top_word(remainders, degree, :upper), lower, reach)
+    spec mix = steps.mix()
+    proof if is_exact {
+      top_word_is_top(uppers(remainders), degree)
+      top_word_is_top(lowers(remainders), degree)
+      steps_carry_over(steps, before.remainders, degree, reach)
+      pairs.steps_follow(before, mix)
+      pairs.degree_after(mix, before.first)
+      pairs.degree_after(mix, before.second)
+    }
+
     tables = tables_of(steps)
     lowest = if wanted is :steps { max(0, 2 * degrees.goal - degree) / 512 } else { 0 }
-    apply(tables, edit remainders[lowest..degree / 512 + 1])
+    apply_between(tables, edit remainders, lowest, degree / 512 + 1)
 
     degree -= steps.drop
     used = (cofactor_bits + degrees.upper - degree).ceil_div(512)
-    for column in 0..column_count {
-      apply(tables, edit cofactors.chunk(column, column_size)[..used])
+    apply_to_columns(tables, edit cofactors, column_count, used)
+    prove if is_exact {
+      progress_of(remainders, cofactors, column_count) == before.after(mix)
     }
   }
 }
 
+pub type ColumnCount = Int where 0 <= it <= 2
+
+type Side = upper | lower
+
 // The 64 bits from `degree` down.
-inline fn top_word(strips: [Strip], degree: Size, side: fn(Strip) -> read Row) -> u64 {
+inline fn top_word(strips: [Strip], degree: Size, side: Side) -> u64 {
+  claim result == top_word_of(if side is :upper { uppers(strips) } else { lowers(strips) }, degree)
+
   at = degree / 64
-  below = if at == 0 { 0 } else { side(strips[(at - 1) / 8])[(at - 1) % 8] }
-  (side(strips[at / 8])[at % 8] <<% (63 - degree % 64)) | ((below >> 1) >> (degree % 64))
+  below = if at == 0 { 0 } else { strips[(at - 1) / 8].word(side, (at - 1) % 8) }
+  (strips[at / 8].word(side, at % 8) <<% (63 - degree % 64)) | ((below >> 1) >> (degree % 64))
+}
+
+inline fn Strip.word(self, side: Side, lane: Int) -> u64 {
+  if side is :upper { @upper[lane] } else { @lower[lane] }
 }
 
 // What each new remainder is made from. The low half of a word multiplies the old upper remainder,
@@ -152,20 +190,52 @@ inline fn find_steps(upper: u64, lower: u64, reach: Reach) -> Steps {
 type Narrow = [u32; 16]
 
 // Item [i][j] is the table of what old remainder j is multiplied by in new remainder i.
-type Tables = [[Narrow; 2]; 2]
+type Tables { items: [[Narrow; 2]; 2], mix: ProofOnly<Mix> }
+
+spec fn Tables.are_right(self) -> Bool {
+  are_tables(@items[0], @mix.upper) and are_tables(@items[1], @mix.lower)
+}
 
 inline fn tables_of(steps: Steps) -> Tables {
-  [
+  claim result.mix == steps.mix()
+  claim if steps.mix().degree() <= max_reach { result.are_right() }
+
+  items = [
     [table_of(u32.wrap(steps.upper)), table_of(u32(steps.upper >> 32))],
     [table_of(u32.wrap(steps.lower)), table_of(u32(steps.lower >> 32))],
   ]
+
+  prove u32.wrap(steps.upper) == steps.upper & 0xffff_ffff
+    and u32.wrap(steps.lower) == steps.lower & 0xffff_ffff
+  Tables { items, mix: proof_only(steps.mix()) }
 }
 
 inline fn table_of(multiplier: u32) -> Narrow {
+  spec fits = degree_of(multiplier) <= max_reach
+  claim if fits { is_table(result, multiplier) }
+
   copies = narrow_by(_ => multiplier)
   var total = [u32(0); 16]
+  proof algebra.times_zero(multiplier)
   for bit in 0..4 {
+    invariant every lane in 0..16 {
+      not fits or total[lane] == times(low_part(lane, bit), multiplier)
+    }
+
+    prove every lane in 0..16 {
+      not fits
+        or total[lane] ^ ((multiplier <<% bit) & lanes_with[bit][lane])
+          == times(low_part(lane, bit + 1), multiplier)
+    } by {
+      next_table_entry(total[lane], lane, bit, multiplier)
+    }
+
     total = narrow_by(lane => total[lane] ^ ((copies[lane] <<% bit) & lanes_with[bit][lane]))
+  }
+
+  prove every lane in 0..16 { low_part(lane, 4) == lane } by {
+    algebra.degree_of_word(u64(lane))
+    algebra.degree_of_low_part(lane, 4)
   }
 
   total
@@ -178,42 +248,177 @@ fn lanes_with_bit(bit: Int) -> Narrow {
   narrow_by(lane => if ((lane >> bit) & 1) == 1 { u32.max_value() } else { 0 })
 }
 
-inline fn narrow_by(lane_at: fn(Int) -> u32) -> Narrow {
+inline fn narrow_by(lane_of: fn(Int) -> u32) -> Narrow {
   var row = [u32(0); 16]
-  for lane in 0..16 { row[lane] = lane_at(lane) }
+  for lane in 0..16 { row[lane] = lane_of(lane) }
   row
 }
 
 inline fn narrow(row: Row) -> Narrow {
+  claim every lane in 0..16 { result[lane] == lane_at(row, lane) } by { cases lane }
+
   bytes = rows.to_bytes(row)
   narrow_by(lane => bytes.load_le32(4 * lane))
 }
 
 inline fn wide(row: Narrow) -> Row {
+  claim every lane in 0..16 { lane_at(result, lane) == row[lane] } by {
+    prove every i in 0..4 {
+      rows.byte_of(result[lane / 2], 4 * (lane % 2) + i) == u8.wrap(row[lane] >> (8 * i))
+    }
+
+    same_bytes(result[lane / 2], lane % 2, row[lane])
+  }
+
   rows.from_bytes(at => u8.wrap(row[at / 4] >> (8 * (at % 4))))
 }
 
+inline fn apply_to_columns(tables: Tables, edit cofactors: [Strip], count: ColumnCount, used: Int) {
+  claim every i in 0..2 {
+    before = column_of(old cofactors, count, i)
+    if tables.are_right() and max(before.degree(), tables.mix.of(before).degree()) < 512 * used {
+      column_of(cofactors, count, i) == tables.mix.of(before)
+    }
+  } by {
+    pairs.degree_after(tables.mix, Two { upper: 0, lower: 0 })
+  }
+
+  if count == 0 { return }
+  size = if count == 1 { cofactors.size } else { cofactors.size / 2 }
+  for column in 0..count {
+    invariant column > 0 or cofactors == old cofactors
+    invariant column != 1
+      or count == 1
+      or cofactors[size..2 * size] == (old cofactors)[size..2 * size]
+    invariant every i in 0..column {
+      before = column_of(old cofactors, count, i)
+      if tables.are_right() and max(before.degree(), tables.mix.of(before).degree()) < 512 * used {
+        column_of(cofactors, count, i) == tables.mix.of(before)
+      }
+    }
+
+    spec earlier = cofactors
+    start = if column == 0 { 0 } else { size }
+    apply_between(tables, edit cofactors[start..start + size], 0, used)
+    prove column == 0 or cofactors[..size] == earlier[..size]
+  }
+}
+
+// Applies the steps to strips `start..end`. That's exact if it leaves out only zeros.
+inline fn apply_between(tables: Tables, edit strips: [Strip], start: Int, end: Int) {
+  spec before = two_of(old strips)
+  spec is_exact = tables.are_right()
+    and start == 0
+    and max(before.degree(), tables.mix.of(before).degree()) < 512 * end
+  claim if is_exact { two_of(strips) == tables.mix.of(before) } by {
+    first_strips_are_enough(old strips, strips, end, tables.mix)
+  }
+
+  apply(tables, edit strips[start..end])
+}
+
 inline fn apply(tables: Tables, edit strips: [Strip]) {
+  spec mix = tables.mix
+  claim if tables.are_right() {
+    two_of(strips) == low_two(mix.of(two_of(old strips)), 512 * strips.size)
+  }
+
   var upper_carries = [u32(0); 16], lower_carries = [u32(0); 16]
-  for edit strip in strips {
-    upper = narrow(strip.upper)
-    lower = narrow(strip.lower)
-    strip.upper = combine(tables[0], upper, lower, edit upper_carries)
-    strip.lower = combine(tables[1], upper, lower, edit lower_carries)
+  proof nothing_is_done(uppers(strips), strips, mix.upper)
+  proof nothing_is_done(lowers(strips), strips, mix.lower)
+  for i in 0..strips.size {
+    invariant every later in i..strips.size { strips[later] == (old strips)[later] }
+    invariant if tables.are_right() {
+      is_done(uppers(strips), i, upper_carries[15], old strips, mix.upper)
+        and is_done(lowers(strips), i, lower_carries[15], old strips, mix.lower)
+    }
+
+    spec (before, upper_carry, lower_carry) = (strips, upper_carries[15], lower_carries[15])
+    strip = strips[i]
+    upper = combine(tables.items[0], strip, edit upper_carries, proof_only(mix.upper))
+    lower = combine(tables.items[1], strip, edit lower_carries, proof_only(mix.lower))
+    strips[i] = Strip { upper, lower }
+    proof if tables.are_right() {
+      next_strip(
+        uppers(before),
+        uppers(strips),
+        i,
+        upper,
+        upper_carry,
+        upper_carries[15],
+        old strips,
+        mix.upper,
+      )
+      next_strip(
+        lowers(before),
+        lowers(strips),
+        i,
+        lower,
+        lower_carry,
+        lower_carries[15],
+        old strips,
+        mix.lower,
+      )
+    }
+  }
+
+  proof if tables.are_right() {
+    all_is_done(uppers(strips), upper_carries[15], old strips, mix.upper)
+    all_is_done(lowers(strips), lower_carries[15], old strips, mix.lower)
   }
 }
 
 // `carries` has what each lane of the last strip's products put in the lane above it.
-inline fn combine(tables: [Narrow; 2], upper: Narrow, lower: Narrow, edit carries: Narrow) -> Row {
+inline fn combine(
+  tables: [Narrow; 2],
+  strip: Strip,
+  edit carries: Narrow,
+  row: ProofOnly<Two>,
+) -> Row {
+  spec is_right = are_tables(tables, row)
+  claim if is_right {
+    is_carried(value_of(result), 512, carries[15], strip.two(), row, (old carries)[15])
+  }
+
+  upper = narrow(strip.upper)
+  lower = narrow(strip.lower)
   var low = [u32(0); 16], high = [u32(0); 16]
+  proof algebra.times_zero(row.upper)
+  proof algebra.times_zero(row.lower)
   for window in reverse 0..8 {
+    invariant every lane in 0..16 {
+      not is_right
+        or joined_lanes(low[lane], high[lane])
+          == dot(windows_from(upper[lane], lower[lane], window), row)
+    }
+
     first = narrow_by(lane => tables[0][Int((upper[lane] >> (4 * window)) & 15)])
     second = narrow_by(lane => tables[1][Int((lower[lane] >> (4 * window)) & 15)])
+    spec (old_low, old_high) = (low, high)
     high = narrow_by(lane => (high[lane] <<% 4) | (low[lane] >> 28))
     low = narrow_by(lane => (low[lane] <<% 4) ^ first[lane] ^ second[lane])
+    prove every lane in 0..16 {
+      not is_right
+        or joined_lanes(low[lane], high[lane])
+          == dot(windows_from(upper[lane], lower[lane], window), row)
+    } by {
+      next_window(tables, row, upper[lane], lower[lane], window, old_low[lane], old_high[lane])
+    }
   }
 
   carried = narrow_by(lane => if lane == 0 { carries[15] } else { high[lane - 1] })
+  found = sum(wide(low), wide(carried))
+  proof if is_right {
+    prove every lane in 0..16 {
+      lane_at(found, lane) == lane_at(wide(low), lane) ^ lane_at(wide(carried), lane)
+    }
+
+    lanes_carry(found, strip, row, low, high, carries[15], 16)
+    algebra.all_words(found, 8)
+    algebra.all_words(strip.upper, 8)
+    algebra.all_words(strip.lower, 8)
+  }
+
   carries = high
-  sum(wide(low), wide(carried))
+  found
 }
