@@ -13,6 +13,7 @@ import ./barrett
 import ./linear
 import ./modulus { Modulus }
 import ./product
+import ./proofs/pairs { Progress, Two }
 import ./roots
 import ./rounds { Strip, Wanted }
 import ./rows

@@ -89,19 +89,19 @@ pub simd fn advance(
 
 pub type ColumnCount = Int where 0 <= it <= 2
 
-type Side = upper | lower
+pub type Side = upper | lower
 
 // The 64 bits from `degree` down.
 inline fn top_word(strips: [Strip], degree: Size, side: Side) -> u64 {
   claim result == top_word_of(if side is :upper { uppers(strips) } else { lowers(strips) }, degree)
 
   at = degree / 64
-  below = if at == 0 { 0 } else { strips[(at - 1) / 8].word(side, (at - 1) % 8) }
-  (strips[at / 8].word(side, at % 8) <<% (63 - degree % 64)) | ((below >> 1) >> (degree % 64))
+  below = if at == 0 { 0 } else { strips[(at - 1) / 8].row(side)[(at - 1) % 8] }
+  (strips[at / 8].row(side)[at % 8] <<% (63 - degree % 64)) | ((below >> 1) >> (degree % 64))
 }
 
-inline fn Strip.word(self, side: Side, lane: Int) -> u64 {
-  if side is :upper { @upper[lane] } else { @lower[lane] }
+pub inline fn Strip.row(self, side: Side) -> Row {
+  if side is :upper { @upper } else { @lower }
 }
 
 // What each new remainder is made from. The low half of a word multiplies the old upper remainder,

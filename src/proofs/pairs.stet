@@ -46,6 +46,9 @@ pub spec fn Progress.load(self) -> Int {
   max(max(@first.degree(), @second.degree()), 0) + @remainders.degree()
 }
 
+// Whether every product and division that the steps can come to is of a size that's proved.
+pub spec fn Progress.is_proved(self) -> Bool { @load() < 1920 }
+
 pub spec fn Progress.follows(self, start: Progress) -> Bool {
   gcd_of(@remainders.upper, @remainders.lower)
       == gcd_of(start.remainders.upper, start.remainders.lower)

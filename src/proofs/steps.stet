@@ -26,3 +26,30 @@ proof fn word_step(upper: [u64; 3], lower: [u64; 3], shift: Int, added: [u64; 3]
   algebra.euclids_step(upper[0], lower[0], power)
   algebra.cofactors_follow(upper[0], upper[1], upper[2], lower[0], lower[1], lower[2], power, a, b)
 }
+
+inline spec fn Pair.two(self) -> Two { Two { upper: @upper.value(), lower: @lower.value() } }
+
+spec fn progress_of(remainders: Pair, cofactors: [Pair]) -> Progress {
+  zero = Two { upper: 0, lower: 0 }
+  Progress {
+    remainders: remainders.two(),
+    first: if cofactors.size > 0 { cofactors[0].two() } else { zero },
+    second: if cofactors.size > 1 { cofactors[1].two() } else { zero },
+  }
+}
+
+spec fn is_strip_of(strip: Strip, pair: Pair, i: Int) -> Bool {
+  every lane in 0..8 {
+    strip.upper[lane] == algebra.word_at(pair.upper.words(), 8 * i + lane)
+      and strip.lower[lane] == algebra.word_at(pair.lower.words(), 8 * i + lane)
+  }
+}
+
+proof fn strips_hold(strips: [Strip], pair: Pair) {
+  require pair.degree() < 512 * strips.size,
+    every i in 0..strips.size { is_strip_of(strips[i], pair, i) }
+  claim rounds.two_of(strips) == pair.two()
+
+  algebra.same_words(rounds.uppers(strips), pair.upper.words())
+  algebra.same_words(rounds.lowers(strips), pair.lower.words())
+}
