@@ -90,8 +90,8 @@ simd fn panel_of(whole: Poly, power: Poly, quotient: Poly) -> List<rows.Row> {
 
   var panel = List.filled(whole.degree() / 2 + 1, rows.zero())
   for c in 0..whole.degree() {
-    is_term = rows.filled_by(_ => 0 -% u64(whole.bit(c)))
-    first = rows.filled_by(_ => u64(power.bit(c)) << 63)
+    is_term = rows.copies_of(0 -% u64(whole.bit(c)))
+    first = rows.copies_of(u64(power.bit(c)) << 63)
     earlier_values = rows.bits_up(later_values, rows.lanes_up(later_values, first, 1), 1)
     later_values = rows.sum(values, rows.masked(tops, is_term))
     values = rows.sum(earlier_values, rows.masked(earlier_tops, is_term))

@@ -59,8 +59,8 @@ inline fn multiples(factor: [u64], at: Int) -> [Row; 2] {
     bytewise.window_multiple(u64(window), word_at(factor, at), word_at(factor, at - 1))
   }
 
-  word = rows.filled_by(_ => factor[at])
-  below = if at == 0 { rows.zero() } else { rows.filled_by(_ => factor[at - 1]) }
+  word = rows.copies_of(factor[at])
+  below = if at == 0 { rows.zero() } else { rows.copies_of(factor[at - 1]) }
   var low = rows.zero()
   for bit in 0..3 {
     invariant every lane in 0..8 {
@@ -265,7 +265,8 @@ inline fn shares_of<width>(columns: [Row; 2 * width]) -> [Row; 2 * width] {
 
     var turned = rows.zero()
     if k < 2 * width - 1 {
-      turned = rows.filled_by(lane => columns[k][lane].rotate_left(8 * lane))
+      column = columns[k]
+      turned = rows.filled_by(lane => column[lane].rotate_left(8 * lane))
     }
 
     prove every lane in 0..8 { turned[lane] == turned_word(columns, k, lane) }
@@ -290,8 +291,7 @@ proof fn entries_are_multiples(tables: WordTables, byte: u64, word: u64, below: 
 }
 
 // Lane i gets the multiple by byte i of one of the row's words.
-inline fn look_up(tables: WordTables, row: Row, word: Int) -> Row {
-  proved require 0 <= word < 8
+inline fn look_up(tables: WordTables, row: Row, word: rows.Lane) -> Row {
   claim every i in 0..8 { result[i] == tables.entry(row[word] >> (8 * i)) }
 
   bytes = rows.to_bytes(row)
@@ -355,11 +355,9 @@ pub inline fn load<width>(words: [u64]) -> Value {
   require words.size >= width
   claim has_words(result, words, 0, width)
 
-  filled_by<width>(i => rows.filled_by(lane => if 8 * i + lane < width {
-    words[8 * i + lane]
-  } else {
-    0
-  }))
+  var value = [rows.zero(); 2]
+  for at in 0..width { value[at / 8][at % 8] = words[at] }
+  value
 }
 
 // The product of the low `width` words of each slice.
@@ -378,7 +376,7 @@ pub inline fn multiply_words(a: u64, b: u64) -> (u64, u64) {
   claim pair(result.0, result.1) == times(a, b)
 
   tables = tables_at([b], 0)
-  copies = rows.filled_by(_ => a)
+  copies = rows.copies_of(a)
   column = look_up(tables, copies, 0)
   prove every i in 0..8 { column[i] == multiple(a >> (8 * i), b, 0) } by {
     entries_are_multiples(tables, a >> (8 * i), b, 0)

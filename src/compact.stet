@@ -134,14 +134,12 @@ simd fn tables_of(factor: [u64]) -> Tables {
 }
 
 fn padded(poly: Poly, width: Width) -> [u64; columns.max_width] {
-  require poly.words().size <= width
+  proved require poly.degree() < 64 * width
   claim value_of(result[..width]) == poly.value() by {
     algebra.same_words(result[..width], poly.words())
   }
 
-  var all = [u64(0); columns.max_width]
-  for at, word in poly.words() { all[at] = word }
-  all
+  rows.array_of(at => poly.words().get(at) else 0)
 }
 
 // Whether this is a remainder that fills `width` words, as nearly all do.
@@ -180,14 +178,16 @@ pub fn Compact.square(self, a: Poly) -> Poly {
 
 // The same, for remainders that have `width` words.
 pub inline fn Compact.multiply_full(self, a: [u64], b: [u64]) -> Poly {
-  proved require a.size == @width, b.size == @width, @takes(value_of(a), value_of(b))
+  require a.size == @width, b.size == @width
+  proved require @takes(value_of(a), value_of(b))
   claim result.value() == @product_of(value_of(a), value_of(b))
 
   @calculate(a, b, :product)
 }
 
 pub inline fn Compact.square_full(self, a: [u64]) -> Poly {
-  proved require a.size == @width, @takes(value_of(a), value_of(a))
+  require a.size == @width
+  proved require @takes(value_of(a), value_of(a))
   claim result.value() == @product_of(value_of(a), value_of(a))
 
   @calculate(a, a, :square)
@@ -323,7 +323,7 @@ inline fn excess_of<width>(ring: Compact, low: Value, high: Value) -> Value {
       }
   }
 
-  top = rows.filled_by(_ => low[(width - 1) / 8][(width - 1) % 8])
+  top = rows.copies_of(low[(width - 1) / 8][(width - 1) % 8])
   columns.filled_by<width>(i => {
     rows.shifted_up(
       high[i],
@@ -450,7 +450,7 @@ pub inline fn Compact.multiply_words(self, a: u64, b: u64) -> u64 {
   match @method {
     :fold(taps) if @padding.count >= 32 => fold_half_words(self, taps, a, b)
     :fold(taps) => fold_words(self, taps, a, b)
-    :barrett(_) => @multiply_full([a], [b]).low_word()
+    :barrett(_) => calculate_in<1>(self, [a], [b], :product).low_word()
   }
 }
 

@@ -14,16 +14,18 @@ import ./poly { Poly }
 import ./words
 
 // The gaps are how far each of the other terms is below the leading one, smallest first.
-pub type Folder { pub readonly degree: Size, gaps: List<Size> }
-  claim is_rising(@gaps), @gaps.all(gap => 1 <= gap <= @degree)
+pub type Folder { pub readonly degree: Size, gaps: List<Gap> } where gaps.all(gap => gap <= degree)
+  claim is_rising(@gaps)
   claim degree_of(@value()) == @degree
+
+type Gap = Size where it >= 1
 
 // The whole modulus.
 pub inline spec fn Folder.value(self) -> Int {
   plus(shift_up(1, @degree), raised(1, @gaps, @degree, @gaps.size))
 }
 
-spec fn is_rising(gaps: [Size]) -> Bool {
+spec fn is_rising(gaps: [Gap]) -> Bool {
   every j in 0..gaps.size {
     every i in 0..j { gaps[i] < gaps[j] }
   }
@@ -35,7 +37,7 @@ pub fn Folder.new(modulus: Poly) -> Folder {
 
   degree = modulus.degree()
   exponents = modulus.exponents()
-  gaps: List<Size> = exponents[1..].map(exponent => degree - exponent)
+  gaps: List<Gap> = exponents[1..].map(exponent => degree - exponent)
   proof gaps_give_terms(exponents, gaps, gaps.size)
   Folder { degree, gaps }
 }

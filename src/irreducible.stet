@@ -8,7 +8,7 @@ const max_sparse_weight = 9
 
 // Whether this has no factors but one and itself. Zero and one don't count as irreducible.
 pub fn Poly.is_irreducible(self) -> Bool {
-  claim if result { @degree() >= 1 }
+  claim if result { @degree() >= 1 and not @is_zero() }
 
   degree = @degree()
   if degree <= 1 { return degree == 1 }

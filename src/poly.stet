@@ -171,7 +171,7 @@ pub fn Poly.exponents(self) -> List<Size> {
       found.push(64 * at + bit)
       proof top_bit_moves(packed, at, left, earlier, found)
       prove (left ^ (u64(1) << bit)).bit_width() <= bit
-      left ^= u64(1) << bit
+      left ^= u64(1) <<% bit
     }
   }
 

@@ -242,9 +242,9 @@ inline fn table_of(multiplier: u32) -> Narrow {
 }
 
 // Lane i of row b is all ones if bit b of i is set.
-const lanes_with: [Narrow; 4] = rows.array_of(lanes_with_bit)
+const lanes_with: [Narrow; 4] = rows.array_of(bit => lanes_with_bit(bit))
 
-fn lanes_with_bit(bit: Int) -> Narrow {
+fn lanes_with_bit(bit: rows.BitIndex) -> Narrow {
   narrow_by(lane => if ((lane >> bit) & 1) == 1 { u32.max_value() } else { 0 })
 }
 

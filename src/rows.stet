@@ -7,6 +7,7 @@ import ./proofs/bytewise
 pub type Row = [u64; 8]
 pub type RowBytes = [u8; 64]
 pub type BitIndex = Int where 0 <= it < 64
+pub type Lane = Int where 0 <= it < 8
 pub type LaneCount = Int where 0 <= it <= 8
 
 pub inline fn zero() -> Row { [0; 8] }
@@ -16,6 +17,8 @@ pub inline fn filled_by(word_in: fn(Int) -> u64) -> Row {
   for lane in 0..8 { row[lane] = word_in(lane) }
   row
 }
+
+pub inline fn copies_of(word: u64) -> Row { filled_by(_ => word) }
 
 pub inline fn array_of<T: Plain, size>(item_at: fn(Int) -> T) -> [T; size] {
   var items = [item_at(0); size]
@@ -27,7 +30,9 @@ pub inline fn load(words: [u64], at: Int) -> Row {
   claim every lane in 0..8 { result[lane] == word_at(words, at + lane) }
 
   source = words[at..at + 8]
-  filled_by(lane => source[lane])
+  var row = zero()
+  for lane in 0..8 { row[lane] = source[lane] }
+  row
 }
 
 // Reads zeros past the end of `words`.
@@ -41,7 +46,7 @@ pub inline fn load_padded(words: [u64], at: Size) -> Row {
   for i in reverse at..words.size {
     invariant every lane in 0..8 { row[lane] == word_at(words, i + lane) }
 
-    row = lanes_up(row, filled_by(_ => words[i]), 1)
+    row = lanes_up(row, copies_of(words[i]), 1)
   }
 
   row
@@ -143,8 +148,9 @@ pub inline fn unzipped<width>(group: [Row; 2 * width]) -> [Row; 2 * width] {
 
   var moved = group
   for i in 0..width {
-    moved[i] = filled_by(lane => group[2 * i + lane / 4][2 * lane % 8])
-    moved[width + i] = filled_by(lane => group[2 * i + lane / 4][2 * lane % 8 + 1])
+    both = [group[2 * i], group[2 * i + 1]]
+    moved[i] = filled_by(lane => both[lane / 4][2 * lane % 8])
+    moved[width + i] = filled_by(lane => both[lane / 4][2 * lane % 8 + 1])
   }
 
   moved
@@ -154,8 +160,9 @@ pub inline fn unzipped<width>(group: [Row; 2 * width]) -> [Row; 2 * width] {
 pub inline fn zipped<width>(group: [Row; 2 * width]) -> [Row; 2 * width] {
   var moved = group
   for i in 0..width {
-    moved[2 * i] = filled_by(lane => group[i + lane % 2 * width][lane / 2])
-    moved[2 * i + 1] = filled_by(lane => group[i + lane % 2 * width][4 + lane / 2])
+    both = [group[i], group[width + i]]
+    moved[2 * i] = filled_by(lane => both[lane % 2][lane / 2])
+    moved[2 * i + 1] = filled_by(lane => both[lane % 2][4 + lane / 2])
   }
 
   moved

@@ -11,10 +11,12 @@ import ./rows { Row, sum }
 
 pub type Table = [Row; 16]
 
+// Where a window is in its byte.
+pub type WindowShift = Int where it == 0 or it == 4
+
 // The multiples of a row of a long polynomial, times x^shift. Each lane of `below` has the word
 // that comes before that lane of `row`.
-pub inline fn table_of(row: Row, below: Row, shift: Int) -> Table {
-  proved require shift == 0 or shift == 4
+pub inline fn table_of(row: Row, below: Row, shift: WindowShift) -> Table {
   claim every window in 0..16 {
     every lane in 0..8 {
       result[window][lane] == multiple(u64(window) <<% shift, row[lane], below[lane])

@@ -169,7 +169,7 @@ simd fn Divisor.divide_in_turn(self, dividend: [u64], start: Size, edit quotient
 
     spec before = remainders[0]
     word = dividend[at]
-    quotient[at] = @step(edit remainders, rows.filled_by(_ => word))[0]
+    quotient[at] = @step(edit remainders, rows.copies_of(word))[0]
     proof @brought_down(dividend, at, end, before, quotient[at], remainders[0])
   }
 
@@ -357,7 +357,7 @@ simd fn Divisor.times(self, a: u64, b: u64, whole: ProofOnly<Factors>) -> u64 {
   simd512.enable()
   (low, high) = product.multiply_words(a, b >> @padding)
   proof @rests_multiply(a, whole.a, b, whole.b, low, high)
-  low ^ apply(@remainders, rows.filled_by(_ => high))[0]
+  low ^ apply(@remainders, rows.copies_of(high))[0]
 }
 
 fn Divisor.power_of_x(self, exponent: Size) -> u64 {

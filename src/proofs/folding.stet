@@ -3,7 +3,7 @@
 part of fold
 
 // The sum of `p` shifted down by each of the first gaps, times `scale`. That's p times t^scale.
-spec fn dropped(p: Int, gaps: [Size], scale: Int, count: Int) -> Int {
+spec fn dropped(p: Int, gaps: [Gap], scale: Int, count: Int) -> Int {
   opaque
 
   require count <= gaps.size
@@ -18,7 +18,7 @@ spec fn dropped(p: Int, gaps: [Size], scale: Int, count: Int) -> Int {
 }
 
 // The product of `p` and the terms that the first gaps stand for.
-pub spec fn raised(p: Int, gaps: [Size], degree: Int, count: Int) -> Int {
+pub spec fn raised(p: Int, gaps: [Gap], degree: Int, count: Int) -> Int {
   opaque
 
   require count <= gaps.size
@@ -32,11 +32,11 @@ pub spec fn raised(p: Int, gaps: [Size], degree: Int, count: Int) -> Int {
   }
 }
 
-inline spec fn after_pass(p: Int, gaps: [Size], scale: Int) -> Int {
+inline spec fn after_pass(p: Int, gaps: [Gap], scale: Int) -> Int {
   plus(p, dropped(p, gaps, scale, gaps.size))
 }
 
-proof fn dropped_sum(a: Int, b: Int, gaps: [Size], scale: Int, count: Int) {
+proof fn dropped_sum(a: Int, b: Int, gaps: [Gap], scale: Int, count: Int) {
   require 0 <= count <= gaps.size
   decreases count
   claim dropped(plus(a, b), gaps, scale, count)
@@ -58,7 +58,7 @@ proof fn dropped_sum(a: Int, b: Int, gaps: [Size], scale: Int, count: Int) {
   }
 }
 
-proof fn dropped_shift(p: Int, shift: Int, gaps: [Size], scale: Int, count: Int) {
+proof fn dropped_shift(p: Int, shift: Int, gaps: [Gap], scale: Int, count: Int) {
   require 0 <= count <= gaps.size
   decreases count
   claim dropped(shift_down(p, shift), gaps, scale, count)
@@ -79,7 +79,7 @@ proof fn dropped_shift(p: Int, shift: Int, gaps: [Size], scale: Int, count: Int)
 }
 
 // Passes can go in either order.
-proof fn passes_commute(p: Int, gaps: [Size], a: Int, b: Int, count: Int) {
+proof fn passes_commute(p: Int, gaps: [Gap], a: Int, b: Int, count: Int) {
   require 0 <= count <= gaps.size
   decreases count
   claim dropped(dropped(p, gaps, a, count), gaps, b, gaps.size)
@@ -99,7 +99,7 @@ proof fn passes_commute(p: Int, gaps: [Size], a: Int, b: Int, count: Int) {
 }
 
 // Squaring t doubles its gaps.
-proof fn dropped_twice(p: Int, gaps: [Size], scale: Int, count: Int) {
+proof fn dropped_twice(p: Int, gaps: [Gap], scale: Int, count: Int) {
   require 0 <= count <= gaps.size, scale >= 0
   decreases count
   claim dropped(dropped(p, gaps, scale, count), gaps, scale, count)
@@ -123,7 +123,7 @@ proof fn dropped_twice(p: Int, gaps: [Size], scale: Int, count: Int) {
 }
 
 // (1 + t)(1 + t)(1 + t^2)...(1 + t^scale) is 1 + t^(2 * scale).
-proof fn next_pass(top: Int, quotient: Int, gaps: [Size], scale: Int) {
+proof fn next_pass(top: Int, quotient: Int, gaps: [Gap], scale: Int) {
   require scale >= 0, after_pass(quotient, gaps, 1) == after_pass(top, gaps, scale)
   claim after_pass(after_pass(quotient, gaps, scale), gaps, 1) == after_pass(top, gaps, 2 * scale)
 
@@ -141,7 +141,7 @@ proof fn next_pass(top: Int, quotient: Int, gaps: [Size], scale: Int) {
 }
 
 // The gaps from `from` on shift everything out.
-proof fn far_gaps(p: Int, gaps: [Size], scale: Int, from: Int, count: Int) {
+proof fn far_gaps(p: Int, gaps: [Gap], scale: Int, from: Int, count: Int) {
   require 0 <= from <= count <= gaps.size, scale >= 0, is_rising(gaps)
   require from == count or degree_of(p) < gaps[from] * scale
   decreases count
@@ -156,7 +156,7 @@ proof fn far_gaps(p: Int, gaps: [Size], scale: Int, from: Int, count: Int) {
   }
 }
 
-proof fn raised_is_product(p: Int, gaps: [Size], degree: Int, count: Int) {
+proof fn raised_is_product(p: Int, gaps: [Gap], degree: Int, count: Int) {
   require p >= 0, degree >= 0, 0 <= count <= gaps.size, every gap in gaps { gap <= degree }
   decreases count
   claim times(p, raised(1, gaps, degree, count)) == raised(p, gaps, degree, count)
@@ -197,7 +197,7 @@ proof fn folding_divides(folder: Folder, value: Int, quotient: Int) {
   )
 }
 
-proof fn gaps_give_terms(exponents: [Size], gaps: [Size], count: Int) {
+proof fn gaps_give_terms(exponents: [Size], gaps: [Gap], count: Int) {
   require 0 <= count <= gaps.size, exponents.size == gaps.size + 1
   require every i in 0..gaps.size { gaps[i] == exponents[0] - exponents[i + 1] }
   decreases count
