@@ -11,11 +11,14 @@ import ./tower { WideRow }
 
 type Direction = down | up
 
+// The nodes that the planes lead to.
+pub type Root = Int where it == 16 or it == 18
+
 // The nodes from here to 255 are the last whose points are bytes.
 const first_branch = 128
 
 // Goes from a node down to its leaves.
-pub simd fn descend(edit node_rows: [Row], node: Int) {
+pub simd fn descend(edit node_rows: [Row], node: Root) {
   (narrow, wide) = level_counts(node_rows.size, node)
   for level in 0..narrow { cross_all(edit node_rows, node, level, :down) }
   if wide < 0 { return }
@@ -27,7 +30,7 @@ pub simd fn descend(edit node_rows: [Row], node: Int) {
 }
 
 // Undoes `descend`.
-pub simd fn ascend(edit node_rows: [Row], node: Int) {
+pub simd fn ascend(edit node_rows: [Row], node: Root) {
   (narrow, wide) = level_counts(node_rows.size, node)
   if wide >= 0 {
     each_branch(edit node_rows, node, narrow, (edit low, edit high, root) => {
@@ -40,7 +43,7 @@ pub simd fn ascend(edit node_rows: [Row], node: Int) {
 }
 
 // Multiplies each of a node's leaves by the same leaf of `factor`.
-pub simd fn multiply_leaves(edit node_rows: [Row], factor: [Row], node: Int) {
+pub simd fn multiply_leaves(edit node_rows: [Row], factor: [Row], node: Root) {
   require factor.size == node_rows.size
 
   (narrow, wide) = level_counts(node_rows.size, node)
@@ -69,7 +72,7 @@ pub simd fn multiply_leaves(edit node_rows: [Row], factor: [Row], node: Int) {
 
 // How many levels below a node have bytes for their points, and how many have `Wide`s. The second
 // is -1 if even the leaves are bytes.
-inline fn level_counts(row_count: Size, node: Int) -> (Int, Int) {
+inline fn level_counts(row_count: Size, node: Root) -> (Int, Int) {
   levels = row_count.trailing_zeros()
   narrow = min(levels, first_branch.bit_width() - node.bit_width())
   (narrow, levels - narrow - 1)

@@ -4,6 +4,8 @@
 // word. What those lookups add up to is a column, whose lane i still has to be shifted up by i
 // bytes. That's left until the column is complete. `width` is how many words each factor has.
 
+must only panic explicitly
+
 part proofs/stacking
 
 import ./algebra {

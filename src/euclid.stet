@@ -160,6 +160,8 @@ fn Pair.can_leap_to(self, goal: Int) -> Bool { goal <= @lower.degree() <= @upper
 // depend on only twice as many of the top bits as the distance, so each half of them is found from
 // half of those.
 fn leap(remainders: Pair, goal: Size, shortest: Size) -> Matrix {
+  require goal <= remainders.upper.degree()
+
   distance = remainders.upper.degree() - goal
   cut = max(0, goal - distance)
   top_goal = goal - cut
@@ -206,7 +208,7 @@ fn apply(steps: Matrix, edit columns: [Pair]) {
 
 // Multiplies each pair by the matrix, given that no result has more than this many bits. The
 // products themselves may be longer, if their top bits cancel.
-fn transform(matrix: Matrix, edit columns: [Pair], bits: Int) {
+fn transform(matrix: Matrix, edit columns: [Pair], bits: Size) {
   longest = max(bits, degree_in(columns) + 1)
   if longest > 64 * spectrum.max_size or matrix[1].lower.degree() < min_transform_degree {
     for edit pair in columns {
@@ -345,7 +347,7 @@ fn Pair.degree(self) -> Int {
 }
 
 simd fn push_strips(edit strips: List<Strip>, pair: Pair, count: Size) {
-  require pair.degree() < 512 * count
+  proved require pair.degree() < 512 * count
   spec start = (old strips).size
   claim strips.size == start + count, strips[..start] == old strips
   claim rounds.two_of(strips[start..]) == pair.two() by { strips_hold(strips[start..], pair) }

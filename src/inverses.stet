@@ -1,5 +1,7 @@
 // Inverses by Euclid's algorithm. In fields of up to nine words, its steps need no allocation.
 
+must only panic explicitly
+
 import ./columns
 import ./poly { Poly }
 import ./rounds { Degrees, Strip }

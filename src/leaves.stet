@@ -1,6 +1,8 @@
 // The products that a transform ends in, of polynomials with 64 coefficients, modulo x^64 + point.
 // Coefficient 8k + r is in byte k of lane r, so that a shift by whole bytes multiplies by x^8.
 
+must only panic explicitly
+
 import ./rows { Row, RowBytes, sum }
 import ./tower { Wide, WideRow }
 

@@ -1,5 +1,7 @@
 // Arithmetic modulo any polynomial but zero, with a reduction method that suits it.
 
+must only panic explicitly
+
 import ./algebra { remainder_of, times }
 import ./barrett
 import ./compact { Compact }

@@ -14,22 +14,23 @@ data Pass { half: Size, tap: Size }
 // The longest polynomial has this many words.
 pub const max_size = 1 << 16
 
-// The passes for `bits` bits of a word's index, of which the lowest is worth `unit`.
-fn passes_for(bits: Size, unit: Size) -> List<Pass> {
+// The passes for `bits` bits of a word's index, from bit `lowest` up.
+fn passes_for(bits: Size, lowest: Size) -> List<Pass> {
+  require lowest + bits <= 16
   decreases bits
 
   if bits <= 1 { return [] }
   inner = bits / 2
   var passes = List<Pass>()
-  for bit in reverse inner..bits {
-    passes.push(Pass { half: unit << bit, tap: unit << (bit - inner) })
+  for bit in reverse lowest + inner..lowest + bits {
+    passes.push(Pass { half: 1 << bit, tap: 1 << (bit - inner) })
   }
 
-  passes + passes_for(inner, unit << inner) + passes_for(inner, unit)
+  passes + passes_for(inner, lowest + inner) + passes_for(inner, lowest)
 }
 
 // The other passes stay within 256 words, and are written out with their sizes known.
-const long_passes: List<Pass> = passes_for(16, 1).filter(pass => pass.half >= 256)
+const long_passes: List<Pass> = passes_for(16, 0).filter(pass => pass.half >= 256)
 
 pub simd fn enter(edit words: [u64]) {
   require words.size % 16 == 0, words.size <= max_size

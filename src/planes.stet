@@ -13,7 +13,7 @@ import ./tower
 type PairMap = [[ByteMap; 2]; 2]
 
 const to_values: PairMap = pair_map(plane_values())
-const to_planes: PairMap = pair_map(inverse(plane_values()))
+const to_planes: PairMap = pair_map(inverse(plane_values()) else panic("the map is singular"))
 
 // The two values of each polynomial of the basis.
 fn plane_values() -> [u16; 16] {
@@ -35,11 +35,11 @@ fn plane_values() -> [u16; 16] {
 }
 
 // Inverts a linear map that's given by each bit's image, by Gauss and Jordan's method.
-fn inverse(take images: [u16; 16]) -> [u16; 16] {
+fn inverse(take images: [u16; 16]) -> [u16; 16]? {
   var sources = [u16(0); 16]
   for bit in 0..16 { sources[bit] = u16(1) << bit }
   for bit in 0..16 {
-    found = images[bit..].find_where(image => ((image >> bit) & 1) == 1) else panic("singular")
+    found = try images[bit..].find_where(image => ((image >> bit) & 1) == 1)
     images.swap(bit, bit + found)
     sources.swap(bit, bit + found)
     for other in 0..16 {

@@ -4,7 +4,9 @@
 pub const max_degree = 13
 
 // The smallest primitive polynomial of each degree from 2 on.
-const moduli = [0x7, 0xb, 0x13, 0x25, 0x43, 0x83, 0x11d, 0x211, 0x409, 0x805, 0x1053, 0x201b]
+const moduli: [u16; 12] = [
+  0x7, 0xb, 0x13, 0x25, 0x43, 0x83, 0x11d, 0x211, 0x409, 0x805, 0x1053, 0x201b,
+]
 
 data SmallField {
   // The powers of a generator, up to the one that comes back to 1.
@@ -15,14 +17,14 @@ data SmallField {
 
 const fields: List<SmallField> = List.filled_by(moduli.size, i => small_field(i + 2, moduli[i]))
 
-fn small_field(degree: Size, modulus: Int) -> SmallField {
+fn small_field(degree: Size, modulus: u16) -> SmallField {
   require 2 <= degree <= max_degree
 
   order = (1 << degree) - 1
-  var powers = List<u16>(), power = 1
+  var powers = List<u16>(), power: u16 = 1
   for _ in 0..=order {
-    powers.push(u16(power))
-    power = if 2 * power > order { (2 * power) ^ modulus } else { 2 * power }
+    powers.push(power)
+    power = (power <<% 1) ^ if power > order / 2 { modulus } else { 0 }
   }
 
   // A root's conjugates have its logarithm times a power of two.

@@ -75,6 +75,8 @@ fn first_piece(size: Size) -> Size {
 inline fn each_piece(size: Size, visit: fn(Size, Size)) {
   var start = 0
   while start < size {
+    invariant 0 <= start <= size
+
     end = start + first_piece(size - start)
     visit(start, end)
     start = end
@@ -82,7 +84,7 @@ inline fn each_piece(size: Size, visit: fn(Size, Size)) {
 }
 
 // The two halves of a piece are nodes 16 and 18.
-inline fn each_root(edit leaves: [Row], visit: fn(edit [Row], Int, Size)) {
+inline fn each_root(edit leaves: [Row], visit: fn(edit [Row], butterflies.Root, Size)) {
   each_piece(leaves.size, (start, end) => {
     middle = (start + end) / 2
     visit(edit leaves[start..middle], 16, start)

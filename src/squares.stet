@@ -1,6 +1,8 @@
 // Squares of packed words. The cross terms of a square cancel in pairs, so squaring only moves bit
 // i to bit 2i.
 
+must only panic explicitly
+
 part proofs/spreading
 
 import ./algebra { has_term, times, value_of }

@@ -22,24 +22,28 @@ pub fn times(a: u8, b: u8) -> u8 {
 }
 
 // The first byte that passes the test.
-inline fn solve(is_solution: fn(u8) -> Bool) -> u8 {
+inline fn solve(is_solution: fn(u8) -> Bool) -> u8? {
   for byte in 0..256 {
     if is_solution(u8(byte)) { return u8(byte) }
   }
 
-  panic("no byte solves the equation")
+  none
 }
 
-fn cantor_basis() -> List<Wide> {
+fn cantor_basis() -> List<Wide>? {
   var found: List<Wide> = [Wide { low: 1, high: 0 }]
   for i in 0..7 {
-    found.push(Wide { low: solve(v => step_down(v) == found[i].low), high: 0 })
+    found.push(Wide { low: try solve(v => step_down(v) == found[i].low), high: 0 })
   }
 
   found.push(Wide { low: 0, high: 1 })
   for i in 8..15 {
-    high = solve(v => step_down(v) == found[i].high and has_step_up(carried(found[i], v, found[7])))
-    found.push(Wide { low: solve(v => step_down(v) == carried(found[i], high, found[7])), high })
+    high =
+      try solve(v => step_down(v) == found[i].high and has_step_up(carried(found[i], v, found[7])))
+    found.push(Wide {
+      low: try solve(v => step_down(v) == carried(found[i], high, found[7])),
+      high,
+    })
   }
 
   found
@@ -72,7 +76,7 @@ inline fn Wide.plus(self, other: Wide) -> Wide {
   Wide { low: @low ^ other.low, high: @high ^ other.high }
 }
 
-const basis: List<Wide> = cantor_basis()
+const basis: List<Wide> = cantor_basis() else panic("no byte solves an equation")
 const low_points: [Wide; 256] = sums_of(basis[..8])
 const high_points: [Wide; 256] = sums_of(basis[8..])
 

@@ -1,6 +1,8 @@
 // Products through window tables. A table holds one factor's products with all 16 polynomials of
 // four bits, and the other factor is read through windows of four bits.
 
+must only panic explicitly
+
 part proofs/windowing
 
 import ./algebra { compare, low_part, plus, shift_down, shift_up, times, value_of, word_at }

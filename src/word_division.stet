@@ -4,6 +4,8 @@
 // stretches, one for each lane. A first pass finds each stretch's own remainder, and those give the
 // remainder that each stretch starts from in the second.
 
+must only panic explicitly
+
 part proofs/lanes
 
 import cpu/simd512

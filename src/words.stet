@@ -1,5 +1,7 @@
 // Loops over bit strings that are packed into words. Bit i is bit i % 64 of word i / 64.
 
+must only panic explicitly
+
 part proofs/shifts
 
 import ./algebra {
