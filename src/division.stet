@@ -78,6 +78,7 @@ fn divide_by_shifts(dividend: Poly, divisor: Poly) -> Division {
 simd fn subtract_shifts(edit left: [u64], divisor: [u64]) -> ShortWords {
   require divisor.size > 0 and divisor[divisor.size - 1] != 0
   claim is_division(value_of(old left), value_of(divisor), value_of(result), value_of(left))
+  claim terminates
 
   var quotient: ShortWords = [0; 4]
   proof algebra.same_words(quotient, [])
@@ -105,7 +106,7 @@ simd fn subtract_shifts(edit left: [u64], divisor: [u64]) -> ShortWords {
     quotient[shift / 64] ^= u64(1) << (shift % 64)
     proof algebra.flipped_bit(old_quotient, shift, quotient)
     if left.size == 1 {
-      left[0] ^= divisor[0] << shift
+      left[0] ^= divisor[0] <<% shift
       proof one_word_subtracted(old_left, divisor, shift, left)
     } else {
       words.add_shifted_up(edit left, divisor, shift)

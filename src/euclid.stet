@@ -53,6 +53,7 @@ pub fn Poly.extended_gcd(self, other: Poly) -> Bezout {
 // Two words take too few steps to be worth a round. Each array is a remainder and its cofactors.
 fn word_bezout(a: u64, b: u64) -> Bezout {
   claim result.is_of(a, b)
+  claim terminates
 
   var upper = [a, 1, 0], lower = [b, 0, 1]
   proof {
@@ -60,6 +61,9 @@ fn word_bezout(a: u64, b: u64) -> Bezout {
     algebra.times_one(b)
     algebra.times_zero(a)
     algebra.times_zero(b)
+    algebra.degree_of_word(a)
+    algebra.degree_of_word(b)
+    algebra.degree_of_word(1)
   }
 
   while lower[0] != 0 {
@@ -71,7 +75,7 @@ fn word_bezout(a: u64, b: u64) -> Bezout {
       decreases upper[0].bit_width()
 
       shift = upper[0].bit_width() - lower[0].bit_width()
-      added = [lower[0] << shift, lower[1] << shift, lower[2] << shift]
+      added = [lower[0] <<% shift, lower[1] <<% shift, lower[2] <<% shift]
       proof word_step(upper, lower, shift, added, a, b)
       for i in 0..3 { upper[i] ^= added[i] }
     }

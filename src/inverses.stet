@@ -31,6 +31,7 @@ pub fn inverse(element: Poly, modulus: Poly) -> Poly {
 // one's cofactor is shifted up by one less than the other one's degree.
 simd fn word_inverse(element: u64, modulus: u64, degree: Int) -> u64 {
   require 1 <= degree <= 64, element != 0
+  claim terminates
 
   if element == 1 { return 1 }
 
@@ -39,6 +40,9 @@ simd fn word_inverse(element: u64, modulus: u64, degree: Int) -> u64 {
   var rest = (modulus <<% (64 - degree)) ^ (kept <<% 1), rest_degree = degree - 1
   var cofactor = u64(1) << (degree - 1), kept_cofactor = u64(1) << (degree - 1) >> 1
   loop {
+    invariant kept.leading_zeros() == 0, 0 <= rest_degree < 64, 0 <= kept_degree < 64
+    decreases rest_degree - rest.leading_zeros() + kept_degree
+
     zeros = rest.leading_zeros()
     fresh_degree = rest_degree - zeros
     if fresh_degree <= 0 { return cofactor >> (kept_degree - 1) }
@@ -46,6 +50,7 @@ simd fn word_inverse(element: u64, modulus: u64, degree: Int) -> u64 {
     fresh = rest <<% zeros
     shifted = kept_cofactor >> zeros
     rest = fresh ^ kept
+    prove fresh.leading_zeros() == 0 and rest.leading_zeros() > 0 by bits
     is_smaller = fresh_degree < kept_degree
     kept = if is_smaller { fresh } else { kept }
     kept_cofactor = if is_smaller { cofactor } else { shifted }

@@ -21,6 +21,8 @@ fn term_text(exponent: Size) -> Text {
 // Reads hexadecimal digits in either case, highest first, after an optional `0x`. Returns none if
 // there are no digits, or there's anything else.
 pub fn Poly.from_hex(text: Str) -> Poly? {
+  claim never panics
+
   digits = text.trim_prefix("0x").bytes
   if digits.is_empty() { return none }
 
@@ -43,10 +45,13 @@ pub fn Poly.hex(self) -> Text {
 
 // Reads a bit string in which the first byte's top bit is the highest coefficient.
 pub fn Poly.from_bytes(bytes: [u8]) -> Poly {
+  claim never panics
+
   Poly.built(bytes.size.ceil_div(8), (edit packed) => {
     whole = bytes.size / 8
     for at in 0..whole { packed[at] = bytes.load_be64(bytes.size - 8 * at - 8) }
-    for byte in bytes[..bytes.size % 8] { packed[whole] = (packed[whole] << 8) | byte }
+    rest = bytes[..bytes.size % 8]
+    for at, byte in rest { packed[whole] |= u64(byte) << (8 * (rest.size - 1 - at)) }
   })
 }
 

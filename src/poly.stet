@@ -146,6 +146,8 @@ internal fn Poly.into_words(take self) -> List<u64> {
 
 // The exponents of the terms, highest first.
 pub fn Poly.exponents(self) -> List<Size> {
+  claim terminates
+  claim never panics
   claim terms_of(result, result.size) == @value(), is_falling(result)
   claim (result.first() else -1) == @degree() by { first_is_degree(result, result.size) }
 
@@ -164,7 +166,7 @@ pub fn Poly.exponents(self) -> List<Size> {
       invariant plus(terms_of(found, found.size), rest_of(packed, at, left)) == value_of(packed)
       invariant is_falling(found),
         every exponent in found { exponent >= 64 * at + left.bit_width() }
-      decreases left
+      decreases left.bit_width()
 
       bit = left.bit_width() - 1
       spec earlier = found
@@ -223,6 +225,7 @@ pub fn Poly.bit(self, exponent: Size) -> Bool {
 // The sum, which is also the difference.
 pub fn Poly.plus(take self, other: Poly) -> Poly {
   claim result.value() == plus(@value(), other.value())
+  claim never panics
 
   if @store is :short(left) and other.store is :short(right) {
     (a, b) = (left.padded, right.padded)
@@ -324,6 +327,7 @@ pub spec fn is_proved_product(a: Poly, b: Poly) -> Bool {
 // The carryless product.
 pub fn Poly.times(self, other: Poly) -> Poly {
   claim if is_proved_product(self, other) { result.value() == times(@value(), other.value()) }
+  claim terminates
 
   if @only_word() is some(a) and other.only_word() is some(b) {
     (low, high) = product.multiply_words(a, b)
@@ -337,6 +341,8 @@ pub fn Poly.times(self, other: Poly) -> Poly {
 // The same as `times` by itself, but in linear time.
 pub fn Poly.squared(self) -> Poly {
   claim result.value() == times(@value(), @value())
+  claim terminates
+  claim never panics
 
   Poly.built(2 * @words().size, (edit packed) => squares.square(@words(), edit packed))
 }

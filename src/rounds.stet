@@ -116,6 +116,7 @@ inline fn find_steps(upper: u64, lower: u64, reach: Reach) -> Steps {
   require lower.leading_zeros() <= reach
   spec tops = Two { upper, lower }
   spec is_top = upper.leading_zeros() == 0
+  claim terminates
   claim 0 <= result.drop <= reach
   claim if is_top { result.are_for(tops, 63, reach) }
 
@@ -127,9 +128,11 @@ inline fn find_steps(upper: u64, lower: u64, reach: Reach) -> Steps {
   proof lined_up_at_first(upper, lower, kept_depth)
   while fresh_depth <= reach {
     invariant 0 <= rest_depth <= kept_depth <= reach, rest_depth <= fresh_depth <= rest_depth + 64
+    invariant kept.leading_zeros() == 0
+    invariant fresh.leading_zeros() == 0 or fresh_depth == 0 or fresh_depth > reach
+    decreases (2 * reach - fresh_depth - kept_depth, fresh.leading_zeros())
     invariant if is_top {
       are_lined_up(tops, last_rest, fresh_multipliers, rest_depth, kept, unshifted, kept_depth)
-        and kept.leading_zeros() == 0
         and fresh_depth == rest_depth + last_rest.leading_zeros()
     }
 
@@ -159,6 +162,7 @@ inline fn find_steps(upper: u64, lower: u64, reach: Reach) -> Steps {
 
     is_smaller = fresh_depth > kept_depth
     rest = fresh ^ kept
+    prove (rest.leading_zeros() == 0) == (fresh.leading_zeros() > 0) by bits
     kept = if is_smaller { fresh } else { kept }
     unshifted = if is_smaller { fresh_multipliers } else { kept_multipliers }
     fresh_multipliers ^= kept_multipliers
@@ -170,6 +174,7 @@ inline fn find_steps(upper: u64, lower: u64, reach: Reach) -> Steps {
     fresh_depth = rest_depth + zeros
     fresh = rest <<% (zeros % 64)
     kept_multipliers = unshifted >> (zeros % 64)
+    prove zeros == 64 or fresh.leading_zeros() == 0 by bits
     spec last_rest = rest
   }
 

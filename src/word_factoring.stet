@@ -56,6 +56,7 @@ inline fn is_tiny_factor(piece: Odd) -> Bool {
 // The greatest common divisor of any two words.
 pub simd fn word_gcd(a: u64, b: u64) -> u64 {
   claim result == gcd_of(a, b)
+  claim terminates
 
   proof algebra.gcd_commutes(a, b)
   proof algebra.gcd_commutes(b, a)
@@ -113,11 +114,17 @@ inline fn gcd(take a: Odd, take b: Odd) -> Odd {
 
 // Finds the quotient from the bottom up.
 pub simd fn exact_quotient(whole: Odd, divisor: Odd) -> Odd {
+  claim terminates
+
   var left = whole ^ divisor, quotient: u64 = 0
   while left != 0 {
+    decreases 64 - left.trailing_zeros()
+
     lowest = left & (0 -% left)
     quotient |= lowest
-    left ^= lowest ^ ((divisor <<% 1) <<% left.trailing_zeros())
+    next = left ^ lowest ^ ((divisor <<% 1) <<% left.trailing_zeros())
+    prove next.trailing_zeros() > left.trailing_zeros() by bits
+    left = next
   }
 
   quotient
