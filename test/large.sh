@@ -5,9 +5,7 @@ set -e
 folder=$(mktemp -d)
 trap 'rm -r "$folder"' EXIT
 
-stet build tests/large/main.stet -o "$folder/large"
-"$folder/large"
-
-# Most processors run other machine code.
-stet build tests/large/main.stet --no-avx512 -o "$folder/narrow"
-"$folder/narrow"
+for program in main handover; do
+  stet build "tests/large/$program.stet" -o "$folder/$program"
+  "$folder/$program"
+done

@@ -3,7 +3,7 @@
 
 import random
 
-import carryless { Factor, Poly }
+import carryless { Poly }
 
 import ./by_hand
 import ./helpers { ensure, mirror, random_irreducible, random_of_degree, random_poly }
@@ -15,7 +15,6 @@ pub fn check_all(edit rng: random.Rng) {
   check_trinomials()
   check_sparse_polynomials(edit rng)
   check_products_of_equal_degree(edit rng)
-  check_past_berlekamps_limit()
 }
 
 fn ensure_factored(poly: Poly) {
@@ -112,36 +111,4 @@ fn check_products_of_equal_degree(edit rng: random.Rng) {
       ensure_factored(poly)
     }
   }
-}
-
-// Berlekamp's method takes at most 65,536 bits. All of these trinomials are published ones.
-fn check_past_berlekamps_limit() {
-  // The search by degrees would hand over near degree 560, but has to go on until 607 comes out.
-  ensure_splits_into([(607, 105), (607, 273), (19_937, 881), (44_497, 8575)])
-
-  // Here it's still too long after that, and Berlekamp's method gets factors of equal degree.
-  ensure_splits_into([
-    (607, 105),
-    (1279, 216),
-    (1279, 418),
-    (4423, 271),
-    (19_937, 881),
-    (19_937, 7083),
-    (19_937, 9842),
-  ])
-
-  // These two are never handed over.
-  ensure_splits_into([(23_209, 1530), (44_497, 8575)])
-  degrees = Poly.from_exponents([131_071, 0]).factors().map(factor => factor.poly.degree())
-  ensure(degrees == [1] + [17].repeat(7710), "the factors of x^131071 + 1")
-}
-
-fn ensure_splits_into(trinomials: [(Size, Size)]) {
-  factors = trinomials.map(((degree, tap)) => {
-    Factor { poly: Poly.from_exponents([degree, tap, 0]), multiplicity: 1 }
-  })
-
-  whole = Poly.from_factors(factors)
-  ensure(whole.degree() > 65_536, "{trinomials} is past the limit")
-  ensure(whole.factors() == factors, "the factors {trinomials}")
 }
