@@ -91,7 +91,6 @@ fn reciprocal(divisor: Poly, bits: Size) -> Poly {
   decreases bits
   claim if bits <= max_proved_bits { is_reciprocal(result.value(), divisor.value(), bits) }
 
-  proof first_reciprocal(divisor.value())
   if bits == 0 { return Poly.one() }
 
   excess = divisor.degree() - bits
@@ -111,8 +110,6 @@ fn reciprocal(divisor: Poly, bits: Size) -> Poly {
     degree_of_reciprocal(rough.value(), top.value(), half)
     algebra.degree_of_times(rough.value(), rough.value())
     newtons_step(rough.value(), top.value(), bits)
-    prove found.value()
-      == shift_down(times(times(rough.value(), rough.value()), top.value()), 2 * half)
     from_top_bits(found.value(), divisor.value(), bits)
   }
 
@@ -127,7 +124,6 @@ pub fn Divisor.divide(self, take dividend: Poly) -> (Poly, Poly) {
   }
 
   proof @has_its_parts()
-  proof algebra.times_zero(@value())
   spec whole = dividend.value()
   var quotient = Poly.zero()
   while dividend.degree() >= @degree {

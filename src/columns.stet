@@ -98,20 +98,6 @@ pub inline fn lost_words(row: Row, top: u64) -> Row {
   lost_bits[Int(top >> 57)].apply(row)
 }
 
-proof fn bytes_are_lost(a: u64, top: u64, found: u64) {
-  require lost_bits[Int(top >> 57)].maps(a, found)
-  claim found == lost(a, top)
-
-  prove every i in 0..8 {
-    ((found >> (8 * i)) & 255) == ((lost(a, top) >> (8 * i)) & 255)
-  } by {
-    bytewise.bytes_of_lost(a, top, i)
-    bytewise.two_windows(a >> (8 * i), 0, top)
-    lost_entries(top, (a >> (8 * i)) & 15)
-    lost_entries(top, ((a >> (8 * i)) >> 4) & 15)
-  }
-}
-
 // A proof can't follow the loops that fill the table, so the build checks it.
 const lost_bits_are_checked: Bool = check_lost_bits()
 
@@ -131,20 +117,6 @@ fn short_product(a: u64, window: u64) -> u64 {
   }
 
   total
-}
-
-proof fn lost_entries(top: u64, window: u64) {
-  require window < 16
-  claim lost_bits[Int(top >> 57)].even[window] == multiple(window, 0, top)
-  claim lost_bits[Int(top >> 57)].odd[window] == multiple(window <<% 4, 0, top)
-
-  prove lost_bits_are_checked
-  prove check_lost_bits()
-  prove lost_bits[Int(top >> 57)].even[window] == short_product(top >> 57, window) >> 7
-  prove lost_bits[Int(top >> 57)].odd[window] == short_product(top >> 57, window) >> 3
-
-  bytewise.multiple_written_out(window, 0, top)
-  bytewise.multiple_written_out(window <<% 4, 0, top)
 }
 
 fn lost_bit_maps() -> [ByteMap; 128] {
@@ -231,7 +203,6 @@ inline fn columns_of<width>(
     for i in 0..width {
       invariant stacked(columns, 2 * width)
         == plus(base, shift_up(word_product(a_words, i, b, j), 64 * j))
-      invariant is_zero(columns[2 * width - 1])
 
       spec before = columns
       column = look_up(tables, a[i / 8], i % 8)
@@ -263,7 +234,6 @@ inline fn shares_of<width>(columns: [Row; 2 * width]) -> [Row; 2 * width] {
   var shares = [rows.zero(); 2 * width], below = rows.zero()
   for k in 0..2 * width {
     invariant every lane in 0..8 { below[lane] == turned_word(columns, k - 1, lane) }
-    invariant every done in 0..k { lanes_total(shares[done]) == stacked_word(columns, done) }
 
     var turned = rows.zero()
     if k < 2 * width - 1 {
@@ -271,7 +241,6 @@ inline fn shares_of<width>(columns: [Row; 2 * width]) -> [Row; 2 * width] {
       turned = rows.filled_by(lane => column[lane].rotate_left(8 * lane))
     }
 
-    prove every lane in 0..8 { turned[lane] == turned_word(columns, k, lane) }
     shares[k] = rows.filled_by(lane => below[lane] ^ ((turned[lane] ^ below[lane]) & kept[lane]))
     proof total_of_share(shares[k], columns, k)
     below = turned
@@ -283,13 +252,6 @@ inline fn shares_of<width>(columns: [Row; 2 * width]) -> [Row; 2 * width] {
 spec fn WordTables.entry(self, byte: u64) -> u64 {
   (even, odd) = (Int(byte & 15), Int((byte >> 4) & 15))
   @even[even / 8][even % 8] ^ @odd[odd / 8][odd % 8]
-}
-
-proof fn entries_are_multiples(tables: WordTables, byte: u64, word: u64, below: u64) {
-  require tables.is_for(word, below)
-  claim tables.entry(byte) == multiple(byte, word, below)
-
-  bytewise.two_windows(byte, word, below)
 }
 
 // Lane i gets the multiple by byte i of one of the row's words.
@@ -331,7 +293,7 @@ inline fn totals<width>(row_at: fn(Int) -> Row) -> Value {
 // The rows from number `count` on are zero, so they're skipped.
 inline fn row_totals(level: [Row; 8], count: Int) -> Row {
   proved require every k in max(count, 0)..8 { is_zero(level[k]) }
-  claim every k in 0..8 { result[k] == lanes_total(level[k]) } by { cases k }
+  claim every k in 0..8 { result[k] == lanes_total(level[k]) }
 
   low = half_totals(level[0], level[1], level[2], level[3], count)
   high = half_totals(level[4], level[5], level[6], level[7], count - 4)
@@ -406,7 +368,6 @@ pub inline fn multiply_half_words(a: u64, b: u64) -> u64 {
   table = multiples([b], 0)
   found = rows.pick(table[0], table[1], rows.filled_by(lane => a >> (4 * lane)))
   var total: u64 = 0
-  proof algebra.times_zero(b)
   for lane in 0..8 {
     invariant if b < 1 << 32 { total == times(low_part(a, 4 * lane), b) }
 

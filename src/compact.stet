@@ -68,7 +68,6 @@ pub fn Compact.of(modulus: Poly, reduction: Reduction) -> Compact? {
     :barrett => :barrett(constants_of(modulus, width))
   }
 
-  proof unfold method.is_for(modulus.value(), width)
   var mask = [rows.zero(); 2]
   padding = BitIndex.of(64 * width - degree) else panic("the width was rounded up")
   for at in 0..width {
@@ -300,7 +299,6 @@ inline fn reduce<width>(ring: Compact, halves: Halves, whole: ProofOnly<Exactly>
 
   excess = excess_of<width>(ring, halves.low, halves.high)
   proof excess_is_top(halves.low, halves.high, whole.value, width, ring.padding.count, excess)
-  proof unfold ring.method.is_for(ring.value(), width)
   change = match ring.method {
     :fold(taps) => folded<width>(ring, taps, excess, whole)
     :barrett(constants) => by_barrett<width>(ring, constants, excess, whole)
@@ -380,9 +378,7 @@ inline fn times_tail(
 ) -> Row {
   proved require previous[7] == word_at(packed, at - 1),
     every lane in 0..8 { row[lane] == word_at(packed, at + lane) }
-  claim every lane in 0..8 { result[lane] == tail_word(packed, at + lane, taps) } by {
-    unfold tail_word(packed, at + lane, taps)
-  }
+  claim every lane in 0..8 { result[lane] == tail_word(packed, at + lane, taps) }
 
   below = rows.lanes_up(row, previous, 1)
   var total = row
@@ -406,7 +402,6 @@ inline fn by_barrett<width>(
   reciprocal = constants.reciprocal.of_word[..width]
   tail = constants.tail.of_word[..width]
   proof {
-    algebra.degree_of_shift_down(whole.value, ring.degree())
     barretts_quotient(whole.value, ring.value(), value_of(constants.reciprocal.factor), 64 * width)
   }
 
@@ -441,11 +436,7 @@ pub inline fn Compact.multiply_words(self, a: u64, b: u64) -> u64 {
   proved require @degree() <= 64, @takes(a, b)
   claim result == @product_of(a, b)
 
-  proof {
-    algebra.division_is_right(times(a, b), @value())
-    algebra.value_of_one_word([a])
-    algebra.value_of_one_word([b])
-  }
+  proof algebra.division_is_right(times(a, b), @value())
 
   match @method {
     :fold(taps) if @padding.count >= 32 => fold_half_words(self, taps, a, b)
@@ -487,7 +478,6 @@ simd fn fold_words(ring: Compact, taps: Taps, a: u64, b: u64) -> u64 {
 
   change = word_times_tail(taps, quotient)
   proof {
-    unfold ring.method.is_for(ring.value(), 1)
     algebra.shifts_of_word(a, ring.padding.count)
     algebra.shifted_times(a, ring.padding.count, b)
     algebra.degree_of_times(a, b)
@@ -499,10 +489,7 @@ simd fn fold_words(ring: Compact, taps: Taps, a: u64, b: u64) -> u64 {
 
 inline fn word_times_tail(taps: Taps, word: u64) -> u64 {
   claim result == low_part(times(word, tail_of(taps)), 64) by {
-    unfold tail_word([word], 0, taps)
     tail_words([word], taps, 1, [result])
-    algebra.value_of_one_word([word])
-    algebra.value_of_one_word([result])
   }
 
   word ^ (word <<% taps[0].count) ^ (word <<% taps[1].count) ^ (word <<% taps[2].count)

@@ -81,7 +81,6 @@ simd fn subtract_shifts(edit left: [u64], divisor: [u64]) -> ShortWords {
   claim terminates
 
   var quotient: ShortWords = [0; 4]
-  proof algebra.same_words(quotient, [])
   divisor_degree = words.degree(divisor)
   var degree = words.degree(left)
   proof algebra.times_zero(value_of(divisor))
@@ -99,7 +98,6 @@ simd fn subtract_shifts(edit left: [u64], divisor: [u64]) -> ShortWords {
       algebra.degree_of_shift_up(value_of(divisor), shift)
       algebra.degree_of_low_part(taken, 64 * left.size)
       algebra.degree_of_plus(value_of(left), taken)
-      algebra.times_one(value_of(divisor))
       algebra.next_quotient(value_of(quotient), value_of(left), 1, shift, value_of(divisor))
     }
 
@@ -112,7 +110,6 @@ simd fn subtract_shifts(edit left: [u64], divisor: [u64]) -> ShortWords {
       words.add_shifted_up(edit left, divisor, shift)
     }
 
-    prove value_of(left) == plus(value_of(old_left), taken)
     proof {
       algebra.words_in_middle(left, 0, left[..degree / 64 + 1])
       algebra.degree_of_low_part(value_of(left), 64 * (degree / 64 + 1))
@@ -122,20 +119,4 @@ simd fn subtract_shifts(edit left: [u64], divisor: [u64]) -> ShortWords {
   }
 
   quotient
-}
-
-proof fn one_word_subtracted(before: [u64], divisor: [u64], shift: Size, after: [u64]) {
-  require before.size == 1,
-    after.size == 1,
-    divisor.size > 0,
-    0 <= degree_of(value_of(divisor)) < 64 - shift
-  require after[0] == before[0] ^ (divisor[0] <<% shift)
-  claim value_of(after) == plus(value_of(before), shift_up(value_of(divisor), shift))
-
-  algebra.value_of_one_word(before)
-  algebra.value_of_one_word(after)
-  algebra.lowest_word(divisor)
-  algebra.degree_of_low_part(value_of(divisor), 64)
-  algebra.shifts_of_word(divisor[0], shift)
-  algebra.xor_is_plus(before[0], divisor[0] <<% shift)
 }

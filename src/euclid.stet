@@ -23,9 +23,7 @@ pub fn Poly.gcd(self, other: Poly) -> Poly {
   }
 
   var no_cofactors = List<Pair>()
-  gcd = euclid(self, other, edit no_cofactors)
-  proof algebra.gcd_commutes(gcd.value(), 0)
-  gcd
+  euclid(self, other, edit no_cofactors)
 }
 
 // The greatest common divisor, and how to make it from the two polynomials.
@@ -63,15 +61,14 @@ fn word_bezout(a: u64, b: u64) -> Bezout {
     algebra.times_zero(b)
     algebra.degree_of_word(a)
     algebra.degree_of_word(b)
-    algebra.degree_of_word(1)
   }
 
   while lower[0] != 0 {
+    // The gcd never changes, and each remainder's cofactors make it.
     invariant are_remainders(upper, lower, a, b)
     decreases lower[0].bit_width()
 
     while upper[0].bit_width() >= lower[0].bit_width() {
-      invariant are_remainders(upper, lower, a, b)
       decreases upper[0].bit_width()
 
       shift = upper[0].bit_width() - lower[0].bit_width()
@@ -84,7 +81,6 @@ fn word_bezout(a: u64, b: u64) -> Bezout {
     swap(edit upper, edit lower)
   }
 
-  proof algebra.gcd_commutes(upper[0], 0)
   Bezout {
     gcd: Poly.from_word(upper[0]),
     first: Poly.from_word(upper[1]),
@@ -284,6 +280,7 @@ fn advance_by_rounds(edit remainders: Pair, edit cofactors: [Pair], goal: Size, 
   }
 
   while remainders.lower.degree() >= goal {
+    // Either kind of step keeps the gcd, and how the cofactors relate to the remainders.
     invariant if start.is_proved() and wanted is :remainders {
       progress_of(remainders, cofactors).follows(start)
     }
@@ -310,10 +307,7 @@ fn run_rounds(edit remainders: Pair, edit cofactors: [Pair], goal: Size, wanted:
   var strips = List<Strip>(), cofactor_strips = List<Strip>()
   push_strips(edit strips, remainders, degree / 512 + 1)
   if cofactors.size > 0 { push_strips(edit cofactor_strips, cofactors[0], column_size) }
-  spec first_column = cofactor_strips
   if cofactors.size > 1 { push_strips(edit cofactor_strips, cofactors[1], column_size) }
-  prove cofactor_strips[..first_column.size] == first_column
-  prove rounds.progress_of(strips, cofactor_strips, cofactors.size) == start
 
   degrees = rounds.Degrees { upper: degree, goal }
   is_done = rounds.advance(
@@ -335,12 +329,7 @@ fn degree_in(columns: [Pair]) -> Int {
   claim -1 <= result < 1 << 54, every column in columns { column.degree() <= result }
 
   var highest = -1
-  for i, column in columns {
-    invariant -1 <= highest < 1 << 54, every done in 0..i { columns[done].degree() <= highest }
-
-    highest = max(highest, column.degree())
-  }
-
+  for column in columns { highest = max(highest, column.degree()) }
   highest
 }
 
@@ -358,9 +347,6 @@ simd fn push_strips(edit strips: List<Strip>, pair: Pair, count: Size) {
 
   strips.reserve_exact(count)
   for i in 0..count {
-    invariant strips.size == start + i, every at in 0..start { strips[at] == (old strips)[at] }
-    invariant every done in 0..i { is_strip_of(strips[start + done], pair, done) }
-
     strips.push(Strip {
       upper: rows.load_padded(pair.upper.words(), 8 * i),
       lower: rows.load_padded(pair.lower.words(), 8 * i),

@@ -58,7 +58,6 @@ fn Factor.expanded(self) -> Poly {
   spec whole = power_of(p, @multiplicity)
   claim if 0 <= degree_of(whole) < 1920 { result.value() == whole }
 
-  proof unfold power_of(p, 0)
   if @multiplicity == 0 { return Poly.one() }
 
   var total = copy @poly

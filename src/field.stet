@@ -73,14 +73,9 @@ pub fn Field.power(self, base: Poly, exponent: u64) -> Poly {
 
   element = @reduce(base)
   var total = Poly.one()
-  proof {
-    algebra.degree_of_word(1)
-    algebra.short_dividend(1, m)
-    unfold power_of(base.value(), 0)
-  }
+  proof algebra.short_dividend(1, m)
 
   for place in reverse 0..exponent.bit_width() {
-    invariant total.degree() < @degree()
     invariant if @degree() <= 960 {
       total.value() == remainder_of(power_of(base.value(), Int(exponent) >> place), m)
     }

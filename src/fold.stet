@@ -104,8 +104,7 @@ inline fn Folder.find_quotient(self, edit quotient: [u64], edit before: [u64], b
 
   var scale = 1
   while @gaps.first() is some(smallest) and smallest * scale < bits {
-    invariant 1 <= scale <= 2 * bits + 1
-    invariant degree_of(value_of(quotient)) < bits
+    // The quotient so far, times 1 + t, is `top` times 1 + t^scale.
     invariant after_pass(value_of(quotient), @gaps, 1) == after_pass(top, @gaps, scale)
     decreases 2 * bits + 1 - scale
 
@@ -116,7 +115,6 @@ inline fn Folder.find_quotient(self, edit quotient: [u64], edit before: [u64], b
   }
 
   proof far_gaps(top, @gaps, scale, 0, @gaps.size)
-  proof unfold dropped(top, @gaps, scale, 0)
 }
 
 inline fn Folder.add_pass(self, edit quotient: [u64], before: [u64], scale: Size, bits: Size) {
@@ -124,10 +122,8 @@ inline fn Folder.add_pass(self, edit quotient: [u64], before: [u64], scale: Size
   spec start = value_of(before)
   claim value_of(quotient) == after_pass(start, @gaps, scale), degree_of(value_of(quotient)) < bits
 
-  proof unfold dropped(start, @gaps, scale, 0)
   for i, gap in @gaps {
     invariant value_of(quotient) == plus(start, dropped(start, @gaps, scale, i))
-    invariant degree_of(value_of(quotient)) < bits
 
     if gap * scale >= bits {
       proof far_gaps(start, @gaps, scale, i, @gaps.size)
@@ -135,7 +131,6 @@ inline fn Folder.add_pass(self, edit quotient: [u64], before: [u64], scale: Size
     }
 
     proof {
-      unfold dropped(start, @gaps, scale, i + 1)
       algebra.degree_of_words(before)
       algebra.degree_of_shift_down(start, gap * scale)
       algebra.degree_of_low_part(shift_down(start, gap * scale), 64 * quotient.size)
@@ -158,14 +153,12 @@ inline fn Folder.add_lower_terms(self, edit packed: [u64], quotient: [u64]) {
   claim low_part(value_of(packed), @degree)
     == plus(start, low_part(raised(q, @gaps, @degree, @gaps.size), @degree))
 
-  proof unfold raised(q, @gaps, @degree, 0)
   for i, gap in @gaps {
     invariant low_part(value_of(packed), @degree)
       == plus(start, low_part(raised(q, @gaps, @degree, i), @degree))
 
     proof {
       (term, done) = (shift_up(q, @degree - gap), raised(q, @gaps, @degree, i))
-      unfold raised(q, @gaps, @degree, i + 1)
       compare(
         low_part(plus(value_of(packed), low_part(term, 64 * packed.size)), @degree),
         plus(low_part(value_of(packed), @degree), low_part(term, @degree)),

@@ -55,7 +55,6 @@ fn largest_divisors(number: Size) -> List<Size> {
   for trial in 2..=number.isqrt() {
     if rest % trial == 0 { found.push(number / trial) }
     while rest % trial == 0 {
-      invariant rest >= 1
       decreases rest
 
       rest /= trial
@@ -84,7 +83,6 @@ fn has_short_factor(ring: Modulus, first_limit: Size) -> Bool {
 
   var limit = first_limit, covered = block
   while 8 * limit <= ring.poly.degree() {
-    invariant 1 <= limit <= 1 << 56
     decreases (1 << 56) - limit
 
     var suspects = Poly.one()

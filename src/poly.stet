@@ -62,7 +62,7 @@ pub fn Poly.x() -> Poly { Poly.from_word(2) }
 
 // `Poly.from_word(0b1011)` is x^3 + x + 1.
 pub fn Poly.from_word(word: u64) -> Poly {
-  claim result.value() == word by { algebra.value_of_one_word([word, 0, 0, 0]) }
+  claim result.value() == word
 
   Poly.from_short([word, 0, 0, 0])
 }
@@ -96,9 +96,7 @@ pub fn Poly.from_exponents(exponents: [Size]) -> Poly {
 
 // The coefficients, with the lowest word first and no zero words at the top.
 pub inline fn Poly.words(self) -> [u64] {
-  claim value_of(result) == @value() by {
-    if @store is :short(short) { algebra.same_words(result, short.padded) }
-  }
+  claim value_of(result) == @value()
 
   match @store {
     :short(short) => short.padded[..short.size]
@@ -115,9 +113,7 @@ inline fn used_size(padded: ShortWords) -> ShortSize {
 // The polynomial as a word, if it fits in one.
 internal inline fn Poly.only_word(self) -> u64? {
   claim (result is not none) == (degree_of(@value()) < 64) by { size_follows_degree(self) }
-  claim if result is some(word) { word == @value() } by {
-    if @store is :short(short) and short.size <= 1 { algebra.value_of_one_word(short.padded) }
-  }
+  claim if result is some(word) { word == @value() }
 
   if @store is :short(short) and short.size <= 1 { short.padded[0] } else { none }
 }
@@ -154,7 +150,6 @@ pub fn Poly.exponents(self) -> List<Size> {
   packed = @words()
   var found = List<Size>()
   proof algebra.all_words(packed, packed.size)
-  proof unfold terms_of(found, 0)
   for at, word in reverse packed {
     invariant plus(terms_of(found, found.size), low_part(value_of(packed), 64 * at))
       == value_of(packed)
@@ -164,8 +159,6 @@ pub fn Poly.exponents(self) -> List<Size> {
     var left = word
     while left != 0 {
       invariant plus(terms_of(found, found.size), rest_of(packed, at, left)) == value_of(packed)
-      invariant is_falling(found),
-        every exponent in found { exponent >= 64 * at + left.bit_width() }
       decreases left.bit_width()
 
       bit = left.bit_width() - 1
@@ -205,11 +198,7 @@ pub fn Poly.is_zero(self) -> Bool {
 }
 
 pub fn Poly.is_one(self) -> Bool {
-  claim result == (@value() == 1) by {
-    size_follows_degree(self)
-    algebra.degree_of_word(1)
-    algebra.degree_of_low_part(@value(), 64)
-  }
+  claim result == (@value() == 1) by { size_follows_degree(self) }
 
   @words().size == 1 and @low_word() == 1
 }
@@ -279,7 +268,6 @@ pub fn Poly.shifted_down(self, shift: Size) -> Poly {
   if shift > @degree() { return Poly.zero() }
   Poly.built((@degree() - shift) / 64 + 1, (edit packed) => {
     proof algebra.same_words(packed, [])
-    proof algebra.degree_of_low_part(shift_down(@value(), shift), 64 * packed.size)
     words.add_shifted_down(edit packed, @words(), shift)
   })
 }
@@ -331,7 +319,6 @@ pub fn Poly.times(self, other: Poly) -> Poly {
 
   if @only_word() is some(a) and other.only_word() is some(b) {
     (low, high) = product.multiply_words(a, b)
-    proof algebra.value_of_two_words([low, high, 0, 0])
     return Poly.from_short([low, high, 0, 0])
   }
 

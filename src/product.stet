@@ -14,8 +14,6 @@ pub fn multiply(a: [u64], b: [u64]) -> List<u64> {
     value_of(result) == times(value_of(a), value_of(b))
   } by {
     algebra.times_commutes(value_of(a), value_of(b))
-    algebra.times_zero(value_of(a))
-    algebra.times_zero(value_of(b))
   }
 
   (long, short) = if a.size < b.size { (b, a) } else { (a, b) }

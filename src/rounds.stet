@@ -145,7 +145,6 @@ inline fn find_steps(upper: u64, lower: u64, reach: Reach) -> Steps {
       lined_up_after_shift(
         tops, last_rest, fresh_multipliers, rest_depth, kept, unshifted, kept_depth,
       )
-      prove fresh.leading_zeros() == 0
       if fresh_depth > kept_depth {
         lined_up_either_way(
           tops, fresh, fresh_multipliers, fresh_depth, kept, kept_multipliers, kept_depth,
@@ -162,7 +161,6 @@ inline fn find_steps(upper: u64, lower: u64, reach: Reach) -> Steps {
 
     is_smaller = fresh_depth > kept_depth
     rest = fresh ^ kept
-    prove (rest.leading_zeros() == 0) == (fresh.leading_zeros() > 0) by bits
     kept = if is_smaller { fresh } else { kept }
     unshifted = if is_smaller { fresh_multipliers } else { kept_multipliers }
     fresh_multipliers ^= kept_multipliers
@@ -210,8 +208,6 @@ inline fn tables_of(steps: Steps) -> Tables {
     [table_of(u32.wrap(steps.lower)), table_of(u32(steps.lower >> 32))],
   ]
 
-  prove u32.wrap(steps.upper) == steps.upper & 0xffff_ffff
-    and u32.wrap(steps.lower) == steps.lower & 0xffff_ffff
   Tables { items, mix: proof_only(steps.mix()) }
 }
 
@@ -221,7 +217,6 @@ inline fn table_of(multiplier: u32) -> Narrow {
 
   copies = narrow_by(_ => multiplier)
   var total = [u32(0); 16]
-  proof algebra.times_zero(multiplier)
   for bit in 0..4 {
     invariant every lane in 0..16 {
       not fits or total[lane] == times(low_part(lane, bit), multiplier)
@@ -238,10 +233,7 @@ inline fn table_of(multiplier: u32) -> Narrow {
     total = narrow_by(lane => total[lane] ^ ((copies[lane] <<% bit) & lanes_with[bit][lane]))
   }
 
-  prove every lane in 0..16 { low_part(lane, 4) == lane } by {
-    algebra.degree_of_word(u64(lane))
-    algebra.degree_of_low_part(lane, 4)
-  }
+  prove every lane in 0..16 { low_part(lane, 4) == lane }
 
   total
 }
@@ -260,7 +252,7 @@ inline fn narrow_by(lane_of: fn(Int) -> u32) -> Narrow {
 }
 
 inline fn narrow(row: Row) -> Narrow {
-  claim every lane in 0..16 { result[lane] == lane_at(row, lane) } by { cases lane }
+  claim every lane in 0..16 { result[lane] == lane_at(row, lane) }
 
   bytes = rows.to_bytes(row)
   narrow_by(lane => bytes.load_le32(4 * lane))
@@ -302,10 +294,8 @@ inline fn apply_to_columns(tables: Tables, edit cofactors: [Strip], count: Colum
       }
     }
 
-    spec earlier = cofactors
     start = if column == 0 { 0 } else { size }
     apply_between(tables, edit cofactors[start..start + size], 0, used)
-    prove column == 0 or cofactors[..size] == earlier[..size]
   }
 }
 
@@ -330,7 +320,6 @@ inline fn apply(tables: Tables, edit strips: [Strip]) {
 
   var upper_carries = [u32(0); 16], lower_carries = [u32(0); 16]
   proof nothing_is_done(uppers(strips), strips, mix.upper)
-  proof nothing_is_done(lowers(strips), strips, mix.lower)
   for i in 0..strips.size {
     invariant every later in i..strips.size { strips[later] == (old strips)[later] }
     invariant if tables.are_right() {
@@ -388,8 +377,6 @@ inline fn combine(
   upper = narrow(strip.upper)
   lower = narrow(strip.lower)
   var low = [u32(0); 16], high = [u32(0); 16]
-  proof algebra.times_zero(row.upper)
-  proof algebra.times_zero(row.lower)
   for window in reverse 0..8 {
     invariant every lane in 0..16 {
       not is_right

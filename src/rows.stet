@@ -43,11 +43,7 @@ pub inline fn load_padded(words: [u64], at: Size) -> Row {
 
   // Putting the words in their lanes through memory would stall the load that follows.
   var row = zero()
-  for i in reverse at..words.size {
-    invariant every lane in 0..8 { row[lane] == word_at(words, i + lane) }
-
-    row = lanes_up(row, copies_of(words[i]), 1)
-  }
+  for i in reverse at..words.size { row = lanes_up(row, copies_of(words[i]), 1) }
 
   row
 }
@@ -191,8 +187,6 @@ pub inline fn from_bytes(byte_at: fn(Int) -> u8) -> Row {
 inline fn packed(bytes: RowBytes) -> Row {
   claim every lane in 0..8 {
     every i in 0..8 { byte_of(result[lane], i) == bytes[8 * lane + i] }
-  } by {
-    cases lane
   }
 
   filled_by(lane => bytes.load_le64(8 * lane))
@@ -304,7 +298,6 @@ pub inline fn ByteMap.apply(self, row: Row) -> Row {
         and byte_of(odd[lane], i) == @odd[((row[lane] >> (8 * i)) >> 4) & 15]
     }
   } by {
-    prove (byte_of(row[lane], i) & 63) % 16 == (row[lane] >> (8 * i)) & 15 by bits
     prove (byte_of(row[lane] >> 4, i) & 63) % 16 == ((row[lane] >> (8 * i)) >> 4) & 15 by bits
   }
 

@@ -75,8 +75,6 @@ fn first_piece(size: Size) -> Size {
 inline fn each_piece(size: Size, visit: fn(Size, Size)) {
   var start = 0
   while start < size {
-    invariant 0 <= start <= size
-
     end = start + first_piece(size - start)
     visit(start, end)
     start = end

@@ -15,16 +15,12 @@ pub simd fn square(packed: [u64], edit out: [u64]) {
   }
 
   for at in 0..packed.size - 7 by 8 {
-    invariant every i in 0..2 * at { out[i] == spread_half(packed, i) }
-
     (low, high) = square_row(rows.load(packed, at))
     rows.store(edit out, 2 * at, low)
     rows.store(edit out, 2 * at + 8, high)
   }
 
   for at in packed.size / 8 * 8..packed.size {
-    invariant every i in 0..2 * at { out[i] == spread_half(packed, i) }
-
     out[2 * at] = spread(packed[at])
     out[2 * at + 1] = spread(packed[at] >> 32)
   }

@@ -25,7 +25,6 @@ pub inline fn table_of(row: Row, below: Row, shift: WindowShift) -> Table {
     }
   } by {
     bytewise.multiple_written_out(u64(window) <<% shift, row[lane], below[lane])
-    cases shift == 0
   }
 
   a = rows.bits_up(row, below, shift)
@@ -49,8 +48,6 @@ pub inline fn sums_of(a: Row, b: Row, c: Row, d: Row) -> Table {
           ^ picked(i, 4, c[lane])
           ^ picked(i, 8, d[lane])
     }
-  } by {
-    cases i
   }
 
   ab = sum(a, b)
@@ -92,9 +89,7 @@ inline fn times_row(
   picks = rows.windows_of(factor)
   var low = rows.zero(), high = rows.zero()
   proof no_more_words(factor, count, row, below[0])
-  proof algebra.same_words(low, [])
   for at in reverse 0..count {
-    invariant both(low, high) == upper_product(factor, at, row, below[0])
     invariant every lane in count - at..8 { high[lane] == 0 }
 
     (first, second) = times_word(even, odd, picks, at, proof_only(factor[at]), row, below)
@@ -134,10 +129,6 @@ inline fn times_word(
     column =
       lane_of(byte => sum(even[picks.even[8 * at + byte]], odd[picks.odd[8 * at + byte]]), lane)
     prove every i in 0..8 { column[i] == multiple(a >> (8 * i), row[lane], below[lane]) } by {
-      prove column[i] == even[picks.even[8 * at + i]][lane] ^ odd[picks.odd[8 * at + i]][lane] by {
-        cases i
-      }
-
       entries_are_multiples(even, odd, row, below, lane, a >> (8 * i))
     }
 
@@ -154,9 +145,6 @@ pub inline fn sum_of_bytes(row_at: fn(Int) -> Row) -> (Row, Row) {
   claim every lane in 0..8 {
     result.0[lane] == staggered_low(lane_of(row_at, lane), 8)
       and result.1[lane] == staggered_high(lane_of(row_at, lane), 8)
-  } by {
-    unfold staggered_low(lane_of(row_at, lane), 8) 9
-    unfold staggered_high(lane_of(row_at, lane), 8) 9
   }
 
   var low = row_at(7), high = rows.zero()
@@ -177,7 +165,6 @@ pub simd fn multiply(long: [u64], short: [u64]) -> List<u64> {
   proof {
     algebra.same_words(out, [])
     partials.zero_loses_nothing(short)
-    partials.empty_parts(value_of(short), 0, 0, 0)
   }
 
   for start in 0..long.size by 8 {
@@ -197,7 +184,6 @@ pub simd fn multiply(long: [u64], short: [u64]) -> List<u64> {
 
   proof {
     algebra.all_words(long, long.size.round_up(8))
-    partials.zero_loses_nothing(short)
     partials.completed(
       value_of(short),
       value_of(long),
@@ -205,8 +191,6 @@ pub simd fn multiply(long: [u64], short: [u64]) -> List<u64> {
       64 * long.size.round_up(8),
     )
   }
-
-  prove value_of(out) == times(value_of(short), value_of(long))
 
   spec whole = out
   out.truncate(long.size + short.size)
@@ -225,9 +209,6 @@ inline fn add_row_product(edit out: [u64], start: Size, row: Row, below: Row, sh
   odd = table_of(row, below, 4)
   proof partials.empty_parts(0, value_of(row), 0, 512)
   for at in 0..short.size by 8 {
-    invariant value_of(out)
-      == plus(value_of(old out), shift_up(lower_product(short, at, row, below[0]), 64 * start))
-
     factor = rows.load_padded(short, at)
     (low, high) =
       times_row(even, odd, factor, min(8, short.size - at), proof_only(row), proof_only(below))
@@ -242,10 +223,6 @@ inline fn add_row_product(edit out: [u64], start: Size, row: Row, below: Row, sh
         value_of(high),
         start,
         at,
-      )
-      prove value_of(out) == plus(
-        value_of(old out),
-        shift_up(lower_product(short, at + 8, row, below[0]), 64 * start),
       )
       prove at + 8 < short.size or at + 8 == short.size.round_up(8)
     }
@@ -274,8 +251,6 @@ inline fn add_lost(edit out: [u64], start: Size, top: u64, short: [u64]) {
         64 * start,
         64 * at,
       )
-      prove value_of(out)
-        == plus(value_of(old out), shift_up(low_part(all, 64 * (at + 8)), 64 * start))
       prove at + 8 < short.size or at + 8 == short.size.round_up(8)
     }
   }

@@ -42,7 +42,6 @@ pub fn divide(dividend: [u64], whole: Poly, edit quotient: [u64]) -> u64 {
 
   proof {
     divisor.words_make_quotient(dividend, quotient, 0)
-    unfold between(dividend, 0, dividend.size)
     algebra.all_words(dividend, dividend.size)
     divisor.without_padding(value_of(dividend), remainder)
     padded_tail(whole.value(), whole.low_word(), divisor.padding)
@@ -69,9 +68,6 @@ inline fn Divisor.starts_of(self, dividend: [u64], stretch: Size, edit remainder
   var starts = rows.zero()
   for lane in reverse 0..8 {
     invariant remainder == @rest(between(dividend, lane * stretch, end))
-    invariant every done in lane..8 {
-      starts[done] == @rest(between(dividend, done * stretch + stretch, end))
-    }
 
     starts[lane] = remainder
     spec above = lane * stretch + stretch
@@ -94,9 +90,7 @@ simd fn Divisor.new(low_word: u64, padding: BitIndex) -> Divisor {
   tail = low_word <<% padding
   var quotients = [[rows.zero(); 2]; 16], remainders = [[rows.zero(); 2]; 16]
   var quotient: u64 = 1, remainder = tail
-  proof first_splits(tail)
   for bit in 0..64 {
-    invariant are_maps(quotients, remainders, tail, bit)
     invariant bit == 64 or is_split(u64(1) <<% bit, quotient, remainder, tail)
 
     spec (old_quotients, old_remainders) = (quotients, remainders)
@@ -133,8 +127,6 @@ inline fn apply(map: WordMap, row: Row) -> Row {
 
   var total = rows.zero()
   for i in 0..16 {
-    invariant every lane in 0..8 { total[lane] == image(map, row[lane], i) }
-
     total =
       sum(total, rows.pick(map[i][0], map[i][1], rows.filled_by(lane => row[lane] >> (4 * i))))
   }
@@ -166,8 +158,8 @@ simd fn Divisor.divide_in_turn(self, dividend: [u64], start: Size, edit quotient
   var remainders = rows.zero()
   proof @no_words(dividend, end)
   for at in reverse start..dividend.size {
+    // This is long division, with a word brought down at a time.
     invariant remainders[0] == @rest(between(dividend, at, end))
-    invariant every i in at..end { @is_quotient_word(dividend, i, end, quotient[i]) }
 
     spec before = remainders[0]
     word = dividend[at]
@@ -193,11 +185,6 @@ simd fn Divisor.own_remainders(self, dividend: [u64], stretch: Size) -> Row {
   }
 
   for block in reverse 0..stretch / 8 {
-    invariant every lane in 0..8 {
-      remainders[lane]
-        == @rest(between(dividend, lane * stretch + 8 * block, lane * stretch + stretch))
-    }
-
     _ = @divide_block(dividend, stretch, 8 * block, edit remainders, true)
   }
 
@@ -222,10 +209,6 @@ simd fn Divisor.divide_stretches(
 
   simd512.enable()
   for block in reverse 0..stretch / 8 {
-    invariant every lane in 0..8 {
-      remainders[lane] == @rest(between(dividend, lane * stretch + 8 * block, end))
-    }
-
     invariant every i in 0..end {
       is_left(i, stretch, 8 * block, 0) or @is_quotient_word(dividend, i, end, quotient[i])
     }
@@ -290,17 +273,6 @@ inline fn Divisor.divide_block(
       )
     }
 
-    invariant every done in i..8 {
-      every lane in 0..8 {
-        @is_quotient_word(
-          dividend,
-          lane * stretch + at + done,
-          end_of(dividend, stretch, lane, is_alone),
-          found[done][lane],
-        )
-      }
-    }
-
     spec before = remainders
     found[i] = @step(edit remainders, columns[i])
     prove every lane in 0..8 {
@@ -342,8 +314,6 @@ inline fn columns_at(dividend: [u64], stretch: Size, at: Size) -> [Row; 8] {
 inline fn transposed(block: [Row; 8]) -> [Row; 8] {
   claim every i in 0..8 {
     every lane in 0..8 { result[i][lane] == block[lane][i] }
-  } by {
-    cases i, lane
   }
 
   rows.unzipped<4>(rows.unzipped<4>(rows.unzipped<4>(block)))
@@ -369,7 +339,6 @@ fn Divisor.power_of_x(self, exponent: Size) -> u64 {
   proof {
     first_splits(@tail)
     algebra.exact_shift(1, @padding)
-    algebra.word_fits(power)
     algebra.short_dividend(power, padded_divisor(@tail))
   }
 

@@ -58,8 +58,6 @@ pub simd fn word_gcd(a: u64, b: u64) -> u64 {
   claim result == gcd_of(a, b)
   claim terminates
 
-  proof algebra.gcd_commutes(a, b)
-  proof algebra.gcd_commutes(b, a)
   if a == 0 or b == 0 { return a | b }
 
   odd = gcd(odd_part(a), odd_part(b))
@@ -67,7 +65,6 @@ pub simd fn word_gcd(a: u64, b: u64) -> u64 {
   proof {
     prove zeros == min(a.trailing_zeros(), b.trailing_zeros()) by bits
     shared_zeros(odd_part(a), a.trailing_zeros(), odd_part(b), b.trailing_zeros())
-    word_of_odd(odd)
     algebra.exact_shift((odd <<% 1) | 1, zeros)
   }
 

@@ -112,10 +112,5 @@ pub fn trim(edit words: List<u64>) {
   claim words.is_empty() or words[words.size - 1] != 0
   claim value_of(words) == value_of(old words) by { algebra.same_words(words, old words) }
 
-  while words.last() == 0 {
-    invariant words.size <= old words.size
-    invariant every at in 0..old words.size { word_at(words, at) == (old words)[at] }
-
-    words.pop()
-  }
+  while words.last() == 0 { words.pop() }
 }

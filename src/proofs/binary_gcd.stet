@@ -15,8 +15,6 @@ proof fn word_from_odd_part(word: u64) {
   k = algebra.difference(word, whole)
   algebra.terms_of_word(word, k)
   algebra.terms_of_word((word >> 1) >> zeros, k - zeros - 1)
-  prove has_bit(word, zeros) and (k >= zeros or not has_bit(word, k))
-  prove k <= zeros or has_bit((word >> 1) >> zeros, k - zeros - 1) == has_bit(word, k)
   algebra.compare(word, whole)
 }
 
@@ -26,10 +24,7 @@ proof fn binary_step(a: Odd, b: Odd, rest: Odd, zeros: Int) {
   claim gcd_of(whole_of(rest), whole_of(b)) == gcd_of(whole_of(a), whole_of(b))
 
   algebra.xor_is_plus(a, b)
-  algebra.times_one(whole_of(b))
   algebra.euclids_step(whole_of(a), whole_of(b), 1)
-  algebra.compare(plus(whole_of(a), whole_of(b)), shift_up(plus(a, b), 1))
-  algebra.shifts_add(whole_of(rest), zeros, 1)
   algebra.gcd_with_odd(whole_of(rest), whole_of(b), zeros + 1)
 }
 
@@ -37,9 +32,7 @@ proof fn gcd_with_itself(p: Int) {
   require p >= 0
   claim gcd_of(p, p) == p
 
-  algebra.times_one(p)
   algebra.euclids_step(0, p, 1)
-  algebra.gcd_commutes(p, 0)
 }
 
 // Two polynomials share the fewer of their factors of x.
@@ -54,15 +47,5 @@ proof fn shared_zeros(a: Odd, a_zeros: Int, b: Odd, b_zeros: Int) {
   algebra.gcd_of_shifts(shift_up(p, a_zeros - fewer), shift_up(q, b_zeros - fewer), fewer)
   algebra.gcd_with_odd(p, q, a_zeros - fewer)
   algebra.gcd_with_odd(q, p, b_zeros - fewer)
-  algebra.gcd_commutes(p, q)
   algebra.gcd_commutes(p, shift_up(q, b_zeros - fewer))
-}
-
-proof fn word_of_odd(odd: Odd) {
-  require odd < 1 << 63
-  claim ((odd <<% 1) | 1) == whole_of(odd)
-
-  algebra.degree_of_word(odd)
-  algebra.shifts_of_word(odd, 1)
-  algebra.xor_is_plus(1, odd <<% 1)
 }

@@ -70,9 +70,6 @@ pub proof fn multiple_written_out(byte: u64, word: u64, below: u64) {
       ^ bit_multiple(byte, word, below, 5)
       ^ bit_multiple(byte, word, below, 6)
       ^ bit_multiple(byte, word, below, 7)
-
-  unfold multiple(byte, word, below)
-  unfold multiple_of_bits(byte, word, below, 8) 9
 }
 
 pub proof fn window_multiple(window: u64, word: u64, below: u64) {
@@ -80,9 +77,6 @@ pub proof fn window_multiple(window: u64, word: u64, below: u64) {
   claim multiple(window, word, below)
     == multiple_of_bits(window % 8, word, below, 3)
       ^ if window < 8 { 0 } else { joined(word, below, 3) }
-
-  multiple_written_out(window, word, below)
-  unfold multiple_of_bits(window % 8, word, below, 3) 4
 }
 
 pub proof fn high_window(window: u64, word: u64, below: u64, lowest: u64) {
@@ -91,31 +85,19 @@ pub proof fn high_window(window: u64, word: u64, below: u64, lowest: u64) {
     == joined(multiple(window, word, below), multiple(window, below, lowest), 4)
   claim multiple(window, 0, 0) == 0
 
-  multiple_written_out(window, word, below)
-  multiple_written_out(window <<% 4, word, below)
   multiple_written_out(window, below, lowest)
-  multiple_written_out(window, 0, 0)
 }
 
 pub proof fn two_windows(byte: u64, word: u64, below: u64) {
   claim multiple(byte, word, below)
     == multiple(byte & 15, word, below) ^ multiple(((byte >> 4) & 15) <<% 4, word, below)
 
-  multiple_written_out(byte, word, below)
-  multiple_written_out(byte & 15, word, below)
   multiple_written_out(((byte >> 4) & 15) <<% 4, word, below)
 }
 
 pub proof fn bytes_of_lost(a: u64, word: u64, i: Int) {
   require 0 <= i < 8
   claim ((lost(a, word) >> (8 * i)) & 255) == multiple(a >> (8 * i), 0, word)
-
-  prove every j in 0..8 { multiple(a >> (8 * j), 0, word) < 128 } by {
-    multiple_written_out(a >> (8 * j), 0, word)
-  }
-
-  unfold lost(a, word)
-  cases i
 }
 
 proof fn multiple_is_product(byte: u64, word: u64, below: u64, count: Int) {
@@ -124,10 +106,7 @@ proof fn multiple_is_product(byte: u64, word: u64, below: u64, count: Int) {
   claim pair(multiple_of_bits(byte, word, below, count), multiple_of_bits(byte, 0, word, count))
     == plus(times(low_part(byte, count), word), multiple_of_bits(byte, 0, below, count))
 
-  if count == 0 {
-    algebra.degree_of_low_part(byte, 0)
-    algebra.times_zero(word)
-  } else {
+  if count > 0 {
     bit = count - 1
     multiple_is_product(byte, word, below, bit)
     algebra.times_next_bit(byte, bit, word)
@@ -139,8 +118,6 @@ proof fn multiple_is_product(byte: u64, word: u64, below: u64, count: Int) {
       == if has_bit(byte, bit) { low ^ joined(word, below, bit) } else { low }
     prove multiple_of_bits(byte, 0, word, count)
       == if has_bit(byte, bit) { high ^ joined(0, word, bit) } else { high }
-    prove multiple_of_bits(byte, 0, below, count)
-      == if has_bit(byte, bit) { carried ^ joined(0, below, bit) } else { carried }
     if has_bit(byte, bit) {
       xor_of_pairs(low, high, joined(word, below, bit), joined(0, word, bit))
       algebra.xor_is_plus(carried, joined(0, below, bit))
@@ -173,7 +150,6 @@ pub proof fn xor_of_pairs(a: u64, b: u64, c: u64, d: u64) {
   claim pair(a ^ c, b ^ d) == plus(pair(a, b), pair(c, d))
 
   algebra.xor_is_plus(a, c)
-  algebra.xor_is_plus(b, d)
   compare(plus(plus(a, c), shift_up(plus(b, d), 64)), plus(pair(a, b), pair(c, d)))
 }
 
@@ -184,8 +160,6 @@ pub proof fn column_is_product(column: [u64], a: u64, word: u64, below: u64) {
     == plus(times(a, word), lost(a, below))
 
   bytes_are_product(column, a, word, below, 8)
-  algebra.word_fits(a)
-  algebra.word_fits(lost(a, word))
   algebra.word_fits(lost(a, below))
 }
 
@@ -195,13 +169,7 @@ proof fn bytes_are_product(column: [u64], a: u64, word: u64, below: u64, count: 
   claim plus(staggered(column, count), shift_up(low_part(lost(a, word), 8 * count), 64))
     == plus(times(low_part(a, 8 * count), word), low_part(lost(a, below), 8 * count))
 
-  unfold staggered(column, count)
-  if count == 0 {
-    algebra.degree_of_low_part(a, 0)
-    algebra.degree_of_low_part(lost(a, word), 0)
-    algebra.degree_of_low_part(lost(a, below), 0)
-    algebra.times_zero(word)
-  } else {
+  if count > 0 {
     (i, at) = (count - 1, 8 * (count - 1))
     byte = a >> at
     bytes_are_product(column, a, word, below, i)
@@ -232,10 +200,6 @@ proof fn byte_is_product(byte: u64, word: u64, below: u64) {
 
   multiple_is_product(byte, word, below, 8)
   next_byte(byte, 0)
-  algebra.degree_of_low_part(byte, 0)
-  unfold multiple(byte, word, below)
-  unfold multiple(byte, 0, word)
-  unfold multiple(byte, 0, below)
 }
 
 proof fn next_byte(word: u64, i: Int) {
@@ -292,12 +256,10 @@ pub proof fn staggered_words(column: [u64], count: Int) {
   claim staggered(column, count)
     == pair(staggered_low(column, count), staggered_high(column, count))
 
-  unfold staggered(column, count)
   if count > 0 {
     (i, word) = (count - 1, column[count - 1])
     staggered_words(column, i)
     shifted_pair(word, 0, 8 * i)
-    prove joined(word, 0, 8 * i) == word <<% (8 * i) and joined(0, 0, 8 * i) == 0
     xor_of_pairs(
       staggered_low(column, i),
       staggered_high(column, i),
@@ -307,17 +269,7 @@ pub proof fn staggered_words(column: [u64], count: Int) {
   }
 }
 
-pub proof fn nothing_is_lost(a: u64) {
-  claim lost(a, 0) == 0, lost(0, a) == 0
-
-  prove every j in 0..8 { multiple(a >> (8 * j), 0, 0) == 0 } by {
-    multiple_written_out(a >> (8 * j), 0, 0)
-  }
-
-  multiple_written_out(0, 0, a)
-  unfold lost(a, 0)
-  unfold lost(0, a)
-}
+pub proof fn nothing_is_lost(a: u64) { claim lost(a, 0) == 0, lost(0, a) == 0 }
 
 pub proof fn product_of_words(column: [u64], a: u64, b: u64) {
   require is_column(column, a, b, 0)
@@ -337,8 +289,6 @@ pub proof fn next_window(total: u64, a: u64, b: u64, i: Int) {
   claim total ^ (multiple(window, b, 0) <<% (4 * i)) == times(low_part(a, 4 * (i + 1)), b)
 
   byte_is_product(window, b, 0)
-  multiple_written_out(window, 0, b)
-  multiple_written_out(window, 0, 0)
   prove multiple(window, 0, b) == 0 and multiple(window, 0, 0) == 0 and (window & 255) == window
   algebra.degree_of_word(window)
   algebra.degree_of_word(b)

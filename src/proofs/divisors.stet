@@ -7,9 +7,6 @@ pub proof fn multiple_is_divisible(divisor: Int, quotient: Int) {
   claim divides(divisor, times(quotient, divisor))
 
   multiple = times(quotient, divisor)
-  unfold divides(divisor, multiple)
-  times_zero(quotient)
-  times_zero(quotient_of(multiple, divisor))
   if divisor > 0 { division_is_unique(multiple, divisor, quotient, 0) }
 }
 
@@ -18,16 +15,12 @@ pub proof fn divides_itself(p: Int) {
   claim divides(p, p), divides(p, 0)
 
   multiple_is_divisible(p, 1)
-  multiple_is_divisible(p, 0)
-  times_one(p)
-  times_zero(p)
 }
 
 pub proof fn divides_multiple(divisor: Int, p: Int, multiplier: Int) {
   require divisor >= 0, multiplier >= 0, divides(divisor, p)
   claim divides(divisor, times(multiplier, p))
 
-  unfold divides(divisor, p)
   times_associates(multiplier, quotient_of(p, divisor), divisor)
   multiple_is_divisible(divisor, times(multiplier, quotient_of(p, divisor)))
 }
@@ -36,8 +29,6 @@ pub proof fn divides_sum(divisor: Int, a: Int, b: Int) {
   require divisor >= 0, divides(divisor, a), divides(divisor, b)
   claim divides(divisor, plus(a, b))
 
-  unfold divides(divisor, a)
-  unfold divides(divisor, b)
   plus_times(quotient_of(a, divisor), quotient_of(b, divisor), divisor)
   multiple_is_divisible(divisor, plus(quotient_of(a, divisor), quotient_of(b, divisor)))
 }
@@ -47,10 +38,7 @@ pub proof fn divisor_is_no_longer(divisor: Int, p: Int) {
   claim p == 0 or 0 <= degree_of(divisor) < degree_of(p) or divisor == p
 
   quotient = quotient_of(p, divisor)
-  unfold divides(divisor, p)
   degree_of_times(quotient, divisor)
-  times_one(divisor)
-  unfold degree_of(quotient)
 }
 
 // Adding a multiple of one polynomial to the other leaves their common divisors alone.
@@ -63,7 +51,6 @@ proof fn same_divisors(divisor: Int, a: Int, b: Int, multiplier: Int) {
   divides_multiple(divisor, b, multiplier)
   cancel(a, taken)
   if divides(divisor, a) { divides_sum(divisor, a, taken) }
-  if divides(divisor, plus(a, taken)) { divides_sum(divisor, plus(a, taken), taken) }
 }
 
 // What divides both polynomials is exactly what divides their greatest common divisor.
@@ -72,8 +59,6 @@ pub proof fn common_divisors(a: Int, b: Int, divisor: Int) {
   decreases degree_of(b) + 1
   claim divides(divisor, gcd_of(a, b)) == (divides(divisor, a) and divides(divisor, b))
 
-  unfold gcd_of(a, b)
-  divides_itself(divisor)
   if b > 0 {
     (quotient, remainder) = (quotient_of(a, b), remainder_of(a, b))
     division_is_right(a, b)
@@ -93,10 +78,7 @@ pub proof fn gcd_is_greatest(a: Int, b: Int, other: Int) {
 
   divides_itself(gcd_of(a, b))
   common_divisors(a, b, gcd_of(a, b))
-  common_divisors(a, b, other)
   divisor_is_no_longer(gcd_of(a, b), a)
-  divisor_is_no_longer(gcd_of(a, b), b)
-  if divides(other, gcd_of(a, b)) { divisor_is_no_longer(other, gcd_of(a, b)) }
 }
 
 // Two pairs have the same greatest common divisor, if each one's divides the other pair.
@@ -109,7 +91,6 @@ pub proof fn same_gcd(a: Int, b: Int, c: Int, d: Int) {
   claim first == second
 
   common_divisors(c, d, first)
-  common_divisors(a, b, second)
   divisor_is_no_longer(first, second)
   divisor_is_no_longer(second, first)
 }
@@ -121,7 +102,6 @@ pub proof fn gcd_commutes(a: Int, b: Int) {
   gcd_is_greatest(a, b, 0)
   gcd_is_greatest(b, a, 0)
   same_gcd(a, b, b, a)
-  unfold gcd_of(a, 0)
 }
 
 pub proof fn euclids_step(a: Int, b: Int, multiplier: Int) {
@@ -133,7 +113,6 @@ pub proof fn euclids_step(a: Int, b: Int, multiplier: Int) {
   gcd_is_greatest(a, b, 0)
   gcd_is_greatest(rest, b, 0)
   same_divisors(gcd_of(a, b), a, b, multiplier)
-  same_divisors(gcd_of(rest, b), a, b, multiplier)
   same_gcd(a, b, rest, b)
 }
 
@@ -142,8 +121,6 @@ pub proof fn gcd_of_shifts(a: Int, b: Int, count: Int) {
   decreases degree_of(b) + 1
   claim gcd_of(shift_up(a, count), shift_up(b, count)) == shift_up(gcd_of(a, b), count)
 
-  unfold gcd_of(a, b)
-  unfold gcd_of(shift_up(a, count), shift_up(b, count))
   if b > 0 {
     division_is_right(a, b)
     gcd_of_shifts(b, remainder_of(a, b), count)
@@ -155,10 +132,6 @@ pub proof fn gcd_of_shifts(a: Int, b: Int, count: Int) {
 proof fn constant_term(a: Int, b: Int) {
   require a >= 0
   claim has_term(times(a, b), 0) == (has_term(a, 0) and has_term(b, 0))
-
-  times_step(a, b)
-  prove has_term(step(has_term(a, 0), b, times(shift_down(a, 1), b)), 0)
-    == (has_term(a, 0) and has_term(b, 0))
 }
 
 // A polynomial that has a constant term shares no factor of x.
@@ -174,19 +147,11 @@ pub proof fn gcd_with_odd(p: Int, odd: Int, count: Int) {
     gcd_with_odd(p, odd, count - 1)
     gcd_is_greatest(whole, odd, 0)
     gcd_is_greatest(half, odd, 0)
-    unfold divides(shared, odd)
-    unfold divides(shared, whole)
     constant_term(quotient_of(odd, shared), shared)
     constant_term(quotient, shared)
-    prove not has_term(whole, 0)
-    times_step(quotient, shared)
-    rest = times(shift_down(quotient, 1), shared)
-    compare(shift_down(shift_up(rest, 1), 1), rest)
-    compare(shift_down(whole, 1), half)
     multiple_is_divisible(shared, shift_down(quotient, 1))
     divides_multiple(gcd_of(half, odd), half, shift_up(1, 1))
     times_power(half, 1)
-    shifts_add(p, count - 1, 1)
     same_gcd(whole, odd, half, odd)
   }
 }
@@ -219,7 +184,6 @@ pub proof fn cofactors_follow(
   )
 
   times_plus(multiplier, times(q1, a), times(q2, b))
-  times_associates(multiplier, q1, a)
   times_associates(multiplier, q2, b)
   plus_times(p1, times(multiplier, q1), a)
   plus_times(p2, times(multiplier, q2), b)

@@ -42,9 +42,6 @@ proof fn dropped_sum(a: Int, b: Int, gaps: [Gap], scale: Int, count: Int) {
   claim dropped(plus(a, b), gaps, scale, count)
     == plus(dropped(a, gaps, scale, count), dropped(b, gaps, scale, count))
 
-  unfold dropped(plus(a, b), gaps, scale, count)
-  unfold dropped(a, gaps, scale, count)
-  unfold dropped(b, gaps, scale, count)
   if count > 0 {
     shift = gaps[count - 1] * scale
     dropped_sum(a, b, gaps, scale, count - 1)
@@ -85,8 +82,6 @@ proof fn passes_commute(p: Int, gaps: [Gap], a: Int, b: Int, count: Int) {
   claim dropped(dropped(p, gaps, a, count), gaps, b, gaps.size)
     == dropped(dropped(p, gaps, b, gaps.size), gaps, a, count)
 
-  unfold dropped(p, gaps, a, count)
-  unfold dropped(dropped(p, gaps, b, gaps.size), gaps, a, count)
   if count > 0 {
     gap = gaps[count - 1] * a
     passes_commute(p, gaps, a, b, count - 1)
@@ -105,12 +100,8 @@ proof fn dropped_twice(p: Int, gaps: [Gap], scale: Int, count: Int) {
   claim dropped(dropped(p, gaps, scale, count), gaps, scale, count)
     == dropped(p, gaps, 2 * scale, count)
 
-  unfold dropped(dropped(p, gaps, scale, count), gaps, scale, count)
-  unfold dropped(p, gaps, scale, count)
-  unfold dropped(p, gaps, 2 * scale, count)
   if count > 0 {
     (gap, rest) = (gaps[count - 1] * scale, dropped(p, gaps, scale, count - 1))
-    prove gap >= 0 and gaps[count - 1] * (2 * scale) == 2 * gap
     dropped_twice(p, gaps, scale, count - 1)
     dropped_sum(rest, shift_down(p, gap), gaps, scale, count - 1)
     dropped_shift(p, gap, gaps, scale, count - 1)
@@ -148,10 +139,7 @@ proof fn far_gaps(p: Int, gaps: [Gap], scale: Int, from: Int, count: Int) {
   claim dropped(p, gaps, scale, count) == dropped(p, gaps, scale, from)
 
   if from < count {
-    unfold dropped(p, gaps, scale, count)
     far_gaps(p, gaps, scale, from, count - 1)
-    prove gaps[from] <= gaps[count - 1]
-    prove 0 <= gaps[from] * scale <= gaps[count - 1] * scale
     algebra.degree_of_shift_down(p, gaps[count - 1] * scale)
   }
 }
@@ -204,8 +192,6 @@ proof fn gaps_give_terms(exponents: [Size], gaps: [Gap], count: Int) {
   claim plus(shift_up(1, exponents[0]), raised(1, gaps, exponents[0], count))
     == terms_of(exponents, count + 1)
 
-  unfold raised(1, gaps, exponents[0], count)
-  unfold terms_of(exponents, count + 1)
   if count > 0 {
     gaps_give_terms(exponents, gaps, count - 1)
     algebra.plus_associates(
@@ -213,7 +199,5 @@ proof fn gaps_give_terms(exponents: [Size], gaps: [Gap], count: Int) {
       raised(1, gaps, exponents[0], count - 1),
       shift_up(1, exponents[count]),
     )
-  } else {
-    unfold terms_of(exponents, 0)
   }
 }

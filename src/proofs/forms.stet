@@ -14,7 +14,6 @@ proof fn has_one_form(a: Poly, b: Poly) {
   claim a == b
 
   size_follows_degree(a)
-  size_follows_degree(b)
   prove every at in 0..a.words().size { a.words()[at] == b.words()[at] } by {
     algebra.word_from_value(a.words(), b.words(), at)
   }
@@ -36,7 +35,6 @@ proof fn top_bit_moves(packed: [u64], at: Size, left: u64, found: [Size], more: 
   claim plus(terms_of(more, more.size), rest_of(packed, at, left ^ (u64(1) << bit)))
     == plus(terms_of(found, found.size), rest_of(packed, at, left))
 
-  unfold terms_of(more, more.size)
   same_terms(found, more, found.size)
   algebra.xor_is_plus(left, u64(1) << bit)
   algebra.degree_of_word(1)
@@ -56,8 +54,6 @@ proof fn same_terms(a: [Size], b: [Size], count: Int) {
   decreases count
   claim terms_of(a, count) == terms_of(b, count)
 
-  unfold terms_of(a, count)
-  unfold terms_of(b, count)
   if count > 0 { same_terms(a, b, count - 1) }
 }
 
@@ -66,7 +62,6 @@ proof fn first_is_degree(exponents: [Size], count: Int) {
   decreases count
   claim degree_of(terms_of(exponents, count)) == if count == 0 { -1 } else { exponents[0] }
 
-  unfold terms_of(exponents, count)
   if count > 0 {
     first_is_degree(exponents, count - 1)
     algebra.degree_of_power(exponents[count - 1])
@@ -81,14 +76,7 @@ proof fn first_power(p: Int, exponent: Int) {
     2 * degree_of(p) <= degree_of(power_of(p, exponent))
   }
 
-  unfold power_of(p, 1) 2
-  algebra.times_one(p)
-  if exponent >= 2 {
-    algebra.power_of_sum(p, 1, 1)
-    algebra.power_of_sum(p, 2, exponent - 2)
-    algebra.degree_of_times(p, p)
-    algebra.degree_of_times(power_of(p, 2), power_of(p, exponent - 2))
-  }
+  if exponent >= 2 { algebra.degree_of_times(p, p) }
 }
 
 proof fn product_in_halves(factors: [Factor], half: Int) {
@@ -107,21 +95,27 @@ proof fn product_in_halves(factors: [Factor], half: Int) {
   claim product_of(factors) == 0
     or low > 0 and high > 0 and degree_of(product_of(factors)) == degree_of(low) + degree_of(high)
 
-  unfold product_of(factors)
-  unfold product_of(factors[half..])
   algebra.degree_of_times(low, high)
   algebra.times_power(low, 0)
   if factors.last() is some(last) {
     (rest, power) = (factors[..factors.size - 1], power_of(last.poly.value(), last.multiplicity))
-    unfold product_of(rest)
-    algebra.times_one(power)
     if half < factors.size {
       product_in_halves(rest, half)
-      prove rest[..half] == factors[..half]
-        and rest[half..] == factors[half..][..factors.size - half - 1]
       algebra.times_associates(low, product_of(rest[half..]), power)
-    } else {
-      prove factors[..half] == factors
     }
   }
+}
+
+proof fn one_word_subtracted(before: [u64], divisor: [u64], shift: Size, after: [u64]) {
+  require before.size == 1,
+    after.size == 1,
+    divisor.size > 0,
+    0 <= degree_of(value_of(divisor)) < 64 - shift
+  require after[0] == before[0] ^ (divisor[0] <<% shift)
+  claim value_of(after) == plus(value_of(before), shift_up(value_of(divisor), shift))
+
+  algebra.lowest_word(divisor)
+  algebra.degree_of_low_part(value_of(divisor), 64)
+  algebra.shifts_of_word(divisor[0], shift)
+  algebra.xor_is_plus(before[0], divisor[0] <<% shift)
 }

@@ -57,10 +57,6 @@ spec fn first_bits(word: u64, count: Int) -> u64 {
 proof fn first_splits(tail: u64) {
   claim is_split(0, 0, 0, tail), is_split(1, 1, tail, tail), degree_of(padded_divisor(tail)) == 64
 
-  unfold is_split(0, 0, 0, tail)
-  unfold is_split(1, 1, tail, tail)
-  algebra.times_zero(padded_divisor(tail))
-  algebra.times_one(padded_divisor(tail))
   algebra.word_fits(tail)
   algebra.degree_of_power(64)
   algebra.degree_of_plus(tail, shift_up(1, 64))
@@ -79,8 +75,6 @@ proof fn sum_of_splits(
   claim is_split(a ^ b, a_quotient ^ b_quotient, a_rest ^ b_rest, tail)
 
   unfold is_split(a, a_quotient, a_rest, tail)
-  unfold is_split(b, b_quotient, b_rest, tail)
-  unfold is_split(a ^ b, a_quotient ^ b_quotient, a_rest ^ b_rest, tail)
   bytewise.xor_of_pairs(a_rest, a, b_rest, b)
   algebra.xor_is_plus(a_quotient, b_quotient)
   algebra.plus_times(a_quotient, b_quotient, padded_divisor(tail))
@@ -98,7 +92,6 @@ proof fn times_x_reduces(remainder: u64, tail: u64) {
   prove bytewise.joined(remainder, 0, 1) == remainder <<% 1
     and bytewise.joined(0, remainder, 1) == remainder >> 63
     and bytewise.joined(0, 0, 1) == 0
-  algebra.times_zero(padded_divisor(tail))
   algebra.times_one(padded_divisor(tail))
   algebra.xor_is_plus(remainder <<% 1, tail)
   compare(pair(remainder <<% 1, 1), plus(padded_divisor(tail), plus(remainder <<% 1, tail)))
@@ -126,7 +119,6 @@ proof fn next_split(bit: Int, quotient: u64, remainder: u64, tail: u64) {
   algebra.xor_is_plus(top, quotient <<% 1)
   algebra.times_in_parts(top, quotient, 1, m)
   times_x_reduces(remainder, tail)
-  algebra.shifted_sum(remainder, shift_up(power, 64), 1)
   compare(
     plus(
       times(top, m),
@@ -203,14 +195,11 @@ proof fn images_split(quotients: WordMap, remainders: WordMap, tail: u64, word: 
     tail,
   )
 
-  first_splits(tail)
   if count > 0 {
     i = count - 1
     window = Int((word >> (4 * i)) & 15)
     images_split(quotients, remainders, tail, word, i)
-    prove first_bits(word, 4 * count) == first_bits(word, 4 * i) ^ bits_of(i, window, 64) by {
-      cases i
-    }
+    prove first_bits(word, 4 * count) == first_bits(word, 4 * i) ^ bits_of(i, window, 64)
 
     sum_of_splits(
       first_bits(word, 4 * i),
@@ -260,11 +249,8 @@ proof fn Divisor.step_is_right(self, before: u64, word: u64) {
     (image(@quotients, top, 16), (word <<% @padding) ^ image(@remainders, top, 16))
   claim @is_step(before, word, quotient, after)
 
-  unfold @is_step(before, word, quotient, after)
   @maps_divide(word <<% @padding, top)
   bytewise.shifted_pair(word, 0, @padding)
-  prove bytewise.joined(word, 0, @padding) == word <<% @padding
-    and bytewise.joined(0, 0, @padding) == 0
   bytewise.xor_of_pairs(0, before, word <<% @padding, bytewise.joined(0, word, @padding))
 }
 
@@ -281,10 +267,7 @@ proof fn Divisor.no_words(self, dividend: [u64], end: Int) {
   require end >= 0
   claim @rest(between(dividend, end, end)) == 0, @share(between(dividend, end, end)) == 0
 
-  unfold between(dividend, end, end)
   compare(shift_down(low_part(value_of(dividend), 64 * end), 64 * end), 0)
-  first_splits(@tail)
-  algebra.short_dividend(0, padded_divisor(@tail))
 }
 
 proof fn cut_between(dividend: [u64], at: Int, middle: Int, end: Int) {
@@ -295,9 +278,6 @@ proof fn cut_between(dividend: [u64], at: Int, middle: Int, end: Int) {
   )
 
   all = value_of(dividend)
-  unfold between(dividend, at, end)
-  unfold between(dividend, at, middle)
-  unfold between(dividend, middle, end)
   compare(
     shift_down(low_part(all, 64 * end), 64 * at),
     plus(
@@ -331,11 +311,8 @@ proof fn Divisor.brought_down(
 
   (m, word, higher) = (padded_divisor(@tail), word_at(dividend, at), between(dividend, at + 1, end))
   unfold @is_step(before, word, quotient, after)
-  unfold @is_quotient_word(dividend, at, end, quotient)
-  unfold between(dividend, at, at + 1)
   cut_between(dividend, at, at + 1, end)
   algebra.words_in_middle(dividend, at, [word])
-  algebra.value_of_one_word([word])
   compare(
     shift_down(low_part(value_of(dividend), 64 * (at + 1)), 64 * at),
     low_part(shift_down(value_of(dividend), 64 * at), 64),
@@ -391,8 +368,6 @@ proof fn Divisor.without_padding(self, p: Int, kept: u64) {
     kept >> @padding == remainder_of(p, plain),
     kept == shift_up(kept >> @padding, @padding)
 
-  first_splits(@tail)
-  algebra.degree_of_shift_down(padded_divisor(@tail), @padding)
   k = algebra.difference(shift_up(plain, @padding), padded_divisor(@tail))
   algebra.terms_of_word(@tail, k)
   prove k >= @padding or not has_bit(@tail, k)
@@ -409,7 +384,6 @@ proof fn Divisor.rests_multiply(self, a: u64, p: Int, b: u64, q: Int, low: u64, 
   (m, found) = (padded_divisor(@tail), low ^ image(@remainders, high, 16))
   first_splits(@tail)
   @maps_divide(low, high)
-  algebra.word_fits(found)
   algebra.division_is_unique(pair(low, high), m, image(@quotients, high, 16), found)
   @without_padding(q, b)
   algebra.reduced_factor(shift_up(p, @padding), b >> @padding, m)
@@ -426,7 +400,6 @@ proof fn Divisor.rest_times_x(self, kept: u64, exponent: Int) {
   (m, power) = (padded_divisor(@tail), shift_up(shift_up(1, exponent), @padding))
   first_splits(@tail)
   times_x_reduces(kept, @tail)
-  algebra.word_fits(times_x(kept, @tail))
   algebra.division_is_unique(shift_up(kept, 1), m, kept >> 63, times_x(kept, @tail))
   algebra.reduced_factor(power, shift_up(1, 1), m)
   algebra.times_power(kept, 1)
@@ -453,7 +426,6 @@ proof fn Divisor.rests_join(
 
   claim scaled ^ own == @rest(between(dividend, at, end))
 
-  first_splits(@tail)
   cut_between(dividend, at, middle, end)
   algebra.times_power(high, bits)
   algebra.shifted_sum(low, shift_up(high, bits), @padding)

@@ -51,7 +51,6 @@ proof fn without_zeros(word: u64, count: Int, dropped: Int) {
   prove low.bit_width() <= 32 - dropped and high.bit_width() <= 32 - dropped by bits
   prove low <<% dropped == word & 0xffff_ffff and high <<% dropped == word >> 32 by bits
   algebra.degree_of_word(low)
-  algebra.degree_of_word(high)
   algebra.shifts_of_word(low, dropped)
   algebra.shifts_of_word(high, dropped)
 }
@@ -70,14 +69,11 @@ proof fn lined_up_at_first(upper: u64, lower: u64, depth: Int) {
 
   (tops, a, b) = (Two { upper, lower }, u64(1) <<% (31 - depth), u64(1) <<% 63)
   (first, second) = (Two { upper: 1, lower: 0 }, Two { upper: 0, lower: 1 })
-  unfold are_lined_up(tops, upper, a, 0, lower <<% depth, b, depth)
   prove has_zeros(a, 31 - depth)
     and has_zeros(b, 31)
     and a >> (31 - depth) == 1
     and b >> 31 == 1 << 32
   without_zeros(a, 31 - depth, 31 - depth)
-  without_zeros(b, 31, 31)
-  prove halves(a) == first.shifted(31 - depth) and halves(b) == second.shifted(31)
   pairs.unit_dots(tops)
   pairs.unit_dots(second.shifted(31).flipped())
   pairs.dot_of_shift(first, 31 - depth, tops)
@@ -103,8 +99,6 @@ proof fn lined_up_either_way(
   require are_lined_up(tops, a, a_multipliers, a_depth, b, b_multipliers, b_depth)
   claim are_lined_up(tops, b, b_multipliers, b_depth, a, a_multipliers, a_depth)
 
-  unfold are_lined_up(tops, a, a_multipliers, a_depth, b, b_multipliers, b_depth)
-  unfold are_lined_up(tops, b, b_multipliers, b_depth, a, a_multipliers, a_depth)
   pairs.dot_commutes(halves(a_multipliers), halves(b_multipliers))
 }
 
@@ -115,7 +109,6 @@ proof fn halves_of_sum(a: u64, b: u64) {
     and (a ^ b) >> 32 == (a >> 32) ^ (b >> 32)
 
   algebra.xor_is_plus(a & 0xffff_ffff, b & 0xffff_ffff)
-  algebra.xor_is_plus(a >> 32, b >> 32)
 }
 
 proof fn lined_up_after_sum(
@@ -132,16 +125,6 @@ proof fn lined_up_after_sum(
   claim are_lined_up(tops, a ^ b, a_multipliers ^ b_multipliers, a_depth, b, b_multipliers, b_depth)
 
   (p, q) = (halves(a_multipliers), halves(b_multipliers))
-  unfold are_lined_up(tops, a, a_multipliers, a_depth, b, b_multipliers, b_depth)
-  unfold are_lined_up(
-    tops,
-    a ^ b,
-    a_multipliers ^ b_multipliers,
-    a_depth,
-    b,
-    b_multipliers,
-    b_depth,
-  )
   zeros_of_sum(a_multipliers, 31 - b_depth, b_multipliers, 31 - a_depth)
   halves_of_sum(a_multipliers, b_multipliers)
   pairs.dot_of_sum(p, q, tops)
@@ -184,15 +167,6 @@ proof fn lined_up_after_shift(
 
   (p, q, depths) = (halves(a_multipliers), halves(b_multipliers >> zeros), a_depth + b_depth)
   unfold are_lined_up(tops, a, a_multipliers, a_depth, b, b_multipliers, b_depth)
-  unfold are_lined_up(
-    tops,
-    a <<% zeros,
-    a_multipliers,
-    a_depth + zeros,
-    b,
-    b_multipliers >> zeros,
-    b_depth,
-  )
   without_zeros(b_multipliers, 31 - a_depth, zeros)
   algebra.degree_of_word(a)
   algebra.shifts_of_word(a, zeros)
@@ -208,9 +182,6 @@ proof fn lined_up_after_shift(
 proof fn shifted_power(p: Int, count: Int, exponent: Int) {
   require p >= 0, 0 <= count <= exponent, shift_up(p, count) == shift_up(1, exponent)
   claim p == shift_up(1, exponent - count)
-
-  compare(shift_down(shift_up(p, count), count), p)
-  compare(shift_down(shift_up(1, exponent), count), shift_up(1, exponent - count))
 }
 
 proof fn steps_are_found(
@@ -232,7 +203,6 @@ proof fn steps_are_found(
   claim Steps { upper, lower, drop: kept_depth }.are_for(tops, 63, reach)
 
   (p, q, depths) = (halves(upper), halves(lower), rest_depth + kept_depth)
-  unfold are_lined_up(tops, rest, rest_multipliers, rest_depth, kept, kept_multipliers, kept_depth)
   without_zeros(kept_multipliers, 31 - rest_depth, 31 - rest_depth)
   without_zeros(rest_multipliers, 31 - kept_depth, 31 - kept_depth)
   degree_of_remainder(p, tops, 31 - rest_depth, depths, kept)
@@ -254,7 +224,6 @@ proof fn degree_of_remainder(multipliers: Two, tops: Two, zeros: Int, depths: In
   pairs.dot_of_shift(multipliers, zeros, tops)
   algebra.degree_of_word(word)
   algebra.degree_of_shift_up(word, 31)
-  algebra.degree_of_shift_up(dot(multipliers, tops), zeros)
   algebra.degree_of_shift_up(shift_up(dot(multipliers, tops), zeros), depths)
 }
 
@@ -287,13 +256,11 @@ proof fn row_carries_over(row: Two, two: Two, degree: Int) {
   }
 
   algebra.split(shift_up(two.upper, 63), degree)
-  algebra.split(shift_up(two.lower, 63), degree)
   algebra.degree_of_low_part(shift_up(two.upper, 63), degree)
   algebra.degree_of_low_part(shift_up(two.lower, 63), degree)
   pairs.dot_of_shift(two, 63, row)
   pairs.dot_of_shift(tops, degree, row)
   pairs.dot_of_sum(lows, tops.shifted(degree), row)
-  prove shift_up(dot(row, two), 63) == plus(dot(row, lows), shift_up(dot(row, tops), degree))
   pairs.degree_of_dot(row, lows)
   algebra.degree_of_shift_up(dot(row, two), 63)
   algebra.degree_of_shift_up(dot(row, tops), degree)

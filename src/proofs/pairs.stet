@@ -62,12 +62,7 @@ pub proof fn dot_commutes(a: Two, b: Two) {
   claim dot(a, b) == dot(b, a), cross(a, b) == cross(b, a), cross(a, a) == 0
 
   algebra.times_commutes(a.upper, b.upper)
-  algebra.times_commutes(a.lower, b.lower)
-  algebra.times_commutes(a.upper, b.lower)
-  algebra.times_commutes(a.lower, b.upper)
-  algebra.times_commutes(a.upper, a.lower)
   algebra.cancel(times(a.upper, b.lower), times(a.lower, b.upper))
-  algebra.cancel(0, times(a.upper, a.lower))
 }
 
 pub proof fn dot_of_sum(a: Two, b: Two, c: Two) {
@@ -96,7 +91,6 @@ pub proof fn dot_of_shift(a: Two, count: Int, b: Two) {
   algebra.shifted_times(a.lower, count, b.lower)
   algebra.shifted_sum(times(a.upper, b.upper), times(a.lower, b.lower), count)
   dot_commutes(a.shifted(count), b)
-  dot_commutes(a, b)
 }
 
 pub proof fn degree_of_dot(a: Two, b: Two) {
@@ -113,10 +107,8 @@ proof fn products_regroup(a: Int, b: Int, c: Int, d: Int) {
   claim times(times(a, b), times(c, d)) == times(times(a, c), times(b, d))
 
   algebra.times_associates(a, b, times(c, d))
-  algebra.times_associates(b, c, d)
   algebra.times_commutes(b, c)
   algebra.times_associates(c, b, d)
-  algebra.times_associates(a, c, times(b, d))
 }
 
 proof fn product_of_sums(a: Int, b: Int, c: Int, d: Int) {
@@ -195,18 +187,12 @@ proof fn divides_dot(divisor: Int, a: Two, b: Two) {
   claim divides(divisor, dot(a, b))
 
   algebra.divides_multiple(divisor, b.upper, a.upper)
-  algebra.divides_multiple(divisor, b.lower, a.lower)
   algebra.divides_sum(divisor, times(a.upper, b.upper), times(a.lower, b.lower))
 }
 
 pub proof fn unit_dots(two: Two) {
   spec (first, second) = (Two { upper: 1, lower: 0 }, Two { upper: 0, lower: 1 })
   claim dot(first, two) == two.upper, dot(second, two) == two.lower
-
-  algebra.times_one(two.upper)
-  algebra.times_one(two.lower)
-  algebra.times_zero(two.upper)
-  algebra.times_zero(two.lower)
 }
 
 proof fn gcd_is_kept(mix: Mix, two: Two) {
@@ -219,8 +205,6 @@ proof fn gcd_is_kept(mix: Mix, two: Two) {
   (first, second) = (Two { upper: 1, lower: 0 }, Two { upper: 0, lower: 1 })
   algebra.gcd_is_greatest(two.upper, two.lower, 0)
   algebra.gcd_is_greatest(next.upper, next.lower, 0)
-  divides_dot(before, mix.upper, two)
-  divides_dot(before, mix.lower, two)
   cross_is_kept(mix, first, two)
   cross_is_kept(mix, second, two)
   unit_dots(two.flipped())
@@ -261,9 +245,6 @@ pub proof fn one_step(quotient: Int, two: Two) {
   require quotient >= 0
   claim step_by(quotient).of(two)
     == Two { upper: two.lower, lower: plus(two.upper, times(quotient, two.lower)) }
-
-  unit_dots(two)
-  algebra.times_one(two.upper)
 }
 
 pub proof fn division_follows(start: Progress, quotient: Int, remainder: Int) {
@@ -279,11 +260,9 @@ pub proof fn division_follows(start: Progress, quotient: Int, remainder: Int) {
   claim degree_of(quotient) <= start.remainders.degree()
 
   one_step(quotient, start.remainders)
-  unit_dots(Two { upper: quotient, lower: 1 })
   algebra.cancel(remainder, times(quotient, lower))
   algebra.degree_of_times(quotient, lower)
   algebra.degree_of_plus(times(quotient, lower), remainder)
-  algebra.degree_of_word(1)
   steps_follow(start, step_by(quotient))
 }
 
@@ -303,9 +282,10 @@ pub proof fn the_end(end: Progress, a: Int, b: Int) {
   unit_dots(Two { upper: 1, lower: 0 })
   algebra.times_zero(first.upper)
   algebra.times_zero(second.upper)
+
+  // The lower cofactors are what's left of the inputs once the gcd is divided out.
   prove a == times(second.lower, gcd) and b == times(first.lower, gcd)
   algebra.times_associates(first.upper, second.lower, gcd)
-  algebra.times_associates(second.upper, first.lower, gcd)
   algebra.times_commutes(first.lower, second.upper)
   algebra.plus_times(times(first.upper, second.lower), times(second.upper, first.lower), gcd)
   algebra.times_one(gcd)

@@ -44,22 +44,14 @@ pub proof fn padding_loses_nothing(factor: [u64], top: u64, at: Int) {
 pub proof fn zero_loses_nothing(factor: [u64]) {
   claim value_of(all_lost(factor, 0)) == 0
 
-  prove every i in 0..factor.size { lost(factor[i], 0) == 0 } by {
-    bytewise.nothing_is_lost(factor[i])
-  }
-
-  algebra.same_words(all_lost(factor, 0), [])
+  prove every i in 0..factor.size { lost(factor[i], 0) == 0 }
 }
 
 pub proof fn empty_parts(a: Int, m: Int, edge: Int, bits: Int) {
   require a >= 0, m >= 0
   claim partial(0, m, 0, 0, bits) == 0, partial(a, 0, edge, edge, 0) == 0
 
-  unfold partial(0, m, 0, 0, bits)
-  unfold partial(a, 0, edge, edge, 0)
   algebra.times_zero(a)
-  algebra.times_zero(m)
-  algebra.cancel(0, edge)
 }
 
 pub proof fn more_of_first(
@@ -83,9 +75,6 @@ pub proof fn more_of_first(
   claim partial(all, m, all_gained, all_above, bits)
     == plus(partial(a, m, gained, above, bits), shift_up(partial(a2, m, gained2, above2, bits), at))
 
-  unfold partial(all, m, all_gained, all_above, bits)
-  unfold partial(a, m, gained, above, bits)
-  unfold partial(a2, m, gained2, above2, bits)
   algebra.times_in_parts(a, a2, at, m)
   (p, q) = (times(a, m), times(a2, m))
   compare(
@@ -115,9 +104,6 @@ pub proof fn more_of_second(
     shift_up(partial(a, m2, between, above, bits2), bits),
   )
 
-  unfold partial(a, all, gained, above, bits + bits2)
-  unfold partial(a, m, gained, between, bits)
-  unfold partial(a, m2, between, above, bits2)
   algebra.times_plus(a, m, shift_up(m2, bits))
   algebra.times_shifted(a, m2, bits)
   (p, q) = (times(a, m), times(a, m2))
@@ -135,7 +121,6 @@ pub proof fn column_is_partial(column: [u64], a: u64, word: u64, below: u64) {
   claim bytewise.staggered(column, 8) == partial(a, word, lost(a, below), lost(a, word), 64)
 
   bytewise.column_is_product(column, a, word, below)
-  unfold partial(a, word, lost(a, below), lost(a, word), 64)
   algebra.cancel(bytewise.staggered(column, 8), shift_up(lost(a, word), 64))
 }
 
@@ -143,6 +128,5 @@ pub proof fn column_is_partial(column: [u64], a: u64, word: u64, below: u64) {
 pub proof fn completed(a: Int, m: Int, above: Int, bits: Int) {
   claim plus(partial(a, m, 0, above, bits), shift_up(above, bits)) == times(a, m)
 
-  unfold partial(a, m, 0, above, bits)
   algebra.cancel(times(a, m), shift_up(above, bits))
 }

@@ -35,15 +35,6 @@ pub proof fn degree_of_reciprocal(r: Int, divisor: Int, bits: Int) {
   algebra.degree_of_times(r, divisor)
 }
 
-proof fn first_reciprocal(divisor: Int) {
-  require divisor > 0
-  claim is_reciprocal(1, divisor, 0)
-
-  algebra.times_one(divisor)
-  algebra.degree_of_power(degree_of(divisor))
-  algebra.degree_of_plus(divisor, shift_up(1, degree_of(divisor)))
-}
-
 proof fn newtons_step(r: Int, top: Int, bits: Int) {
   require r >= 0, bits >= 1, degree_of(top) == bits, is_reciprocal(r, top, bits / 2)
 
@@ -56,8 +47,6 @@ proof fn newtons_step(r: Int, top: Int, bits: Int) {
   algebra.square_of_product(r, top)
   algebra.times_power(power, bits + half)
   algebra.shifts_add(1, bits + half, bits + half)
-  algebra.shifts_add(1, 2 * bits, 2 * half)
-  prove times(error, error) == plus(times(guess, top), shift_up(shift_up(1, 2 * bits), 2 * half))
   algebra.degree_of_times(error, error)
   top_is_quotient(guess, top, shift_up(1, 2 * bits), 2 * half)
 }
@@ -85,7 +74,6 @@ proof fn from_top_bits(r: Int, divisor: Int, bits: Int) {
     )
     algebra.degree_of_low_part(divisor, excess)
     algebra.degree_of_times(r, low)
-    algebra.degree_of_shift_up(error, excess)
     algebra.degree_of_plus(times(r, low), shift_up(error, excess))
   } else {
     error = plus(times(r, divisor), power)

@@ -56,7 +56,6 @@ proof fn taps_are_terms(exponents: [Size], taps: Taps) {
   (b, c) = (shift_up(1, taps[1].count), shift_up(1, taps[2].count))
   if exponents.size == 3 {
     unfold algebra.terms_of(exponents, 3) 4
-    compare(plus(plus(top, a), 1), plus(top, plus(plus(plus(1, a), 1), 1)))
   } else {
     unfold algebra.terms_of(exponents, 5) 6
     compare(plus(plus(plus(plus(top, a), b), c), 1), plus(top, tail_of(taps)))
@@ -72,9 +71,6 @@ proof fn tail_multiplies(p: Int, taps: Taps) {
   algebra.times_plus(p, plus(1, a), b)
   algebra.times_plus(p, 1, a)
   algebra.times_power(p, 0)
-  algebra.times_power(p, taps[0].count)
-  algebra.times_power(p, taps[1].count)
-  algebra.times_power(p, taps[2].count)
 }
 
 proof fn degree_of_tail(taps: Taps, degree: Int) {
@@ -84,7 +80,6 @@ proof fn degree_of_tail(taps: Taps, degree: Int) {
   claim top < 64, top < degree, 2 * top <= degree + 1
 
   algebra.top_term(tail_of(taps))
-  prove top <= 0 or top == taps[0].count or top == taps[1].count or top == taps[2].count
 }
 
 // Folding the excess by the tail overshoots, and folding that overshoot doesn't.
@@ -161,8 +156,6 @@ proof fn masked_word(word: u64, padding: BitIndex) {
   claim (word & (u64.max_value() >> padding)) == low_part(word, 64 - padding)
 
   masked_words([word], [word & (u64.max_value() >> padding)], 1, padding)
-  algebra.value_of_one_word([word])
-  algebra.value_of_one_word([word & (u64.max_value() >> padding)])
 }
 
 // Word `at` of the shifted words.
@@ -232,10 +225,8 @@ proof fn excess_is_top(
   algebra.degree_of_low_part(low_part(whole, 64 * width), 64 * width)
   algebra.split(value_of(all), 64 * width)
   algebra.split(whole, 64 * width)
-  prove value_of(all) == whole
   shifted_words(all, padding, width, words_in_use(width), flat(found))
   compare(shift_down(shift_up(whole, padding), 64 * width), shift_down(whole, degree))
-  algebra.degree_of_shift_down(whole, degree)
   algebra.degree_of_low_part(shift_down(whole, degree), 64 * words_in_use(width))
 }
 
@@ -323,7 +314,6 @@ proof fn folds_in_words(
 
   product = times(number(excess), tail_of(taps))
   top = shift_down(product, degree)
-  unfold ring.method.is_for(modulus, width)
   two_folds(whole, modulus, taps)
   degree_of_tail(taps, degree)
   tail_words(flat(excess), taps, kept, flat(first))
@@ -389,7 +379,6 @@ proof fn dropped_is_shift(word: u64, tap: Shift, padding: BitIndex) {
   require tap.count < 64 - padding
   claim dropped(word, tap, padding) == shift_down(shift_up(word, tap.count), 64 - padding)
 
-  algebra.shifts_of_word(word, 1)
   algebra.shifts_of_word(word >> 1, tap.rest - padding)
   compare(
     shift_down(shift_down(word, 1), tap.rest - padding),
@@ -450,7 +439,6 @@ proof fn half_words_fold(ring: Compact, taps: Taps, whole: u64, first: u64, seco
 
   claim (whole ^ first ^ second) & ring.top_mask == remainder_of(whole, ring.value())
 
-  unfold ring.method.is_for(ring.value(), ring.width)
   two_folds(whole, ring.value(), taps)
   degree_of_tail(taps, degree)
   algebra.shifts_of_word(whole, degree)
@@ -490,7 +478,6 @@ proof fn words_fold(
 
   claim ((low >> padding) ^ change) & ring.top_mask == remainder_of(whole, ring.value())
 
-  unfold ring.method.is_for(ring.value(), ring.width)
   two_folds(whole, ring.value(), taps)
   halves_of_padded_product(low, high, whole, padding)
   algebra.degree_of_shift_down(whole, degree)

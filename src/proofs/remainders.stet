@@ -7,25 +7,15 @@ pub proof fn division_is_right(a: Int, divisor: Int) {
   decreases a
   claim is_division(a, divisor, quotient_of(a, divisor), remainder_of(a, divisor))
 
-  unfold quotient_of(a, divisor)
-  unfold remainder_of(a, divisor)
-  times_zero(divisor)
   if a > 0 {
     (quotient, remainder) = (quotient_of(a / 2, divisor), remainder_of(a / 2, divisor))
     bit = if has_term(a, 0) { 1 } else { 0 }
     next = plus(bit, shift_up(remainder, 1))
     division_is_right(a / 2, divisor)
-    times_step(a, 0)
-    compare(a, plus(bit, shift_up(shift_down(a, 1), 1)))
-    degree_of_word(1)
-    degree_of_shift_up(remainder, 1)
     degree_of_plus(bit, shift_up(remainder, 1))
     degree_of_plus(next, divisor)
-    shifted_times(quotient, 1, divisor)
     times_in_parts(1, quotient, 1, divisor)
-    times_one(divisor)
     product = times(quotient, divisor)
-    compare(plus(bit, shift_up(plus(product, remainder), 1)), plus(shift_up(product, 1), next))
     compare(
       plus(shift_up(product, 1), next),
       plus(plus(divisor, shift_up(product, 1)), plus(next, divisor)),
@@ -53,16 +43,11 @@ pub proof fn division_is_unique(a: Int, divisor: Int, quotient: Int, remainder: 
 pub proof fn zero_sum(a: Int, b: Int) {
   require a >= 0, b >= 0
   claim (plus(a, b) == 0) == (a == b)
-
-  cancel(a, b)
 }
 
 pub proof fn short_dividend(a: Int, divisor: Int) {
   require a >= 0, degree_of(a) < degree_of(divisor)
   claim quotient_of(a, divisor) == 0, remainder_of(a, divisor) == a
-
-  times_zero(divisor)
-  division_is_unique(a, divisor, 0, a)
 }
 
 // Taking away a multiple of the divisor adds to the quotient, and leaves the remainder alone.
@@ -102,34 +87,23 @@ pub proof fn next_quotient(quotient: Int, left: Int, block: Int, shift: Int, div
 pub proof fn split(p: Int, count: Int) {
   require p >= 0, count >= 0
   claim p == plus(low_part(p, count), shift_up(shift_down(p, count), count))
-
-  compare(p, plus(low_part(p, count), shift_up(shift_down(p, count), count)))
 }
 
 pub proof fn shifts_add(p: Int, a: Int, b: Int) {
   require a >= 0, b >= 0
   claim shift_up(shift_up(p, a), b) == shift_up(p, a + b)
-
-  compare(shift_up(shift_up(p, a), b), shift_up(p, a + b))
 }
 
 pub proof fn times_power(p: Int, count: Int) {
   require p >= 0, count >= 0
   claim times(p, shift_up(1, count)) == shift_up(p, count),
     times(shift_up(1, count), p) == shift_up(p, count)
-
-  shifted_times(1, count, p)
-  times_one(p)
-  times_commutes(p, shift_up(1, count))
 }
 
 // A polynomial is its leading term and a tail.
 pub proof fn leading_term(p: Int) {
   require p > 0
   claim p == plus(shift_up(1, degree_of(p)), low_part(p, degree_of(p)))
-
-  top_term(p)
-  compare(p, plus(shift_up(1, degree_of(p)), low_part(p, degree_of(p))))
 }
 
 // A divisor is its leading term and a tail. A quotient is right if its multiple has the dividend's
@@ -165,7 +139,6 @@ pub proof fn shifted_division(a: Int, divisor: Int, count: Int) {
   times_shifted(quotient, divisor, count)
   shifted_sum(times(quotient, divisor), remainder, count)
   degree_of_shift_up(divisor, count)
-  degree_of_shift_up(remainder, count)
   division_is_unique(
     shift_up(a, count),
     shift_up(divisor, count),

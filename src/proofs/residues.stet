@@ -7,9 +7,7 @@ pub proof fn power_of_sum(p: Int, a: Int, b: Int) {
   decreases b
   claim power_of(p, a + b) == times(power_of(p, a), power_of(p, b))
 
-  unfold power_of(p, b)
   if b > 0 {
-    unfold power_of(p, a + b)
     power_of_sum(p, a, b - 1)
     times_associates(power_of(p, a), power_of(p, b - 1), p)
   } else {
@@ -26,9 +24,7 @@ pub proof fn next_exponent_bit(p: Int, exponent: Int, place: Int) {
   claim power_of(p, exponent >> place)
     == if (exponent >> place) % 2 == 1 { times(square, p) } else { square }
 
-  prove exponent >> (place + 1) == (exponent >> place) / 2
   power_of_sum(p, exponent >> (place + 1), exponent >> (place + 1))
-  unfold power_of(p, exponent >> place)
 }
 
 // A factor can be reduced before it's multiplied.
@@ -46,8 +42,6 @@ pub proof fn reduced_factor(a: Int, b: Int, modulus: Int) {
   times_associates(b, q, modulus)
   cancel(times(r, b), times(times(b, q), modulus))
   without_multiple(times(r, b), modulus, times(b, q))
-  times_commutes(a, b)
-  times_commutes(r, b)
 }
 
 pub proof fn reduced_factors(a: Int, b: Int, modulus: Int) {

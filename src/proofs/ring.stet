@@ -5,22 +5,16 @@ part of algebra
 pub proof fn plus_zero(p: Int) {
   about plus(p, 0)
   claim plus(p, 0) == max(p, 0)
-
-  compare(plus(p, 0), max(p, 0))
 }
 
 pub proof fn zero_plus(p: Int) {
   about plus(0, p)
   claim plus(0, p) == max(p, 0)
-
-  compare(plus(0, p), max(p, 0))
 }
 
 pub proof fn shift_up_by_nothing(p: Int, count: Int) {
   about shift_up(p, count)
   claim if p == 0 or count == 0 { shift_up(p, count) == max(p, 0) }
-
-  compare(shift_up(p, count), max(p, 0))
 }
 
 pub proof fn shift_down_by_nothing(p: Int) {
@@ -31,25 +25,17 @@ pub proof fn shift_down_by_nothing(p: Int) {
 pub proof fn no_low_part(p: Int, count: Int) {
   about low_part(p, count)
   claim if p == 0 or count == 0 { low_part(p, count) == 0 }
-
-  compare(low_part(p, count), 0)
 }
 
 pub proof fn cancel(a: Int, b: Int) {
   require a >= 0
   claim plus(plus(a, b), b) == a, plus(b, b) == 0, plus(a, b) == plus(b, a)
-
-  compare(plus(plus(a, b), b), a)
-  compare(plus(b, b), 0)
-  compare(plus(a, b), plus(b, a))
 }
 
 pub proof fn times_zero(p: Int) {
   decreases max(p, 0)
   claim times(p, 0) == 0, times(0, p) == 0
 
-  unfold times(p, 0)
-  unfold times(0, p)
   if p > 0 { times_zero(p / 2) }
 }
 
@@ -62,19 +48,11 @@ pub proof fn times_step(a: Int, b: Int) {
   require a >= 0
   claim times(a, b) == step(has_term(a, 0), b, times(shift_down(a, 1), b))
   claim shift_down(a, 1) == a / 2
-
-  unfold times(a, b)
-  unfold shift_down(a, 1) 2
-  times_zero(b)
 }
 
 pub proof fn times_one(p: Int) {
   require p >= 0
   claim times(1, p) == p
-
-  times_step(1, p)
-  times_zero(p)
-  terms_of_word(1, 0)
 }
 
 pub proof fn plus_times(a: Int, b: Int, c: Int) {
@@ -82,12 +60,7 @@ pub proof fn plus_times(a: Int, b: Int, c: Int) {
   decreases a + b
   claim times(plus(a, b), c) == plus(times(a, c), times(b, c))
 
-  times_zero(c)
   if a + b > 0 {
-    times_step(a, c)
-    times_step(b, c)
-    times_step(plus(a, b), c)
-    compare(shift_down(plus(a, b), 1), plus(shift_down(a, 1), shift_down(b, 1)))
     plus_times(shift_down(a, 1), shift_down(b, 1), c)
     (first, second) = (times(shift_down(a, 1), c), times(shift_down(b, 1), c))
     compare(
@@ -102,12 +75,7 @@ pub proof fn shifted_times(a: Int, count: Int, b: Int) {
   decreases count
   claim times(shift_up(a, count), b) == shift_up(times(a, b), count)
 
-  if count > 0 {
-    times_step(shift_up(a, count), b)
-    compare(shift_down(shift_up(a, count), 1), shift_up(a, count - 1))
-    shifted_times(a, count - 1, b)
-    compare(times(shift_up(a, count), b), shift_up(times(a, b), count))
-  }
+  if count > 0 { shifted_times(a, count - 1, b) }
 }
 
 proof fn times_step_of_second(a: Int, b: Int) {
@@ -116,11 +84,7 @@ proof fn times_step_of_second(a: Int, b: Int) {
   claim times(a, b) == step(has_term(b, 0), a, times(a, shift_down(b, 1)))
 
   rest = shift_down(b, 1)
-  times_zero(b)
-  times_zero(rest)
   if a > 0 {
-    times_step(a, b)
-    times_step(a, rest)
     times_step_of_second(shift_down(a, 1), b)
     (half, inner) = (shift_down(a, 1), times(shift_down(a, 1), rest))
     compare(
@@ -137,7 +101,6 @@ pub proof fn times_commutes(a: Int, b: Int) {
 
   times_zero(b)
   if a > 0 {
-    times_step(a, b)
     times_step_of_second(b, a)
     times_commutes(shift_down(a, 1), b)
   }
@@ -149,17 +112,11 @@ pub proof fn times_plus(a: Int, b: Int, c: Int) {
 
   plus_times(b, c, a)
   times_commutes(a, b)
-  times_commutes(a, c)
-  times_commutes(a, plus(b, c))
 }
 
 pub proof fn times_shifted(a: Int, b: Int, count: Int) {
   require a >= 0, b >= 0, count >= 0
   claim times(a, shift_up(b, count)) == shift_up(times(a, b), count)
-
-  shifted_times(b, count, a)
-  times_commutes(a, b)
-  times_commutes(a, shift_up(b, count))
 }
 
 pub proof fn times_associates(a: Int, b: Int, c: Int) {
@@ -167,15 +124,9 @@ pub proof fn times_associates(a: Int, b: Int, c: Int) {
   decreases a
   claim times(times(a, b), c) == times(a, times(b, c))
 
-  times_zero(b)
-  times_zero(c)
-  times_zero(times(b, c))
   if a > 0 {
     rest = shift_down(a, 1)
-    times_step(a, b)
-    times_step(a, times(b, c))
     plus_times(if has_term(a, 0) { b } else { 0 }, shift_up(times(rest, b), 1), c)
-    shifted_times(times(rest, b), 1, c)
     times_associates(rest, b, c)
   }
 }
@@ -192,14 +143,11 @@ pub proof fn shifted_sum(a: Int, b: Int, count: Int) {
   claim low_part(plus(a, b), count) == plus(low_part(a, count), low_part(b, count))
 
   compare(shift_down(plus(a, b), count), plus(shift_down(a, count), shift_down(b, count)))
-  compare(shift_up(plus(a, b), count), plus(shift_up(a, count), shift_up(b, count)))
   compare(low_part(plus(a, b), count), plus(low_part(a, count), low_part(b, count)))
 }
 
 pub proof fn regroup(a: Int, b: Int, c: Int, d: Int) {
   claim plus(plus(a, b), plus(c, d)) == plus(plus(a, c), plus(b, d))
-
-  compare(plus(plus(a, b), plus(c, d)), plus(plus(a, c), plus(b, d)))
 }
 
 pub proof fn times_in_parts(low: Int, high: Int, count: Int, b: Int) {
@@ -222,9 +170,6 @@ pub proof fn times_next_bit(a: Int, bit: Int, b: Int) {
     more = plus(low_part(a, bit), shift_up(1, bit))
     compare(low_part(a, bit + 1), more)
     times_in_parts(low_part(a, bit), 1, bit, b)
-    times_one(b)
-  } else {
-    compare(low_part(a, bit + 1), low_part(a, bit))
   }
 }
 
@@ -248,18 +193,14 @@ pub proof fn terms_of_square(p: Int, k: Int) {
   decreases p
   claim has_term(times(p, p), k) == (k % 2 == 0 and has_term(p, k / 2))
 
-  times_zero(0)
   if p > 0 {
     (bit, rest) = (if has_term(p, 0) { 1 } else { 0 }, shift_down(p, 1))
     times_step(p, p)
-    compare(p, plus(bit, shift_up(rest, 1)))
     square_of_sum(bit, shift_up(rest, 1))
     times_one(1)
     shifted_times(rest, 1, shift_up(rest, 1))
     times_shifted(rest, rest, 1)
     prove times(p, p) == plus(bit, shift_up(shift_up(times(rest, rest), 1), 1))
-    prove has_term(plus(bit, shift_up(shift_up(times(rest, rest), 1), 1)), k)
-      == ((k == 0 and has_term(p, 0)) != has_term(times(rest, rest), k - 2))
     terms_of_square(rest, k - 2)
   }
 }
@@ -268,38 +209,22 @@ pub proof fn degree_of_plus(a: Int, b: Int) {
   claim degree_of(plus(a, b)) <= max(degree_of(a), degree_of(b))
   claim (degree_of(plus(a, b)) < max(degree_of(a), degree_of(b)))
     == (degree_of(a) == degree_of(b) >= 0)
-
-  top_term(a)
-  top_term(b)
-  top_term(plus(a, b))
-  terms_of_plus(a, b, max(degree_of(a), degree_of(b)))
 }
 
 pub proof fn degree_of_shift_up(p: Int, count: Int) {
   require count >= 0
   claim degree_of(shift_up(p, count)) == if p <= 0 { -1 } else { degree_of(p) + count }
-
-  top_term(p)
-  top_term(shift_up(p, count))
-  terms_of_shift_up(p, count, degree_of(p) + count)
 }
 
 pub proof fn degree_of_shift_down(p: Int, count: Int) {
   require count >= 0
   claim degree_of(shift_down(p, count)) == max(degree_of(p) - count, -1)
-
-  top_term(p)
-  top_term(shift_down(p, count))
-  terms_of_shift_down(p, count, degree_of(p) - count)
 }
 
 pub proof fn degree_of_low_part(p: Int, count: Int) {
   require p >= 0, count >= 0
   claim degree_of(low_part(p, count)) < count, degree_of(low_part(p, count)) <= degree_of(p)
   claim if degree_of(p) < count { low_part(p, count) == p }
-
-  top_term(low_part(p, count))
-  compare(low_part(p, count), p)
 }
 
 pub proof fn degree_of_times(a: Int, b: Int) {
@@ -307,15 +232,9 @@ pub proof fn degree_of_times(a: Int, b: Int) {
   decreases a
   claim degree_of(times(a, b)) == if a == 0 or b == 0 { -1 } else { degree_of(a) + degree_of(b) }
 
-  times_zero(a)
-  times_zero(b)
   if a > 0 and b > 0 {
     rest = shift_down(a, 1)
-    times_step(a, b)
-    top_term(a)
-    degree_of_shift_down(a, 1)
     degree_of_times(rest, b)
-    degree_of_shift_up(times(rest, b), 1)
     degree_of_plus(if has_term(a, 0) { b } else { 0 }, shift_up(times(rest, b), 1))
   }
 }
@@ -326,9 +245,6 @@ pub proof fn times_has_no_carries() { claim times(0x57, 0x83) == 0x2b79 }
 pub proof fn degree_of_power(count: Int) {
   require count >= 0
   claim degree_of(shift_up(1, count)) == count
-
-  degree_of_word(1)
-  degree_of_shift_up(1, count)
 }
 
 pub proof fn square_of_product(a: Int, b: Int) {
@@ -337,5 +253,4 @@ pub proof fn square_of_product(a: Int, b: Int) {
 
   times_associates(times(a, b), a, b)
   times_commutes(times(a, b), a)
-  times_associates(a, a, b)
 }

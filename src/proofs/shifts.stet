@@ -59,16 +59,12 @@ proof fn terms_of_xor(before: [u64], after: [u64], k: Int, added: u64) {
 proof fn terms_shifted_up(from: [u64], shift: Size, k: Int) {
   require k >= 0
   claim has_bit(word_shifted_up(from, shift, k / 64), k % 64) == has_term(value_of(from), k - shift)
-
-  cases k % 64 < shift % 64
 }
 
 proof fn terms_shifted_down(from: [u64], shift: Size, k: Int) {
   require k >= 0
   claim has_bit(word_shifted_down(from, shift, k / 64), k % 64)
     == has_term(value_of(from), k + shift)
-
-  cases k % 64 + shift % 64 < 64
 }
 
 proof fn cleared(before: [u64], bit: Size, after: [u64]) {
@@ -78,7 +74,6 @@ proof fn cleared(before: [u64], bit: Size, after: [u64]) {
 
   k = algebra.difference(value_of(after), low_part(value_of(before), bit))
   prove has_bit(mask_below(bit, k / 64), k % 64) == (k < bit)
-  prove word_at(after, k / 64) == word_at(before, k / 64) & mask_below(bit, k / 64)
   compare(value_of(after), low_part(value_of(before), bit))
 }
 

@@ -19,7 +19,6 @@ pub proof fn spreading_squares(packed: [u64], out: [u64]) {
     word = packed[k / 128]
     spread_bit(word >> (32 * (k / 64 % 2)), k % 64)
     prove k / 2 / 64 == k / 128 and k / 2 % 64 == 32 * (k / 64 % 2) + k % 64 / 2
-    prove has_bit(out[k / 64], k % 64) == (k % 2 == 0 and has_bit(word, k / 2 % 64))
   }
 
   algebra.compare(value_of(out), times(value_of(packed), value_of(packed)))
@@ -34,13 +33,6 @@ proof fn spread_byte(word: u64, side: Int, i: Int) {
 
   spec byte = byte_of(if i % 2 == 0 { word } else { word >> 4 }, 4 * side + i / 2)
   claim byte_of(spread(word >> (32 * side)), i) == spread_windows[byte & 63]
-
-  cases i
-}
-
-proof fn same_bytes(a: u64, b: u64) {
-  require every i in 0..8 { byte_of(a, i) == byte_of(b, i) }
-  claim a == b
 }
 
 // Whether these are the two halves of each byte of the row, spread and dealt as `square_row` does.
@@ -79,11 +71,6 @@ proof fn lane_is_spread(
   prove every i in 0..8 {
     byte_of(half[lane], i) == byte_of(spread(word >> (32 * (lane % 2))), i)
   } by {
-    from = lane / 2 * 16 + first + 4 * (lane % 2) + i / 2
-    prove from / 8 / 2 + from / 8 % 2 * 4 == (first + lane) / 2
-      and from % 8 == 4 * (lane % 2) + i / 2
     spread_byte(word, lane % 2, i)
   }
-
-  same_bytes(half[lane], spread(word >> (32 * (lane % 2))))
 }

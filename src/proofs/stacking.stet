@@ -36,7 +36,6 @@ pub proof fn halves_of_words(halves: Halves, packed: [u64], width: Int) {
   number_of_words(halves.high, packed, width, width)
   algebra.degree_of_words(packed)
   algebra.degree_of_shift_down(value_of(packed), 64 * width)
-  algebra.degree_of_low_part(shift_down(value_of(packed), 64 * width), 64 * width)
 }
 
 // The sum of the first columns, each at its own word.
@@ -59,9 +58,6 @@ proof fn staggered_sum(a: Row, b: Row, both: Row, count: Int) {
   decreases count
   claim staggered(both, count) == plus(staggered(a, count), staggered(b, count))
 
-  unfold staggered(a, count)
-  unfold staggered(b, count)
-  unfold staggered(both, count)
   if count > 0 {
     i = count - 1
     staggered_sum(a, b, both, i)
@@ -80,13 +76,7 @@ proof fn nothing_stacked(columns: [Row], count: Int) {
   decreases count
   claim stacked(columns, count) == 0
 
-  unfold stacked(columns, count)
-  if count > 0 {
-    column = columns[count - 1]
-    nothing_stacked(columns, count - 1)
-    staggered_sum(column, column, column, 8)
-    algebra.cancel(0, staggered(column, 8))
-  }
+  if count > 0 { nothing_stacked(columns, count - 1) }
 }
 
 proof fn added_to_column(before: [Row], at: Int, added: Row, after: [Row], count: Int) {
@@ -101,8 +91,6 @@ proof fn added_to_column(before: [Row], at: Int, added: Row, after: [Row], count
   claim stacked(after, count)
     == if count > at { plus(stacked(before, count), more) } else { stacked(before, count) }
 
-  unfold stacked(before, count)
-  unfold stacked(after, count)
   if count > 0 {
     k = count - 1
     (rest, top) = (stacked(before, k), shift_up(staggered(before[k], 8), 64 * k))
@@ -225,13 +213,10 @@ proof fn total_of_share(share: Row, columns: [Row], k: Int) {
   prove every lane in 0..8 {
     share[lane] == (column[lane] <<% (8 * lane)) ^ bytewise.joined(0, below[lane], 8 * lane)
   } by {
-    prove kept[lane] == u64.max_value() <<% (8 * lane)
     turned_parts(column[lane], below[lane], lane)
   }
 
   total_of_parts(share, column, below)
-  unfold stacked_word(columns, k)
-  if k == 0 { unfold staggered_high(below, 8) 9 }
 }
 
 proof fn turned_parts(word: u64, below: u64, lane: Int) {
@@ -241,8 +226,6 @@ proof fn turned_parts(word: u64, below: u64, lane: Int) {
   spec under = below.rotate_left(8 * lane)
   claim under ^ ((turned ^ under) & (u64.max_value() <<% (8 * lane)))
     == (word <<% (8 * lane)) ^ bytewise.joined(0, below, 8 * lane)
-
-  cases lane
 }
 
 proof fn total_of_parts(share: Row, column: Row, below: Row) {
@@ -251,41 +234,6 @@ proof fn total_of_parts(share: Row, column: Row, below: Row) {
   }
 
   claim lanes_total(share) == staggered_low(column, 8) ^ staggered_high(below, 8)
-
-  first_lanes(share, column, below, 8)
-  unfold lanes_so_far(share, 8) 9
-}
-
-spec fn lanes_so_far(row: Row, count: Int) -> u64 {
-  require count <= 8
-  decreases max(count, 0)
-
-  if count <= 0 { 0 } else { lanes_so_far(row, count - 1) ^ row[count - 1] }
-}
-
-proof fn first_lanes(share: Row, column: Row, below: Row, count: Int) {
-  require every lane in 0..8 {
-    share[lane] == (column[lane] <<% (8 * lane)) ^ bytewise.joined(0, below[lane], 8 * lane)
-  }
-
-  require 0 <= count <= 8
-  decreases count
-  claim lanes_so_far(share, count) == staggered_low(column, count) ^ staggered_high(below, count)
-
-  if count > 0 {
-    i = count - 1
-    first_lanes(share, column, below, i)
-    regroup_words(
-      staggered_low(column, i),
-      staggered_high(below, i),
-      column[i] <<% (8 * i),
-      bytewise.joined(0, below[i], 8 * i),
-    )
-  }
-}
-
-proof fn regroup_words(a: u64, b: u64, c: u64, d: u64) {
-  claim (a ^ b) ^ (c ^ d) == (a ^ c) ^ (b ^ d)
 }
 
 proof fn words_of_stack(columns: [Row], count: Int) {
@@ -298,7 +246,6 @@ proof fn words_of_stack(columns: [Row], count: Int) {
   claim stacked(columns, count)
     == plus(low_part(value_of(stacked_words(columns)), 64 * count), shift_up(carry, 64 * count))
 
-  unfold stacked(columns, count)
   if count > 0 {
     k = count - 1
     (done, low) = (low_part(value_of(stacked_words(columns)), 64 * k), staggered_low(columns[k], 8))
@@ -322,7 +269,6 @@ proof fn all_of_stack(columns: [Row]) {
 
   words_of_stack(columns, columns.size)
   algebra.all_words(stacked_words(columns), columns.size)
-  unfold staggered_high(columns[columns.size - 1], 8) 9
 }
 
 proof fn product_is_complete(a: [u64], b: [u64], found: Halves, high: Value, top: u64) {
@@ -357,4 +303,39 @@ proof fn product_is_complete(a: [u64], b: [u64], found: Halves, high: Value, top
   }
 
   algebra.sum_of_words(flat(high), all_lost(a, top), flat(found.high))
+}
+
+proof fn bytes_are_lost(a: u64, top: u64, found: u64) {
+  require lost_bits[Int(top >> 57)].maps(a, found)
+  claim found == lost(a, top)
+
+  prove every i in 0..8 {
+    ((found >> (8 * i)) & 255) == ((lost(a, top) >> (8 * i)) & 255)
+  } by {
+    bytewise.bytes_of_lost(a, top, i)
+    bytewise.two_windows(a >> (8 * i), 0, top)
+    lost_entries(top, (a >> (8 * i)) & 15)
+    lost_entries(top, ((a >> (8 * i)) >> 4) & 15)
+  }
+}
+
+proof fn lost_entries(top: u64, window: u64) {
+  require window < 16
+  claim lost_bits[Int(top >> 57)].even[window] == multiple(window, 0, top)
+  claim lost_bits[Int(top >> 57)].odd[window] == multiple(window <<% 4, 0, top)
+
+  prove lost_bits_are_checked
+  prove check_lost_bits()
+  prove lost_bits[Int(top >> 57)].even[window] == short_product(top >> 57, window) >> 7
+  prove lost_bits[Int(top >> 57)].odd[window] == short_product(top >> 57, window) >> 3
+
+  bytewise.multiple_written_out(window, 0, top)
+  bytewise.multiple_written_out(window <<% 4, 0, top)
+}
+
+proof fn entries_are_multiples(tables: WordTables, byte: u64, word: u64, below: u64) {
+  require tables.is_for(word, below)
+  claim tables.entry(byte) == multiple(byte, word, below)
+
+  bytewise.two_windows(byte, word, below)
 }

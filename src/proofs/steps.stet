@@ -26,7 +26,6 @@ proof fn word_step(upper: [u64; 3], lower: [u64; 3], shift: Int, added: [u64; 3]
   power = shift_up(1, shift)
   algebra.degree_of_word(upper[0])
   algebra.degree_of_word(lower[0])
-  algebra.degree_of_word(upper[0] ^ added[0])
   prove every i in 0..3 {
     upper[i] ^ added[i] == plus(upper[i], times(power, lower[i]))
       and degree_of(upper[i] ^ added[i]) <= max(degree_of(upper[i]), degree_of(lower[i]) + shift)

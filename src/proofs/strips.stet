@@ -68,8 +68,6 @@ proof fn same_bytes(word: u64, side: Int, lane: u32) {
   require 0 <= side < 2,
     every i in 0..4 { rows.byte_of(word, 4 * side + i) == u8.wrap(lane >> (8 * i)) }
   claim u32.wrap(word >> (32 * side)) == lane
-
-  cases side
 }
 
 spec fn joined_lanes(low: u32, high: u32) -> u64 { u64(low) | (u64(high) <<% 32) }
@@ -95,7 +93,6 @@ proof fn next_window_of(lane: u32, window: Int) {
 
   prove from_window(lane, window) == u64(low) ^ (high <<% 4) and high.bit_width() <= 28 by bits
   algebra.degree_of_word(high)
-  algebra.shifts_of_word(high, 4)
   algebra.xor_is_plus(low, high <<% 4)
 }
 
@@ -128,7 +125,6 @@ proof fn next_window(
   algebra.shifts_of_word(before, 4)
   algebra.xor_is_plus(first, second)
   algebra.xor_is_plus(u64(first) ^ u64(second), before <<% 4)
-  prove windows_from(upper, lower, window) == picked.plus(higher.shifted(4))
   pairs.dot_of_shift(higher, 4, row)
   pairs.dot_of_sum(picked, higher.shifted(4), row)
 }
@@ -138,8 +134,6 @@ proof fn lanes_apart(low: u32, high: u32) {
 
   prove joined_lanes(low, high) == u64(low) ^ (u64(high) <<% 32)
 
-  algebra.degree_of_word(high)
-  algebra.shifts_of_word(high, 32)
   algebra.xor_is_plus(low, u64(high) <<% 32)
 }
 
@@ -297,10 +291,6 @@ spec fn is_done(found: [u64], count: Int, carry: u32, strips: [Strip], row: Two)
 
 proof fn nothing_is_done(found: [u64], strips: [Strip], row: Two) {
   claim is_done(found, 0, 0, strips, row)
-
-  unfold is_done(found, 0, 0, strips, row)
-  algebra.times_zero(row.upper)
-  algebra.times_zero(row.lower)
 }
 
 proof fn next_strip(
@@ -320,8 +310,6 @@ proof fn next_strip(
     every lane in 0..8 { after[8 * i + lane] == piece[lane] }
   claim is_done(after, i + 1, carry_out, strips, row)
 
-  unfold is_done(before, i, carry_in, strips, row)
-  unfold is_done(after, i + 1, carry_out, strips, row)
   algebra.same_low_part(before, after, 512 * i)
   algebra.next_words(after, 8 * i, piece)
   algebra.next_words(uppers(strips), 8 * i, strips[i].upper)
@@ -365,11 +353,6 @@ proof fn first_strips_are_enough(before: [Strip], after: [Strip], count: Int, mi
 
   algebra.zero_words_from(uppers(before), 8 * count)
   algebra.zero_words_from(lowers(before), 8 * count)
-  prove every at in 8 * count..8 * after.size {
-    uppers(after)[at] == uppers(before)[at] and lowers(after)[at] == lowers(before)[at]
-  } by {
-    prove after[at / 8] == after[count..][at / 8 - count]
-  }
 
   first_strips(before, count)
   first_strips(after, count)

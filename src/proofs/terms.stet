@@ -10,7 +10,6 @@ pub proof fn terms_of_zero(k: Int) {
 
   claim not has_term(0, k)
 
-  unfold has_term(0, k)
   if k > 0 { terms_of_zero(k - 1) }
 }
 
@@ -21,8 +20,6 @@ pub proof fn terms_are_in_range(p: Int, k: Int) {
 
   claim if has_term(p, k) { 0 <= k <= degree_of(p) }
 
-  unfold has_term(p, k)
-  unfold degree_of(p)
   if k > 0 { terms_are_in_range(p / 2, k - 1) }
 }
 
@@ -30,8 +27,6 @@ pub proof fn top_term(p: Int) {
   decreases max(p, 0)
   claim p <= 0 or has_term(p, degree_of(p))
 
-  unfold degree_of(p)
-  unfold has_term(p, degree_of(p))
   if p > 0 { top_term(p / 2) }
 }
 
@@ -42,13 +37,7 @@ pub proof fn terms_of_plus(a: Int, b: Int, k: Int) {
 
   claim has_term(plus(a, b), k) == (has_term(a, k) != has_term(b, k))
 
-  unfold plus(a, b)
-  unfold has_term(plus(a, b), k)
-  if k > 0 {
-    unfold has_term(a, k)
-    unfold has_term(b, k)
-    terms_of_plus(a / 2, b / 2, k - 1)
-  }
+  if k > 0 { terms_of_plus(a / 2, b / 2, k - 1) }
 }
 
 pub proof fn terms_of_shift_up(p: Int, count: Int, k: Int) {
@@ -58,11 +47,7 @@ pub proof fn terms_of_shift_up(p: Int, count: Int, k: Int) {
 
   claim has_term(shift_up(p, count), k) == has_term(p, k - max(count, 0))
 
-  unfold shift_up(p, count)
-  if count > 0 {
-    unfold has_term(shift_up(p, count), k)
-    terms_of_shift_up(p, count - 1, k - 1)
-  }
+  if count > 0 { terms_of_shift_up(p, count - 1, k - 1) }
 }
 
 pub proof fn terms_of_shift_down(p: Int, count: Int, k: Int) {
@@ -72,18 +57,12 @@ pub proof fn terms_of_shift_down(p: Int, count: Int, k: Int) {
 
   claim has_term(shift_down(p, count), k) == (k >= 0 and has_term(p, k + max(count, 0)))
 
-  unfold shift_down(p, count)
-  if count > 0 {
-    unfold has_term(p, k + count)
-    terms_of_shift_down(p / 2, count - 1, k)
-  }
+  if count > 0 { terms_of_shift_down(p / 2, count - 1, k) }
 }
 
 pub proof fn terms_of_low_part(p: Int, count: Int, k: Int) {
   about has_term(low_part(p, count), k)
   claim has_term(low_part(p, count), k) == (k < count and has_term(p, k))
-
-  unfold low_part(p, count)
 }
 
 // The lowest exponent at which two polynomials differ, if they do.
@@ -106,11 +85,6 @@ pub proof fn compare(a: Int, b: Int) {
   decreases a + b
   claim a == b or has_term(a, difference(a, b)) != has_term(b, difference(a, b))
 
-  unfold difference(a, b)
-  unfold has_term(a, difference(a, b))
-  unfold has_term(b, difference(a, b))
-  unfold has_term(a, 0)
-  unfold has_term(b, 0)
   if a + b > 0 { compare(a / 2, b / 2) }
 }
 
@@ -118,18 +92,12 @@ pub proof fn terms_of_word(word: u64, k: Int) {
   decreases max(k, 0)
   claim has_term(word, k) == has_bit(word, k)
 
-  unfold has_term(word, k)
-  if k > 0 {
-    terms_of_word(word >> 1, k - 1)
-    prove has_bit(word >> 1, k - 1) == has_bit(word, k)
-  }
+  if k > 0 { terms_of_word(word >> 1, k - 1) }
 }
 
 pub proof fn terms_of_one(k: Int) {
   about has_term(1, k)
   claim has_term(1, k) == (k == 0)
-
-  terms_of_word(1, k)
 }
 
 // Any place outside the words has a zero.
@@ -144,14 +112,10 @@ pub proof fn terms_of_words(packed: [u64], k: Int) {
 
   claim has_term(value_of(packed), k) == (k >= 0 and has_bit(word_at(packed, k / 64), k % 64))
 
-  unfold value_of(packed)
   if packed.size > 0 {
     terms_of_word(packed[0], k)
     terms_of_words(packed[1..], k - 64)
-    prove k < 64 or (k - 64) / 64 == k / 64 - 1 and (k - 64) % 64 == k % 64
-    prove k < 64 or word_at(packed[1..], (k - 64) / 64) == word_at(packed, k / 64)
     terms_of_plus(packed[0], shift_up(value_of(packed[1..]), 64), k)
-    terms_of_shift_up(value_of(packed[1..]), 64, k)
   }
 }
 
@@ -159,10 +123,6 @@ pub proof fn terms_of_words(packed: [u64], k: Int) {
 pub proof fn same_words(a: [u64], b: [u64]) {
   require every at in 0..max(a.size, b.size) { word_at(a, at) == word_at(b, at) }
   claim value_of(a) == value_of(b)
-
-  at = difference(value_of(a), value_of(b)) / 64
-  prove word_at(a, at) == word_at(b, at)
-  compare(value_of(a), value_of(b))
 }
 
 pub proof fn degree_of_words(packed: [u64]) {
@@ -183,8 +143,6 @@ pub proof fn same_low_part(a: [u64], b: [u64], count: Int) {
 
   claim low_part(value_of(a), count) == low_part(value_of(b), count)
 
-  k = difference(low_part(value_of(a), count), low_part(value_of(b), count))
-  prove k >= count or word_at(a, k / 64) == word_at(b, k / 64)
   compare(low_part(value_of(a), count), low_part(value_of(b), count))
 }
 
@@ -193,8 +151,6 @@ pub proof fn sum_of_words(a: [u64], b: [u64], sum: [u64]) {
   require every at in 0..sum.size { sum[at] == word_at(a, at) ^ word_at(b, at) }
   claim value_of(sum) == plus(value_of(a), value_of(b))
 
-  at = difference(value_of(sum), plus(value_of(a), value_of(b))) / 64
-  prove word_at(sum, at) == word_at(a, at) ^ word_at(b, at)
   compare(value_of(sum), plus(value_of(a), value_of(b)))
 }
 
@@ -208,27 +164,15 @@ pub proof fn lowest_word(packed: [u64]) {
 pub proof fn value_of_one_word(packed: [u64]) {
   require every at in 1..packed.size { packed[at] == 0 }
   claim value_of(packed) == word_at(packed, 0)
-
-  k = difference(value_of(packed), word_at(packed, 0))
-  terms_of_word(word_at(packed, 0), k)
-  prove k < 64 or word_at(packed, k / 64) == 0
-  compare(value_of(packed), word_at(packed, 0))
 }
 
 pub proof fn value_of_two_words(packed: [u64]) {
   require packed.size >= 2, every at in 2..packed.size { packed[at] == 0 }
   claim value_of(packed) == plus(packed[0], shift_up(packed[1], 64))
-
-  unfold value_of(packed)
-  value_of_one_word(packed[1..])
 }
 
 pub proof fn degree_of_word(word: u64) {
   claim degree_of(word) == 63 - word.leading_zeros(), degree_of(word) == word.bit_width() - 1
-
-  top_term(word)
-  terms_of_word(word, degree_of(word))
-  terms_of_word(word, 63 - word.leading_zeros())
 }
 
 // Equal polynomials have equal words.
@@ -278,8 +222,6 @@ pub proof fn zeros_from(packed: [u64], count: Int) {
   require count >= 0, every at in count..packed.size { packed[at] == 0 }
   claim shift_down(value_of(packed), 64 * count) == 0
 
-  k = difference(shift_down(value_of(packed), 64 * count), 0)
-  prove word_at(packed, (k + 64 * count) / 64) == 0
   compare(shift_down(value_of(packed), 64 * count), 0)
 }
 
@@ -325,7 +267,6 @@ pub proof fn next_word(packed: [u64], at: Int) {
   claim shift_down(all, 64 * at) == plus(word, shift_up(shift_down(all, 64 * (at + 1)), 64))
 
   next_words(packed, at, [word])
-  value_of_one_word([word])
 }
 
 pub proof fn added_at(before: [u64], at: Int, added: [u64], after: [u64]) {
@@ -360,18 +301,12 @@ pub proof fn shifts_of_word(word: u64, count: Int) {
     (word <<% count) == shift_up(word, count) and (word <<% count) == word << count
   }
 
-  down = difference(word >> count, shift_down(word, count))
-  terms_of_word(word >> count, down)
-  terms_of_word(word, down + count)
-  compare(word >> count, shift_down(word, count))
-
   up = difference(word <<% count, low_part(shift_up(word, count), 64))
   terms_of_word(word <<% count, up)
   terms_of_word(word, up - count)
   compare(word <<% count, low_part(shift_up(word, count), 64))
   degree_of_word(word)
   degree_of_shift_up(word, count)
-  degree_of_low_part(shift_up(word, count), 64)
 }
 
 pub proof fn flipped_bit(before: [u64], exponent: Int, after: [u64]) {
@@ -383,8 +318,6 @@ pub proof fn flipped_bit(before: [u64], exponent: Int, after: [u64]) {
   claim value_of(after) == plus(value_of(before), shift_up(1, exponent))
 
   added_at(before, exponent / 64, [u64(1) << (exponent % 64)], after)
-  value_of_one_word([u64(1) << (exponent % 64)])
-  degree_of_word(1)
   shifts_of_word(1, exponent % 64)
   shifts_add(1, exponent % 64, 64 * (exponent / 64))
 }
@@ -416,6 +349,4 @@ pub proof fn exact_shift(word: u64, count: Int) {
   claim if word << count <= u64.max_value() { word << count == shift_up(word, count) }
 
   degree_of_word(word)
-  shifts_of_word(word, count)
-  cases count
 }

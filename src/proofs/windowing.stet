@@ -28,8 +28,6 @@ proof fn entries_are_multiples(
   require is_table(even, row, below, 0), is_table(odd, row, below, 4), 0 <= lane < 8
   claim even[byte & 15][lane] ^ odd[(byte >> 4) & 15][lane]
     == multiple(byte, row[lane], below[lane])
-
-  bytewise.two_windows(byte, row[lane], below[lane])
 }
 
 spec fn lane_of(row_at: fn(Int) -> Row, lane: Int) -> [u64; 8] {
@@ -145,7 +143,6 @@ proof fn one_more_word(factor: [u64], at: Int, row: Row, below: u64) {
   algebra.next_word(gained, at)
   algebra.next_word(above, at)
   partials.padding_loses_nothing(factor, below, at)
-  partials.padding_loses_nothing(factor, row[7], at)
   rest = 64 * (at + 1)
   partials.more_of_first(
     a,
@@ -169,7 +166,6 @@ proof fn no_more_words(factor: [u64], count: Int, row: Row, below: u64) {
   algebra.zeros_from(factor, count)
   algebra.zeros_from(all_lost(factor, below), count)
   algebra.zeros_from(all_lost(factor, row[7]), count)
-  partials.empty_parts(0, value_of(row), 0, 512)
 }
 
 // One pass of `times_row`, which moves the two rows up by a word.
@@ -189,12 +185,7 @@ proof fn rows_move_up(low: Row, high: Row, first: Row, second: Row, new_low: Row
 
   k = algebra.difference(both(new_low, new_high), moved)
   (at, bit) = (k / 64, k % 64)
-  algebra.term_in_word(new_low, at, bit)
   algebra.term_in_word(new_high, at - 8, bit)
-  algebra.term_in_word(first, at, bit)
-  algebra.term_in_word(second, at - 1, bit)
-  algebra.term_in_word(low, at - 1, bit)
-  algebra.term_in_word(high, at - 9, bit)
   prove word_at(new_low, at)
     == if at < 8 {
       word_at(first, at) ^ (word_at(low, at - 1) ^ word_at(second, at - 1))
@@ -205,10 +196,8 @@ proof fn rows_move_up(low: Row, high: Row, first: Row, second: Row, new_low: Row
   prove word_at(new_high, at - 8)
     == if at == 8 { word_at(low, at - 1) ^ word_at(second, at - 1) } else { word_at(high, at - 9) }
   prove (has_bit(word_at(new_low, at), bit) != has_bit(word_at(new_high, at - 8), bit))
-      == ((has_bit(word_at(first, at), bit) != has_bit(word_at(second, at - 1), bit))
-        != (has_bit(word_at(low, at - 1), bit) != has_bit(word_at(high, at - 9), bit))) by {
-    cases at < 8, at == 8
-  }
+    == ((has_bit(word_at(first, at), bit) != has_bit(word_at(second, at - 1), bit))
+      != (has_bit(word_at(low, at - 1), bit) != has_bit(word_at(high, at - 9), bit)))
 
   compare(both(new_low, new_high), moved)
 }
@@ -304,7 +293,6 @@ proof fn product_fits(long: [u64], short: [u64], whole: [u64], kept: [u64]) {
   claim value_of(kept) == value_of(whole)
 
   algebra.degree_of_words(long)
-  algebra.degree_of_words(short)
   algebra.degree_of_times(value_of(short), value_of(long))
   algebra.degree_of_low_part(value_of(whole), 64 * kept.size)
   algebra.words_in_middle(whole, 0, kept)
