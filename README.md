@@ -81,21 +81,54 @@ take 3 s and 114 MB. Past 65,536 bits it needs little memory, but is far slower 
 factors have come out.
 
 ## What's proved, checked and tested
-**Proved:**
+The proofs compare the code with arithmetic by hand, as src/algebra.stet defines it. Each is about
+the calls that return, unless it says otherwise. **Most of them stop at a size,** because the
+Fourier transform isn't proved.
+
+| Proved | For |
+|-|-|
+| `plus`, the shifts, `low_bits`, `degree`, `bit`, `exponents` and `==` are right | Any length |
+| `squared` is the carryless square | Any length |
+| `times` is the carryless product | One factor of up to 960 bits and the other of any length, or two of up to 1,536 bits |
+| `divided_by` gives the true quotient and remainder | A divisor of up to 1,920 bits and any dividend, or a quotient of up to 960 bits |
+| `gcd` divides both inputs, and nothing larger does. `extended_gcd` gives the same, and cofactors that make it | Two inputs of up to 1,920 bits |
+| `from_factors` is the product of the factors' powers | A product of up to 1,920 bits that isn't zero |
+| A field's `reduce` and `square` give the true remainder | A folded modulus of any degree, or any modulus of up to degree 960 |
+| So does its `multiply` | The same moduli, and the sizes at which `times` is proved |
+| So does its `power` | Up to degree 960 |
+| Both reduction methods give identical remainders, squares, powers, inverses and products of elements (proved.stet) | Up to degree 960 |
+| A field's result has a lower degree than its modulus. For `inverse`, that's checked on every call | Any degree |
+
+These are proved at any size too:
 - A field can be built on exactly the moduli that `is_irreducible` accepts. That `is_irreducible`
   gives the right answer is only tested.
 - `divided_by` fails only for a zero divisor, `factors` only for zero, and `inverse` only for an
-  element that reduces to zero, and each always does then. That they don't panic is only tested.
-- The step that spreads half a word for squaring puts each bit in its place, and the step for square
-  roots undoes it. The loops around them, and the vector code that spreads eight words at once from
-  a table of that step's results, are only tested.
+  element that reduces to zero, and each always does then. A field's `divide` multiplies by the
+  inverse.
+- `times` always ends. `plus`, `squared`, `exponents`, `from_hex` and `from_bytes` never panic,
+  unless memory runs out.
 
-**Checked on every call,** with the package's own multiplication, so that a mismatch would panic:
+**Checked on every call,** so that a mismatch would panic:
 - The factors multiply back to the input bit for bit.
 - An element times its inverse is one.
 
-**Only tested:** everything else. That includes that both reduction methods give identical answers,
-that each factor is irreducible, and that products, quotients and common divisors are right. The
-tests compare them with arithmetic done a bit at a time (tests/plain.tests) and with published
-values. test/large.sh checks polynomials of millions of bits, and fields of every degree from 2 to
-640, in optimized builds with and without AVX-512.
+These checks use the package's own multiplication. That's proved to be the true one if the factors'
+product has up to 1,920 bits, or the field has up to degree 960, and is otherwise only tested.
+
+**Only tested:** everything else, which includes:
+- Products, quotients, common divisors and fields past the sizes above.
+- `is_irreducible`, and that each factor is irreducible and is listed once, in order.
+- That the searches for factors and inverses find answers that pass their checks.
+- `from_exponents`, `weight`, and the values that are read from text or bytes or written to them.
+- That the other calls end, and don't panic. `stet add` reports 2 calls of `panic`, which are the
+  checks above, and 75 unproved guards, which are mostly in factoring, long gcds and the transform.
+  It also reports 16 loops, of which claims prove that 6 end. The other 10 are in Barrett's
+  division, Euclid's algorithm and factoring.
+
+The tests compare the package with arithmetic done a bit at a time (tests/plain.tests) and with
+published values. The scripts in test/ run optimized builds, with and without AVX-512. They check:
+- Products, quotients and common divisors of millions of bits.
+- `is_irreducible` and `factors`, by a sieve up to degree 20 and by a separate Rabin's test above
+  that, and on published factors of more than 65,536 bits in all.
+- Fields of every degree from 2 to 640, and standard ones such as x^233 + x^74 + 1, on elements
+  such as 1, x and all ones as well as random ones.
