@@ -142,7 +142,7 @@ pub spec fn Halves.holds(self, whole: Int, width: Int) -> Bool {
 
 // `b_tables` gives the tables for each word of the second factor, and `b_top` is its top word.
 // Whichever half the caller leaves unused isn't worked out.
-pub inline fn product<width>(
+internal inline fn product<width>(
   a: Value,
   b_tables: fn(Int) -> WordTables,
   b_top: u64,

@@ -1,5 +1,8 @@
 // Products modulo a polynomial whose remainders have at most nine words. These stay in registers,
 // with a copy of the code for each `width` of a remainder, in words.
+//
+// A function with a `proved require` is `internal`. If it were `pub`, each caller's release would
+// have to prove it again, with all that it rests on.
 
 part proofs/reducing
 
@@ -160,14 +163,14 @@ pub inline fn Compact.are_words(self, a: u64, b: u64) -> Bool {
   @width == 1 and (a | b) <= @top_mask
 }
 
-pub fn Compact.multiply(self, a: Poly, b: Poly) -> Poly {
+internal fn Compact.multiply(self, a: Poly, b: Poly) -> Poly {
   proved require @takes(a.value(), b.value())
   claim result.value() == @product_of(a.value(), b.value())
 
   @calculate(padded(a, @width), padded(b, @width), :product)
 }
 
-pub fn Compact.square(self, a: Poly) -> Poly {
+internal fn Compact.square(self, a: Poly) -> Poly {
   proved require @takes(a.value(), a.value())
   claim result.value() == @product_of(a.value(), a.value())
 
@@ -176,7 +179,7 @@ pub fn Compact.square(self, a: Poly) -> Poly {
 }
 
 // The same, for remainders that have `width` words.
-pub inline fn Compact.multiply_full(self, a: [u64], b: [u64]) -> Poly {
+internal inline fn Compact.multiply_full(self, a: [u64], b: [u64]) -> Poly {
   require a.size == @width, b.size == @width
   proved require @takes(value_of(a), value_of(b))
   claim result.value() == @product_of(value_of(a), value_of(b))
@@ -184,7 +187,7 @@ pub inline fn Compact.multiply_full(self, a: [u64], b: [u64]) -> Poly {
   @calculate(a, b, :product)
 }
 
-pub inline fn Compact.square_full(self, a: [u64]) -> Poly {
+internal inline fn Compact.square_full(self, a: [u64]) -> Poly {
   require a.size == @width
   proved require @takes(value_of(a), value_of(a))
   claim result.value() == @product_of(value_of(a), value_of(a))
@@ -432,7 +435,7 @@ inline fn added<width>(a: Value, b: Value) -> Value {
 }
 
 // Fields of one word are the common ones in repair codes, and fold faster outside of vectors.
-pub inline fn Compact.multiply_words(self, a: u64, b: u64) -> u64 {
+internal inline fn Compact.multiply_words(self, a: u64, b: u64) -> u64 {
   proved require @degree() <= 64, @takes(a, b)
   claim result == @product_of(a, b)
 

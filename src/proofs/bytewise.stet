@@ -98,6 +98,14 @@ pub proof fn two_windows(byte: u64, word: u64, below: u64) {
 pub proof fn bytes_of_lost(a: u64, word: u64, i: Int) {
   require 0 <= i < 8
   claim ((lost(a, word) >> (8 * i)) & 255) == multiple(a >> (8 * i), 0, word)
+
+  // What each byte loses fits in that byte, so the bytes don't overlap.
+  prove every j in 0..8 { multiple(a >> (8 * j), 0, word) < 128 } by {
+    multiple_written_out(a >> (8 * j), 0, word)
+  }
+
+  unfold lost(a, word)
+  cases i
 }
 
 proof fn multiple_is_product(byte: u64, word: u64, below: u64, count: Int) {
@@ -106,7 +114,10 @@ proof fn multiple_is_product(byte: u64, word: u64, below: u64, count: Int) {
   claim pair(multiple_of_bits(byte, word, below, count), multiple_of_bits(byte, 0, word, count))
     == plus(times(low_part(byte, count), word), multiple_of_bits(byte, 0, below, count))
 
-  if count > 0 {
+  if count == 0 {
+    algebra.degree_of_low_part(byte, 0)
+    algebra.times_zero(word)
+  } else {
     bit = count - 1
     multiple_is_product(byte, word, below, bit)
     algebra.times_next_bit(byte, bit, word)
@@ -118,6 +129,8 @@ proof fn multiple_is_product(byte: u64, word: u64, below: u64, count: Int) {
       == if has_bit(byte, bit) { low ^ joined(word, below, bit) } else { low }
     prove multiple_of_bits(byte, 0, word, count)
       == if has_bit(byte, bit) { high ^ joined(0, word, bit) } else { high }
+    prove multiple_of_bits(byte, 0, below, count)
+      == if has_bit(byte, bit) { carried ^ joined(0, below, bit) } else { carried }
     if has_bit(byte, bit) {
       xor_of_pairs(low, high, joined(word, below, bit), joined(0, word, bit))
       algebra.xor_is_plus(carried, joined(0, below, bit))

@@ -185,7 +185,14 @@ proof fn rows_move_up(low: Row, high: Row, first: Row, second: Row, new_low: Row
 
   k = algebra.difference(both(new_low, new_high), moved)
   (at, bit) = (k / 64, k % 64)
+
+  // Each side's term is a bit of one word of each row.
+  algebra.term_in_word(new_low, at, bit)
   algebra.term_in_word(new_high, at - 8, bit)
+  algebra.term_in_word(first, at, bit)
+  algebra.term_in_word(second, at - 1, bit)
+  algebra.term_in_word(low, at - 1, bit)
+  algebra.term_in_word(high, at - 9, bit)
   prove word_at(new_low, at)
     == if at < 8 {
       word_at(first, at) ^ (word_at(low, at - 1) ^ word_at(second, at - 1))
@@ -196,8 +203,10 @@ proof fn rows_move_up(low: Row, high: Row, first: Row, second: Row, new_low: Row
   prove word_at(new_high, at - 8)
     == if at == 8 { word_at(low, at - 1) ^ word_at(second, at - 1) } else { word_at(high, at - 9) }
   prove (has_bit(word_at(new_low, at), bit) != has_bit(word_at(new_high, at - 8), bit))
-    == ((has_bit(word_at(first, at), bit) != has_bit(word_at(second, at - 1), bit))
-      != (has_bit(word_at(low, at - 1), bit) != has_bit(word_at(high, at - 9), bit)))
+      == ((has_bit(word_at(first, at), bit) != has_bit(word_at(second, at - 1), bit))
+        != (has_bit(word_at(low, at - 1), bit) != has_bit(word_at(high, at - 9), bit))) by {
+    cases at < 8, at == 8
+  }
 
   compare(both(new_low, new_high), moved)
 }
