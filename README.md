@@ -126,7 +126,8 @@ product has up to 1,920 bits, or the field has up to degree 960, and is otherwis
   division, Euclid's algorithm and factoring.
 
 The tests compare the package with arithmetic done a bit at a time (tests/plain.tests) and with
-published values. The scripts in test/ run optimized builds, with and without AVX-512. They check:
+published values. The scripts in test/ release a program that adds the package, and run optimized
+builds with and without AVX-512, which check:
 - Products, quotients and common divisors of millions of bits.
 - `is_irreducible` and `factors`, by a sieve up to degree 20 and by a separate Rabin's test above
   that, and on published factors of more than 65,536 bits in all.
