@@ -4,8 +4,11 @@ import random
 
 import carryless { Poly }
 
+// An optimized build leaves the values out of a panic's message, so they're logged.
 pub fn ensure(holds: Bool, what: Str) {
-  if not holds { panic("wrong: {what}") }
+  if holds { return }
+  Log.line("wrong: {what}")
+  panic("a check failed")
 }
 
 pub fn random_poly(edit rng: random.Rng, word_count: Size) -> Poly {
