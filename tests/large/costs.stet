@@ -4,9 +4,9 @@
 import random
 import unix { Process }
 
-import carryless { Poly }
+import carryless { Field, Poly, Reduction }
 
-import ./helpers { ensure, random_of_degree }
+import ./helpers { ensure, random_irreducible, random_of_degree }
 
 // The processor's time for the quickest of three runs, in nanoseconds, so that other programs
 // hardly affect it. The job returns its answer, so that it can't be optimized away.
@@ -41,7 +41,62 @@ fn check_a_jump_ahead(edit rng: random.Rng) {
   )
 }
 
+// A polynomial of this degree that's cut into a few stretches, each of zeros, ones or random bits.
+fn random_stretches(edit rng: random.Rng, degree: Size) -> Poly {
+  var packed = List<u64>()
+  while 64 * packed.size < degree {
+    kind = rng.below(4)
+    for _ in 0..rng.between(1, degree / 64 + 1) {
+      packed.push(match kind {
+        0 => rng.next()
+        1 => u64.max_value()
+        else => 0
+      })
+    }
+  }
+
+  Poly.from_words(packed).low_bits(degree).plus(Poly.from_exponents([degree, 0]))
+}
+
+// No pattern of bits may take much longer than random bits of the same length do.
+fn check_patterns<E>(edit rng: random.Rng, degree: Size, what: Str, call: fn(Poly) -> Poly fails E)
+    fails E {
+  dense = random_of_degree(edit rng, degree)
+  usual = time_of(() => call(dense))
+  for _ in 0..6 {
+    pattern = random_stretches(edit rng, degree)
+    ensure_as_quick(time_of(() => call(pattern)), usual, "{what}, on a pattern,")
+  }
+}
+
+// These degrees reach each method of multiplying and of dividing.
+fn check_patterns_in_arithmetic(edit rng: random.Rng) {
+  for degree in [Size(32), 500, 1500, 2048, 5000, 100_000] {
+    other = random_of_degree(edit rng, degree)
+    check_patterns(edit rng, 6_000_000, "times degree {degree}", poly => poly.times(other))
+    check_patterns(edit rng, 6_000_000, "dividing by degree {degree}", poly => {
+      poly.divided_by(other).remainder
+    })
+  }
+
+  for (long, short) in [(Size(6_000_000), Size(3000)), (200_000, 200_000)] {
+    other = random_of_degree(edit rng, short)
+    check_patterns(edit rng, long, "a gcd with degree {short}", poly => poly.gcd(other))
+  }
+}
+
+fn check_patterns_in_fields(edit rng: random.Rng) {
+  for modulus in [random_irreducible(edit rng, 8), Poly.from_exponents([1279, 216, 0])] {
+    for reduction in Reduction.all {
+      field = Field(modulus, reduction)
+      check_patterns(edit rng, 6_000_000, "{reduction} by {modulus}", poly => field.reduce(poly))
+    }
+  }
+}
+
 fn main() {
   var rng = random.new(1)
+  check_patterns_in_arithmetic(edit rng)
+  check_patterns_in_fields(edit rng)
   check_a_jump_ahead(edit rng)
 }
