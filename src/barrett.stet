@@ -221,11 +221,12 @@ fn Divisor.subtract(self, take left: Poly, block: Poly, shift: Size) -> Poly {
 
   if @spectra is some(spectra) and block.degree() >= min_transform_bits {
     divisor = spectra.divisor
-    rest = divisor.like(block.words())
-      .times(divisor)
-      .plus(divisor.like(left.shifted_down(shift).words()))
-    left = left.low_bits(shift)
-    left.add_shifted(Poly.from_words(rest.into_words()), shift)
+    top = left.shifted_down(shift)
+    rest = divisor.like(block.words()).times(divisor).plus(divisor.like(top.words()))
+
+    // One addition turns `top` into `rest`. Cutting `top` off first would also drop any run of
+    // zeros below it, which every block would then have to put back.
+    left.add_shifted(top.plus(Poly.from_words(rest.into_words())), shift)
     return left
   }
 
