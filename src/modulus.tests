@@ -36,6 +36,11 @@ test "a modulus is folded if few of its bits are set" {
   expect Modulus(sample(each(64, 256, 10_000), 1)).reduction() == :barrett
 }
 
+test "a long modulus with thousands of terms isn't folded" {
+  poly = Poly.from_exponents(List.filled_by(2001, i => Size(50 * i)))
+  expect quicker_reduction(poly) == :barrett
+}
+
 test "products in registers are the ones worked out by hand" (seed: u32, texture: Texture) {
   for degree in 0..=65 {
     poly = sample(degree + 1, seed, texture)
