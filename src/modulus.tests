@@ -36,6 +36,13 @@ test "a modulus is folded if few of its bits are set" {
   expect Modulus(sample(each(64, 256, 10_000), 1)).reduction() == :barrett
 }
 
+// Terms right below the leading one take the most shifts.
+test "a pentanomial is folded at any length" {
+  degree = Size(1 << each(3..=22))
+  poly = Poly.from_exponents([degree, degree - 1, degree - 2, degree - 3, each(0, degree - 4)])
+  expect quicker_reduction(poly) == :fold
+}
+
 test "a long modulus with thousands of terms isn't folded" {
   poly = Poly.from_exponents(List.filled_by(2001, i => Size(50 * i)))
   expect quicker_reduction(poly) == :barrett

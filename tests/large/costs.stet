@@ -6,6 +6,7 @@ import unix { Process }
 
 import carryless { Field, Poly, Reduction }
 
+import /src/modulus { Modulus }
 import ./helpers { ensure, random_irreducible, random_of_degree }
 
 // The processor's time for the quickest of three runs, in nanoseconds, so that other programs
@@ -94,9 +95,36 @@ fn check_patterns_in_fields(edit rng: random.Rng) {
   }
 }
 
+// Barrett's method doesn't slow down with a modulus's weight, so the chosen method never needs to
+// be much slower than it. This tries each order of magnitude of length and of weight.
+fn check_chosen_reductions(edit rng: random.Rng) {
+  for degree_bits in 10..=20 {
+    degree = Size(rng.between(1 << (degree_bits - 1), 1 << degree_bits))
+    product = random_of_degree(edit rng, 2 * degree - 2)
+    for weight_bits in 1..degree_bits {
+      taps = List.filled_by(1 << weight_bits, _ => Size(rng.below(degree)))
+      poly = Poly.from_exponents([degree] + taps)
+      (chosen, barrett) = (Modulus(poly), Modulus(poly, :barrett))
+      ensure_as_quick(
+        time_of(() => reduced_often(chosen, product)),
+        time_of(() => reduced_often(barrett, product)),
+        "{chosen.reduction()} by {poly.weight()} terms of degree {degree}",
+      )
+    }
+  }
+}
+
+// Repeats a short reduction until it's long enough to time.
+fn reduced_often(ring: Modulus, value: Poly) -> Poly {
+  var total = Poly.zero()
+  for _ in 0..=500_000 / value.degree() { total = total.plus(ring.reduce(copy value)) }
+  total
+}
+
 fn main() {
   var rng = random.new(1)
   check_patterns_in_arithmetic(edit rng)
   check_patterns_in_fields(edit rng)
   check_a_jump_ahead(edit rng)
+  check_chosen_reductions(edit rng)
 }
