@@ -45,8 +45,9 @@ pub fn Modulus.new(take poly: Poly, reduction: Reduction? = none) -> Modulus {
 fn quicker_reduction(poly: Poly) -> Reduction {
   require not poly.is_zero()
 
-  // Barrett's two products take about as long as this many shifted additions. Found by timing.
-  budget = 20 + 4 * poly.words().size
+  // Barrett's two products take about as long as this many shifted additions. It levels off, since
+  // a transform's time grows hardly faster than an addition's. Found by timing.
+  budget = min(20 + 4 * poly.words().size, 800)
   if poly.weight() > budget or fold.Folder(poly).shift_count() > budget { return :barrett }
   :fold
 }
