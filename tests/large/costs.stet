@@ -8,6 +8,7 @@ import carryless { Field, Poly, Reduction }
 
 import /src/modulus { Modulus }
 import ./helpers { ensure, random_irreducible, random_of_degree }
+import ./memory
 
 // The processor's time for the quickest of three runs, in nanoseconds, so that other programs
 // hardly affect it. The job returns its answer, so that it can't be optimized away.
@@ -123,6 +124,7 @@ fn reduced_often(ring: Modulus, value: Poly) -> Poly {
 
 fn main() {
   var rng = random.new(1)
+  memory.check_all(edit rng)
   check_patterns_in_arithmetic(edit rng)
   check_patterns_in_fields(edit rng)
   check_a_jump_ahead(edit rng)
