@@ -125,6 +125,7 @@ pub fn Divisor.divide(self, take dividend: Poly) -> (Poly, Poly) {
 
   proof @has_its_parts()
   spec whole = dividend.value()
+  size = dividend.words().size
   var quotient = Poly.zero()
   while dividend.degree() >= @degree {
     invariant if @block_bits <= max_proved_bits {
@@ -137,7 +138,7 @@ pub fn Divisor.divide(self, take dividend: Poly) -> (Poly, Poly) {
     dividend = @subtract(dividend, block, shift)
   }
 
-  (quotient, dividend)
+  (quotient, dividend.cut_from(size))
 }
 
 pub fn Divisor.remainder(self, take dividend: Poly) -> Poly {
@@ -148,6 +149,7 @@ pub fn Divisor.remainder(self, take dividend: Poly) -> Poly {
 
   proof @has_its_parts()
   spec expected = remainder_of(dividend.value(), @value())
+  size = dividend.words().size
   while dividend.degree() >= @degree {
     invariant if @block_bits <= max_proved_bits {
       remainder_of(dividend.value(), @value()) == expected
@@ -163,7 +165,7 @@ pub fn Divisor.remainder(self, take dividend: Poly) -> Poly {
   }
 
   proof algebra.short_dividend(dividend.value(), @value())
-  dividend
+  dividend.cut_from(size)
 }
 
 // The highest block of the quotient, and its place.

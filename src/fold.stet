@@ -68,6 +68,7 @@ pub fn Folder.remainder(self, take value: Poly) -> Poly {
 
   spec whole = value.value()
   var packed = value.into_words()
+  value_size = packed.size
   size = quotient_bits.ceil_div(64)
   var scratch = List.filled(2 * size, u64(0))
   proof {
@@ -93,7 +94,7 @@ pub fn Folder.remainder(self, take value: Poly) -> Poly {
     )
   }
 
-  Poly.from_words(packed).low_bits(@degree)
+  Poly.from_words(packed).low_bits(@degree).cut_from(value_size)
 }
 
 // Divides `quotient`, which has this many bits, by 1 + t.

@@ -77,13 +77,23 @@ internal inline fn Poly.from_short(padded: ShortWords) -> Poly {
 pub fn Poly.from_words(take packed: List<u64>) -> Poly {
   claim result.value() == value_of(packed)
 
+  size = packed.size
   words.trim(edit packed)
-  if packed.size > 4 { return Poly { store: :long(packed) } }
+  if packed.size > 4 { return Poly { store: :long(packed) }.cut_from(size) }
 
   var short: ShortWords = [0; 4]
   for at, word in packed { short[at] = word }
   proof algebra.same_words(short, packed)
   Poly.from_short(short)
+}
+
+// Frees the spare memory of a polynomial that has been shortened in place from this many words, if
+// that's most of it. A product that's reduced to half its length isn't worth moving.
+internal inline fn Poly.cut_from(take self, former_size: Size) -> Poly {
+  claim result == self
+
+  if edit @store is :long(packed) and packed.size < former_size / 4 { packed.shrink_to_fit() }
+  self
 }
 
 // Adds up x^e for each exponent e, in any order. So an exponent that's given twice cancels out.
@@ -301,10 +311,11 @@ pub fn Poly.low_bits(take self, count: Size) -> Poly {
 
   var packed = @into_words()
   spec whole = packed
+  size = packed.size
   packed.truncate(count.ceil_div(64))
   proof algebra.same_low_part(packed, whole, count)
   words.clear_from(edit packed, count)
-  Poly.from_words(packed)
+  Poly.from_words(packed).cut_from(size)
 }
 
 // Longer products go through a Fourier transform, which is only tested.

@@ -28,11 +28,7 @@ fn peak_bytes() -> Int {
 
 // Keeps 100 short answers. Together they may take no more memory than 25 of the inputs would, which
 // leaves room for the work of one call.
-fn check_kept<E>(
-  edit rng: random.Rng,
-  what: Str,
-  call: fn(take Poly) -> Poly fails E,
-) fails E {
+fn check_kept<E>(edit rng: random.Rng, what: Str, call: fn(take Poly) -> Poly fails E) fails E {
   input_bytes = 200_000
   before = peak_bytes()
   var kept = List<Poly>()
