@@ -92,7 +92,11 @@ pub fn Poly.from_words(take packed: List<u64>) -> Poly {
 internal inline fn Poly.cut_from(take self, former_size: Size) -> Poly {
   claim result == self
 
-  if edit @store is :long(packed) and packed.size < former_size / 4 { packed.shrink_to_fit() }
+  // A copy has no spare room.
+  if @store is :long(packed) and packed.size < former_size / 4 {
+    return Poly { store: :long(copy packed) }
+  }
+
   self
 }
 
