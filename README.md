@@ -54,6 +54,9 @@ Every product goes through small window tables, in vectors, and the package runs
 | Factoring | A search by degrees for short factors, and then Berlekamp's method |
 | Fields of up to 576 bits | In registers, unless a folded modulus has more than five terms, or a middle term above x^63 or in its upper half |
 
+For those exceptions, try `Field(modulus, :barrett)`, which stays in registers. Its products are three
+times as quick modulo x^8 + x^7 + x^2 + x + 1, and five times modulo x^128 + x^127 + x^126 + x^121 + 1.
+
 These times are for random input on a Xeon with AVX-512, and come from bench/main.stet.
 
 | Bits | `times` | `squared` | `divided_by`, of twice the bits | `gcd` | `factors` |
@@ -78,7 +81,7 @@ GF(2^571).
 
 Factoring slows the most with length, and takes about n^2 / 32 bytes for degree n. 60,000 random bits
 take 3 s and 114 MB. Past 65,536 bits it needs little memory, but is far slower until enough short
-factors have come out.
+factors have come out: 100,000 random bits took 15 s, and 200,000 took 31 s.
 
 ## What's proved, checked and tested
 The proofs compare the code with arithmetic by hand, as src/algebra.stet defines it. Each is about
@@ -119,6 +122,7 @@ product has up to 1,920 bits, or the field has up to degree 960, and is otherwis
 - Products, quotients, common divisors and fields past the sizes above.
 - `is_irreducible`, and that each factor is irreducible and is listed once, in order.
 - That the searches for factors and inverses find answers that pass their checks.
+- Which reduction method a field gets, even if it's asked for one.
 - `from_exponents`, `weight`, and the values that are read from text or bytes or written to them.
 - That the other calls end, and don't panic. `stet add` reports 2 calls of `panic`, which are the
   checks above, and 75 unproved guards, which are mostly in factoring, long gcds and the transform.
@@ -133,3 +137,7 @@ builds with and without AVX-512, which check:
   that, and on published factors of more than 65,536 bits in all.
 - Fields of every degree from 2 to 640, and standard ones such as x^233 + x^74 + 1, on elements
   such as 1, x and all ones as well as random ones.
+
+test/costs.sh checks that long runs of zeros or ones don't slow the arithmetic down, that the chosen
+reduction is never much slower than Barrett's outside of registers, and that a short answer doesn't
+keep a long input's memory.
