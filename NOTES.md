@@ -1,24 +1,13 @@
 # Notes
 
 ## Open questions
-- SPEC.md doesn't say how long "long" is. There's no limit but memory and time, so an exponent
-  such as 2^55 stops the program for lack of memory. Should it be refused instead?
-- SPEC.md says that products go through small window tables. That's read as allowing a Fourier
-  transform for long ones, if its own multiplications do. It's also read as ruling out the
-  processor's carryless multiplication, and tables of logarithms for a small field's products.
-- Shift registers often need a *primitive* modulus, which is more than irreducible. SPEC.md doesn't
-  ask for that test, so there's none. For example, `Field` takes 0x11b, in which x has period 51 and
-  not 255.
-- SPEC.md says to fold when few bits are set, so every trinomial and pentanomial is folded. But for
-  some of up to 576 bits, Barrett's method is up to five times as quick (see README.md). Should those
-  get Barrett's method unless they ask to be folded?
-- Should `from_hex` take the prefix `0X`, which C's `%#X` prints? It doesn't today.
+None.
 
 ## Rules that must always hold
 1. The factors that I'm given multiply back to my input, bit for bit, and none of them can be split.
 2. I can build a field on every irreducible modulus, and on no other.
 3. In a field, every nonzero element times its inverse gives one.
-4. Both reduction methods give me identical answers.
+4. Both reduction methods give me identical answers, with or without AVX-512.
 5. Products, squares, quotients and remainders are what I'd get by hand, at any length.
 6. A greatest common divisor divides both of my inputs, and nothing larger does.
 
@@ -30,5 +19,10 @@
 - In a field, anything to the power 0 is one, including zero.
 - An exponent that's given twice to `from_exponents` cancels out.
 - Words come lowest first. Bytes and hexadecimal digits come highest first, and leading zeros aren't kept.
-- `from_hex` takes digits in either case after an optional `0x`, and returns none for anything else,
-  even a space.
+- `from_hex` takes digits in either case after one optional prefix, `0x` or `0X`, and returns none
+  for anything else, even a space.
+- Products go through small window tables, and long ones through a transform that does. None uses the
+  processor's carryless multiplication or a table of logarithms.
+- Up to degree 576, a field that's built with no method named takes at most about a quarter longer for
+  a product than the quicker method does, and than it did at commit 362c688. That holds with and
+  without AVX-512, except for the fields whose times README.md gives.
