@@ -18,12 +18,12 @@ fn term_text(exponent: Size) -> Text {
   }
 }
 
-// Reads hexadecimal digits in either case, highest first, after an optional `0x`. Returns none if
-// there are no digits, or there's anything else.
+// Reads hexadecimal digits in either case, highest first, after an optional `0x` or `0X`. Returns
+// none if there are no digits, or there's anything else.
 pub fn Poly.from_hex(text: Str) -> Poly? {
   claim never panics
 
-  digits = text.trim_prefix("0x").bytes
+  digits = (text.strip_prefix("0x") else text.trim_prefix("0X")).bytes
   if digits.is_empty() { return none }
 
   var packed = List.filled(digits.size.ceil_div(16), u64(0))

@@ -13,6 +13,12 @@ test "hexadecimal has the highest digit first" {
   expect Poly.zero().hex() == "0"
 }
 
+test "one prefix is read, in either case" {
+  expect Poly.from_hex(each("0XFF", "0Xff", "0xFF")) == Poly.from_word(0xff)
+  expect Poly.from_hex("0X00") == Poly.zero()
+  expect Poly.from_hex(each("0X", "XFF", "0x0XFF", "0X0xFF", "0X0XFF")) is none
+}
+
 test "anything but hexadecimal digits is refused" {
   expect Poly.from_hex(each("", "0x", "0x0x1", "1g", " 1", "-1", "1_0", "é")) is none
 }
