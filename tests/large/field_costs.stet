@@ -1,0 +1,71 @@
+// Checks what a product costs in a field of up to degree 576. Each time is compared with another on
+// the same machine, and never with a fixed limit.
+
+import random
+import unix { Process }
+
+import carryless { Poly }
+
+import /src/modulus { Modulus }
+import ./helpers { ensure, random_irreducible, random_of_degree }
+
+// How a product is worked out. `general` is the code for any length, which allocates as it goes.
+type Route = usual | general
+
+data Job { ring: Modulus, route: Route = :usual }
+
+const steps = 500
+
+// The processor's time, in nanoseconds, for a chain in which a running value is multiplied by a
+// fixed element and then has x added. Returns the chain's last value too.
+fn Job.run(self, factor: Poly) -> (Int, Poly) {
+  var value = copy factor
+  start = Process.read_clock(:thread)
+  for _ in 0..steps {
+    product = match @route {
+      :usual => @ring.multiply(value, factor)
+      :general => @ring.reduce(value.times(factor))
+    }
+
+    value = product.plus(Poly.x())
+  }
+
+  (Process.read_clock(:thread) - start, value)
+}
+
+// Checks that `job` takes at most `percent` of the time of `rival`. Noise only ever adds to a time,
+// so the two take turns, and each one's quickest run counts.
+fn ensure_within(percent: Int, job: Job, rival: Job, what: Str) {
+  poly = job.ring.poly
+  var rng = random.new(1), time = Int.max_value(), limit = Int.max_value()
+  factor = random_of_degree(edit rng, poly.degree() - 1)
+  for round in 1..=1000 {
+    (mine, theirs) = (job.run(factor), rival.run(factor))
+    ensure(mine.1 == theirs.1, "the answers modulo {poly.hex()}")
+    (time, limit) = (min(time, mine.0), min(limit, theirs.0))
+    if round >= 5 and 100 * time <= percent * limit { return }
+  }
+
+  name = "{job.ring.reduction()} by {poly.weight()} terms of degree {poly.degree()}"
+  ensure(false, "{name} took {time / steps} ns, against {limit / steps} ns for {what}")
+}
+
+// Registers are there to save time, so they may never cost much more than the general code does.
+fn check_against_general_code(ring: Modulus, percent: Int) {
+  ensure_within(percent, Job { ring }, Job { ring, route: :general }, "the general code")
+}
+
+fn check_wide_fields(edit rng: random.Rng) {
+  for poly in [
+    Poly.from_exponents([571, 10, 5, 2, 0]),
+    Poly.from_exponents([283, 12, 7, 5, 0]),
+    random_irreducible(edit rng, 256),
+  ] {
+    check_against_general_code(Modulus(poly), 150)
+  }
+}
+
+fn main() {
+  var rng = random.new(1)
+  check_wide_fields(edit rng)
+}
