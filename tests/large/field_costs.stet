@@ -4,7 +4,7 @@
 import random
 import unix { Process }
 
-import carryless { Poly }
+import carryless { Poly, Reduction }
 
 import /src/modulus { Modulus }
 import ./helpers { ensure, random_irreducible, random_of_degree }
@@ -65,7 +65,37 @@ fn check_wide_fields(edit rng: random.Rng) {
   }
 }
 
+// Moduli of each width in words, from trinomials to dense ones, with their middle terms low, high
+// or anywhere. They needn't be irreducible, since that makes no difference to a product.
+fn drawn_moduli(edit rng: random.Rng) -> List<Poly> {
+  var moduli = List<Poly>()
+  for width in 1..=9 {
+    for tap_count in [1, 3, 5, 9, 17, 300] {
+      degree = Size(64 * width - rng.below(57))
+      near = min(degree / 2, 64)
+      for (low, high) in [(1, near), (degree - near, degree - 1), (1, degree - 1)] {
+        taps = List.filled_by(tap_count, _ => Size(rng.between(low, high)))
+        moduli.push(Poly.from_exponents([degree, 0] + taps))
+      }
+    }
+  }
+
+  moduli
+}
+
+// A percentage that leaves room for other processors. Without AVX-512, Barrett's method is slow at
+// nine words, as README.md says.
+fn allowance(ring: Modulus) -> Int {
+  if ring.poly.degree() > 512 and ring.reduction() is :barrett { 300 } else { 175 }
+}
+
 fn main() {
   var rng = random.new(1)
   check_wide_fields(edit rng)
+  for poly in drawn_moduli(edit rng) {
+    for reduction in Reduction.all {
+      ring = Modulus(poly, reduction)
+      check_against_general_code(ring, allowance(ring))
+    }
+  }
 }
