@@ -1,32 +1,36 @@
 // Products of up to nine words, with the window tables in vector registers.
 //
-// A word's table fills two rows, and one shuffle reads it for a window from each byte of another
-// word. What those lookups add up to is a column, whose lane i still has to be shifted up by i
-// bytes. That's left until the column is complete. `width` is how many words each factor has.
+// One shuffle reads half of a word's table for all 16 windows of another word. What those lookups
+// add up to is a column, whose lanes still have to be shifted to their windows' places. That's left
+// until the column is complete. `width` is how many words each factor has.
+//
+// The tables hold half words because AVX2 can shuffle those. A lookup among whole words costs no
+// more with AVX-512, but takes four times as long without it.
 
 must only panic explicitly
 
-part proofs/stacking
+part proofs/spilling, proofs/stacking
 
 import ./algebra {
   compare, degree_of, low_part, plus, shift_down, shift_up, times, value_of, word_at,
 }
-import ./proofs/bytewise { lost, multiple, pair, staggered, staggered_high, staggered_low }
-import ./proofs/partials { all_lost, partial, product_so_far }
-import ./rows { ByteMap, Row, sum }
+import ./proofs/bytewise { joined, multiple, pair }
+import ./proofs/partials { partial }
+import ./rows { Lane, Row, RowHalves, half_of, sum }
+import ./windows
 
 pub const max_width = 9
 
 // Room for `max_width` words. Code for up to eight leaves the second row at zero.
 pub type Value = [Row; 2]
 
-// One word of a factor's multiples by each window of the low half of a byte, and of the high half.
-pub data WordTables { even: [Row; 2], odd: [Row; 2] }
+// One word of a factor's multiples by each window, as their low halves and their high halves.
+pub data WordTables { low: RowHalves, high: RowHalves }
 
 pub spec fn WordTables.is_for(self, word: u64, below: u64) -> Bool {
   every window in 0..16 {
-    @even[window / 8][window % 8] == multiple(u64(window), word, below)
-      and @odd[window / 8][window % 8] == multiple(u64(window) <<% 4, word, below)
+    @low[window] == half_of(multiple(u64(window), word, below), 0)
+      and @high[window] == half_of(multiple(u64(window), word, below), 1)
   }
 }
 
@@ -35,21 +39,12 @@ pub inline fn tables_at(factor: [u64], at: Int) -> WordTables {
   require 0 <= at < factor.size
   claim result.is_for(word_at(factor, at), word_at(factor, at - 1))
 
-  even = multiples(factor, at)
-  below = if at == 0 { [rows.zero(); 2] } else { multiples(factor, at - 1) }
-  prove every window in 0..16 {
-    multiple(u64(window) <<% 4, word_at(factor, at), word_at(factor, at - 1))
-      == bytewise.joined(even[window / 8][window % 8], below[window / 8][window % 8], 4)
-  } by {
-    bytewise.high_window(
-      u64(window),
-      word_at(factor, at),
-      word_at(factor, at - 1),
-      word_at(factor, at - 2),
-    )
-  }
-
-  WordTables { even, odd: [rows.bits_up(even[0], below[0], 4), rows.bits_up(even[1], below[1], 4)] }
+  whole = multiples(factor, at)
+  halves = [rows.to_halves(whole[0]), rows.to_halves(whole[1])]
+  var low = [u32(0); 16], high = [u32(0); 16]
+  for window in 0..16 { low[window] = halves[window / 8][window % 8 * 2] }
+  for window in 0..16 { high[window] = halves[window / 8][window % 8 * 2 + 1] }
+  WordTables { low, high }
 }
 
 inline fn multiples(factor: [u64], at: Int) -> [Row; 2] {
@@ -85,52 +80,18 @@ fn lanes_with_bit(bit: rows.BitIndex) -> Row {
   rows.filled_by(lane => if ((lane >> bit) & 1) == 1 { u64.max_value() } else { 0 })
 }
 
-// Tables are no wider than their factor, so they lose what its top seven bits shift out. Entry i
-// gives that for each byte of the other factor, if those bits are i.
-pub const lost_bits: [ByteMap; 128] = lost_bit_maps()
-
-// What each word of a row loses in its product with a factor whose top word is `top`.
-pub inline fn lost_words(row: Row, top: u64) -> Row {
-  claim every lane in 0..8 { result[lane] == lost(row[lane], top) } by {
-    bytes_are_lost(row[lane], top, result[lane])
-  }
-
-  lost_bits[Int(top >> 57)].apply(row)
+// Tables are no wider than their factor, so its top three bits spill out of them. This is what
+// that takes from the high word of the product with `a`, if the factor's top word is `top`.
+inline fn spilled(a: u64, top: u64) -> u64 {
+  ((a >> 1) & if (top >> 63) == 1 { 0x7777_7777_7777_7777 } else { 0 })
+    ^ ((a >> 2) & if ((top >> 62) & 1) == 1 { 0x3333_3333_3333_3333 } else { 0 })
+    ^ ((a >> 3) & if ((top >> 61) & 1) == 1 { 0x1111_1111_1111_1111 } else { 0 })
 }
 
-// A proof can't follow the loops that fill the table, so the build checks it.
-const lost_bits_are_checked: Bool = check_lost_bits()
+inline fn with_spills(high: Row, a: Row, top: u64) -> Row {
+  claim every lane in 0..8 { result[lane] == high[lane] ^ spill(a[lane], top) }
 
-fn check_lost_bits() -> Bool {
-  every top in 0..128 {
-    every window in 0..16 {
-      lost_bits[top].even[window] == short_product(u64(top), u64(window)) >> 7
-        and lost_bits[top].odd[window] == short_product(u64(top), u64(window)) >> 3
-    }
-  }
-}
-
-fn short_product(a: u64, window: u64) -> u64 {
-  var total: u64 = 0
-  for bit in 0..4 {
-    total ^= if ((window >> bit) & 1) == 1 { a <<% bit } else { 0 }
-  }
-
-  total
-}
-
-fn lost_bit_maps() -> [ByteMap; 128] {
-  var maps = [ByteMap { even: [0; 16], odd: [0; 16] }; 128]
-  for top in 0..128 {
-    for window in 0..16 {
-      var product = 0
-      for bit in 0..4 { product ^= (top << bit) * ((window >> bit) & 1) }
-      maps[top].even[window] = u8(product >> 7)
-      maps[top].odd[window] = u8(product >> 3)
-    }
-  }
-
-  maps
+  rows.filled_by(lane => high[lane] ^ spilled(a[lane], top))
 }
 
 // The low and the high words of a product.
@@ -156,18 +117,18 @@ internal inline fn product<width>(
   claim if fits and b_top == b[width - 1] { result.holds(whole, width) }
 
   spec a_words = flat(a)[..width]
-  columns = columns_of<width>(a, b_tables, b)
-  shares = shares_of<width>(columns)
+  shares = shares_of<width>(a, b_tables, b)
   high = totals<width>(k => shares[width + k])
   low = totals<width>(k => shares[k])
-  found = Halves { low, high: filled_by<width>(i => sum(high[i], lost_words(a[i], b_top))) }
+  found = Halves { low, high: filled_by<width>(i => with_spills(high[i], a[i], b_top)) }
   proof if fits {
     algebra.zero_words_from(flat(a), width)
-    all_of_stack(columns)
-    prove has_words(low, stacked_words(columns), 0, width)
-    prove has_words(high, stacked_words(columns), width, width)
-    halves_of_words(Halves { low, high }, stacked_words(columns), width)
-    bytewise.nothing_is_lost(b_top)
+    packed = range_list(0, 2 * width).map(k => lanes_total(shares[k]))
+    all_of_stack(packed, a_words, b)
+    prove has_words(low, packed, 0, width)
+    prove has_words(high, packed, width, width)
+    halves_of_words(Halves { low, high }, packed, width)
+    nothing_spills(b_top)
     product_is_complete(a_words, b, found, high, b_top)
     algebra.same_words(a_words, flat(a))
   }
@@ -175,7 +136,13 @@ internal inline fn product<width>(
   found
 }
 
-inline fn columns_of<width>(
+// The low halves of some multiples, and their high halves. The low half of lane i is for window i,
+// and its high half is for window 8 + i.
+data Column { low: Row, high: Row }
+
+// Shifts each column's lanes to their places. Word k of the product is then the sum of the lanes of
+// row k.
+inline fn shares_of<width>(
   a: Value,
   b_tables: fn(Int) -> WordTables,
   b: ProofOnly<List<u64>>,
@@ -183,96 +150,90 @@ inline fn columns_of<width>(
   proved require b.size == width,
     every j in 0..width { b_tables(j).is_for(word_at(b, j), word_at(b, j - 1)) }
   spec a_words = flat(a)[..width]
-  claim stacked(result, 2 * width) == product_so_far(b, a_words, width),
-    is_zero(result[2 * width - 1])
+  claim every k in 0..2 * width { lanes_total(result[k]) == stacked_word(a_words, b, k) }
 
-  var columns = [rows.zero(); 2 * width]
-  proof {
-    nothing_stacked(columns, 2 * width)
-    partials.zero_loses_nothing(a_words)
-    partials.empty_parts(value_of(a_words), 0, 0, 0)
-  }
-
-  for j in 0..width {
-    invariant stacked(columns, 2 * width) == product_so_far(b, a_words, j),
-      is_zero(columns[2 * width - 1])
-
-    tables = b_tables(j)
-    spec base = product_so_far(b, a_words, j)
-    proof partials.empty_parts(0, word_at(b, j), 0, 64)
-    for i in 0..width {
-      invariant stacked(columns, 2 * width)
-        == plus(base, shift_up(word_product(a_words, i, b, j), 64 * j))
-
-      spec before = columns
-      column = look_up(tables, a[i / 8], i % 8)
-      columns[i + j] = sum(columns[i + j], column)
-      proof {
-        added_to_column(before, i + j, column, columns, 2 * width)
-        one_more_column(a_words, i, b, j, tables, column)
-        algebra.added_within(
-          base,
-          word_product(a_words, i, b, j),
-          staggered(column, 8),
-          64 * j,
-          64 * i,
-        )
-      }
-    }
-
-    proof word_is_done(a_words, b, j)
-  }
-
-  columns
-}
-
-// Shifts each lane to its place. Word k of the product is then the sum of the lanes of row k.
-inline fn shares_of<width>(columns: [Row; 2 * width]) -> [Row; 2 * width] {
-  proved require is_zero(columns[2 * width - 1])
-  claim every k in 0..2 * width { lanes_total(result[k]) == stacked_word(columns, k) }
-
+  a_windows: [Row; width] = rows.array_of(i => windows_of(rows.copies_of(a[i / 8][i % 8])))
   var shares = [rows.zero(); 2 * width], below = rows.zero()
+  var previous = Column { low: rows.zero(), high: rows.zero() }
+  proof before_first_column(previous, a_words, b)
   for k in 0..2 * width {
-    invariant every lane in 0..8 { below[lane] == turned_word(columns, k - 1, lane) }
+    invariant previous.worth() == diagonal(a_words, b, k - 1, width), is_turned(below, previous)
+    invariant every done in 0..k { lanes_total(shares[done]) == stacked_word(a_words, b, done) }
 
-    var turned = rows.zero()
-    if k < 2 * width - 1 {
-      column = columns[k]
-      turned = rows.filled_by(lane => column[lane].rotate_left(8 * lane))
+    column = column_at<width>(k, a_windows, b_tables, proof_only(a_words), b)
+    merged = sum(column.low, rows.bits_up(column.high, previous.high, 32))
+    turned = rows.filled_by(lane => merged[lane].rotate_left(4 * lane))
+    share = rows.filled_by(lane => below[lane] ^ ((turned[lane] ^ below[lane]) & kept[lane]))
+    proof {
+      total_of_share(share, column, turned, previous, below)
+      word_of_columns(column, previous, a_words, b, k)
     }
 
-    shares[k] = rows.filled_by(lane => below[lane] ^ ((turned[lane] ^ below[lane]) & kept[lane]))
-    proof total_of_share(shares[k], columns, k)
-    below = turned
+    shares[k] = share
+    (previous, below) = (column, turned)
   }
 
   shares
 }
 
-spec fn WordTables.entry(self, byte: u64) -> u64 {
-  (even, odd) = (Int(byte & 15), Int((byte >> 4) & 15))
-  @even[even / 8][even % 8] ^ @odd[odd / 8][odd % 8]
-}
+// The bits that stay in lane i when it's shifted up by i windows.
+const kept: Row = rows.filled_by(lane => u64.max_value() <<% (4 * lane))
 
-// Lane i gets the multiple by byte i of one of the row's words.
-inline fn look_up(tables: WordTables, row: Row, word: rows.Lane) -> Row {
-  claim every i in 0..8 { result[i] == tables.entry(row[word] >> (8 * i)) }
+// Adds up the lookups for each two words whose places add up to k.
+inline fn column_at<width>(
+  k: Int,
+  a_windows: [Row; width],
+  b_tables: fn(Int) -> WordTables,
+  a: ProofOnly<List<u64>>,
+  b: ProofOnly<List<u64>>,
+) -> Column {
+  proved require 0 <= k < 2 * width, a.size == width, b.size == width
+  proved require every i in 0..width { are_windows(a_windows[i], a[i]) }
+  proved require every j in 0..width { b_tables(j).is_for(word_at(b, j), word_at(b, j - 1)) }
+  claim result.worth() == diagonal(a, b, k, width)
 
-  bytes = rows.to_bytes(row)
-  even = rows.from_bytes(at => bytes[8 * word + at / 8])
-  odd = rows.filled_by(lane => even[lane] >> 4)
-  prove every i in 0..8 {
-    (even[i] & 15) == (row[word] >> (8 * i)) & 15
-      and (odd[i] & 15) == ((row[word] >> (8 * i)) >> 4) & 15
-  } by {
-    prove rows.byte_of(even[i], 0) == rows.byte_of(row[word], i)
+  var column = Column { low: rows.zero(), high: rows.zero() }
+  proof empty_column(column)
+  for j in 0..width {
+    invariant column.worth() == diagonal(a, b, k, j)
+
+    if 0 <= k - j < width {
+      found = look_up(b_tables(j), a_windows[k - j])
+      more = Column { low: sum(column.low, found.low), high: sum(column.high, found.high) }
+      proof {
+        lookup_is_partial(
+          found,
+          a_windows[k - j],
+          b_tables(j),
+          a[k - j],
+          word_at(b, j),
+          word_at(b, j - 1),
+        )
+        columns_add(column, found, more)
+      }
+
+      column = more
+    }
   }
 
-  sum(rows.pick(tables.even[0], tables.even[1], even), rows.pick(tables.odd[0], tables.odd[1], odd))
+  column
 }
 
-// The bits that stay in lane i when it's shifted up by i bytes.
-const kept: Row = rows.filled_by(lane => u64.max_value() <<% (8 * lane))
+// A lookup only reads the low four bits of each half of a lane.
+inline fn windows_of(copies: Row) -> Row {
+  claim if is_copies(copies) { are_windows(result, copies[0]) }
+
+  rows.filled_by(lane => copies[lane] >> (4 * lane))
+}
+
+inline fn look_up(tables: WordTables, a_windows: Row) -> Column {
+  claim result.is_lookup(tables, a_windows)
+
+  Column {
+    low: rows.pick_halves(tables.low, a_windows),
+    high: rows.pick_halves(tables.high, a_windows),
+  }
+}
 
 // Word k is the sum of the lanes of row k.
 inline fn totals<width>(row_at: fn(Int) -> Row) -> Value {
@@ -332,51 +293,72 @@ pub inline fn multiply<width>(a: [u64], b: [u64]) -> Halves {
   value = load<width>(a)
   proof algebra.same_words(flat(value), a[..width])
   proof algebra.degree_of_words(a[..width])
-  product<width>(value, at => tables_at(b, at), b[width - 1], proof_only(b[..width]))
+  tables: [WordTables; width] = rows.array_of(at => tables_at(b, at))
+  product<width>(value, at => tables[at], b[width - 1], proof_only(b[..width]))
+}
+
+// Factors that fill a row are about as quick through tables in memory, and twice as quick without
+// AVX-512.
+pub inline fn multiply_rows(a: [u64], b: [u64]) -> Halves {
+  require a.size >= 8, b.size >= 8
+  claim result.holds(times(value_of(a[..8]), value_of(b[..8])), 8)
+
+  (left, right) = (rows.load(a, 0), rows.load(b, 0))
+  (low, high) = windows.multiply_rows(left, right)
+  found = Halves { low: [low, rows.zero()], high: [high, rows.zero()] }
+  proof {
+    algebra.same_words(left, a[..8])
+    algebra.same_words(right, b[..8])
+    halves_of_rows(found, low, high)
+  }
+
+  found
 }
 
 // Returns the low and high words of the product.
 pub inline fn multiply_words(a: u64, b: u64) -> (u64, u64) {
   claim pair(result.0, result.1) == times(a, b)
 
-  tables = tables_at([b], 0)
-  copies = rows.copies_of(a)
-  column = look_up(tables, copies, 0)
-  prove every i in 0..8 { column[i] == multiple(a >> (8 * i), b, 0) } by {
-    entries_are_multiples(tables, a >> (8 * i), b, 0)
-  }
-
-  proof bytewise.product_of_words(column, a, b)
-  low = rows.filled_by(lane => column[lane] <<% (8 * lane))
-  high = rows.filled_by(lane => (column[lane] >> 8) >> (56 - 8 * lane))
-  total = rows.sum_of_pairs(rows.sum_of_neighbors(low, high))
-  prove total[0] == bytewise.staggered_low(column, 8) by {
-    unfold bytewise.staggered_low(column, 8) 9
-  }
-
-  prove total[1] == bytewise.staggered_high(column, 8) by {
-    unfold bytewise.staggered_high(column, 8) 9
-  }
-
-  (total[0], sum(total, lost_words(copies, b))[1])
+  (low, high) = word_product(rows.copies_of(a), tables_at([b], 0), b, proof_only(b))
+  (low[0], high[0])
 }
 
-// The product of two polynomials of up to 32 bits, for which one shuffle reads all the windows.
-pub inline fn multiply_half_words(a: u64, b: u64) -> u64 {
-  claim if a < 1 << 32 and b < 1 << 32 { result == times(a, b) }
+// The same as `product`, for one word. The first factor and the two halves have a copy in every
+// lane, so that products in a row needn't leave the vector registers.
+internal inline fn word_product(
+  a: Row,
+  b_tables: WordTables,
+  b_top: u64,
+  b: ProofOnly<u64>,
+) -> (Row, Row) {
+  proved require is_copies(a), b_tables.is_for(b, 0)
+  claim is_copies(result.0), is_copies(result.1), result.0[0] == low_part(times(a[0], b), 64)
+  claim if b_top == b { pair(result.0[0], result.1[0]) == times(a[0], b) }
 
-  table = multiples([b], 0)
-  found = rows.pick(table[0], table[1], rows.filled_by(lane => a >> (4 * lane)))
-  var total: u64 = 0
-  for lane in 0..8 {
-    invariant if b < 1 << 32 { total == times(low_part(a, 4 * lane), b) }
-
-    prove found[lane] == multiple((a >> (4 * lane)) & 15, b, 0)
-    proof if b < 1 << 32 { bytewise.next_window(total, a, b, lane) }
-    total ^= found[lane] <<% (4 * lane)
+  a_windows = windows_of(a)
+  column = look_up(b_tables, a_windows)
+  low = rows.filled_by(lane => low_share(column.low[lane], column.high[lane], lane))
+  high = rows.filled_by(lane => high_share(column.low[lane], column.high[lane], lane))
+  proof {
+    lookup_is_partial(column, a_windows, b_tables, a[0], b, 0)
+    product_of_words(column, a[0], b)
+    total_of_row(low, column.low_shares())
+    total_of_row(high, column.high_shares())
   }
 
-  proof algebra.degree_of_word(a)
-  proof algebra.degree_of_low_part(a, 32)
-  total
+  (copies_of_total(low), with_spills(copies_of_total(high), a, b_top))
+}
+
+// What a lane of a column adds to the low word of a product, and to its high word.
+inline fn low_share(low: u64, high: u64, lane: Lane) -> u64 { (low ^ (high <<% 32)) <<% (4 * lane) }
+
+inline fn high_share(low: u64, high: u64, lane: Lane) -> u64 {
+  ((low >> 32) ^ high) >> (32 - 4 * lane)
+}
+
+inline fn copies_of_total(row: Row) -> Row {
+  claim every lane in 0..8 { result[lane] == lanes_total(row) }
+
+  pairs = rows.sum_of_pairs(row)
+  sum(pairs, rows.filled_by(lane => pairs[lane ^ 1]))
 }

@@ -225,6 +225,7 @@ simd fn calculate_in<width>(ring: Compact, a: [u64], b: [u64], operation: Operat
 
   simd512.enable()
   whole = match operation {
+    :product if width == 8 => columns.multiply_rows(a, b)
     :product => columns.multiply<width>(a, b)
     :square => square<width>(a)
   }
@@ -444,7 +445,7 @@ internal inline fn Compact.multiply_words(self, a: u64, b: u64) -> u64 {
   match @method {
     :fold(taps) if @padding.count >= 32 => fold_half_words(self, taps, a, b)
     :fold(taps) => fold_words(self, taps, a, b)
-    :barrett(_) => calculate_in<1>(self, [a], [b], :product).low_word()
+    :barrett(constants) => words_by_barrett(self, constants, a, b)
   }
 }
 
@@ -455,13 +456,15 @@ simd fn fold_half_words(ring: Compact, taps: Taps, a: u64, b: u64) -> u64 {
 
   simd512.enable()
   degree = 64 - ring.padding.count
-  whole = columns.multiply_half_words(a, b)
+  (whole, high) = columns.multiply_words(a, b)
   first = word_times_tail(taps, whole >> degree)
   second = word_times_tail(taps, first >> degree)
   proof {
     algebra.degree_of_word(a)
     algebra.degree_of_word(b)
     algebra.degree_of_times(a, b)
+    columns.words_of_pair(whole, high)
+    algebra.degree_of_low_part(times(a, b), 64)
     half_words_fold(ring, taps, whole, first, second)
   }
 
@@ -496,4 +499,29 @@ inline fn word_times_tail(taps: Taps, word: u64) -> u64 {
   }
 
   word ^ (word <<% taps[0].count) ^ (word <<% taps[1].count) ^ (word <<% taps[2].count)
+}
+
+simd fn words_by_barrett(ring: Compact, constants: Constants, a: u64, b: u64) -> u64 {
+  proved require ring.width == 1, constants.is_for(ring.value(), 1), ring.takes(a, b)
+  claim result == ring.product_of(a, b)
+
+  simd512.enable()
+  spec (reciprocal, tail) = (constants.reciprocal.factor[0], constants.tail.factor[0])
+  padded_a = rows.copies_of(a <<% ring.padding.count)
+  (low, excess) = columns.word_product(padded_a, columns.tables_at([b], 0), b, proof_only(b))
+  (dropped, more) = columns.word_product(
+    excess,
+    constants.reciprocal.of_word[0],
+    constants.reciprocal_top,
+    proof_only(reciprocal),
+  )
+  (change, _) =
+    columns.word_product(sum(more, excess), constants.tail.of_word[0], 0, proof_only(tail))
+  proof {
+    padded_product(ring, a, b, low[0], excess[0])
+    words_divide(ring, constants, times(a, b), excess[0], dropped[0], more[0], change[0])
+    masked_word_sum(ring, times(a, b), low[0] >> ring.padding.count, change[0])
+  }
+
+  ((low[0] >> ring.padding.count) ^ change[0]) & ring.top_mask
 }

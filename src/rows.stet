@@ -6,6 +6,7 @@ import ./proofs/bytewise
 
 pub type Row = [u64; 8]
 pub type RowBytes = [u8; 64]
+pub type RowHalves = [u32; 16]
 pub type BitIndex = Int where 0 <= it < 64
 pub type Lane = Int where 0 <= it < 8
 pub type LaneCount = Int where 0 <= it <= 8
@@ -190,6 +191,45 @@ inline fn packed(bytes: RowBytes) -> Row {
   }
 
   filled_by(lane => bytes.load_le64(8 * lane))
+}
+
+pub spec fn half_of(word: u64, i: Int) -> u32 {
+  require 0 <= i < 2
+
+  u32.wrap(word >> (32 * i))
+}
+
+// These two go through bytes, which the compiler knows that it needn't move.
+pub inline fn to_halves(row: Row) -> RowHalves {
+  claim every at in 0..16 { result[at] == half_of(row[at / 2], at % 2) }
+
+  bytes = to_bytes(row)
+  var halves = [u32(0); 16]
+  for at in 0..16 { halves[at] = bytes.load_le32(4 * at) }
+  halves
+}
+
+inline fn from_halves(halves: RowHalves) -> Row {
+  claim every lane in 0..8 {
+    result[lane] == u64(halves[2 * lane]) | (u64(halves[2 * lane + 1]) << 32)
+  }
+
+  from_bytes(at => u8.wrap(halves[at / 4] >> (8 * (at % 4))))
+}
+
+pub spec fn picked_halves(table: RowHalves, indexes: u64) -> u64 {
+  u64(table[indexes & 15]) | (u64(table[(indexes >> 32) & 15]) << 32)
+}
+
+// The low four bits of each half of a word of `indexes` pick that half of the result.
+pub inline fn pick_halves(table: RowHalves, indexes: Row) -> Row {
+  claim every lane in 0..8 { result[lane] == picked_halves(table, indexes[lane]) }
+
+  entries = copy table
+  windows = to_halves(indexes)
+  var found = [u32(0); 16]
+  for at in 0..16 { found[at] = entries[windows[at] & 15] }
+  from_halves(found)
 }
 
 pub type Window = u8 where it < 16

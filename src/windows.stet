@@ -6,10 +6,9 @@ must only panic explicitly
 part proofs/windowing
 
 import ./algebra { compare, low_part, plus, shift_down, shift_up, times, value_of, word_at }
-import ./columns
 import ./proofs/bytewise { lost, multiple, pair, staggered_high, staggered_low }
 import ./proofs/partials { all_lost, partial, product_so_far }
-import ./rows { Row, sum }
+import ./rows { ByteMap, Row, sum }
 
 pub type Table = [Row; 16]
 
@@ -156,6 +155,19 @@ pub inline fn sum_of_bytes(row_at: fn(Int) -> Row) -> (Row, Row) {
   (low, high)
 }
 
+// The product of two rows, as its low row and its high row.
+pub inline fn multiply_rows(a: Row, b: Row) -> (Row, Row) {
+  claim plus(value_of(result.0), shift_up(value_of(result.1), 512))
+    == times(value_of(a), value_of(b))
+
+  below = rows.lanes_up(b, rows.zero(), 1)
+  (even, odd) = (table_of(b, below, 0), table_of(b, below, 4))
+  (low, most) = times_row(even, odd, a, 8, proof_only(b), proof_only(below))
+  high = sum(most, lost_words(a, b[7]))
+  proof rows_are_complete(a, b, low, most, high)
+  (low, high)
+}
+
 // Returns the product in `long.size + short.size` words. Each row of `long` gets its own tables.
 pub simd fn multiply(long: [u64], short: [u64]) -> List<u64> {
   claim value_of(result) == times(value_of(short), value_of(long))
@@ -239,7 +251,7 @@ inline fn add_lost(edit out: [u64], start: Size, top: u64, short: [u64]) {
     invariant value_of(out) == plus(value_of(old out), shift_up(low_part(all, 64 * at), 64 * start))
 
     factor = rows.load_padded(short, at)
-    row = columns.lost_words(factor, top)
+    row = lost_words(factor, top)
     rows.add_to(edit out, start + at, row)
     proof {
       next_lost(short, at, factor, top)
@@ -254,4 +266,52 @@ inline fn add_lost(edit out: [u64], start: Size, top: u64, short: [u64]) {
       prove at + 8 < short.size or at + 8 == short.size.round_up(8)
     }
   }
+}
+
+// Tables are no wider than their factor, so they lose what its top seven bits shift out. Entry i
+// gives that for each byte of the other factor, if those bits are i.
+const lost_bits: [ByteMap; 128] = lost_bit_maps()
+
+// What each word of a row loses in its product with a factor whose top word is `top`.
+inline fn lost_words(row: Row, top: u64) -> Row {
+  claim every lane in 0..8 { result[lane] == lost(row[lane], top) } by {
+    bytes_are_lost(row[lane], top, result[lane])
+  }
+
+  lost_bits[Int(top >> 57)].apply(row)
+}
+
+// A proof can't follow the loops that fill the table, so the build checks it.
+const lost_bits_are_checked: Bool = check_lost_bits()
+
+fn check_lost_bits() -> Bool {
+  every top in 0..128 {
+    every window in 0..16 {
+      lost_bits[top].even[window] == short_product(u64(top), u64(window)) >> 7
+        and lost_bits[top].odd[window] == short_product(u64(top), u64(window)) >> 3
+    }
+  }
+}
+
+fn short_product(a: u64, window: u64) -> u64 {
+  var total: u64 = 0
+  for bit in 0..4 {
+    total ^= if ((window >> bit) & 1) == 1 { a <<% bit } else { 0 }
+  }
+
+  total
+}
+
+fn lost_bit_maps() -> [ByteMap; 128] {
+  var maps = [ByteMap { even: [0; 16], odd: [0; 16] }; 128]
+  for top in 0..128 {
+    for window in 0..16 {
+      var product = 0
+      for bit in 0..4 { product ^= (top << bit) * ((window >> bit) & 1) }
+      maps[top].even[window] = u8(product >> 7)
+      maps[top].odd[window] = u8(product >> 3)
+    }
+  }
+
+  maps
 }

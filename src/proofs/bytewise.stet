@@ -79,15 +79,6 @@ pub proof fn window_multiple(window: u64, word: u64, below: u64) {
       ^ if window < 8 { 0 } else { joined(word, below, 3) }
 }
 
-pub proof fn high_window(window: u64, word: u64, below: u64, lowest: u64) {
-  require window < 16
-  claim multiple(window <<% 4, word, below)
-    == joined(multiple(window, word, below), multiple(window, below, lowest), 4)
-  claim multiple(window, 0, 0) == 0
-
-  multiple_written_out(window, below, lowest)
-}
-
 pub proof fn two_windows(byte: u64, word: u64, below: u64) {
   claim multiple(byte, word, below)
     == multiple(byte & 15, word, below) ^ multiple(((byte >> 4) & 15) <<% 4, word, below)
@@ -207,7 +198,7 @@ proof fn bytes_are_product(column: [u64], a: u64, word: u64, below: u64, count: 
   }
 }
 
-proof fn byte_is_product(byte: u64, word: u64, below: u64) {
+pub proof fn byte_is_product(byte: u64, word: u64, below: u64) {
   claim pair(multiple(byte, word, below), multiple(byte, 0, word))
     == plus(times(byte & 255, word), multiple(byte, 0, below))
 
@@ -228,7 +219,7 @@ proof fn next_byte(word: u64, i: Int) {
   compare(low_part(word, 8 * (i + 1)), both)
 }
 
-proof fn add_a_byte(a: Int, b: Int, c: Int, d: Int, e: Int, f: Int, g: Int, h: Int, at: Int) {
+pub proof fn add_a_byte(a: Int, b: Int, c: Int, d: Int, e: Int, f: Int, g: Int, h: Int, at: Int) {
   require at >= 0
   require plus(a, shift_up(b, 64)) == plus(c, d), plus(e, shift_up(f, 64)) == plus(g, h)
 
@@ -283,36 +274,3 @@ pub proof fn staggered_words(column: [u64], count: Int) {
 }
 
 pub proof fn nothing_is_lost(a: u64) { claim lost(a, 0) == 0, lost(0, a) == 0 }
-
-pub proof fn product_of_words(column: [u64], a: u64, b: u64) {
-  require is_column(column, a, b, 0)
-  claim times(a, b) == pair(staggered_low(column, 8), staggered_high(column, 8) ^ lost(a, b))
-
-  column_is_product(column, a, b, 0)
-  nothing_is_lost(a)
-  staggered_words(column, 8)
-  xor_of_pairs(staggered_low(column, 8), staggered_high(column, 8), 0, lost(a, b))
-}
-
-// One step of a product whose second factor has only 32 bits, so that nothing is lost.
-pub proof fn next_window(total: u64, a: u64, b: u64, i: Int) {
-  require 0 <= i < 8, b < 1 << 32, total == times(low_part(a, 4 * i), b)
-
-  spec window = (a >> (4 * i)) & 15
-  claim total ^ (multiple(window, b, 0) <<% (4 * i)) == times(low_part(a, 4 * (i + 1)), b)
-
-  byte_is_product(window, b, 0)
-  prove multiple(window, 0, b) == 0 and multiple(window, 0, 0) == 0 and (window & 255) == window
-  algebra.degree_of_word(window)
-  algebra.degree_of_word(b)
-  algebra.degree_of_times(window, b)
-  algebra.shifts_of_word(multiple(window, b, 0), 4 * i)
-  algebra.xor_is_plus(total, multiple(window, b, 0) <<% (4 * i))
-  algebra.times_in_parts(low_part(a, 4 * i), window, 4 * i, b)
-
-  both = plus(low_part(a, 4 * i), shift_up(window, 4 * i))
-  k = algebra.difference(low_part(a, 4 * (i + 1)), both)
-  algebra.terms_of_word(a, k)
-  algebra.terms_of_word(window, k - 4 * i)
-  compare(low_part(a, 4 * (i + 1)), both)
-}

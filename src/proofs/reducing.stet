@@ -490,3 +490,58 @@ proof fn words_fold(
     low_part(plus(whole, more), degree),
   )
 }
+
+// Shifting one factor up by the padding leaves just the excess in the product's high word.
+proof fn padded_product(ring: Compact, a: u64, b: u64, low: u64, high: u64) {
+  spec (whole, degree, padding) = (times(a, b), ring.degree(), ring.padding.count)
+
+  require ring.width == 1, ring.takes(a, b), pair(low, high) == times(a <<% padding, b)
+
+  claim high == shift_down(whole, degree), (low >> padding) == low_part(whole, degree)
+  claim degree_of(high) < degree
+
+  algebra.shifts_of_word(a, padding)
+  algebra.shifted_times(a, padding, b)
+  algebra.degree_of_times(a, b)
+  halves_of_padded_product(low, high, whole, padding)
+  algebra.degree_of_shift_down(whole, degree)
+}
+
+proof fn masked_word_sum(ring: Compact, whole: Int, low: u64, change: u64) {
+  require ring.width == 1, low == low_part(whole, ring.degree())
+  claim (low ^ change) & ring.top_mask == low_part(plus(whole, change), ring.degree())
+
+  algebra.xor_is_plus(low, change)
+  masked_word(low ^ change, ring.padding.count)
+  compare(
+    low_part(plus(low_part(whole, ring.degree()), change), ring.degree()),
+    low_part(plus(whole, change), ring.degree()),
+  )
+}
+
+proof fn words_divide(
+  ring: Compact,
+  constants: Constants,
+  whole: Int,
+  excess: u64,
+  dropped: u64,
+  more: u64,
+  change: u64,
+) {
+  require ring.width == 1, constants.is_for(ring.value(), 1), whole >= 0
+
+  spec (reciprocal, tail) = (constants.reciprocal.factor[0], constants.tail.factor[0])
+
+  require excess == shift_down(whole, ring.degree()),
+    pair(dropped, more) == times(excess, reciprocal)
+  require change == low_part(times(more ^ excess, tail), 64)
+
+  claim remainder_of(whole, ring.value()) == low_part(plus(whole, change), ring.degree())
+
+  algebra.value_of_one_word(constants.reciprocal.factor)
+  algebra.value_of_one_word(constants.tail.factor)
+  algebra.word_fits(excess)
+  algebra.xor_is_plus(more, excess)
+  columns.words_of_pair(dropped, more)
+  barretts_quotient(whole, ring.value(), reciprocal, 64)
+}

@@ -38,254 +38,356 @@ pub proof fn halves_of_words(halves: Halves, packed: [u64], width: Int) {
   algebra.degree_of_shift_down(value_of(packed), 64 * width)
 }
 
-// The sum of the first columns, each at its own word.
-spec fn stacked(columns: [Row], count: Int) -> Int {
-  opaque
+proof fn halves_of_rows(halves: Halves, low: Row, high: Row) {
+  require halves.low[0] == low,
+    halves.high[0] == high,
+    is_zero(halves.low[1]),
+    is_zero(halves.high[1])
+  claim halves.holds(plus(value_of(low), shift_up(value_of(high), 512)), 8)
 
-  require count <= columns.size
-  decreases max(count, 0)
-  claim result >= 0
-
-  if count <= 0 {
-    0
-  } else {
-    plus(stacked(columns, count - 1), shift_up(staggered(columns[count - 1], 8), 64 * (count - 1)))
-  }
-}
-
-proof fn staggered_sum(a: Row, b: Row, both: Row, count: Int) {
-  require 0 <= count <= 8, every lane in 0..8 { both[lane] == a[lane] ^ b[lane] }
-  decreases count
-  claim staggered(both, count) == plus(staggered(a, count), staggered(b, count))
-
-  if count > 0 {
-    i = count - 1
-    staggered_sum(a, b, both, i)
-    algebra.xor_is_plus(a[i], b[i])
-    algebra.shifted_sum(a[i], b[i], 8 * i)
-    algebra.regroup(staggered(a, i), staggered(b, i), shift_up(a[i], 8 * i), shift_up(b[i], 8 * i))
-  }
+  whole = plus(value_of(low), shift_up(value_of(high), 512))
+  algebra.same_words(flat(halves.low), low)
+  algebra.same_words(flat(halves.high), high)
+  algebra.degree_of_words(low)
+  compare(low_part(whole, 512), value_of(low))
+  compare(shift_down(whole, 512), value_of(high))
 }
 
 spec fn is_zero(row: Row) -> Bool {
   every lane in 0..8 { row[lane] == 0 }
 }
 
-proof fn nothing_stacked(columns: [Row], count: Int) {
-  require 0 <= count <= columns.size, every k in 0..count { is_zero(columns[k]) }
-  decreases count
-  claim stacked(columns, count) == 0
-
-  if count > 0 { nothing_stacked(columns, count - 1) }
+pub spec fn lanes_total(row: Row) -> u64 {
+  row[0] ^ row[1] ^ row[2] ^ row[3] ^ row[4] ^ row[5] ^ row[6] ^ row[7]
 }
 
-proof fn added_to_column(before: [Row], at: Int, added: Row, after: [Row], count: Int) {
-  require 0 <= at < before.size, 0 <= count <= before.size, after.size == before.size
-  require every k in 0..after.size { k == at or after[k] == before[k] }
-  require every lane in 0..8 { after[at][lane] == before[at][lane] ^ added[lane] }
+proof fn empty_column(column: Column) {
+  require is_zero(column.low), is_zero(column.high)
+  claim column.worth() == 0
 
-  spec more = shift_up(staggered(added, 8), 64 * at)
+  total_of_row(column.low, column.low_shares())
+  total_of_row(column.high, column.high_shares())
+}
 
-  decreases count
-
-  claim stacked(after, count)
-    == if count > at { plus(stacked(before, count), more) } else { stacked(before, count) }
-
-  if count > 0 {
-    k = count - 1
-    (rest, top) = (stacked(before, k), shift_up(staggered(before[k], 8), 64 * k))
-    added_to_column(before, at, added, after, k)
-    if k == at {
-      staggered_sum(before[k], added, after[k], 8)
-      algebra.shifted_sum(staggered(before[k], 8), staggered(added, 8), 64 * k)
-      algebra.plus_associates(rest, top, more)
-    } else {
-      prove after[k] == before[k]
-      compare(plus(plus(rest, more), top), plus(plus(rest, top), more))
-    }
+proof fn columns_add(a: Column, b: Column, both: Column) {
+  require every lane in 0..8 {
+    both.low[lane] == a.low[lane] ^ b.low[lane] and both.high[lane] == a.high[lane] ^ b.high[lane]
   }
+
+  claim both.worth() == plus(a.worth(), b.worth())
+
+  prove every lane in 0..8 {
+    both.low_shares()[lane] == a.low_shares()[lane] ^ b.low_shares()[lane]
+      and both.high_shares()[lane] == a.high_shares()[lane] ^ b.high_shares()[lane]
+  } by {
+    cases lane
+  }
+
+  totals_add(a.low_shares(), b.low_shares(), both.low_shares(), 8)
+  totals_add(a.high_shares(), b.high_shares(), both.high_shares(), 8)
+  bytewise.xor_of_pairs(a.low_word(), a.high_word(), b.low_word(), b.high_word())
+}
+
+// What column k gets from the first `count` words of `b`.
+spec fn diagonal(a: [u64], b: [u64], k: Int, count: Int) -> Int {
+  opaque
+
+  decreases max(count, 0)
+  claim result >= 0
+
+  if count <= 0 { return 0 }
+  j = count - 1
+  if not (0 <= k - j < a.size) { return diagonal(a, b, k, j) }
+  plus(diagonal(a, b, k, j), word_term(a[k - j], word_at(b, j), word_at(b, j - 1)))
+}
+
+proof fn empty_diagonal(a: [u64], b: [u64], k: Int, count: Int) {
+  require count >= 0, k < 0 or k >= a.size + count - 1
+  decreases count
+  claim diagonal(a, b, k, count) == 0
+
+  if count > 0 { empty_diagonal(a, b, k, count - 1) }
+}
+
+proof fn before_first_column(column: Column, a: [u64], b: [u64]) {
+  require is_zero(column.low), is_zero(column.high)
+  claim column.worth() == diagonal(a, b, -1, b.size)
+
+  empty_column(column)
+  empty_diagonal(a, b, -1, b.size)
+}
+
+// The sum of the columns before `end`, each at its own word.
+spec fn stacked(a: [u64], b: [u64], end: Int, count: Int) -> Int {
+  opaque
+
+  decreases max(end, 0)
+  claim result >= 0
+
+  if end <= 0 { return 0 }
+  plus(stacked(a, b, end - 1, count), shift_up(diagonal(a, b, end - 1, count), 64 * (end - 1)))
+}
+
+spec fn all_spills(a: [u64], top: u64) -> [u64] {
+  opaque
+
+  claim result.size == a.size
+  claim every i in 0..a.size { result[i] == spill(a[i], top) }
+
+  a.map(word => spill(word, top))
 }
 
 // What the tables for word `j` of `b` give for the words of `a` before `i`.
-spec fn word_product(a: [u64], i: Int, b: [u64], j: Int) -> Int {
+spec fn row_product(a: [u64], i: Int, b: [u64], j: Int) -> Int {
   partial(
     low_part(value_of(a), 64 * i),
     word_at(b, j),
-    low_part(value_of(all_lost(a, word_at(b, j - 1))), 64 * i),
-    low_part(value_of(all_lost(a, word_at(b, j))), 64 * i),
+    low_part(value_of(all_spills(a, word_at(b, j - 1))), 64 * i),
+    low_part(value_of(all_spills(a, word_at(b, j))), 64 * i),
     64,
   )
 }
 
-proof fn one_more_column(a: [u64], i: Int, b: [u64], j: Int, tables: WordTables, column: Row) {
-  require 0 <= i < a.size, tables.is_for(word_at(b, j), word_at(b, j - 1))
-  require every lane in 0..8 { column[lane] == tables.entry(a[i] >> (8 * lane)) }
-  claim word_product(a, i + 1, b, j)
-    == plus(word_product(a, i, b, j), shift_up(staggered(column, 8), 64 * i))
+proof fn one_more_term(a: [u64], i: Int, b: [u64], j: Int) {
+  require 0 <= i < a.size
 
-  (word, below) = (word_at(b, j), word_at(b, j - 1))
-  prove every lane in 0..8 { column[lane] == multiple(a[i] >> (8 * lane), word, below) } by {
-    entries_are_multiples(tables, a[i] >> (8 * lane), word, below)
-  }
+  spec (word, below) = (word_at(b, j), word_at(b, j - 1))
+  claim row_product(a, i + 1, b, j)
+    == plus(row_product(a, i, b, j), shift_up(word_term(a[i], word, below), 64 * i))
 
-  partials.column_is_partial(column, a[i], word, below)
   algebra.next_word(a, i)
-  algebra.next_word(all_lost(a, below), i)
-  algebra.next_word(all_lost(a, word), i)
+  algebra.next_word(all_spills(a, below), i)
+  algebra.next_word(all_spills(a, word), i)
   partials.more_of_first(
     low_part(value_of(a), 64 * i),
-    low_part(value_of(all_lost(a, below)), 64 * i),
-    low_part(value_of(all_lost(a, word)), 64 * i),
+    low_part(value_of(all_spills(a, below)), 64 * i),
+    low_part(value_of(all_spills(a, word)), 64 * i),
     a[i],
-    lost(a[i], below),
-    lost(a[i], word),
+    spill(a[i], below),
+    spill(a[i], word),
     64 * i,
     word,
     64,
   )
 }
 
-proof fn word_is_done(a: [u64], b: [u64], j: Int) {
-  require j >= 0
-  claim product_so_far(b, a, j + 1)
-    == plus(product_so_far(b, a, j), shift_up(word_product(a, a.size, b, j), 64 * j))
+// Word `j` of `b` adds one term to each of the columns from `j` on.
+proof fn one_more_row(a: [u64], b: [u64], end: Int, j: Int) {
+  require end >= 0, j >= 0
 
-  (gained, above) = (all_lost(a, word_at(b, j - 1)), all_lost(a, word_at(b, j)))
-  algebra.all_words(a, a.size)
-  algebra.all_words(gained, a.size)
-  algebra.all_words(above, a.size)
-  algebra.next_word(b, j)
-  partials.more_of_second(
-    value_of(a),
-    low_part(value_of(b), 64 * j),
-    word_at(b, j),
-    0,
-    value_of(gained),
-    value_of(above),
-    64 * j,
-    64,
-  )
-}
+  spec reached = min(max(end - j, 0), a.size)
 
-pub spec fn lanes_total(row: Row) -> u64 {
-  row[0] ^ row[1] ^ row[2] ^ row[3] ^ row[4] ^ row[5] ^ row[6] ^ row[7]
-}
+  decreases end
 
-// Word `k` of the stacked columns.
-spec fn stacked_word(columns: [Row], k: Int) -> u64 {
-  opaque
+  claim stacked(a, b, end, j + 1)
+    == plus(stacked(a, b, end, j), shift_up(row_product(a, reached, b, j), 64 * j))
 
-  require 0 <= k < columns.size
-
-  staggered_low(columns[k], 8) ^ if k == 0 { 0 } else { staggered_high(columns[k - 1], 8) }
-}
-
-spec fn stacked_words(columns: [Row]) -> [u64] {
-  opaque
-
-  claim result.size == columns.size
-  claim every k in 0..columns.size { result[k] == stacked_word(columns, k) }
-
-  range_list(0, columns.size).map(k => stacked_word(columns, k))
-}
-
-spec fn turned_word(columns: [Row], k: Int, lane: Int) -> u64 {
-  require 0 <= lane < 8, k < columns.size
-
-  if k < 0 { 0 } else { columns[k][lane].rotate_left(8 * lane) }
-}
-
-spec fn is_share(share: Row, columns: [Row], k: Int) -> Bool {
-  require 0 <= k < columns.size
-
-  every lane in 0..8 {
-    (turned, below) = (turned_word(columns, k, lane), turned_word(columns, k - 1, lane))
-    share[lane] == below ^ ((turned ^ below) & kept[lane])
+  partials.empty_parts(0, word_at(b, j), 0, 64)
+  unfold stacked(a, b, end, j + 1)
+  unfold stacked(a, b, end, j)
+  if end > 0 {
+    (k, i) = (end - 1, end - 1 - j)
+    (rest, top) = (stacked(a, b, k, j), diagonal(a, b, k, j))
+    done = row_product(a, min(max(i, 0), a.size), b, j)
+    one_more_row(a, b, k, j)
+    unfold diagonal(a, b, k, j + 1)
+    if 0 <= i < a.size {
+      term = word_term(a[i], word_at(b, j), word_at(b, j - 1))
+      one_more_term(a, i, b, j)
+      term_moves(rest, top, done, term, 64 * j, 64 * i)
+    } else {
+      algebra.regroup(rest, shift_up(done, 64 * j), shift_up(top, 64 * k), 0)
+    }
   }
 }
 
-proof fn total_of_share(share: Row, columns: [Row], k: Int) {
-  require 0 <= k < columns.size, is_share(share, columns, k)
-  claim lanes_total(share) == stacked_word(columns, k)
+proof fn term_moves(rest: Int, top: Int, done: Int, term: Int, start: Int, at: Int) {
+  require start >= 0, at >= 0
 
-  column = columns[k]
-  below = if k == 0 { [u64(0); 8] } else { columns[k - 1] }
-  prove every lane in 0..8 {
-    share[lane] == (column[lane] <<% (8 * lane)) ^ bytewise.joined(0, below[lane], 8 * lane)
-  } by {
-    turned_parts(column[lane], below[lane], lane)
-  }
+  spec by_column = plus(plus(rest, shift_up(done, start)), shift_up(plus(top, term), start + at))
+  spec by_row =
+    plus(plus(rest, shift_up(top, start + at)), shift_up(plus(done, shift_up(term, at)), start))
+  claim by_column == by_row
 
-  total_of_parts(share, column, below)
+  compare(by_column, by_row)
 }
 
-proof fn turned_parts(word: u64, below: u64, lane: Int) {
-  require 0 <= lane < 8
-
-  spec turned = word.rotate_left(8 * lane)
-  spec under = below.rotate_left(8 * lane)
-  claim under ^ ((turned ^ under) & (u64.max_value() <<% (8 * lane)))
-    == (word <<% (8 * lane)) ^ bytewise.joined(0, below, 8 * lane)
+// What the tables for the first `count` words of `b` give.
+spec fn product_so_far(a: [u64], b: [u64], count: Int) -> Int {
+  spills = value_of(all_spills(a, word_at(b, count - 1)))
+  partial(value_of(a), low_part(value_of(b), 64 * count), 0, spills, 64 * count)
 }
 
-proof fn total_of_parts(share: Row, column: Row, below: Row) {
-  require every lane in 0..8 {
-    share[lane] == (column[lane] <<% (8 * lane)) ^ bytewise.joined(0, below[lane], 8 * lane)
-  }
+proof fn nothing_stacked(a: [u64], b: [u64], end: Int) {
+  require end >= 0
+  decreases end
+  claim stacked(a, b, end, 0) == 0
 
-  claim lanes_total(share) == staggered_low(column, 8) ^ staggered_high(below, 8)
+  if end > 0 { nothing_stacked(a, b, end - 1) }
 }
 
-proof fn words_of_stack(columns: [Row], count: Int) {
-  require 0 <= count <= columns.size
-
-  spec carry = if count == 0 { 0 } else { staggered_high(columns[count - 1], 8) }
-
+proof fn stack_is_product(a: [u64], b: [u64], end: Int, count: Int) {
+  require 0 <= count, a.size + count <= end
   decreases count
+  claim stacked(a, b, end, count) == product_so_far(a, b, count)
 
-  claim stacked(columns, count)
-    == plus(low_part(value_of(stacked_words(columns)), 64 * count), shift_up(carry, 64 * count))
-
-  if count > 0 {
-    k = count - 1
-    (done, low) = (low_part(value_of(stacked_words(columns)), 64 * k), staggered_low(columns[k], 8))
-    earlier = if k == 0 { 0 } else { staggered_high(columns[k - 1], 8) }
-    words_of_stack(columns, k)
-    bytewise.staggered_words(columns[k], 8)
-    algebra.next_word(stacked_words(columns), k)
-    unfold stacked_word(columns, k)
-    algebra.xor_is_plus(low, earlier)
-    compare(
-      plus(plus(done, shift_up(earlier, 64 * k)), shift_up(pair(low, carry), 64 * k)),
-      plus(plus(done, shift_up(plus(low, earlier), 64 * k)), shift_up(carry, 64 * count)),
+  if count == 0 {
+    nothing_stacked(a, b, end)
+    prove every i in 0..a.size { spill(a[i], 0) == 0 } by { nothing_spills(a[i]) }
+    algebra.same_words(all_spills(a, 0), [])
+    partials.empty_parts(value_of(a), 0, 0, 0)
+  } else {
+    j = count - 1
+    (gained, above) = (all_spills(a, word_at(b, j - 1)), all_spills(a, word_at(b, j)))
+    stack_is_product(a, b, end, j)
+    one_more_row(a, b, end, j)
+    algebra.all_words(a, a.size)
+    algebra.all_words(gained, a.size)
+    algebra.all_words(above, a.size)
+    algebra.next_word(b, j)
+    partials.more_of_second(
+      value_of(a),
+      low_part(value_of(b), 64 * j),
+      word_at(b, j),
+      0,
+      value_of(gained),
+      value_of(above),
+      64 * j,
+      64,
     )
   }
 }
 
-// The top column is empty, so nothing spills out of the words.
-proof fn all_of_stack(columns: [Row]) {
-  require columns.size > 0, is_zero(columns[columns.size - 1])
-  claim stacked(columns, columns.size) == value_of(stacked_words(columns))
+// Whether each lane of `turned` has, in its low bits, what the column's lane shifts out of a word.
+spec fn is_turned(turned: Row, column: Column) -> Bool {
+  every lane in 0..8 {
+    (turned[lane] & ~kept[lane])
+      == joined(0, column.low[lane] ^ (column.high[lane] <<% 32), 4 * lane)
+  }
+}
 
-  words_of_stack(columns, columns.size)
-  algebra.all_words(stacked_words(columns), columns.size)
+proof fn total_of_share(share: Row, column: Column, turned: Row, previous: Column, below: Row) {
+  require is_turned(below, previous)
+  require every lane in 0..8 {
+    merged = column.low[lane] ^ rows.joined_up(column.high[lane], previous.high[lane], 32)
+    turned[lane] == merged.rotate_left(4 * lane)
+      and share[lane] == below[lane] ^ ((turned[lane] ^ below[lane]) & kept[lane])
+  }
+
+  claim lanes_total(share) == column.low_word() ^ previous.high_word(), is_turned(turned, column)
+
+  prove every lane in 0..8 {
+    share[lane]
+        == low_share(column.low[lane], column.high[lane], lane)
+          ^ high_share(previous.low[lane], previous.high[lane], lane)
+      and (turned[lane] & ~kept[lane])
+        == joined(0, column.low[lane] ^ (column.high[lane] <<% 32), 4 * lane)
+  } by {
+    prove kept[lane] == u64.max_value() <<% (4 * lane)
+    turned_parts(
+      column.low[lane],
+      column.high[lane],
+      previous.low[lane],
+      previous.high[lane],
+      below[lane],
+      lane,
+    )
+  }
+
+  totals_add(column.low_shares(), previous.high_shares(), share, 8)
+  total_of_row(share, share)
+}
+
+proof fn turned_parts(low: u64, high: u64, old_low: u64, old_high: u64, below: u64, lane: Lane) {
+  spec mask = u64.max_value() <<% (4 * lane)
+  spec turned = (low ^ rows.joined_up(high, old_high, 32)).rotate_left(4 * lane)
+
+  require (below & ~mask) == joined(0, old_low ^ (old_high <<% 32), 4 * lane)
+
+  claim below ^ ((turned ^ below) & mask)
+    == low_share(low, high, lane) ^ high_share(old_low, old_high, lane)
+  claim (turned & ~mask) == joined(0, low ^ (high <<% 32), 4 * lane)
+
+  cases lane
+}
+
+// Word `k` of the stacked columns.
+spec fn stacked_word(a: [u64], b: [u64], k: Int) -> Int {
+  opaque
+
+  plus(low_part(diagonal(a, b, k, b.size), 64), shift_down(diagonal(a, b, k - 1, b.size), 64))
+}
+
+proof fn word_of_columns(column: Column, previous: Column, a: [u64], b: [u64], k: Int) {
+  require column.worth() == diagonal(a, b, k, b.size),
+    previous.worth() == diagonal(a, b, k - 1, b.size)
+  claim column.low_word() ^ previous.high_word() == stacked_word(a, b, k)
+
+  unfold stacked_word(a, b, k)
+  words_of_pair(column.low_word(), column.high_word())
+  words_of_pair(previous.low_word(), previous.high_word())
+  algebra.xor_is_plus(column.low_word(), previous.high_word())
+}
+
+proof fn words_of_stack(packed: [u64], a: [u64], b: [u64], end: Int) {
+  require 0 <= end <= packed.size, every k in 0..packed.size { packed[k] == stacked_word(a, b, k) }
+
+  spec carry = shift_down(diagonal(a, b, end - 1, b.size), 64)
+
+  decreases end
+
+  claim stacked(a, b, end, b.size)
+    == plus(low_part(value_of(packed), 64 * end), shift_up(carry, 64 * end))
+
+  unfold stacked(a, b, end, b.size)
+  if end == 0 {
+    empty_diagonal(a, b, -1, b.size)
+    compare(shift_down(0, 64), 0)
+  } else {
+    k = end - 1
+    (done, top) = (low_part(value_of(packed), 64 * k), diagonal(a, b, k, b.size))
+    earlier = shift_down(diagonal(a, b, k - 1, b.size), 64)
+    words_of_stack(packed, a, b, k)
+    algebra.next_word(packed, k)
+    unfold stacked_word(a, b, k)
+    compare(
+      plus(plus(done, shift_up(earlier, 64 * k)), shift_up(top, 64 * k)),
+      plus(
+        plus(done, shift_up(plus(low_part(top, 64), earlier), 64 * k)),
+        shift_up(carry, 64 * end),
+      ),
+    )
+  }
+}
+
+// The top column is empty, so nothing is carried out of the words.
+proof fn all_of_stack(packed: [u64], a: [u64], b: [u64]) {
+  require packed.size == a.size + b.size,
+    every k in 0..packed.size { packed[k] == stacked_word(a, b, k) }
+  claim value_of(packed) == product_so_far(a, b, b.size)
+
+  words_of_stack(packed, a, b, packed.size)
+  empty_diagonal(a, b, packed.size - 1, b.size)
+  compare(shift_down(0, 64), 0)
+  algebra.all_words(packed, packed.size)
+  stack_is_product(a, b, packed.size, b.size)
 }
 
 proof fn product_is_complete(a: [u64], b: [u64], found: Halves, high: Value, top: u64) {
   spec width = a.size
 
   require 1 <= width <= 16, b.size == width
-  require Halves { low: found.low, high }.holds(product_so_far(b, a, width), width)
+  require Halves { low: found.low, high }.holds(product_so_far(a, b, width), width)
   require every at in 0..16 {
-    found.high[at / 8][at % 8] == high[at / 8][at % 8] ^ lost(word_at(a, at), top)
+    found.high[at / 8][at % 8] == high[at / 8][at % 8] ^ spill(word_at(a, at), top)
   }
 
   spec whole = times(value_of(a), value_of(b))
   claim number(found.low) == low_part(whole, 64 * width)
   claim if top == b[width - 1] { number(found.high) == shift_down(whole, 64 * width) }
 
-  missing = value_of(all_lost(a, b[width - 1]))
-  most = product_so_far(b, a, width)
+  missing = value_of(all_spills(a, b[width - 1]))
+  most = product_so_far(a, b, width)
   algebra.all_words(b, width)
   partials.completed(value_of(a), value_of(b), missing, 64 * width)
   compare(
@@ -297,45 +399,10 @@ proof fn product_is_complete(a: [u64], b: [u64], found: Halves, high: Value, top
     plus(shift_down(most, 64 * width), missing),
   )
   prove every at in 0..16 {
-    flat(found.high)[at] == word_at(flat(high), at) ^ word_at(all_lost(a, top), at)
+    flat(found.high)[at] == word_at(flat(high), at) ^ word_at(all_spills(a, top), at)
   } by {
-    partials.padding_loses_nothing(a, top, at)
+    nothing_spills(top)
   }
 
-  algebra.sum_of_words(flat(high), all_lost(a, top), flat(found.high))
-}
-
-proof fn bytes_are_lost(a: u64, top: u64, found: u64) {
-  require lost_bits[Int(top >> 57)].maps(a, found)
-  claim found == lost(a, top)
-
-  prove every i in 0..8 {
-    ((found >> (8 * i)) & 255) == ((lost(a, top) >> (8 * i)) & 255)
-  } by {
-    bytewise.bytes_of_lost(a, top, i)
-    bytewise.two_windows(a >> (8 * i), 0, top)
-    lost_entries(top, (a >> (8 * i)) & 15)
-    lost_entries(top, ((a >> (8 * i)) >> 4) & 15)
-  }
-}
-
-proof fn lost_entries(top: u64, window: u64) {
-  require window < 16
-  claim lost_bits[Int(top >> 57)].even[window] == multiple(window, 0, top)
-  claim lost_bits[Int(top >> 57)].odd[window] == multiple(window <<% 4, 0, top)
-
-  prove lost_bits_are_checked
-  prove check_lost_bits()
-  prove lost_bits[Int(top >> 57)].even[window] == short_product(top >> 57, window) >> 7
-  prove lost_bits[Int(top >> 57)].odd[window] == short_product(top >> 57, window) >> 3
-
-  bytewise.multiple_written_out(window, 0, top)
-  bytewise.multiple_written_out(window <<% 4, 0, top)
-}
-
-proof fn entries_are_multiples(tables: WordTables, byte: u64, word: u64, below: u64) {
-  require tables.is_for(word, below)
-  claim tables.entry(byte) == multiple(byte, word, below)
-
-  bytewise.two_windows(byte, word, below)
+  algebra.sum_of_words(flat(high), all_spills(a, top), flat(found.high))
 }

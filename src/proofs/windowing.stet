@@ -215,6 +215,18 @@ inline spec fn both(low: Row, high: Row) -> Int {
   plus(value_of(low), shift_up(value_of(high), 512))
 }
 
+proof fn rows_are_complete(a: Row, b: Row, low: Row, most: Row, high: Row) {
+  require both(low, most) == upper_product(a, 0, b, 0)
+  require every lane in 0..8 { high[lane] == most[lane] ^ lost(a[lane], b[7]) }
+  claim both(low, high) == times(value_of(a), value_of(b))
+
+  missing = value_of(all_lost(a, b[7]))
+  partials.zero_loses_nothing(a)
+  partials.completed(value_of(a), value_of(b), missing, 512)
+  algebra.sum_of_words(most, all_lost(a, b[7]), high)
+  compare(both(low, high), plus(both(low, most), shift_up(missing, 512)))
+}
+
 proof fn one_more_row(short: [u64], at: Int, factor: Row, row: Row, below: u64) {
   require at >= 0, every lane in 0..8 { factor[lane] == word_at(short, at + lane) }
   claim lower_product(short, at + 8, row, below) == plus(
@@ -305,4 +317,32 @@ proof fn product_fits(long: [u64], short: [u64], whole: [u64], kept: [u64]) {
   algebra.degree_of_times(value_of(short), value_of(long))
   algebra.degree_of_low_part(value_of(whole), 64 * kept.size)
   algebra.words_in_middle(whole, 0, kept)
+}
+
+proof fn bytes_are_lost(a: u64, top: u64, found: u64) {
+  require lost_bits[Int(top >> 57)].maps(a, found)
+  claim found == lost(a, top)
+
+  prove every i in 0..8 {
+    ((found >> (8 * i)) & 255) == ((lost(a, top) >> (8 * i)) & 255)
+  } by {
+    bytewise.bytes_of_lost(a, top, i)
+    bytewise.two_windows(a >> (8 * i), 0, top)
+    lost_entries(top, (a >> (8 * i)) & 15)
+    lost_entries(top, ((a >> (8 * i)) >> 4) & 15)
+  }
+}
+
+proof fn lost_entries(top: u64, window: u64) {
+  require window < 16
+  claim lost_bits[Int(top >> 57)].even[window] == multiple(window, 0, top)
+  claim lost_bits[Int(top >> 57)].odd[window] == multiple(window <<% 4, 0, top)
+
+  prove lost_bits_are_checked
+  prove check_lost_bits()
+  prove lost_bits[Int(top >> 57)].even[window] == short_product(top >> 57, window) >> 7
+  prove lost_bits[Int(top >> 57)].odd[window] == short_product(top >> 57, window) >> 3
+
+  bytewise.multiple_written_out(window, 0, top)
+  bytewise.multiple_written_out(window <<% 4, 0, top)
 }
