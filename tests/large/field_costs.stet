@@ -65,6 +65,27 @@ fn check_wide_fields(edit rng: random.Rng) {
   }
 }
 
+fn check_against_both_methods(chosen: Modulus, percent: Int) {
+  job = Job { ring: chosen }
+  for reduction in Reduction.all {
+    ensure_within(percent, job, Job { ring: Modulus(copy chosen.poly, reduction) }, "{reduction}")
+  }
+}
+
+// Repair codes and curves use these, and none has just a few low terms.
+fn check_standard_fields() {
+  for poly in [
+    Poly.from_word(0x187),
+    Poly.from_word(0x1_100b),
+    Poly.from_word(0x1_0040_0007),
+    Poly.from_exponents([64, 63, 61, 60, 0]),
+    Poly.from_exponents([128, 127, 126, 121, 0]),
+    Poly.from_exponents([233, 74, 0]),
+  ] {
+    check_against_both_methods(Modulus(poly), 140)
+  }
+}
+
 // Moduli of each width in words, from trinomials to dense ones, with their middle terms low, high
 // or anywhere. They needn't be irreducible, since that makes no difference to a product.
 fn drawn_moduli(edit rng: random.Rng) -> List<Poly> {
@@ -92,6 +113,7 @@ fn allowance(ring: Modulus) -> Int {
 fn main() {
   var rng = random.new(1)
   check_wide_fields(edit rng)
+  check_standard_fields()
   for poly in drawn_moduli(edit rng) {
     for reduction in Reduction.all {
       ring = Modulus(poly, reduction)
