@@ -119,5 +119,11 @@ fn main() {
       ring = Modulus(poly, reduction)
       check_against_general_code(ring, allowance(ring))
     }
+
+    chosen = Modulus(poly)
+    check_against_both_methods(chosen, allowance(chosen))
+
+    // For one word, the general code spends most of its time allocating.
+    if poly.degree() <= 64 { check_against_general_code(chosen, 75) }
   }
 }
