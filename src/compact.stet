@@ -13,6 +13,7 @@ import ./algebra {
 }
 import ./barrett
 import ./columns { Halves, Value, WordTables, flat, number }
+import ./fold { Folder }
 import ./modulus { Reduction }
 import ./poly { Poly }
 import ./proofs/bytewise { pair }
@@ -46,7 +47,9 @@ pub spec fn Compact.takes(self, a: Int, b: Int) -> Bool {
 pub spec fn Compact.product_of(self, a: Int, b: Int) -> Int { remainder_of(times(a, b), @value()) }
 
 type Width = Int where 1 <= it <= columns.max_width
-type Method = fold(Taps) | barrett(Constants)
+
+// Most standard moduli have `Taps`, which are the quickest to fold. The rest are folded in passes.
+type Method = fold(Taps) | passes(Folder) | barrett(Constants)
 
 // The exponents between the leading one and 0. A trinomial has one, and two that cancel out.
 type Taps = [Shift; 3]
@@ -60,14 +63,14 @@ type Tables { of_word: List<WordTables>, factor: ProofOnly<List<u64>> }
     @of_word[j].is_for(word_at(@factor, j), word_at(@factor, j - 1))
   }
 
-// Returns none if the modulus is too long, or has to be folded but doesn't have the usual shape.
+// Returns none if the modulus is one, or is too long.
 pub fn Compact.of(modulus: Poly, reduction: Reduction) -> Compact? {
   claim if result is some(ring) { ring.value() == modulus.value() }
 
   degree = modulus.degree()
   width = try Width.of(degree.ceil_div(64))
   method: Method = match reduction {
-    :fold => :fold(try taps_of(modulus))
+    :fold => if taps_of(modulus) is some(taps) { :fold(taps) } else { :passes(Folder(modulus)) }
     :barrett => :barrett(constants_of(modulus, width))
   }
 
@@ -89,6 +92,32 @@ pub fn Compact.of(modulus: Poly, reduction: Reduction) -> Compact? {
     method,
     modulus: proof_only(modulus),
   }
+}
+
+// Whether folding suits a modulus better than Barrett's method does, or none if `Compact.of` would
+// return none. A field gets the same method on every processor.
+pub fn is_worth_folding(modulus: Poly) -> Bool? {
+  width = try Width.of(modulus.degree().ceil_div(64))
+  if taps_of(modulus) is not none { return true }
+  if modulus.weight() > shift_budget(width) { return false }
+
+  // Each row is shifted separately. A pass waits for the one before, for about five shifts' time.
+  folder = Folder(modulus)
+  width.ceil_div(8) * folder.shift_count() + 5 * folder.pass_count() <= shift_budget(width)
+}
+
+// At this many shifts, folding takes up to a quarter longer than Barrett's method with AVX-512.
+// It's allowed that, since without AVX-512 it's still the quicker of the two. Found by timing.
+table shift_budget(width: Width) -> Int {
+  1 => 50
+  2 => 16
+  3 => 24
+  4 => 32
+  5 => 44
+  6 => 52
+  7 => 66
+  8 => 80
+  9 => 112
 }
 
 // Two folds are enough if the other terms are all in the lower half.
@@ -143,6 +172,8 @@ fn padded(poly: Poly, width: Width) -> [u64; columns.max_width] {
 
   rows.array_of(at => poly.words().get(at) else 0)
 }
+
+pub fn Compact.has_taps(self) -> Bool { @method is :fold(_) }
 
 // Whether this is a remainder that fills `width` words, as nearly all do.
 pub inline fn Compact.is_full(self, packed: [u64]) -> Bool {
@@ -305,6 +336,7 @@ inline fn reduce<width>(ring: Compact, halves: Halves, whole: ProofOnly<Exactly>
   proof excess_is_top(halves.low, halves.high, whole.value, width, ring.padding.count, excess)
   change = match ring.method {
     :fold(taps) => folded<width>(ring, taps, excess, whole)
+    :passes(folder) => in_passes<width>(ring, folder, excess, whole)
     :barrett(constants) => by_barrett<width>(ring, constants, excess, whole)
   }
 
@@ -390,6 +422,25 @@ inline fn times_tail(
   total
 }
 
+inline fn in_passes<width>(
+  ring: Compact,
+  folder: Folder,
+  excess: Value,
+  whole: ProofOnly<Exactly>,
+) -> Value {
+  proved require ring.width == width, folder.value() == ring.value()
+  proved require whole.value >= 0,
+    degree_of(whole.value) <= 2 * ring.degree() - 2,
+    number(excess) == shift_down(whole.value, ring.degree())
+  claim remainder_of(whole.value, ring.value())
+      == low_part(plus(whole.value, number(result)), ring.degree()) by {
+    remainder_in_parts(whole.value, ring.value(), number(result))
+  }
+
+  proof algebra.degree_of_shift_down(whole.value, ring.degree())
+  folder.fold_value<width>(excess)
+}
+
 inline fn by_barrett<width>(
   ring: Compact,
   constants: Constants,
@@ -445,6 +496,7 @@ internal inline fn Compact.multiply_words(self, a: u64, b: u64) -> u64 {
   match @method {
     :fold(taps) if @padding.count >= 32 => fold_half_words(self, taps, a, b)
     :fold(taps) => fold_words(self, taps, a, b)
+    :passes(folder) => words_in_passes(self, folder, a, b)
     :barrett(constants) => words_by_barrett(self, constants, a, b)
   }
 }
@@ -499,6 +551,22 @@ inline fn word_times_tail(taps: Taps, word: u64) -> u64 {
   }
 
   word ^ (word <<% taps[0].count) ^ (word <<% taps[1].count) ^ (word <<% taps[2].count)
+}
+
+simd fn words_in_passes(ring: Compact, folder: Folder, a: u64, b: u64) -> u64 {
+  proved require ring.width == 1, folder.value() == ring.value(), ring.takes(a, b)
+  claim result == ring.product_of(a, b)
+
+  simd512.enable()
+  (low, excess) = columns.multiply_words(a <<% ring.padding.count, b)
+  proof padded_product(ring, a, b, low, excess)
+  change = folder.fold_word(excess)
+  proof {
+    remainder_in_parts(times(a, b), ring.value(), change)
+    masked_word_sum(ring, times(a, b), low >> ring.padding.count, change)
+  }
+
+  ((low >> ring.padding.count) ^ change) & ring.top_mask
 }
 
 simd fn words_by_barrett(ring: Compact, constants: Constants, a: u64, b: u64) -> u64 {

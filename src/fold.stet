@@ -4,13 +4,15 @@
 // by 1 + t is multiplying by (1 + t)(1 + t^2)(1 + t^4)..., and squaring t just doubles its gaps. So
 // the quotient takes a few passes of shifts, even if a term is right below the leading one.
 
-part proofs/folding
+part passes, proofs/folding
 
 import ./algebra {
   compare, degree_of, low_part, plus, remainder_of, shift_down, shift_up, terms_of, times, value_of,
 }
 import ./chain
+import ./columns { Value, flat, number }
 import ./poly { Poly }
+import ./rows
 import ./words
 
 // The gaps are how far each of the other terms is below the leading one, smallest first.
@@ -44,6 +46,12 @@ pub fn Folder.new(modulus: Poly) -> Folder {
 
 // How many shifted additions it takes to reduce a product of two remainders.
 pub fn Folder.shift_count(self) -> Int { @gaps.sum(gap => 1 + ((@degree - 1) / gap).bit_width()) }
+
+// How many passes it takes to find such a product's quotient.
+pub fn Folder.pass_count(self) -> Int {
+  smallest = @gaps.first() else return 0
+  ((@degree - 1) / smallest).bit_width()
+}
 
 // Whether `square_repeatedly` can be used.
 pub fn Folder.has_chain(self) -> Bool {

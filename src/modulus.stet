@@ -45,6 +45,10 @@ pub fn Modulus.new(take poly: Poly, reduction: Reduction? = none) -> Modulus {
 fn quicker_reduction(poly: Poly) -> Reduction {
   require not poly.is_zero()
 
+  if compact.is_worth_folding(poly) is some(folds) {
+    return if folds { :fold } else { :barrett }
+  }
+
   // Barrett's two products take about as long as this many shifted additions. It levels off, since
   // a transform's time grows hardly faster than an addition's. Found by timing.
   budget = min(20 + 4 * poly.words().size, 800)
@@ -123,6 +127,10 @@ pub fn Modulus.square(self, a: Poly) -> Poly {
 
   proof algebra.division_is_right(times(a.value(), a.value()), @poly.value())
   if @compact is some(ring) and a.degree() < @poly.degree() {
+    if a.only_word() is some(word) and ring.are_words(word, word) {
+      return Poly.from_word(ring.multiply_words(word, word))
+    }
+
     return if ring.is_full(a.words()) { ring.square_full(a.words()) } else { ring.square(a) }
   }
 
@@ -131,7 +139,8 @@ pub fn Modulus.square(self, a: Poly) -> Poly {
 
 // Whether a square takes only a small fraction of a product's time, if many are taken in a row.
 pub fn Modulus.has_quick_squares(self) -> Bool {
-  @compact is none and @reducer is :fold(folder) and folder.has_chain()
+  if @compact is some(ring) and ring.has_taps() { return false }
+  @reducer is :fold(folder) and folder.has_chain()
 }
 
 // a^(2^count).

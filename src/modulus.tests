@@ -37,10 +37,19 @@ test "a modulus is folded if few of its bits are set" {
 }
 
 // Terms right below the leading one take the most shifts.
-test "a pentanomial is folded at any length" {
-  degree = Size(1 << each(3..=22))
+test "a pentanomial is folded at any length past nine words" {
+  degree = Size(1 << each(10..=22))
   poly = Poly.from_exponents([degree, degree - 1, degree - 2, degree - 3, each(0, degree - 4)])
   expect quicker_reduction(poly) == :fold
+}
+
+test "a shorter one is folded, unless its passes take longer than Barrett's method" {
+  degree = Size(each(8, 16, 32, 64, 128, 256, 512, 513, 576, 577))
+  expect quicker_reduction(Poly.from_exponents([degree, 3, 2, 1, 0])) == :fold
+  expect quicker_reduction(Poly.from_exponents([degree, degree / 2, 0])) == :fold
+
+  top_heavy = Poly.from_exponents([degree, degree - 1, degree - 2, degree - 3, 0])
+  expect (quicker_reduction(top_heavy) == :barrett) == (degree == 128 or degree == 256)
 }
 
 test "a long modulus with thousands of terms isn't folded" {
@@ -74,6 +83,18 @@ test "products in registers are right at every width, however full its top word 
     expect bits_of(ring.multiply(a, b)) == product and bits_of(ring.multiply(b, a)) == product
     expect ring.square(a) == ring.reduce(a.squared())
   }
+}
+
+test "passes in registers are right at every width, wherever the terms fall in their words" {
+  degree = 64 * each(1..=9) - each(0, 59)
+  gaps: List<Int> = each([], [1], [2, 64, 65], [63, 128, degree], [degree / 2, degree - 1, degree])
+  exponents = gaps.filter(gap => gap <= degree).map(gap => Size(degree - gap))
+  poly = Poly.from_exponents([Size(degree)] + exponents)
+  (a, b) = (sample(degree, 1), sample(degree, 2, :all_ones))
+  ring = Modulus(poly, :fold)
+  expect bits_of(ring.multiply(a, b))
+    == plain.divide(plain.product(bits_of(a), bits_of(b)), bits_of(poly)).1
+  expect ring.square(a) == ring.reduce(a.squared())
 }
 
 test "a chain of squares gives what single ones do, wherever the terms fall in their rows" {

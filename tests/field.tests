@@ -11,6 +11,44 @@ test "the AES field gives the standard's examples" {
   expect field.power(Poly.from_word(3), 25) == Poly.from_word(2)
 }
 
+fn with_each_method(modulus: Poly) -> List<Field> {
+  [Field(modulus), Field(modulus, :fold), Field(modulus, :barrett)]
+}
+
+test "the fields of repair codes give known answers" {
+  for ccsds in with_each_method(Poly.from_word(0x187)) {
+    expect ccsds.multiply(Poly.from_word(0xb7), Poly.from_word(0x5c)) == Poly.from_word(0x6e)
+    expect ccsds.inverse(Poly.from_word(0xb7)) == Poly.from_word(0x4a)
+  }
+
+  for par2 in with_each_method(Poly.from_word(0x1_100b)) {
+    ones = Poly.from_word(0xffff)
+    expect par2.multiply(Poly.from_word(0x8000), Poly.x()) == Poly.from_word(0x100b)
+    expect par2.multiply(ones, ones) == Poly.from_word(0x733)
+    expect par2.inverse(ones) == Poly.from_word(0x894)
+  }
+
+  for field in with_each_method(Poly.from_word(0x1_0040_0007)) {
+    ones = Poly.from_word(0xffff_ffff)
+    expect field.multiply(ones, ones) == Poly.from_word(0xaad5_4ffe)
+  }
+}
+
+fn check_square_of_top_term(exponents: [Size], expected: Poly) {
+  top = Poly.from_exponents([exponents[0] - 1])
+  for field in with_each_method(Poly.from_exponents(exponents)) {
+    expect field.multiply(top, top) == expected and field.square(top) == expected
+  }
+}
+
+test "wide fields give known squares" {
+  check_square_of_top_term([128, 127, 126, 121, 0], Poly.from_words([
+    0xd158_f7e4_ba9c_206d, 0x7715_8f7e_4ba9_c206,
+  ]))
+  check_square_of_top_term([233, 74, 0], Poly.from_exponents([231, 146, 72]))
+  check_square_of_top_term([571, 10, 5, 2, 0], Poly.from_exponents([569, 18, 3, 2, 0]))
+}
+
 test "a field is built on a short modulus exactly if it's irreducible" {
   for word in 0..256 {
     modulus = Poly.from_word(u64(word))
@@ -32,6 +70,15 @@ test "a field uses the method that suits its modulus, unless it's told which" {
   expect Field(dense).reduction() == :barrett
   expect Field(dense, :fold).reduction() == :fold
   expect Field(published_moduli()[0], :barrett).reduction() == :barrett
+}
+
+test "a method that's named is the one in use, even if it's the slower" {
+  modulus = each(Poly.from_word(0x1_100b), Poly.from_exponents([128, 127, 126, 121, 0]))
+  for reduction in Reduction.all { expect Field(modulus, reduction).reduction() == reduction }
+}
+
+test "the usual fields of repair codes are folded" {
+  expect Field(Poly.from_word(each(0x11d, 0x187, 0x1_100b, 0x1_0040_0007))).reduction() == :fold
 }
 
 test "every nonzero element of a small field has an inverse" {

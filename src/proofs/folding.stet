@@ -201,3 +201,110 @@ proof fn gaps_give_terms(exponents: [Size], gaps: [Gap], count: Int) {
     )
   }
 }
+
+proof fn one_more_dropped(folder: Folder, start: Int, scale: Size, i: Int, done: Int) {
+  require 0 <= i < folder.gaps.size, start >= 0, done >= 0
+  require done == plus(start, dropped(start, folder.gaps, scale, i))
+  require degree_of(start) < folder.degree, degree_of(done) < folder.degree
+
+  spec term = shift_down(start, folder.gaps[i] * scale)
+  claim plus(done, term) == plus(start, dropped(start, folder.gaps, scale, i + 1))
+  claim degree_of(plus(done, term)) < folder.degree
+
+  algebra.degree_of_shift_down(start, folder.gaps[i] * scale)
+  algebra.degree_of_plus(done, term)
+  algebra.plus_associates(start, dropped(start, folder.gaps, scale, i), term)
+}
+
+// Only the low `bits` of each term are worked out.
+proof fn one_more_raised(folder: Folder, quotient: Int, i: Int, done: Int, bits: Int) {
+  spec (gaps, degree) = (folder.gaps, folder.degree)
+
+  require 0 <= i < gaps.size, bits >= degree
+  require low_part(done, degree) == low_part(raised(quotient, gaps, degree, i), degree)
+
+  spec term = shift_up(quotient, degree - gaps[i])
+  claim low_part(plus(done, low_part(term, bits)), degree)
+    == low_part(raised(quotient, gaps, degree, i + 1), degree)
+
+  compare(
+    low_part(plus(done, low_part(term, bits)), degree),
+    plus(low_part(done, degree), low_part(term, degree)),
+  )
+  algebra.shifted_sum(raised(quotient, gaps, degree, i), term, degree)
+}
+
+// The passes end when even the smallest gap shifts everything out.
+proof fn excess_is_folded(folder: Folder, excess: Int, quotient: Int, scale: Int) {
+  spec (gaps, degree) = (folder.gaps, folder.degree)
+
+  require excess >= 0, quotient >= 0, scale >= 0, degree_of(excess) < degree
+  require gaps.is_empty() or gaps[0] * scale >= degree
+  require after_pass(quotient, gaps, 1) == after_pass(excess, gaps, scale)
+
+  spec lower = raised(quotient, gaps, degree, gaps.size)
+  claim low_part(lower, degree) == remainder_of(shift_up(excess, degree), folder.value())
+
+  far_gaps(excess, gaps, scale, 0, gaps.size)
+  compare(shift_down(shift_up(excess, degree), degree), excess)
+  folding_divides(folder, shift_up(excess, degree), quotient)
+  compare(low_part(plus(shift_up(excess, degree), lower), degree), low_part(lower, degree))
+}
+
+// How many bits of a `Value` the code works out.
+inline spec fn bits_in_use(width: Int) -> Int {
+  if width > 8 { 1024 } else { 512 }
+}
+
+spec fn are_clear(margins: Margins, width: Int) -> Bool {
+  every at in 0..48 { 16 <= at < 16 + bits_in_use(width) / 64 or margins[at] == 0 }
+}
+
+proof fn between_margins(margins: Margins, packed: [u64]) {
+  require packed.size == 16, every at in 0..48 { margins[at] == algebra.word_at(packed, at - 16) }
+  claim value_of(margins) == shift_up(value_of(packed), margin_bits)
+
+  zeros: Margins = [0; 48]
+  algebra.same_words(zeros, [])
+  algebra.added_at(zeros, 16, packed, margins)
+}
+
+proof fn down_from_margins(p: Int, count: Int, bits: Int) {
+  require p >= 0, count >= 0, degree_of(p) < bits
+  claim low_part(shift_down(shift_up(p, margin_bits), margin_bits + count), bits)
+    == shift_down(p, count)
+
+  compare(
+    low_part(shift_down(shift_up(p, margin_bits), margin_bits + count), bits),
+    shift_down(p, count),
+  )
+}
+
+proof fn up_from_margins(p: Int, count: Int) {
+  require p >= 0, 0 <= count <= margin_bits
+  claim shift_down(shift_up(p, margin_bits), margin_bits - count) == shift_up(p, count)
+
+  compare(shift_down(shift_up(p, margin_bits), margin_bits - count), shift_up(p, count))
+}
+
+proof fn added_from(before: Value, margins: Margins, first: Size, kept: Int, after: Value) {
+  require 0 <= kept <= 16, degree_of(number(before)) < 64 * kept
+  require every at in 0..16 {
+    flat(after)[at]
+      == if at < kept {
+        flat(before)[at] ^ words.word_shifted_down(margins, first, at)
+      } else {
+        0
+      }
+  }
+
+  claim number(after)
+    == plus(number(before), low_part(shift_down(value_of(margins), first), 64 * kept))
+  claim degree_of(number(after)) < 64 * kept
+
+  algebra.zero_words_from(flat(before), kept)
+  algebra.same_words(flat(before)[..kept], flat(before))
+  algebra.same_words(flat(after)[..kept], flat(after))
+  algebra.degree_of_words(flat(after)[..kept])
+  words.added_down(flat(before)[..kept], margins, first, flat(after)[..kept])
+}

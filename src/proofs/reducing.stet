@@ -30,6 +30,7 @@ spec fn Method.is_for(self, modulus: Int, width: Width) -> Bool {
   degree = degree_of(modulus)
   match self {
     :fold(taps) => modulus == plus(shift_up(1, degree), tail_of(taps)) and are_low(taps, degree)
+    :passes(folder) => folder.value() == modulus
     :barrett(constants) => constants.is_for(modulus, width)
   }
 }
@@ -108,6 +109,22 @@ proof fn two_folds(whole: Int, modulus: Int, taps: Taps) {
   algebra.shifted_sum(first, second, degree)
   algebra.cancel(excess, overshoot)
   algebra.remainder_from_lower_terms(whole, modulus, plus(excess, overshoot), tail)
+}
+
+// The bits below x^degree are their own remainder.
+proof fn remainder_in_parts(whole: Int, modulus: Int, change: Int) {
+  spec degree = degree_of(modulus)
+  spec top = shift_up(shift_down(whole, degree), degree)
+
+  require whole >= 0, modulus > 0, low_part(change, degree) == remainder_of(top, modulus)
+
+  claim remainder_of(whole, modulus) == low_part(plus(whole, change), degree)
+
+  algebra.split(whole, degree)
+  algebra.degree_of_low_part(whole, degree)
+  algebra.short_dividend(low_part(whole, degree), modulus)
+  algebra.remainder_of_sum(low_part(whole, degree), top, modulus)
+  algebra.shifted_sum(whole, change, degree)
 }
 
 proof fn barretts_quotient(whole: Int, modulus: Int, reciprocal_tail: Int, bits: Int) {

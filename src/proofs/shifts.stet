@@ -7,7 +7,7 @@ spec fn word_shifted_up(from: [u64], shift: Size, at: Int) -> u64 {
   (word_at(from, source) <<% bits) | ((word_at(from, source - 1) >> 1) >> (63 - bits))
 }
 
-spec fn word_shifted_down(from: [u64], shift: Size, at: Int) -> u64 {
+pub spec fn word_shifted_down(from: [u64], shift: Size, at: Int) -> u64 {
   (source, bits) = (at + shift / 64, shift % 64)
   (word_at(from, source) >> bits) | ((word_at(from, source + 1) <<% 1) <<% (63 - bits))
 }
@@ -35,7 +35,7 @@ proof fn added_up(before: [u64], from: [u64], shift: Size, after: [u64]) {
   compare(value_of(after), expected)
 }
 
-proof fn added_down(before: [u64], from: [u64], shift: Size, after: [u64]) {
+pub proof fn added_down(before: [u64], from: [u64], shift: Size, after: [u64]) {
   require after.size == before.size
   require every at in 0..after.size { after[at] == before[at] ^ word_shifted_down(from, shift, at) }
 
