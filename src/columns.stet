@@ -125,8 +125,6 @@ internal inline fn product<width>(
     algebra.zero_words_from(flat(a), width)
     packed = range_list(0, 2 * width).map(k => lanes_total(shares[k]))
     all_of_stack(packed, a_words, b)
-    prove has_words(low, packed, 0, width)
-    prove has_words(high, packed, width, width)
     halves_of_words(Halves { low, high }, packed, width)
     nothing_spills(b_top)
     product_is_complete(a_words, b, found, high, b_top)
@@ -157,6 +155,7 @@ inline fn shares_of<width>(
   var previous = Column { low: rows.zero(), high: rows.zero() }
   proof before_first_column(previous, a_words, b)
   for k in 0..2 * width {
+    // Each word is the low word of its own column, plus the high word of the one before.
     invariant previous.worth() == diagonal(a_words, b, k - 1, width), is_turned(below, previous)
     invariant every done in 0..k { lanes_total(shares[done]) == stacked_word(a_words, b, done) }
 
@@ -193,7 +192,6 @@ inline fn column_at<width>(
   claim result.worth() == diagonal(a, b, k, width)
 
   var column = Column { low: rows.zero(), high: rows.zero() }
-  proof empty_column(column)
   for j in 0..width {
     invariant column.worth() == diagonal(a, b, k, j)
 
@@ -306,11 +304,7 @@ pub inline fn multiply_rows(a: [u64], b: [u64]) -> Halves {
   (left, right) = (rows.load(a, 0), rows.load(b, 0))
   (low, high) = windows.multiply_rows(left, right)
   found = Halves { low: [low, rows.zero()], high: [high, rows.zero()] }
-  proof {
-    algebra.same_words(left, a[..8])
-    algebra.same_words(right, b[..8])
-    halves_of_rows(found, low, high)
-  }
+  proof halves_of_rows(found, low, high)
 
   found
 }

@@ -2,6 +2,8 @@
 //
 // Each is given the product's `excess`, which is its quotient by x^degree, and returns what
 // `excess` times x^degree comes to. Bits from x^degree up are left for the caller to clear.
+//
+// The invariants are those of the loops in fold.stet, and show which step of it each loop is.
 
 part of fold
 

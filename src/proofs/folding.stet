@@ -265,7 +265,6 @@ proof fn between_margins(margins: Margins, packed: [u64]) {
   claim value_of(margins) == shift_up(value_of(packed), margin_bits)
 
   zeros: Margins = [0; 48]
-  algebra.same_words(zeros, [])
   algebra.added_at(zeros, 16, packed, margins)
 }
 

@@ -21,10 +21,6 @@ proof fn nothing_spills(a: u64) { claim spill(a, 0) == 0, spill(0, a) == 0 }
 proof fn window_of_spill(a: u64, word: u64, i: Int) {
   require 0 <= i < 16
   claim ((spill(a, word) >> (4 * i)) & 15) == window_multiple(a, i, 0, word)
-
-  bytewise.multiple_written_out((a >> (4 * i)) & 15, 0, word)
-  unfold spill(a, word)
-  cases i
 }
 
 // The low words of the windows' multiples, each at its place, and their high words.
@@ -68,7 +64,6 @@ proof fn windows_are_product(a: u64, word: u64, below: u64, count: Int) {
     bytewise.xor_of_pairs(low, high, added <<% at, joined(0, added, at))
     prove total == plus(pair(low, high), shift_up(added, at))
     bytewise.byte_is_product(window, word, below)
-    prove (window & 255) == window
     window_of_spill(a, word, i)
     window_of_spill(a, below, i)
     next_window(spill(a, word), i)
@@ -144,24 +139,11 @@ proof fn totals_add(a: [u64], b: [u64], both: [u64], count: Int) {
 proof fn total_of_halves(all: [u64], sums: [u64]) {
   require all.size == 16, sums.size == 8, every i in 0..8 { sums[i] == all[i] ^ all[8 + i] }
   claim total_of(sums, 8) == total_of(all, 16)
-
-  totals_add(all, all[8..], sums, 8)
-  total_of_rest(all, 8)
-}
-
-proof fn total_of_rest(all: [u64], count: Int) {
-  require 0 <= count <= all.size - 8
-  decreases count
-  claim total_of(all, 8 + count) == total_of(all, 8) ^ total_of(all[8..], count)
-
-  if count > 0 { total_of_rest(all, count - 1) }
 }
 
 proof fn total_of_row(row: Row, shares: [u64]) {
   require shares.size == 8, every lane in 0..8 { row[lane] == shares[lane] }
   claim lanes_total(row) == total_of(shares, 8)
-
-  unfold total_of(shares, 8) 9
 }
 
 spec fn Column.low_shares(self) -> [u64] {
@@ -233,7 +215,6 @@ proof fn lane_has_windows(
     (window_multiple(a, lane, word, below), window_multiple(a, 8 + lane, word, below))
   prove ((a_windows[lane] >> 32) & 15) == (a >> (4 * (8 + lane))) & 15
   prove column.low[lane] == u64(half_of(first, 0)) | (u64(half_of(second, 0)) << 32)
-  prove column.high[lane] == u64(half_of(first, 1)) | (u64(half_of(second, 1)) << 32)
   halves_meet(first, second, column.low[lane], column.high[lane], lane)
 }
 
@@ -242,8 +223,6 @@ proof fn halves_meet(first: u64, second: u64, low: u64, high: u64, lane: Lane) {
   require high == u64(half_of(first, 1)) | (u64(half_of(second, 1)) << 32)
   claim low_share(low, high, lane) == (first <<% (4 * lane)) ^ (second <<% (32 + 4 * lane))
   claim high_share(low, high, lane) == joined(0, first, 4 * lane) ^ joined(0, second, 32 + 4 * lane)
-
-  cases lane
 }
 
 proof fn product_of_words(column: Column, a: u64, b: u64) {
@@ -251,7 +230,6 @@ proof fn product_of_words(column: Column, a: u64, b: u64) {
   claim pair(column.low_word(), column.high_word() ^ spill(a, b)) == times(a, b)
   claim column.low_word() == low_part(times(a, b), 64)
 
-  nothing_spills(a)
   partials.completed(a, b, spill(a, b), 64)
   bytewise.xor_of_pairs(column.low_word(), column.high_word(), 0, spill(a, b))
   words_of_pair(column.low_word(), column.high_word() ^ spill(a, b))

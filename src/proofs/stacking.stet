@@ -61,27 +61,12 @@ pub spec fn lanes_total(row: Row) -> u64 {
   row[0] ^ row[1] ^ row[2] ^ row[3] ^ row[4] ^ row[5] ^ row[6] ^ row[7]
 }
 
-proof fn empty_column(column: Column) {
-  require is_zero(column.low), is_zero(column.high)
-  claim column.worth() == 0
-
-  total_of_row(column.low, column.low_shares())
-  total_of_row(column.high, column.high_shares())
-}
-
 proof fn columns_add(a: Column, b: Column, both: Column) {
   require every lane in 0..8 {
     both.low[lane] == a.low[lane] ^ b.low[lane] and both.high[lane] == a.high[lane] ^ b.high[lane]
   }
 
   claim both.worth() == plus(a.worth(), b.worth())
-
-  prove every lane in 0..8 {
-    both.low_shares()[lane] == a.low_shares()[lane] ^ b.low_shares()[lane]
-      and both.high_shares()[lane] == a.high_shares()[lane] ^ b.high_shares()[lane]
-  } by {
-    cases lane
-  }
 
   totals_add(a.low_shares(), b.low_shares(), both.low_shares(), 8)
   totals_add(a.high_shares(), b.high_shares(), both.high_shares(), 8)
@@ -113,7 +98,6 @@ proof fn before_first_column(column: Column, a: [u64], b: [u64]) {
   require is_zero(column.low), is_zero(column.high)
   claim column.worth() == diagonal(a, b, -1, b.size)
 
-  empty_column(column)
   empty_diagonal(a, b, -1, b.size)
 }
 
@@ -182,15 +166,12 @@ proof fn one_more_row(a: [u64], b: [u64], end: Int, j: Int) {
   claim stacked(a, b, end, j + 1)
     == plus(stacked(a, b, end, j), shift_up(row_product(a, reached, b, j), 64 * j))
 
-  partials.empty_parts(0, word_at(b, j), 0, 64)
   unfold stacked(a, b, end, j + 1)
-  unfold stacked(a, b, end, j)
   if end > 0 {
     (k, i) = (end - 1, end - 1 - j)
     (rest, top) = (stacked(a, b, k, j), diagonal(a, b, k, j))
     done = row_product(a, min(max(i, 0), a.size), b, j)
     one_more_row(a, b, k, j)
-    unfold diagonal(a, b, k, j + 1)
     if 0 <= i < a.size {
       term = word_term(a[i], word_at(b, j), word_at(b, j - 1))
       one_more_term(a, i, b, j)
@@ -233,7 +214,6 @@ proof fn stack_is_product(a: [u64], b: [u64], end: Int, count: Int) {
 
   if count == 0 {
     nothing_stacked(a, b, end)
-    prove every i in 0..a.size { spill(a[i], 0) == 0 } by { nothing_spills(a[i]) }
     algebra.same_words(all_spills(a, 0), [])
     partials.empty_parts(value_of(a), 0, 0, 0)
   } else {
@@ -282,33 +262,10 @@ proof fn total_of_share(share: Row, column: Column, turned: Row, previous: Colum
           ^ high_share(previous.low[lane], previous.high[lane], lane)
       and (turned[lane] & ~kept[lane])
         == joined(0, column.low[lane] ^ (column.high[lane] <<% 32), 4 * lane)
-  } by {
-    prove kept[lane] == u64.max_value() <<% (4 * lane)
-    turned_parts(
-      column.low[lane],
-      column.high[lane],
-      previous.low[lane],
-      previous.high[lane],
-      below[lane],
-      lane,
-    )
   }
 
   totals_add(column.low_shares(), previous.high_shares(), share, 8)
   total_of_row(share, share)
-}
-
-proof fn turned_parts(low: u64, high: u64, old_low: u64, old_high: u64, below: u64, lane: Lane) {
-  spec mask = u64.max_value() <<% (4 * lane)
-  spec turned = (low ^ rows.joined_up(high, old_high, 32)).rotate_left(4 * lane)
-
-  require (below & ~mask) == joined(0, old_low ^ (old_high <<% 32), 4 * lane)
-
-  claim below ^ ((turned ^ below) & mask)
-    == low_share(low, high, lane) ^ high_share(old_low, old_high, lane)
-  claim (turned & ~mask) == joined(0, low ^ (high <<% 32), 4 * lane)
-
-  cases lane
 }
 
 // Word `k` of the stacked columns.
@@ -323,9 +280,7 @@ proof fn word_of_columns(column: Column, previous: Column, a: [u64], b: [u64], k
     previous.worth() == diagonal(a, b, k - 1, b.size)
   claim column.low_word() ^ previous.high_word() == stacked_word(a, b, k)
 
-  unfold stacked_word(a, b, k)
   words_of_pair(column.low_word(), column.high_word())
-  words_of_pair(previous.low_word(), previous.high_word())
   algebra.xor_is_plus(column.low_word(), previous.high_word())
 }
 
@@ -339,10 +294,8 @@ proof fn words_of_stack(packed: [u64], a: [u64], b: [u64], end: Int) {
   claim stacked(a, b, end, b.size)
     == plus(low_part(value_of(packed), 64 * end), shift_up(carry, 64 * end))
 
-  unfold stacked(a, b, end, b.size)
   if end == 0 {
     empty_diagonal(a, b, -1, b.size)
-    compare(shift_down(0, 64), 0)
   } else {
     k = end - 1
     (done, top) = (low_part(value_of(packed), 64 * k), diagonal(a, b, k, b.size))
@@ -368,7 +321,6 @@ proof fn all_of_stack(packed: [u64], a: [u64], b: [u64]) {
 
   words_of_stack(packed, a, b, packed.size)
   empty_diagonal(a, b, packed.size - 1, b.size)
-  compare(shift_down(0, 64), 0)
   algebra.all_words(packed, packed.size)
   stack_is_product(a, b, packed.size, b.size)
 }
