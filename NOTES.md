@@ -21,8 +21,8 @@ None.
 - Words come lowest first. Bytes and hexadecimal digits come highest first, and leading zeros aren't kept.
 - `from_hex` takes digits in either case after one optional prefix, `0x` or `0X`, and returns none
   for anything else, even a space.
-- Products go through small window tables, and long ones through a transform that does. None uses the
-  processor's carryless multiplication or a table of logarithms.
-- Up to degree 576, a field that's built with no method named takes at most about a quarter longer for
-  a product than the quicker method does, and than it did at commit 362c688. That holds with and
+- Products go through small window tables, and long ones through a transform that does. None uses
+  the processor's carryless multiplication or a table of logarithms.
+- Up to degree 576, a field that's built with no method named takes at most about a quarter longer
+  for a product than the quicker method does, and than it did at commit 362c688. That holds with and
   without AVX-512, except for the fields whose times README.md gives.

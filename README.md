@@ -1,6 +1,7 @@
 # carryless
 A Stet package for bit polynomials, in which addition is exclusive-or and nothing carries. It
-multiplies, divides and factors them at any length, and builds the binary fields GF(2^n).
+multiplies, divides and factors them at any length, and builds the binary fields GF(2^n). Only
+memory and time limit the length, and running out of memory stops the program.
 
 Add it to your project with `stet add PATH/TO/carryless bits/carryless`, and then:
 
@@ -37,8 +38,10 @@ and repairs a lost block. Build it with `stet build demo/main.stet -o tmp/demo`,
 | Calculate in one | `reduce`, `multiply`, `square`, `power`, and `inverse` and `divide`, which fail with `DivisionByZero` |
 
 A field's elements are plain polynomials, so `plus` adds them. A field folds by shifts if few bits
-of its modulus are set, as in any trinomial or pentanomial, and otherwise uses Barrett's reduction.
-`reduction()` says which, and `Field(modulus, :fold)` or `Field(modulus, :barrett)` chooses for it.
+of its modulus are set, and uses Barrett's reduction where that makes products quicker, as it does
+for x^128 + x^127 + x^126 + x^121 + 1. The choice is the same on every processor. `reduction()` says
+which, and `Field(modulus, :fold)` or `Field(modulus, :barrett)` chooses for it. For a sparse
+modulus, `reduce` is about five times as quick by folding if its input is far longer than a product.
 
 An irreducible modulus needn't be primitive, so it may not give a shift register its longest
 period. Time depends on the values, so don't use this package on secrets.
@@ -52,10 +55,7 @@ Every product goes through small window tables, in vectors, and the package runs
 | Division | Barrett's method, or eight lanes of tables for a divisor of up to degree 64 |
 | Common divisors and inverses | Lehmer's method, and the half-GCD method past 8,000 bits |
 | Factoring | A search by degrees for short factors, and then Berlekamp's method |
-| Fields of up to 576 bits | In registers, unless a folded modulus has more than five terms, or a middle term above x^63 or in its upper half |
-
-For those exceptions, try `Field(modulus, :barrett)`, which stays in registers. Its products are three
-times as quick modulo x^8 + x^7 + x^2 + x + 1, and five times modulo x^128 + x^127 + x^126 + x^121 + 1.
+| Fields of up to 576 bits | In registers, by either method |
 
 These times are for random input on a Xeon with AVX-512, and come from bench/main.stet.
 
@@ -68,16 +68,37 @@ These times are for random input on a Xeon with AVX-512, and come from bench/mai
 
 | Field | `multiply`, folding | `multiply`, Barrett | `inverse` |
 |-|-:|-:|-:|
-| GF(2^8) | 13 ns | 29 ns | 34 ns |
-| GF(2^64) | 15 ns | 29 ns | 0.14 µs |
+| GF(2^8) | 13 ns | 19 ns | 34 ns |
+| GF(2^64) | 15 ns | 19 ns | 0.14 µs |
 | GF(2^128) | 32 ns | 39 ns | 0.52 µs |
 | GF(2^571) | 110 ns | 180 ns | 2.3 µs |
 
 bench/mixed/main.stet is a designer's mixed run, which takes about 1.2 s and 4 MB.
 
 **The code is tuned for AVX-512.** With only AVX2, the answers are the same, but the mixed run takes
-about 9 s. Products in wide fields suffer the most: 0.75 µs in a dense GF(2^256), and 2.3 µs in
-GF(2^571).
+about 4.5 s. bench/chain/main.stet times one step of a chain, in which a running value is multiplied
+by a fixed element and then has x added. With no method named, that takes:
+
+| Modulus | Method | With AVX-512 | Without |
+|-|-|-:|-:|
+| 0x187, 0x1100b or 0x100400007 | Folding | 31 ns | 33 ns |
+| x^64 + x^63 + x^61 + x^60 + 1 | Folding | 34 ns | 39 ns |
+| x^128 + x^127 + x^126 + x^121 + 1 | Barrett | 57 ns | 105 ns |
+| x^233 + x^74 + 1 | Folding | 68 ns | 130 ns |
+| A dense one of degree 256 | Barrett | 93 ns | 230 ns |
+| x^283 + x^12 + x^7 + x^5 + 1 | Folding | 81 ns | 170 ns |
+| x^409 + x^87 + 1 | Folding | 115 ns | 280 ns |
+| x^571 + x^10 + x^5 + x^2 + 1 | Folding | 130 ns | 380 ns |
+
+Up to degree 576, the chosen method takes at most about a quarter longer than the other one, and
+than the package did before it was tuned (commit 362c688). These fields can miss that without
+AVX-512:
+
+| Fields | Without AVX-512 | Against |
+|-|-:|-|
+| Degree 513 to 576, with Barrett's method. None is a trinomial or a pentanomial | 1,250 ns | 950 ns before, if it's dense. With nine or more terms, some near the top, as little as 640 ns before and 560 ns by folding |
+| Degree 385 to 512, with just too many terms to be folded | 460 to 520 ns | As little as 350 ns by folding |
+| Degree 385 to 448, with three or five terms | 280 ns and up | Usually a tenth to a third longer than before |
 
 Factoring slows the most with length, and takes about n^2 / 32 bytes for degree n. 60,000 random bits
 take 3 s and 114 MB. Past 65,536 bits it needs little memory, but is far slower until enough short
@@ -125,7 +146,7 @@ product has up to 1,920 bits, or the field has up to degree 960, and is otherwis
 - Which reduction method a field gets, even if it's asked for one.
 - `from_exponents`, `weight`, and the values that are read from text or bytes or written to them.
 - That the other calls end, and don't panic. `stet add` reports 2 calls of `panic`, which are the
-  checks above, and 75 unproved guards, which are mostly in factoring, long gcds and the transform.
+  checks above, and 84 unproved guards, which are mostly in factoring, long gcds and the transform.
   It also reports 16 loops, of which claims prove that 6 end. The other 10 are in Barrett's
   division, Euclid's algorithm and factoring.
 
@@ -140,4 +161,6 @@ builds with and without AVX-512, which check:
 
 test/costs.sh checks that long runs of zeros or ones don't slow the arithmetic down, that the chosen
 reduction is never much slower than Barrett's outside of registers, and that a short answer doesn't
-keep a long input's memory.
+keep a long input's memory. test/field_costs.sh times products up to degree 576, with and without
+AVX-512, against both methods and against the code for longer fields. Its limits are looser than a
+quarter, to leave room for other processors, and it doesn't time the package as it was before.

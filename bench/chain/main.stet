@@ -48,6 +48,8 @@ fn main() {
     [521, 158, 0],
     [571, 10, 5, 2, 0],
     [571, 569, 566, 561, 0],
+    [500, 497, 496, 495, 483, 476, 444, 433, 0],
+    [571, 567, 552, 530, 519, 513, 512, 504, 0],
   ]
 
   for exponents in sparse {
