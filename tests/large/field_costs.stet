@@ -16,11 +16,12 @@ data Job { ring: Modulus, route: Route = :usual }
 
 const steps = 500
 
-// The processor's time, in nanoseconds, for a chain in which a running value is multiplied by a
-// fixed element and then has x added. Returns the chain's last value too.
+// The time, in nanoseconds, for a chain in which a running value is multiplied by a fixed element
+// and then has x added. Returns the chain's last value too. On a busy virtual machine, a thread's
+// own clock can stand still for a run this short.
 fn Job.run(self, factor: Poly) -> (Int, Poly) {
   var value = copy factor
-  start = Process.read_clock(:thread)
+  start = Process.read_clock(:since_boot)
   for _ in 0..steps {
     product = match @route {
       :usual => @ring.multiply(value, factor)
@@ -30,7 +31,7 @@ fn Job.run(self, factor: Poly) -> (Int, Poly) {
     value = product.plus(Poly.x())
   }
 
-  (Process.read_clock(:thread) - start, value)
+  (Process.read_clock(:since_boot) - start, value)
 }
 
 // Checks that `job` takes at most `percent` of the time of `rival`. Noise only ever adds to a time,
