@@ -82,7 +82,7 @@ by a fixed element and then has x added. With no method named, that takes:
 | Modulus | Method | With AVX-512 | Without |
 |-|-|-:|-:|
 | 0x187, 0x1100b or 0x100400007 | Folding | 31 ns | 33 ns |
-| x^64 + x^63 + x^61 + x^60 + 1 | Folding | 34 ns | 39 ns |
+| x^64 + x^63 + x^61 + x^60 + 1 | Barrett | 37 ns | 48 ns |
 | x^128 + x^127 + x^126 + x^121 + 1 | Barrett | 57 ns | 105 ns |
 | x^233 + x^74 + 1 | Folding | 68 ns | 130 ns |
 | A dense one of degree 256 | Barrett | 93 ns | 230 ns |

@@ -109,7 +109,7 @@ pub fn is_worth_folding(modulus: Poly) -> Bool? {
 // At this many shifts, folding takes up to a quarter longer than Barrett's method with AVX-512.
 // It's allowed that, since without AVX-512 it's still the quicker of the two. Found by timing.
 table shift_budget(width: Width) -> Int {
-  1 => 50
+  1 => 42
   2 => 16
   3 => 24
   4 => 32

@@ -32,7 +32,7 @@ test "both methods agree on long moduli" (size: LongSize, seed: u32, texture: Te
 
 test "a modulus is folded if few of its bits are set" {
   expect Modulus(Poly.from_exponents([128, 7, 2, 1, 0])).reduction() == :fold
-  expect Modulus(Poly.from_exponents([64, 63, 62, 61, 0])).reduction() == :fold
+  expect Modulus(Poly.from_exponents([32, 31, 30, 29, 0])).reduction() == :fold
   expect Modulus(sample(each(64, 256, 10_000), 1)).reduction() == :barrett
 }
 
@@ -49,7 +49,7 @@ test "a shorter one is folded, unless its passes take longer than Barrett's meth
   expect quicker_reduction(Poly.from_exponents([degree, degree / 2, 0])) == :fold
 
   top_heavy = Poly.from_exponents([degree, degree - 1, degree - 2, degree - 3, 0])
-  expect (quicker_reduction(top_heavy) == :barrett) == (degree == 128 or degree == 256)
+  expect (quicker_reduction(top_heavy) == :barrett) == (64 <= degree <= 256)
 }
 
 test "a long modulus with thousands of terms isn't folded" {
