@@ -2,6 +2,7 @@
 
 pub module
 
+import ./src/bit_string
 import ./src/field
 import ./src/modulus
 import ./src/poly
@@ -16,3 +17,5 @@ pub type ZeroHasNoFactors = poly.ZeroHasNoFactors
 pub type Field = field.Field
 pub type Reduction = modulus.Reduction
 pub type NotIrreducible = field.NotIrreducible
+
+pub type BitString = bit_string.BitString

@@ -1,6 +1,6 @@
 // Polynomials for the tests to try.
 
-import carryless { Poly }
+import carryless { BitString, Poly }
 import random
 
 pub type Texture = dense | sparse | all_ones
@@ -49,4 +49,10 @@ pub fn published_moduli() -> List<Poly> {
 // unless it's x.
 pub fn mirror(poly: Poly) -> Poly {
   Poly.from_exponents(poly.exponents().map(exponent => Size(poly.degree() - exponent)))
+}
+
+pub fn bits(digits: Str) -> BitString { BitString.from_text(digits) else panic("not bits") }
+
+pub fn string_of(list: [Bool]) -> BitString {
+  bits(list.map(bit => if bit { "1" } else { "0" }).join(""))
 }
