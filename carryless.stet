@@ -19,3 +19,5 @@ pub type Reduction = modulus.Reduction
 pub type NotIrreducible = field.NotIrreducible
 
 pub type BitString = bit_string.BitString
+pub type ZeroIsNoRegister = poly.ZeroIsNoRegister
+pub type WrongStartSize = poly.WrongStartSize

@@ -2,6 +2,8 @@
 
 must only panic explicitly
 
+import big { Nat }
+
 import ./algebra { remainder_of, times }
 import ./barrett
 import ./compact { Compact }
@@ -152,4 +154,15 @@ pub fn Modulus.square_repeatedly(self, take a: Poly, count: Size) -> Poly {
 
   for _ in 0..count { a = @square(a) }
   a
+}
+
+// The remainder of x^exponent.
+pub fn Modulus.power_of_x(self, exponent: Nat) -> Poly {
+  var total = @reduce(Poly.one())
+  for place in reverse 0..exponent.bit_length() {
+    total = @square(total)
+    if exponent.has_bit(place) { total = @reduce(total.shifted_up(1)) }
+  }
+
+  total
 }

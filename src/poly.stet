@@ -1,7 +1,16 @@
 // The polynomial type and its arithmetic.
 
-part berlekamp, division, euclid, factoring, irreducible, notation, proofs/forms, proofs/steps
+part berlekamp
+part division
+part euclid
+part factoring
+part irreducible
+part notation
+part register
+part proofs/forms
+part proofs/steps
 
+import big { Nat }
 import random
 import cpu/simd512
 
@@ -10,6 +19,7 @@ import ./algebra {
   terms_of, times, value_of,
 }
 import ./barrett
+import ./bit_string { BitString }
 import ./linear
 import ./modulus { Modulus }
 import ./product

@@ -80,3 +80,20 @@ pub fn is_irreducible_by_gcds(bits: Bits) -> Bool {
 
   true
 }
+
+// A register's first `count` bits, a step at a time.
+pub fn run(register: Bits, start: [Bool], count: Size) -> List<Bool> {
+  degree = register.size - 1
+  var output = copy start
+  for k in 0..count - degree {
+    var next = false
+    for i in 0..degree {
+      if register[i] { next = next != output[k + i] }
+    }
+
+    output.push(next)
+  }
+
+  output.truncate(count)
+  output
+}

@@ -1,5 +1,6 @@
 // Polynomials for the tests to try.
 
+import big { Nat }
 import carryless { BitString, Poly }
 import random
 
@@ -56,3 +57,10 @@ pub fn bits(digits: Str) -> BitString { BitString.from_text(digits) else panic("
 pub fn string_of(list: [Bool]) -> BitString {
   bits(list.map(bit => if bit { "1" } else { "0" }).join(""))
 }
+
+pub fn random_bits(size: Size, seed: Int) -> List<Bool> {
+  var rng = random.new(seed)
+  List.filled_by(size, _ => rng.chance(0.5))
+}
+
+pub fn number(value: Int) -> Nat { Nat.from_u64(u64(value)) }
