@@ -1,0 +1,46 @@
+const listed: List<Size> = List.filled_by(128, i => Size(i + 1)) + [256, 512, 1024]
+
+test "2^n - 1 is made of its listed primes, and of nothing else" {
+  for n in listed {
+    var rest = number(n)
+    expect rest.add(Nat.from_u64(1)) == Nat.from_u64(2).pow(n)
+    for prime in primes(n) {
+      before = copy rest
+      while rest.div_rem(prime) is some(division) and division.remainder.is_zero() {
+        rest = division.quotient
+      }
+
+      expect rest != before
+    }
+
+    expect rest == Nat.from_u64(1)
+  }
+}
+
+// Miller and Rabin's test. Every factor of 2^n - 1 passes Fermat's to the base 2, so that isn't
+// used.
+fn is_probably_prime(candidate: Nat) -> Bool {
+  one = Nat.from_u64(1)
+  even = candidate.checked_sub(one) else return false
+  twos = even.trailing_zeros() else return false
+  for base in [3, 5, 7, 11, 13, 17, 19, 23, 29, 31, 37, 41].map(n => Nat.from_u64(u64(n))) {
+    if base == candidate { return true }
+    powers = List.filled_by(twos, i => big.pow_mod(base, even.shr(twos - i), candidate))
+    if powers[0] != one and not powers.any(power => power == even) { return false }
+  }
+
+  true
+}
+
+test "every listed prime is prime" {
+  for n in listed {
+    for digits in new_primes(n).words() {
+      expect Nat.parse_decimal(digits) is some(prime) and is_probably_prime(prime)
+    }
+  }
+}
+
+test "the test for primes refuses the other numbers 2^n - 1" {
+  found = listed.filter(n => is_probably_prime(number(n)))
+  expect found == [2, 3, 5, 7, 13, 17, 19, 31, 61, 89, 107, 127]
+}
