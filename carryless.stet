@@ -21,3 +21,5 @@ pub type NotIrreducible = field.NotIrreducible
 pub type BitString = bit_string.BitString
 pub type ZeroIsNoRegister = poly.ZeroIsNoRegister
 pub type WrongStartSize = poly.WrongStartSize
+pub type ZeroHasNoPeriod = poly.ZeroHasNoPeriod
+pub type UncoveredDegree = poly.UncoveredDegree

@@ -6,6 +6,7 @@ part euclid
 part factoring
 part irreducible
 part notation
+part period
 part register
 part proofs/forms
 part proofs/steps
@@ -21,6 +22,7 @@ import ./algebra {
 import ./barrett
 import ./bit_string { BitString }
 import ./linear
+import ./mersenne
 import ./modulus { Modulus }
 import ./product
 import ./proofs/pairs { Progress, Two }

@@ -97,3 +97,15 @@ pub fn run(register: Bits, start: [Bool], count: Size) -> List<Bool> {
   output.truncate(count)
   output
 }
+
+// Leaves out the factors of x, and then multiplies by x until that comes back to one.
+pub fn period(bits: Bits) -> Int {
+  divisor = copy bits[(bits.find(true) else panic("zero has no period"))..]
+  one = divide([true], divisor).1
+  var power = copy one, steps = 0
+  loop {
+    power = divide(product(power, [false, true]), divisor).1
+    steps += 1
+    if power == one { return steps }
+  }
+}

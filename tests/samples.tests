@@ -64,3 +64,6 @@ pub fn random_bits(size: Size, seed: Int) -> List<Bool> {
 }
 
 pub fn number(value: Int) -> Nat { Nat.from_u64(u64(value)) }
+
+// 2^n - 1, which is the longest period at degree n.
+pub fn full_period(n: Size) -> Nat { Nat.from_limbs(sample(n, 0, :all_ones).words()) }

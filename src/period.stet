@@ -1,0 +1,67 @@
+// Periods. An irreducible polynomial of degree n has one that divides 2^n - 1, and any other's
+// follows from its factors'.
+
+part of poly
+
+pub data ZeroHasNoPeriod {}
+
+ZeroHasNoPeriod is Shown {
+  fn text(self) -> Text { "the zero polynomial has no period" }
+}
+
+// The answer depends on the primes in 2^degree - 1, which the package doesn't have. It has them for
+// the degrees 1 to 128, 256, 512 and 1,024, and each up to 19,937 for which that number is prime.
+pub data UncoveredDegree { degree: Size }
+
+UncoveredDegree is Shown {
+  fn text(self) -> Text {
+    "degree {@degree} isn't covered, since it needs the primes in 2^{@degree} - 1"
+  }
+}
+
+// The least e >= 1 for which this divides x^e + 1, once its factors of x are left out. If any of
+// its irreducible factors' degrees isn't covered, this fails with the smallest such degree.
+pub fn Poly.period(self) -> Nat fails ZeroHasNoPeriod | UncoveredDegree {
+  factors = @factors() catch _ { fail ZeroHasNoPeriod {} }
+
+  // The factors come in order, so the first has the smallest degree.
+  if factors.first_where(factor => not mersenne.is_covered(factor.poly.degree())) is some(factor) {
+    fail UncoveredDegree { degree: factor.poly.degree() }
+  }
+
+  var period = Nat.from_u64(1), most_repeats = 1
+  for factor in factors {
+    if factor.poly == Poly.x() { continue }
+    period = least_common_multiple(period, irreducible_period(factor.poly))
+    most_repeats = max(most_repeats, factor.multiplicity)
+  }
+
+  // That's odd, so x^period + 1 has no repeated factor, and each doubling squares it.
+  period.shl((most_repeats - 1).bit_width())
+}
+
+// The period of an irreducible polynomial other than x. This starts from a multiple of it, and
+// takes out each prime for as long as what's left is still a multiple.
+fn irreducible_period(irreducible: Poly) -> Nat {
+  require irreducible.degree() >= 1, mersenne.is_covered(irreducible.degree())
+
+  ring = Modulus(irreducible)
+  var period = mersenne.number(irreducible.degree())
+  for prime in mersenne.primes(irreducible.degree()) {
+    while whole_quotient(period, prime) is some(shorter) and ring.power_of_x(shorter).is_one() {
+      period = shorter
+    }
+  }
+
+  period
+}
+
+fn least_common_multiple(a: Nat, b: Nat) -> Nat {
+  a.mul(whole_quotient(b, a.gcd(b)) else panic("a common divisor doesn't divide"))
+}
+
+// Returns none if there's a remainder.
+fn whole_quotient(dividend: Nat, divisor: Nat) -> Nat? {
+  division = try dividend.div_rem(divisor)
+  if division.remainder.is_zero() { division.quotient } else { none }
+}
