@@ -40,6 +40,14 @@ pub fn Poly.period(self) -> Nat fails ZeroHasNoPeriod | UncoveredDegree {
   period.shl((most_repeats - 1).bit_width())
 }
 
+// Whether this is irreducible, isn't x, and has the period 2^n - 1, where n is its degree. This
+// only fails for an irreducible polynomial whose degree isn't covered.
+pub fn Poly.is_primitive(self) -> Bool fails UncoveredDegree {
+  if not @is_irreducible() or self == Poly.x() { return false }
+  if not mersenne.is_covered(@degree()) { fail UncoveredDegree { degree: @degree() } }
+  irreducible_period(self) == mersenne.number(@degree())
+}
+
 // The period of an irreducible polynomial other than x. This starts from a multiple of it, and
 // takes out each prime for as long as what's left is still a multiple.
 fn irreducible_period(irreducible: Poly) -> Nat {

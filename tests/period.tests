@@ -1,5 +1,5 @@
 import ./plain { bits_of }
-import ./samples { full_period, number, sample }
+import ./samples { full_period, number, published_moduli, sample }
 
 import carryless { Factor, Poly, UncoveredDegree, ZeroHasNoPeriod }
 
@@ -60,4 +60,30 @@ test "the smallest degree that isn't covered is given" {
   // All ones is irreducible at degree 130.
   several = nist.times(sample(131, 0, :all_ones)).times(Poly.from_exponents([127, 1, 0]))
   expect several.period() fails UncoveredDegree { degree: 130 }
+}
+
+test "published primitive polynomials are primitive" {
+  expect Poly.from_word(each(0b11, 0x11d)).is_primitive()
+  expect Poly.from_exponents([256, 10, 5, 2, 0]).is_primitive()
+  expect Poly.from_exponents([512, 8, 5, 2, 0]).is_primitive()
+  expect Poly.from_exponents([1279, 216, 0]).is_primitive()
+}
+
+test "zero, one, x and those with shorter periods aren't primitive" {
+  expect not Poly.from_word(each(0, 1, 0b10, 0x11b, 0x1f, 0x11021)).is_primitive()
+}
+
+test "a short polynomial is primitive exactly if stepping gives the longest period" {
+  for word in 2..512 {
+    poly = Poly.from_word(u64(word))
+    is_longest = plain.period(bits_of(poly)) == (1 << poly.degree()) - 1
+    expect poly.is_primitive() == (is_longest and poly.bit(0))
+  }
+}
+
+test "at a degree that isn't covered, only an irreducible polynomial fails" {
+  nist = published_moduli()[each(2..7)]
+  expect nist.is_primitive() fails UncoveredDegree { degree: nist.degree() }
+  expect not nist.times(Poly.from_word(0b11)).is_primitive()
+  expect not Poly.from_exponents([234, 74, 0]).is_primitive()
 }
