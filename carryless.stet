@@ -23,3 +23,4 @@ pub type ZeroIsNoRegister = poly.ZeroIsNoRegister
 pub type WrongStartSize = poly.WrongStartSize
 pub type ZeroHasNoPeriod = poly.ZeroHasNoPeriod
 pub type UncoveredDegree = poly.UncoveredDegree
+pub type NoModulusOfDegreeZero = poly.NoModulusOfDegreeZero

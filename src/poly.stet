@@ -8,6 +8,7 @@ part irreducible
 part notation
 part period
 part register
+part search
 part proofs/forms
 part proofs/steps
 

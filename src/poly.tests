@@ -62,3 +62,15 @@ test "two words get the cofactors that shifts give" (a: u64, b: u64) {
   expected = Bezout { gcd: shifted.upper, first: steps[0].upper, second: steps[1].upper }
   expect start.upper.extended_gcd(start.lower) == expected
 }
+
+// No degree is known to need more than three taps, so no search would show a slip with more.
+test "taps go through every number of their weight, in order" {
+  count = each(1..=7)
+  var taps = List.filled_by(count, i => Size(i + 1))
+  for word in 0..2048 by 2 {
+    if word.count_ones() == count {
+      expect Poly.from_exponents(taps) == Poly.from_word(u64(word))
+      next_taps(edit taps)
+    }
+  }
+}
