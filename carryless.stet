@@ -24,3 +24,4 @@ pub type WrongStartSize = poly.WrongStartSize
 pub type ZeroHasNoPeriod = poly.ZeroHasNoPeriod
 pub type UncoveredDegree = poly.UncoveredDegree
 pub type NoModulusOfDegreeZero = poly.NoModulusOfDegreeZero
+pub type Recovery = poly.Recovery

@@ -7,6 +7,7 @@ part factoring
 part irreducible
 part notation
 part period
+part recovery
 part register
 part search
 part proofs/forms

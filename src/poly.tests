@@ -1,5 +1,5 @@
 import /tests/plain
-import /tests/samples { Sample, Texture, sample }
+import /tests/samples { Sample, Texture, bits, sample }
 
 // A small threshold makes short polynomials take all the paths that long ones do.
 test "leaps and rounds take exactly the steps that shifts do" (
@@ -72,5 +72,14 @@ test "taps go through every number of their weight, in order" {
       expect Poly.from_exponents(taps) == Poly.from_word(u64(word))
       next_taps(edit taps)
     }
+  }
+}
+
+test "recovery's checks refuse a register that doesn't fit, and one that isn't the shortest" {
+  output = bits("10001001")
+  expect fits(Poly.from_word(0b10011), output) and not fits(Poly.from_word(0b10001), output)
+  expect not fits(Poly.zero(), output)
+  for word in 0..512 {
+    expect not rules_out_shorter(Poly.from_word(u64(word)), 5, output)
   }
 }

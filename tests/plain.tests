@@ -109,3 +109,44 @@ pub fn period(bits: Bits) -> Int {
     if power == one { return steps }
   }
 }
+
+pub fn makes(register: Bits, output: [Bool]) -> Bool {
+  run(register, output[..register.size - 1], output.size) == output
+}
+
+// All the registers of the least degree that make this output, smallest first, by trying each.
+pub fn shortest_registers(output: [Bool]) -> List<Bits> {
+  var found = List<Bits>()
+  for degree in 0..=output.size {
+    for number in 1 << degree..2 << degree {
+      register = List.filled_by(degree + 1, i => ((number >> i) & 1) == 1)
+      if makes(register, output) { found.push(register) }
+    }
+
+    if not found.is_empty() { break }
+  }
+
+  found
+}
+
+// The least degree of a register that makes this output, by Berlekamp and Massey's method. Its
+// polynomials have their bits in the opposite order to a register's.
+pub fn shortest_degree(output: [Bool]) -> Int {
+  var current: Bits = [true], earlier: Bits = [true], degree = 0, gap = 1
+  for k in 0..output.size {
+    var is_wrong = false
+    for i, tap in current {
+      if tap { is_wrong = is_wrong != output[k - i] }
+    }
+
+    if is_wrong {
+      before = copy current
+      add_shifted(edit current, earlier, gap)
+      if 2 * degree <= k { (earlier, degree, gap) = (before, k + 1 - degree, 0) }
+    }
+
+    gap += 1
+  }
+
+  degree
+}

@@ -1,0 +1,64 @@
+// Recovering a register from its output.
+//
+// Multiply N bits by a register of degree L. Each coefficient from x^L to x^(N - 1) is then a bit
+// plus the taps that should have made it. So the register fits exactly if the product's *residue*,
+// which is its remainder by x^N, has a degree less than L. Euclid's algorithm on x^N and the bits
+// gives ever longer cofactors with ever shorter residues, and the first that fits is the shortest.
+
+part of poly
+
+// If `is_unique` is false, other registers of the same degree make the bits too, and more bits
+// would be needed to tell them apart.
+pub data Recovery { poly: Poly, is_unique: Bool }
+
+// The register of least degree L that makes all these bits when it's started with the first L of
+// them. If there are several, this is the smallest as a number. It may be divisible by x.
+pub fn Poly.recover(bits: BitString) -> Recovery {
+  Pair { upper: misfit, lower: fit } = last_misfit_and_first_fit(bits)
+
+  // Adding the misfit times anything of up to this many bits gives another fit, and there are no
+  // others. The smallest has zeros wherever those multiples have their leading terms.
+  free_bits = 2 * fit.degree() - bits.size
+  is_unique = free_bits <= 0
+  var poly = copy fit
+  if not is_unique {
+    low = fit.low_bits(misfit.degree() + free_bits)
+    poly = poly.plus(low).plus(divide(low, misfit).remainder)
+  }
+
+  if not fits(poly, bits) { panic("a recovered register doesn't make the bits") }
+  if not rules_out_shorter(misfit, poly.degree(), bits) {
+    panic("a recovered register may not be the shortest")
+  }
+
+  Recovery { poly, is_unique }
+}
+
+// Two successive cofactors. The misfit is zero if the polynomial one fits.
+fn last_misfit_and_first_fit(bits: BitString) -> Pair {
+  var residues = Pair { upper: Poly.one().shifted_up(bits.size), lower: bits.poly }
+  var cofactors = [Pair { upper: Poly.zero(), lower: Poly.one() }]
+
+  // A cofactor's degree is N less that of the residue before its own. So none fits until a residue
+  // is less than half as long as the bits, and if that one's doesn't, the next one's does.
+  advance(edit residues, edit cofactors, bits.size.ceil_div(2), min_leap)
+  if residues.lower.degree() >= cofactors[0].lower.degree() {
+    step_by_division(edit residues, edit cofactors)
+  }
+
+  cofactors[0]
+}
+
+fn residue(register: Poly, bits: BitString) -> Poly {
+  register.times(bits.poly).low_bits(bits.size)
+}
+
+fn fits(register: Poly, bits: BitString) -> Bool {
+  residue(register, bits).degree() < register.degree() <= bits.size
+}
+
+// Whether this misfit shows that no register of less than this degree fits. By Massey's lemma, none
+// does if the misfit's degree is no more than its residue's, and that's at most N - degree.
+fn rules_out_shorter(misfit: Poly, degree: Int, bits: BitString) -> Bool {
+  degree == 0 or 0 <= misfit.degree() <= residue(misfit, bits).degree() <= bits.size - degree
+}
