@@ -4,7 +4,7 @@
 import random
 import unix { Process }
 
-import carryless { Field, Poly, Reduction }
+import carryless { BitString, Field, Poly, Reduction }
 
 import /src/modulus { Modulus }
 import ./helpers { ensure, random_irreducible, random_of_degree }
@@ -96,6 +96,12 @@ fn check_patterns_in_fields(edit rng: random.Rng) {
   }
 }
 
+fn check_patterns_in_captures(edit rng: random.Rng) {
+  check_patterns(edit rng, 999_999, "recovering a register", poly => {
+    Poly.recover(BitString.from_poly(poly, 1_000_000) else panic("too many bits")).poly
+  })
+}
+
 // Barrett's method doesn't slow down with a modulus's weight, so the chosen method never needs to
 // be much slower than it. This tries each order of magnitude of length and of weight.
 fn check_chosen_reductions(edit rng: random.Rng) {
@@ -129,4 +135,5 @@ fn main() {
   check_patterns_in_fields(edit rng)
   check_a_jump_ahead(edit rng)
   check_chosen_reductions(edit rng)
+  check_patterns_in_captures(edit rng)
 }

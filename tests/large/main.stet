@@ -8,6 +8,7 @@ import carryless { Division, Poly }
 import ./factoring
 import ./fields
 import ./helpers { ensure, random_poly }
+import ./registers
 
 // Multiplies by x modulo x^64 + x^4 + x^3 + x + 1.
 fn times_x(word: u64) -> u64 {
@@ -95,4 +96,5 @@ fn main() {
   check_past_one_transform(edit rng)
   factoring.check_all(edit rng)
   fields.check_all(edit rng)
+  registers.check_all(edit rng)
 }
