@@ -3,7 +3,7 @@
 // A polynomial here is a whole number of any size, whose bit i is the coefficient of x^i. So
 // doubling it multiplies by x. None of this is compiled, and it uses none of the package's code.
 
-part proofs/terms, proofs/ring, proofs/remainders, proofs/residues, proofs/divisors
+part proofs/terms, proofs/ring, proofs/remainders, proofs/residues, proofs/divisors, proofs/stepping
 
 pub spec fn has_term(p: Int, exponent: Int) -> Bool {
   opaque
@@ -153,4 +153,36 @@ pub spec fn terms_of(exponents: [Size], count: Int) -> Int {
   } else {
     plus(terms_of(exponents, count - 1), shift_up(1, exponents[count - 1]))
   }
+}
+
+// A register's start, followed by the bits of this many steps. A string of bits is a number here,
+// whose last bit is the lowest.
+pub spec fn stepped(register: Int, start: Int, steps: Int) -> Int {
+  opaque
+
+  decreases max(steps, 0)
+  claim result >= 0
+
+  if steps <= 0 { return max(start, 0) }
+
+  // If the next bit is number k + n, then bit k is n - 1 places from the end.
+  (earlier, n) = (stepped(register, start, steps - 1), degree_of(register))
+  plus(shift_up(earlier, 1), if tap_sum(register, earlier, n - 1, n) { 1 } else { 0 })
+}
+
+// The exclusive-or of the bits k + i, for each of the register's terms x^i below x^count. Bit k is
+// this many places from the end.
+pub spec fn tap_sum(register: Int, bits: Int, place: Int, count: Int) -> Bool {
+  opaque
+
+  decreases max(count, 0)
+
+  if count <= 0 { return false }
+  i = count - 1
+  tap_sum(register, bits, place, i) != (has_term(register, i) and has_term(bits, place - i))
+}
+
+// A register's first `count` bits.
+pub spec fn output_of(register: Int, start: Int, count: Int) -> Int {
+  shift_down(stepped(register, start, count), degree_of(register))
 }

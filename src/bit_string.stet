@@ -7,7 +7,8 @@ import ./poly { Poly }
 
 // A string of exactly `size` bits, so zeros at either end count. They're the coefficients of
 // `poly`, highest first, just as a number is written: 0011 has a size of 4, and is x + 1.
-pub type BitString { pub readonly poly: Poly, pub readonly size: Size } where poly.degree() < size
+pub type BitString { pub readonly poly: Poly, pub readonly size: Size }
+  claim @poly.degree() < @size
 
 pub BitString is Equal
 

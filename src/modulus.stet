@@ -4,7 +4,7 @@ must only panic explicitly
 
 import big { Nat }
 
-import ./algebra { remainder_of, times }
+import ./algebra { remainder_of, shift_up, times }
 import ./barrett
 import ./compact { Compact }
 import ./fold
@@ -158,8 +158,23 @@ pub fn Modulus.square_repeatedly(self, take a: Poly, count: Size) -> Poly {
 
 // The remainder of x^exponent.
 pub fn Modulus.power_of_x(self, exponent: Nat) -> Poly {
+  spec e = exponent.value()
+  spec m = @poly.value()
+  claim result.degree() < @poly.degree()
+  claim if @poly.degree() <= 960 { result.value() == remainder_of(shift_up(1, e), m) }
+
   var total = @reduce(Poly.one())
   for place in reverse 0..exponent.bit_length() {
+    invariant total.degree() < @poly.degree()
+    invariant if @poly.degree() <= 960 {
+      total.value() == remainder_of(shift_up(1, e / big.power(2, place)), m)
+    }
+
+    proof {
+      big.division_by_product(e, big.power(2, place), 2)
+      algebra.next_power_of_x(e / big.power(2, place), m)
+    }
+
     total = @square(total)
     if exponent.has_bit(place) { total = @reduce(total.shifted_up(1)) }
   }

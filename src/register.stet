@@ -25,6 +25,20 @@ WrongStartSize is Shown {
 // each lower term x^i. A skip takes one square for each of its binary digits.
 pub fn Poly.run(self, start: BitString, count: Size, skip: Nat = Nat.zero()) -> BitString
     fails ZeroIsNoRegister | WrongStartSize {
+  claim if @is_zero() {
+    fails ZeroIsNoRegister
+  } else if start.size != @degree() {
+    fails WrongStartSize
+  } else {
+    succeeds and result.size == count
+  }
+
+  // Skipping gives the same bits as stepping.
+  claim if succeeds and @degree() <= 960 {
+    result.poly.value()
+      == low_part(algebra.output_of(@value(), start.poly.value(), skip.value() + count), count)
+  }
+
   if @is_zero() { fail ZeroIsNoRegister {} }
   if start.size != @degree() { fail WrongStartSize { needed: @degree(), given: start.size } }
 
@@ -32,6 +46,17 @@ pub fn Poly.run(self, start: BitString, count: Size, skip: Nat = Nat.zero()) -> 
   state = @times(start.poly).shifted_down(start.size)
   ring = Modulus(self)
   skipped = ring.multiply(state, ring.power_of_x(skip))
-  quotient = divide(skipped.shifted_up(count), self).quotient
-  BitString.from_poly(quotient, count) else panic("a register gave too many bits")
+  division = divide(skipped.shifted_up(count), self)
+  proof if @degree() <= 960 {
+    algebra.degree_of_state(@value(), start.poly.value())
+    algebra.skipping_is_stepping(@value(), start.poly.value(), skip.value(), count)
+    algebra.division_is_unique(
+      shift_up(skipped.value(), count),
+      @value(),
+      division.quotient.value(),
+      division.remainder.value(),
+    )
+  }
+
+  BitString.from_poly(division.quotient, count) else panic("a register gave too many bits")
 }

@@ -73,3 +73,22 @@ pub proof fn inverse_is_unique(a: Int, u: Int, v: Int, modulus: Int) {
   short_dividend(u, modulus)
   short_dividend(v, modulus)
 }
+
+// The same as `next_exponent_bit`, for remainders of powers of x.
+pub proof fn next_power_of_x(exponent: Int, modulus: Int) {
+  require exponent >= 0, modulus > 0
+
+  spec half = remainder_of(shift_up(1, exponent / 2), modulus)
+  spec square = remainder_of(times(half, half), modulus)
+  claim remainder_of(shift_up(1, exponent), modulus)
+    == if exponent % 2 == 1 { remainder_of(shift_up(square, 1), modulus) } else { square }
+
+  (root, even) = (shift_up(1, exponent / 2), shift_up(1, 2 * (exponent / 2)))
+  reduced_factors(root, root, modulus)
+  times_power(root, exponent / 2)
+  shifts_add(1, exponent / 2, exponent / 2)
+  reduced_factor(even, shift_up(1, 1), modulus)
+  times_power(square, 1)
+  times_power(even, 1)
+  shifts_add(1, 2 * (exponent / 2), 1)
+}
