@@ -1,6 +1,7 @@
 // Rules that compare several calls. Each function makes the calls, and claims that the rule held.
 
 import ./src/algebra
+import ./src/bit_string { BitString }
 import ./src/field { Field }
 import ./src/poly { Poly, is_proved_product }
 
@@ -49,6 +50,16 @@ pub fn methods_agree_on_inverses(one: Field, other: Field, a: Poly) -> Bool {
   }
 
   are_equal(first, second)
+}
+
+// A register of up to degree 959 that's recovered from some bits gives them again when it's run.
+pub fn recovered_register_runs_again(bits: BitString) -> Bool {
+  claim if Poly.recover(bits).poly.degree() < 960 { succeeds and result }
+
+  register = Poly.recover(bits).poly
+  again = register.run(bits.first_bits(register.degree()), bits.size)
+  proof algebra.degree_of_low_part(bits.poly.value(), bits.size)
+  again.size == bits.size and are_equal(again.poly, bits.poly)
 }
 
 fn are_equal(a: Poly, b: Poly) -> Bool {

@@ -3,7 +3,13 @@
 // A polynomial here is a whole number of any size, whose bit i is the coefficient of x^i. So
 // doubling it multiplies by x. None of this is compiled, and it uses none of the package's code.
 
-part proofs/terms, proofs/ring, proofs/remainders, proofs/residues, proofs/divisors, proofs/stepping
+part proofs/terms
+part proofs/ring
+part proofs/remainders
+part proofs/residues
+part proofs/divisors
+part proofs/stepping
+part proofs/fitting
 
 pub spec fn has_term(p: Int, exponent: Int) -> Bool {
   opaque
@@ -185,4 +191,12 @@ pub spec fn tap_sum(register: Int, bits: Int, place: Int, count: Int) -> Bool {
 // A register's first `count` bits.
 pub spec fn output_of(register: Int, start: Int, count: Int) -> Int {
   shift_down(stepped(register, start, count), degree_of(register))
+}
+
+// Whether a register makes all of a string of bits, when it's started with the first of them.
+pub spec fn makes(register: Int, bits: Int, size: Int) -> Bool {
+  opaque
+
+  steps = size - degree_of(register)
+  register > 0 and steps >= 0 and output_of(register, shift_down(bits, steps), size) == bits
 }

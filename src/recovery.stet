@@ -11,9 +11,26 @@ part of poly
 // would be needed to tell them apart.
 pub data Recovery { poly: Poly, is_unique: Bool }
 
+// Whether this makes all the bits, when it's started with the first of them.
+pub spec fn Poly.makes(self, bits: BitString) -> Bool {
+  algebra.makes(@value(), bits.poly.value(), bits.size)
+}
+
+// The sizes at which recovery's checks are proved. The others go through a Fourier transform.
+pub spec fn is_proved_recovery(register: Poly, bits: BitString) -> Bool {
+  register.degree() < 960 or bits.size < 1536
+}
+
 // The register of least degree L that makes all these bits when it's started with the first L of
 // them. If there are several, this is the smallest as a number. It may be divisible by x.
 pub fn Poly.recover(bits: BitString) -> Recovery {
+  claim 0 <= result.poly.degree() <= bits.size
+  claim if is_proved_recovery(result.poly, bits) {
+    result.poly.makes(bits) and every other: Poly {
+      other.degree() >= result.poly.degree() or not other.makes(bits)
+    }
+  }
+
   Pair { upper: misfit, lower: fit } = last_misfit_and_first_fit(bits)
 
   // Adding the misfit times anything of up to this many bits gives another fit, and there are no
@@ -50,15 +67,38 @@ fn last_misfit_and_first_fit(bits: BitString) -> Pair {
 }
 
 fn residue(register: Poly, bits: BitString) -> Poly {
+  claim if is_proved_product(register, bits.poly) {
+    result.value() == low_part(times(register.value(), bits.poly.value()), bits.size)
+  }
+
   register.times(bits.poly).low_bits(bits.size)
 }
 
 fn fits(register: Poly, bits: BitString) -> Bool {
+  claim if result { 0 <= register.degree() <= bits.size }
+  claim if is_proved_recovery(register, bits) { result == register.makes(bits) } by {
+    algebra.residue_decides_fit(register.value(), bits.poly.value(), bits.size)
+  }
+
   residue(register, bits).degree() < register.degree() <= bits.size
 }
 
 // Whether this misfit shows that no register of less than this degree fits. By Massey's lemma, none
 // does if the misfit's degree is no more than its residue's, and that's at most N - degree.
 fn rules_out_shorter(misfit: Poly, degree: Int, bits: BitString) -> Bool {
-  degree == 0 or 0 <= misfit.degree() <= residue(misfit, bits).degree() <= bits.size - degree
+  claim if result and (degree < 960 or bits.size < 1536) {
+    every other: Poly { other.degree() >= degree or not other.makes(bits) }
+  }
+
+  spec missed = degree_of(low_part(times(misfit.value(), bits.poly.value()), bits.size))
+  spec is_witness = 0 <= misfit.degree() <= missed <= bits.size - degree
+  prove every other: Poly {
+    if is_witness and other.degree() < degree { not other.makes(bits) }
+  } by {
+    algebra.misfit_rules_out(other.value(), misfit.value(), bits.poly.value(), bits.size)
+  }
+
+  if degree == 0 { return true }
+  misfit.degree() < degree
+    and 0 <= misfit.degree() <= residue(misfit, bits).degree() <= bits.size - degree
 }
