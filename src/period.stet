@@ -22,6 +22,8 @@ UncoveredDegree is Shown {
 // The least e >= 1 for which this divides x^e + 1, once its factors of x are left out. If any of
 // its irreducible factors' degrees isn't covered, this fails with the smallest such degree.
 pub fn Poly.period(self) -> Nat fails ZeroHasNoPeriod | UncoveredDegree {
+  claim if @is_zero() { fails ZeroHasNoPeriod } else { never fails ZeroHasNoPeriod }
+
   factors = @factors() catch _ { fail ZeroHasNoPeriod {} }
 
   // The factors come in order, so the first has the smallest degree.
@@ -43,6 +45,10 @@ pub fn Poly.period(self) -> Nat fails ZeroHasNoPeriod | UncoveredDegree {
 // Whether this is irreducible, isn't x, and has the period 2^n - 1, where n is its degree. This
 // only fails for an irreducible polynomial whose degree isn't covered.
 pub fn Poly.is_primitive(self) -> Bool fails UncoveredDegree {
+  claim fails == (@is_irreducible() and not mersenne.is_covered(@degree()))
+  claim if succeeds and result { @is_irreducible() and self != Poly.x() }
+
+  proof algebra.degree_of_word(2)
   if not @is_irreducible() or self == Poly.x() { return false }
   if not mersenne.is_covered(@degree()) { fail UncoveredDegree { degree: @degree() } }
   irreducible_period(self) == mersenne.number(@degree())

@@ -11,6 +11,8 @@ NoModulusOfDegreeZero is Shown {
 // The irreducible polynomial of this degree that has the fewest terms, and among those is the
 // smallest as a number.
 pub fn Poly.find_irreducible(degree: Size) -> Poly fails NoModulusOfDegreeZero {
+  claim fails == (degree == 0)
+
   if degree == 0 { fail NoModulusOfDegreeZero {} }
   if degree == 1 { return Poly.x() }
   sparsest(degree, candidate => candidate.is_irreducible())
