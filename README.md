@@ -1,7 +1,8 @@
 # carryless
 A Stet package for bit polynomials, in which addition is exclusive-or and nothing carries. It
-multiplies, divides and factors them at any length, and builds the binary fields GF(2^n). Only
-memory and time limit the length, and running out of memory stops the program.
+multiplies, divides and factors them at any length, builds the binary fields GF(2^n), and designs,
+runs and recovers shift registers. Only memory and time limit the length, and running out of memory
+stops the program.
 
 Add it to your project with `stet add PATH/TO/carryless bits/carryless`, and then:
 
@@ -36,6 +37,12 @@ and repairs a lost block. Build it with `stet build demo/main.stet -o tmp/demo`,
 | Factor | `is_irreducible`, and `factors`, which fails with `ZeroHasNoFactors` for zero |
 | Make a `Field` | `Field(modulus)`, which fails with `NotIrreducible` |
 | Calculate in one | `reduce`, `multiply`, `square`, `power`, and `inverse` and `divide`, which fail with `DivisionByZero` |
+| Make a `BitString` | `from_text`, `from_poly` |
+| Read one | `size`, `bit`, `first_bits`, `poly`, `==`, `"{bits}"` |
+| Run a register | `run`, which fails with `ZeroIsNoRegister` or `WrongStartSize` |
+| Find its period | `period`, which fails with `ZeroHasNoPeriod`, and `is_primitive`. Both can fail with `UncoveredDegree` |
+| Find a modulus | `find_irreducible` and `find_primitive`, which fail with `NoModulusOfDegreeZero`. The second can fail with `UncoveredDegree` |
+| Recover a register | `recover` |
 
 A field's elements are plain polynomials, so `plus` adds them. A field folds by shifts if few bits
 of its modulus are set, and uses Barrett's reduction where that makes products quicker, as it does
@@ -43,8 +50,53 @@ for x^128 + x^127 + x^126 + x^121 + 1. The choice is the same on every processor
 which, and `Field(modulus, :fold)` or `Field(modulus, :barrett)` chooses for it. For a sparse
 modulus, `reduce` is about five times as quick by folding if its input is far longer than a product.
 
-An irreducible modulus needn't be primitive, so it may not give a shift register its longest
-period. Time depends on the values, so don't use this package on secrets.
+Time depends on the values, so don't use this package on secrets.
+
+## Shift registers
+A polynomial of degree n is a register. It starts with n bits, which are its first outputs. After
+those, bit k + n is the exclusive-or of the bits k + i, for each of its lower terms x^i. Periods and
+skips are `big.Nat`s, so they can be of any size.
+
+```stet
+import big { Nat }
+import bits/carryless { BitString, Poly }
+
+fn main() {
+  register = Poly.find_primitive(4)
+  Console.print("{register} repeats after {register.period()}")  // x^4 + x + 1 repeats after 15
+
+  start = BitString.from_text("1000") else panic("not bits")
+  Console.print("{register.run(start, 20)}")  // 10001001101011110001
+
+  capture = register.run(start, 8, skip: Nat.from_u64(2).pow(100))
+  Console.print("{capture}")  // 00010011
+
+  found = Poly.recover(capture)
+  Console.print("{found.poly}, {found.is_unique}")  // x^4 + x + 1, true
+}
+```
+
+- A `BitString` has an exact length, and its first bit is on the left. Its `poly` has those bits as
+  coefficients, highest first. So `BitString.from_poly(Poly.from_bytes(bytes), 8 * bytes.size)` reads
+  a capture from bytes, each from its top bit.
+- `period` is the least e ≥ 1 for which the polynomial divides x^e + 1, once its factors of x are left
+  out. It may be reducible, as many CRCs are.
+- `is_primitive` says whether it's irreducible, isn't x, and has the period 2^n − 1. A field's
+  modulus only has to be irreducible: 0x11b has the period 51, and 0x11d has 255.
+- The searches give the modulus with the fewest terms, and among those the smallest as a number.
+- `recover` gives the register of least degree that makes the bits, and the smallest as a number if
+  there are several. `is_unique` is then false, which means that you need more bits. It's true once
+  there are at least twice as many bits as the degree.
+
+Periods depend on the primes in 2^n − 1, so only these degrees are **covered**:
+- 1 to 128, 256, 512 and 1,024.
+- 521, 607, 1,279, 2,203, 2,281, 3,217, 4,253, 4,423, 9,689, 9,941, 11,213 and 19,937, for which
+  2^n − 1 is prime.
+
+`period` works at any length if every irreducible factor's degree is covered. Otherwise it fails with
+`UncoveredDegree`, which gives the smallest that isn't. `is_primitive` only fails like that for an
+irreducible polynomial, and `find_primitive` for any degree that isn't covered. The other calls
+work at every degree.
 
 ## Speed
 Every product goes through small window tables, in vectors, and the package runs on one thread.
@@ -104,6 +156,17 @@ Factoring slows the most with length, and takes about n^2 / 32 bytes for degree 
 take 3 s and 114 MB. Past 65,536 bits it needs little memory, but is far slower until enough short
 factors have come out: 100,000 random bits took 15 s, and 200,000 took 31 s.
 
+`period` factors its polynomial first, so it takes at least that long, even when it fails. These
+times are with AVX-512:
+
+| Call | Time |
+|-|-:|
+| `run` of x^19937 + x^881 + 1, for a million bits after a skip of 2^128 | 3 ms |
+| Its `is_primitive`, and its `period` | 26 ms, 0.14 s |
+| `recover` from a million random bits, ten million and a hundred million | 36 ms, 0.9 s, 20 s |
+| `find_primitive`, at any covered degree | Up to 0.7 s |
+| `find_irreducible` at degree 1,000, 10,000 and 32,768 | 5 ms, 0.6 s, 31 s |
+
 ## What's proved, checked and tested
 The proofs compare the code with arithmetic by hand, as src/algebra.stet defines it. Each is about
 the calls that return, unless it says otherwise. **Most of them stop at a size,** because the
@@ -122,6 +185,7 @@ Fourier transform isn't proved.
 | So does its `power` | Up to degree 960 |
 | Both reduction methods give identical remainders, squares, powers, inverses and products of elements (proved.stet) | Up to degree 960 |
 | A field's result has a lower degree than its modulus. For `inverse`, that's checked on every call | Any degree |
+| `run` gives the bits that stepping does, after any skip | Up to degree 960 |
 
 These are proved at any size too:
 - A field can be built on exactly the moduli that `is_irreducible` accepts. That `is_irreducible`
@@ -129,26 +193,39 @@ These are proved at any size too:
 - `divided_by` fails only for a zero divisor, `factors` only for zero, and `inverse` only for an
   element that reduces to zero, and each always does then. A field's `divide` multiplies by the
   inverse.
+- `run` fails exactly for zero or a start of the wrong length, and otherwise gives as many bits as
+  it's asked for. `period` fails with `ZeroHasNoPeriod` exactly for zero, and `find_irreducible`
+  fails exactly at degree 0.
+- `is_primitive` only accepts a polynomial that `is_irreducible` does, and never x. It fails exactly
+  if `is_irreducible` accepts one whose degree isn't in the package's list of covered ones.
 - `times` always ends. `plus`, `squared`, `exponents`, `from_hex` and `from_bytes` never panic,
   unless memory runs out.
 
 **Checked on every call,** so that a mismatch would panic:
 - The factors multiply back to the input bit for bit.
 - An element times its inverse is one.
+- A recovered register makes the bits again, and no shorter one does.
 
-These checks use the package's own multiplication. That's proved to be the true one if the factors'
-product has up to 1,920 bits, or the field has up to degree 960, and is otherwise only tested.
+These checks use the package's own multiplication, and are proved to be right if the factors'
+product has up to 1,920 bits, the field has up to degree 960, or the register's degree is less than
+960 or it came from fewer than 1,536 bits. Otherwise they're only tested.
 
 **Only tested:** everything else, which includes:
-- Products, quotients, common divisors and fields past the sizes above.
+- Products, quotients, common divisors, fields and runs past the sizes above.
 - `is_irreducible`, and that each factor is irreducible and is listed once, in order.
-- That the searches for factors and inverses find answers that pass their checks.
+- That the searches for factors, inverses and registers find answers that pass their checks.
+- That a recovered register is the smallest of its degree, and whether it's the only one.
+- That periods are exact, and so that a polynomial that's called primitive has the longest one.
+- The covered degrees, and the primes in src/mersenne.stet. Those make up each 2^n − 1, and pass Miller
+  and Rabin's test, or Lucas and Lehmer's where that number is itself prime.
+- The moduli that `find_irreducible` and `find_primitive` give.
 - Which reduction method a field gets, even if it's asked for one.
 - `from_exponents`, `weight`, and the values that are read from text or bytes or written to them.
-- That the other calls end, and don't panic. `stet add` reports 2 calls of `panic`, which are the
-  checks above, and 84 unproved guards, which are mostly in factoring, long gcds and the transform.
-  It also reports 16 loops, of which claims prove that 6 end. The other 10 are in Barrett's
-  division, Euclid's algorithm and factoring.
+- That the other calls end, and don't panic. `stet add` reports 8 calls of `panic`, of which 4 are
+  the checks above and only a bug could reach the rest, and 89 unproved guards, which are mostly in
+  factoring, long gcds and the transform. It also reports 18 loops, of which claims prove that 6
+  end. The other 12 are in Barrett's division, Euclid's algorithm, factoring, periods and the search
+  for a modulus.
 
 The tests compare the package with arithmetic done a bit at a time (tests/plain.tests) and with
 published values. The scripts in test/ release a program that adds the package, and run optimized
@@ -158,6 +235,8 @@ builds with and without AVX-512, which check:
   that, and on published factors of more than 65,536 bits in all.
 - Fields of every degree from 2 to 640, and standard ones such as x^233 + x^74 + 1, on elements
   such as 1, x and all ones as well as random ones.
+- Runs at every degree up to 639, periods at every covered degree, and recovery against Berlekamp
+  and Massey's method up to 30,000 bits, and from captures of a million.
 
 test/costs.sh checks that long runs of zeros or ones don't slow the arithmetic down, that the chosen
 reduction is never much slower than Barrett's outside of registers, and that a short answer doesn't
