@@ -165,7 +165,6 @@ pub fn Modulus.power_of_x(self, exponent: Nat) -> Poly {
 
   var total = @reduce(Poly.one())
   for place in reverse 0..exponent.bit_length() {
-    invariant total.degree() < @poly.degree()
     invariant if @poly.degree() <= 960 {
       total.value() == remainder_of(shift_up(1, e / big.power(2, place)), m)
     }

@@ -48,7 +48,6 @@ pub fn Poly.is_primitive(self) -> Bool fails UncoveredDegree {
   claim fails == (@is_irreducible() and not mersenne.is_covered(@degree()))
   claim if succeeds and result { @is_irreducible() and self != Poly.x() }
 
-  proof algebra.degree_of_word(2)
   if not @is_irreducible() or self == Poly.x() { return false }
   if not mersenne.is_covered(@degree()) { fail UncoveredDegree { degree: @degree() } }
   irreducible_period(self) == mersenne.number(@degree())

@@ -48,7 +48,6 @@ pub fn Poly.run(self, start: BitString, count: Size, skip: Nat = Nat.zero()) -> 
   skipped = ring.multiply(state, ring.power_of_x(skip))
   division = divide(skipped.shifted_up(count), self)
   proof if @degree() <= 960 {
-    algebra.degree_of_state(@value(), start.poly.value())
     algebra.skipping_is_stepping(@value(), start.poly.value(), skip.value(), count)
     algebra.division_is_unique(
       shift_up(skipped.value(), count),

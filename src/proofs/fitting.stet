@@ -16,7 +16,6 @@ pub proof fn residue_decides_fit(register: Int, bits: Int, size: Int) {
     prove top_of(register, output) == cleared by {
       steps_bring_down_zeros(register, start, size)
       top_of_first_bits(register, stepped(register, start, size), n)
-      top_of_first_bits(register, bits, size - n)
       compare(shift_down(shift_up(shift_down(top, size - n), size), n), cleared)
     }
 
@@ -36,14 +35,6 @@ proof fn zeros_in_middle(p: Int, low: Int, high: Int) {
   spec top = shift_down(p, low)
   spec cleared = shift_up(shift_down(top, high - low), high - low)
   claim (cleared == top) == (degree_of(low_part(p, high)) < low)
-
-  prove low_part(top, high - low) == shift_down(low_part(p, high), low) by {
-    compare(low_part(top, high - low), shift_down(low_part(p, high), low))
-  }
-
-  prove low_part(top, high - low) == plus(top, cleared)
-  zero_sum(top, cleared)
-  degree_of_shift_down(low_part(p, high), low)
 }
 
 // A factor's high bits don't affect a product's low ones.
@@ -90,12 +81,10 @@ proof fn residues_cross(register: Int, misfit: Int, bits: Int, size: Int) {
     low_product(register, times(misfit, bits), size)
     low_product(misfit, times(register, bits), size)
     times_associates(register, misfit, bits)
-    times_associates(misfit, register, bits)
     times_commutes(register, misfit)
   }
 
   degree_of_times(register, missed)
-  degree_of_times(misfit, own)
   degree_of_low_part(times(register, missed), size)
   degree_of_low_part(times(misfit, own), size)
 }

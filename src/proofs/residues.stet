@@ -90,5 +90,4 @@ pub proof fn next_power_of_x(exponent: Int, modulus: Int) {
   reduced_factor(even, shift_up(1, 1), modulus)
   times_power(square, 1)
   times_power(even, 1)
-  shifts_add(1, 2 * (exponent / 2), 1)
 }

@@ -14,7 +14,6 @@ proof fn taps_multiply(register: Int, bits: Int, place: Int, count: Int) {
   claim tap_sum(register, bits, place, count)
     == has_term(times(low_part(register, count), bits), place)
 
-  times_zero(bits)
   if count > 0 {
     lower = low_part(register, count - 1)
     term = if has_term(register, count - 1) { shift_up(1, count - 1) } else { 0 }
@@ -22,11 +21,7 @@ proof fn taps_multiply(register: Int, bits: Int, place: Int, count: Int) {
     prove low_part(register, count) == plus(lower, term) by {
       k = difference(low_part(register, count), plus(lower, term))
       compare(low_part(register, count), plus(lower, term))
-      terms_of_plus(lower, term, k)
       terms_of_shift_up(1, count - 1, k)
-      terms_of_one(k - (count - 1))
-      terms_of_low_part(register, count, k)
-      terms_of_low_part(register, count - 1, k)
     }
 
     plus_times(lower, term, bits)
@@ -47,7 +42,6 @@ proof fn steps_bring_down_zeros(register: Int, start: Int, steps: Int) {
     (earlier, n) = (stepped(register, start, steps - 1), degree_of(register))
     steps_bring_down_zeros(register, start, steps - 1)
     one_step(register, earlier)
-    shifts_add(top_of(register, start), steps - 1, 1)
   }
 }
 
@@ -61,11 +55,12 @@ proof fn one_step(register: Int, earlier: Int) {
   product = times(register, earlier)
   taps_multiply(register, earlier, n - 1, n + 1)
   degree_of_low_part(register, n + 1)
+
+  // The new bit cancels the coefficient that the shift moves into the top.
   prove has_term(product, n - 1) == (bit == 1)
   times_plus(register, shift_up(earlier, 1), bit)
   times_shifted(register, earlier, 1)
   times_power(register, 0)
-  times_zero(register)
   top_term(register)
   compare(
     shift_down(plus(shift_up(product, 1), if bit == 1 { register } else { 0 }), n),
@@ -100,16 +95,7 @@ proof fn top_decides_quotient(a: Int, divisor: Int, quotient: Int) {
   shifted_sum(a, product, degree_of(divisor))
   cancel(0, top_of(divisor, quotient))
   degree_of_shift_down(rest, degree_of(divisor))
-  compare(a, plus(product, rest))
   division_is_unique(a, divisor, quotient, rest)
-}
-
-pub proof fn degree_of_state(register: Int, start: Int) {
-  require register > 0, start >= 0
-  claim degree_of(shift_down(times(register, start), degree_of(register))) == degree_of(start)
-
-  degree_of_times(register, start)
-  degree_of_shift_down(times(register, start), degree_of(register))
 }
 
 proof fn output_is_quotient(register: Int, start: Int, count: Int) {
@@ -140,7 +126,6 @@ proof fn division_carries_on(a: Int, divisor: Int, count: Int) {
     shifted_times(q, count, divisor)
     shifted_sum(a, times(q, divisor), count)
     cancel(r, times(q, divisor))
-    cancel(times(q, divisor), r)
   }
 
   without_multiple(shift_up(a, count), divisor, shift_up(q, count))
