@@ -1,5 +1,5 @@
 import ./plain { bits_of }
-import ./samples { Sample, bits, number, random_bits, string_of }
+import ./samples { Sample, bits, number, random_bits, sample, string_of }
 
 import carryless { Poly, Recovery }
 
@@ -54,4 +54,21 @@ test "an irreducible register is recovered from twice its degree in bits, and no
   }
 
   expect Poly.recover(output.first_bits(2557)) != Recovery { poly: register, is_unique: true }
+}
+
+// Each way of extending the bits to twice the degree picks out one of the registers that fit.
+test "the smallest of several long registers is given" (degree: u8, seed: u32) {
+  register = sample(Int(degree) + 8, seed)
+  start = string_of(random_bits(register.degree(), Int(seed) + 1))
+  output = register.run(start, 2 * register.degree() - 3)
+  found = Poly.recover(output)
+  missing = 2 * found.poly.degree() - output.size
+  expect found.is_unique == (missing <= 0)
+  if found.is_unique { return }
+
+  endings = List.filled_by(1 << missing, i => i.to_radix(2, missing))
+  fitting = endings.map(ending => Poly.recover(bits("{output}{ending}")).poly)
+  expect Set.of(fitting.map(poly => poly.hex())).size == endings.size
+  expect fitting.all(poly => poly.degree() == found.poly.degree())
+  expect fitting.min_by(poly => poly.hex()) == found.poly
 }
