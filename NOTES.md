@@ -30,19 +30,13 @@ None.
 - Up to degree 576, a field that's built with no method named takes at most about a quarter longer
   for a product than the quicker method does, and than it did at commit 362c688. That holds with and
   without AVX-512, except for the fields whose times README.md gives.
-- A register of degree n starts with exactly n bits, which are its first outputs. After those, bit
-  k + n is the exclusive-or of the bits k + i, for each of its lower terms x^i. One gives zeros.
-  Zero fails as zero, whatever it's started with.
-- A string of bits has an exact length. As text it has only the digits 0 and 1, and may be empty.
-- The period is the least e >= 1 for which the polynomial, without its factors of x, divides
-  x^e + 1. Zero has none.
-- A polynomial of degree n is primitive if it's irreducible, isn't x, and has period 2^n - 1.
-- The covered degrees are 1 to 128, 256, 512, 1,024, and each n up to 19,937 for which 2^n - 1 is
-  prime. A period fails with the smallest degree of a factor that isn't covered. The test for
-  primitivity fails like that only for an irreducible polynomial, and the search for a primitive
-  one for any such degree.
-- A search gives the modulus with the fewest terms, and then the smallest as a number. At degree 0,
-  both searches fail because no modulus has that degree, and not because it isn't covered.
-- Recovery gives the smallest polynomial of the least degree that makes the bits, and says whether
-  it's the only one of that degree. No bits, or only zeros, give one, which is the only one.
+- The polynomial one is a register that starts with no bits and gives zeros. Running zero fails
+  with `ZeroIsNoRegister`, whatever it's started with.
+- A string of bits as text has only the digits 0 and 1, and may be empty. `first_bits` gives all of
+  a string that has fewer bits than it's asked for.
+- One and the powers of x have the period 1.
+- At degree 1, the irreducible search gives x and the primitive one gives x + 1. At degree 0, both
+  fail with `NoModulusOfDegreeZero`, and not because that degree isn't covered.
+- From no bits, or only zeros, I recover one, as the only register of its degree. A recovered
+  register may be divisible by x.
 - A skip of 2^128 is practical, and recovery from a million bits takes seconds at most.
