@@ -1,6 +1,8 @@
-// The primes in 2^n - 1, for the degrees n that are covered.
+// The primes in 2^n - 1, for the degrees n that are covered by the package or by a caller's list.
 
 import big { Nat }
+
+import ./primality { is_prime }
 
 // Each n from 129 to 19,937 for which 2^n - 1 is prime.
 const prime_exponents: [Size; 12] = [
@@ -12,6 +14,7 @@ pub fn number(n: Size) -> Nat {
   Nat.from_limbs(List.filled(n.ceil_div(64), u64.max_value())).low_bits(n)
 }
 
+// Whether the package has the primes itself.
 pub fn is_covered(n: Size) -> Bool { n is 1..=128 | 256 | 512 | 1024 or prime_exponents.has(n) }
 
 // The primes that divide 2^n - 1, each listed once.
@@ -29,6 +32,42 @@ pub fn primes(n: Size) -> List<Nat> {
   }
 
   found
+}
+
+// The same, for any degree whose primes the package has or are all among `given`. Anything else
+// that's given is ignored, even if it isn't prime.
+pub fn known_primes(n: Size, given: [Nat]) -> List<Nat>? {
+  require n >= 1
+  claim if is_covered(n) { result == primes(n) }
+  claim if given.is_empty() { (result is not none) == is_covered(n) }
+  claim if not is_covered(n) and result is some(used) {
+    every prime in used { given.has(prime) and is_prime(prime) }
+  }
+
+  if is_covered(n) { return primes(n) }
+
+  var found = List<Nat>(), product = Nat.from_u64(1)
+  for candidate in given {
+    if not divides_number(candidate, n) or found.has(candidate) or not is_prime(candidate) {
+      continue
+    }
+
+    found.push(candidate)
+    var power = copy candidate
+    while divides_number(power, n) {
+      product = product.mul(candidate)
+      power = power.mul(candidate)
+    }
+  }
+
+  // The product divides 2^n - 1, and any smaller divisor has fewer bits.
+  if product.bit_length() == n { found } else { none }
+}
+
+// Whether this divides 2^n - 1 and isn't one. That number isn't built, since n can be huge.
+fn divides_number(divisor: Nat, n: Size) -> Bool {
+  divisor.bit_length() <= n
+    and big.pow_mod(Nat.from_u64(2), Nat.from_u64(u64(n)), divisor) == Nat.from_u64(1)
 }
 
 // The primes that divide 2^n - 1 and no smaller such number. There are none for 1 and 6.

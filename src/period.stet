@@ -9,8 +9,9 @@ ZeroHasNoPeriod is Shown {
   fn text(self) -> Text { "the zero polynomial has no period" }
 }
 
-// The answer depends on the primes in 2^degree - 1, which the package doesn't have. It has them for
-// the degrees 1 to 128, 256, 512 and 1,024, and each up to 19,937 for which that number is prime.
+// The answer depends on the primes in 2^degree - 1, which the package doesn't have and the call's
+// `primes` doesn't give in full. The package has them for the degrees 1 to 128, 256, 512 and 1,024,
+// and each up to 19,937 for which that number is prime.
 pub data UncoveredDegree { degree: Size }
 
 UncoveredDegree is Shown {
@@ -21,20 +22,28 @@ UncoveredDegree is Shown {
 
 // The least e >= 1 for which this divides x^e + 1, once its factors of x are left out. If any of
 // its irreducible factors' degrees isn't covered, this fails with the smallest such degree.
-pub fn Poly.period(self) -> Nat fails ZeroHasNoPeriod | UncoveredDegree {
+//
+// A degree n is also covered if `primes` has every prime in 2^n - 1. Their order and repeats don't
+// matter, and other numbers are ignored, even if they aren't prime.
+pub fn Poly.period(self, primes: [Nat] = []) -> Nat fails ZeroHasNoPeriod | UncoveredDegree {
   claim if @is_zero() { fails ZeroHasNoPeriod } else { never fails ZeroHasNoPeriod }
 
   factors = @factors() catch _ { fail ZeroHasNoPeriod {} }
 
   // The factors come in order, so the first has the smallest degree.
-  if factors.first_where(factor => not mersenne.is_covered(factor.poly.degree())) is some(factor) {
-    fail UncoveredDegree { degree: factor.poly.degree() }
+  var primes_by_degree = Map<Int, List<Nat>>()
+  for factor in factors {
+    degree = factor.poly.degree()
+    if primes_by_degree.has(degree) { continue }
+    primes_by_degree[degree] = mersenne.known_primes(degree, primes)
+      else fail UncoveredDegree { degree }
   }
 
   var period = Nat.from_u64(1), most_repeats = 1
   for factor in factors {
     if factor.poly == Poly.x() { continue }
-    period = least_common_multiple(period, irreducible_period(factor.poly))
+    own_period = irreducible_period(factor.poly, primes_by_degree[factor.poly.degree()])
+    period = least_common_multiple(period, own_period)
     most_repeats = max(most_repeats, factor.multiplicity)
   }
 
@@ -50,17 +59,17 @@ pub fn Poly.is_primitive(self) -> Bool fails UncoveredDegree {
 
   if not @is_irreducible() or self == Poly.x() { return false }
   if not mersenne.is_covered(@degree()) { fail UncoveredDegree { degree: @degree() } }
-  irreducible_period(self) == mersenne.number(@degree())
+  irreducible_period(self, mersenne.primes(@degree())) == mersenne.number(@degree())
 }
 
-// The period of an irreducible polynomial other than x. This starts from a multiple of it, and
-// takes out each prime for as long as what's left is still a multiple.
-fn irreducible_period(irreducible: Poly) -> Nat {
-  require irreducible.degree() >= 1, mersenne.is_covered(irreducible.degree())
+// The period of an irreducible polynomial other than x, given the primes in 2^degree - 1. That's a
+// multiple of it, so this takes out each prime for as long as what's left is still a multiple.
+fn irreducible_period(irreducible: Poly, primes: [Nat]) -> Nat {
+  require irreducible.degree() >= 1
 
   ring = Modulus(irreducible)
   var period = mersenne.number(irreducible.degree())
-  for prime in mersenne.primes(irreducible.degree()) {
+  for prime in primes {
     while whole_quotient(period, prime) is some(shorter) and ring.power_of_x(shorter).is_one() {
       period = shorter
     }
