@@ -52,14 +52,24 @@ pub fn Poly.period(self, primes: [Nat] = []) -> Nat fails ZeroHasNoPeriod | Unco
 }
 
 // Whether this is irreducible, isn't x, and has the period 2^n - 1, where n is its degree. This
-// only fails for an irreducible polynomial whose degree isn't covered.
-pub fn Poly.is_primitive(self) -> Bool fails UncoveredDegree {
-  claim fails == (@is_irreducible() and not mersenne.is_covered(@degree()))
+// only fails for an irreducible polynomial whose degree isn't covered, as `period` describes.
+pub fn Poly.is_primitive(self, primes: [Nat] = []) -> Bool fails UncoveredDegree {
+  claim fails == (@is_irreducible() and mersenne.known_primes(@degree(), primes) is none)
+  claim if primes.is_empty() {
+    fails == (@is_irreducible() and not mersenne.is_covered(@degree()))
+  }
+
   claim if succeeds and result { @is_irreducible() and self != Poly.x() }
 
   if not @is_irreducible() or self == Poly.x() { return false }
-  if not mersenne.is_covered(@degree()) { fail UncoveredDegree { degree: @degree() } }
-  irreducible_period(self, mersenne.primes(@degree())) == mersenne.number(@degree())
+  known = mersenne.known_primes(@degree(), primes) else fail UncoveredDegree { degree: @degree() }
+  has_longest_period(self, known)
+}
+
+fn has_longest_period(irreducible: Poly, primes: [Nat]) -> Bool {
+  require irreducible.degree() >= 1
+
+  irreducible_period(irreducible, primes) == mersenne.number(irreducible.degree())
 }
 
 // The period of an irreducible polynomial other than x, given the primes in 2^degree - 1. That's a

@@ -19,12 +19,13 @@ pub fn Poly.find_irreducible(degree: Size) -> Poly fails NoModulusOfDegreeZero {
 }
 
 // The primitive polynomial of this degree that has the fewest terms, and among those is the
-// smallest as a number.
-pub fn Poly.find_primitive(degree: Size) -> Poly fails NoModulusOfDegreeZero | UncoveredDegree {
+// smallest as a number. `primes` can cover more degrees, as it does for `period`.
+pub fn Poly.find_primitive(degree: Size, primes: [Nat] = []) -> Poly
+    fails NoModulusOfDegreeZero | UncoveredDegree {
   if degree == 0 { fail NoModulusOfDegreeZero {} }
-  if not mersenne.is_covered(degree) { fail UncoveredDegree { degree } }
+  known = mersenne.known_primes(degree, primes) else fail UncoveredDegree { degree }
   if degree == 1 { return Poly.from_word(0b11) }
-  sparsest(degree, candidate => candidate.is_primitive())
+  sparsest(degree, candidate => candidate.is_irreducible() and has_longest_period(candidate, known))
 }
 
 // The first polynomial of this degree that's wanted, by its weight and then as a number. Only
