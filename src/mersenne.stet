@@ -34,17 +34,22 @@ pub fn primes(n: Size) -> List<Nat> {
   found
 }
 
-// The same, for any degree whose primes the package has or are all among `given`. Anything else
-// that's given is ignored, even if it isn't prime.
+// The same, for any degree whose primes the package has or are all among `given`.
 pub fn known_primes(n: Size, given: [Nat]) -> List<Nat>? {
   require n >= 1
-  claim if is_covered(n) { result == primes(n) }
   claim if given.is_empty() { (result is not none) == is_covered(n) }
-  claim if not is_covered(n) and result is some(used) {
+
+  if is_covered(n) { primes(n) } else { primes_among(n, given) }
+}
+
+// The primes that divide 2^n - 1, if they're all given. Anything else is ignored, even if it isn't
+// prime.
+pub fn primes_among(n: Size, given: [Nat]) -> List<Nat>? {
+  require n >= 1
+  claim if given.is_empty() and n > 1 { result is none }
+  claim if result is some(used) {
     every prime in used { given.has(prime) and is_prime(prime) }
   }
-
-  if is_covered(n) { return primes(n) }
 
   var found = List<Nat>(), product = Nat.from_u64(1)
   for candidate in given {

@@ -44,3 +44,8 @@ test "the test for primes refuses the other numbers 2^n - 1" {
   found = listed.filter(n => is_probably_prime(number(n)))
   expect found == [2, 3, 5, 7, 13, 17, 19, 31, 61, 89, 107, 127]
 }
+
+test "each listed degree's primes are picked out of one list of them all" {
+  all = listed.flat_map(n => new_primes(n).words().filter_map(digits => Nat.parse_decimal(digits)))
+  for n in listed { expect primes_among(n, all) == primes(n) }
+}

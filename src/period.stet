@@ -54,10 +54,9 @@ pub fn Poly.period(self, primes: [Nat] = []) -> Nat fails ZeroHasNoPeriod | Unco
 // Whether this is irreducible, isn't x, and has the period 2^n - 1, where n is its degree. This
 // only fails for an irreducible polynomial whose degree isn't covered, as `period` describes.
 pub fn Poly.is_primitive(self, primes: [Nat] = []) -> Bool fails UncoveredDegree {
-  claim fails == (@is_irreducible() and mersenne.known_primes(@degree(), primes) is none)
-  claim if primes.is_empty() {
-    fails == (@is_irreducible() and not mersenne.is_covered(@degree()))
-  }
+  spec needs_primes = @is_irreducible() and not mersenne.is_covered(@degree())
+  claim fails == (needs_primes and mersenne.primes_among(@degree(), primes) is none)
+  claim if primes.is_empty() { fails == needs_primes }
 
   claim if succeeds and result { @is_irreducible() and self != Poly.x() }
 
