@@ -7,6 +7,7 @@ import carryless { BitString, Poly, Recovery }
 
 import /src/mersenne
 import /src/modulus { Modulus }
+import /src/primality
 import ./helpers { ensure, random_of_degree, random_poly }
 
 fn string_of(poly: Poly, size: Size) -> BitString {
@@ -57,10 +58,10 @@ fn check_skips(edit rng: random.Rng) {
 
 // If x has the period 2^n - 1, then x^p has that divided by p. The low bits of its powers come from
 // an irreducible register that has the same period.
-fn check_periods_without_each_prime(primitive: Poly) {
+fn check_periods_without_each_prime(primitive: Poly, given: [Nat] = []) {
   degree = primitive.degree()
   ring = Modulus(primitive)
-  for prime in mersenne.primes(degree) {
+  for prime in if given.is_empty() { mersenne.primes(degree) } else { copy given } {
     base = ring.power_of_x(prime)
     var power = Poly.one(), packed = Poly.zero()
     for place in reverse 0..2 * degree {
@@ -69,8 +70,11 @@ fn check_periods_without_each_prime(primitive: Poly) {
     }
 
     register = Poly.recover(string_of(packed, 2 * degree)).poly
-    ensure(register.period().mul(prime) == mersenne.number(degree), "the period of {register}")
-    ensure(register.degree() < degree or not register.is_primitive(), "{register} isn't primitive")
+    ensure(register.period(given).mul(prime) == mersenne.number(degree), "the period of {register}")
+    ensure(
+      register.degree() < degree or not register.is_primitive(given),
+      "{register} isn't primitive",
+    )
   }
 }
 
@@ -102,6 +106,35 @@ fn check_covered_degrees() {
     ensure(primitive.degree() == degree, "the degree of {primitive}")
     ensure(primitive.period() == mersenne.number(degree), "the period of {primitive}")
     if 2 <= degree <= 1024 { check_periods_without_each_prime(primitive) }
+  }
+}
+
+// 3^5 divides 2^162 - 1. And 1093^2 divides 2^364 - 1, though 1093 doesn't divide 364.
+fn check_own_primes() {
+  lists = [
+    (162, "3 7 19 73 163 2593 71119 87211 135433 262657 97685839 272010961"),
+    (
+      364,
+      "3 5 29 43 53 113 127 157 911 1093 1613 2731 4733 8191 224771 1210483 112901153 23140471537 25829691707 8861085190774909 556338525912325157",
+    ),
+  ]
+  for (degree, text) in lists {
+    given = text.words().filter_map(digits => Nat.parse_decimal(digits))
+    check_periods_without_each_prime(Poly.find_primitive(degree, given), given)
+  }
+
+  // This is the first prime of its form that the package doesn't have.
+  prime = mersenne.number(21_701)
+  ensure(Poly.find_primitive(21_701, [prime]).period([prime]) == prime, "a prime of 21,701 bits")
+}
+
+fn check_primes_by_a_sieve() {
+  limit = 2_000_000
+  var is_prime = List.filled_by(limit, n => n >= 2)
+  for n in 0..limit {
+    ensure(primality.is_prime(Nat.from_u64(u64(n))) == is_prime[n], "whether {n} is prime")
+    if not is_prime[n] { continue }
+    for times in n..limit.ceil_div(n) { is_prime[times * n] = false }
   }
 }
 
@@ -164,6 +197,8 @@ pub fn check_all(edit rng: random.Rng) {
   check_a_million_bits()
   check_skips(edit rng)
   check_covered_degrees()
+  check_own_primes()
+  check_primes_by_a_sieve()
   check_a_period_of_many_factors()
   check_recoveries(edit rng)
 }
