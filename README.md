@@ -40,8 +40,8 @@ and repairs a lost block. Build it with `stet build demo/main.stet -o tmp/demo`,
 | Make a `BitString` | `from_text`, `from_poly` |
 | Read one | `size`, `bit`, `first_bits`, `poly`, `==`, `"{bits}"` |
 | Run a register | `run`, which fails with `ZeroIsNoRegister` or `WrongStartSize` |
-| Find its period | `period`, which fails with `ZeroHasNoPeriod`, and `is_primitive`. Both can fail with `UncoveredDegree` |
-| Find a modulus | `find_irreducible` and `find_primitive`, which fail with `NoModulusOfDegreeZero`. The second can fail with `UncoveredDegree` |
+| Find its period | `period`, which fails with `ZeroHasNoPeriod`, and `is_primitive`. Both take optional `primes`, and can fail with `UncoveredDegree` |
+| Find a modulus | `find_irreducible` and `find_primitive`, which fail with `NoModulusOfDegreeZero`. The second takes optional `primes`, and can fail with `UncoveredDegree` |
 | Recover a register | `recover` |
 
 A field's elements are plain polynomials, so `plus` adds them. A field folds by shifts if few bits
@@ -92,11 +92,38 @@ Periods depend on the primes in 2^n − 1, so only these degrees are **covered**
 - 1 to 128, 256, 512 and 1,024.
 - 521, 607, 1,279, 2,203, 2,281, 3,217, 4,253, 4,423, 9,689, 9,941, 11,213 and 19,937, for which
   2^n − 1 is prime.
+- Any other n, for a call that you give all the primes in 2^n − 1.
 
 `period` works at any length if every irreducible factor's degree is covered. Otherwise it fails with
 `UncoveredDegree`, which gives the smallest that isn't. `is_primitive` only fails like that for an
 irreducible polynomial, and `find_primitive` for any degree that isn't covered. The other calls
 work at every degree.
+
+### Your own primes
+`period`, `is_primitive` and `find_primitive` each take a list of primes as their last argument:
+
+```stet
+import big { Nat }
+import bits/carryless { Poly }
+
+fn main() {
+  // The primes in 2^163 - 1.
+  digits = "150287 704161 110211473 27669118297 36230454570129675721"
+  primes = digits.words().map(word => Nat.parse_decimal(word) else panic("not a number"))
+
+  register = Poly.find_primitive(163, primes)
+  Console.print("{register}")  // x^163 + x^7 + x^6 + x^3 + 1
+  Console.print("{register.period(primes).bit_length()}")  // 163
+}
+```
+
+- Order and repeats don't matter, and a prime that divides 2^n − 1 several times is only needed once.
+- Primes that a call has no use for are ignored, so one list can serve all of your degrees.
+- A number that isn't prime is ignored too, since it could make a period too long. So if you still get
+  `UncoveredDegree`, look for a prime that's missing or mistyped, or a factor that your table hasn't
+  split. Tables often leave out the primes of 2^d − 1 where d divides n, and you need those too.
+- Each call tests the numbers that it uses. The test is exact below 2^64 and for 2^n − 1 itself. For
+  the rest it's Baillie and PSW's, which no composite is known to pass, but which isn't a proof.
 
 ## Speed
 Every product goes through small window tables, in vectors, and the package runs on one thread.
@@ -164,7 +191,10 @@ times are with AVX-512:
 | `run` of x^19937 + x^881 + 1, for a million bits after a skip of 2^128 | 3 ms |
 | Its `is_primitive`, and its `period` | 26 ms, 0.14 s |
 | `recover` from a million random bits, ten million and a hundred million | 36 ms, 0.9 s, 20 s |
-| `find_primitive`, at any covered degree | Up to 0.7 s |
+| `find_primitive`, at any degree that needs no list | Up to 0.7 s |
+| `is_primitive` at degree 2,048, given its 20 primes | 14 ms |
+| `is_primitive` at degree 23,209, 44,497 and 110,503, given the prime 2^n − 1 | 0.5 s, 2.5 s, 27 s |
+| `find_primitive` at degree 14,561, given a prime of 4,365 digits | 3 s |
 | `find_irreducible` at degree 1,000, 10,000 and 32,768 | 5 ms, 0.6 s, 31 s |
 
 ## What's proved, checked and tested
@@ -196,8 +226,11 @@ These are proved at any size too:
 - `run` fails exactly for zero or a start of the wrong length, and otherwise gives as many bits as
   it's asked for. `period` fails with `ZeroHasNoPeriod` exactly for zero, and `find_irreducible`
   fails exactly at degree 0.
-- `is_primitive` only accepts a polynomial that `is_irreducible` does, and never x. It fails exactly
-  if `is_irreducible` accepts one whose degree isn't in the package's list of covered ones.
+- `is_primitive` only accepts a polynomial that `is_irreducible` does, and never x. With no
+  primes, it fails exactly if `is_irreducible` accepts one whose degree isn't in the package's list
+  of covered ones. Giving it primes never makes it fail for any other.
+- Each number that's picked from your list of primes has passed the package's test for primes. That
+  the test is right is only tested.
 - `times` always ends. `plus`, `squared`, `exponents`, `from_hex` and `from_bytes` never panic,
   unless memory runs out.
 
@@ -218,14 +251,15 @@ product has up to 1,920 bits, the field has up to degree 960, or the register's 
 - That periods are exact, and so that a polynomial that's called primitive has the longest one.
 - The covered degrees, and the primes in src/mersenne.stet. Those make up each 2^n − 1, and pass Miller
   and Rabin's test, or Lucas and Lehmer's where that number is itself prime.
+- Which degrees your own primes cover, and that their order and repeats change no answer.
 - The moduli that `find_irreducible` and `find_primitive` give.
 - Which reduction method a field gets, even if it's asked for one.
 - `from_exponents`, `weight`, and the values that are read from text or bytes or written to them.
-- That the other calls end, and don't panic. `stet add` reports 8 calls of `panic`, of which 4 are
-  the checks above and only a bug could reach the rest, and 89 unproved guards, which are mostly in
-  factoring, long gcds and the transform. It also reports 18 loops, of which claims prove that 6
-  end. The other 12 are in Barrett's division, Euclid's algorithm, factoring, periods and the search
-  for a modulus.
+- That the other calls end, and don't panic. `stet add` reports 10 calls of `panic`, of which 4 are
+  the checks above and only a bug could reach the rest, and 97 unproved guards, which are mostly in
+  factoring, long gcds and the transform. It also reports 22 loops, of which claims prove that 6
+  end. The other 16 are in Barrett's division, Euclid's algorithm, factoring, periods, checking your
+  primes and the search for a modulus.
 
 The tests compare the package with arithmetic done a bit at a time (tests/plain.tests) and with
 published values. The scripts in test/ release a program that adds the package, and run optimized
@@ -235,8 +269,10 @@ builds with and without AVX-512, which check:
   that, and on published factors of more than 65,536 bits in all.
 - Fields of every degree from 2 to 640, and standard ones such as x^233 + x^74 + 1, on elements
   such as 1, x and all ones as well as random ones.
-- Runs at every degree up to 639, periods at every covered degree, and recovery against Berlekamp
-  and Massey's method up to 30,000 bits, and from captures of a million.
+- Runs at every degree up to 639, periods at every degree that needs no list, and recovery against
+  Berlekamp and Massey's method up to 30,000 bits, and from captures of a million.
+- Periods from given primes of up to 21,701 bits, and the test for primes against a sieve up to two
+  million.
 
 test/costs.sh checks that long runs of zeros or ones don't slow the arithmetic down, that the chosen
 reduction is never much slower than Barrett's outside of registers, and that a short answer doesn't
