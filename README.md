@@ -198,9 +198,9 @@ times are with AVX-512:
 | `find_irreducible` at degree 1,000, 10,000 and 32,768 | 5 ms, 0.6 s, 31 s |
 
 ## What's proved, checked and tested
-The proofs compare the code with arithmetic by hand, as src/algebra.stet defines it. Each is about
-the calls that return, unless it says otherwise. **Most of them stop at a size,** because the
-Fourier transform isn't proved.
+The proofs compare the code with arithmetic by hand, as src/algebra.stet defines it. **Most of them
+stop at a size,** because the Fourier transform isn't proved. They say that a call's answer or
+failure is right. They don't rule out a panic or a call that never ends, except where they say so.
 
 | Proved | For |
 |-|-|
@@ -218,40 +218,43 @@ Fourier transform isn't proved.
 | `run` gives the bits that stepping does, after any skip | Up to degree 960 |
 
 These are proved at any size too:
-- A field can be built on exactly the moduli that `is_irreducible` accepts. That `is_irreducible`
-  gives the right answer is only tested.
-- `divided_by` fails only for a zero divisor, `factors` only for zero, and `inverse` only for an
-  element that reduces to zero, and each always does then. A field's `divide` multiplies by the
+- A field can be built on exactly the moduli that `is_irreducible` accepts.
+- `divided_by` fails exactly for a zero divisor, and `factors` exactly for zero.
+- `inverse` fails exactly for an element that reduces to zero. A field's `divide` multiplies by the
   inverse.
 - `run` fails exactly for zero or a start of the wrong length, and otherwise gives as many bits as
-  it's asked for. `period` fails with `ZeroHasNoPeriod` exactly for zero, and `find_irreducible`
-  fails exactly at degree 0.
-- `is_primitive` only accepts a polynomial that `is_irreducible` does, and never x. With no
-  primes, it fails exactly if `is_irreducible` accepts one whose degree isn't in the package's list
-  of covered ones. Giving it primes never makes it fail for any other.
-- Each number that's picked from your list of primes has passed the package's test for primes. That
-  the test is right is only tested.
+  it's asked for.
+- `period` fails with `ZeroHasNoPeriod` exactly for zero, and `find_irreducible` fails exactly at
+  degree 0.
+- `is_primitive` never accepts x, or a polynomial that `is_irreducible` refuses.
+- `is_primitive` fails only if `is_irreducible` accepts the polynomial and its degree isn't one that
+  the package covers by itself. With no list of primes, it always fails then.
 - `times` always ends. `plus`, `squared`, `exponents`, `from_hex` and `from_bytes` never panic,
   unless memory runs out.
 
-**Checked on every call,** so that a mismatch would panic:
-- The factors multiply back to the input bit for bit.
-- An element times its inverse is one.
-- A recovered register makes the bits again, and no shorter one does.
+**Checked on every call,** so that a mismatch would panic. The checks use the package's own
+multiplication, so past these sizes they're only tested.
 
-These checks use the package's own multiplication, and are proved to be right if the factors'
-product has up to 1,920 bits, the field has up to degree 960, or the register's degree is less than
-960 or it came from fewer than 1,536 bits. Otherwise they're only tested.
+| Checked | The check is proved for |
+|-|-|
+| The factors multiply back to the input bit for bit | Factors whose product has up to 1,920 bits |
+| An element times its inverse is one | A field of up to degree 960 |
+| A recovered register makes the bits again, and no shorter one does | A register of degree less than 960, or fewer than 1,536 bits |
 
 **Only tested:** everything else, which includes:
 - Products, quotients, common divisors, fields and runs past the sizes above.
-- `is_irreducible`, and that each factor is irreducible and is listed once, in order.
+- That `is_irreducible` is right, and so that a field's modulus really is irreducible.
+- That each factor is irreducible and is listed once, in order.
 - That the searches for factors, inverses and registers find answers that pass their checks.
 - That a recovered register is the smallest of its degree, and whether it's the only one.
-- That periods are exact, and so that a polynomial that's called primitive has the longest one.
-- The covered degrees, and the primes in src/mersenne.stet. Those make up each 2^n − 1, and pass Miller
-  and Rabin's test, or Lucas and Lehmer's where that number is itself prime.
+- That periods are exact, and that `is_primitive` accepts the primitive polynomials and no others.
+- When `period` and `find_primitive` fail with `UncoveredDegree`, and which degree that error gives.
+- Which degrees the package covers, and that its primes for them (src/mersenne.stet) are prime and
+  complete.
 - Which degrees your own primes cover, and that their order and repeats change no answer.
+- That a number in your list that isn't prime is ignored. The step that picks from your list is
+  proved to keep only numbers that pass the test for primes. It isn't proved that the test is right,
+  or that the calls use only what was picked.
 - The moduli that `find_irreducible` and `find_primitive` give.
 - Which reduction method a field gets, even if it's asked for one.
 - `from_exponents`, `weight`, and the values that are read from text or bytes or written to them.
