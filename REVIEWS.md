@@ -58,3 +58,46 @@ the last line ran both with and without AVX-512.
 ### What the claims permit
 In a scratch copy, I made `period` trust an unchecked list and refuse the covered degree 77, and made
 `is_primitive` refuse everything above degree 1. `stet prove` still passed, so only tests guard those.
+
+## 2027-01-07, a second review, of commit 0ab2d44
+I looked where the review above didn't, and found no new bug: no wrong answer and no panic. The code
+hasn't changed, so its bug 1 is still open. Times are from optimized builds, with up to three
+running at once on four cores.
+
+### For the owner to decide
+- **Should factoring past 65,536 bits be quicker, above all without AVX-512?** README.md names this
+  gap, but its longest time is 31 s. Below, p′ is p with its bits reversed, and then x + 1 put for x.
+  Four other random inputs of 200,000 bits took 53 to 98 s with AVX-512.
+
+  | `factors` of | With AVX-512 | Without |
+  |-|-:|-:|
+  | p·p′ of degree 65,536, for p = x^32768 + x^71 + x^4 + x + 1 | 3 s | 6 s |
+  | p·p′ of degree 65,538, for p = x^32769 + x^9296 + 1 | 12 s | 92 s |
+  | x^200000 plus the bits of Python's `random.Random(2).getrandbits(200000)` | 80 s | 560 s |
+
+- **Is the package meant to be built as JavaScript?** It builds with `stet build --js`, and its answers
+  are right. But `recover` from a million random bits takes 279 s in Node, where NOTES.md says
+  "seconds at most". It takes 1.2 s as Wasm, and 0.03 s natively. I don't count this as a bug, since
+  nothing promises JavaScript, but README.md doesn't warn of it either.
+- **Should `is_irreducible` notice a long square?** It takes 63 s to refuse x^1513678 + x^431494 + 1,
+  whose exponents are all even. README.md gives no time for it at such a degree.
+
+### What I tried
+Callers that aren't committed used the package through `stet add`. I checked their answers against
+separate arithmetic in Python and C, or built the input from a known answer.
+- Other builds: 7,600 calls gave the same answers with and without AVX-512, with `--dev` and as Wasm.
+  So did the first 6,100 as JavaScript, where I stopped it. All five builds passed 11 calls from
+  the ticket's cases.
+- Longer input, with and without AVX-512: 239 products of known factors of up to 119,622 bits, at the
+  edges of Berlekamp's panels and its limit, and with hundreds of factors of one degree. 34 fields of
+  degree 8,192 to 354,294, by both methods unless they were dense. Skips in 48 registers of up to
+  degree 4,193,281.
+- More than 2^32 bits: shifts, text, bytes, division, `reduce`, `gcd`, `factors`, `period`, `run` and
+  `recover`. Also counts of 2^56, and adding a polynomial to itself in place.
+- Given primes at 10 degrees from 1,063 to 7,673, with two of them hidden in a product or one left
+  out. Recovering the Mersenne Twister from Python's own output, and then its period and a skip.
+- The rule that a field's chosen method takes at most about a quarter longer, on 2,964 fields, against
+  both methods and commit 362c688. Timed again, the worst that README.md doesn't list took about
+  1.3 times as long. Single runs were higher, but which fields they were changed from run to run.
+- Fields made as constants at build time, one field shared by 64 tasks, and calls from 24 Python
+  threads with small stacks.
