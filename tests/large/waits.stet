@@ -8,7 +8,7 @@ import unix { Process }
 import carryless { Factor, Field, Poly }
 
 import /src/mersenne
-import ./helpers { ensure, random_of_degree }
+import ./helpers { ensure, mirror, random_of_degree }
 
 // The processor's time for one run, in nanoseconds.
 fn time_of<E>(job: fn() fails E) -> Int fails E {
@@ -56,8 +56,60 @@ fn check_long_powers() {
   ensure_refused_promptly(power(trinomial(132_049, 7000), 3))
 }
 
+// Puts x + 1 for x, which keeps the factors' degrees and sets many bits.
+fn translated(take poly: Poly) -> Poly {
+  if poly.degree() < 1 { return poly }
+
+  half = 1 << (poly.degree().bit_width() - 1)
+
+  // allow(may-not-terminate): each half has a lower degree.
+  high = translated(poly.shifted_down(half))
+  translated(poly.low_bits(half)).plus(high).plus(high.shifted_up(half))
+}
+
+// The degrees and taps of published irreducible trinomials.
+const published: List<(Size, Size)> = [
+  (9689, 84),
+  (19_937, 881),
+  (23_209, 1530),
+  (44_497, 8575),
+  (132_049, 7000),
+  (354_294, 177_147),
+]
+
+// One of those or its mirror image, with its bits left sparse or not.
+fn random_long_factor(edit rng: random.Rng, is_sparse: Bool) -> Poly {
+  (degree, tap) = published[rng.below(published.size)]
+  poly = if rng.chance(0.5) { trinomial(degree, tap) } else { mirror(trinomial(degree, tap)) }
+  if is_sparse { poly } else { translated(poly) }
+}
+
+// These have up to two million bits, and no short factor to give them away.
+fn check_repeated_factors() {
+  var rng = random.new(1)
+  for round in 0..12 {
+    is_sparse = round % 3 != 0
+    var poly = power(random_long_factor(edit rng, is_sparse), rng.between(2, 4))
+    for _ in 0..round / 3 {
+      longer = poly.times(random_long_factor(edit rng, is_sparse))
+      if longer.degree() < 2_000_000 { poly = longer }
+    }
+
+    ensure_refused_promptly(poly)
+  }
+
+  // Here only a hundredth of the length is repeated.
+  sparse = trinomial(756_839, 215_747)
+    .times(trinomial(1_062_882, 531_441))
+    .times(trinomial(132_049, 7000))
+    .times(power(trinomial(19_937, 881), 2))
+  ensure_refused_promptly(sparse)
+  ensure_refused_promptly(translated(sparse))
+}
+
 fn is_chosen(name: Str) -> Bool { name.contains(Env.args().map(word => "{word}").join(" ")) }
 
 fn main() {
   if is_chosen("long powers") { check_long_powers() }
+  if is_chosen("repeated factors") { check_repeated_factors() }
 }
