@@ -50,3 +50,5 @@
 - From no bits, or only zeros, I recover one, as the only register of its degree. A recovered
   register may be divisible by x.
 - A skip of 2^128 is practical, and recovery from a million bits takes seconds at most.
+- `is_irreducible`, `is_primitive` and `Field` each refuse a polynomial of up to two million bits
+  that has a repeated factor within about a second.

@@ -34,7 +34,7 @@ pub fn Poly.is_irreducible(self) -> Bool {
 fn is_irreducible_modulus(ring: Modulus, first_limit: Size) -> Bool {
   require first_limit >= 1
 
-  if has_short_factor(ring, first_limit) { return false }
+  if has_short_or_repeated_factor(ring, first_limit) { return false }
 
   degree = ring.poly.degree()
   var power = Poly.x(), done = 0, suspects = Poly.one()
@@ -67,12 +67,12 @@ fn largest_divisors(number: Size) -> List<Size> {
 
 // Most reducible polynomials have a short factor, so this looks for one up to a degree of
 // `first_limit`, and then four times as far, for as long as that's much quicker than the whole
-// test.
+// test. On the way, it looks for a repeated factor of any degree.
 //
 // It takes a block of degrees at a time, as Brent and Zimmermann do. The product of x^(2^i) + x
 // over a block is a sum of shifted `sums`, which are symmetric in the x^(2^i), so squaring those
 // moves on to the next block. That trades products for squares.
-fn has_short_factor(ring: Modulus, first_limit: Size) -> Bool {
+fn has_short_or_repeated_factor(ring: Modulus, first_limit: Size) -> Bool {
   require first_limit >= 1
 
   block = if ring.has_quick_squares() { 6 } else { 1 }
@@ -84,6 +84,10 @@ fn has_short_factor(ring: Modulus, first_limit: Size) -> Bool {
   var limit = first_limit, covered = block
   while 8 * limit <= ring.poly.degree() {
     decreases (1 << 56) - limit
+
+    // This takes half as long as a round's common divisor. That would slow a search for a modulus,
+    // so it waits until two rounds have refused most candidates.
+    if limit == 16 * first_limit and not ring.poly.square_divisor_root().is_one() { return true }
 
     var suspects = Poly.one()
     while covered <= limit {
