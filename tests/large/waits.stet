@@ -2,10 +2,11 @@
 // compared with another on the same machine. Give it a word to run only the checks that have it in
 // their names.
 
+import big { Nat }
 import random
 import unix { Process }
 
-import carryless { Factor, Field, Poly }
+import carryless { Factor, Field, Poly, UncoveredDegree }
 
 import /src/mersenne
 import ./helpers { ensure, mirror, random_of_degree }
@@ -107,9 +108,35 @@ fn check_repeated_factors() {
   ensure_refused_promptly(translated(sparse))
 }
 
+// The degree that a call fails with, if it does.
+fn uncovered_degree<E>(call: fn() fails UncoveredDegree | E) -> Size? fails E {
+  call() catch UncoveredDegree(e) { return e.degree }
+  none
+}
+
+fn ensure_search_fails(degree: Size, primes: [Nat], limit: Int) {
+  what = "the search at degree {degree}"
+  ensure_within(limit, what, () => {
+    ensure(uncovered_degree(() => { _ = Poly.find_primitive(degree, primes) }) == degree, what)
+  })
+}
+
+fn quotient(dividend: Nat, divisor: Nat) -> Nat {
+  division = dividend.div_rem(divisor) else panic("the divisor is zero")
+  ensure(division.remainder.is_zero(), "a division is exact")
+  division.quotient
+}
+
+fn check_huge_primes() {
+  second = prompt_time(2_000_000)
+  ensure_search_fails(221_006, [mersenne.number(110_503)], second)
+  ensure_search_fails(63_703, [quotient(mersenne.number(63_703), Nat.from_u64(42_808_417))], second)
+}
+
 fn is_chosen(name: Str) -> Bool { name.contains(Env.args().map(word => "{word}").join(" ")) }
 
 fn main() {
   if is_chosen("long powers") { check_long_powers() }
   if is_chosen("repeated factors") { check_repeated_factors() }
+  if is_chosen("huge primes") { check_huge_primes() }
 }
