@@ -1,3 +1,5 @@
+import random
+
 const listed: List<Size> = List.filled_by(128, i => Size(i + 1)) + [256, 512, 1024]
 
 test "2^n - 1 is made of its listed primes, and of nothing else" {
@@ -48,4 +50,22 @@ test "the test for primes refuses the other numbers 2^n - 1" {
 test "each listed degree's primes are picked out of one list of them all" {
   all = listed.flat_map(n => new_primes(n).words().filter_map(digits => Nat.parse_decimal(digits)))
   for n in listed { expect primes_among(n, all) == primes(n) }
+}
+
+test "a list covers a degree exactly if it has all the primes" (pick: u8, seed: u32) {
+  var rng = random.new(seed)
+  n = listed[1 + pick % 127]
+  needed = primes(n)
+  var given = needed.filter(_ => rng.chance(0.9))
+  for _ in 0..rng.below(6) {
+    prime = needed[rng.below(needed.size)]
+    given.push(if rng.chance(0.7) { prime.mul(needed[rng.below(needed.size)]) } else { prime })
+  }
+
+  if rng.chance(0.3) { given.push(number(n)) }
+  rng.shuffle(edit given)
+  match primes_among(n, given) {
+    some(found) => expect found.size == needed.size and needed.all(prime => found.has(prime))
+    none => expect not needed.all(prime => given.has(prime))
+  }
 }

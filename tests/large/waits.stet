@@ -133,10 +133,56 @@ fn check_huge_primes() {
   ensure_search_fails(63_703, [quotient(mersenne.number(63_703), Nat.from_u64(42_808_417))], second)
 }
 
+// Numbers that mostly divide 2^n - 1 if `huge` does, and that may be longer than it in all. They
+// have no primes but those of `huge` and those below 100.
+fn random_list_around(edit rng: random.Rng, huge: Nat) -> List<Nat> {
+  var list = List.filled_by(100, n => Nat.from_u64(u64(n))).filter(_ => rng.chance(0.8))
+  list.push(huge)
+  for multiple in [1, 1, 3, 5, 7] {
+    if rng.chance(0.5) { list.push(huge.mul(Nat.from_u64(u64(multiple)))) }
+  }
+
+  rng.shuffle(edit list)
+  list
+}
+
+// By Zsigmondy's theorem, each of these degrees n needs a prime that's more than n, and that's in
+// no shorter 2^d - 1. So none of the lists could cover it.
+fn check_incomplete_lists() {
+  var rng = random.new(1)
+  second = prompt_time(2_000_000)
+  for exponent in [Size(44_497), 110_503] {
+    for multiple in [Size(2), 3, 4, 12] {
+      primes = random_list_around(edit rng, mersenne.number(exponent))
+      ensure_search_fails(multiple * exponent, primes, second)
+    }
+  }
+
+  for multiple in [Size(2), 3, 30, 1 << 30] {
+    ensure_search_fails(multiple * 756_839, [Nat.from_u64(3), mersenne.number(756_839)], second)
+  }
+
+  // The other two calls have to find the degree first, as they do with no list.
+  poly = trinomial(118_098, 59_049)
+  primes = random_list_around(edit rng, mersenne.number(59_049))
+  ensure_list_adds_little(primes, second, given => { _ = poly.is_primitive(given) })
+  ensure_list_adds_little(primes, second, given => { _ = poly.period(given) })
+}
+
+fn ensure_list_adds_little<E>(primes: [Nat], most: Int, call: fn([Nat]) fails UncoveredDegree | E)
+    fails E {
+  var degree: Size? = none
+  usual = time_of(() => { degree = uncovered_degree(() => call([])) })
+  ensure_within(2 * usual + most, "failing with a list", () => {
+    ensure(degree is not none and uncovered_degree(() => call(primes)) == degree, "the same degree")
+  })
+}
+
 fn is_chosen(name: Str) -> Bool { name.contains(Env.args().map(word => "{word}").join(" ")) }
 
 fn main() {
   if is_chosen("long powers") { check_long_powers() }
   if is_chosen("repeated factors") { check_repeated_factors() }
   if is_chosen("huge primes") { check_huge_primes() }
+  if is_chosen("incomplete lists") { check_incomplete_lists() }
 }
