@@ -1,11 +1,7 @@
 # Notes
 
 ## Open questions
-- What should a number in my list that isn't prime do? Trusting it would break rule 7, and a new
-  kind of failure would make some programs change. So it's ignored, even 0 or 1, and a degree that
-  needs the primes inside it fails with `UncoveredDegree`.
-- Does rule 7 call for a certificate for each prime that I give? For now it's enough that the number
-  passes a test that no composite is known to pass.
+None.
 
 ## Rules that must always hold
 1. The factors that I'm given multiply back to my input, bit for bit, and none of them can be split.
@@ -21,6 +17,7 @@
 10. With no list of primes, or an empty one, I get the answers and failures that the package's own
     covered degrees give, and a program that gives no list needs no change.
 11. The order of my list of primes, and repeats in it, never change an answer.
+12. A period never rests on a number from my list that hasn't passed the test for primes.
 
 ## Other rules
 - Zero and one aren't irreducible. One has no factors. x and x + 1 each give a field of two elements.
@@ -47,6 +44,7 @@
 - My list covers a degree n only if it has every prime in 2^n - 1, even those that the package knows
   from another degree. At a degree that the package covers, my list isn't looked at.
 - A search at a degree that my list doesn't cover fails without building 2^n - 1, however large n is.
+- If my list couldn't cover a degree even were all its numbers prime, none of them is tested for it.
 - From no bits, or only zeros, I recover one, as the only register of its degree. A recovered
   register may be divisible by x.
 - A skip of 2^128 is practical, and recovery from a million bits takes seconds at most.

@@ -2,7 +2,7 @@
 
 import big { Nat }
 
-import ./primality { is_prime }
+import ./primality { folded, is_prime }
 
 // Each n from 129 to 19,937 for which 2^n - 1 is prime.
 const prime_exponents: [Size; 12] = [
@@ -51,22 +51,49 @@ pub fn primes_among(n: Size, given: [Nat]) -> List<Nat>? {
     every prime in used { given.has(prime) and is_prime(prime) }
   }
 
-  var found = List<Nat>(), product = Nat.from_u64(1)
+  var divisors = List<Divisor>(), seen = Set<Nat>()
   for candidate in given {
-    if not divides_number(candidate, n) or found.has(candidate) or not is_prime(candidate) {
-      continue
-    }
-
-    found.push(candidate)
-    var power = copy candidate
-    while divides_number(power, n) {
-      product = product.mul(candidate)
-      power = power.mul(candidate)
-    }
+    if seen.has(candidate) { continue }
+    power = greatest_power(candidate, n) else continue
+    divisors.push(Divisor { base: candidate, power })
+    seen.add(candidate)
   }
 
-  // The product divides 2^n - 1, and any smaller divisor has fewer bits.
-  if product.bit_length() == n { found } else { none }
+  // Testing a huge prime takes minutes, so none is tested unless they could be enough.
+  if not are_enough(divisors, n) { return none }
+  divisors.retain(divisor => is_prime(divisor.base))
+  if are_enough(divisors, n) { divisors.map(divisor => divisor.base) } else { none }
+}
+
+// A number that divides 2^n - 1, and its greatest power that does.
+data Divisor { base: Nat, power: Nat }
+
+// Whether the powers' product is a multiple of 2^n - 1. If the bases are different primes, that
+// means that none is missing.
+fn are_enough(divisors: [Divisor], n: Size) -> Bool {
+  require n >= 1
+
+  var product = Nat.from_u64(1)
+  for divisor in divisors { product = folded(product.mul(divisor.power), n) }
+  product.bit_length() == n and product.count_ones() == n
+}
+
+// Returns none if the number itself doesn't divide 2^n - 1, or is one.
+fn greatest_power(base: Nat, n: Size) -> Nat? {
+  // 2^k - 1 divides it if k divides n, and its square only does if n is at least as large as it.
+  // That spares the longest known primes a long division.
+  k = base.bit_length()
+  if k > 64 and base.count_ones() == k {
+    return if n % k == 0 { copy base } else { none }
+  }
+
+  if not divides_number(base, n) { return none }
+  var power = copy base
+  loop {
+    next = power.mul(base)
+    if not divides_number(next, n) { return power }
+    power = next
+  }
 }
 
 // Whether this divides 2^n - 1 and isn't one. That number isn't built, since n can be huge.

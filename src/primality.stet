@@ -22,12 +22,16 @@ fn passes_lucas_lehmer(all_ones: Nat) -> Bool {
   n = all_ones.bit_length()
   minus_two = minus(all_ones, 2)
   var term = Nat.from_u64(4)
-  for _ in 2..n {
-    term = term.mul(term).add(minus_two)
-    while term.bit_length() > n { term = term.shr(n).add(term.low_bits(n)) }
-  }
-
+  for _ in 2..n { term = folded(term.mul(term).add(minus_two), n) }
   term == all_ones
+}
+
+// The remainder by 2^n - 1, except that a positive multiple of that number gives the number itself.
+pub fn folded(take number: Nat, n: Size) -> Nat {
+  require n >= 1
+
+  while number.bit_length() > n { number = number.shr(n).add(number.low_bits(n)) }
+  number
 }
 
 // Modulo a prime, base^(prime - 1) is one, and one has no square roots but itself and minus one.
