@@ -6,7 +6,7 @@ import big { Nat }
 import random
 import unix { Process }
 
-import carryless { Factor, Field, Poly, UncoveredDegree }
+import carryless { BitString, Factor, Field, Poly, UncoveredDegree }
 
 import /src/mersenne
 import ./helpers { ensure, mirror, random_of_degree }
@@ -178,6 +178,34 @@ fn ensure_list_adds_little<E>(primes: [Nat], most: Int, call: fn([Nat]) fails Un
   })
 }
 
+fn ensure_period_fails(poly: Poly, degree: Size, limit: Int, primes: [Nat] = []) {
+  what = "the period at degree {poly.degree()}, which fails with {degree},"
+  ensure_within(limit, what, () => {
+    ensure(uncovered_degree(() => { _ = poly.period(primes) }) == degree, what)
+  })
+}
+
+// The register that makes the binary digits of this power of three.
+fn recovered(exponent: Size) -> Poly {
+  digits = Poly.from_words(Nat.from_u64(3).pow(exponent).limbs)
+  Poly.recover(BitString.from_poly(digits, digits.degree() + 1) else panic("too many bits")).poly
+}
+
+fn check_recovered_registers() {
+  limit = 10 * prompt_time(2_000_000)
+  (r, s) = (recovered(650_000), recovered(1_300_000))
+  ensure(r.degree() == 515_113 and s.degree() == 1_030_224, "the registers' degrees")
+  ensure_period_fails(r, 190, limit)
+  ensure_period_fails(s, 158, limit)
+  ensure_period_fails(r.times(trinomial(129, 5).squared()), 129, limit)
+
+  longer = r.times(Poly.from_exponents([163, 7, 6, 3, 0]))
+  primes = "150287 704161 110211473 27669118297 36230454570129675721".words()
+    .filter_map(digits => Nat.parse_decimal(digits))
+  ensure_period_fails(longer, 163, limit)
+  ensure_period_fails(longer, 190, limit, primes)
+}
+
 fn is_chosen(name: Str) -> Bool { name.contains(Env.args().map(word => "{word}").join(" ")) }
 
 fn main() {
@@ -185,4 +213,5 @@ fn main() {
   if is_chosen("repeated factors") { check_repeated_factors() }
   if is_chosen("huge primes") { check_huge_primes() }
   if is_chosen("incomplete lists") { check_incomplete_lists() }
+  if is_chosen("recovered registers") { check_recovered_registers() }
 }
