@@ -62,6 +62,20 @@ test "the smallest degree that isn't covered is given" {
   expect several.period() fails UncoveredDegree { degree: 130 }
 }
 
+test "the smallest uncovered degree is given however often each factor comes" (
+  a: u8,
+  b: u8,
+  c: u8,
+) {
+  factors = [
+    Factor { poly: Poly.from_exponents([127, 1, 0]), multiplicity: a % 4 },
+    Factor { poly: Poly.from_exponents([129, 5, 0]), multiplicity: b % 5 },
+    Factor { poly: Poly.from_exponents([130, 3, 0]), multiplicity: 1 + c % 4 },
+  ]
+  degree = if b % 5 == 0 { 130 } else { 129 }
+  expect Poly.from_factors(factors).period() fails UncoveredDegree { degree }
+}
+
 test "published primitive polynomials are primitive" {
   expect Poly.from_word(each(0b11, 0x11d)).is_primitive()
   expect Poly.from_exponents([256, 10, 5, 2, 0]).is_primitive()

@@ -185,6 +185,9 @@ fn ensure_period_fails(poly: Poly, degree: Size, limit: Int, primes: [Nat] = [])
   })
 }
 
+const primes_for_163: List<Nat> = "150287 704161 110211473 27669118297 36230454570129675721".words()
+  .filter_map(digits => Nat.parse_decimal(digits))
+
 // The register that makes the binary digits of this power of three.
 fn recovered(exponent: Size) -> Poly {
   digits = Poly.from_words(Nat.from_u64(3).pow(exponent).limbs)
@@ -200,10 +203,35 @@ fn check_recovered_registers() {
   ensure_period_fails(r.times(trinomial(129, 5).squared()), 129, limit)
 
   longer = r.times(Poly.from_exponents([163, 7, 6, 3, 0]))
-  primes = "150287 704161 110211473 27669118297 36230454570129675721".words()
-    .filter_map(digits => Nat.parse_decimal(digits))
   ensure_period_fails(longer, 163, limit)
-  ensure_period_fails(longer, 190, limit, primes)
+  ensure_period_fails(longer, 190, limit, primes_for_163)
+}
+
+// Each factor may be repeated any number of times, so the one that's reported can be found with
+// the long ones or apart from them.
+fn check_short_uncovered_factors() {
+  var rng = random.new(1)
+  covered = [Size(1), 7, 64, 128, 256, 521].map(degree => Poly.find_irreducible(degree))
+  uncovered = [Size(129), 163, 192, 193, 233, 409].map(degree => Poly.find_irreducible(degree))
+  for round in 0..16 {
+    long = if round % 2 == 0 { trinomial(132_049, 7000) } else { trinomial(354_294, 177_147) }
+    var poly = power(if round % 4 < 2 { translated(long) } else { long }, rng.between(1, 3))
+    for factor in covered {
+      if rng.chance(0.3) { poly = poly.times(power(factor, rng.between(1, 9))) }
+    }
+
+    shorter = uncovered.filter(factor => rng.chance(0.4) or factor.degree() == 409)
+    for factor in shorter { poly = poly.times(power(factor, 1 << rng.below(4))) }
+
+    has_list = rng.chance(0.5)
+    expected = shorter.map(factor => factor.degree()).filter(n => n != 163 or not has_list)[0]
+    primes = if has_list { copy primes_for_163 } else { [] }
+    ensure_period_fails(poly, expected, 6 * prompt_time(poly.degree()), primes)
+  }
+
+  // This has 4,320 factors of degree 163, which needn't be told apart.
+  cyclic = Poly.from_exponents([704_161, 0])
+  ensure_period_fails(cyclic, 163, 2 * prompt_time(cyclic.degree()))
 }
 
 fn is_chosen(name: Str) -> Bool { name.contains(Env.args().map(word => "{word}").join(" ")) }
@@ -214,4 +242,5 @@ fn main() {
   if is_chosen("huge primes") { check_huge_primes() }
   if is_chosen("incomplete lists") { check_incomplete_lists() }
   if is_chosen("recovered registers") { check_recovered_registers() }
+  if is_chosen("short uncovered factors") { check_short_uncovered_factors() }
 }
