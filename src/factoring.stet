@@ -19,9 +19,7 @@ pub fn Poly.factors(self) -> List<Factor> fails ZeroHasNoFactors {
 
   if @is_zero() { fail ZeroHasNoFactors {} }
 
-  factors = in_order(find_factors(self))
-  if Poly.from_factors(factors) != self { panic("the factors don't multiply back to the input") }
-  factors
+  Factoring(self).finish(self)
 }
 
 pub spec fn product_of(factors: [Factor]) -> Int {
@@ -93,24 +91,50 @@ fn in_order(take factors: List<Factor>) -> List<Factor> {
   factors
 }
 
+// A polynomial that's partly factored. It's the product of all that's here, and a factor can be in
+// several places, each with some of its multiplicity.
+type Factoring { factors: List<Factor>, groups: List<Group>, searches: List<DegreeSearch> }
+
 // Without its largest square divisor, a polynomial has each factor of odd multiplicity once. So
-// each pass finds one bit of every multiplicity, and lists the factors again.
-fn find_factors(whole: Poly) -> List<Factor> {
-  var found = List<Factor>(), multiplicity = 1
-  found.reserve(8)
-  lowest = words.lowest_bit(whole.words()) else return found
-  if lowest > 0 { found.push(Factor { poly: Poly.x(), multiplicity: lowest }) }
+// each pass takes the factors that have one bit of their multiplicity set.
+fn Factoring.new(whole: Poly) -> Factoring {
+  var factors = List<Factor>(), searches = List<DegreeSearch>(), multiplicity = 1
+  factors.reserve(8)
+  lowest = words.lowest_bit(whole.words()) else panic("zero can't be factored")
+  if lowest > 0 {
+    factors.push(Factor { poly: Poly.x(), multiplicity: lowest })
+  }
 
   var rest = whole.shifted_down(lowest)
   while rest.degree() > 0 {
     root = rest.square_divisor_root()
     if not root.is_one() { rest = exact_quotient(rest, root.squared()) }
-    split_squarefree(rest, poly => found.push(Factor { poly, multiplicity }))
+    if rest.to_odd() is some(odd) {
+      push_word_factors(odd, multiplicity, edit factors)
+    } else {
+      searches.push(DegreeSearch(rest, multiplicity))
+    }
+
     rest = root
     multiplicity *= 2
   }
 
-  found
+  Factoring { factors, groups: [], searches }
+}
+
+// Finds the rest of the factors of `whole`, which is what this began with.
+fn Factoring.finish(take self, whole: Poly) -> List<Factor> {
+  claim Poly.from_factors(result) == whole
+
+  for edit search in @searches {
+    while not search.is_done() { search.step(edit @groups) }
+  }
+
+  for group in take @groups { group.split(edit @factors) }
+
+  factors = in_order(take @factors)
+  if Poly.from_factors(factors) != whole { panic("the factors don't multiply back to the input") }
+  factors
 }
 
 // The largest polynomial whose square divides this one. Any polynomial is a^2 + x * b^2, and it's
@@ -145,114 +169,10 @@ fn exact_quotient(whole: Poly, divisor: Poly) -> Poly {
   divide(whole, divisor).quotient
 }
 
-// Gives `found` each factor of a polynomial that has no repeated factor.
-inline fn split_squarefree(whole: Poly, found: fn(take Poly)) {
-  if whole.to_odd() is some(odd) {
-    pieces = word_factoring.split(odd)
-    for piece in pieces.items[..pieces.count] { found(Poly.from_odd(piece)) }
-  } else {
-    for piece in take split_by_degrees(whole) { found(piece) }
+// Factors a polynomial that has no repeated factor.
+inline fn push_word_factors(odd: word_factoring.Odd, multiplicity: Size, edit found: List<Factor>) {
+  pieces = word_factoring.split(odd)
+  for piece in pieces.items[..pieces.count] {
+    found.push(Factor { poly: Poly.from_odd(piece), multiplicity })
   }
-}
-
-// One greatest common divisor costs as much as several degrees do, so this many share one.
-const max_batch_size = 64
-
-// Berlekamp's method takes n^2 / 32 bytes for degree n, which is 128 MB here. Anything longer is
-// searched by degrees until it's no longer than this.
-const max_berlekamp_degree = 1 << 16
-
-// Whether to stop the search by degrees after this one. It's much quicker than Berlekamp's method
-// if all the factors are short, so it gets about a tenth of the time that that would take.
-fn is_berlekamp_due(rest: Poly, degree: Size) -> Bool {
-  rest.degree() <= max_berlekamp_degree and degree >= 16 + rest.degree().pow(2) / 8_000_000
-}
-
-// Factors a polynomial that has no repeated factor. Once the factors of lower degree are gone, what
-// it shares with x^(2^d) + x is the product of its factors of degree d.
-fn split_by_degrees(take rest: Poly) -> List<Poly> {
-  var found = List<Poly>(), ring = Modulus(rest), power = Poly.x(), degree = 0
-  while degree < rest.degree() / 2 {
-    if is_berlekamp_due(rest, degree) { return found + split_by_berlekamp(rest) }
-
-    // The first batches are short, since they're the likeliest to find something.
-    size = min(degree.clamp(16, max_batch_size), rest.degree() / 2 - degree)
-    var probes = List<Poly>(), suspects = Poly.one()
-    for _ in 0..size {
-      power = ring.square(power)
-      probe = power.plus(Poly.x())
-      suspects = ring.multiply(suspects, probe)
-      probes.push(probe)
-    }
-
-    shared = rest.gcd(suspects)
-    if not shared.is_one() {
-      rest = divide(rest, shared).quotient
-      split_batch(shared, probes, degree + 1, edit found)
-
-      // Any multiple of `rest` will do as the modulus, and one that folds is worth some length.
-      if ring.reduction() is :barrett or 3 * rest.degree() < ring.poly.degree() {
-        ring = Modulus(rest)
-        power = ring.reduce(power)
-      }
-    }
-
-    degree += size
-  }
-
-  // What's left has no factor of up to half its degree.
-  if not rest.is_one() { found.push(rest) }
-  found
-}
-
-// Factors what a batch found. Probe i is x^(2^d) + x for the degree d = `first_degree` + i.
-fn split_batch(take rest: Poly, probes: [Poly], first_degree: Size, edit found: List<Poly>) {
-  for at, probe in probes {
-    degree = first_degree + at
-    if rest.degree() < 2 * degree { break }
-
-    shared = rest.gcd(probe)
-    if not shared.is_one() {
-      rest = divide(rest, shared).quotient
-      split_equal_degree(shared, degree, edit found)
-    }
-  }
-
-  if not rest.is_one() { found.push(rest) }
-}
-
-// Factors a product of different irreducible polynomials that all have this degree. The trace of a
-// random polynomial is 0 modulo about half of them, and 1 modulo the others.
-fn split_equal_degree(take whole: Poly, degree: Size, edit found: List<Poly>) {
-  // The seed only affects how long this takes, and a fixed one needs no port.
-  var rng = random.new(0), waiting: List<Poly> = [whole]
-  while waiting.pop() is some(piece) {
-    if piece.degree() == degree {
-      found.push(piece)
-      continue
-    }
-
-    if piece.to_odd() is some(odd) {
-      pieces = word_factoring.split(odd)
-      found.extend(pieces.items[..pieces.count].map(Poly.from_odd))
-      continue
-    }
-
-    ring = Modulus(piece)
-    var shared = Poly.one()
-    while shared.is_one() or shared == piece {
-      guess = ring.reduce(Poly.from_words(piece.words().map(_ => rng.next())))
-      shared = piece.gcd(trace_of(guess, degree, ring))
-    }
-
-    waiting.push(divide(piece, shared).quotient)
-    waiting.push(shared)
-  }
-}
-
-// a + a^2 + a^4 + ..., with this many terms.
-fn trace_of(a: Poly, terms: Size, ring: Modulus) -> Poly {
-  var total = copy a
-  for _ in 1..terms { total = ring.square(total).plus(a) }
-  total
 }

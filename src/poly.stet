@@ -1,6 +1,7 @@
 // The polynomial type and its arithmetic.
 
 part berlekamp
+part degrees
 part division
 part euclid
 part factoring
