@@ -50,3 +50,6 @@ None.
 - A skip of 2^128 is practical, and recovery from a million bits takes seconds at most.
 - `is_irreducible`, `is_primitive` and `Field` each refuse a polynomial of up to two million bits
   that has a repeated factor within about a second.
+- A period that fails doesn't wait for factors much longer than the degree that it reports. The
+  exception is a part of up to degree 65,536 that has gone to Berlekamp's method, which finds all of
+  its factors at once, in seconds at most.

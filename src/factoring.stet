@@ -122,6 +122,20 @@ fn Factoring.new(whole: Poly) -> Factoring {
   Factoring { factors, groups: [], searches }
 }
 
+// The least degree above `previous` that a factor has. The searches take turns, so that none has to
+// go far past it.
+fn Factoring.next_degree(edit self, previous: Size) -> Size? {
+  loop {
+    degrees = @factors.map(factor => factor.poly.degree()) + @groups.map(group => Int(group.degree))
+    least = degrees.filter(degree => degree > previous).min().map(degree => Size(degree))
+
+    @searches.retain(search => not search.is_done())
+    behind = @searches.find_min_by(search => search.searched) else return least
+    if least is some(degree) and degree <= @searches[behind].searched + 1 { return degree }
+    @searches[behind].step(edit @groups)
+  }
+}
+
 // Finds the rest of the factors of `whole`, which is what this began with.
 fn Factoring.finish(take self, whole: Poly) -> List<Factor> {
   claim Poly.from_factors(result) == whole

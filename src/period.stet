@@ -28,19 +28,19 @@ UncoveredDegree is Shown {
 pub fn Poly.period(self, primes: [Nat] = []) -> Nat fails ZeroHasNoPeriod | UncoveredDegree {
   claim if @is_zero() { fails ZeroHasNoPeriod } else { never fails ZeroHasNoPeriod }
 
-  factors = @factors() catch _ { fail ZeroHasNoPeriod {} }
+  if @is_zero() { fail ZeroHasNoPeriod {} }
 
-  // The factors come in order, so the first has the smallest degree.
-  var primes_by_degree = Map<Int, List<Nat>>()
-  for factor in factors {
-    degree = factor.poly.degree()
-    if primes_by_degree.has(degree) { continue }
+  // Each degree is looked at as soon as it's known, since longer factors can take far longer to
+  // find.
+  var factoring = Factoring(self), primes_by_degree = Map<Int, List<Nat>>(), previous: Size = 0
+  while factoring.next_degree(previous) is some(degree) {
     primes_by_degree[degree] = mersenne.known_primes(degree, primes)
       else fail UncoveredDegree { degree }
+    previous = degree
   }
 
   var period = Nat.from_u64(1), most_repeats = 1
-  for factor in factors {
+  for factor in factoring.finish(self) {
     if factor.poly == Poly.x() { continue }
     own_period = irreducible_period(factor.poly, primes_by_degree[factor.poly.degree()])
     period = least_common_multiple(period, own_period)
