@@ -234,6 +234,21 @@ fn check_short_uncovered_factors() {
   ensure_period_fails(cyclic, 163, 2 * prompt_time(cyclic.degree()))
 }
 
+fn ensure_factored_promptly(irreducible: Poly) {
+  what = "{irreducible.weight()} terms of degree {irreducible.degree()}"
+  limit = 3 * time_of(() => ensure(irreducible.is_irreducible(), "{what} are irreducible"))
+  ensure_within(limit, "factoring {what}", () => {
+    ensure(irreducible.factors() == [Factor { poly: irreducible, multiplicity: 1 }], what)
+  })
+
+  ensure_period_fails(irreducible, irreducible.degree(), limit)
+}
+
+fn check_irreducible_trinomials() {
+  ensure_factored_promptly(trinomial(132_049, 7000))
+  ensure_factored_promptly(trinomial(354_294, 177_147))
+}
+
 fn is_chosen(name: Str) -> Bool { name.contains(Env.args().map(word => "{word}").join(" ")) }
 
 fn main() {
@@ -243,4 +258,5 @@ fn main() {
   if is_chosen("incomplete lists") { check_incomplete_lists() }
   if is_chosen("recovered registers") { check_recovered_registers() }
   if is_chosen("short uncovered factors") { check_short_uncovered_factors() }
+  if is_chosen("irreducible trinomials") { check_irreducible_trinomials() }
 }
