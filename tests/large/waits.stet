@@ -249,6 +249,35 @@ fn check_irreducible_trinomials() {
   ensure_factored_promptly(trinomial(354_294, 177_147))
 }
 
+// A primitive polynomial of degree 120 with x^567 put for x. That's irreducible, since the primes
+// in 567 divide 2^120 - 1.
+fn random_long_irreducible(edit rng: random.Rng, tap_count: Size, highest_tap: Size) -> Poly {
+  loop {
+    taps = List.filled_by(tap_count, _ => Size(rng.between(1, highest_tap)))
+    short = Poly.from_exponents([120, 0] + taps)
+    if short.is_primitive() {
+      return Poly.from_exponents(short.exponents().map(exponent => Size(567 * exponent)))
+    }
+  }
+}
+
+// The number of terms, and whether any is in the upper half, set how quick the squares are.
+fn check_irreducible_shapes() {
+  var rng = random.new(1)
+  ensure_factored_promptly(mirror(trinomial(132_049, 7000)))
+  ensure_factored_promptly(Poly.from_exponents([65_536, 23_115, 4, 1, 0]))
+  for tap_count in [Size(3), 7, 15, 31, 63] {
+    low = random_long_irreducible(edit rng, tap_count, 60)
+    ensure_factored_promptly(low)
+
+    // README.md only promises these with AVX-512.
+    if tap_count <= 7 or Chip.vector_width() is :bytes64 {
+      ensure_factored_promptly(mirror(low))
+      ensure_factored_promptly(random_long_irreducible(edit rng, tap_count, 119))
+    }
+  }
+}
+
 fn is_chosen(name: Str) -> Bool { name.contains(Env.args().map(word => "{word}").join(" ")) }
 
 fn main() {
@@ -259,4 +288,5 @@ fn main() {
   if is_chosen("recovered registers") { check_recovered_registers() }
   if is_chosen("short uncovered factors") { check_short_uncovered_factors() }
   if is_chosen("irreducible trinomials") { check_irreducible_trinomials() }
+  if is_chosen("irreducible shapes") { check_irreducible_shapes() }
 }
