@@ -22,20 +22,28 @@ pub fn Poly.is_irreducible(self) -> Bool {
   exponents = @exponents()
   tried = min(degree.bit_width(), roots.max_degree)
   if roots.has_root(exponents, tried) { return false }
+  is_irreducible_modulus(ring_either_way_up(exponents), 4 * tried)
+}
 
-  // Reversing the bits reverses the factors, and folding is quicker if the other terms are low.
+// The ring of a sparse polynomial that has these exponents, or of its mirror image. Reversing the
+// bits reverses the factors, and folding is quicker if the other terms are low.
+fn ring_either_way_up(exponents: [Size]) -> Modulus {
+  require exponents.size >= 2
+
+  degree = exponents[0]
   is_top_heavy = exponents[1] + exponents[exponents.size - 2] > degree
-  poly = if is_top_heavy { Poly.from_exponents(exponents.map(e => Size(degree - e))) } else { self }
-  is_irreducible_modulus(Modulus(poly), 4 * tried)
+  Modulus(Poly.from_exponents(exponents.map(e => if is_top_heavy { Size(degree - e) } else { e })))
+}
+
+fn is_irreducible_modulus(ring: Modulus, first_limit: Size) -> Bool {
+  require first_limit >= 1
+
+  not has_short_or_repeated_factor(ring, first_limit) and passes_rabin(ring)
 }
 
 // Rabin's test: the modulus has to divide x^(2^degree) + x, and share nothing with x^(2^i) + x for
 // any smaller i that divides the degree.
-fn is_irreducible_modulus(ring: Modulus, first_limit: Size) -> Bool {
-  require first_limit >= 1
-
-  if has_short_or_repeated_factor(ring, first_limit) { return false }
-
+fn passes_rabin(ring: Modulus) -> Bool {
   degree = ring.poly.degree()
   var power = Poly.x(), done = 0, suspects = Poly.one()
   for i in largest_divisors(degree) {
@@ -68,20 +76,10 @@ fn largest_divisors(number: Size) -> List<Size> {
 // Most reducible polynomials have a short factor, so this looks for one up to a degree of
 // `first_limit`, and then four times as far, for as long as that's much quicker than the whole
 // test. On the way, it looks for a repeated factor of any degree.
-//
-// It takes a block of degrees at a time, as Brent and Zimmermann do. The product of x^(2^i) + x
-// over a block is a sum of shifted `sums`, which are symmetric in the x^(2^i), so squaring those
-// moves on to the next block. That trades products for squares.
 fn has_short_or_repeated_factor(ring: Modulus, first_limit: Size) -> Bool {
   require first_limit >= 1
 
-  block = if ring.has_quick_squares() { 6 } else { 1 }
-  var sums = List.filled(block, Poly.zero())
-  for picks in 1..1 << block {
-    sums[picks.count_ones() - 1].add_shifted(Poly.one(), 2 * picks)
-  }
-
-  var limit = first_limit, covered = block
+  var sieve = Sieve(if ring.has_quick_squares() { 6 } else { 1 }), limit = first_limit
   while 8 * limit <= ring.poly.degree() {
     decreases (1 << 56) - limit
 
@@ -89,25 +87,54 @@ fn has_short_or_repeated_factor(ring: Modulus, first_limit: Size) -> Bool {
     // so it waits until two rounds have refused most candidates.
     if limit == 16 * first_limit and not ring.poly.square_divisor_root().is_one() { return true }
 
-    var suspects = Poly.one()
-    while covered <= limit {
-      // Each degree in the lower half has a multiple in the upper half.
-      if 2 * covered > limit {
-        var probe = Poly.from_exponents([block])
-        for i, sum in sums { probe.add_shifted(sum, block - 1 - i) }
-        suspects = ring.multiply(suspects, ring.reduce(probe))
-      }
-
-      for edit sum in sums {
-        sum = ring.square_repeatedly(replace(edit sum, Poly.zero()), block)
-      }
-
-      covered += block
-    }
-
-    if not ring.poly.gcd(suspects).is_one() { return true }
+    // Each degree in the lower half has a multiple in the upper half.
+    while sieve.next_end() <= limit / 2 { sieve.skip_block(ring) }
+    if sieve.finds_factor(ring, limit) { return true }
     limit *= 4
   }
 
   false
+}
+
+// Tries a block of degrees at a time, as Brent and Zimmermann do. The product of x^(2^i) + x over a
+// block is a sum of shifted `sums`, which are symmetric in the x^(2^i), so squaring those moves on
+// to the next block. That trades products for squares.
+type Sieve { sums: List<Poly>, passed: Size }
+
+type BlockSize = Int where 1 <= it <= 16
+
+fn Sieve.new(block: BlockSize) -> Sieve {
+  var sums = List.filled(block, Poly.zero())
+  for picks in 1..1 << block {
+    sums[picks.count_ones() - 1].add_shifted(Poly.one(), 2 * picks)
+  }
+
+  Sieve { sums, passed: 0 }
+}
+
+// The highest degree in the next block.
+fn Sieve.next_end(self) -> Int { @passed + @sums.size }
+
+fn Sieve.skip_block(edit self, ring: Modulus) {
+  block = @sums.size
+  for edit sum in @sums {
+    sum = ring.square_repeatedly(replace(edit sum, Poly.zero()), block)
+  }
+
+  @passed += block
+}
+
+// Passes each block that ends by `limit`, and says whether the modulus has a factor whose degree
+// divides one in those blocks.
+fn Sieve.finds_factor(edit self, ring: Modulus, limit: Size) -> Bool {
+  block = @sums.size
+  var suspects = Poly.one()
+  while @next_end() <= limit {
+    var probe = Poly.from_exponents([block])
+    for i, sum in @sums { probe.add_shifted(sum, block - 1 - i) }
+    suspects = ring.multiply(suspects, ring.reduce(probe))
+    @skip_block(ring)
+  }
+
+  not ring.poly.gcd(suspects).is_one()
 }
