@@ -53,3 +53,6 @@ None.
 - A period that fails doesn't wait for factors much longer than the degree that it reports. The
   exception is a part of up to degree 65,536 that has gone to Berlekamp's method, which finds all of
   its factors at once, in seconds at most.
+- With AVX-512, factoring an irreducible polynomial of more than 65,536 bits, or failing to give its
+  period, takes at most about three times as long as `is_irreducible`, with the exception that
+  README.md gives.

@@ -10,10 +10,35 @@ const max_batch_size = 64
 // searched by degrees until it's no longer than this.
 const max_berlekamp_degree = 1 << 16
 
-// Whether to stop the search by degrees after this one. It's much quicker than Berlekamp's method
-// if all the factors are short, so it gets about a tenth of the time that that would take.
-fn is_berlekamp_due(rest: Poly, degree: Size) -> Bool {
-  rest.degree() <= max_berlekamp_degree and degree >= 16 + rest.degree().pow(2) / 8_000_000
+// The search by degrees is much quicker than Berlekamp's method if all the factors are short, so it
+// gets about a tenth of the time that that would take.
+fn last_before_berlekamp(rest: Poly) -> Size { 16 + rest.degree().pow(2) / 8_000_000 }
+
+fn is_berlekamp_due(rest: Poly, searched: Size) -> Bool {
+  rest.degree() <= max_berlekamp_degree and searched >= last_before_berlekamp(rest)
+}
+
+// A way past the degrees that have no factor, for a long polynomial whose squares are quick. It
+// sieves up to the degree `last`, and if it has found nothing, tests for irreducibility.
+type Shortcut { ring: Modulus, sieve: Sieve, last: Size }
+
+// A reducible polynomial mustn't be slower for the test. So that only comes once the sieve has
+// saved about as much time as it takes, and a polynomial whose squares save too little gets
+// neither.
+fn Shortcut.of(own_ring: Modulus) -> Shortcut? {
+  poly = own_ring.poly
+  if poly.degree() < max_berlekamp_degree or own_ring.reduction() is :barrett { return none }
+
+  is_sparse = poly.weight() <= max_sparse_weight
+  ring = if is_sparse { ring_either_way_up(poly.exponents()) } else { copy own_ring }
+  ratio = ring.squares_per_product()
+  sieve = Sieve(ratio.isqrt())
+  if poly.degree() > max_berlekamp_degree {
+    return if ratio >= 4 { Shortcut { ring, sieve, last: 2 * poly.degree() / ratio } } else { none }
+  }
+
+  // Berlekamp's method gains nothing from the sieve, so the test has to be small beside it.
+  if ratio >= 10 { Shortcut { ring, sieve, last: last_before_berlekamp(poly) } } else { none }
 }
 
 // A product of different irreducible polynomials that all have this degree.
@@ -24,14 +49,17 @@ type DegreeSearch {
   rest: Poly,
   multiplicity: Size,
   searched: Size,
-  // The modulus is a multiple of `rest`, and `power` is the remainder of x^(2^searched).
+  shortcut: Shortcut?,
+  // The modulus is a multiple of `rest`. Once there's no shortcut, `power` is the remainder of
+  // x^(2^searched).
   ring: Modulus,
   power: Poly,
 }
 
 fn DegreeSearch.new(take squarefree: Poly, multiplicity: Size) -> DegreeSearch {
   ring = Modulus(squarefree)
-  DegreeSearch { rest: squarefree, multiplicity, searched: 0, ring, power: Poly.x() }
+  shortcut = Shortcut.of(ring)
+  DegreeSearch { rest: squarefree, multiplicity, searched: 0, shortcut, ring, power: Poly.x() }
 }
 
 fn DegreeSearch.is_done(self) -> Bool { @rest.is_one() }
@@ -39,7 +67,9 @@ fn DegreeSearch.is_done(self) -> Bool { @rest.is_one() }
 // Searches some more degrees, or finishes.
 fn DegreeSearch.step(edit self, edit found: List<Group>) {
   if @searched >= @rest.degree() / 2 {
-    found.push(@group_of_one(replace(edit @rest, Poly.one())))
+    @finish_as_irreducible(edit found)
+  } else if @shortcut.take() is some(shortcut) {
+    @follow(shortcut, edit found)
   } else if is_berlekamp_due(@rest, @searched) {
     pieces = split_by_berlekamp(replace(edit @rest, Poly.one()))
     for piece in take pieces { found.push(@group_of_one(piece)) }
@@ -48,13 +78,39 @@ fn DegreeSearch.step(edit self, edit found: List<Group>) {
   }
 }
 
+fn DegreeSearch.finish_as_irreducible(edit self, edit found: List<Group>) {
+  found.push(@group_of_one(replace(edit @rest, Poly.one())))
+}
+
+// Takes one step of a shortcut, and keeps it unless that shows a factor.
+fn DegreeSearch.follow(edit self, take shortcut: Shortcut, edit found: List<Group>) {
+  if @searched < shortcut.last {
+    // The batches repeat a step that finds a factor, so it can't be much longer than those before.
+    goal = min(@searched + max(@searched / 2, @batch_size()), shortcut.last)
+    if not shortcut.sieve.finds_factor(shortcut.ring, goal.round_up(shortcut.sieve.sums.size)) {
+      @searched = shortcut.sieve.passed
+      @shortcut = shortcut
+      return
+    }
+  } else if passes_rabin(shortcut.ring) {
+    @finish_as_irreducible(edit found)
+    return
+  }
+
+  @power = @ring.square_repeatedly(Poly.x(), @searched)
+}
+
+// The first batches are short, since they're the likeliest to find something.
+fn DegreeSearch.batch_size(self) -> Int {
+  min(@searched.clamp(16, max_batch_size), @rest.degree() / 2 - @searched)
+}
+
 fn DegreeSearch.group_of_one(self, take irreducible: Poly) -> Group {
   Group { degree: irreducible.degree(), product: irreducible, multiplicity: @multiplicity }
 }
 
 fn DegreeSearch.search_batch(edit self, edit found: List<Group>) {
-  // The first batches are short, since they're the likeliest to find something.
-  size = min(@searched.clamp(16, max_batch_size), @rest.degree() / 2 - @searched)
+  size = @batch_size()
   var probes = List<Poly>(), suspects = Poly.one()
   for _ in 0..size {
     @power = @ring.square(@power)

@@ -45,7 +45,7 @@ pub fn Folder.new(modulus: Poly) -> Folder {
 }
 
 // How many shifted additions it takes to reduce a product of two remainders.
-pub fn Folder.shift_count(self) -> Int { @gaps.sum(gap => 1 + ((@degree - 1) / gap).bit_width()) }
+pub fn Folder.shift_count(self) -> Size { @gaps.sum(gap => 1 + ((@degree - 1) / gap).bit_width()) }
 
 // How many passes it takes to find such a product's quotient.
 pub fn Folder.pass_count(self) -> Int {

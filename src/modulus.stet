@@ -145,6 +145,16 @@ pub fn Modulus.has_quick_squares(self) -> Bool {
   @reducer is :fold(folder) and folder.has_chain()
 }
 
+// About how many squares in a row take as long as one product, for a long modulus. Found by timing,
+// with AVX-512.
+pub fn Modulus.squares_per_product(self) -> Int {
+  claim 1 <= result < 256
+
+  :fold(folder) = @reducer else return 1
+  shifts = folder.shift_count()
+  if @has_quick_squares() { 2 + 460 / (shifts + 3) } else { 1 + 280 / (shifts + 8) }
+}
+
 // a^(2^count).
 pub fn Modulus.square_repeatedly(self, take a: Poly, count: Size) -> Poly {
   a = @reduce(a)

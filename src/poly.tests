@@ -1,5 +1,5 @@
 import /tests/plain
-import /tests/samples { Sample, Texture, bits, sample }
+import /tests/samples { Sample, Texture, bits, mirror, sample }
 
 // A small threshold makes short polynomials take all the paths that long ones do.
 test "leaps and rounds take exactly the steps that shifts do" (
@@ -92,4 +92,22 @@ test "a sieve finds a factor in the block that has its degree, and no sooner" {
   expect not sieve.finds_factor(ring, degree - 1)
   expect sieve.finds_factor(ring, sieve.next_end())
   expect sieve.passed == degree.round_up(block)
+}
+
+// Only long polynomials are given a shortcut, so this gives short ones every kind.
+test "a shortcut changes no factor" (pick: u8, other: u8, block: u8, last: u8) {
+  degrees = [Size(1), 16, 17, 33, 48, 64, 65, 97, 131]
+  long = Poly.find_irreducible(degrees[6 + pick % 3])
+  second = Poly.find_irreducible(degrees[other % 9])
+  expected = in_order([long, mirror(second)]
+    .filter(poly => not poly.is_one())
+    .map(poly => Factor { poly, multiplicity: 1 }))
+
+  whole = Poly.from_factors(expected)
+  var factoring = Factoring(whole)
+  for edit search in factoring.searches {
+    search.shortcut = Shortcut { ring: Modulus(mirror(whole)), sieve: Sieve(1 + block % 8), last }
+  }
+
+  expect factoring.finish(whole) == expected
 }

@@ -24,6 +24,11 @@ fn main() {
   ensure_splits_into([(23_209, 1530), (44_497, 8575)])
   degrees = Poly.from_exponents([131_071, 0]).factors().map(factor => factor.poly.degree())
   ensure(degrees == [1] + [17].repeat(7710), "the factors of x^131071 + 1")
+
+  // These have few terms and no short factor, so a sieve goes first. It finds a factor of the first
+  // one. The second outlasts it, and is refused by the test for irreducibility.
+  ensure_splits_into([(4423, 271), (19_937, 881), (44_497, 8575)])
+  ensure_splits_into([(50_421, 16_807), (50_421, 33_614)])
 }
 
 fn ensure_splits_into(trinomials: [(Size, Size)]) {
