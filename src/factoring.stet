@@ -126,14 +126,26 @@ fn Factoring.new(whole: Poly) -> Factoring {
 // go far past it.
 fn Factoring.next_degree(edit self, previous: Size) -> Size? {
   loop {
-    degrees = @factors.map(factor => factor.poly.degree()) + @groups.map(group => Int(group.degree))
-    least = degrees.filter(degree => degree > previous).min().map(degree => Size(degree))
-
+    least = @least_found_degree(previous)
     @searches.retain(search => not search.is_done())
     behind = @searches.find_min_by(search => search.searched) else return least
     if least is some(degree) and degree <= @searches[behind].searched + 1 { return degree }
     @searches[behind].step(edit @groups)
   }
+}
+
+fn Factoring.least_found_degree(self, previous: Size) -> Size? {
+  var least: Size? = none
+  for factor in @factors {
+    degree = factor.poly.degree()
+    if degree > previous { least = min(degree, least else degree) }
+  }
+
+  for group in @groups {
+    if group.degree > previous { least = min(group.degree, least else group.degree) }
+  }
+
+  least
 }
 
 // Finds the rest of the factors of `whole`, which is what this began with.

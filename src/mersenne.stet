@@ -53,9 +53,8 @@ pub fn primes_among(n: Size, given: [Nat]) -> List<Nat>? {
 
   var divisors = List<Divisor>(), seen = Set<Nat>()
   for candidate in given {
-    if seen.has(candidate) { continue }
-    power = greatest_power(candidate, n) else continue
-    divisors.push(Divisor { base: candidate, power })
+    if not divides_number(candidate, n) or seen.has(candidate) { continue }
+    divisors.push(Divisor { base: candidate, power: greatest_power(candidate, n) })
     seen.add(candidate)
   }
 
@@ -78,17 +77,10 @@ fn are_enough(divisors: [Divisor], n: Size) -> Bool {
   product.bit_length() == n and product.count_ones() == n
 }
 
-// Returns none if the number itself doesn't divide 2^n - 1, or is one.
-fn greatest_power(base: Nat, n: Size) -> Nat? {
-  // 2^k - 1 divides it if k divides n, and its square only does if n is at least as large as it.
-  // That spares the longest known primes a long division.
-  k = base.bit_length()
-  if k > 64 and base.count_ones() == k {
-    return if n % k == 0 { copy base } else { none }
-  }
-
-  if not divides_number(base, n) { return none }
+// The greatest power that divides 2^n - 1, of a number that does.
+fn greatest_power(base: Nat, n: Size) -> Nat {
   var power = copy base
+  if is_long_all_ones(base) { return power }
   loop {
     next = power.mul(base)
     if not divides_number(next, n) { return power }
@@ -98,8 +90,15 @@ fn greatest_power(base: Nat, n: Size) -> Nat? {
 
 // Whether this divides 2^n - 1 and isn't one. That number isn't built, since n can be huge.
 fn divides_number(divisor: Nat, n: Size) -> Bool {
+  if is_long_all_ones(divisor) { return n % divisor.bit_length() == 0 }
   divisor.bit_length() <= n
     and big.pow_mod(Nat.from_u64(2), Nat.from_u64(u64(n)), divisor) == Nat.from_u64(1)
+}
+
+// The longest known primes are 2^k - 1, which needs no long division. It divides 2^n - 1 exactly if
+// k divides n. Its square would also need it to divide n / k, and at this length no n is so large.
+fn is_long_all_ones(number: Nat) -> Bool {
+  number.bit_length() > 64 and number.count_ones() == number.bit_length()
 }
 
 // The primes that divide 2^n - 1 and no smaller such number. There are none for 1 and 6.
