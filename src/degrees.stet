@@ -49,8 +49,9 @@ type DegreeSearch {
   rest: Poly,
   multiplicity: Size,
   searched: Size,
+  // This is taken if the first batches find nothing, and dropped as soon as a factor shows.
   shortcut: Shortcut?,
-  // The modulus is a multiple of `rest`. Once there's no shortcut, `power` is the remainder of
+  // The modulus is a multiple of `rest`. Except during a shortcut, `power` is the remainder of
   // x^(2^searched).
   ring: Modulus,
   power: Poly,
@@ -68,7 +69,7 @@ fn DegreeSearch.is_done(self) -> Bool { @rest.is_one() }
 fn DegreeSearch.step(edit self, edit found: List<Group>) {
   if @searched >= @rest.degree() / 2 {
     @finish_as_irreducible(edit found)
-  } else if @shortcut.take() is some(shortcut) {
+  } else if @searched >= max_batch_size and @shortcut.take() is some(shortcut) {
     @follow(shortcut, edit found)
   } else if is_berlekamp_due(@rest, @searched) {
     pieces = split_by_berlekamp(replace(edit @rest, Poly.one()))
@@ -82,11 +83,11 @@ fn DegreeSearch.finish_as_irreducible(edit self, edit found: List<Group>) {
   found.push(@group_of_one(replace(edit @rest, Poly.one())))
 }
 
-// Takes one step of a shortcut, and keeps it unless that shows a factor.
+// Takes one step of a shortcut, and puts it back if there's more of it to take.
 fn DegreeSearch.follow(edit self, take shortcut: Shortcut, edit found: List<Group>) {
   if @searched < shortcut.last {
     // The batches repeat a step that finds a factor, so it can't be much longer than those before.
-    goal = min(@searched + max(@searched / 2, @batch_size()), shortcut.last)
+    goal = min(@searched + max(@searched / 2, max_batch_size), shortcut.last)
     if not shortcut.sieve.finds_factor(shortcut.ring, goal.round_up(shortcut.sieve.sums.size)) {
       @searched = shortcut.sieve.passed
       @shortcut = shortcut
@@ -100,17 +101,13 @@ fn DegreeSearch.follow(edit self, take shortcut: Shortcut, edit found: List<Grou
   @power = @ring.square_repeatedly(Poly.x(), @searched)
 }
 
-// The first batches are short, since they're the likeliest to find something.
-fn DegreeSearch.batch_size(self) -> Int {
-  min(@searched.clamp(16, max_batch_size), @rest.degree() / 2 - @searched)
-}
-
 fn DegreeSearch.group_of_one(self, take irreducible: Poly) -> Group {
   Group { degree: irreducible.degree(), product: irreducible, multiplicity: @multiplicity }
 }
 
 fn DegreeSearch.search_batch(edit self, edit found: List<Group>) {
-  size = @batch_size()
+  // The first batches are short, since they're the likeliest to find something.
+  size = min(@searched.clamp(16, max_batch_size), @rest.degree() / 2 - @searched)
   var probes = List<Poly>(), suspects = Poly.one()
   for _ in 0..size {
     @power = @ring.square(@power)
@@ -121,6 +118,7 @@ fn DegreeSearch.search_batch(edit self, edit found: List<Group>) {
 
   shared = @rest.gcd(suspects)
   if not shared.is_one() {
+    @shortcut = none
     @rest = divide(@rest, shared).quotient
     @split_batch(shared, probes, edit found)
 

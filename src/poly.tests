@@ -96,17 +96,19 @@ test "a sieve finds a factor in the block that has its degree, and no sooner" {
 
 // Only long polynomials are given a shortcut, so this gives short ones every kind.
 test "a shortcut changes no factor" (pick: u8, other: u8, block: u8, last: u8) {
-  degrees = [Size(1), 16, 17, 33, 48, 64, 65, 97, 131]
-  long = Poly.find_irreducible(degrees[6 + pick % 3])
-  second = Poly.find_irreducible(degrees[other % 9])
-  expected = in_order([long, mirror(second)]
-    .filter(poly => not poly.is_one())
-    .map(poly => Factor { poly, multiplicity: 1 }))
+  trinomials = [(63, 1), (65, 18), (97, 6), (127, 1), (129, 5), (130, 3), (233, 74), (409, 87)].map(
+    ((degree, tap)) => Poly.from_exponents([Size(degree), Size(tap), 0])
+  )
+  var polys: List<Poly> = [trinomials[6 + pick % 2]]
+  if trinomials.get(other % 10) is some(second) { polys.push(mirror(second)) }
+  expected = in_order(polys.map(poly => Factor { poly, multiplicity: 1 }))
 
   whole = Poly.from_factors(expected)
   var factoring = Factoring(whole)
-  for edit search in factoring.searches {
-    search.shortcut = Shortcut { ring: Modulus(mirror(whole)), sieve: Sieve(1 + block % 8), last }
+  factoring.searches[0].shortcut = Shortcut {
+    ring: Modulus(mirror(whole)),
+    sieve: Sieve(1 + block % 8),
+    last,
   }
 
   expect factoring.finish(whole) == expected
