@@ -6,4 +6,4 @@ folder=$(mktemp -d)
 trap 'rm -r "$folder"' EXIT
 
 stet build tests/large/waits.stet -o "$folder/waits"
-"$folder/waits"
+"$folder/waits" refusals:

@@ -283,12 +283,12 @@ fn check_irreducible_shapes() {
 fn is_chosen(name: Str) -> Bool { name.contains(Env.args().map(word => "{word}").join(" ")) }
 
 fn main() {
-  if is_chosen("long powers") { check_long_powers() }
-  if is_chosen("repeated factors") { check_repeated_factors() }
-  if is_chosen("huge primes") { check_huge_primes() }
-  if is_chosen("incomplete lists") { check_incomplete_lists() }
-  if is_chosen("recovered registers") { check_recovered_registers() }
-  if is_chosen("short uncovered factors") { check_short_uncovered_factors() }
-  if is_chosen("irreducible trinomials") { check_irreducible_trinomials() }
-  if is_chosen("irreducible shapes") { check_irreducible_shapes() }
+  if is_chosen("refusals: long powers") { check_long_powers() }
+  if is_chosen("refusals: repeated factors") { check_repeated_factors() }
+  if is_chosen("refusals: huge primes") { check_huge_primes() }
+  if is_chosen("refusals: incomplete lists") { check_incomplete_lists() }
+  if is_chosen("refusals: recovered registers") { check_recovered_registers() }
+  if is_chosen("refusals: short uncovered factors") { check_short_uncovered_factors() }
+  if is_chosen("factoring: irreducible trinomials") { check_irreducible_trinomials() }
+  if is_chosen("factoring: irreducible shapes") { check_irreducible_shapes() }
 }
