@@ -53,6 +53,8 @@ pub fn primes_among(n: Size, given: [Nat]) -> List<Nat>? {
 
   var divisors = List<Divisor>(), seen = Set<Nat>()
   for candidate in given {
+    invariant every divisor in divisors { given.has(divisor.base) }
+
     if not divides_number(candidate, n) or seen.has(candidate) { continue }
     divisors.push(Divisor { base: candidate, power: greatest_power(candidate, n) })
     seen.add(candidate)
