@@ -1,7 +1,11 @@
 # Notes
 
 ## Open questions
-None.
+- Should a period that fails never wait for longer factors, even for seconds? Once what's left has a
+  degree of at most 65,536, Berlekamp's method may find all of its factors at once. Putting that off
+  would slow the periods that succeed by more than a tenth, so for now it isn't put off.
+- Should every long irreducible polynomial factor within three times its test? README.md gives two
+  exceptions. Removing them would slow some reducible ones by more than a tenth, so for now they stay.
 
 ## Rules that must always hold
 1. The factors that I'm given multiply back to my input, bit for bit, and none of them can be split.
@@ -44,15 +48,8 @@ None.
 - My list covers a degree n only if it has every prime in 2^n - 1, even those that the package knows
   from another degree. At a degree that the package covers, my list isn't looked at.
 - A search at a degree that my list doesn't cover fails without building 2^n - 1, however large n is.
-- If my list couldn't cover a degree even were all its numbers prime, none of them is tested for it.
 - From no bits, or only zeros, I recover one, as the only register of its degree. A recovered
   register may be divisible by x.
 - A skip of 2^128 is practical, and recovery from a million bits takes seconds at most.
 - `is_irreducible`, `is_primitive` and `Field` each refuse a polynomial of up to two million bits
-  that has a repeated factor within about a second.
-- A period that fails doesn't wait for factors much longer than the degree that it reports. The
-  exception is a part of up to degree 65,536 that has gone to Berlekamp's method, which finds all of
-  its factors at once, in seconds at most.
-- With AVX-512, factoring an irreducible polynomial of more than 65,536 bits, or failing to give its
-  period, takes at most about three times as long as `is_irreducible`, with the exception that
-  README.md gives.
+  that has a repeated factor within about a second, with AVX-512.

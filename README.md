@@ -124,8 +124,15 @@ fn main() {
   split. Tables often leave out the primes of 2^d − 1 where d divides n, and you need those too.
 - Each call tests the numbers that it uses. The test is exact below 2^64 and for 2^n − 1 itself. For
   the rest it's Baillie and PSW's, which no composite is known to pass, but which isn't a proof.
+- Testing a huge prime can take minutes. If your list couldn't cover a degree even were all its
+  numbers prime, none of them is tested for that degree.
 
 ## Speed
+**Every time and every promise of speed, here and in NOTES.md, is for an optimized native build.**
+Other builds give the same answers, but can be far slower. `recover` from a million bits takes about
+a second as Wasm, and five minutes or more as JavaScript. Times also vary by two or three times
+between processors that have AVX-512.
+
 Every product goes through small window tables, in vectors, and the package runs on one thread.
 
 | Job | Method |
@@ -179,18 +186,38 @@ AVX-512:
 | Degree 385 to 512, with just too many terms to be folded | 460 to 520 ns | As little as 350 ns by folding |
 | Degree 385 to 448, with three or five terms | 280 ns and up | Usually a tenth to a third longer than before |
 
-Factoring slows the most with length, and takes about n^2 / 32 bytes for degree n. 60,000 random bits
-take 3 s and 114 MB. Past 65,536 bits it needs little memory, but is far slower until enough short
-factors have come out: 100,000 random bits took 15 s, and 200,000 took 31 s.
+### Long factoring
+Factoring slows the most with length. Up to degree 65,536 it takes about n^2 / 32 bytes for degree n,
+which is 114 MB for 60,000 bits. Past that it needs little memory, but is far slower until enough
+short factors have come out. So the time depends on the factors, and it grows at least fourfold when
+the length doubles. These ranges cover several inputs and machines, and aren't limits:
 
-`period` factors its polynomial first, so it takes at least that long, even when it fails. These
-times are with AVX-512:
+| `factors` of | With AVX-512 | Without |
+|-|-:|-:|
+| Two irreducible factors of equal degree, 65,536 in all | About 3 s | 5 to 6 s |
+| The same, of degree 65,538 | About 12 s | 75 to 95 s |
+| 100,000 random bits | 4 to 15 s | 40 s to about 2 minutes |
+| 200,000 random bits | 15 to 100 s | 2 to 10 minutes |
+
+An irreducible polynomial of more than 65,536 bits takes at most about three times as long to factor
+as to test, and so does failing to give its period. There are two exceptions, where the ratio can be
+about ten. One is a degree of exactly 65,536, with about 9 to 100 terms. The other is about 20 to
+300 terms without AVX-512, if any is in the upper half. Making those quicker would slow reducible
+ones.
+
+### Registers and refusals
+A `period` that succeeds takes at least as long as factoring. One that fails stops soon after the
+degree that it reports, unless what's left to factor has a degree of at most 65,536. That may be
+factored whole, in the seconds given above. These times are with AVX-512:
 
 | Call | Time |
 |-|-:|
 | `run` of x^19937 + x^881 + 1, for a million bits after a skip of 2^128 | 3 ms |
 | Its `is_primitive`, and its `period` | 26 ms, 0.14 s |
 | `recover` from a million random bits, ten million and a hundred million | 36 ms, 0.9 s, 20 s |
+| `period` of a register of degree a million, which fails with the degree 158 | Under 1 s |
+| `is_irreducible`, `is_primitive` or `Field`, refusing two million bits with a repeated factor | Under 1 s |
+| `is_irreducible` and `factors` of x^354294 + x^177147 + 1 | 1 to 3 s each |
 | `find_primitive`, at any degree that needs no list | Up to 0.7 s |
 | `is_primitive` at degree 2,048, given its 20 primes | 14 ms |
 | `is_primitive` at degree 23,209, 44,497 and 110,503, given the prime 2^n − 1 | 0.5 s, 2.5 s, 27 s |
@@ -258,11 +285,11 @@ multiplication, so past these sizes they're only tested.
 - The moduli that `find_irreducible` and `find_primitive` give.
 - Which reduction method a field gets, even if it's asked for one.
 - `from_exponents`, `weight`, and the values that are read from text or bytes or written to them.
-- That the other calls end, and don't panic. `stet add` reports 10 calls of `panic`, of which 4 are
-  the checks above and only a bug could reach the rest, and 97 unproved guards, which are mostly in
-  factoring, long gcds and the transform. It also reports 22 loops, of which claims prove that 6
-  end. The other 16 are in Barrett's division, Euclid's algorithm, factoring, periods, checking your
-  primes and the search for a modulus.
+- That the other calls end, and don't panic. `stet add` reports 11 calls of `panic`, of which 4 are
+  the checks above and only a bug could reach the rest, and 101 unproved guards, which are mostly in
+  factoring, long gcds and the transform. It also reports 26 loops, of which claims prove that 6
+  end. The other 20 are in Barrett's division, Euclid's algorithm, factoring, the test for
+  irreducibility, periods, checking your primes and the search for a modulus.
 
 The tests compare the package with arithmetic done a bit at a time (tests/plain.tests) and with
 published values. The scripts in test/ release a program that adds the package, and run optimized
@@ -282,3 +309,8 @@ reduction is never much slower than Barrett's outside of registers, and that a s
 keep a long input's memory. test/field_costs.sh times products up to degree 576, with and without
 AVX-512, against both methods and against the code for longer fields. Its limits are looser than a
 quarter, to leave room for other processors, and it doesn't time the package as it was before.
+
+test/waits.sh times the refusal of repeated factors, periods that fail, and lists that can't cover a
+degree, against long common divisors. test/factoring_waits.sh times the factoring of irreducible
+polynomials against their test. No script compares the time to factor reducible ones with that of
+an earlier version.
