@@ -183,7 +183,7 @@ AVX-512:
 | Fields | Without AVX-512 | Against |
 |-|-:|-|
 | Degree 513 to 576, with Barrett's method. None is a trinomial or a pentanomial | 1,250 ns | 950 ns before, if it's dense. With nine or more terms, some near the top, as little as 640 ns before and 560 ns by folding |
-| Degree 385 to 512, with just too many terms to be folded | 460 to 520 ns | As little as 350 ns by folding |
+| Degree 385 to 512, with just too many terms to be folded | 460 to 520 ns | As little as 350 ns by folding. On an AMD EPYC, up to about 450 ns against 190 |
 | Degree 385 to 448, with three or five terms | 280 ns and up | Usually a tenth to a third longer than before |
 
 ### Long factoring

@@ -8,4 +8,4 @@ trap 'rm -r "$folder"' EXIT
 stet build tests/large/field_costs.stet -o "$folder/wide"
 "$folder/wide"
 stet build tests/large/field_costs.stet --no-avx512 -o "$folder/narrow"
-"$folder/narrow"
+"$folder/narrow" narrow

@@ -111,7 +111,16 @@ fn allowance(ring: Modulus) -> Int {
   if ring.poly.degree() > 512 and ring.reduction() is :barrett { 300 } else { 175 }
 }
 
+// Without AVX-512, README.md lets Barrett's method lose to folding at seven and eight words. On
+// some processors, its time there nearly doubles with where the code lies in memory.
+fn allowance_for_choice(chosen: Modulus, is_narrow: Bool) -> Int {
+  is_excepted = 384 < chosen.poly.degree() <= 512 and chosen.reduction() is :barrett
+  if is_narrow and is_excepted { 275 } else { allowance(chosen) }
+}
+
+// A build without AVX-512 is given the word "narrow".
 fn main() {
+  is_narrow = Env.args().any(word => "{word}" == "narrow")
   var rng = random.new(1)
   check_wide_fields(edit rng)
   check_standard_fields()
@@ -122,7 +131,7 @@ fn main() {
     }
 
     chosen = Modulus(poly)
-    check_against_both_methods(chosen, allowance(chosen))
+    check_against_both_methods(chosen, allowance_for_choice(chosen, is_narrow))
 
     // For one word, the general code spends most of its time allocating.
     if poly.degree() <= 64 { check_against_general_code(chosen, 75) }
