@@ -189,21 +189,21 @@ AVX-512:
 ### Long factoring
 Factoring slows the most with length. Up to degree 65,536 it takes about n^2 / 32 bytes for degree n,
 which is 114 MB for 60,000 bits. Past that it needs little memory, but is far slower until enough
-short factors have come out. So the time depends on the factors, and it grows at least fourfold when
+short factors have come out. So the time depends on the factors, and it grows about fourfold when
 the length doubles. These ranges cover several inputs and machines, and aren't limits:
 
 | `factors` of | With AVX-512 | Without |
 |-|-:|-:|
 | Two irreducible factors of equal degree, 65,536 in all | About 3 s | 5 to 6 s |
 | The same, of degree 65,538 | About 12 s | 75 to 95 s |
-| 100,000 random bits | 4 to 15 s | 40 s to about 2 minutes |
+| 100,000 random bits | 4 to 15 s | 40 to 60 s on the quickest machine, and perhaps twice that on others |
 | 200,000 random bits | 15 to 100 s | 2 to 10 minutes |
 
 An irreducible polynomial of more than 65,536 bits takes at most about three times as long to factor
-as to test, and so does failing to give its period. There are two exceptions, where the ratio can be
-about ten. One is a degree of exactly 65,536, with about 9 to 100 terms. The other is about 20 to
-300 terms without AVX-512, if any is in the upper half. Making those quicker would slow reducible
-ones.
+as to test, and so does failing to give its period. There are two exceptions, where the times of single
+steps suggest a ratio of up to ten. One is a degree of exactly 65,536, with about 9 to 100 terms. The
+other is about 20 to 300 terms without AVX-512, if any is in the upper half. Making those quicker
+would slow reducible ones.
 
 ### Registers and refusals
 A `period` that succeeds takes at least as long as factoring. One that fails stops soon after the
