@@ -37,7 +37,7 @@
   the processor's carryless multiplication or a table of logarithms.
 - Up to degree 576, a field that's built with no method named takes at most about a quarter longer
   for a product than the quicker method does, and than it did at commit 362c688. That holds with and
-  without AVX-512, except for the fields whose times README.md gives.
+  without AVX-512, except for the fields and the unlucky copies of a program that README.md describes.
 - The polynomial one is a register that starts with no bits and gives zeros. Running zero fails
   with `ZeroIsNoRegister`, whatever it's started with.
 - A string of bits as text has only the digits 0 and 1, and may be empty. `first_bits` gives all of

@@ -186,6 +186,10 @@ AVX-512:
 | Degree 385 to 512, with just too many terms to be folded | 460 to 520 ns | As little as 350 ns by folding. On an AMD EPYC, up to about 450 ns against 190 |
 | Degree 385 to 448, with three or five terms | 280 ns and up | Usually a tenth to a third longer than before |
 
+On an AMD EPYC without AVX-512, about one copy of a program's file in twelve is up to five times
+slower for some fields of degree 257 to 576, apparently by which pages of memory it lands in. A new
+copy of the same file usually isn't. With AVX-512, it's about one copy in 240.
+
 ### Long factoring
 Factoring slows the most with length. Up to degree 65,536 it takes about n^2 / 32 bytes for degree n,
 which is 114 MB for 60,000 bits. Past that it needs little memory, but is far slower until enough
@@ -309,6 +313,8 @@ reduction is never much slower than Barrett's outside of registers, and that a s
 keep a long input's memory. test/field_costs.sh times products up to degree 576, with and without
 AVX-512, against both methods and against the code for longer fields. Its limits are looser than a
 quarter, to leave room for other processors, and it doesn't time the package as it was before.
+Since a copy of a program can be slow by chance, it tries up to five, and one of them has to meet
+every limit.
 
 test/waits.sh times the refusal of repeated factors, periods that fail, and lists that can't cover a
 degree, against long common divisors. test/factoring_waits.sh times the factoring of irreducible

@@ -14,6 +14,9 @@ type Route = usual | general
 
 data Job { ring: Modulus, route: Route = :usual }
 
+// This ends the program with 1, where a wrong answer panics. The script tells the two apart.
+data TooSlow { job: Text, ns: Int, rival: Text, rival_ns: Int }
+
 const steps = 500
 
 // The time, in nanoseconds, for a chain in which a running value is multiplied by a fixed element
@@ -48,7 +51,7 @@ fn ensure_within(percent: Int, job: Job, rival: Job, what: Str) {
   }
 
   name = "{job.ring.reduction()} by {poly.weight()} terms of degree {poly.degree()}"
-  ensure(false, "{name} took {time / steps} ns, against {limit / steps} ns for {what}")
+  fail TooSlow { job: name, ns: time / steps, rival: what, rival_ns: limit / steps }
 }
 
 // Registers are there to save time, so they may never cost much more than the general code does.
