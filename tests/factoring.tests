@@ -1,5 +1,5 @@
 import ./plain { Bits, bits_of }
-import ./samples { Sample, Texture, mirror, published_moduli, sample }
+import ./samples { Sample, Texture, mirror, number, published_moduli, sample }
 
 import carryless { Factor, Poly, ZeroHasNoFactors }
 
@@ -28,6 +28,18 @@ test "zero can't be factored, and one has no factors" {
 
 test "x^23 + 1 has the generators of the Golay code" {
   expect Poly.from_exponents([23, 0]).factors() == [factor(0b11), factor(0xae3), factor(0xc75)]
+}
+
+test "the polynomial of CRC-64/ECMA has its known factors and period" {
+  ecma = Poly.from_hex("0x142f0e1eba9ea3693") else panic("not hexadecimal")
+  expect ecma.factors()
+    == [factor(0x3, 2), factor(0x8003), factor(0x8423), factor(0x900b), factor(0x2_5f39)]
+  expect ecma.period() == number(8_589_606_914)
+}
+
+test "a factor of zero makes the product zero, unless its multiplicity is 0" {
+  expect Poly.from_factors([factor(0b101, 3), factor(0, 0)]) == Poly.from_word(0x55)
+  expect Poly.from_factors([factor(0b101, 3), factor(0, 1)]).is_zero()
 }
 
 test "every short polynomial splits into factors that trial division can't split" {

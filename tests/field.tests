@@ -147,6 +147,13 @@ test "a power is a repeated product" (a: Sample, exponent: u8) {
   expect field.power(a.poly(), exponent) == total
 }
 
+test "the AES field gives known powers, even of its own modulus" {
+  aes = Poly.from_word(0x11b)
+  field = Field(aes, each(Reduction.all))
+  expect field.power(aes, 0).is_one() and field.power(aes, 1).is_zero()
+  expect field.power(Poly.from_word(0x53), u64.max_value() - 1) == Poly.from_word(0xca)
+}
+
 test "the largest power goes once around a field of 64 bits" {
   expect Field(modulus_of(:one_word)).power(sample(64, 1), u64.max_value()).is_one()
 }

@@ -1,7 +1,7 @@
 import ./plain { bits_of }
 import ./samples { Sample, Texture, sample }
 
-import carryless { Poly }
+import carryless { Bezout, Poly }
 
 test "zero shares all of a polynomial" (a: Sample) {
   expect a.poly().gcd(Poly.zero()) == a.poly() and Poly.zero().gcd(a.poly()) == a.poly()
@@ -18,6 +18,16 @@ test "the cofactors make the greatest common divisor" (a: Sample, b: Sample) {
   bezout = a.poly().extended_gcd(b.poly())
   expect bezout.gcd == a.poly().gcd(b.poly())
   expect bezout.first.times(a.poly()).plus(bezout.second.times(b.poly())) == bezout.gcd
+}
+
+test "the cofactors are the known ones, even for equal inputs and for zeros" {
+  (a, b, gcd, first, second) =
+    each((0x53, 0x11b, 1, 0xca, 0x3d), (0x11b, 0x11b, 0x11b, 0, 1), (0, 0, 0, 1, 0))
+  expect Poly.from_word(u64(a)).extended_gcd(Poly.from_word(u64(b))) == Bezout {
+    gcd: Poly.from_word(u64(gcd)),
+    first: Poly.from_word(u64(first)),
+    second: Poly.from_word(u64(second)),
+  }
 }
 
 // Whatever divides both and is also a combination of both is their greatest common divisor.

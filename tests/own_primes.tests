@@ -157,3 +157,8 @@ test "a prime can have hundreds of digits" {
   expect primes.size == 20 and longest.decimal().size == 252
   expect Poly.from_exponents([2048, 19, 14, 13, 0]).is_primitive(primes)
 }
+
+test "x^526 + 1 has its period, given both primes in 2^131 - 1" {
+  primes = numbers("263 10350794431055162386718619237468234569")
+  expect Poly.from_exponents([526, 0]).period(primes) == number(526)
+}

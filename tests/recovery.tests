@@ -1,7 +1,7 @@
 import ./plain { bits_of }
 import ./samples { Sample, bits, number, random_bits, sample, string_of }
 
-import carryless { Poly, Recovery }
+import carryless { BitString, Poly, Recovery }
 
 test "enough bits give the only register of its degree" {
   (digits, word) = each(("10001001", 0b10011), ("111011", 0b1110), ("1000", 0b10), ("0000", 1))
@@ -12,6 +12,12 @@ test "too few bits give the smallest of several" {
   (digits, word) = each(("1000100", 0b10001), ("0001", 0b10000), ("101", 0b101))
   expect Poly.recover(bits(digits))
     == Recovery { poly: Poly.from_word(u64(word)), is_unique: false }
+}
+
+test "a register is recovered from bytes, each read from its top bit" {
+  capture =
+    BitString.from_poly(Poly.from_bytes([0x02, 0x0c, 0x28, 0xf2]), 32) else panic("too many bits")
+  expect Poly.recover(capture) == Recovery { poly: Poly.from_exponents([7, 1, 0]), is_unique: true }
 }
 
 expect Poly.recover(bits("")) == Recovery { poly: Poly.one(), is_unique: true }
