@@ -88,7 +88,7 @@ fn DegreeSearch.follow(edit self, take shortcut: Shortcut, edit found: List<Grou
   if @searched < shortcut.last {
     // The batches repeat a step that finds a factor, so it can't be much longer than those before.
     goal = min(@searched + max(@searched / 2, max_batch_size), shortcut.last)
-    if not shortcut.sieve.finds_factor(shortcut.ring, goal.round_up(shortcut.sieve.sums.size)) {
+    if not shortcut.sieve.finds_factor(shortcut.ring, shortcut.sieve.end_of_block(goal)) {
       @searched = shortcut.sieve.passed
       @shortcut = shortcut
       return

@@ -88,53 +88,10 @@ fn has_short_or_repeated_factor(ring: Modulus, first_limit: Size) -> Bool {
     if limit == 16 * first_limit and not ring.poly.square_divisor_root().is_one() { return true }
 
     // Each degree in the lower half has a multiple in the upper half.
-    while sieve.next_end() <= limit / 2 { sieve.skip_block(ring) }
+    sieve.skip_to(ring, limit / 2)
     if sieve.finds_factor(ring, limit) { return true }
     limit *= 4
   }
 
   false
-}
-
-// Tries a block of degrees at a time, as Brent and Zimmermann do. The product of x^(2^i) + x over a
-// block is a sum of shifted `sums`, which are symmetric in the x^(2^i), so squaring those moves on
-// to the next block. That trades products for squares.
-type Sieve { sums: List<Poly>, passed: Size }
-
-type BlockSize = Int where 1 <= it <= 16
-
-fn Sieve.new(block: BlockSize) -> Sieve {
-  var sums = List.filled(block, Poly.zero())
-  for picks in 1..1 << block {
-    sums[picks.count_ones() - 1].add_shifted(Poly.one(), 2 * picks)
-  }
-
-  Sieve { sums, passed: 0 }
-}
-
-// The highest degree in the next block.
-fn Sieve.next_end(self) -> Int { @passed + @sums.size }
-
-fn Sieve.skip_block(edit self, ring: Modulus) {
-  block = @sums.size
-  for edit sum in @sums {
-    sum = ring.square_repeatedly(replace(edit sum, Poly.zero()), block)
-  }
-
-  @passed += block
-}
-
-// Passes each block that ends by `limit`, and says whether the modulus has a factor whose degree
-// divides one in those blocks.
-fn Sieve.finds_factor(edit self, ring: Modulus, limit: Size) -> Bool {
-  block = @sums.size
-  var suspects = Poly.one()
-  while @next_end() <= limit {
-    var probe = Poly.from_exponents([block])
-    for i, sum in @sums { probe.add_shifted(sum, block - 1 - i) }
-    suspects = ring.multiply(suspects, ring.reduce(probe))
-    @skip_block(ring)
-  }
-
-  not ring.poly.gcd(suspects).is_one()
 }

@@ -32,6 +32,7 @@ import ./proofs/pairs { Progress, Two }
 import ./roots
 import ./rounds { Strip, Wanted }
 import ./rows
+import ./sieve { Sieve }
 import ./spectrum { Spectrum }
 import ./squares
 import ./word_division

@@ -84,16 +84,6 @@ test "recovery's checks refuse a register that doesn't fit, and one that isn't t
   }
 }
 
-test "a sieve finds a factor in the block that has its degree, and no sooner" {
-  block = each(1..=8)
-  ring = Modulus(Poly.find_irreducible(each(5, 16, 17, 40)).times(Poly.from_exponents([127, 1, 0])))
-  degree = ring.poly.degree() - 127
-  var sieve = Sieve(block)
-  expect not sieve.finds_factor(ring, degree - 1)
-  expect sieve.finds_factor(ring, sieve.next_end())
-  expect sieve.passed == degree.round_up(block)
-}
-
 // Only long polynomials are given a shortcut, so this gives short ones every kind.
 test "a shortcut changes no factor" (pick: u8, other: u8, block: u8, last: u8) {
   trinomials = [(63, 1), (65, 18), (97, 6), (127, 1), (129, 5), (130, 3), (233, 74), (409, 87)].map(
