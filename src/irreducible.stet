@@ -14,7 +14,7 @@ pub fn Poly.is_irreducible(self) -> Bool {
   if degree <= 1 { return degree == 1 }
   if not @bit(0) or @weight() % 2 == 0 { return false }  // It's divisible by x, or by x + 1.
   if @to_odd() is some(odd) {
-    return @square_divisor_root().is_one() and word_factoring.is_irreducible(odd)
+    return not @has_repeated_factor() and word_factoring.is_irreducible(odd)
   }
 
   if @weight() > max_sparse_weight { return is_irreducible_modulus(Modulus(self), 8) }
@@ -35,11 +35,56 @@ fn ring_either_way_up(exponents: [Size]) -> Modulus {
   Modulus(Poly.from_exponents(exponents.map(e => if is_top_heavy { Size(degree - e) } else { e })))
 }
 
+// Most reducible polynomials have a short factor, so some rounds of the sieve go before Rabin's
+// test, and so does a look for a repeated factor of any degree.
 fn is_irreducible_modulus(ring: Modulus, first_limit: Size) -> Bool {
   require first_limit >= 1
 
-  not has_short_or_repeated_factor(ring, first_limit) and passes_rabin(ring)
+  var sieve = Sieve(if ring.has_quick_squares() { 6 } else { 1 })
+  limits = limits_of_rounds(ring.poly.degree(), first_limit)
+  if finds_short_factor(edit sieve, ring, limits.first_items(early_rounds)) { return false }
+
+  if limits.size > early_rounds {
+    if ring.poly.has_repeated_factor() { return false }
+    if finds_short_factor(edit sieve, ring, limits[early_rounds..]) { return false }
+  }
+
+  passes_rabin(ring)
 }
+
+// Looking for a repeated factor takes half as long as a round's common divisor. That would slow a
+// search for a modulus, so it waits until this many rounds have refused most candidates. A modulus
+// that's too short for more rounds does without it.
+const early_rounds = 2
+
+// The degree that each round sieves up to. Each goes four times as far as the one before, for as
+// long as that's much quicker than Rabin's test.
+fn limits_of_rounds(degree: Int, first_limit: Size) -> List<Size> {
+  require first_limit >= 1
+
+  var limits = List<Size>(), limit = first_limit
+  while 8 * limit <= degree {
+    decreases (1 << 56) - limit
+
+    limits.push(limit)
+    limit *= 4
+  }
+
+  limits
+}
+
+// Takes a round for each limit, and stops at the first that finds a factor.
+fn finds_short_factor(edit sieve: Sieve, ring: Modulus, limits: [Size]) -> Bool {
+  for limit in limits {
+    // Each degree in the lower half has a multiple in the upper half.
+    sieve.skip_to(ring, limit / 2)
+    if sieve.finds_factor(ring, limit) { return true }
+  }
+
+  false
+}
+
+fn Poly.has_repeated_factor(self) -> Bool { not @square_divisor_root().is_one() }
 
 // Rabin's test: the modulus has to divide x^(2^degree) + x, and share nothing with x^(2^i) + x for
 // any smaller i that divides the degree.
@@ -71,27 +116,4 @@ fn largest_divisors(number: Size) -> List<Size> {
 
   if rest > 1 { found.push(number / rest) }
   found.reversed()
-}
-
-// Most reducible polynomials have a short factor, so this looks for one up to a degree of
-// `first_limit`, and then four times as far, for as long as that's much quicker than the whole
-// test. On the way, it looks for a repeated factor of any degree.
-fn has_short_or_repeated_factor(ring: Modulus, first_limit: Size) -> Bool {
-  require first_limit >= 1
-
-  var sieve = Sieve(if ring.has_quick_squares() { 6 } else { 1 }), limit = first_limit
-  while 8 * limit <= ring.poly.degree() {
-    decreases (1 << 56) - limit
-
-    // This takes half as long as a round's common divisor. That would slow a search for a modulus,
-    // so it waits until two rounds have refused most candidates.
-    if limit == 16 * first_limit and not ring.poly.square_divisor_root().is_one() { return true }
-
-    // Each degree in the lower half has a multiple in the upper half.
-    sieve.skip_to(ring, limit / 2)
-    if sieve.finds_factor(ring, limit) { return true }
-    limit *= 4
-  }
-
-  false
 }
