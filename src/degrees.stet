@@ -18,29 +18,6 @@ fn is_berlekamp_due(rest: Poly, searched: Size) -> Bool {
   rest.degree() <= max_berlekamp_degree and searched >= last_before_berlekamp(rest)
 }
 
-// A way past the degrees that have no factor, for a long polynomial whose squares are quick. It
-// sieves up to the degree `last`, and if it has found nothing, tests for irreducibility.
-type Shortcut { ring: Modulus, sieve: Sieve, last: Size }
-
-// A reducible polynomial mustn't be slower for the test. So that only comes once the sieve has
-// saved about as much time as it takes, and a polynomial whose squares save too little gets
-// neither.
-fn Shortcut.of(own_ring: Modulus) -> Shortcut? {
-  poly = own_ring.poly
-  if poly.degree() < max_berlekamp_degree or own_ring.reduction() is :barrett { return none }
-
-  is_sparse = poly.weight() <= max_sparse_weight
-  ring = if is_sparse { ring_either_way_up(poly.exponents()) } else { copy own_ring }
-  ratio = ring.squares_per_product()
-  sieve = Sieve(ratio.isqrt())
-  if poly.degree() > max_berlekamp_degree {
-    return if ratio >= 4 { Shortcut { ring, sieve, last: 2 * poly.degree() / ratio } } else { none }
-  }
-
-  // Berlekamp's method gains nothing from the sieve, so the test has to be small beside it.
-  if ratio >= 10 { Shortcut { ring, sieve, last: last_before_berlekamp(poly) } } else { none }
-}
-
 // A product of different irreducible polynomials that all have this degree.
 data Group { product: Poly, degree: Size, multiplicity: Size }
 
@@ -49,33 +26,42 @@ type DegreeSearch {
   rest: Poly,
   multiplicity: Size,
   searched: Size,
-  // This is taken if the first batches find nothing, and dropped as soon as a factor shows.
-  shortcut: Shortcut?,
-  // The modulus is a multiple of `rest`. Except during a shortcut, `power` is the remainder of
-  // x^(2^searched).
-  ring: Modulus,
-  power: Poly,
+  stage: Stage,
+  // This becomes the stage at the degree `shortcut_start`, unless a factor has shown by then.
+  planned: Shortcut?,
 }
 
+// How a search is getting past degrees.
+type Stage = batches(Batches) | shortcut(Shortcut)
+
 fn DegreeSearch.new(take squarefree: Poly, multiplicity: Size) -> DegreeSearch {
-  ring = Modulus(squarefree)
-  shortcut = Shortcut.of(ring)
-  DegreeSearch { rest: squarefree, multiplicity, searched: 0, shortcut, ring, power: Poly.x() }
+  batches = Batches(squarefree, 0)
+  planned = Shortcut.of(batches.ring)
+  DegreeSearch { rest: squarefree, multiplicity, searched: 0, stage: :batches(batches), planned }
 }
 
 fn DegreeSearch.is_done(self) -> Bool { @rest.is_one() }
 
 // Searches some more degrees, or finishes.
 fn DegreeSearch.step(edit self, edit found: List<Group>) {
-  if @searched >= @rest.degree() / 2 {
-    @finish_as_irreducible(edit found)
-  } else if @searched >= max_batch_size and @shortcut.take() is some(shortcut) {
-    @follow(shortcut, edit found)
-  } else if is_berlekamp_due(@rest, @searched) {
-    pieces = split_by_berlekamp(replace(edit @rest, Poly.one()))
-    for piece in take pieces { found.push(@group_of_one(piece)) }
-  } else {
-    @search_batch(edit found)
+  if @searched >= @rest.degree() / 2 { return @finish_as_irreducible(edit found) }
+  if @searched >= shortcut_start and @planned.take() is some(shortcut) {
+    @stage = :shortcut(shortcut)
+  }
+
+  match edit @stage {
+    :shortcut(shortcut) => match shortcut.step(@searched) {
+      :clear_to(degree) => @searched = degree
+      :irreducible => @finish_as_irreducible(edit found)
+      :reducible => @stage = :batches(Batches(@rest, @searched))
+    }
+    :batches(_) if is_berlekamp_due(@rest, @searched) => @finish_by_berlekamp(edit found)
+    :batches(batches) => {
+      batch = batches.next(edit @rest, @searched)
+      if not batch.product.is_one() { @planned = none }
+      @split_batch(take batch.product, batch.probes, edit found)
+      @searched += batch.probes.size
+    }
   }
 }
 
@@ -83,53 +69,13 @@ fn DegreeSearch.finish_as_irreducible(edit self, edit found: List<Group>) {
   found.push(@group_of_one(replace(edit @rest, Poly.one())))
 }
 
-// Takes one step of a shortcut, and puts it back if there's more of it to take.
-fn DegreeSearch.follow(edit self, take shortcut: Shortcut, edit found: List<Group>) {
-  if @searched < shortcut.last {
-    // The batches repeat a step that finds a factor, so it can't be much longer than those before.
-    goal = min(@searched + max(@searched / 2, max_batch_size), shortcut.last)
-    if not shortcut.sieve.finds_factor(shortcut.ring, shortcut.sieve.end_of_block(goal)) {
-      @searched = shortcut.sieve.passed
-      @shortcut = shortcut
-      return
-    }
-  } else if passes_rabin(shortcut.ring) {
-    @finish_as_irreducible(edit found)
-    return
-  }
-
-  @power = @ring.square_repeatedly(Poly.x(), @searched)
+fn DegreeSearch.finish_by_berlekamp(edit self, edit found: List<Group>) {
+  pieces = split_by_berlekamp(replace(edit @rest, Poly.one()))
+  for piece in take pieces { found.push(@group_of_one(piece)) }
 }
 
 fn DegreeSearch.group_of_one(self, take irreducible: Poly) -> Group {
   Group { degree: irreducible.degree(), product: irreducible, multiplicity: @multiplicity }
-}
-
-fn DegreeSearch.search_batch(edit self, edit found: List<Group>) {
-  // The first batches are short, since they're the likeliest to find something.
-  size = min(@searched.clamp(16, max_batch_size), @rest.degree() / 2 - @searched)
-  var probes = List<Poly>(), suspects = Poly.one()
-  for _ in 0..size {
-    @power = @ring.square(@power)
-    probe = @power.plus(Poly.x())
-    suspects = @ring.multiply(suspects, probe)
-    probes.push(probe)
-  }
-
-  shared = @rest.gcd(suspects)
-  if not shared.is_one() {
-    @shortcut = none
-    @rest = divide(@rest, shared).quotient
-    @split_batch(shared, probes, edit found)
-
-    // Any multiple of `rest` will do as the modulus, and one that folds is worth some length.
-    if @ring.reduction() is :barrett or 3 * @rest.degree() < @ring.poly.degree() {
-      @ring = Modulus(@rest)
-      @power = @ring.reduce(@power)
-    }
-  }
-
-  @searched += size
 }
 
 // Sorts what a batch found by degree. Probe i is x^(2^d) + x for the degree d = `searched` + 1 + i.
@@ -146,6 +92,44 @@ fn DegreeSearch.split_batch(self, take rest: Poly, probes: [Poly], edit found: L
   }
 
   if not rest.is_one() { found.push(@group_of_one(rest)) }
+}
+
+// The modulus is a multiple of a search's `rest`, and `power` is the remainder of x^(2^searched).
+type Batches { ring: Modulus, power: Poly }
+
+// The product of the factors whose degrees are in a batch, and a probe for each of those degrees.
+data Batch { product: Poly, probes: List<Poly> }
+
+fn Batches.new(rest: Poly, searched: Size) -> Batches {
+  ring = Modulus(rest)
+  power = ring.square_repeatedly(Poly.x(), searched)
+  Batches { ring, power }
+}
+
+// Tries the degrees that come after `searched`, and divides their factors out of `rest`.
+fn Batches.next(edit self, edit rest: Poly, searched: Size) -> Batch {
+  // The first batches are short, since they're the likeliest to find something.
+  size = min(searched.clamp(16, max_batch_size), rest.degree() / 2 - searched)
+  var probes = List<Poly>(), suspects = Poly.one()
+  for _ in 0..size {
+    @power = @ring.square(@power)
+    probe = @power.plus(Poly.x())
+    suspects = @ring.multiply(suspects, probe)
+    probes.push(probe)
+  }
+
+  product = rest.gcd(suspects)
+  if not product.is_one() {
+    rest = divide(rest, product).quotient
+
+    // Any multiple of `rest` will do as the modulus, and one that folds is worth some length.
+    if @ring.reduction() is :barrett or 3 * rest.degree() < @ring.poly.degree() {
+      @ring = Modulus(rest)
+      @power = @ring.reduce(@power)
+    }
+  }
+
+  Batch { product, probes }
 }
 
 // Cantor and Zassenhaus's method. The trace of a random polynomial is 0 modulo about half of the

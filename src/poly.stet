@@ -11,6 +11,7 @@ part period
 part recovery
 part register
 part search
+part shortcut
 part proofs/forms
 part proofs/steps
 

@@ -95,7 +95,7 @@ test "a shortcut changes no factor" (pick: u8, other: u8, block: u8, last: u8) {
 
   whole = Poly.from_factors(expected)
   var factoring = Factoring(whole)
-  factoring.searches[0].shortcut = Shortcut {
+  factoring.searches[0].planned = Shortcut {
     ring: Modulus(mirror(whole)),
     sieve: Sieve(1 + block % 8),
     last,
