@@ -1,4 +1,5 @@
-// The primes in 2^n - 1, for the degrees n that are covered by the package or by a caller's list.
+// The primes in 2^n - 1. For some degrees n they're built in, and for any other a caller can give
+// them. README.md calls a degree covered in either case.
 
 import big { Nat }
 
@@ -14,12 +15,13 @@ pub fn number(n: Size) -> Nat {
   Nat.from_limbs(List.filled(n.ceil_div(64), u64.max_value())).low_bits(n)
 }
 
-// Whether the package has the primes itself.
-pub fn is_covered(n: Size) -> Bool { n is 1..=128 | 256 | 512 | 1024 or prime_exponents.has(n) }
+pub fn has_built_in_primes(n: Size) -> Bool {
+  n is 1..=128 | 256 | 512 | 1024 or prime_exponents.has(n)
+}
 
-// The primes that divide 2^n - 1, each listed once.
-pub fn primes(n: Size) -> List<Nat> {
-  require is_covered(n)
+// The package's own list of the primes in 2^n - 1, which has each of them once.
+pub fn built_in_primes(n: Size) -> List<Nat> {
+  require has_built_in_primes(n)
 
   if prime_exponents.has(n) { return [number(n)] }
 
@@ -34,17 +36,17 @@ pub fn primes(n: Size) -> List<Nat> {
   found
 }
 
-// The same, for any degree whose primes the package has or are all among `given`.
-pub fn known_primes(n: Size, given: [Nat]) -> List<Nat>? {
+// The primes in 2^n - 1, or none if n isn't covered. `given` is only read if they aren't built in.
+pub fn built_in_or_given_primes(n: Size, given: [Nat]) -> List<Nat>? {
   require n >= 1
-  claim if given.is_empty() { (result is not none) == is_covered(n) }
+  claim if given.is_empty() { (result is not none) == has_built_in_primes(n) }
 
-  if is_covered(n) { primes(n) } else { primes_among(n, given) }
+  if has_built_in_primes(n) { built_in_primes(n) } else { given_primes(n, given) }
 }
 
-// The primes that divide 2^n - 1, if they're all given. Anything else is ignored, even if it isn't
-// prime.
-pub fn primes_among(n: Size, given: [Nat]) -> List<Nat>? {
+// Picks the primes in 2^n - 1 out of a caller's list, if it has them all. Anything else is ignored,
+// even if it isn't prime.
+pub fn given_primes(n: Size, given: [Nat]) -> List<Nat>? {
   require n >= 1
   claim if given.is_empty() and n > 1 { result is none }
   claim if result is some(used) {

@@ -6,7 +6,7 @@ test "2^n - 1 is made of its listed primes, and of nothing else" {
   for n in listed {
     var rest = number(n)
     expect rest.add(Nat.from_u64(1)) == Nat.from_u64(2).pow(n)
-    for prime in primes(n) {
+    for prime in built_in_primes(n) {
       before = copy rest
       while rest.div_rem(prime) is some(division) and division.remainder.is_zero() {
         rest = division.quotient
@@ -49,13 +49,13 @@ test "the test for primes refuses the other numbers 2^n - 1" {
 
 test "each listed degree's primes are picked out of one list of them all" {
   all = listed.flat_map(n => new_primes(n).words().filter_map(digits => Nat.parse_decimal(digits)))
-  for n in listed { expect primes_among(n, all) == primes(n) }
+  for n in listed { expect given_primes(n, all) == built_in_primes(n) }
 }
 
 test "a list covers a degree exactly if it has all the primes" (pick: u8, seed: u32) {
   var rng = random.new(seed)
   n = listed[1 + pick % 127]
-  needed = primes(n)
+  needed = built_in_primes(n)
   var given = needed.filter(_ => rng.chance(0.9))
   for _ in 0..rng.below(6) {
     prime = needed[rng.below(needed.size)]
@@ -64,7 +64,7 @@ test "a list covers a degree exactly if it has all the primes" (pick: u8, seed: 
 
   if rng.chance(0.3) { given.push(number(n)) }
   rng.shuffle(edit given)
-  match primes_among(n, given) {
+  match given_primes(n, given) {
     some(found) => expect found.size == needed.size and needed.all(prime => found.has(prime))
     none => expect not needed.all(prime => given.has(prime))
   }

@@ -34,7 +34,7 @@ pub fn Poly.period(self, primes: [Nat] = []) -> Nat fails ZeroHasNoPeriod | Unco
   // find.
   var factoring = Factoring(self), primes_by_degree = Map<Int, List<Nat>>(), previous: Size = 0
   while factoring.next_degree(previous) is some(degree) {
-    primes_by_degree[degree] = mersenne.known_primes(degree, primes)
+    primes_by_degree[degree] = mersenne.built_in_or_given_primes(degree, primes)
       else fail UncoveredDegree { degree }
     previous = degree
   }
@@ -54,14 +54,15 @@ pub fn Poly.period(self, primes: [Nat] = []) -> Nat fails ZeroHasNoPeriod | Unco
 // Whether this is irreducible, isn't x, and has the period 2^n - 1, where n is its degree. This
 // only fails for an irreducible polynomial whose degree isn't covered, as `period` describes.
 pub fn Poly.is_primitive(self, primes: [Nat] = []) -> Bool fails UncoveredDegree {
-  spec needs_primes = @is_irreducible() and not mersenne.is_covered(@degree())
-  claim fails == (needs_primes and mersenne.primes_among(@degree(), primes) is none)
+  spec needs_primes = @is_irreducible() and not mersenne.has_built_in_primes(@degree())
+  claim fails == (needs_primes and mersenne.given_primes(@degree(), primes) is none)
   claim if primes.is_empty() { fails == needs_primes }
 
   claim if succeeds and result { @is_irreducible() and self != Poly.x() }
 
   if not @is_irreducible() or self == Poly.x() { return false }
-  known = mersenne.known_primes(@degree(), primes) else fail UncoveredDegree { degree: @degree() }
+  known = mersenne.built_in_or_given_primes(@degree(), primes)
+    else fail UncoveredDegree { degree: @degree() }
   has_longest_period(self, known)
 }
 

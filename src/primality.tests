@@ -42,7 +42,7 @@ test "2^n - 1 is prime for just the published exponents" {
 }
 
 test "the package's own primes pass, and no product of two neighbors does" {
-  primes = mersenne.primes(each(67, 101, 113, 120, 125, 1024))
+  primes = mersenne.built_in_primes(each(67, 101, 113, 120, 125, 1024))
   expect primes.all(is_prime)
   for i in 1..primes.size { expect not is_prime(primes[i - 1].mul(primes[i])) }
 }

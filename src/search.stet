@@ -23,7 +23,7 @@ pub fn Poly.find_irreducible(degree: Size) -> Poly fails NoModulusOfDegreeZero {
 pub fn Poly.find_primitive(degree: Size, primes: [Nat] = []) -> Poly
     fails NoModulusOfDegreeZero | UncoveredDegree {
   if degree == 0 { fail NoModulusOfDegreeZero {} }
-  known = mersenne.known_primes(degree, primes) else fail UncoveredDegree { degree }
+  known = mersenne.built_in_or_given_primes(degree, primes) else fail UncoveredDegree { degree }
   if degree == 1 { return Poly.from_word(0b11) }
   sparsest(degree, candidate => candidate.is_irreducible() and has_longest_period(candidate, known))
 }

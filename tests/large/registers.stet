@@ -61,7 +61,7 @@ fn check_skips(edit rng: random.Rng) {
 fn check_periods_without_each_prime(primitive: Poly, given: [Nat] = []) {
   degree = primitive.degree()
   ring = Modulus(primitive)
-  for prime in if given.is_empty() { mersenne.primes(degree) } else { copy given } {
+  for prime in if given.is_empty() { mersenne.built_in_primes(degree) } else { copy given } {
     base = ring.power_of_x(prime)
     var power = Poly.one(), packed = Poly.zero()
     for place in reverse 0..2 * degree {
@@ -92,12 +92,12 @@ fn is_prime_exponent(n: Size) -> Bool {
   term == mersenne.number(n)
 }
 
-fn check_covered_degrees() {
-  degrees = List.filled_by(25_000, n => Size(n)).filter(mersenne.is_covered)
+fn check_built_in_degrees() {
+  degrees = List.filled_by(25_000, n => Size(n)).filter(mersenne.has_built_in_primes)
 
   // 2^19937 - 1 is the 24th prime of its form, and 12 of them are below 2^128.
   long = degrees.filter(n => n > 128 and n is not 256 | 512 | 1024)
-  ensure(degrees.size == 131 + 12 and long.size == 12 and long.last() == 19_937, "covered degrees")
+  ensure(degrees.size == 131 + 12 and long.size == 12 and long.last() == 19_937, "built-in degrees")
   ensure(long.all(is_prime_exponent), "the long degrees give primes")
   ensure(not is_prime_exponent(523), "2^523 - 1 isn't prime")
 
@@ -196,7 +196,7 @@ fn check_recoveries(edit rng: random.Rng) {
 pub fn check_all(edit rng: random.Rng) {
   check_a_million_bits()
   check_skips(edit rng)
-  check_covered_degrees()
+  check_built_in_degrees()
   check_own_primes()
   check_primes_by_a_sieve()
   check_a_period_of_many_factors()
