@@ -3,17 +3,13 @@
 
 import big { Nat }
 
-import ./primality { folded, is_prime }
+import ./all_ones
+import ./primality { is_prime }
 
 // Each n from 129 to 19,937 for which 2^n - 1 is prime.
 const prime_exponents: [Size; 12] = [
   521, 607, 1279, 2203, 2281, 3217, 4253, 4423, 9689, 9941, 11_213, 19_937,
 ]
-
-// 2^n - 1.
-pub fn number(n: Size) -> Nat {
-  Nat.from_limbs(List.filled(n.ceil_div(64), u64.max_value())).low_bits(n)
-}
 
 pub fn has_built_in_primes(n: Size) -> Bool {
   n is 1..=128 | 256 | 512 | 1024 or prime_exponents.has(n)
@@ -23,7 +19,7 @@ pub fn has_built_in_primes(n: Size) -> Bool {
 pub fn built_in_primes(n: Size) -> List<Nat> {
   require has_built_in_primes(n)
 
-  if prime_exponents.has(n) { return [number(n)] }
+  if prime_exponents.has(n) { return [all_ones.of_length(n)] }
 
   var found = List<Nat>()
   for divisor in 1..=n {
@@ -57,8 +53,9 @@ pub fn given_primes(n: Size, given: [Nat]) -> List<Nat>? {
   for candidate in given {
     invariant every divisor in divisors { given.has(divisor.base) }
 
-    if not divides_number(candidate, n) or seen.has(candidate) { continue }
-    divisors.push(Divisor { base: candidate, power: greatest_power(candidate, n) })
+    if not all_ones.has_divisor(n, candidate) or seen.has(candidate) { continue }
+    power = all_ones.greatest_dividing_power(n, candidate)
+    divisors.push(Divisor { base: candidate, power })
     seen.add(candidate)
   }
 
@@ -77,32 +74,8 @@ fn are_enough(divisors: [Divisor], n: Size) -> Bool {
   require n >= 1
 
   var product = Nat.from_u64(1)
-  for divisor in divisors { product = folded(product.mul(divisor.power), n) }
+  for divisor in divisors { product = all_ones.reduce(product.mul(divisor.power), n) }
   product.bit_length() == n and product.count_ones() == n
-}
-
-// The greatest power that divides 2^n - 1, of a number that does.
-fn greatest_power(base: Nat, n: Size) -> Nat {
-  var power = copy base
-  if is_long_all_ones(base) { return power }
-  loop {
-    next = power.mul(base)
-    if not divides_number(next, n) { return power }
-    power = next
-  }
-}
-
-// Whether this divides 2^n - 1 and isn't one. That number isn't built, since n can be huge.
-fn divides_number(divisor: Nat, n: Size) -> Bool {
-  if is_long_all_ones(divisor) { return n % divisor.bit_length() == 0 }
-  divisor.bit_length() <= n
-    and big.pow_mod(Nat.from_u64(2), Nat.from_u64(u64(n)), divisor) == Nat.from_u64(1)
-}
-
-// The longest known primes are 2^k - 1, which needs no long division. It divides 2^n - 1 exactly if
-// k divides n. Its square would also need it to divide n / k, and at this length no n is so large.
-fn is_long_all_ones(number: Nat) -> Bool {
-  number.bit_length() > 64 and number.count_ones() == number.bit_length()
 }
 
 // The primes that divide 2^n - 1 and no smaller such number. There are none for 1 and 6.

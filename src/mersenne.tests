@@ -4,7 +4,7 @@ const listed: List<Size> = List.filled_by(128, i => Size(i + 1)) + [256, 512, 10
 
 test "2^n - 1 is made of its listed primes, and of nothing else" {
   for n in listed {
-    var rest = number(n)
+    var rest = all_ones.of_length(n)
     expect rest.add(Nat.from_u64(1)) == Nat.from_u64(2).pow(n)
     for prime in built_in_primes(n) {
       before = copy rest
@@ -43,7 +43,7 @@ test "every listed prime is prime" {
 }
 
 test "the test for primes refuses the other numbers 2^n - 1" {
-  found = listed.filter(n => is_probably_prime(number(n)))
+  found = listed.filter(n => is_probably_prime(all_ones.of_length(n)))
   expect found == [2, 3, 5, 7, 13, 17, 19, 31, 61, 89, 107, 127]
 }
 
@@ -62,7 +62,7 @@ test "a list covers a degree exactly if it has all the primes" (pick: u8, seed: 
     given.push(if rng.chance(0.7) { prime.mul(needed[rng.below(needed.size)]) } else { prime })
   }
 
-  if rng.chance(0.3) { given.push(number(n)) }
+  if rng.chance(0.3) { given.push(all_ones.of_length(n)) }
   rng.shuffle(edit given)
   match given_primes(n, given) {
     some(found) => expect found.size == needed.size and needed.all(prime => found.has(prime))

@@ -69,7 +69,7 @@ pub fn Poly.is_primitive(self, primes: [Nat] = []) -> Bool fails UncoveredDegree
 fn has_longest_period(irreducible: Poly, primes: [Nat]) -> Bool {
   require irreducible.degree() >= 1
 
-  irreducible_period(irreducible, primes) == mersenne.number(irreducible.degree())
+  irreducible_period(irreducible, primes) == all_ones.of_length(irreducible.degree())
 }
 
 // The period of an irreducible polynomial other than x, given the primes in 2^degree - 1. That's a
@@ -78,7 +78,7 @@ fn irreducible_period(irreducible: Poly, primes: [Nat]) -> Nat {
   require irreducible.degree() >= 1
 
   ring = Modulus(irreducible)
-  var period = mersenne.number(irreducible.degree())
+  var period = all_ones.of_length(irreducible.degree())
   for prime in primes {
     while whole_quotient(period, prime) is some(shorter) and ring.power_of_x(shorter).is_one() {
       period = shorter

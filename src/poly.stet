@@ -23,6 +23,7 @@ import ./algebra {
   compare, degree_of, gcd_of, has_term, is_division, low_part, plus, power_of, shift_down, shift_up,
   terms_of, times, value_of,
 }
+import ./all_ones
 import ./barrett
 import ./bit_string { BitString }
 import ./linear

@@ -3,6 +3,8 @@
 
 import big { Nat }
 
+import ./all_ones
+
 // This is exact below 2^64, and for a number of the form 2^n - 1. Otherwise it's Baillie and PSW's
 // test, which every prime passes and no composite is known to.
 pub fn is_prime(candidate: Nat) -> Bool {
@@ -18,20 +20,12 @@ pub fn is_prime(candidate: Nat) -> Bool {
 }
 
 // Lucas and Lehmer's test of 2^n - 1, for n > 2. It needs no division, so it's far quicker.
-fn passes_lucas_lehmer(all_ones: Nat) -> Bool {
-  n = all_ones.bit_length()
-  minus_two = minus(all_ones, 2)
+fn passes_lucas_lehmer(candidate: Nat) -> Bool {
+  n = candidate.bit_length()
+  minus_two = minus(candidate, 2)
   var term = Nat.from_u64(4)
-  for _ in 2..n { term = folded(term.mul(term).add(minus_two), n) }
-  term == all_ones
-}
-
-// The remainder by 2^n - 1, except that a positive multiple of that number gives the number itself.
-pub fn folded(take number: Nat, n: Size) -> Nat {
-  require n >= 1
-
-  while number.bit_length() > n { number = number.shr(n).add(number.low_bits(n)) }
-  number
+  for _ in 2..n { term = all_ones.reduce(term.mul(term).add(minus_two), n) }
+  term == candidate
 }
 
 // Modulo a prime, base^(prime - 1) is one, and one has no square roots but itself and minus one.

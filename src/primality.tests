@@ -36,9 +36,9 @@ test "a square is refused" {
 }
 
 test "2^n - 1 is prime for just the published exponents" {
-  found = List.filled_by(131, n => Size(n)).filter(n => is_prime(mersenne.number(n)))
+  found = List.filled_by(131, n => Size(n)).filter(n => is_prime(all_ones.of_length(n)))
   expect found == [2, 3, 5, 7, 13, 17, 19, 31, 61, 89, 107, 127]
-  expect is_prime(mersenne.number(521)) and not is_prime(mersenne.number(523))
+  expect is_prime(all_ones.of_length(521)) and not is_prime(all_ones.of_length(523))
 }
 
 test "the package's own primes pass, and no product of two neighbors does" {

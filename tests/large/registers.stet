@@ -5,6 +5,7 @@ import random
 
 import carryless { BitString, Poly, Recovery }
 
+import /src/all_ones
 import /src/mersenne
 import /src/modulus { Modulus }
 import /src/primality
@@ -31,7 +32,7 @@ fn is_output_of(register: Poly, bits: BitString) -> Bool {
 fn check_a_million_bits() {
   register = Poly.from_exponents([19_937, 881, 0])
   ensure(register.is_primitive(), "{register} is primitive")
-  ensure(register.period() == mersenne.number(19_937), "the period of {register}")
+  ensure(register.period() == all_ones.of_length(19_937), "the period of {register}")
 
   start = string_of(Poly.from_exponents([19_936]), 19_937)
   output = register.run(start, 1_000_000, skip: Nat.from_u64(2).pow(128))
@@ -70,7 +71,10 @@ fn check_periods_without_each_prime(primitive: Poly, given: [Nat] = []) {
     }
 
     register = Poly.recover(string_of(packed, 2 * degree)).poly
-    ensure(register.period(given).mul(prime) == mersenne.number(degree), "the period of {register}")
+    ensure(
+      register.period(given).mul(prime) == all_ones.of_length(degree),
+      "the period of {register}",
+    )
     ensure(
       register.degree() < degree or not register.is_primitive(given),
       "{register} isn't primitive",
@@ -82,14 +86,14 @@ fn check_periods_without_each_prime(primitive: Poly, given: [Nat] = []) {
 fn is_prime_exponent(n: Size) -> Bool {
   if (any divisor in 2..=n.isqrt() { n % divisor == 0 }) { return false }
 
-  minus_two = mersenne.number(n).checked_sub(Nat.from_u64(2)) else panic("n is too small")
+  minus_two = all_ones.of_length(n).checked_sub(Nat.from_u64(2)) else panic("n is too small")
   var term = Nat.from_u64(4)
   for _ in 2..n {
     term = term.mul(term).add(minus_two)
     while term.bit_length() > n { term = term.shr(n).add(term.low_bits(n)) }
   }
 
-  term == mersenne.number(n)
+  term == all_ones.of_length(n)
 }
 
 fn check_built_in_degrees() {
@@ -104,7 +108,7 @@ fn check_built_in_degrees() {
   for degree in degrees {
     primitive = Poly.find_primitive(degree)
     ensure(primitive.degree() == degree, "the degree of {primitive}")
-    ensure(primitive.period() == mersenne.number(degree), "the period of {primitive}")
+    ensure(primitive.period() == all_ones.of_length(degree), "the period of {primitive}")
     if 2 <= degree <= 1024 { check_periods_without_each_prime(primitive) }
   }
 }
@@ -124,7 +128,7 @@ fn check_own_primes() {
   }
 
   // This is the first prime of its form that the package doesn't have.
-  prime = mersenne.number(21_701)
+  prime = all_ones.of_length(21_701)
   ensure(Poly.find_primitive(21_701, [prime]).period([prime]) == prime, "a prime of 21,701 bits")
 }
 

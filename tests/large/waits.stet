@@ -8,7 +8,7 @@ import unix { Process }
 
 import carryless { BitString, Factor, Field, Poly, UncoveredDegree }
 
-import /src/mersenne
+import /src/all_ones
 import ./helpers { ensure, mirror, random_of_degree }
 
 // The processor's time for one run, in nanoseconds.
@@ -54,7 +54,7 @@ fn ensure_refused_promptly(poly: Poly) {
 fn check_long_powers() {
   twister = trinomial(637_984, 28_192)
   ensure_refused_promptly(twister)
-  ensure(twister.period() == mersenne.number(19_937).shl(5), "the period of {twister}")
+  ensure(twister.period() == all_ones.of_length(19_937).shl(5), "the period of {twister}")
   ensure_refused_promptly(trinomial(1_513_678, 431_494))
   ensure_refused_promptly(power(trinomial(132_049, 7000), 3))
 }
@@ -131,8 +131,12 @@ fn quotient(dividend: Nat, divisor: Nat) -> Nat {
 
 fn check_huge_primes() {
   second = prompt_time(2_000_000)
-  ensure_search_fails(221_006, [mersenne.number(110_503)], second)
-  ensure_search_fails(63_703, [quotient(mersenne.number(63_703), Nat.from_u64(42_808_417))], second)
+  ensure_search_fails(221_006, [all_ones.of_length(110_503)], second)
+  ensure_search_fails(
+    63_703,
+    [quotient(all_ones.of_length(63_703), Nat.from_u64(42_808_417))],
+    second,
+  )
 }
 
 // Numbers that mostly divide 2^n - 1 if `huge` does, and that may be longer than it in all. They
@@ -155,18 +159,18 @@ fn check_incomplete_lists() {
   second = prompt_time(2_000_000)
   for exponent in [Size(44_497), 110_503] {
     for multiple in [Size(2), 3, 4, 12] {
-      primes = random_list_around(edit rng, mersenne.number(exponent))
+      primes = random_list_around(edit rng, all_ones.of_length(exponent))
       ensure_search_fails(multiple * exponent, primes, second)
     }
   }
 
   for multiple in [Size(2), 3, 30, 1 << 30] {
-    ensure_search_fails(multiple * 756_839, [Nat.from_u64(3), mersenne.number(756_839)], second)
+    ensure_search_fails(multiple * 756_839, [Nat.from_u64(3), all_ones.of_length(756_839)], second)
   }
 
   // The other two calls have to find the degree first, as they do with no list.
   poly = trinomial(118_098, 59_049)
-  primes = random_list_around(edit rng, mersenne.number(59_049))
+  primes = random_list_around(edit rng, all_ones.of_length(59_049))
   ensure_list_adds_little(primes, second, given => { _ = poly.is_primitive(given) })
   ensure_list_adds_little(primes, second, given => { _ = poly.period(given) })
 }
