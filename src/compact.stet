@@ -48,8 +48,9 @@ pub spec fn Compact.product_of(self, a: Int, b: Int) -> Int { remainder_of(times
 
 type Width = Int where 1 <= it <= columns.max_width
 
-// Most standard moduli have `Taps`, which are the quickest to fold. The rest are folded in passes.
-type Method = fold(Taps) | passes(Folder) | barrett(Constants)
+// The reduction `:fold` has two methods here. Most standard moduli are folded by their `Taps`,
+// which is the quickest, and the rest are folded in passes.
+type Method = taps(Taps) | passes(Folder) | barrett(Constants)
 
 // The exponents between the leading one and 0. A trinomial has one, and two that cancel out.
 type Taps = [Shift; 3]
@@ -70,7 +71,7 @@ pub fn Compact.of(modulus: Poly, reduction: Reduction) -> Compact? {
   degree = modulus.degree()
   width = try Width.of(degree.ceil_div(64))
   method: Method = match reduction {
-    :fold => if taps_of(modulus) is some(taps) { :fold(taps) } else { :passes(Folder(modulus)) }
+    :fold => if taps_of(modulus) is some(taps) { :taps(taps) } else { :passes(Folder(modulus)) }
     :barrett => :barrett(constants_of(modulus, width))
   }
 
@@ -173,7 +174,7 @@ fn padded(poly: Poly, width: Width) -> [u64; columns.max_width] {
   rows.array_of(at => poly.words().get(at) else 0)
 }
 
-pub fn Compact.has_taps(self) -> Bool { @method is :fold(_) }
+pub fn Compact.has_taps(self) -> Bool { @method is :taps(_) }
 
 // Whether this is a remainder that fills `width` words, as nearly all do.
 pub inline fn Compact.is_full(self, packed: [u64]) -> Bool {
@@ -335,7 +336,7 @@ inline fn reduce<width>(ring: Compact, halves: Halves, whole: ProofOnly<Exactly>
   excess = excess_of<width>(ring, halves.low, halves.high)
   proof excess_is_top(halves.low, halves.high, whole.value, width, ring.padding.count, excess)
   change = match ring.method {
-    :fold(taps) => folded<width>(ring, taps, excess, whole)
+    :taps(taps) => by_taps<width>(ring, taps, excess, whole)
     :passes(folder) => in_passes<width>(ring, folder, excess, whole)
     :barrett(constants) => by_barrett<width>(ring, constants, excess, whole)
   }
@@ -368,13 +369,13 @@ inline fn excess_of<width>(ring: Compact, low: Value, high: Value) -> Value {
 }
 
 // What `excess` times x^degree comes to. Bits from x^degree up are left for the caller to clear.
-inline fn folded<width>(
+inline fn by_taps<width>(
   ring: Compact,
   taps: Taps,
   excess: Value,
   whole: ProofOnly<Exactly>,
 ) -> Value {
-  proved require ring.width == width, ring.method == :fold(taps)
+  proved require ring.width == width, ring.method == :taps(taps)
   proved require whole.value >= 0,
     degree_of(whole.value) <= 2 * ring.degree() - 2,
     number(excess) == shift_down(whole.value, ring.degree())
@@ -494,16 +495,16 @@ internal inline fn Compact.multiply_words(self, a: u64, b: u64) -> u64 {
   proof algebra.division_is_right(times(a, b), @value())
 
   match @method {
-    :fold(taps) if @padding.count >= 32 => fold_half_words(self, taps, a, b)
-    :fold(taps) => fold_words(self, taps, a, b)
+    :taps(taps) if @padding.count >= 32 => half_words_by_taps(self, taps, a, b)
+    :taps(taps) => words_by_taps(self, taps, a, b)
     :passes(folder) => words_in_passes(self, folder, a, b)
     :barrett(constants) => words_by_barrett(self, constants, a, b)
   }
 }
 
-simd fn fold_half_words(ring: Compact, taps: Taps, a: u64, b: u64) -> u64 {
+simd fn half_words_by_taps(ring: Compact, taps: Taps, a: u64, b: u64) -> u64 {
   require ring.padding.count >= 32
-  proved require ring.width == 1, ring.method == :fold(taps), ring.takes(a, b)
+  proved require ring.width == 1, ring.method == :taps(taps), ring.takes(a, b)
   claim result == ring.product_of(a, b)
 
   simd512.enable()
@@ -523,8 +524,8 @@ simd fn fold_half_words(ring: Compact, taps: Taps, a: u64, b: u64) -> u64 {
   (whole ^ first ^ second) & ring.top_mask
 }
 
-simd fn fold_words(ring: Compact, taps: Taps, a: u64, b: u64) -> u64 {
-  proved require ring.width == 1, ring.method == :fold(taps), ring.takes(a, b)
+simd fn words_by_taps(ring: Compact, taps: Taps, a: u64, b: u64) -> u64 {
+  proved require ring.width == 1, ring.method == :taps(taps), ring.takes(a, b)
   claim result == ring.product_of(a, b)
 
   simd512.enable()

@@ -29,7 +29,7 @@ spec fn Method.is_for(self, modulus: Int, width: Width) -> Bool {
 
   degree = degree_of(modulus)
   match self {
-    :fold(taps) => modulus == plus(shift_up(1, degree), tail_of(taps)) and are_low(taps, degree)
+    :taps(taps) => modulus == plus(shift_up(1, degree), tail_of(taps)) and are_low(taps, degree)
     :passes(folder) => folder.value() == modulus
     :barrett(constants) => constants.is_for(modulus, width)
   }
@@ -311,7 +311,7 @@ proof fn folds_in_words(
   spec (modulus, degree, width) = (ring.value(), ring.degree(), ring.width)
   spec kept = if width >= 8 { 16 } else { 8 }
 
-  require ring.method == :fold(taps),
+  require ring.method == :taps(taps),
     whole >= 0,
     degree_of(whole) <= 2 * degree - 2,
     number(excess) == shift_down(whole, degree)
@@ -450,7 +450,7 @@ proof fn masked_sum(ring: Compact, whole: Int, low: Value, change: Value, found:
 proof fn half_words_fold(ring: Compact, taps: Taps, whole: u64, first: u64, second: u64) {
   spec (degree, tail) = (ring.degree(), tail_of(taps))
 
-  require degree <= 32, ring.method == :fold(taps), degree_of(whole) <= 2 * degree - 2
+  require degree <= 32, ring.method == :taps(taps), degree_of(whole) <= 2 * degree - 2
   require first == low_part(times(whole >> degree, tail), 64),
     second == low_part(times(first >> degree, tail), 64)
 
@@ -482,7 +482,7 @@ proof fn words_fold(
 ) {
   spec (degree, padding, tail) = (ring.degree(), ring.padding.count, tail_of(taps))
 
-  require ring.width == 1, ring.method == :fold(taps), are_low(taps, degree)
+  require ring.width == 1, ring.method == :taps(taps), are_low(taps, degree)
   require whole >= 0,
     degree_of(whole) <= 2 * degree - 2,
     pair(low, high) == shift_up(whole, padding)
