@@ -9,7 +9,7 @@ import ./algebra {
   compare, degree_of, low_part, plus, shift_down, shift_up, times, value_of, word_at,
 }
 import ./proofs/pairs { Mix, Progress, Two, cross, dot }
-import ./rows { Row, sum }
+import ./rows { Row, RowHalves, halves_by, sum }
 
 // A round lowers the degree by about this much. Its multipliers' tables then fit in 32-bit lanes.
 pub const max_reach = 28
@@ -189,11 +189,9 @@ inline fn find_steps(upper: u64, lower: u64, reach: Reach) -> Steps {
   }
 }
 
-// A row as 16 lanes. A multiplier's window table is one of these too.
-type Narrow = [u32; 16]
-
-// Item [i][j] is the table of what old remainder j is multiplied by in new remainder i.
-type Tables { items: [[Narrow; 2]; 2], mix: ProofOnly<Mix> }
+// Item [i][j] is the window table of what old remainder j is multiplied by in new remainder i. It
+// has an entry in each of a row's 16 halves, which are the lanes from here on.
+type Tables { items: [[RowHalves; 2]; 2], mix: ProofOnly<Mix> }
 
 spec fn Tables.are_right(self) -> Bool {
   are_tables(@items[0], @mix.upper) and are_tables(@items[1], @mix.lower)
@@ -211,11 +209,11 @@ inline fn tables_of(steps: Steps) -> Tables {
   Tables { items, mix: proof_only(steps.mix()) }
 }
 
-inline fn table_of(multiplier: u32) -> Narrow {
+inline fn table_of(multiplier: u32) -> RowHalves {
   spec fits = degree_of(multiplier) <= max_reach
   claim if fits { is_table(result, multiplier) }
 
-  copies = narrow_by(_ => multiplier)
+  copies = halves_by(_ => multiplier)
   var total = [u32(0); 16]
   for bit in 0..4 {
     invariant every lane in 0..16 {
@@ -230,7 +228,7 @@ inline fn table_of(multiplier: u32) -> Narrow {
       next_table_entry(total[lane], lane, bit, multiplier)
     }
 
-    total = narrow_by(lane => total[lane] ^ ((copies[lane] <<% bit) & lanes_with[bit][lane]))
+    total = halves_by(lane => total[lane] ^ ((copies[lane] <<% bit) & lanes_with[bit][lane]))
   }
 
   prove every lane in 0..16 { low_part(lane, 4) == lane }
@@ -239,35 +237,10 @@ inline fn table_of(multiplier: u32) -> Narrow {
 }
 
 // Lane i of row b is all ones if bit b of i is set.
-const lanes_with: [Narrow; 4] = rows.array_of(bit => lanes_with_bit(bit))
+const lanes_with: [RowHalves; 4] = rows.array_of(bit => lanes_with_bit(bit))
 
-fn lanes_with_bit(bit: rows.BitIndex) -> Narrow {
-  narrow_by(lane => if ((lane >> bit) & 1) == 1 { u32.max_value() } else { 0 })
-}
-
-inline fn narrow_by(lane_of: fn(Int) -> u32) -> Narrow {
-  var row = [u32(0); 16]
-  for lane in 0..16 { row[lane] = lane_of(lane) }
-  row
-}
-
-inline fn narrow(row: Row) -> Narrow {
-  claim every lane in 0..16 { result[lane] == lane_at(row, lane) }
-
-  bytes = rows.to_bytes(row)
-  narrow_by(lane => bytes.load_le32(4 * lane))
-}
-
-inline fn wide(row: Narrow) -> Row {
-  claim every lane in 0..16 { lane_at(result, lane) == row[lane] } by {
-    prove every i in 0..4 {
-      rows.byte_of(result[lane / 2], 4 * (lane % 2) + i) == u8.wrap(row[lane] >> (8 * i))
-    }
-
-    same_bytes(result[lane / 2], lane % 2, row[lane])
-  }
-
-  rows.from_bytes(at => u8.wrap(row[at / 4] >> (8 * (at % 4))))
+fn lanes_with_bit(bit: rows.BitIndex) -> RowHalves {
+  halves_by(lane => if ((lane >> bit) & 1) == 1 { u32.max_value() } else { 0 })
 }
 
 inline fn apply_to_columns(tables: Tables, edit cofactors: [Strip], count: ColumnCount, used: Int) {
@@ -364,9 +337,9 @@ inline fn apply(tables: Tables, edit strips: [Strip]) {
 
 // `carries` has what each lane of the last strip's products put in the lane above it.
 inline fn combine(
-  tables: [Narrow; 2],
+  tables: [RowHalves; 2],
   strip: Strip,
-  edit carries: Narrow,
+  edit carries: RowHalves,
   row: ProofOnly<Two>,
 ) -> Row {
   spec is_right = are_tables(tables, row)
@@ -374,8 +347,8 @@ inline fn combine(
     is_carried(value_of(result), 512, carries[15], strip.two(), row, (old carries)[15])
   }
 
-  upper = narrow(strip.upper)
-  lower = narrow(strip.lower)
+  upper = rows.to_halves(strip.upper)
+  lower = rows.to_halves(strip.lower)
   var low = [u32(0); 16], high = [u32(0); 16]
   for window in reverse 0..8 {
     invariant every lane in 0..16 {
@@ -384,11 +357,11 @@ inline fn combine(
           == dot(windows_from(upper[lane], lower[lane], window), row)
     }
 
-    first = narrow_by(lane => tables[0][Int((upper[lane] >> (4 * window)) & 15)])
-    second = narrow_by(lane => tables[1][Int((lower[lane] >> (4 * window)) & 15)])
+    first = halves_by(lane => tables[0][Int((upper[lane] >> (4 * window)) & 15)])
+    second = halves_by(lane => tables[1][Int((lower[lane] >> (4 * window)) & 15)])
     spec (old_low, old_high) = (low, high)
-    high = narrow_by(lane => (high[lane] <<% 4) | (low[lane] >> 28))
-    low = narrow_by(lane => (low[lane] <<% 4) ^ first[lane] ^ second[lane])
+    high = halves_by(lane => (high[lane] <<% 4) | (low[lane] >> 28))
+    low = halves_by(lane => (low[lane] <<% 4) ^ first[lane] ^ second[lane])
     prove every lane in 0..16 {
       not is_right
         or joined_lanes(low[lane], high[lane])
@@ -398,11 +371,12 @@ inline fn combine(
     }
   }
 
-  carried = narrow_by(lane => if lane == 0 { carries[15] } else { high[lane - 1] })
-  found = sum(wide(low), wide(carried))
+  carried = halves_by(lane => if lane == 0 { carries[15] } else { high[lane - 1] })
+  found = sum(rows.from_halves(low), rows.from_halves(carried))
   proof if is_right {
     prove every lane in 0..16 {
-      lane_at(found, lane) == lane_at(wide(low), lane) ^ lane_at(wide(carried), lane)
+      lane_at(found, lane)
+        == lane_at(rows.from_halves(low), lane) ^ lane_at(rows.from_halves(carried), lane)
     }
 
     lanes_carry(found, strip, row, low, high, carries[15], 16)

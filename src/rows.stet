@@ -199,17 +199,21 @@ pub spec fn half_of(word: u64, i: Int) -> u32 {
   u32.wrap(word >> (32 * i))
 }
 
+pub inline fn halves_by(half_at: fn(Int) -> u32) -> RowHalves {
+  var halves = [u32(0); 16]
+  for at in 0..16 { halves[at] = half_at(at) }
+  halves
+}
+
 // These two go through bytes, which the compiler knows that it needn't move.
 pub inline fn to_halves(row: Row) -> RowHalves {
   claim every at in 0..16 { result[at] == half_of(row[at / 2], at % 2) }
 
   bytes = to_bytes(row)
-  var halves = [u32(0); 16]
-  for at in 0..16 { halves[at] = bytes.load_le32(4 * at) }
-  halves
+  halves_by(at => bytes.load_le32(4 * at))
 }
 
-inline fn from_halves(halves: RowHalves) -> Row {
+pub inline fn from_halves(halves: RowHalves) -> Row {
   claim every lane in 0..8 {
     result[lane] == u64(halves[2 * lane]) | (u64(halves[2 * lane + 1]) << 32)
   }

@@ -28,13 +28,13 @@ inline spec fn low_two(two: Two, bits: Int) -> Two {
   Two { upper: low_part(two.upper, bits), lower: low_part(two.lower, bits) }
 }
 
-spec fn is_table(table: Narrow, multiplier: Int) -> Bool {
+spec fn is_table(table: RowHalves, multiplier: Int) -> Bool {
   0 <= multiplier
     and degree_of(multiplier) <= 28
     and every window in 0..16 { table[window] == times(window, multiplier) }
 }
 
-spec fn are_tables(tables: [Narrow; 2], row: Two) -> Bool {
+spec fn are_tables(tables: [RowHalves; 2], row: Two) -> Bool {
   is_table(tables[0], row.upper) and is_table(tables[1], row.lower)
 }
 
@@ -61,13 +61,7 @@ proof fn next_table_entry(entry: u32, lane: Int, bit: Int, multiplier: u32) {
 spec fn lane_at(row: Row, lane: Int) -> u32 {
   require 0 <= lane < 16
 
-  u32.wrap(row[lane / 2] >> (32 * (lane % 2)))
-}
-
-proof fn same_bytes(word: u64, side: Int, lane: u32) {
-  require 0 <= side < 2,
-    every i in 0..4 { rows.byte_of(word, 4 * side + i) == u8.wrap(lane >> (8 * i)) }
-  claim u32.wrap(word >> (32 * side)) == lane
+  rows.half_of(row[lane / 2], lane % 2)
 }
 
 spec fn joined_lanes(low: u32, high: u32) -> u64 { u64(low) | (u64(high) <<% 32) }
@@ -98,7 +92,7 @@ proof fn next_window_of(lane: u32, window: Int) {
 
 // One step of Horner's rule, in one lane.
 proof fn next_window(
-  tables: [Narrow; 2],
+  tables: [RowHalves; 2],
   row: Two,
   upper: u32,
   lower: u32,
@@ -213,8 +207,8 @@ proof fn lanes_carry(
   found: Row,
   strip: Strip,
   row: Two,
-  low: Narrow,
-  high: Narrow,
+  low: RowHalves,
+  high: RowHalves,
   carry_in: u32,
   count: Int,
 ) {
