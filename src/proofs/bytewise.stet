@@ -180,9 +180,9 @@ proof fn bytes_are_product(column: [u64], a: u64, word: u64, below: u64, count: 
     byte_is_product(byte, word, below)
     bytes_of_lost(a, word, i)
     bytes_of_lost(a, below, i)
-    next_byte(lost(a, word), i)
-    next_byte(lost(a, below), i)
-    next_byte(a, i)
+    algebra.next_bits(lost(a, word), at, 8)
+    algebra.next_bits(lost(a, below), at, 8)
+    algebra.next_bits(a, at, 8)
     algebra.times_in_parts(low_part(a, at), byte & 255, at, word)
     add_a_byte(
       staggered(column, i),
@@ -203,20 +203,7 @@ pub proof fn byte_is_product(byte: u64, word: u64, below: u64) {
     == plus(times(byte & 255, word), multiple(byte, 0, below))
 
   multiple_is_product(byte, word, below, 8)
-  next_byte(byte, 0)
-}
-
-proof fn next_byte(word: u64, i: Int) {
-  require 0 <= i < 8
-
-  spec byte = (word >> (8 * i)) & 255
-  spec both = plus(low_part(word, 8 * i), shift_up(byte, 8 * i))
-  claim low_part(word, 8 * (i + 1)) == both
-
-  k = algebra.difference(low_part(word, 8 * (i + 1)), both)
-  algebra.terms_of_word(word, k)
-  algebra.terms_of_word(byte, k - 8 * i)
-  compare(low_part(word, 8 * (i + 1)), both)
+  algebra.next_bits(byte, 0, 8)
 }
 
 pub proof fn add_a_byte(a: Int, b: Int, c: Int, d: Int, e: Int, f: Int, g: Int, h: Int, at: Int) {

@@ -66,9 +66,9 @@ proof fn windows_are_product(a: u64, word: u64, below: u64, count: Int) {
     bytewise.byte_is_product(window, word, below)
     window_of_spill(a, word, i)
     window_of_spill(a, below, i)
-    next_window(spill(a, word), i)
-    next_window(spill(a, below), i)
-    next_window(a, i)
+    algebra.next_bits(spill(a, word), at, 4)
+    algebra.next_bits(spill(a, below), at, 4)
+    algebra.next_bits(a, at, 4)
     algebra.times_in_parts(low_part(a, at), window, at, word)
     bytewise.add_a_byte(
       pair(low, high),
@@ -82,19 +82,6 @@ proof fn windows_are_product(a: u64, word: u64, below: u64, count: Int) {
       at,
     )
   }
-}
-
-proof fn next_window(word: u64, i: Int) {
-  require 0 <= i < 16
-
-  spec window = (word >> (4 * i)) & 15
-  spec both = plus(low_part(word, 4 * i), shift_up(window, 4 * i))
-  claim low_part(word, 4 * (i + 1)) == both
-
-  k = algebra.difference(low_part(word, 4 * (i + 1)), both)
-  algebra.terms_of_word(word, k)
-  algebra.terms_of_word(window, k - 4 * i)
-  compare(low_part(word, 4 * (i + 1)), both)
 }
 
 pub spec fn is_copies(row: Row) -> Bool {

@@ -166,11 +166,6 @@ pub proof fn value_of_one_word(packed: [u64]) {
   claim value_of(packed) == word_at(packed, 0)
 }
 
-pub proof fn value_of_two_words(packed: [u64]) {
-  require packed.size >= 2, every at in 2..packed.size { packed[at] == 0 }
-  claim value_of(packed) == plus(packed[0], shift_up(packed[1], 64))
-}
-
 pub proof fn degree_of_word(word: u64) {
   claim degree_of(word) == 63 - word.leading_zeros(), degree_of(word) == word.bit_width() - 1
 }
@@ -267,6 +262,20 @@ pub proof fn next_word(packed: [u64], at: Int) {
   claim shift_down(all, 64 * at) == plus(word, shift_up(shift_down(all, 64 * (at + 1)), 64))
 
   next_words(packed, at, [word])
+}
+
+// How a word's low part grows by the `count` bits from `at` up, such as a window or a byte.
+pub proof fn next_bits(word: u64, at: Int, count: Int) {
+  require 0 <= at < 64, 0 <= count < 64
+
+  spec piece = (word >> at) & ((u64(1) << count) - 1)
+  spec both = plus(low_part(word, at), shift_up(piece, at))
+  claim low_part(word, at + count) == both
+
+  k = difference(low_part(word, at + count), both)
+  terms_of_word(word, k)
+  terms_of_word(piece, k - at)
+  compare(low_part(word, at + count), both)
 }
 
 pub proof fn added_at(before: [u64], at: Int, added: [u64], after: [u64]) {
