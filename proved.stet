@@ -4,10 +4,11 @@ import ./src/algebra
 import ./src/bit_string { BitString }
 import ./src/field { Field }
 import ./src/poly { Poly, is_proved_product }
+import ./src/proved_sizes
 
-// Two fields on one modulus of up to degree 960, whichever reduction method each of them has.
+// Two fields on one modulus that's short enough for the proofs, whichever method each of them has.
 spec fn are_twins(one: Field, other: Field) -> Bool {
-  one.modulus() == other.modulus() and one.degree() <= 960
+  one.modulus() == other.modulus() and one.degree() <= proved_sizes.modulus_degree
 }
 
 pub fn methods_agree_on_remainders(one: Field, other: Field, a: Poly) -> Bool {
@@ -52,9 +53,11 @@ pub fn methods_agree_on_inverses(one: Field, other: Field, a: Poly) -> Bool {
   are_equal(first, second)
 }
 
-// A register of up to degree 959 that's recovered from some bits gives them again when it's run.
+// A recovered register gives its bits again when it's run, if it's short enough for the proofs.
 pub fn recovered_register_runs_again(bits: BitString) -> Bool {
-  claim if Poly.recover(bits).poly.degree() < 960 { succeeds and result }
+  claim if Poly.recover(bits).poly.degree() < proved_sizes.shorter_factor_bits {
+    succeeds and result
+  }
 
   register = Poly.recover(bits).poly
   again = register.run(bits.first_bits(register.degree()), bits.size)

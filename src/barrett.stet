@@ -7,6 +7,7 @@ import ./algebra {
   compare, degree_of, is_division, low_part, plus, remainder_of, shift_down, shift_up, times,
 }
 import ./poly { Poly }
+import ./proved_sizes
 import ./spectrum { Spectrum }
 
 // The leading terms are left out of both polynomials, since they often take a word of their own.
@@ -19,7 +20,7 @@ pub type Divisor {
   spectra: Spectra?,
 } where block_bits >= 1
   claim degree_of(@tail.value()) < @degree
-  claim if @block_bits <= max_proved_bits {
+  claim if @block_bits <= proved_sizes.block_bits {
     @spectra is none
       and is_reciprocal(
         plus(shift_up(1, @block_bits), @reciprocal_tail.value()),
@@ -27,9 +28,6 @@ pub type Divisor {
         @block_bits,
       )
   }
-
-// Blocks of up to this many bits are multiplied by window tables alone, which is proved.
-pub const max_proved_bits = 960
 
 // The whole divisor.
 pub inline spec fn Divisor.value(self) -> Int { plus(shift_up(1, @degree), @tail.value()) }
@@ -71,12 +69,12 @@ pub fn Divisor.new(divisor: Poly, block_bits: Size) -> Divisor {
 pub fn reciprocal_tail_of(divisor: Poly, bits: Size) -> Poly {
   require not divisor.is_zero()
   claim result.degree() < bits
-  claim if bits <= max_proved_bits {
+  claim if bits <= proved_sizes.block_bits {
     is_reciprocal(plus(shift_up(1, bits), result.value()), divisor.value(), bits)
   }
 
   whole = reciprocal(divisor, bits)
-  proof if bits <= max_proved_bits {
+  proof if bits <= proved_sizes.block_bits {
     degree_of_reciprocal(whole.value(), divisor.value(), bits)
     algebra.leading_term(whole.value())
   }
@@ -89,7 +87,7 @@ pub fn reciprocal_tail_of(divisor: Poly, bits: Size) -> Poly {
 fn reciprocal(divisor: Poly, bits: Size) -> Poly {
   require not divisor.is_zero()
   decreases bits
-  claim if bits <= max_proved_bits { is_reciprocal(result.value(), divisor.value(), bits) }
+  claim if bits <= proved_sizes.block_bits { is_reciprocal(result.value(), divisor.value(), bits) }
 
   if bits == 0 { return Poly.one() }
 
@@ -106,7 +104,7 @@ fn reciprocal(divisor: Poly, bits: Size) -> Poly {
   half = bits / 2
   rough = reciprocal(top, half)
   found = rough.squared().times(top).shifted_down(2 * half)
-  proof if bits <= max_proved_bits {
+  proof if bits <= proved_sizes.block_bits {
     degree_of_reciprocal(rough.value(), top.value(), half)
     algebra.degree_of_times(rough.value(), rough.value())
     newtons_step(rough.value(), top.value(), bits)
@@ -119,7 +117,7 @@ fn reciprocal(divisor: Poly, bits: Size) -> Poly {
 // Returns the quotient and the remainder.
 pub fn Divisor.divide(self, take dividend: Poly) -> (Poly, Poly) {
   claim result.1.degree() < @degree
-  claim if @block_bits <= max_proved_bits {
+  claim if @block_bits <= proved_sizes.block_bits {
     is_division(dividend.value(), @value(), result.0.value(), result.1.value())
   }
 
@@ -128,7 +126,7 @@ pub fn Divisor.divide(self, take dividend: Poly) -> (Poly, Poly) {
   size = dividend.words().size
   var quotient = Poly.zero()
   while dividend.degree() >= @degree {
-    invariant if @block_bits <= max_proved_bits {
+    invariant if @block_bits <= proved_sizes.block_bits {
       whole == plus(times(quotient.value(), @value()), dividend.value())
     }
 
@@ -143,7 +141,7 @@ pub fn Divisor.divide(self, take dividend: Poly) -> (Poly, Poly) {
 
 pub fn Divisor.remainder(self, take dividend: Poly) -> Poly {
   claim result.degree() < @degree
-  claim if @block_bits <= max_proved_bits {
+  claim if @block_bits <= proved_sizes.block_bits {
     result.value() == remainder_of(dividend.value(), @value())
   }
 
@@ -151,7 +149,7 @@ pub fn Divisor.remainder(self, take dividend: Poly) -> Poly {
   spec expected = remainder_of(dividend.value(), @value())
   size = dividend.words().size
   while dividend.degree() >= @degree {
-    invariant if @block_bits <= max_proved_bits {
+    invariant if @block_bits <= proved_sizes.block_bits {
       remainder_of(dividend.value(), @value()) == expected
     }
 
@@ -170,11 +168,11 @@ pub fn Divisor.remainder(self, take dividend: Poly) -> Poly {
 
 // The highest block of the quotient, and its place.
 inline fn Divisor.next_block(self, left: Poly) -> (Poly, Size) {
-  claim if @block_bits <= max_proved_bits { @is_block(left, result.0, result.1) }
+  claim if @block_bits <= proved_sizes.block_bits { @is_block(left, result.0, result.1) }
 
   shift = max(0, left.degree() + 1 - @degree - @block_bits)
   top = left.shifted_down(@degree + shift)
-  proof if @block_bits <= max_proved_bits {
+  proof if @block_bits <= proved_sizes.block_bits {
     @has_its_parts()
     algebra.degree_of_shift_down(left.value(), @degree + shift)
     block_is_exact(top.value(), @value(), @reciprocal_tail.value(), @block_bits)
@@ -196,7 +194,7 @@ spec fn Divisor.is_block(self, left: Poly, block: Poly, shift: Size) -> Bool {
 
 // The quotient of `top` times x^degree.
 fn Divisor.quotient_block(self, top: Poly) -> Poly {
-  claim if @block_bits <= max_proved_bits and top.degree() < @block_bits {
+  claim if @block_bits <= proved_sizes.block_bits and top.degree() < @block_bits {
     result.value() == block_of(top.value(), @reciprocal_tail.value(), @block_bits)
   }
 
@@ -214,7 +212,7 @@ fn Divisor.quotient_block(self, top: Poly) -> Poly {
 
 // The block was chosen to cancel the top of `left`, so only the bits below that are worked out.
 fn Divisor.subtract(self, take left: Poly, block: Poly, shift: Size) -> Poly {
-  claim if @block_bits <= max_proved_bits and @is_block(left, block, shift) {
+  claim if @block_bits <= proved_sizes.block_bits and @is_block(left, block, shift) {
     result.value() == plus(left.value(), shift_up(times(block.value(), @value()), shift))
   } by {
     @has_its_parts()

@@ -26,7 +26,8 @@ const min_block_bits = 512
 
 // The sizes at which division is proved. The others go through a Fourier transform.
 pub spec fn is_proved_division(dividend: Poly, divisor: Poly) -> Bool {
-  divisor.degree() < 1920 or dividend.degree() - divisor.degree() < 960
+  divisor.degree() < proved_sizes.divisor_bits
+    or dividend.degree() - divisor.degree() < proved_sizes.block_bits
 }
 
 // The remainder's degree is less than the divisor's.

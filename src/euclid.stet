@@ -12,7 +12,9 @@ pub spec fn Bezout.is_of(self, a: Int, b: Int) -> Bool {
 
 // The sizes at which greatest common divisors are proved. At the others, a step can go through a
 // Fourier transform.
-pub spec fn is_proved_gcd(a: Poly, b: Poly) -> Bool { max(a.degree(), b.degree()) < 1920 }
+pub spec fn is_proved_gcd(a: Poly, b: Poly) -> Bool {
+  max(a.degree(), b.degree()) < proved_sizes.gcd_bits
+}
 
 // The greatest common divisor. Everything divides zero, so the answer for p and zero is p.
 pub fn Poly.gcd(self, other: Poly) -> Poly {

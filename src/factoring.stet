@@ -34,7 +34,7 @@ pub spec fn product_of(factors: [Factor]) -> Int {
 
 // A product this short needs no Fourier transform.
 pub spec fn is_proved_product_of(factors: [Factor]) -> Bool {
-  0 <= degree_of(product_of(factors)) < 1920
+  0 <= degree_of(product_of(factors)) < proved_sizes.product_bits
 }
 
 // Multiplies the factors, each as many times as its multiplicity says.
@@ -54,14 +54,14 @@ pub fn Poly.from_factors(factors: [Factor]) -> Poly {
 fn Factor.expanded(self) -> Poly {
   spec p = @poly.value()
   spec whole = power_of(p, @multiplicity)
-  claim if 0 <= degree_of(whole) < 1920 { result.value() == whole }
+  claim if 0 <= degree_of(whole) < proved_sizes.product_bits { result.value() == whole }
 
   if @multiplicity == 0 { return Poly.one() }
 
   var total = copy @poly
   proof first_power(p, @multiplicity)
   for place in reverse 0..@multiplicity.bit_width() - 1 {
-    invariant if 0 <= degree_of(whole) < 1920 {
+    invariant if 0 <= degree_of(whole) < proved_sizes.product_bits {
       total.value() == power_of(p, @multiplicity >> place)
     }
 

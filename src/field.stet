@@ -4,6 +4,7 @@ import ./algebra { power_of, remainder_of, times }
 import ./inverses
 import ./modulus { Modulus, Reduction }
 import ./poly { DivisionByZero, Poly, is_proved_product }
+import ./proved_sizes
 
 // The field GF(2^n), whose elements are the remainders by an irreducible modulus of degree n.
 //
@@ -32,8 +33,8 @@ pub fn Field.modulus(self) -> read Poly { @ring.poly }
 pub fn Field.degree(self) -> Int { @ring.poly.degree() }
 pub fn Field.reduction(self) -> Reduction { @ring.reduction() }
 
-// Barrett's method for a longer modulus may go through a Fourier transform, which is only tested.
-pub spec fn Field.has_proved_remainders(self) -> Bool { @reduction() is :fold or @degree() <= 960 }
+// Whether `reduce` is proved for this modulus and method.
+pub spec fn Field.has_proved_remainders(self) -> Bool { @ring.has_proved_remainders() }
 
 // The element that a polynomial stands for.
 pub fn Field.reduce(self, take value: Poly) -> Poly {
@@ -67,7 +68,7 @@ pub fn Field.square(self, a: Poly) -> Poly {
 pub fn Field.power(self, base: Poly, exponent: u64) -> Poly {
   spec m = @modulus().value()
   claim result.degree() < @degree()
-  claim if @degree() <= 960 {
+  claim if @degree() <= proved_sizes.modulus_degree {
     result.value() == remainder_of(power_of(base.value(), exponent), m)
   }
 
@@ -76,7 +77,7 @@ pub fn Field.power(self, base: Poly, exponent: u64) -> Poly {
   proof algebra.short_dividend(1, m)
 
   for place in reverse 0..exponent.bit_width() {
-    invariant if @degree() <= 960 {
+    invariant if @degree() <= proved_sizes.modulus_degree {
       total.value() == remainder_of(power_of(base.value(), Int(exponent) >> place), m)
     }
 
@@ -101,8 +102,11 @@ pub fn Field.inverse(self, a: Poly) -> Poly fails DivisionByZero {
     result.degree() < @degree() and @multiply(a, result).is_one()
   }
 
-  claim if @degree() <= 960 { fails == (remainder_of(a.value(), @modulus().value()) == 0) }
-  claim if succeeds and @degree() <= 960 {
+  claim if @degree() <= proved_sizes.modulus_degree {
+    fails == (remainder_of(a.value(), @modulus().value()) == 0)
+  }
+
+  claim if succeeds and @degree() <= proved_sizes.modulus_degree {
     remainder_of(times(a.value(), result.value()), @modulus().value()) == 1
   }
 

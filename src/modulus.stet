@@ -9,6 +9,7 @@ import ./barrett
 import ./compact { Compact }
 import ./fold
 import ./poly { Poly, is_proved_product }
+import ./proved_sizes
 
 // How a product is reduced. Both give the same answers for any modulus, and only differ in speed.
 // - `fold` takes a few shifts for each bit that's set in the modulus.
@@ -67,7 +68,7 @@ pub fn Modulus.reduction(self) -> Reduction {
 
 // Barrett's method for a longer modulus may go through a Fourier transform, which is only tested.
 pub spec fn Modulus.has_proved_remainders(self) -> Bool {
-  @reducer is :fold(_) or @poly.degree() <= barrett.max_proved_bits
+  @reducer is :fold(_) or @poly.degree() <= proved_sizes.modulus_degree
 }
 
 pub fn Modulus.reduce(self, take value: Poly) -> Poly {
@@ -171,11 +172,13 @@ pub fn Modulus.power_of_x(self, exponent: Nat) -> Poly {
   spec e = exponent.value()
   spec m = @poly.value()
   claim result.degree() < @poly.degree()
-  claim if @poly.degree() <= 960 { result.value() == remainder_of(shift_up(1, e), m) }
+  claim if @poly.degree() <= proved_sizes.modulus_degree {
+    result.value() == remainder_of(shift_up(1, e), m)
+  }
 
   var total = @reduce(Poly.one())
   for place in reverse 0..exponent.bit_length() {
-    invariant if @poly.degree() <= 960 {
+    invariant if @poly.degree() <= proved_sizes.modulus_degree {
       total.value() == remainder_of(shift_up(1, e / big.power(2, place)), m)
     }
 

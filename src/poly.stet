@@ -31,6 +31,7 @@ import ./mersenne
 import ./modulus { Modulus }
 import ./product
 import ./proofs/pairs { Progress, Two }
+import ./proved_sizes
 import ./roots
 import ./rounds { Strip, Wanted }
 import ./rows
@@ -342,7 +343,8 @@ pub fn Poly.low_bits(take self, count: Size) -> Poly {
 
 // Longer products go through a Fourier transform, which is only tested.
 pub spec fn is_proved_product(a: Poly, b: Poly) -> Bool {
-  min(a.degree(), b.degree()) < 960 or max(a.degree(), b.degree()) < 1536
+  min(a.degree(), b.degree()) < proved_sizes.shorter_factor_bits
+    or max(a.degree(), b.degree()) < proved_sizes.longer_factor_bits
 }
 
 // The carryless product.

@@ -3,6 +3,7 @@
 import ./algebra { times, value_of }
 import ./columns
 import ./proofs/bytewise { pair }
+import ./proved_sizes
 import ./spectrum { Spectrum }
 import ./windows
 import ./words
@@ -48,7 +49,9 @@ pub fn multiply(a: [u64], b: [u64]) -> List<u64> {
 }
 
 // The sizes, in words, at which products are proved.
-pub spec fn needs_no_transform(a: Int, b: Int) -> Bool { min(a, b) <= 15 or a + b <= 48 }
+pub spec fn needs_no_transform(a: Int, b: Int) -> Bool {
+  min(a, b) <= proved_sizes.shorter_factor_words or a + b <= proved_sizes.both_factors_words
+}
 
 // Whether window tables alone are quicker than a transform. Found by timing.
 fn is_short(long: Size, short: Size) -> Bool { short <= 15 or long + short <= 48 }

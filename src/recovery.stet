@@ -16,16 +16,17 @@ pub spec fn Poly.makes(self, bits: BitString) -> Bool {
   algebra.makes(@value(), bits.poly.value(), bits.size)
 }
 
-// The sizes at which recovery's checks are proved. The others go through a Fourier transform.
-pub spec fn is_proved_recovery(register: Poly, bits: BitString) -> Bool {
-  register.degree() < 960 or bits.size < 1536
+// Whether recovery's checks are proved for a register of this degree. They multiply it by the bits,
+// which otherwise goes through a Fourier transform.
+pub spec fn is_proved_recovery(degree: Int, bits: BitString) -> Bool {
+  degree < proved_sizes.shorter_factor_bits or bits.size < proved_sizes.longer_factor_bits
 }
 
 // The register of least degree L that makes all these bits when it's started with the first L of
 // them. If there are several, this is the smallest as a number. It may be divisible by x.
 pub fn Poly.recover(bits: BitString) -> Recovery {
   claim 0 <= result.poly.degree() <= bits.size
-  claim if is_proved_recovery(result.poly, bits) {
+  claim if is_proved_recovery(result.poly.degree(), bits) {
     result.poly.makes(bits) and every other: Poly {
       other.degree() >= result.poly.degree() or not other.makes(bits)
     }
@@ -76,7 +77,7 @@ fn residue(register: Poly, bits: BitString) -> Poly {
 
 fn fits(register: Poly, bits: BitString) -> Bool {
   claim if result { 0 <= register.degree() <= bits.size }
-  claim if is_proved_recovery(register, bits) { result == register.makes(bits) } by {
+  claim if is_proved_recovery(register.degree(), bits) { result == register.makes(bits) } by {
     algebra.residue_decides_fit(register.value(), bits.poly.value(), bits.size)
   }
 
@@ -86,7 +87,7 @@ fn fits(register: Poly, bits: BitString) -> Bool {
 // Whether this misfit shows that no register of less than this degree fits. By Massey's lemma, none
 // does if the misfit's degree is no more than its residue's, and that's at most N - degree.
 fn rules_out_shorter(misfit: Poly, degree: Int, bits: BitString) -> Bool {
-  claim if result and (degree < 960 or bits.size < 1536) {
+  claim if result and is_proved_recovery(degree, bits) {
     every other: Poly { other.degree() >= degree or not other.makes(bits) }
   }
 

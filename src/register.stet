@@ -34,7 +34,7 @@ pub fn Poly.run(self, start: BitString, count: Size, skip: Nat = Nat.zero()) -> 
   }
 
   // Skipping gives the same bits as stepping.
-  claim if succeeds and @degree() <= 960 {
+  claim if succeeds and @degree() <= proved_sizes.modulus_degree {
     result.poly.value()
       == low_part(algebra.output_of(@value(), start.poly.value(), skip.value() + count), count)
   }
@@ -47,7 +47,7 @@ pub fn Poly.run(self, start: BitString, count: Size, skip: Nat = Nat.zero()) -> 
   ring = Modulus(self)
   skipped = ring.multiply(state, ring.power_of_x(skip))
   division = divide(skipped.shifted_up(count), self)
-  proof if @degree() <= 960 {
+  proof if @degree() <= proved_sizes.modulus_degree {
     algebra.skipping_is_stepping(@value(), start.poly.value(), skip.value(), count)
     algebra.division_is_unique(
       shift_up(skipped.value(), count),

@@ -4,6 +4,7 @@
 // one. That keeps the greatest common divisor, and the cross product of any two pairs.
 
 import ../algebra { compare, degree_of, divides, gcd_of, plus, shift_up, times }
+import ../proved_sizes
 
 pub spec data Two { upper: Int, lower: Int } where upper >= 0 and lower >= 0
 
@@ -47,7 +48,7 @@ pub spec fn Progress.load(self) -> Int {
 }
 
 // Whether every product and division that the steps can come to is of a size that's proved.
-pub spec fn Progress.is_proved(self) -> Bool { @load() < 1920 }
+pub spec fn Progress.is_proved(self) -> Bool { @load() < proved_sizes.gcd_bits }
 
 pub spec fn Progress.follows(self, start: Progress) -> Bool {
   gcd_of(@remainders.upper, @remainders.lower)
