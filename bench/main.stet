@@ -5,16 +5,13 @@ import extra/timing
 
 import carryless { Field, Poly }
 
-fn random_poly(edit rng: random.Rng, degree: Size) -> Poly {
-  packed = List.filled_by(degree.ceil_div(64), _ => rng.next())
-  Poly.from_words(packed).low_bits(degree).plus(Poly.from_exponents([degree]))
-}
+import /tests/large/helpers { random_of_degree }
 
 // Eight pairs of polynomials that have this many bits.
 fn random_pairs(bits: Size) -> timing.Inputs<(Poly, Poly)> {
   var rng = random.new(bits)
   timing.inputs(List.filled_by(8, _ => {
-    (random_poly(edit rng, bits - 1), random_poly(edit rng, bits - 1))
+    (random_of_degree(edit rng, bits - 1), random_of_degree(edit rng, bits - 1))
   }))
 }
 

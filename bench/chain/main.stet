@@ -5,15 +5,12 @@ import random
 
 import carryless { Field, Poly }
 
-fn random_poly(edit rng: random.Rng, degree: Size) -> Poly {
-  packed = List.filled_by(degree.ceil_div(64), _ => rng.next())
-  Poly.from_words(packed).low_bits(degree).plus(Poly.from_exponents([degree]))
-}
+import /tests/large/helpers { random_irreducible, random_of_degree }
 
 // In nanoseconds, for the quickest of 100 chains.
 fn step_time(field: Field) -> Int {
   var rng = random.new(1), least = Int.max_value()
-  factor = random_poly(edit rng, field.degree() - 1)
+  factor = random_of_degree(edit rng, field.degree() - 1)
   var value = copy factor
   for _ in 0..100 {
     start = Clock.monotonic()
@@ -58,8 +55,7 @@ fn main() {
   }
 
   for degree in [Size(64), 256, 576] {
-    var rng = random.new(degree), modulus = Poly.zero()
-    while not modulus.is_irreducible() { modulus = random_poly(edit rng, degree) }
-    time_modulus("dense, of degree {degree}", modulus)
+    var rng = random.new(degree)
+    time_modulus("dense, of degree {degree}", random_irreducible(edit rng, degree))
   }
 }

@@ -7,6 +7,8 @@ import random
 
 import carryless { Field, Poly }
 
+import /tests/large/helpers { random_irreducible, random_of_degree, random_words }
+
 type Digest { value: u64 = 0 }
 
 fn Digest.add_number(edit self, number: u64) {
@@ -24,32 +26,22 @@ fn Digest.add_factors(edit self, poly: Poly) {
   }
 }
 
-fn random_bits(edit rng: random.Rng, count: Size) -> Poly {
-  Poly.from_words(List.filled_by(count.ceil_div(64), _ => rng.next())).low_bits(count)
-}
-
-fn random_poly(edit rng: random.Rng, degree: Size) -> Poly {
-  random_bits(edit rng, degree).plus(Poly.from_exponents([degree]))
-}
-
 fn random_element(edit rng: random.Rng, field: Field) -> Poly {
   loop {
-    element = random_bits(edit rng, field.degree())
+    element = random_words(edit rng, field.degree().ceil_div(64)).low_bits(field.degree())
     if not element.is_zero() { return element }
   }
 }
 
 fn moduli() -> List<Poly> {
-  var rng = random.new(256), dense = Poly.zero()
-  while not dense.is_irreducible() { dense = random_poly(edit rng, 256) }
-
+  var rng = random.new(256)
   [
     Poly.from_exponents([8, 4, 3, 1, 0]),
     Poly.from_exponents([16, 5, 3, 1, 0]),
     Poly.from_exponents([64, 4, 3, 1, 0]),
     Poly.from_exponents([128, 7, 2, 1, 0]),
     Poly.from_exponents([571, 10, 5, 2, 0]),
-    dense,
+    random_irreducible(edit rng, 256),
   ]
 }
 
@@ -67,17 +59,18 @@ fn time_long_arithmetic() {
   degree = 999_999
   time_part("long products", (edit rng, edit digest) => {
     for _ in 0..50 {
-      digest.add(random_poly(edit rng, degree).times(random_poly(edit rng, degree)))
+      digest.add(random_of_degree(edit rng, degree).times(random_of_degree(edit rng, degree)))
     }
   })
 
   time_part("long squares", (edit rng, edit digest) => {
-    for _ in 0..50 { digest.add(random_poly(edit rng, degree).squared()) }
+    for _ in 0..50 { digest.add(random_of_degree(edit rng, degree).squared()) }
   })
 
   time_part("long divisions", (edit rng, edit digest) => {
     for _ in 0..20 {
-      division = random_poly(edit rng, 1_999_999).divided_by(random_poly(edit rng, degree))
+      division =
+        random_of_degree(edit rng, 1_999_999).divided_by(random_of_degree(edit rng, degree))
       digest.add(division.quotient)
       digest.add(division.remainder)
     }
@@ -92,18 +85,18 @@ fn time_long_arithmetic() {
 
   time_part("long gcds", (edit rng, edit digest) => {
     for _ in 0..3 {
-      digest.add(random_poly(edit rng, degree).gcd(random_poly(edit rng, degree)))
+      digest.add(random_of_degree(edit rng, degree).gcd(random_of_degree(edit rng, degree)))
     }
   })
 }
 
 fn time_factoring() {
   time_part("factoring 10,000 bits", (edit rng, edit digest) => {
-    for _ in 0..5 { digest.add_factors(random_poly(edit rng, 9999)) }
+    for _ in 0..5 { digest.add_factors(random_of_degree(edit rng, 9999)) }
   })
 
   time_part("factoring degree 64", (edit rng, edit digest) => {
-    for _ in 0..20_000 { digest.add_factors(random_poly(edit rng, 64)) }
+    for _ in 0..20_000 { digest.add_factors(random_of_degree(edit rng, 64)) }
   })
 
   time_part("factoring x^65535 + 1", (edit _rng, edit digest) => {

@@ -6,7 +6,7 @@ import random
 import carryless { Poly }
 
 import ./by_hand
-import ./helpers { ensure, mirror, random_irreducible, random_of_degree, random_poly }
+import ./helpers { ensure, mirror, random_irreducible, random_of_degree, random_words }
 
 pub fn check_all(edit rng: random.Rng) {
   check_against_a_sieve()
@@ -51,8 +51,8 @@ fn check_random_factors(edit rng: random.Rng) {
     for _ in 0..100 { ensure_factored(random_of_degree(edit rng, degree)) }
   }
 
-  for bits in 65..=2200 by 7 { ensure_factored(random_poly(edit rng, 35).low_bits(bits)) }
-  ensure_factored(random_poly(edit rng, 157))
+  for bits in 65..=2200 by 7 { ensure_factored(random_words(edit rng, 35).low_bits(bits)) }
+  ensure_factored(random_words(edit rng, 157))
 }
 
 fn check_cyclic_factors() {

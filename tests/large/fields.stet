@@ -6,7 +6,7 @@ import random
 import carryless { Field, Poly, Reduction }
 
 import ./by_hand
-import ./helpers { ensure, mirror, random_irreducible, random_poly }
+import ./helpers { ensure, mirror, random_irreducible, random_words }
 
 pub fn check_all(edit rng: random.Rng) {
   check_tiny_fields()
@@ -106,15 +106,15 @@ fn edge_elements(edit rng: random.Rng, modulus: Poly) -> List<Poly> {
     ones.low_bits(degree),
     ones.low_bits(top_word_start),
     modulus.shifted_down(1),  // This is the inverse of x.
-    random_poly(edit rng, size).low_bits(degree),
-    random_poly(edit rng, size).low_bits(degree),
-    random_poly(edit rng, size).low_bits(rng.below(degree)),
+    random_words(edit rng, size).low_bits(degree),
+    random_words(edit rng, size).low_bits(degree),
+    random_words(edit rng, size).low_bits(rng.below(degree)),
     // The rest aren't remainders.
     modulus,
     modulus.plus(Poly.one()),
     Poly.from_exponents([degree]),
     ones,
-    random_poly(edit rng, 3 * size),
+    random_words(edit rng, 3 * size),
   ]
 }
 

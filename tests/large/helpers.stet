@@ -1,4 +1,4 @@
-// What the checks in this folder share.
+// What the checks in this folder share. The programs in bench/ draw their inputs here too.
 
 import random
 
@@ -11,12 +11,12 @@ pub fn ensure(holds: Bool, what: Str) {
   panic("a check failed")
 }
 
-pub fn random_poly(edit rng: random.Rng, word_count: Size) -> Poly {
-  Poly.from_words(List.filled_by(word_count, _ => rng.next()))
+pub fn random_words(edit rng: random.Rng, count: Size) -> Poly {
+  Poly.from_words(List.filled_by(count, _ => rng.next()))
 }
 
 pub fn random_of_degree(edit rng: random.Rng, degree: Size) -> Poly {
-  random_poly(edit rng, degree.ceil_div(64)).low_bits(degree).plus(Poly.from_exponents([degree]))
+  random_words(edit rng, degree.ceil_div(64)).low_bits(degree).plus(Poly.from_exponents([degree]))
 }
 
 pub fn random_irreducible(edit rng: random.Rng, degree: Size) -> Poly {

@@ -7,7 +7,7 @@ import carryless { Division, Poly }
 
 import ./factoring
 import ./fields
-import ./helpers { ensure, random_poly }
+import ./helpers { ensure, random_words }
 import ./registers
 
 // Multiplies by x modulo x^64 + x^4 + x^3 + x + 1.
@@ -31,8 +31,8 @@ fn residue(poly: Poly, scale: u64 = 1) -> u64 {
 fn check_every_small_product(edit rng: random.Rng) {
   for long in 0..=100 {
     for short in 0..=long {
-      a = random_poly(edit rng, long)
-      b = random_poly(edit rng, short)
+      a = random_words(edit rng, long)
+      b = random_words(edit rng, short)
       ensure(residue(a.times(b)) == residue(a, residue(b)), "{long} words times {short}")
     }
   }
@@ -42,23 +42,23 @@ fn check_every_small_product(edit rng: random.Rng) {
 fn check_long_products(edit rng: random.Rng) {
   for bits in 8..=17 {
     for _ in 0..4 {
-      a = random_poly(edit rng, rng.between(1 << (bits - 1), 1 << bits))
-      b = random_poly(edit rng, rng.between(1, 1 << bits))
+      a = random_words(edit rng, rng.between(1 << (bits - 1), 1 << bits))
+      b = random_words(edit rng, rng.between(1, 1 << bits))
       ensure(residue(a.times(b)) == residue(a, residue(b)), "{a.degree()} times {b.degree()} bits")
     }
   }
 }
 
 fn check_a_million_bits(edit rng: random.Rng) {
-  a = random_poly(edit rng, 16_384)
-  b = random_poly(edit rng, 15_625)
-  remainder = random_poly(edit rng, 15_000)
+  a = random_words(edit rng, 16_384)
+  b = random_words(edit rng, 15_625)
+  remainder = random_words(edit rng, 15_000)
   product = a.times(b)
   ensure(residue(product) == residue(a, residue(b)), "the product")
   ensure(residue(a.squared()) == residue(a, residue(a)), "the square")
   ensure(product.plus(remainder).divided_by(b) == Division { quotient: a, remainder }, "division")
 
-  shared = random_poly(edit rng, 1000)
+  shared = random_words(edit rng, 1000)
   left = a.times(shared)
   right = b.times(shared)
   bezout = left.extended_gcd(right)
@@ -70,16 +70,16 @@ fn check_a_million_bits(edit rng: random.Rng) {
 // Division and gcds keep spectra only up to the size of one transform, so these are on each side.
 fn check_past_one_transform(edit rng: random.Rng) {
   for size in [32_759, 32_761, 70_000] {
-    quotient = random_poly(edit rng, size)
-    divisor = random_poly(edit rng, size)
-    remainder = random_poly(edit rng, size - 1)
+    quotient = random_words(edit rng, size)
+    divisor = random_words(edit rng, size)
+    remainder = random_words(edit rng, size - 1)
     division = quotient.times(divisor).plus(remainder).divided_by(divisor)
     ensure(division == Division { quotient, remainder }, "division by {size} words")
   }
 
-  shared = random_poly(edit rng, 100)
-  left = random_poly(edit rng, 67_000).times(shared)
-  right = random_poly(edit rng, 67_000).times(shared)
+  shared = random_words(edit rng, 100)
+  left = random_words(edit rng, 67_000).times(shared)
+  right = random_words(edit rng, 67_000).times(shared)
   gcd = left.gcd(right)
   ensure(gcd.divided_by(shared).remainder.is_zero(), "the long gcd has what's shared")
   ensure(

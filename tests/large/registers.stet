@@ -9,14 +9,14 @@ import /src/all_ones
 import /src/mersenne
 import /src/modulus { Modulus }
 import /src/primality
-import ./helpers { ensure, random_of_degree, random_poly }
+import ./helpers { ensure, random_of_degree, random_words }
 
 fn string_of(poly: Poly, size: Size) -> BitString {
   BitString.from_poly(poly.low_bits(size), size) else panic("too many bits")
 }
 
 fn random_bits(edit rng: random.Rng, size: Size) -> BitString {
-  string_of(random_poly(edit rng, size.ceil_div(64)), size)
+  string_of(random_words(edit rng, size.ceil_div(64)), size)
 }
 
 // Whether each bit after the start is the sum of its taps, worked out a bit at a time.
