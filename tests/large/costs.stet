@@ -2,34 +2,18 @@
 // fixed limit.
 
 import random
-import unix { Process }
 
 import carryless { BitString, Field, Poly, Reduction }
 
 import /src/modulus { Modulus }
-import ./helpers { ensure, random_irreducible, random_of_degree }
+import ./helpers { random_irreducible, random_of_degree }
 import ./memory
-
-// The processor's time for the quickest of three runs, in nanoseconds, so that other programs
-// hardly affect it. The job returns its answer, so that it can't be optimized away.
-fn time_of<E>(job: fn() -> Poly fails E) -> Int fails E {
-  var least = Int.max_value(), answers = List<Poly>()
-  for _ in 0..3 {
-    start = Process.read_clock(:thread)
-    answers.push(job())
-    least = min(least, Process.read_clock(:thread) - start)
-  }
-
-  ensure(answers.all(answer => answer == answers[0]), "a job's answers differ")
-  least
-}
+import ./timing { TooSlow, ensure_within, quickest_of_three }
 
 // Noise stays well under this factor, and a method that grows too fast goes well over it.
 const slack = 4
 
-fn ensure_as_quick(time: Int, usual: Int, what: Str) {
-  ensure(time <= slack * usual, "{what} took {time / 1000} µs, against {usual / 1000} µs")
-}
+fn ensure_as_quick(time: Int, usual: Int, what: Str) { ensure_within(slack * usual, what, time) }
 
 // This is the state of a shift register after ten million steps.
 fn check_a_jump_ahead(edit rng: random.Rng) {
@@ -37,8 +21,8 @@ fn check_a_jump_ahead(edit rng: random.Rng) {
   power = Poly.from_exponents([10_000_000])
   dense = random_of_degree(edit rng, 10_000_000)
   ensure_as_quick(
-    time_of(() => power.divided_by(divisor).remainder),
-    time_of(() => dense.divided_by(divisor).remainder),
+    quickest_of_three(() => power.divided_by(divisor).remainder),
+    quickest_of_three(() => dense.divided_by(divisor).remainder),
     "dividing x^10000000",
   )
 }
@@ -62,12 +46,12 @@ fn random_stretches(edit rng: random.Rng, degree: Size) -> Poly {
 
 // No pattern of bits may take much longer than random bits of the same length do.
 fn check_patterns<E>(edit rng: random.Rng, degree: Size, what: Str, call: fn(Poly) -> Poly fails E)
-    fails E {
+    fails E | TooSlow {
   dense = random_of_degree(edit rng, degree)
-  usual = time_of(() => call(dense))
+  usual = quickest_of_three(() => call(dense))
   for _ in 0..6 {
     pattern = random_stretches(edit rng, degree)
-    ensure_as_quick(time_of(() => call(pattern)), usual, "{what}, on a pattern,")
+    ensure_as_quick(quickest_of_three(() => call(pattern)), usual, "{what}, on a pattern,")
   }
 }
 
@@ -113,8 +97,8 @@ fn check_chosen_reductions(edit rng: random.Rng) {
       poly = Poly.from_exponents([degree] + taps)
       (chosen, barrett) = (Modulus(poly), Modulus(poly, :barrett))
       ensure_as_quick(
-        time_of(() => reduced_often(chosen, product)),
-        time_of(() => reduced_often(barrett, product)),
+        quickest_of_three(() => reduced_often(chosen, product)),
+        quickest_of_three(() => reduced_often(barrett, product)),
         "{chosen.reduction()} by {poly.weight()} terms of degree {degree}",
       )
     }

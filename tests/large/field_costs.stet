@@ -2,20 +2,17 @@
 // the same machine, and never with a fixed limit.
 
 import random
-import unix { Process }
 
 import carryless { Poly, Reduction }
 
 import /src/modulus { Modulus }
 import ./helpers { ensure, random_irreducible, random_of_degree }
+import ./timing { ensure_within, time_of }
 
 // How a product is worked out. `general` is the code for any length, which allocates as it goes.
 type Route = usual | general
 
 data Job { ring: Modulus, route: Route = :usual }
-
-// This ends the program with 1, where a wrong answer panics. The script tells the two apart.
-data TooSlow { job: Text, ns: Int, rival: Text, rival_ns: Int }
 
 const steps = 500
 
@@ -24,39 +21,40 @@ const steps = 500
 // own clock can stand still for a run this short.
 fn Job.run(self, factor: Poly) -> (Int, Poly) {
   var value = copy factor
-  start = Process.read_clock(:since_boot)
-  for _ in 0..steps {
-    product = match @route {
-      :usual => @ring.multiply(value, factor)
-      :general => @ring.reduce(value.times(factor))
+  time = time_of(() => {
+    for _ in 0..steps {
+      product = match @route {
+        :usual => @ring.multiply(value, factor)
+        :general => @ring.reduce(value.times(factor))
+      }
+
+      value = product.plus(Poly.x())
     }
+  }, :since_boot)
 
-    value = product.plus(Poly.x())
-  }
-
-  (Process.read_clock(:since_boot) - start, value)
+  (time, value)
 }
 
-// Checks that `job` takes at most `percent` of the time of `rival`. Noise only ever adds to a time,
-// so the two take turns, and each one's quickest run counts.
-fn ensure_within(percent: Int, job: Job, rival: Job, what: Str) {
+// Checks that `job` takes at most `percent` of the time of `rival`. The two take turns, and each
+// one's quickest run counts.
+fn check_against(percent: Int, job: Job, rival: Job, what: Str) {
   poly = job.ring.poly
-  var rng = random.new(1), time = Int.max_value(), limit = Int.max_value()
+  var rng = random.new(1), time = Int.max_value(), rival_time = Int.max_value()
   factor = random_of_degree(edit rng, poly.degree() - 1)
   for round in 1..=1000 {
     (mine, theirs) = (job.run(factor), rival.run(factor))
     ensure(mine.1 == theirs.1, "the answers modulo {poly.hex()}")
-    (time, limit) = (min(time, mine.0), min(limit, theirs.0))
-    if round >= 5 and 100 * time <= percent * limit { return }
+    (time, rival_time) = (min(time, mine.0), min(rival_time, theirs.0))
+    if round >= 5 and 100 * time <= percent * rival_time { return }
   }
 
   name = "{job.ring.reduction()} by {poly.weight()} terms of degree {poly.degree()}"
-  fail TooSlow { job: name, ns: time / steps, rival: what, rival_ns: limit / steps }
+  ensure_within(percent * rival_time / 100, "{name}, against {what},", time)
 }
 
 // Registers are there to save time, so they may never cost much more than the general code does.
 fn check_against_general_code(ring: Modulus, percent: Int) {
-  ensure_within(percent, Job { ring }, Job { ring, route: :general }, "the general code")
+  check_against(percent, Job { ring }, Job { ring, route: :general }, "the general code")
 }
 
 fn check_wide_fields(edit rng: random.Rng) {
@@ -72,7 +70,7 @@ fn check_wide_fields(edit rng: random.Rng) {
 fn check_against_both_methods(chosen: Modulus, percent: Int) {
   job = Job { ring: chosen }
   for reduction in Reduction.all {
-    ensure_within(percent, job, Job { ring: Modulus(copy chosen.poly, reduction) }, "{reduction}")
+    check_against(percent, job, Job { ring: Modulus(copy chosen.poly, reduction) }, "{reduction}")
   }
 }
 

@@ -4,26 +4,12 @@
 
 import big { Nat }
 import random
-import unix { Process }
 
 import carryless { BitString, Factor, Field, Poly, UncoveredDegree }
 
 import /src/all_ones
 import ./helpers { ensure, mirror, random_of_degree }
-
-// The processor's time for one run, in nanoseconds.
-fn time_of<E>(job: fn() fails E) -> Int fails E {
-  start = Process.read_clock(:thread)
-  job()
-  Process.read_clock(:thread) - start
-}
-
-// A job gets a second try, since another program may have slowed the first.
-fn ensure_within<E>(limit: Int, what: Str, job: fn() fails E) fails E {
-  var time = time_of(job)
-  if time > limit { time = time_of(job) }
-  ensure(time <= limit, "{what} took {time / 1_000_000} ms, and may take {limit / 1_000_000} ms")
-}
+import ./timing { TooSlow, ensure_prompt, time_of }
 
 // The time for 25 common divisors of this length. For two million bits, that's about a second.
 fn prompt_time(degree: Size) -> Int {
@@ -46,9 +32,9 @@ fn gives_field(modulus: Poly) -> Bool {
 fn ensure_refused_promptly(poly: Poly) {
   limit = prompt_time(poly.degree())
   what = "refusing {poly.weight()} terms of degree {poly.degree()}"
-  ensure_within(limit, what, () => ensure(not poly.is_irreducible(), "{what} as irreducible"))
-  ensure_within(limit, what, () => ensure(not poly.is_primitive(), "{what} as primitive"))
-  ensure_within(limit, what, () => ensure(not gives_field(poly), "{what} as a modulus"))
+  ensure_prompt(limit, what, () => ensure(not poly.is_irreducible(), "{what} as irreducible"))
+  ensure_prompt(limit, what, () => ensure(not poly.is_primitive(), "{what} as primitive"))
+  ensure_prompt(limit, what, () => ensure(not gives_field(poly), "{what} as a modulus"))
 }
 
 fn check_long_powers() {
@@ -118,7 +104,7 @@ fn uncovered_degree<E>(call: fn() fails UncoveredDegree | E) -> Size? fails E {
 
 fn ensure_search_fails(degree: Size, primes: [Nat], limit: Int) {
   what = "the search at degree {degree}"
-  ensure_within(limit, what, () => {
+  ensure_prompt(limit, what, () => {
     ensure(uncovered_degree(() => { _ = Poly.find_primitive(degree, primes) }) == degree, what)
   })
 }
@@ -176,17 +162,17 @@ fn check_incomplete_lists() {
 }
 
 fn ensure_list_adds_little<E>(primes: [Nat], most: Int, call: fn([Nat]) fails UncoveredDegree | E)
-    fails E {
+    fails E | TooSlow {
   var degree: Size? = none
   usual = time_of(() => { degree = uncovered_degree(() => call([])) })
-  ensure_within(2 * usual + most, "failing with a list", () => {
+  ensure_prompt(2 * usual + most, "failing with a list", () => {
     ensure(degree is not none and uncovered_degree(() => call(primes)) == degree, "the same degree")
   })
 }
 
 fn ensure_period_fails(poly: Poly, degree: Size, limit: Int, primes: [Nat] = []) {
   what = "the period at degree {poly.degree()}, which fails with {degree},"
-  ensure_within(limit, what, () => {
+  ensure_prompt(limit, what, () => {
     ensure(uncovered_degree(() => { _ = poly.period(primes) }) == degree, what)
   })
 }
@@ -243,7 +229,7 @@ fn check_short_uncovered_factors() {
 fn ensure_factored_promptly(irreducible: Poly) {
   what = "{irreducible.weight()} terms of degree {irreducible.degree()}"
   limit = 3 * time_of(() => ensure(irreducible.is_irreducible(), "{what} are irreducible"))
-  ensure_within(limit, "factoring {what}", () => {
+  ensure_prompt(limit, "factoring {what}", () => {
     ensure(irreducible.factors() == [Factor { poly: irreducible, multiplicity: 1 }], what)
   })
 
