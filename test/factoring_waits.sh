@@ -6,5 +6,5 @@ set -e
 folder=$(mktemp -d)
 trap 'rm -r "$folder"' EXIT
 
-stet build tests/large/waits.stet -o "$folder/waits"
-"$folder/waits" factoring:
+stet build tests/large/prompt_factoring.stet -o "$folder/waits"
+"$folder/waits"

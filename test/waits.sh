@@ -5,5 +5,5 @@ set -e
 folder=$(mktemp -d)
 trap 'rm -r "$folder"' EXIT
 
-stet build tests/large/waits.stet -o "$folder/waits"
-"$folder/waits" refusals:
+stet build tests/large/prompt_refusals.stet -o "$folder/waits"
+"$folder/waits"

@@ -2,7 +2,7 @@
 
 import random
 
-import carryless { Poly }
+import carryless { Poly, UncoveredDegree }
 
 // An optimized build leaves the values out of a panic's message, so they're logged.
 pub fn ensure(holds: Bool, what: Str) {
@@ -26,7 +26,15 @@ pub fn random_irreducible(edit rng: random.Rng, degree: Size) -> Poly {
   }
 }
 
+pub fn trinomial(degree: Size, tap: Size) -> Poly { Poly.from_exponents([degree, tap, 0]) }
+
 // The polynomial with its bits in the opposite order.
 pub fn mirror(poly: Poly) -> Poly {
   Poly.from_exponents(poly.exponents().map(exponent => Size(poly.degree() - exponent)))
+}
+
+// The degree that a call fails with, if it does.
+pub fn uncovered_degree<E>(call: fn() fails UncoveredDegree | E) -> Size? fails E {
+  call() catch UncoveredDegree(e) { return e.degree }
+  none
 }

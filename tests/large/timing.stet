@@ -2,11 +2,12 @@
 // from another time on the same machine. Noise only ever adds to a time, so a job's quickest run
 // counts.
 
+import big { Nat }
 import unix { Process, SystemClock }
 
 import carryless { Poly }
 
-import ./helpers { ensure }
+import ./helpers { ensure, uncovered_degree }
 
 // This ends a program with 1, where a wrong answer panics. A script can tell the two apart.
 pub data TooSlow { what: Text, time: Int, limit: Int }
@@ -41,4 +42,12 @@ pub fn ensure_prompt<E>(limit: Int, what: Str, job: fn() fails E) fails E | TooS
   var time = time_of(job)
   if time > limit { time = time_of(job) }
   ensure_within(limit, what, time)
+}
+
+// Checks that `period` fails with this degree, and does so within the limit.
+pub fn ensure_period_fails(poly: Poly, degree: Size, limit: Int, primes: [Nat] = []) {
+  what = "the period at degree {poly.degree()}, which fails with {degree},"
+  ensure_prompt(limit, what, () => {
+    ensure(uncovered_degree(() => { _ = poly.period(primes) }) == degree, what)
+  })
 }

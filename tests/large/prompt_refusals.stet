@@ -1,6 +1,4 @@
-// Checks that no call keeps its caller waiting for work that can't change its answer. Each time is
-// compared with another on the same machine. Give it a word to run only the checks that have it in
-// their names.
+// Checks that refusals and failures don't wait for work that can't change them.
 
 import big { Nat }
 import random
@@ -8,8 +6,8 @@ import random
 import carryless { BitString, Factor, Field, Poly, UncoveredDegree }
 
 import /src/all_ones
-import ./helpers { ensure, mirror, random_of_degree }
-import ./timing { TooSlow, ensure_prompt, time_of }
+import ./helpers { ensure, mirror, random_of_degree, trinomial, uncovered_degree }
+import ./timing { TooSlow, ensure_period_fails, ensure_prompt, time_of }
 
 // The time for 25 common divisors of this length. For two million bits, that's about a second.
 fn prompt_time(degree: Size) -> Int {
@@ -17,8 +15,6 @@ fn prompt_time(degree: Size) -> Int {
   (a, b) = (random_of_degree(edit rng, degree), random_of_degree(edit rng, degree))
   25 * time_of(() => ensure(a.gcd(b).degree() < 64, "random bits have little in common"))
 }
-
-fn trinomial(degree: Size, tap: Size) -> Poly { Poly.from_exponents([degree, tap, 0]) }
 
 fn power(poly: Poly, multiplicity: Size) -> Poly {
   Poly.from_factors([Factor { poly, multiplicity }])
@@ -96,12 +92,6 @@ fn check_repeated_factors() {
   ensure_refused_promptly(translated(sparse))
 }
 
-// The degree that a call fails with, if it does.
-fn uncovered_degree<E>(call: fn() fails UncoveredDegree | E) -> Size? fails E {
-  call() catch UncoveredDegree(e) { return e.degree }
-  none
-}
-
 fn ensure_search_fails(degree: Size, primes: [Nat], limit: Int) {
   what = "the search at degree {degree}"
   ensure_prompt(limit, what, () => {
@@ -170,13 +160,6 @@ fn ensure_list_adds_little<E>(primes: [Nat], most: Int, call: fn([Nat]) fails Un
   })
 }
 
-fn ensure_period_fails(poly: Poly, degree: Size, limit: Int, primes: [Nat] = []) {
-  what = "the period at degree {poly.degree()}, which fails with {degree},"
-  ensure_prompt(limit, what, () => {
-    ensure(uncovered_degree(() => { _ = poly.period(primes) }) == degree, what)
-  })
-}
-
 const primes_for_163: List<Nat> = "150287 704161 110211473 27669118297 36230454570129675721".words()
   .filter_map(digits => Nat.parse_decimal(digits))
 
@@ -226,59 +209,11 @@ fn check_short_uncovered_factors() {
   ensure_period_fails(cyclic, 163, 2 * prompt_time(cyclic.degree()))
 }
 
-fn ensure_factored_promptly(irreducible: Poly) {
-  what = "{irreducible.weight()} terms of degree {irreducible.degree()}"
-  limit = 3 * time_of(() => ensure(irreducible.is_irreducible(), "{what} are irreducible"))
-  ensure_prompt(limit, "factoring {what}", () => {
-    ensure(irreducible.factors() == [Factor { poly: irreducible, multiplicity: 1 }], what)
-  })
-
-  ensure_period_fails(irreducible, irreducible.degree(), limit)
-}
-
-fn check_irreducible_trinomials() {
-  ensure_factored_promptly(trinomial(132_049, 7000))
-  ensure_factored_promptly(trinomial(354_294, 177_147))
-}
-
-// A primitive polynomial of degree 120 with x^567 put for x. That's irreducible, since the primes
-// in 567 divide 2^120 - 1.
-fn random_long_irreducible(edit rng: random.Rng, tap_count: Size, highest_tap: Size) -> Poly {
-  loop {
-    taps = List.filled_by(tap_count, _ => Size(rng.between(1, highest_tap)))
-    short = Poly.from_exponents([120, 0] + taps)
-    if short.is_primitive() {
-      return Poly.from_exponents(short.exponents().map(exponent => Size(567 * exponent)))
-    }
-  }
-}
-
-// The number of terms, and whether any is in the upper half, set how quick the squares are.
-fn check_irreducible_shapes() {
-  var rng = random.new(1)
-  ensure_factored_promptly(mirror(trinomial(132_049, 7000)))
-  ensure_factored_promptly(Poly.from_exponents([65_536, 23_115, 4, 1, 0]))
-  for tap_count in [Size(3), 7, 15, 31, 63] {
-    low = random_long_irreducible(edit rng, tap_count, 60)
-    ensure_factored_promptly(low)
-
-    // README.md only promises these with AVX-512.
-    if tap_count <= 7 or Chip.vector_width() is :bytes64 {
-      ensure_factored_promptly(mirror(low))
-      ensure_factored_promptly(random_long_irreducible(edit rng, tap_count, 119))
-    }
-  }
-}
-
-fn is_chosen(name: Str) -> Bool { name.contains(Env.args().map(word => "{word}").join(" ")) }
-
 fn main() {
-  if is_chosen("refusals: long powers") { check_long_powers() }
-  if is_chosen("refusals: repeated factors") { check_repeated_factors() }
-  if is_chosen("refusals: huge primes") { check_huge_primes() }
-  if is_chosen("refusals: incomplete lists") { check_incomplete_lists() }
-  if is_chosen("refusals: recovered registers") { check_recovered_registers() }
-  if is_chosen("refusals: short uncovered factors") { check_short_uncovered_factors() }
-  if is_chosen("factoring: irreducible trinomials") { check_irreducible_trinomials() }
-  if is_chosen("factoring: irreducible shapes") { check_irreducible_shapes() }
+  check_long_powers()
+  check_repeated_factors()
+  check_huge_primes()
+  check_incomplete_lists()
+  check_recovered_registers()
+  check_short_uncovered_factors()
 }
