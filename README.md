@@ -308,7 +308,7 @@ builds with and without AVX-512, which check:
 - Periods from given primes of up to 21,701 bits, and the test for primes against a sieve up to two
   million.
 
-test/costs.sh checks that long runs of zeros or ones don't slow the arithmetic down, that the chosen
+test/arithmetic_costs.sh checks that long runs of zeros or ones don't slow the arithmetic down, that the chosen
 reduction is never much slower than Barrett's outside of registers, and that a short answer doesn't
 keep a long input's memory. test/field_costs.sh times products up to degree 576, with and without
 AVX-512, against both methods and against the code for longer fields. Its limits are looser than a
@@ -316,7 +316,7 @@ quarter, to leave room for other processors, and it doesn't time the package as 
 Since a copy of a program can be slow by chance, it tries up to five, and one of them has to meet
 every limit.
 
-test/waits.sh times the refusal of repeated factors, periods that fail, and lists that can't cover a
-degree, against long common divisors. test/factoring_waits.sh times the factoring of irreducible
+test/prompt_refusals.sh times the refusal of repeated factors, periods that fail, and lists that can't cover a
+degree, against long common divisors. test/prompt_factoring.sh times the factoring of irreducible
 polynomials against their test. No script compares the time to factor reducible ones with that of
 an earlier version.

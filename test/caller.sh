@@ -1,11 +1,8 @@
 #!/bin/sh
 # Adds the package to a new project, and releases a program that calls it.
-set -e
+. test/common.sh
 
 package=$(pwd)
-folder=$(mktemp -d)
-trap 'rm -r "$folder"' EXIT
-
 cd "$folder"
 stet new . tool empty
 stet add "$package" bits/carryless
