@@ -35,50 +35,43 @@ fn ring_either_way_up(exponents: [Size]) -> Modulus {
   Modulus(Poly.from_exponents(exponents.map(e => if is_top_heavy { Size(degree - e) } else { e })))
 }
 
-// Most reducible polynomials have a short factor, so some rounds of the sieve go before Rabin's
-// test, and so does a look for a repeated factor of any degree.
+// Each round of the sieve goes this many times as far as the one before.
+const round_growth = 4
+
+// Most reducible polynomials have a short factor, so rounds of the sieve go before Rabin's test,
+// for as long as they're much quicker than it. The first goes up to the degree `first_limit`.
 fn is_irreducible_modulus(ring: Modulus, first_limit: Size) -> Bool {
   require first_limit >= 1
 
   var sieve = Sieve(if ring.has_quick_squares() { 6 } else { 1 })
-  limits = limits_of_rounds(ring.poly.degree(), first_limit)
-  if finds_short_factor(edit sieve, ring, limits.first_items(early_rounds)) { return false }
+  second_limit = round_growth * first_limit
+  third_limit = round_growth * second_limit
+  highest = ring.poly.degree() / 8
+  if finds_short_factor(edit sieve, ring, first_limit, min(second_limit, highest)) { return false }
 
-  if limits.size > early_rounds {
+  // Looking for a repeated factor takes half as long as a round's common divisor. That would slow a
+  // search for a modulus, so it waits until two rounds have refused most candidates.
+  if third_limit <= highest {
     if ring.poly.has_repeated_factor() { return false }
-    if finds_short_factor(edit sieve, ring, limits[early_rounds..]) { return false }
+    if finds_short_factor(edit sieve, ring, third_limit, highest) { return false }
   }
 
   passes_rabin(ring)
 }
 
-// Looking for a repeated factor takes half as long as a round's common divisor. That would slow a
-// search for a modulus, so it waits until this many rounds have refused most candidates. A modulus
-// that's too short for more rounds does without it.
-const early_rounds = 2
-
-// The degree that each round sieves up to. Each goes four times as far as the one before, for as
-// long as that's much quicker than Rabin's test.
-fn limits_of_rounds(degree: Int, first_limit: Size) -> List<Size> {
+// Takes the round that goes up to `first_limit`, and those after it, but none that passes
+// `highest`.
+fn finds_short_factor(edit sieve: Sieve, ring: Modulus, first_limit: Size, highest: Int) -> Bool {
   require first_limit >= 1
 
-  var limits = List<Size>(), limit = first_limit
-  while 8 * limit <= degree {
+  var limit = first_limit
+  while limit <= highest {
     decreases (1 << 56) - limit
 
-    limits.push(limit)
-    limit *= 4
-  }
-
-  limits
-}
-
-// Takes a round for each limit, and stops at the first that finds a factor.
-fn finds_short_factor(edit sieve: Sieve, ring: Modulus, limits: [Size]) -> Bool {
-  for limit in limits {
     // Each degree in the lower half has a multiple in the upper half.
     sieve.skip_to(ring, limit / 2)
     if sieve.finds_factor(ring, limit) { return true }
+    limit *= round_growth
   }
 
   false
