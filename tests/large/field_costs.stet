@@ -112,16 +112,19 @@ fn allowance(ring: Modulus) -> Int {
   if ring.poly.degree() > 512 and ring.reduction() is :barrett { 300 } else { 175 }
 }
 
-// Without AVX-512, README.md lets Barrett's method lose to folding at seven and eight words. On
-// some processors, its time there nearly doubles with where the code lies in memory.
-fn allowance_for_choice(chosen: Modulus, is_narrow: Bool) -> Int {
+// Which limits apply. An AMD EPYC without AVX-512 has its own.
+type Limits = usual | epyc_without_avx512
+
+// There, the time of Barrett's method at seven and eight words nearly doubles with where the code
+// lies in memory, so it may lose more to folding.
+fn allowance_for_choice(chosen: Modulus, limits: Limits) -> Int {
   is_excepted = 384 < chosen.poly.degree() <= 512 and chosen.reduction() is :barrett
-  if is_narrow and is_excepted { 275 } else { allowance(chosen) }
+  if limits is :epyc_without_avx512 and is_excepted { 275 } else { allowance(chosen) }
 }
 
-// A build without AVX-512 is given the word "narrow".
 fn main() {
-  is_narrow = Env.args().any(word => "{word}" == "narrow")
+  [word] = Env.args() else panic("give the name of the limits")
+  limits = Limits.from_name("{word}") else panic("no limits have that name")
   var rng = random.new(1)
   check_wide_fields(edit rng)
   check_standard_fields()
@@ -132,7 +135,7 @@ fn main() {
     }
 
     chosen = Modulus(poly)
-    check_against_both_methods(chosen, allowance_for_choice(chosen, is_narrow))
+    check_against_both_methods(chosen, allowance_for_choice(chosen, limits))
 
     // For one word, the general code spends most of its time allocating.
     if poly.degree() <= 64 { check_against_general_code(chosen, 75) }
