@@ -32,8 +32,8 @@
 - One and the powers of x have the period 1.
 - At degree 1, the irreducible search gives x and the primitive one gives x + 1. At degree 0, both
   fail with `NoModulusOfDegreeZero`, and not because that degree isn't covered.
-- The package's own primes never fill a gap in my list. At a degree that the package covers by
-  itself, my list isn't looked at.
+- The built-in primes never fill a gap in my list. At a degree whose primes are built in, my list
+  isn't looked at.
 - A search at a degree that my list doesn't cover fails without building 2^n - 1, however large n is.
 - From no bits, or only zeros, I recover one, as the only register of its degree. A recovered
   register may be divisible by x.

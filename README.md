@@ -1,10 +1,15 @@
 # carryless
-A Stet package for bit polynomials, in which addition is exclusive-or and nothing carries. It
-multiplies, divides and factors them at any length, builds the binary fields GF(2^n), and designs,
-runs and recovers shift registers. Only memory and time limit the length, and running out of memory
-stops the program.
+carryless is a Stet package for people who design shift registers, checksums and repair codes. It
+calculates with bit polynomials, which are strings of bits whose addition is exclusive-or, so that
+nothing carries. It multiplies, divides and factors them, builds the binary fields GF(2^n), and
+designs, runs and recovers shift registers.
 
-Add it to your project with `stet add PATH/TO/carryless bits/carryless`, and then:
+Only memory and time limit a polynomial's length, and running out of memory stops the program. Time
+depends on the values, so don't use this package on secrets.
+
+## Getting started
+Add the package to your project with `stet add PATH/TO/carryless bits/carryless`. Then save this as
+main.stet, and run it with `stet run main.stet`. The comments show what it prints.
 
 ```stet
 import bits/carryless { Field, Poly }
@@ -24,6 +29,23 @@ fn main() {
 
 demo/main.stet is a longer program, which finds a code's generators and a shift register's taps,
 and repairs a lost block. Build it with `stet build demo/main.stet -o tmp/demo`, and run `tmp/demo`.
+
+## What's proved and what's only tested
+**Short arithmetic is proved.** The compiler proves that sums, shifts and squares are what you'd get
+by hand, at any length. It proves the same of products, quotients and common divisors for inputs of
+up to 960 bits, and of some longer ones. Up to degree 960, it proves the products and powers of a
+field's elements, by both reduction methods, and the bits that a register gives after any skip.
+
+**Three kinds of answer are checked on every call,** and the call panics if its check fails. Factors
+have to multiply back to the input, and an element times its inverse has to be one. A recovered
+register has to make your bits again, and be the shortest that does.
+
+**The rest is only tested.** That includes products of two long polynomials and all that's built on
+them, such as those three checks when the input is long. It also includes whether a polynomial or a
+factor is irreducible, whether a period is exact, and that most calls end without a panic. The tests
+compare the package with arithmetic done a bit at a time and with published values.
+
+[The last section](#the-proofs-and-tests-in-detail) gives the exact sizes for each call.
 
 ## Calls
 | To | Call |
@@ -49,8 +71,6 @@ of its modulus are set, and uses Barrett's reduction where that makes products q
 for x^128 + x^127 + x^126 + x^121 + 1. The choice is the same on every processor. `reduction()` says
 which, and `Field(modulus, :fold)` or `Field(modulus, :barrett)` chooses for it. For a sparse
 modulus, `reduce` is about five times as quick by folding if its input is far longer than a product.
-
-Time depends on the values, so don't use this package on secrets.
 
 ## Shift registers
 A polynomial of degree n is a register. It starts with n bits, which are its first outputs. After
@@ -88,11 +108,11 @@ fn main() {
   there are several. `is_unique` is then false, which means that you need more bits. It's true once
   there are at least twice as many bits as the degree.
 
-Periods depend on the primes in 2^n − 1, so only these degrees are **covered**:
+Periods depend on the primes in 2^n − 1. A degree n is **covered** if the package has those primes
+built in, or if you give them all to the call. They're built in for these degrees:
 - 1 to 128, 256, 512 and 1,024.
 - 521, 607, 1,279, 2,203, 2,281, 3,217, 4,253, 4,423, 9,689, 9,941, 11,213 and 19,937, for which
   2^n − 1 is prime.
-- Any other n, for a call that you give all the primes in 2^n − 1.
 
 `period` works at any length if every irreducible factor's degree is covered. Otherwise it fails with
 `UncoveredDegree`, which gives the smallest that isn't. `is_primitive` only fails like that for an
@@ -117,6 +137,7 @@ fn main() {
 }
 ```
 
+- An empty list is the same as none.
 - Order and repeats don't matter, and a prime that divides 2^n − 1 several times is only needed once.
 - Primes that a call has no use for are ignored, so one list can serve all of your degrees.
 - A number that isn't prime is ignored too, since it could make a period too long. So if you still get
@@ -128,110 +149,27 @@ fn main() {
   numbers prime, none of them is tested for that degree.
 
 ## Speed
-**Every time and every promise of speed, here and in NOTES.md, is for an optimized native build.**
-Other builds give the same answers, but can be far slower. `recover` from a million bits takes about
-a second as Wasm, and five minutes or more as JavaScript. Times also vary by two or three times
-between processors that have AVX-512.
+In an optimized native build with AVX-512, a product in a field of up to 128 bits takes tens of
+nanoseconds, and a product of million-bit polynomials takes about a millisecond. Factoring slows the
+most with length: 10,000 bits take about 10 ms, and 200,000 bits can take minutes. Without AVX-512,
+the answers are the same but can take several times as long. Wasm and JavaScript can be far slower.
 
-Every product goes through small window tables, in vectors, and the package runs on one thread.
+These promises are for an optimized native build:
+- Up to degree 576, a field's chosen method takes at most about a quarter longer for a product than
+  the other one, except for a few fields on some processors.
+- An irreducible polynomial of more than 65,536 bits takes at most about three times as long to
+  factor as to test, and so does failing to give its period. Two kinds of polynomial are exceptions.
+- A `period` that fails stops soon after the degree that it reports, unless what's left to factor has
+  a degree of at most 65,536. That may be factored whole, which takes seconds.
 
-| Job | Method |
-|-|-|
-| Long products | An additive Fourier transform, and Karatsuba's method past four million bits |
-| Division | Barrett's method, or eight lanes of tables for a divisor of up to degree 64 |
-| Common divisors and inverses | Lehmer's method, and the half-GCD method past 8,000 bits |
-| Factoring | A search by degrees for short factors, and then Berlekamp's method |
-| Fields of up to 576 bits | In registers, by either method |
+[SPEED.md](SPEED.md) lists the exceptions, and gives the measured times and the memory that factoring
+takes.
 
-These times are for random input on a Xeon with AVX-512, and come from bench/main.stet.
-
-| Bits | `times` | `squared` | `divided_by`, of twice the bits | `gcd` | `factors` |
-|-:|-:|-:|-:|-:|-:|
-| 64 | 12 ns | 12 ns | 0.3 µs | 90 ns | 0.7 µs |
-| 1,000 | 0.32 µs | 25 ns | 1.9 µs | 4.2 µs | 0.11 ms |
-| 10,000 | 5.6 µs | 90 ns | 17 µs | 0.1 ms | 10 ms |
-| 1,000,000 | 0.7 ms | 13 µs | 2.3 ms | 32 ms | |
-
-| Field | `multiply`, folding | `multiply`, Barrett | `inverse` |
-|-|-:|-:|-:|
-| GF(2^8) | 13 ns | 19 ns | 34 ns |
-| GF(2^64) | 15 ns | 19 ns | 0.14 µs |
-| GF(2^128) | 32 ns | 39 ns | 0.52 µs |
-| GF(2^571) | 110 ns | 180 ns | 2.3 µs |
-
-bench/mixed/main.stet is a designer's mixed run, which takes about 1.2 s and 4 MB.
-
-**The code is tuned for AVX-512.** With only AVX2, the answers are the same, but the mixed run takes
-about 4.5 s. bench/chain/main.stet times one step of a chain, in which a running value is multiplied
-by a fixed element and then has x added. With no method named, that takes:
-
-| Modulus | Method | With AVX-512 | Without |
-|-|-|-:|-:|
-| 0x187, 0x1100b or 0x100400007 | Folding | 31 ns | 33 ns |
-| x^64 + x^63 + x^61 + x^60 + 1 | Barrett | 37 ns | 48 ns |
-| x^128 + x^127 + x^126 + x^121 + 1 | Barrett | 57 ns | 105 ns |
-| x^233 + x^74 + 1 | Folding | 68 ns | 130 ns |
-| A dense one of degree 256 | Barrett | 93 ns | 230 ns |
-| x^283 + x^12 + x^7 + x^5 + 1 | Folding | 81 ns | 170 ns |
-| x^409 + x^87 + 1 | Folding | 115 ns | 280 ns |
-| x^571 + x^10 + x^5 + x^2 + 1 | Folding | 130 ns | 380 ns |
-
-Up to degree 576, the chosen method takes at most about a quarter longer than the other one, and
-than the package did before it was tuned (commit 362c688). These fields can miss that without
-AVX-512:
-
-| Fields | Without AVX-512 | Against |
-|-|-:|-|
-| Degree 513 to 576, with Barrett's method. None is a trinomial or a pentanomial | 1,250 ns | 950 ns before, if it's dense. With nine or more terms, some near the top, as little as 640 ns before and 560 ns by folding |
-| Degree 385 to 512, with just too many terms to be folded | 460 to 520 ns | As little as 350 ns by folding. On an AMD EPYC, up to about 450 ns against 190 |
-| Degree 385 to 448, with three or five terms | 280 ns and up | Usually a tenth to a third longer than before |
-
-On an AMD EPYC without AVX-512, about one copy of a program's file in twelve is up to five times
-slower for some fields of degree 257 to 576, apparently by which pages of memory it lands in. A new
-copy of the same file usually isn't. With AVX-512, it's about one copy in 240.
-
-### Long factoring
-Factoring slows the most with length. Up to degree 65,536 it takes about n^2 / 32 bytes for degree n,
-which is 114 MB for 60,000 bits. Past that it needs little memory, but is far slower until enough
-short factors have come out. So the time depends on the factors, and it grows about fourfold when
-the length doubles. These ranges cover several inputs and machines, and aren't limits:
-
-| `factors` of | With AVX-512 | Without |
-|-|-:|-:|
-| Two irreducible factors of equal degree, 65,536 in all | About 3 s | 5 to 6 s |
-| The same, of degree 65,538 | About 12 s | 75 to 95 s |
-| 100,000 random bits | 4 to 15 s | 40 to 60 s on the quickest machine, and perhaps twice that on others |
-| 200,000 random bits | 15 to 100 s | 2 to 10 minutes |
-
-An irreducible polynomial of more than 65,536 bits takes at most about three times as long to factor
-as to test, and so does failing to give its period. There are two exceptions, where the times of single
-steps suggest a ratio of up to ten. One is a degree of exactly 65,536, with about 9 to 100 terms. The
-other is about 20 to 300 terms without AVX-512, if any is in the upper half. Making those quicker
-would slow reducible ones.
-
-### Registers and refusals
-A `period` that succeeds takes at least as long as factoring. One that fails stops soon after the
-degree that it reports, unless what's left to factor has a degree of at most 65,536. That may be
-factored whole, in the seconds given above. These times are with AVX-512:
-
-| Call | Time |
-|-|-:|
-| `run` of x^19937 + x^881 + 1, for a million bits after a skip of 2^128 | 3 ms |
-| Its `is_primitive`, and its `period` | 26 ms, 0.14 s |
-| `recover` from a million random bits, ten million and a hundred million | 36 ms, 0.9 s, 20 s |
-| `period` of a register of degree a million, which fails with the degree 158 | Under 1 s |
-| `is_irreducible`, `is_primitive` or `Field`, refusing two million bits with a repeated factor | Under 1 s |
-| `is_irreducible` and `factors` of x^354294 + x^177147 + 1 | 1 to 3 s each |
-| `find_primitive`, at any degree that needs no list | Up to 0.7 s |
-| `is_primitive` at degree 2,048, given its 20 primes | 14 ms |
-| `is_primitive` at degree 23,209, 44,497 and 110,503, given the prime 2^n − 1 | 0.5 s, 2.5 s, 27 s |
-| `find_primitive` at degree 14,561, given a prime of 4,365 digits | 3 s |
-| `find_irreducible` at degree 1,000, 10,000 and 32,768 | 5 ms, 0.6 s, 31 s |
-
-## What's proved, checked and tested
-The proofs compare the code with arithmetic by hand, as src/algebra.stet defines it. **Most of them
-stop at a size,** because the Fourier transform isn't proved. They say that a call's answer or
-failure is right. They don't rule out a panic or a call that never ends, except where they say so.
+## The proofs and tests in detail
+The proofs compare the code with arithmetic by hand, as src/algebra.stet defines it. Most of them
+stop at a size, because the Fourier transform isn't proved, and src/proved_sizes.stet says how the
+sizes follow from that. They say that a call's answer or failure is right. They don't rule out a
+panic or a call that never ends, except where they say so.
 
 | Proved | For |
 |-|-|
@@ -258,8 +196,8 @@ These are proved at any size too:
 - `period` fails with `ZeroHasNoPeriod` exactly for zero, and `find_irreducible` fails exactly at
   degree 0.
 - `is_primitive` never accepts x, or a polynomial that `is_irreducible` refuses.
-- `is_primitive` fails only if `is_irreducible` accepts the polynomial and its degree isn't one that
-  the package covers by itself. With no list of primes, it always fails then.
+- `is_primitive` fails only if `is_irreducible` accepts the polynomial and its degree's primes aren't
+  built in. With no list of primes, it always fails then.
 - `times` always ends. `plus`, `squared`, `exponents`, `from_hex` and `from_bytes` never panic,
   unless memory runs out.
 
@@ -280,8 +218,7 @@ multiplication, so past these sizes they're only tested.
 - That a recovered register is the smallest of its degree, and whether it's the only one.
 - That periods are exact, and that `is_primitive` accepts the primitive polynomials and no others.
 - When `period` and `find_primitive` fail with `UncoveredDegree`, and which degree that error gives.
-- Which degrees the package covers, and that its primes for them (src/mersenne.stet) are prime and
-  complete.
+- Which degrees have built-in primes, and that those (src/mersenne.stet) are prime and complete.
 - Which degrees your own primes cover, and that their order and repeats change no answer.
 - That a number in your list that isn't prime is ignored. The step that picks from your list is
   proved to keep only numbers that pass the test for primes. It isn't proved that the test is right,
@@ -290,33 +227,10 @@ multiplication, so past these sizes they're only tested.
 - Which reduction method a field gets, even if it's asked for one.
 - `from_exponents`, `weight`, and the values that are read from text or bytes or written to them.
 - That the other calls end, and don't panic. `stet add` reports 11 calls of `panic`, of which 4 are
-  the checks above and only a bug could reach the rest, and 101 unproved guards, which are mostly in
+  the checks above and only a bug could reach the rest, and 103 unproved guards, which are mostly in
   factoring, long gcds and the transform. It also reports 26 loops, of which claims prove that 6
   end. The other 20 are in Barrett's division, Euclid's algorithm, factoring, the test for
   irreducibility, periods, checking your primes and the search for a modulus.
 
-The tests compare the package with arithmetic done a bit at a time (tests/plain.tests) and with
-published values. The scripts in test/ release a program that adds the package, and run optimized
-builds with and without AVX-512, which check:
-- Products, quotients and common divisors of millions of bits.
-- `is_irreducible` and `factors`, by a sieve up to degree 20 and by a separate Rabin's test above
-  that, and on published factors of more than 65,536 bits in all.
-- Fields of every degree from 2 to 640, and standard ones such as x^233 + x^74 + 1, on elements
-  such as 1, x and all ones as well as random ones.
-- Runs at every degree up to 639, periods at every degree that needs no list, and recovery against
-  Berlekamp and Massey's method up to 30,000 bits, and from captures of a million.
-- Periods from given primes of up to 21,701 bits, and the test for primes against a sieve up to two
-  million.
-
-test/arithmetic_costs.sh checks that long runs of zeros or ones don't slow the arithmetic down, that the chosen
-reduction is never much slower than Barrett's outside of registers, and that a short answer doesn't
-keep a long input's memory. test/field_costs.sh times products up to degree 576, with and without
-AVX-512, against both methods and against the code for longer fields. Its limits are looser than a
-quarter, to leave room for other processors, and it doesn't time the package as it was before.
-Since a copy of a program can be slow by chance, it tries up to five, and one of them has to meet
-every limit.
-
-test/prompt_refusals.sh times the refusal of repeated factors, periods that fail, and lists that can't cover a
-degree, against long common divisors. test/prompt_factoring.sh times the factoring of irreducible
-polynomials against their test. No script compares the time to factor reducible ones with that of
-an earlier version.
+The tests in tests/ use the arithmetic in tests/plain.tests and published values. Scripts check long
+inputs and times in optimized builds, and [test/README.md](test/README.md) says what each one covers.

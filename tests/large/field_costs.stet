@@ -107,7 +107,7 @@ fn drawn_moduli(edit rng: random.Rng) -> List<Poly> {
 }
 
 // A percentage that leaves room for other processors. Without AVX-512, Barrett's method is slow at
-// nine words, as README.md says.
+// nine words, as SPEED.md says.
 fn allowance(ring: Modulus) -> Int {
   if ring.poly.degree() > 512 and ring.reduction() is :barrett { 300 } else { 175 }
 }

@@ -44,7 +44,7 @@ fn check_irreducible_shapes() {
     low = random_long_irreducible(edit rng, tap_count, 60)
     ensure_factored_promptly(low)
 
-    // README.md only promises these with AVX-512.
+    // SPEED.md only promises these with AVX-512.
     if tap_count <= 7 or Chip.vector_width() is :bytes64 {
       ensure_factored_promptly(mirror(low))
       ensure_factored_promptly(random_long_irreducible(edit rng, tap_count, 119))
