@@ -227,7 +227,7 @@ multiplication, so past these sizes they're only tested.
 - Which reduction method a field gets, even if it's asked for one.
 - `from_exponents`, `weight`, and the values that are read from text or bytes or written to them.
 - That the other calls end, and don't panic. `stet add` reports 11 calls of `panic`, of which 4 are
-  the checks above and only a bug could reach the rest, and 103 unproved guards, which are mostly in
+  the checks above and only a bug could reach the rest, and 101 unproved guards, which are mostly in
   factoring, long gcds and the transform. It also reports 26 loops, of which claims prove that 6
   end. The other 20 are in Barrett's division, Euclid's algorithm, factoring, the test for
   irreducibility, periods, checking your primes and the search for a modulus.

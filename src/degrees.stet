@@ -70,6 +70,8 @@ fn DegreeSearch.finish_as_irreducible(edit self, edit found: List<Group>) {
 }
 
 fn DegreeSearch.finish_by_berlekamp(edit self, edit found: List<Group>) {
+  require @rest.degree() >= 2
+
   pieces = split_by_berlekamp(replace(edit @rest, Poly.one()))
   for piece in take pieces { found.push(@group_of_one(piece)) }
 }

@@ -62,7 +62,7 @@ fn is_irreducible_modulus(ring: Modulus, first_limit: Size) -> Bool {
 // Takes the round that goes up to `first_limit`, and those after it, but none that passes
 // `highest`.
 fn finds_short_factor(edit sieve: Sieve, ring: Modulus, first_limit: Size, highest: Int) -> Bool {
-  require first_limit >= 1
+  require first_limit >= 1, highest <= ring.poly.degree()
 
   var limit = first_limit
   while limit <= highest {
